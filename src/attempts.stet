@@ -1,0 +1,53 @@
+// What the network records each time someone tries to charge.
+import ./units { Energy, Percent, Power }
+
+pub type Current = ac | dc
+
+// A connector's name only has to be unique within its site.
+pub data Connector { site: Text, name: Text, current: Current, rated_kw: Power }
+
+// What ended an attempt. `driver` and `vehicle` are normal stops.
+pub table Ending | is_normal: Bool {
+  driver         | true
+  vehicle        | true
+  fault          | false
+  unknown        | false
+}
+
+// A meter reading, which holds until the next one or the end of the attempt.
+pub data Reading {
+  at: Moment,
+  kw: Power,
+  battery_percent: Percent? = none,
+  requested_kw: Power? = none,  // The most that the car said it would take.
+}
+
+pub data Attempt {
+  id: Text,
+  connector: Connector,
+  began: Moment,
+  ended: Moment,
+  ending: Ending,
+  card: Text? = none,  // The charge card or account.
+  car: Text? = none,   // The car's own id.
+  model: Text? = none,
+  error_codes: List<Text> = [],
+  readings: List<Reading> = [],
+} where began <= ended and are_in_order(readings, began, ended)
+
+fn are_in_order(readings: [Reading], began: Moment, ended: Moment) -> Bool {
+  readings.all(reading => began <= reading.at <= ended)
+    and every i in 1..readings.size { readings[i - 1].at < readings[i].at }
+}
+
+pub fn Attempt.is_anonymous(self) -> Bool { @card is none and @car is none }
+
+pub fn Attempt.energy(self) -> Energy {
+  var total: Energy = 0
+  for index, reading in @readings {
+    until = @readings.get(index + 1)?.at else @ended
+    total += units.energy(reading.kw, until - reading.at)
+  }
+
+  total
+}

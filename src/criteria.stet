@@ -1,0 +1,21 @@
+// The operator's service criteria. Meeting a limit exactly always passes.
+import json { Json }
+import time
+import ./attempts { Attempt }
+import ./units { KilowattHours }
+
+pub type Wait = time.Seconds where it >= 0s, "can't be negative"
+pub type Charge = KilowattHours where it > 0
+
+pub data Criteria is Json {
+  // How soon after an attempt another with the same card or car is part of the same visit.
+  retry_window: Wait = 15m,
+  // The same for a retry on one connector, when either try has no card and no car.
+  anonymous_retry_window: Wait = 2m,
+  // An attempt that delivers less than this isn't a charge.
+  min_kwh: Charge = 0.5,
+}
+
+pub fn Criteria.is_completed(self, attempt: Attempt) -> Bool {
+  attempt.ending.is_normal and attempt.energy() >= units.from_kwh(@min_kwh)
+}
