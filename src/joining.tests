@@ -1,0 +1,101 @@
+import ./samples { at, charge, dud, plug }
+
+fn ids(visits: [List<Attempt>]) -> Text {
+  visits.map(visit => visit.map(attempt => attempt.id).join("+")).join(" ")
+}
+
+fn joined(attempts: [Attempt]) -> Text { ids(join(attempts, Criteria {})) }
+fn Attempt.by(self, card: Text?, car: Text? = none) -> Attempt { Attempt { ..self, card, car } }
+
+test "three plugs and then a working one are one visit" {
+  expect joined([charge("d", 9m, "4"), dud("a", 0m, "1"), dud("c", 6m, "3"), dud("b", 3m, "2")])
+    == "a+b+c+d"
+}
+
+test "no attempts make no visits" { expect join([], Criteria {}).is_empty() }
+
+test "the window runs from the end of an attempt, and includes its last moment" {
+  expect joined([charge("a"), dud("b", 45m)]) == "a+b"
+  expect joined([charge("a"), dud("b", 45m + 1us)]) == "a b"
+}
+
+test "a short try during a long one doesn't close the window early" {
+  expect joined([charge("a"), dud("b", 1m, "2"), dud("c", 40m)]) == "a+b+c"
+}
+
+test "other drivers and other sites are other visits" {
+  expect joined([dud("a"), dud("b", 1m).by("bram")]) == "a b"
+  expect joined([dud("a"), Attempt { ..dud("b", 1m), connector: plug("1", "Breda") }]) == "a b"
+  expect joined([dud("a").by("x"), dud("b", 1m).by(none, "x")]) == "a b"
+}
+
+test "a later try ties a card to a car" {
+  expect joined([dud("a").by("x"), dud("b", 2m).by("y", "car"), dud("c", 4m).by("x", "car")])
+    == "a+b+c"
+}
+
+test "an anonymous try joins only a quick retry on its connector" {
+  expect joined([dud("a").by(none), dud("b", 3m).by(none), charge("c", 5m)]) == "a+b+c"
+  expect joined([dud("a"), dud("b", 2m).by(none)]) == "a+b"
+  expect joined([dud("a").by(none), dud("b", 3m + 1s).by(none)]) == "a b"
+  expect joined([dud("a").by(none), dud("b", 2m, "2").by(none)]) == "a b"
+  expect joined([charge("a").by(none), dud("b", 31m).by(none)]) == "a b"
+}
+
+// There are few choices of each thing, so that generated attempts are often related.
+type Name = x | y
+type Minute = Int where 0 <= it <= 40
+
+data Sketch {
+  site: Name,
+  connector: Name,
+  card: Name?,
+  car: Name?,
+  from: Minute,
+  length: Minute,
+  works: Bool,
+}
+
+fn Sketch.attempt(self, id: Str) -> Attempt {
+  Attempt {
+    ..charge(id, @from * 1m, kw: if @works { 100 } else { 0 }),
+    connector: plug(@connector.name, @site.name),
+    ended: at((@from + @length) * 1m),
+    card: @card?.name,
+    car: @car?.name,
+  }
+}
+
+fn model_relates(ordered: [Attempt], i: Int, j: Int) -> Bool {
+  a = ordered[i]
+  b = ordered[j]
+  is_same_driver =
+    (a.card is not none and a.card == b.card) or (a.car is not none and a.car == b.car)
+  if a.connector.site == b.connector.site and is_same_driver { return b.began <= a.ended + 15m }
+
+  is_next = a.connector == b.connector and ordered[i + 1..j].all(c => c.connector != a.connector)
+  is_either_anonymous = (a.card else a.car) is none or (b.card else b.car) is none
+  got_nothing = a.readings[0].kw == 0 or a.began == a.ended
+  is_next and is_either_anonymous and got_nothing and b.began <= a.ended + 2m
+}
+
+// Compares every pair of attempts.
+fn model_join(attempts: [Attempt]) -> List<List<Attempt>> {
+  ordered = attempts.sorted_by(a => a.id).sorted_by(a => a.ended).sorted_by(a => a.began)
+  var labels = List.filled_by(ordered.size, i => i)
+  for j in 0..ordered.size {
+    for i in 0..j {
+      if not model_relates(ordered, i, j) { continue }
+      labels = labels.map(label => if label == labels[j] { labels[i] } else { label })
+    }
+  }
+
+  by_label = List.filled_by(ordered.size, i => i).group_by(i => labels[i])
+  by_label.values().map(indexes => indexes.map(i => ordered[i]))
+}
+
+test "joining agrees with a plain model, in either order of the input" (sketches: List<Sketch>) {
+  attempts = List.filled_by(sketches.size, i => sketches[i].attempt("{i}"))
+  expect joined(attempts) == ids(model_join(attempts))
+  expect joined(attempts.reversed()) == joined(attempts)
+}
