@@ -1,0 +1,29 @@
+// How much power a model of car can take.
+import ./attempts { Current }
+import ./units { Percent, Power }
+
+// One step of a model's charging curve, which holds until the next step for the same current.
+pub data Step { current: Current, from_percent: Percent, max_kw: Power }
+
+// Without a battery level, the limit is the curve's peak, since nothing shows that it was lower.
+// Returns none if the curve has no step that applies.
+pub fn limit(curve: [Step], current: Current, battery: Percent?) -> Power? {
+  steps = curve.filter(step => step.current == current)
+  level = battery else return steps.max_by(step => step.max_kw)?.max_kw
+  steps.filter(step => step.from_percent <= level).max_by(step => step.from_percent)?.max_kw
+}
+
+test "the limit follows the current and the battery level" {
+  curve = [
+    Step { current: :dc, from_percent: 80, max_kw: 30 },
+    Step { current: :dc, from_percent: 5, max_kw: 120 },
+    Step { current: :ac, from_percent: 0, max_kw: 11 },
+  ]
+
+  expect limit(curve, :dc, 79) == 120
+  expect limit(curve, :dc, 80) == 30
+  expect limit(curve, :dc, none) == 120
+  expect limit(curve, :dc, 4) is none
+  expect limit(curve, :ac, 90) == 11
+  expect limit(curve[..2], :ac, none) is none
+}
