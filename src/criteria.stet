@@ -2,7 +2,7 @@
 import json { Json }
 import time
 import ./attempts { Attempt }
-import ./units { KilowattHours }
+import ./units { KilowattHours, Percent }
 
 pub type Wait = time.Seconds where it >= 0s, "can't be negative"
 pub type Charge = KilowattHours where it > 0
@@ -12,6 +12,10 @@ pub data Criteria is Json {
   retry_window: Wait = 15m,
   // The same for a retry on one connector, when either try has no card and no car.
   anonymous_retry_window: Wait = 2m,
+  // How long a driver may have to wait for power.
+  max_start_wait: Wait = 1m,
+  // How much of the possible energy has to be delivered while the car is charging.
+  min_speed_percent: Percent = 80,
   // An attempt that delivers less than this isn't a charge.
   min_kwh: Charge = 0.5,
 }

@@ -1,5 +1,6 @@
 // Attempts for the tests to start from. Times are counted from the start of a test's day.
 import ./attempts { Attempt, Connector, Reading }
+import ./faults { ErrorCode }
 import ./units { Power }
 
 pub fn at(offset: Duration) -> Moment { Moment.epoch() + offset }
@@ -30,3 +31,10 @@ pub fn charge(id: Str, from: Duration = 0s, on: Str = "1", kw: Power = 100) -> A
     readings: [Reading { at: at(from), kw }],
   }
 }
+
+pub const known_codes: Map<Text, ErrorCode> = Map.of_pairs([
+  ("lock", ErrorCode { party: :site, explains: [:start], meaning: "the plug didn't lock" }),
+  ("hot", ErrorCode { party: :site, explains: [:speed, :completion], meaning: "overheated" }),
+  ("card", ErrorCode { party: :provider, explains: [:start], meaning: "card declined" }),
+  ("bms", ErrorCode { party: :vehicle, explains: [:completion], meaning: "battery fault" }),
+])

@@ -77,3 +77,7 @@ fn is_active(stretch: Stretch) -> Bool {
 pub fn Timeline.ends_with_grid_off(self) -> Bool {
   @stretches.last() is some(last) and last.is_grid_off()
 }
+
+pub fn Timeline.is_grid_off_throughout(self) -> Bool {
+  @stretches.all(stretch => stretch.is_grid_off())
+}

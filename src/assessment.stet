@@ -1,0 +1,95 @@
+// Tests one attempt against the criteria, and looks for the cause of each problem.
+import ./attempts { Attempt }
+import ./criteria { Criteria }
+import ./faults { Cause, ErrorCode, Fault, Problem }
+import ./speed { Speed }
+import ./timeline { Stretch, Timeline }
+import ./units
+
+pub data Assessment {
+  attempt: Attempt,
+  faults: List<Fault>,
+  is_car_limited: Bool,  // It was slow only because of the car, which isn't a fault.
+}
+
+pub fn assess(
+  take attempt: Attempt,
+  timeline: Timeline,
+  known: Map<Text, ErrorCode>,
+  criteria: Criteria,
+) -> Assessment {
+  pace = speed.judge(timeline.charging(), attempt.connector.rated_kw, criteria.min_speed_percent)
+  evidence = Evidence { attempt, timeline, pace, criteria }
+  found = evidence.problems().map(problem => {
+    Fault { connector: attempt.connector.name, problem, cause: evidence.cause(problem, known) }
+  })
+
+  Assessment { attempt, faults: found, is_car_limited: pace is :car_limited }
+}
+
+type Evidence { attempt: read Attempt, timeline: read Timeline, pace: Speed, criteria: Criteria }
+
+fn Evidence.problems(self) -> List<Problem> {
+  if @attempt.energy() == 0 { return [:no_start] }
+
+  var problems = List<Problem>()
+  if @waited_too_long(stretch => stretch.is_car_paused()) { problems.push(:late_start) }
+  if @pace is :grid_limited | :slow { problems.push(:slow) }
+  if not @criteria.is_completed(@attempt) {
+    problems.push(if @attempt.ending.is_normal { :too_little } else { :interrupted })
+  }
+
+  problems
+}
+
+fn Evidence.waited_too_long(self, is_excused: fn(Stretch) -> Bool) -> Bool {
+  var wait = 0s
+  for stretch in @timeline.waiting() {
+    if not is_excused(stretch) { wait += stretch.length }
+  }
+
+  wait > @criteria.max_start_wait
+}
+
+// A limit that accounts for the whole problem comes before the error codes, because a charger that
+// is starved of power logs errors of its own.
+fn Evidence.cause(self, problem: Problem, known: Map<Text, ErrorCode>) -> Cause {
+  if @limit_behind(problem) is some(cause) { return cause }
+  if faults.logged_cause(@attempt.error_codes, known, problem.criterion) is some(cause) {
+    return cause
+  }
+
+  if problem is :slow and @car_always_asked() { return :low_output }
+
+  var codes = @attempt.error_codes.sorted()
+  codes.dedup()
+  :unexplained(codes)
+}
+
+fn Evidence.limit_behind(self, problem: Problem) -> Cause? {
+  match problem {
+    :no_start if @timeline.is_grid_off_throughout() => :grid_restriction
+    :late_start if @waited_for_grid() => :grid_restriction
+    :slow if @pace is :grid_limited => :grid_restriction
+    :interrupted if @timeline.ends_with_grid_off() => :grid_restriction
+    :too_little if @pace is :grid_limited and @had_time_for_a_charge() => :grid_restriction
+    :too_little if @pace is :car_limited and @had_time_for_a_charge() => :car_limit
+    else => none
+  }
+}
+
+fn Evidence.waited_for_grid(self) -> Bool {
+  not @waited_too_long(stretch => stretch.is_car_paused() or stretch.is_grid_off())
+}
+
+// Whether the connector's full power would have delivered enough in the same time.
+fn Evidence.had_time_for_a_charge(self) -> Bool {
+  rated = @attempt.connector.rated_kw
+  possible = @timeline.charging().sum(stretch => units.energy(rated, stretch.length))
+  possible >= units.from_kwh(@criteria.min_kwh)
+}
+
+// A model's curve is no proof that this car wanted more, since its battery may have been cold.
+fn Evidence.car_always_asked(self) -> Bool {
+  @timeline.charging().all(stretch => stretch.length == 0s or stretch.requested_kw is not none)
+}

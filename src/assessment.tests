@@ -1,0 +1,87 @@
+import ./attempts { Reading }
+import ./grid { Restriction, Schedule }
+import ./samples { at, charge, dud, known_codes }
+import ./units { Power }
+import ./vehicles { Step }
+
+// Describes each fault as its problem and its party.
+fn faults_of(attempt: Attempt, limits: [Restriction] = [], model_kw: Power? = none) -> Text {
+  var curve = List<Step>()
+  if model_kw is some(max_kw) { curve.push(Step { current: :dc, from_percent: 0, max_kw }) }
+  assessed = assess(attempt, Timeline(attempt, curve, Schedule(limits)), known_codes, Criteria {})
+  assessed.faults.map(f => "{f.problem}:{f.cause.party()?.name else "nobody"}").join(" ")
+}
+
+fn limit(from: Duration, until: Duration, max_kw: Power) -> Restriction {
+  Restriction { from: at(from), until: at(until), max_kw }
+}
+
+fn Attempt.logging(self, codes: [Text]) -> Attempt { Attempt { ..self, error_codes: codes } }
+fn metered(readings: [Reading]) -> Attempt { Attempt { ..charge("a"), readings } }
+
+test "a good charge has no faults, whatever was logged" {
+  expect faults_of(charge("a").logging(["hot", "E99"])) == ""
+}
+
+test "a failed start takes the first code that explains starting" {
+  expect faults_of(dud("a").logging(["E99", "hot", "card", "lock"])) == "no_start:provider"
+  expect faults_of(dud("a").logging(["E99", "hot"])) == "no_start:nobody"
+}
+
+test "a driver who gives up isn't blamed" {
+  expect faults_of(Attempt { ..dud("a"), ending: :driver }) == "no_start:nobody"
+}
+
+test "the grid explains a failed start only if it allowed no power throughout" {
+  expect faults_of(dud("a").logging(["lock"]), [limit(0m, 1h, 0)]) == "no_start:grid"
+  expect faults_of(dud("a"), [limit(0m, 1h, 4)]) == "no_start:nobody"
+  expect faults_of(dud("a"), [limit(50s, 1h, 0)]) == "no_start:nobody"
+}
+
+test "an attempt that takes no time is judged by that moment" {
+  instant = Attempt { ..dud("a"), ended: at(0s) }
+  expect faults_of(instant) == "no_start:nobody"
+  expect faults_of(instant, [limit(0m, 1h, 0)]) == "no_start:grid"
+}
+
+test "a start is late after a minute, not counting the car's own pause" {
+  expect faults_of(metered([Reading { at: at(60s), kw: 100 }])) == ""
+  expect faults_of(metered([Reading { at: at(61s), kw: 100 }])) == "late_start:nobody"
+  paused = Reading { at: at(10s), kw: 0, requested_kw: 0 }
+  expect faults_of(metered([paused, Reading { at: at(20m), kw: 100 }])) == ""
+}
+
+test "the grid explains a late start only if power came soon after it" {
+  late = metered([Reading { at: at(10m), kw: 100 }])
+  expect faults_of(late, [limit(0m, 9m, 0)]) == "late_start:grid"
+  expect faults_of(late, [limit(0m, 8m, 0)]) == "late_start:nobody"
+}
+
+test "a car at its own limit is no fault, even if the charger logged one" {
+  expect faults_of(charge("a", kw: 46).logging(["hot"]), model_kw: 46) == ""
+  expect faults_of(metered([Reading { at: at(0s), kw: 9, requested_kw: 9 }]).logging(["hot"])) == ""
+}
+
+test "slow charging is blamed only on evidence" {
+  slow = charge("a", kw: 20)
+  expect faults_of(slow.logging(["hot"]), [limit(0m, 1h, 20)]) == "slow:grid"
+  expect faults_of(slow.logging(["hot"]), [limit(0m, 1h, 60)]) == "slow:site"
+  expect faults_of(metered([Reading { at: at(0s), kw: 20, requested_kw: 90 }])) == "slow:site"
+  expect faults_of(slow, model_kw: each(none, 90)) == "slow:nobody"
+  expect faults_of(slow.logging(["card"])) == "slow:nobody"
+}
+
+test "an interruption is blamed on the grid only if it was off at the end" {
+  cut = Attempt { ..charge("a"), ending: each(:fault, :unknown) }
+  expect faults_of(cut.logging(["bms"])) == "interrupted:vehicle"
+  expect faults_of(cut.logging(["hot"]), [limit(30m, 1h, 0)]) == "interrupted:grid"
+  expect faults_of(cut, [limit(31m, 1h, 0)]) == "interrupted:nobody"
+}
+
+test "a limit explains a tiny charge only if there was time for more" {
+  trickle = charge("a", kw: 0.5).logging(["hot"])
+  expect faults_of(trickle, model_kw: 0.5) == "too_little:vehicle"
+  expect faults_of(trickle, [limit(0m, 1h, 0.5)]) == "slow:grid too_little:grid"
+  expect faults_of(Attempt { ..charge("a", kw: 50), ended: at(5s) }, model_kw: 50)
+    == "too_little:nobody"
+}
