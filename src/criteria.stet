@@ -18,6 +18,8 @@ pub data Criteria is Json {
   min_speed_percent: Percent = 80,
   // An attempt that delivers less than this isn't a charge.
   min_kwh: Charge = 0.5,
+  // A visit that delivers this much isn't lost, even if no attempt ended normally.
+  enough_kwh: Charge = 20,
 }
 
 pub fn Criteria.is_completed(self, attempt: Attempt) -> Bool {

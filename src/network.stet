@@ -1,0 +1,37 @@
+// The library's entry point: a network's records, and the verdicts on them.
+import ./assessment { Assessment }
+import ./attempts { Attempt }
+import ./criteria { Criteria }
+import ./faults { ErrorCode }
+import ./grid { Schedule }
+import ./joining
+import ./timeline { Timeline }
+import ./vehicles
+import ./visits { Visit }
+
+pub data Network {
+  attempts: List<Attempt>,
+  error_codes: Map<Text, ErrorCode> = Map(),
+  curves: Map<Text, List<vehicles.Step>> = Map(),  // By model.
+  restrictions: Map<Text, Schedule> = Map(),       // By site.
+}
+
+// Returns the visits in the order they began.
+pub fn Network.visits(self, criteria: Criteria) -> List<Visit> {
+  joining.join(@attempts, criteria).map(related => {
+    Visit(related.map(attempt => @assess(attempt, criteria)), criteria)
+  })
+}
+
+fn Network.assess(self, attempt: Attempt, criteria: Criteria) -> Assessment {
+  assessment.assess(attempt, @timeline(attempt), @error_codes, criteria)
+}
+
+fn Network.timeline(self, attempt: Attempt) -> Timeline {
+  curve = @curve_of(attempt) else []
+  Timeline(attempt, curve, @restrictions.get(attempt.connector.site) else Schedule([]))
+}
+
+fn Network.curve_of(self, attempt: Attempt) -> [vehicles.Step]? {
+  (try @curves.get(try attempt.model))[..]
+}

@@ -1,0 +1,43 @@
+// Judges a visit as its driver experienced it.
+import ./assessment { Assessment }
+import ./criteria { Criteria }
+import ./faults { Fault }
+import ./units
+
+// A bad visit holds the one fault that it's put down to.
+pub type Verdict = smooth | troubled(Fault) | failed(Fault)
+
+pub type Visit { pub readonly tries: List<Assessment>, pub readonly verdict: Verdict }
+  where tries.size > 0
+
+pub fn Visit.new(take tries: List<Assessment>, criteria: Criteria) -> Visit {
+  require tries.size > 0
+
+  verdict = verdict_of(tries, criteria)
+  Visit { tries, verdict }
+}
+
+fn verdict_of(tries: [Assessment], criteria: Criteria) -> Verdict {
+  all_faults = tries.flat_map(tried => tried.faults)
+  if got_a_charge(tries, criteria) { return :troubled(main_fault(all_faults) else return :smooth) }
+
+  fatal = all_faults.filter(fault => fault.problem.is_fatal)
+  :failed(main_fault(fatal) else panic("an attempt that wasn't completed has a fatal fault"))
+}
+
+fn got_a_charge(tries: [Assessment], criteria: Criteria) -> Bool {
+  tries.any(tried => criteria.is_completed(tried.attempt))
+    or tries.sum(tried => tried.attempt.energy()) >= units.from_kwh(criteria.enough_kwh)
+}
+
+// The site's own faults come first. Unexplained ones come next, since they may be the site's too,
+// and mustn't hide behind another party's. Among equals, it's the last thing that went wrong.
+fn main_fault(candidates: [Fault]) -> Fault? {
+  candidates.last_where(fault => fault.is_sites())
+    else candidates.last_where(fault => fault.is_unexplained())
+    else candidates.last()
+}
+
+pub fn Visit.site(self) -> Str { @tries[0].attempt.connector.site }
+pub fn Visit.began(self) -> Moment { @tries[0].attempt.began }
+pub fn Visit.faults(self) -> List<Fault> { @tries.flat_map(tried => tried.faults) }
