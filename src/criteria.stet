@@ -6,6 +6,8 @@ import ./units { KilowattHours, Percent }
 
 pub type Wait = time.Seconds where it >= 0s, "can't be negative"
 pub type Charge = KilowattHours where it > 0
+pub type Points = Decimal(2)
+pub type Score = Points where 0 <= it <= 100
 
 pub data Criteria is Json {
   // How soon after an attempt another with the same card or car is part of the same visit.
@@ -20,7 +22,14 @@ pub data Criteria is Json {
   min_kwh: Charge = 0.5,
   // A visit that delivers this much isn't lost, even if no attempt ended normally.
   enough_kwh: Charge = 20,
+  // What a troubled visit costs the site, as a share of what a failed one does.
+  troubled_weight_percent: Percent = 50,
+  grades: GradeFloors = GradeFloors {},
 }
+
+// The lowest score that earns each grade. Anything lower is an E.
+pub data GradeFloors { a: Score = 98, b: Score = 95, c: Score = 90, d: Score = 80 }
+  where a >= b >= c >= d, "a better grade can't need a lower score"
 
 pub fn Criteria.is_completed(self, attempt: Attempt) -> Bool {
   attempt.ending.is_normal and attempt.energy() >= units.from_kwh(@min_kwh)

@@ -41,3 +41,7 @@ fn main_fault(candidates: [Fault]) -> Fault? {
 pub fn Visit.site(self) -> Str { @tries[0].attempt.connector.site }
 pub fn Visit.began(self) -> Moment { @tries[0].attempt.began }
 pub fn Visit.faults(self) -> List<Fault> { @tries.flat_map(tried => tried.faults) }
+
+pub fn Visit.has_fault(self, matches: fn(Fault) -> Bool) -> Bool {
+  @tries.any(tried => tried.faults.any(fault => matches(fault)))
+}

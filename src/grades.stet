@@ -1,0 +1,43 @@
+// Grades a site by the share of its visits that it didn't spoil.
+import ./criteria { Criteria, GradeFloors, Points, Score }
+import ./faults { Fault }
+import ./units { Percent }
+import ./visits { Visit }
+
+pub type Letter = a | b | c | d | e
+pub data Grade { letter: Letter, score: Score }
+
+// What to suppose about unexplained faults: at best none is the site's, and at worst all are.
+pub type Outlook = at_best | at_worst
+
+// Returns none if there are no visits to go by.
+pub fn grade(visits: [Visit], outlook: Outlook, criteria: Criteria) -> Grade? {
+  if visits.is_empty() { return none }
+
+  kept = visits.sum(visit => 100 - penalty(visit, outlook, criteria))
+
+  // This rounds down, so that a site never reaches a grade by rounding.
+  score: Score = Points.units(kept * 100 / visits.size)
+  Grade { letter: letter_for(score, criteria.grades), score }
+}
+
+// A visit that another party lost still counts as troubled if the site did something else wrong.
+fn penalty(visit: Visit, outlook: Outlook, criteria: Criteria) -> Percent {
+  if visit.verdict is :failed(fault) and counts(fault, outlook) { return 100 }
+  if visit.has_fault(fault => counts(fault, outlook)) {
+    criteria.troubled_weight_percent
+  } else {
+    0
+  }
+}
+
+fn counts(fault: Fault, outlook: Outlook) -> Bool {
+  fault.is_sites() or (outlook is :at_worst and fault.is_unexplained())
+}
+
+fn letter_for(score: Score, floors: GradeFloors) -> Letter {
+  if score >= floors.a { return :a }
+  if score >= floors.b { return :b }
+  if score >= floors.c { return :c }
+  if score >= floors.d { :d } else { :e }
+}
