@@ -11,6 +11,7 @@ import ./visits { Visit }
 
 pub data Network {
   attempts: List<Attempt>,
+  sites: List<Text> = [],
   error_codes: Map<Text, ErrorCode> = Map(),
   curves: Map<Text, List<vehicles.Step>> = Map(),  // By model.
   restrictions: Map<Text, Schedule> = Map(),       // By site.

@@ -1,0 +1,43 @@
+import ./attempts { Attempt }
+import ./network { Network }
+import ./samples { charge, dud, known_codes, plug }
+
+fn reports(attempts: [Attempt], names: [Text] = []) -> List<SiteReport> {
+  report(names, Network { attempts, error_codes: known_codes }.visits(Criteria {}), Criteria {})
+}
+
+const lock: Cause = :error("lock", :site, "the plug didn't lock")
+
+test "a lost visit counts under one cause, and once for each connector that it tried" {
+  summary = reports([
+    dud("a1", 0m, "1", ["lock"]),
+    dud("a2", 2m, "1", ["lock"]),
+    dud("a3", 4m, "2"),
+    dud("b", 1h, "2", ["lock"]),
+    dud("c", 2h, "2", ["E99"]),
+    dud("d1", 3h, "3", ["lock"]),
+    charge("d2", 3h + 2m, "4"),
+    charge("e", 5h),
+  ])[0]
+
+  expect (summary.smooth, summary.troubled, summary.failed, summary.unexplained) == (1, 1, 3, 2)
+  expect summary.causes == [
+    CauseLosses { cause: lock, lost_visits: 2 },
+    CauseLosses { cause: :unexplained(["E99"]), lost_visits: 1 },
+  ]
+  expect summary.connectors == [
+    ConnectorLosses {
+      connector: "2",
+      lost_visits: 3,
+      causes: [:unexplained([]), lock, :unexplained(["E99"])],
+    },
+    ConnectorLosses { connector: "1", lost_visits: 1, causes: [lock] },
+  ]
+}
+
+test "each site is graded on its own visits, and one without any is still listed" {
+  elsewhere = Attempt { ..dud("b", codes: ["lock"]), connector: plug("1", "Breda") }
+  summaries = reports([charge("a"), elsewhere], names: ["Utrecht", "Delft"])
+  expect summaries.map(summary => "{summary.site} {summary.at_best?.letter.name else "-"}")
+    == ["Breda e", "Delft -", "Utrecht a"]
+}
