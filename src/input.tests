@@ -1,0 +1,88 @@
+import ./criteria { Criteria }
+
+table valid(source: Table) -> Str {
+  :connectors   => "site,connector,current,rated_kw\nEde,1,ac,11\n"
+  :attempts     => """
+    attempt,site,connector,began,ended,ending,card,car,model,error_codes
+    a,Ede,1,2026-10-25T02:30:00+02:00,2026-10-25T02:30:00+01:00,driver,anna, ,Zoe,E1 | E2
+
+    """
+  :power        => "attempt,at,kw,battery_percent,requested_kw\na,2026-10-25T01:00:00Z,7.4,50,\n"
+  :error_codes  => "code,party,explains,meaning\nE1,site,start|speed,broken\n"
+  :vehicles     => "model,current,from_percent,max_kw\nZoe,ac,0,22\n"
+  :restrictions => "site,from,until,max_kw\n"
+}
+
+fn parse_with(changed: Table, text: Str) -> Network {
+  parse(source => if source == changed { text } else { valid(source) })
+}
+
+fn refusal(source: Table, added_row: Str) -> Text {
+  _ = parse_with(source, "{valid(source)}{added_row}") catch e { return e.message }
+  "accepted"
+}
+
+const early = "2026-10-25T00:30:00Z"
+const late = "2026-10-25T01:00:00Z"
+
+test "an attempt is read across the end of summer time" {
+  attempt = parse(source => valid(source)).attempts[0]
+  expect attempt.ended - attempt.began == 1h
+  expect attempt.card == "anna" and attempt.car is none
+  expect attempt.error_codes == ["E1", "E2"]
+  expect units.to_kwh(attempt.energy()) == 3.7
+}
+
+test "readings may be out of order or repeated" {
+  records = parse_with(:power, "{valid(:power)}a,{early},11,,\na,{late},7.4,50,\n")
+  expect records.attempts[0].readings.map(reading => reading.kw) == [11, 7.4]
+}
+
+test "a Dutch spreadsheet's export is read" {
+  records = parse_with(:connectors, "\u{feff}site;connector;current;rated_kw\r\nEde;1;ac;7,4\r\n")
+  expect records.attempts[0].connector.rated_kw == 7.4
+  expect parse_with(
+    :connectors,
+    "site;connector;current;rated_kw\nEde;1;dc;1.000\n",
+  ) fails BadInput { source: :connectors, .. }
+}
+
+test "an empty file isn't taken for a table without rows" {
+  expect parse_with(each(Table.all), "") fails BadInput { .. }
+}
+
+test "records that contradict each other are refused, with their line" {
+  expect refusal(:connectors, "Ede,1,dc,50") == "line 3: connector 1 of Ede is listed twice"
+  expect refusal(:attempts, "a,Ede,1,{early},{late},fault,,,,")
+    == "line 3: attempt a is listed twice"
+  expect refusal(:attempts, "b,Ede,1,{late},{early},fault,,,,")
+    == "line 3: attempt b ends before it begins"
+  expect refusal(:attempts, "b,Ede,2,{early},{late},fault,,,,")
+    == "line 3: connector 2 of Ede isn't in connectors.csv"
+  expect refusal(:power, "b,{late},1,,") == "line 3: attempt b isn't in attempts.csv"
+  expect refusal(:power, "a,{late},1,,") == "attempt a has two different readings at {late}"
+  expect refusal(:power, "a,2026-10-25T01:30:01Z,1,,")
+    == "line 3: the reading isn't during attempt a"
+  expect refusal(:error_codes, "E1,grid,start,x") == "line 3: code E1 is listed twice"
+  expect refusal(:vehicles, "Zoe,ac,0,11") == "line 3: Zoe has two ac limits from 0%"
+  expect refusal(:restrictions, "Epe,{early},{late},4")
+    == "line 2: site Epe isn't in connectors.csv"
+  expect refusal(:restrictions, "Ede,{late},{early},4")
+    == "line 2: the restriction ends before it begins"
+}
+
+test "values that make no sense are refused" {
+  expect refusal(:connectors, "Ede,2,dc,0") == "line 3: rated_kw must be more than 0"
+  expect refusal(:error_codes, "E2,site,sped,x") == "line 3: sped isn't start, speed or completion"
+  expect refusal(:connectors, ",2,dc,50").contains("blank")
+  expect refusal(:power, "a,{early},{each(-1, 11000)},,").contains("kw")
+  expect refusal(:power, "a,{early},1,101,").contains("battery_percent")
+  expect refusal(:attempts, "b,Ede,1,2026-10-25T00:30:00,{late},fault,,,,").contains("began")
+}
+
+test "damaged input is judged or refused, and never panics" (source: Table, at: u8, byte: u8) {
+  var bytes = copy valid(source).bytes
+  bytes[Int(at) % bytes.size] = byte
+  records = parse_with(source, bytes.utf8_lossy()) catch _ { return }
+  expect records.visits(Criteria {}).size == 1
+}
