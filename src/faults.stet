@@ -38,6 +38,8 @@ pub fn Cause.party(self) -> Party? {
   }
 }
 
+pub fn Cause.responsibility(self) -> Text { @party()?.name else "unexplained" }
+
 pub fn Cause.words(self) -> Text {
   match self {
     :error(code, _, meaning) => "{meaning} ({code})"

@@ -107,6 +107,7 @@ fn add_readings(edit by_id: Map<Text, Attempt>, text: Str) {
   })
 
   for id, edit readings in by_attempt {
+    // allow(slow-guard): the order is checked just once for each attempt.
     by_id[id].readings = put_in_order(id, replace(edit readings, []))
   }
 }

@@ -7,6 +7,21 @@ import ./units
 // A bad visit holds the one fault that it's put down to.
 pub type Verdict = smooth | troubled(Fault) | failed(Fault)
 
+pub fn Verdict.word(self) -> Text {
+  match self {
+    :smooth => "smooth"
+    :troubled(_) => "troubled"
+    :failed(_) => "failed"
+  }
+}
+
+pub fn Verdict.fault(self) -> Fault? {
+  match self {
+    :smooth => none
+    :troubled(fault) | :failed(fault) => fault
+  }
+}
+
 pub type Visit { pub readonly tries: List<Assessment>, pub readonly verdict: Verdict }
   where tries.size > 0
 
