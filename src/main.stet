@@ -5,6 +5,7 @@ import json
 import system
 import ./criteria { Criteria }
 import ./input
+import ./json_report
 import ./sites
 import ./text_report
 
@@ -13,9 +14,10 @@ data Options {
   folder: cli.File,     // the folder that has the network's CSV files
   criteria: cli.File?,  // the operator's service criteria, as JSON
   visits: Bool,         // list each visit and its attempts, in place of the sites
+  as_json: Bool,        // print one JSON object on each line
 }
 
-Options is cli.Cli { folder as "FOLDER" }
+Options is cli.Cli { folder as "FOLDER", as_json as "--json" }
 
 fn read_criteria(file: cli.File?) -> Criteria {
   named = file else return Criteria {}
@@ -26,9 +28,16 @@ fn run(options: Options) -> Text {
   criteria = read_criteria(options.criteria)
   network = input.parse(source => io.read_text("{options.folder.path()}/{source.name}.csv"))
   visits = network.visits(criteria)
-  if options.visits { return text_report.of_visits(visits) }
+  if options.visits {
+    return if options.as_json {
+      json_report.of_visits(visits)
+    } else {
+      text_report.of_visits(visits)
+    }
+  }
 
-  text_report.of_sites(sites.report(network.sites, visits, criteria))
+  reports = sites.report(network.sites, visits, criteria)
+  if options.as_json { json_report.of_sites(reports) } else { text_report.of_sites(reports) }
 }
 
 fn report_error(exit_code: u8, message: Str) -> u8 {

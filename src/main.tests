@@ -5,6 +5,8 @@ const example = embed "../example/"
 const example_criteria: Str = embed "../example/criteria.json"
 const sites_output: Str = embed "../test/sites.out"
 const visits_output: Str = embed "../test/visits.out"
+const sites_json: Str = embed "../test/sites_json.out"
+const visits_json: Str = embed "../test/visits_json.out"
 
 fn with_example(scene: fn()) {
   scenarios.run(main, autostart: false, () => {
@@ -17,6 +19,8 @@ test "the example's sites and visits" with scenarios {
   with_example(() => {
     expect run_command("net") == CommandResult { stdout: sites_output }
     expect run_command("net --visits") == CommandResult { stdout: visits_output }
+    expect run_command("net --json") == CommandResult { stdout: sites_json }
+    expect run_command("net --visits --json") == CommandResult { stdout: visits_json }
   })
 }
 
