@@ -18,6 +18,8 @@ pub fn assess(
   known: Map<Text, ErrorCode>,
   criteria: Criteria,
 ) -> Assessment {
+  claim result.attempt == old attempt
+
   pace = speed.judge(timeline.charging(), attempt.connector.rated_kw, criteria.min_speed_percent)
   evidence = Evidence { attempt, timeline, pace, criteria }
   found = evidence.problems().map(problem => {

@@ -6,12 +6,22 @@ import ./groups { Groups }
 
 // Returns each visit's attempts. Visits, and the attempts in each, are in the order they began.
 pub fn join(attempts: [Attempt], criteria: Criteria) -> List<List<Attempt>> {
+  claim every id: Text {
+    result.sum(visit => occurrences(visit, id)) == occurrences(attempts, id)
+  }
+
+  claim every visit in result { visit.size > 0 }
+
   ordered = attempts.sorted_by(attempt => (attempt.began, attempt.ended, attempt.id[..]))
   var groups = Groups(ordered.size)
   link_by_identity(edit groups, ordered, :card, criteria.retry_window)
   link_by_identity(edit groups, ordered, :car, criteria.retry_window)
   link_anonymous_retries(edit groups, ordered, criteria)
   gather(ordered, groups.labels)
+}
+
+pub spec fn occurrences(attempts: [Attempt], id: Text) -> Int {
+  attempts.count(attempt => attempt.id == id)
 }
 
 type Identity = card | car
@@ -62,8 +72,18 @@ fn is_anonymous_retry(first: Attempt, next: Attempt, criteria: Criteria) -> Bool
 }
 
 fn gather(take ordered: List<Attempt>, labels: [Int]) -> List<List<Attempt>> {
+  claim every id: Text {
+    result.sum(visit => occurrences(visit, id)) == occurrences(old ordered, id)
+  }
+
+  claim every visit in result { visit.size > 0 }
+
   var visits = List<List<Attempt>>(), positions = Map<Int, Int>()
   for index, attempt in take ordered {
+    invariant every id: Text {
+      visits.sum(visit => occurrences(visit, id)) == occurrences((old ordered)[..index], id)
+    }
+
     if positions.get(labels[index]) is some(position) {
       visits[position].push(attempt)
     } else {

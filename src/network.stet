@@ -19,9 +19,21 @@ pub data Network {
 
 // Returns the visits in the order they began.
 pub fn Network.visits(self, criteria: Criteria) -> List<Visit> {
-  joining.join(@attempts, criteria).map(related => {
-    Visit(related.map(attempt => @assess(attempt, criteria)), criteria)
-  })
+  // Every attempt is in exactly one visit, and nothing else is in any.
+  claim every id: Text {
+    result.sum(visit => visit.tries.count(tried => tried.attempt.id == id))
+      == @attempts.count(attempt => attempt.id == id)
+  }
+
+  joining.join(@attempts, criteria).map(related => @judge(related, criteria))
+}
+
+fn Network.judge(self, related: [Attempt], criteria: Criteria) -> Visit {
+  claim every id: Text {
+    result.tries.count(tried => tried.attempt.id == id) == joining.occurrences(related, id)
+  }
+
+  Visit(related.map(attempt => @assess(attempt, criteria)), criteria)
 }
 
 fn Network.assess(self, attempt: Attempt, criteria: Criteria) -> Assessment {

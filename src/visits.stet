@@ -27,6 +27,7 @@ pub type Visit { pub readonly tries: List<Assessment>, pub readonly verdict: Ver
 
 pub fn Visit.new(take tries: List<Assessment>, criteria: Criteria) -> Visit {
   require tries.size > 0
+  claim result.tries == old tries
 
   verdict = verdict_of(tries, criteria)
   Visit { tries, verdict }
