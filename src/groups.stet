@@ -21,8 +21,17 @@ pub fn Groups.new(size: Size) -> Groups {
   }
 }
 
+pub spec fn Groups.keeps_together(self, earlier: Groups) -> Bool {
+  @labels.size == earlier.labels.size and every i in 0..@labels.size {
+    every j in 0..@labels.size {
+      if earlier.labels[i] == earlier.labels[j] { @labels[i] == @labels[j] }
+    }
+  }
+}
+
 pub fn Groups.merge(edit self, a: Int, b: Int) {
   claim @labels.size == (old @labels).size
+  claim @keeps_together(old self)
   claim @labels[a] == @labels[b]
   claim every i, was in old @labels {
     @labels[i] == if was == (old @labels)[a] or was == (old @labels)[b] { @labels[a] } else { was }
