@@ -6,10 +6,10 @@ import ./speed { Speed }
 import ./timeline { Stretch, Timeline }
 import ./units
 
-pub data Assessment {
-  attempt: Attempt,
-  faults: List<Fault>,
-  is_car_limited: Bool,  // It was slow only because of the car, which isn't a fault.
+pub type Assessment {
+  pub readonly attempt: Attempt,
+  pub readonly faults: List<Fault>,
+  pub readonly is_car_limited: Bool,  // It was slow only because of the car, which isn't a fault.
 }
 
 pub fn assess(
@@ -19,6 +19,21 @@ pub fn assess(
   criteria: Criteria,
 ) -> Assessment {
   claim result.attempt == old attempt
+  claim result.faults.any(fault => fault.problem.is_fatal) == not criteria.is_completed(old attempt)
+
+  // A car at its own limit is never found slow, whatever else was logged.
+  claim if speed.at_cars_limit(
+    timeline.charging(),
+    (old attempt).connector.rated_kw,
+    criteria.min_speed_percent,
+  ) {
+    every fault in result.faults { fault.problem != :slow }
+  }
+
+  // Nobody is blamed without evidence.
+  claim every fault in result.faults {
+    has_evidence(fault.problem, fault.cause, old attempt, timeline, known)
+  }
 
   pace = speed.judge(timeline.charging(), attempt.connector.rated_kw, criteria.min_speed_percent)
   evidence = Evidence { attempt, timeline, pace, criteria }
@@ -29,9 +44,34 @@ pub fn assess(
   Assessment { attempt, faults: found, is_car_limited: pace is :car_limited }
 }
 
+spec fn has_evidence(
+  problem: Problem,
+  cause: Cause,
+  attempt: Attempt,
+  timeline: Timeline,
+  known: Map<Text, ErrorCode>,
+) -> Bool {
+  match cause {
+    :error(code, party, _) => attempt.error_codes.has(code)
+      and known.get(code) is some(entry)
+      and entry.party == party
+      and entry.explains.has(problem.criterion)
+    :grid_restriction => any stretch in timeline.stretches { stretch.grid_limit is not none }
+    :car_limit => any stretch in timeline.stretches { stretch.car_limit() is not none }
+    :low_output => any stretch in timeline.stretches {
+      stretch.requested_kw is some(requested) and stretch.kw < requested
+    }
+    :unexplained(_) => true
+  }
+}
+
 type Evidence { attempt: read Attempt, timeline: read Timeline, pace: Speed, criteria: Criteria }
+  claim @pace
+    == speed.judge(@timeline.charging(), @attempt.connector.rated_kw, @criteria.min_speed_percent)
 
 fn Evidence.problems(self) -> List<Problem> {
+  claim if result.has(:slow) { @pace is :grid_limited | :slow }
+
   if @attempt.energy() == 0 { return [:no_start] }
 
   var problems = List<Problem>()
@@ -56,6 +96,9 @@ fn Evidence.waited_too_long(self, is_excused: fn(Stretch) -> Bool) -> Bool {
 // A limit that accounts for the whole problem comes before the error codes, because a charger that
 // is starved of power logs errors of its own.
 fn Evidence.cause(self, problem: Problem, known: Map<Text, ErrorCode>) -> Cause {
+  proved require problem != :slow or @pace is :grid_limited | :slow
+  claim has_evidence(problem, result, @attempt, @timeline, known)
+
   if @limit_behind(problem) is some(cause) { return cause }
   if faults.logged_cause(@attempt.error_codes, known, problem.criterion) is some(cause) {
     return cause
@@ -81,7 +124,8 @@ fn Evidence.limit_behind(self, problem: Problem) -> Cause? {
 }
 
 fn Evidence.waited_for_grid(self) -> Bool {
-  not @waited_too_long(stretch => stretch.is_car_paused() or stretch.is_grid_off())
+  @timeline.waiting().any(stretch => stretch.is_grid_off())
+    and not @waited_too_long(stretch => stretch.is_car_paused() or stretch.is_grid_off())
 }
 
 // Whether the connector's full power would have delivered enough in the same time.

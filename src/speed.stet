@@ -8,9 +8,39 @@ pub type Speed =
   | grid_limited  // Too slow for the car, but fast enough for what the grid allowed.
   | slow
 
+// At every moment, the car got the required share of what it asked for, or of what its model can
+// take, or of all that the connector has.
+pub spec fn at_cars_limit(charging: [Stretch], rated: Power, share: Percent) -> Bool {
+  every stretch in charging {
+    reaches(stretch.kw, stretch.requested_kw, share)
+      or reaches(stretch.kw, stretch.model_limit, share)
+      or reaches(stretch.kw, rated, share)
+  }
+}
+
+spec fn reaches(kw: Power, limit: Power?, share: Percent) -> Bool {
+  limit is some(most) and 100 * kw.units >= share * most.units
+}
+
 // `share` is how much of the possible energy is enough. The car's limit is tried before the grid's,
 // so a restriction that the car would never have felt does no harm.
 pub fn judge(charging: [Stretch], rated: Power, share: Percent) -> Speed {
+  claim if at_cars_limit(charging, rated, share) { result is :full | :car_limited }
+  claim if result is :slow {
+    any stretch in charging {
+      stretch.length > 0s and stretch.kw < all_allow(stretch, rated)
+    }
+  }
+
+  // A limit is given as the reason only if it was below the connector's power at some point.
+  claim if result is :car_limited {
+    any stretch in charging { stretch.car_limit() is some(limit) and limit < rated }
+  }
+
+  claim if result is :grid_limited {
+    any stretch in charging { stretch.grid_limit is some(limit) and limit < rated }
+  }
+
   if charging.sum(stretch => surplus(stretch, rated, share)) >= 0 {
     :full
   } else if charging.sum(stretch => surplus(stretch, car_allows(stretch, rated), share)) >= 0 {

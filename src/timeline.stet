@@ -24,8 +24,9 @@ pub fn Stretch.car_limit(self) -> Power? {
 pub fn Stretch.is_grid_off(self) -> Bool { @grid_limit == 0 }
 pub fn Stretch.is_car_paused(self) -> Bool { @car_limit() == 0 }
 
-// Covers the whole attempt, in order.
-pub type Timeline { stretches: List<Stretch> }
+// Covers the whole attempt, in order. A change at its very end makes a stretch of no length.
+pub type Timeline { pub readonly stretches: List<Stretch> }
+  claim @stretches.size > 0
 
 pub fn Timeline.new(attempt: Attempt, curve: [vehicles.Step], schedule: Schedule) -> Timeline {
   var starts = schedule.changes_in(attempt.began, attempt.ended)
