@@ -12,6 +12,19 @@ pub type Outlook = at_best | at_worst
 
 // Returns none if there are no visits to go by.
 pub fn grade(visits: [Visit], outlook: Outlook, criteria: Criteria) -> Grade? {
+  claim (result is none) == visits.is_empty()
+
+  // Only a visit with a fault that counts costs anything, and it never costs more than one visit.
+  claim if result is some(given) {
+    (given.score.units + 1) * visits.size
+      > 10_000 * visits.count(visit => is_blameless(visit, outlook))
+  }
+
+  // A visit that the site lost costs all of one visit.
+  claim if result is some(given) {
+    given.score.units * visits.size <= 10_000 * visits.count(visit => not is_lost_by_site(visit))
+  }
+
   if visits.is_empty() { return none }
 
   kept = visits.sum(visit => 100 - penalty(visit, outlook, criteria))
@@ -21,8 +34,23 @@ pub fn grade(visits: [Visit], outlook: Outlook, criteria: Criteria) -> Grade? {
   Grade { letter: letter_for(score, criteria.grades), score }
 }
 
+spec fn is_lost_by_site(visit: Visit) -> Bool {
+  visit.verdict is :failed(fault) and fault.cause.party() == :site
+}
+
+spec fn is_blameless(visit: Visit, outlook: Outlook) -> Bool {
+  every tried in visit.tries {
+    every fault in tried.faults {
+      if fault.cause.party() is some(party) { party != :site } else { outlook == :at_best }
+    }
+  }
+}
+
 // A visit that another party lost still counts as troubled if the site did something else wrong.
 fn penalty(visit: Visit, outlook: Outlook, criteria: Criteria) -> Percent {
+  claim if is_blameless(visit, outlook) { result == 0 }
+  claim if is_lost_by_site(visit) { result == 100 }
+
   if visit.verdict is :failed(fault) and counts(fault, outlook) { return 100 }
   if visit.has_fault(fault => counts(fault, outlook)) {
     criteria.troubled_weight_percent

@@ -25,13 +25,28 @@ pub fn Network.visits(self, criteria: Criteria) -> List<Visit> {
       == @attempts.count(attempt => attempt.id == id)
   }
 
+  claim every visit in result { is_fair(visit, criteria) }
+
   joining.join(@attempts, criteria).map(related => @judge(related, criteria))
+}
+
+// A visit with a failed try isn't smooth, and one with a completed charge isn't lost.
+spec fn is_fair(visit: Visit, criteria: Criteria) -> Bool {
+  every tried in visit.tries {
+    if criteria.is_completed(tried.attempt) {
+      visit.verdict is not :failed(_)
+    } else {
+      visit.verdict is not :smooth
+    }
+  }
 }
 
 fn Network.judge(self, related: [Attempt], criteria: Criteria) -> Visit {
   claim every id: Text {
     result.tries.count(tried => tried.attempt.id == id) == joining.occurrences(related, id)
   }
+
+  claim is_fair(result, criteria)
 
   Visit(related.map(attempt => @assess(attempt, criteria)), criteria)
 }

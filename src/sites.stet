@@ -23,14 +23,50 @@ pub data ConnectorLosses { connector: Text, lost_visits: Int = 0, causes: List<C
 // Reports on every site that was visited or is in `names`, in order of name. A site that's offline
 // records no attempts, and shouldn't vanish from the report for that.
 pub fn report(names: [Text], visits: [Visit], criteria: Criteria) -> List<SiteReport> {
+  claim every visit in visits { result.any(summary => summary.site == visit.site()) }
+  claim every summary in result { counts_losses_once(summary, visits) }
+
+  by_site = group_by_site(names, visits)
+  var summaries = List<SiteReport>()
+  for site, its_visits in by_site {
+    invariant every summary in summaries { counts_losses_once(summary, visits) }
+    invariant every name, _ in by_site {
+      _rest.has(name) or summaries.any(summary => summary.site == name)
+    }
+
+    summaries.push(summarize(site, its_visits, criteria))
+  }
+
+  summaries.sort_by(summary => summary.site[..])
+  summaries
+}
+
+spec fn counts_losses_once(summary: SiteReport, visits: [Visit]) -> Bool {
+  lost = visits.count(visit => visit.site() == summary.site and visit.verdict is :failed(_))
+  summary.failed == lost and summary.causes.sum(losses => losses.lost_visits) == lost
+}
+
+fn group_by_site(names: [Text], visits: [Visit]) -> Map<Text, List<Visit>> {
+  claim every visit in visits { result.has(visit.site()) }
+  claim every site, group in result { group == visits.filter(visit => visit.site() == site) }
+
   var by_site = visits.group_by(visit => Text(visit.site()))
-  for name in names { _ = by_site.get_or_insert(name, []) }
+  for name in names {
+    invariant every visit in visits { by_site.has(visit.site()) }
+    invariant every site, group in by_site { group == visits.filter(visit => visit.site() == site) }
+
+    _ = by_site.get_or_insert(name, [])
+  }
+
   by_site
-    .map((site, its_visits) => summarize(site, its_visits, criteria))
-    .sorted_by(summary => summary.site[..])
 }
 
 fn summarize(site: Str, visits: [Visit], criteria: Criteria) -> SiteReport {
+  claim result.site == site
+  claim result.failed == visits.count(visit => visit.verdict is :failed(_))
+  claim result.smooth + result.troubled + result.failed == visits.size
+  claim result.causes.sum(losses => losses.lost_visits) == result.failed
+
   SiteReport {
     site,
     smooth: visits.count(visit => visit.verdict is :smooth),
@@ -45,14 +81,20 @@ fn summarize(site: Str, visits: [Visit], criteria: Criteria) -> SiteReport {
 }
 
 fn losses_by_cause(visits: [Visit]) -> List<CauseLosses> {
+  claim result.sum(losses => losses.lost_visits)
+    == visits.count(visit => visit.verdict is :failed(_))
+
   var counts = Map<Cause, Int>()
-  for visit in visits {
+  for index, visit in visits {
+    invariant counts.values().sum() == visits[..index].count(seen => seen.verdict is :failed(_))
+
     if visit.verdict is :failed(fault) { counts.increment(fault.cause) }
   }
 
-  counts
-    .map((cause, lost_visits) => CauseLosses { cause, lost_visits })
-    .sorted_by(losses => -losses.lost_visits)
+  var ranked = counts.map((cause, lost_visits) => CauseLosses { cause, lost_visits })
+  prove ranked.sum(losses => losses.lost_visits) == counts.values().sum()
+  ranked.sort_by(losses => -losses.lost_visits)
+  ranked
 }
 
 fn losses_by_connector(visits: [Visit]) -> List<ConnectorLosses> {

@@ -24,10 +24,20 @@ pub fn Verdict.fault(self) -> Fault? {
 
 pub type Visit { pub readonly tries: List<Assessment>, pub readonly verdict: Verdict }
   where tries.size > 0
+  claim (@verdict is :smooth) == @tries.all(tried => tried.faults.is_empty())
+  claim if @verdict.fault() is some(main) { @tries.any(tried => tried.faults.has(main)) }
+
+  // An unexplained failure never hides behind the fault of a party other than the site.
+  claim if @verdict is :failed(main) and not (main.is_sites() or main.is_unexplained()) {
+    every tried in @tries {
+      every fault in tried.faults { not (fault.problem.is_fatal and fault.is_unexplained()) }
+    }
+  }
 
 pub fn Visit.new(take tries: List<Assessment>, criteria: Criteria) -> Visit {
   require tries.size > 0
   claim result.tries == old tries
+  claim (result.verdict is :failed(_)) == not got_a_charge(old tries, criteria)
 
   verdict = verdict_of(tries, criteria)
   Visit { tries, verdict }
