@@ -4,7 +4,7 @@ import ./criteria { Criteria }
 import ./faults { Cause, ErrorCode, Fault, Problem }
 import ./speed { Speed }
 import ./timeline { Stretch, Timeline }
-import ./units
+import ./units { Power }
 
 pub type Assessment {
   pub readonly attempt: Attempt,
@@ -117,8 +117,7 @@ fn Evidence.limit_behind(self, problem: Problem) -> Cause? {
     :late_start if @waited_for_grid() => :grid_restriction
     :slow if @pace is :grid_limited => :grid_restriction
     :interrupted if @timeline.ends_with_grid_off() => :grid_restriction
-    :too_little if @pace is :grid_limited and @had_time_for_a_charge() => :grid_restriction
-    :too_little if @pace is :car_limited and @had_time_for_a_charge() => :car_limit
+    :too_little => @limit_behind_small_charge()
     else => none
   }
 }
@@ -128,11 +127,33 @@ fn Evidence.waited_for_grid(self) -> Bool {
     and not @waited_too_long(stretch => stretch.is_car_paused() or stretch.is_grid_off())
 }
 
-// Whether the connector's full power would have delivered enough in the same time.
-fn Evidence.had_time_for_a_charge(self) -> Bool {
+// A limit is the reason only if the connector's full power would have been enough in that time.
+fn Evidence.limit_behind_small_charge(self) -> Cause? {
+  claim match result {
+    some(:car_limit) => any stretch in @timeline.charging() { stretch.car_limit() is not none }
+    some(:grid_restriction) => any stretch in @timeline.charging() {
+      stretch.grid_limit is not none
+    }
+    some(_) => false
+    none => true
+  }
+
   rated = @attempt.connector.rated_kw
-  possible = @timeline.charging().sum(stretch => units.energy(rated, stretch.length))
-  possible >= units.from_kwh(@criteria.min_kwh)
+  if @falls_short_at(_ => rated) { return none }
+  if @pace is :car_limited or @falls_short_at(stretch => speed.car_allows(stretch, rated)) {
+    return :car_limit
+  }
+
+  if @pace is :grid_limited or @falls_short_at(stretch => speed.all_allow(stretch, rated)) {
+    return :grid_restriction
+  }
+
+  none
+}
+
+fn Evidence.falls_short_at(self, power: fn(Stretch) -> Power) -> Bool {
+  possible = @timeline.charging().sum(stretch => units.energy(power(stretch), stretch.length))
+  possible < units.from_kwh(@criteria.min_kwh)
 }
 
 // A model's curve is no proof that this car wanted more, since its battery may have been cold.

@@ -85,3 +85,10 @@ test "a limit explains a tiny charge only if there was time for more" {
   expect faults_of(Attempt { ..charge("a", kw: 50), ended: at(5s) }, model_kw: 50)
     == "too_little:nobody"
 }
+
+test "a limit explains a tiny charge even if its speed passed" {
+  brief = Attempt { ..charge("a", kw: 85), ended: at(20s) }.logging(["hot"])
+  expect faults_of(brief, model_kw: 85) == "too_little:vehicle"
+  expect faults_of(brief, [limit(0m, 1h, 85)]) == "too_little:grid"
+  expect faults_of(brief) == "too_little:site"
+}

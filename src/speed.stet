@@ -52,11 +52,11 @@ pub fn judge(charging: [Stretch], rated: Power, share: Percent) -> Speed {
   }
 }
 
-fn car_allows(stretch: Stretch, rated: Power) -> Power {
+pub fn car_allows(stretch: Stretch, rated: Power) -> Power {
   min(rated, stretch.car_limit() else rated)
 }
 
-fn all_allow(stretch: Stretch, rated: Power) -> Power {
+pub fn all_allow(stretch: Stretch, rated: Power) -> Power {
   min(car_allows(stretch, rated), stretch.grid_limit else rated)
 }
 
