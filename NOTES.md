@@ -18,3 +18,22 @@
 4. Slow charging that the car's own limit explains never counts against the site.
 5. A failure that nothing explains is shown as unexplained, and nobody is blamed for it.
 6. Every lost visit is in its site's report, under one cause, with the connectors that failed.
+
+## Other rules
+- Two cars that charge on one card at the same site and time are one visit.
+- An attempt with no readings didn't start. An `unknown` ending isn't a normal one.
+- A driver who gives up isn't blamed for it. Only an error code can blame a driver.
+- Time in which the car asks for no power doesn't make a start late.
+- Time after the car last took or asked for power is parking, and doesn't count for speed, unless a
+  grid outage cut the car off.
+- A car's limit is the lower of its request and its model's curve. With no battery level, the curve's
+  peak applies. A model that isn't in vehicles.csv has no curve.
+- Slow charging under a grid restriction makes a visit troubled, and is the grid's responsibility.
+  Where restrictions overlap, the lowest applies. One ends just before its `until`.
+- A charge that a limit kept under `min_kwh` is the car's or the grid's responsibility.
+- A visit is put down to its last fault of the site's, or else its last unexplained one, or else its
+  last. For a lost visit, late starts and slow charging aren't candidates.
+- A visit that another party lost costs the site a troubled visit if the site also had a fault in it.
+- Scores and energy are rounded down. Reports give times in UTC, and no cards or car ids.
+- Records that contradict each other stop the run. An exact repeat of a reading is ignored.
+- Power is 0 to 10,000 kW, with up to three decimals, so a car that feeds the grid is refused.
