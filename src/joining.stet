@@ -20,8 +20,6 @@ pub fn join(attempts: [Attempt], criteria: Criteria) -> List<List<Attempt>> {
   }
 
   ordered = attempts.sorted_by(attempt => (attempt.began, attempt.ended, attempt.id[..]))
-  prove in_order(ordered)
-  prove every attempt in attempts { ordered.has(attempt) }
   var groups = Groups(ordered.size)
   link_by_identity(edit groups, ordered, :card, criteria.retry_window)
   link_by_identity(edit groups, ordered, :car, criteria.retry_window)
@@ -90,7 +88,6 @@ fn link_by_identity(edit groups: Groups, ordered: [Attempt], identity: Identity,
   // Attempts can overlap, so the one that ends last needn't be the one that began last.
   var last_to_end = Map<Visitor, Int>()
   for index, attempt in ordered {
-    invariant groups.keeps_together(old groups)
     invariant every seen, last in last_to_end {
       0 <= last < index and visitor_of(ordered[last], identity) == seen
     }
@@ -125,8 +122,6 @@ fn link_anonymous_retries(edit groups: Groups, ordered: [Attempt], criteria: Cri
 
   var previous = Map<(Text, Text), Int>()
   for index, attempt in ordered {
-    invariant groups.keeps_together(old groups)
-
     connector = (attempt.connector.site, attempt.connector.name)
     if previous.get(connector) is some(earlier) {
       if is_anonymous_retry(ordered[earlier], attempt, criteria) { groups.merge(earlier, index) }

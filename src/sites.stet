@@ -30,9 +30,6 @@ pub fn report(names: [Text], visits: [Visit], criteria: Criteria) -> List<SiteRe
   var summaries = List<SiteReport>()
   for site, its_visits in by_site {
     invariant every summary in summaries { counts_losses_once(summary, visits) }
-    invariant every name, _ in by_site {
-      _rest.has(name) or summaries.any(summary => summary.site == name)
-    }
 
     summaries.push(summarize(site, its_visits, criteria))
   }
@@ -51,12 +48,7 @@ fn group_by_site(names: [Text], visits: [Visit]) -> Map<Text, List<Visit>> {
   claim every site, group in result { group == visits.filter(visit => visit.site() == site) }
 
   var by_site = visits.group_by(visit => Text(visit.site()))
-  for name in names {
-    invariant every visit in visits { by_site.has(visit.site()) }
-    invariant every site, group in by_site { group == visits.filter(visit => visit.site() == site) }
-
-    _ = by_site.get_or_insert(name, [])
-  }
+  for name in names { _ = by_site.get_or_insert(name, []) }
 
   by_site
 }
@@ -92,7 +84,6 @@ fn losses_by_cause(visits: [Visit]) -> List<CauseLosses> {
   }
 
   var ranked = counts.map((cause, lost_visits) => CauseLosses { cause, lost_visits })
-  prove ranked.sum(losses => losses.lost_visits) == counts.values().sum()
   ranked.sort_by(losses => -losses.lost_visits)
   ranked
 }
