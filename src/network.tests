@@ -1,17 +1,20 @@
 // These follow generated charges from the records to the verdict.
-import ./attempts { Reading }
+import ./attempts { Ending, Reading }
 import ./grades
 import ./grid { Restriction }
+import ./json_report
 import ./samples { at, charge, known_codes }
-import ./units { Kilowatts, Percent }
+import ./units { Kilowatts, Percent, Power }
 
 type Minute = Int where 0 <= it < 30
 type Kw = Int where 1 <= it <= 120
 
 // A charge of half an hour on a connector of 100 kW, whose charger logs that it overheated. The
-// battery reaches 80% at minute `taper`, where the car's limit and the power both change.
+// battery reaches 80% at minute `taper`, where the car's limit and the power both change. The level
+// is reported then and at the start, and the readings at the minutes in `blanks` leave it out.
 data Story {
   taper: Minute,
+  blanks: List<Minute>,
   car: (Kw, Kw),
   delivered: (Kw, Kw),
   restrictions: List<(Minute, Minute, Kw)>,
@@ -19,11 +22,17 @@ data Story {
 
 fn Story.visit(self, criteria: Criteria) -> Visit {
   var readings = List<Reading>()
-  if @taper > 0 {
-    readings.push(Reading { at: at(0m), kw: Kilowatts(@delivered.0), battery_percent: 20 })
+  for minute in 0..30 {
+    kw = Kilowatts(if minute < @taper { @delivered.0 } else { @delivered.1 })
+    if minute == @taper {
+      readings.push(Reading { at: at(minute * 1m), kw, battery_percent: 80 })
+    } else if minute == 0 {
+      readings.push(Reading { at: at(0m), kw, battery_percent: 20 })
+    } else if @blanks.has(minute) {
+      readings.push(Reading { at: at(minute * 1m), kw })
+    }
   }
 
-  readings.push(Reading { at: at(@taper * 1m), kw: Kilowatts(@delivered.1), battery_percent: 80 })
   var records = Network {
     attempts: [Attempt { ..charge("a"), model: "Kona", readings, error_codes: ["hot"] }],
     error_codes: known_codes,
@@ -67,4 +76,105 @@ test "a car that follows its own curve costs the site nothing" (story: Story, sh
   criteria = Criteria { min_speed_percent: share, min_kwh: each(0.5, 50) }
   visit = Story { ..story, delivered: story.car }.visit(criteria)
   expect grades.grade([visit], :at_worst, criteria)?.score == 100
+}
+
+// What a reading says of the battery. A repeat before the attempt's first level says nothing.
+type Level = reported(Percent) | repeated | blank
+
+data Sample { minutes_later: Minute, kw: Kw?, requested_kw: Kw?, level: Level }
+data Try { samples: List<Sample>, ending: Ending }
+
+// One driver's tries, back to back, on a charger that logs that it overheated.
+data Stop { tries: List<Try>, restrictions: List<(Minute, Minute, Kw?)> }
+
+fn power(kw: Kw?) -> Power { Kilowatts(kw else 0) }
+
+fn Try.attempt(self, id: Str, began: Moment, gives_repeats: Bool) -> Attempt {
+  var readings = List<Reading>(), last: Percent? = none, now = began
+  for sample in @samples {
+    now += sample.minutes_later * 1m
+    if sample.level is :reported(level) { last = level }
+    is_given = sample.level is :reported(_) or (sample.level is :repeated and gives_repeats)
+    readings.push(Reading {
+      at: now,
+      kw: power(sample.kw),
+      battery_percent: if is_given { last } else { none },
+      requested_kw: sample.requested_kw.map(kw => power(kw)),
+    })
+
+    now += 1m
+  }
+
+  Attempt {
+    ..charge(id),
+    began,
+    ended: now,
+    ending: @ending,
+    model: "Kona",
+    error_codes: ["hot"],
+    readings,
+  }
+}
+
+fn Stop.records(self, gives_repeats: Bool) -> Network {
+  var records = Network { attempts: [], error_codes: known_codes }
+  for index, tried in @tries {
+    began = records.attempts.last()?.ended else at(0m)
+    records.attempts.push(tried.attempt("{index}", began, gives_repeats))
+  }
+
+  records.curves["Kona"] = [
+    vehicles.Step { current: :dc, from_percent: 2, max_kw: 40 },
+    vehicles.Step { current: :dc, from_percent: 20, max_kw: 90 },
+    vehicles.Step { current: :dc, from_percent: 80, max_kw: 10 },
+    vehicles.Step { current: :dc, from_percent: 100, max_kw: 0 },
+  ]
+  records.restrictions["Utrecht"] = Schedule(@restrictions.map(((from, until, kw)) => {
+    Restriction { from: at(from * 1m), until: at(until * 1m), max_kw: power(kw) }
+  }))
+
+  records
+}
+
+// The request and the model's limit at one moment, from the attempt's own readings so far.
+fn model_limits(attempt: Attempt, moment: Moment) -> (Power?, Power?) {
+  so_far = attempt.readings.filter(reading => reading.at <= moment)
+  limit: Power? = match so_far.filter_map(reading => reading.battery_percent).last() {
+    none => 90
+    some(0..=1) => none
+    some(2..=19) => 40
+    some(20..=79) => 90
+    some(80..=99) => 10
+    some(_) => 0
+  }
+
+  (so_far.last()?.requested_kw, limit)
+}
+
+test "the car's limits at each minute agree with a plain model" (stop: Stop) {
+  records = stop.records(gives_repeats: true)
+  for attempt in records.attempts {
+    var now = attempt.began
+    for stretch in records.timeline(attempt).stretches {
+      for _ in 0..stretch.length / 1m {
+        expect (stretch.requested_kw, stretch.model_limit) == model_limits(attempt, now)
+        now += 1m
+      }
+    }
+
+    expect now == attempt.ended
+  }
+}
+
+test "leaving out a repeated level changes no verdict, cause or grade" (
+  stop: Stop,
+  share: Percent,
+) {
+  criteria = Criteria { min_speed_percent: share, min_kwh: each(0.5, 50) }
+  full = stop.records(gives_repeats: true).visits(criteria)
+  sparse = stop.records(gives_repeats: false).visits(criteria)
+  expect json_report.of_visits(sparse) == json_report.of_visits(full)
+  for outlook in grades.Outlook.all {
+    expect grades.grade(sparse, outlook, criteria) == grades.grade(full, outlook, criteria)
+  }
 }
