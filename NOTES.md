@@ -10,6 +10,9 @@
   across plugs could hide one driver's lost visit behind another's charge.
 - **Is a grid restriction per connector or per site?** We take it as the most that each connector of
   the site may deliver. A budget that connectors share has to be divided before it's supplied.
+- **What can a car take below its curve's first step?** We take it that the model's limit is unknown
+  for as long as such a level holds, so the car can be found slow even at its curve's peak. Using
+  the peak there would excuse it. A curve that starts at 0% avoids the question.
 
 ## Rules that must always hold
 1. Every attempt belongs to exactly one visit.
@@ -18,6 +21,8 @@
 4. Slow charging that the car's own limit explains never counts against the site.
 5. A failure that nothing explains is shown as unexplained, and nobody is blamed for it.
 6. Every lost visit is in its site's report, under one cause, with the connectors that failed.
+7. Leaving out a battery level that only repeats the attempt's last reported one never changes a
+   verdict, a cause or a grade.
 
 ## Other rules
 - Two cars that charge on one card at the same site and time are one visit.
@@ -26,8 +31,8 @@
 - Time in which the car asks for no power doesn't make a start late.
 - Time after the car last took or asked for power is parking, and doesn't count for speed, unless a
   grid outage cut the car off.
-- A car's limit is the lower of its request and its model's curve. With no battery level, the curve's
-  peak applies. A model that isn't in vehicles.csv has no curve.
+- A car's limit is the lower of its request and its model's curve. A model that isn't in
+  vehicles.csv has no curve.
 - Slow charging under a grid restriction makes a visit troubled, and is the grid's responsibility.
   Where restrictions overlap, the lowest applies. One ends just before its `until`.
 - A charge that a limit kept under `min_kwh` is the car's or the grid's responsibility.
@@ -35,5 +40,6 @@
   last. For a lost visit, late starts and slow charging aren't candidates.
 - A visit that another party lost costs the site a troubled visit if the site also had a fault in it.
 - Scores and energy are rounded down. Reports give times in UTC, and no cards or car ids.
-- Records that contradict each other stop the run. An exact repeat of a reading is ignored.
+- Records that contradict each other stop the run. An exact repeat of a reading is ignored, but two
+  readings at one moment contradict each other even if one only leaves the battery level blank.
 - Power is 0 to 10,000 kW, with up to three decimals, so a car that feeds the grid is refused.

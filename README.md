@@ -33,6 +33,15 @@ between its cells uses a decimal comma.
 | vehicles.csv | model, current, from_percent, max_kw: the steps of each model's charging curve |
 | restrictions.csv | site, from, until, max_kw (for each connector, and 0 for an outage) |
 
+The battery level picks the step of the model's curve. A reported level holds until the same
+attempt's next reported level in time, higher or lower, or until the attempt ends. Before an
+attempt's first level, the curve's peak applies, and no level passes to another attempt. Levels
+aren't estimated between reports, so a car that slows down long after its last reported level can
+still be found slow.
+
+A blank request means that we don't know what the car asked for. An earlier request doesn't hold
+through it.
+
 ## The criteria
 A criteria file may set any of these. Times are in seconds.
 
@@ -73,7 +82,7 @@ These hold for every call that returns.
 - A visit with a try that wasn't completed is never smooth, and one with a completed charge never
   failed.
 - A car that gets the required share of its own limit all the time that it charges is never found
-  slow, whatever was logged.
+  slow, whatever was logged. Finding that limit from the readings and the curve is only tested.
 - A fault is blamed on someone only with evidence: a logged code that explains it, a known limit of
   the grid or the car during the attempt, or a request for more power than was given.
 - A lost visit with an unexplained failed try is put down to the site or left unexplained, and never
@@ -85,6 +94,7 @@ These hold for every call that returns.
 ## What's only tested
 - Against plain models: that unrelated attempts stay apart, joining anonymous tries, finding the
   limits that applied at each moment, and whether the grid accounts for slow charging.
+- On generated visits: that leaving out a repeated battery level changes no verdict, cause or grade.
 - By examples: adding up energy, the start and completion criteria, telling parking from charging,
   the letters, the list of connectors, reading CSV and printing.
 

@@ -14,7 +14,8 @@ pub table Ending | is_normal: Bool {
   unknown        | false
 }
 
-// A meter reading, which holds until the next one or the end of the attempt.
+// A meter reading, which holds until the next one or the end of the attempt. Its battery level goes
+// on holding through later readings that have none, but its request doesn't.
 pub data Reading {
   at: Moment,
   kw: Power,

@@ -1,7 +1,7 @@
 // Lines up an attempt's readings with the limits of its car and of the grid.
 import ./attempts { Attempt, Reading }
 import ./grid { Schedule }
-import ./units { Power }
+import ./units { Percent, Power }
 import ./vehicles
 
 pub type Length = Duration where it >= 0s
@@ -35,14 +35,17 @@ pub fn Timeline.new(attempt: Attempt, curve: [vehicles.Step], schedule: Schedule
   starts.sort()
   starts.dedup()
 
-  var stretches = List<Stretch>()
+  var stretches = List<Stretch>(), battery: Percent? = none
   for index, start in starts {
     reading = reading_at(attempt.readings, start)
+
+    // Every reading starts a stretch, so this is the last level that was reported.
+    battery = reading.battery_percent else battery
     stretches.push(Stretch {
       length: (starts.get(index + 1) else attempt.ended) - start,
       kw: reading.kw,
       requested_kw: reading.requested_kw,
-      model_limit: vehicles.limit(curve, attempt.connector.current, reading.battery_percent),
+      model_limit: vehicles.limit(curve, attempt.connector.current, battery),
       grid_limit: schedule.limit_at(start),
     })
   }
