@@ -4,9 +4,9 @@ set -e
 
 mkdir net
 cd net
-printf 'site,connector,current,rated_kw\nEde,1,dc,100\nEde,2,dc,100\nEpe,1,ac,11\n' > connectors.csv
+printf 'site,connector,current,rated_kw\nEde,1,dc,100\nEde,2,dc,100\nEpe,1,ac,11\nErp,1,dc,100\n' > connectors.csv
 printf 'code,party,explains,meaning\nlock,site,start,no lock\n' > error_codes.csv
-printf 'model,current,from_percent,max_kw\nLeaf,dc,0,46\n' > vehicles.csv
+printf 'model,current,from_percent,max_kw\nLeaf,dc,0,46\nLeaf,dc,80,20\n' > vehicles.csv
 echo 'site,from,until,max_kw' > restrictions.csv
 echo 'attempt,site,connector,began,ended,ending,card,car,model,error_codes' > attempts.csv
 echo 'attempt,at,kw,battery_percent,requested_kw' > power.csv
@@ -30,6 +30,10 @@ awk '
       print "long", at(s), "4,," >> "power.csv"
       print "Epe", at(s), at(s + 1), 4 >> "restrictions.csv"
     }
+
+    # Another reports its battery level only in the first of its readings, which is the last row.
+    attempt("full", "Erp,1", 0, 80000, "driver,,,Leaf,")
+    for (s = 79999; s >= 0; s--) print "full", at(s), 20, (s == 0 ? 85 : ""), "" >> "power.csv"
   }'
 cd ..
 
@@ -38,6 +42,7 @@ diff - out <<'END'
 Site  Grade  Score   Smooth  Troubled  Failed  With unexplained
 Ede   E      50.00    20000     20000   20000             20000
 Epe   A      100.00       0         1       0                 0
+Erp   A      100.00       1         0       0                 0
 
 Ede: lost visits by cause
   20000  no lock (lock) [site]
