@@ -44,11 +44,42 @@ fn are_in_order(readings: [Reading], began: Moment, ended: Moment) -> Bool {
 pub fn Attempt.is_anonymous(self) -> Bool { @card is none and @car is none }
 
 pub fn Attempt.energy(self) -> Energy {
+  claim result == @instants().sum(instant => @watts_at(instant))
+
   var total: Energy = 0
   for index, reading in @readings {
+    invariant total
+      == range_list(@began.micros(), @start_of(index)).sum(instant => @watts_at(instant))
+
     until = @readings.get(index + 1)?.at else @ended
+    prove every instant in reading.at.micros()..until.micros() {
+      @latest_reading(instant) == reading
+    }
+
+    proof sum_bounds(
+      range_list(reading.at.micros(), until.micros()),
+      instant => @watts_at(instant),
+      reading.kw.units,
+      reading.kw.units,
+    )
     total += units.energy(reading.kw, until - reading.at)
   }
 
   total
+}
+
+// Claims describe an attempt one microsecond at a time, straight from its readings. An `instant` is
+// a moment in microseconds, so watts that are added up over instants make microjoules.
+pub spec fn Attempt.instants(self) -> [Int] { range_list(@began.micros(), @ended.micros()) }
+
+pub spec fn Attempt.latest_reading(self, instant: Int) -> Reading? {
+  @readings.last_where(reading => reading.at.micros() <= instant)
+}
+
+pub spec fn Attempt.watts_at(self, instant: Int) -> Int {
+  @latest_reading(instant)?.kw.units else 0
+}
+
+spec fn Attempt.start_of(self, index: Int) -> Int {
+  (@readings.get(index)?.at else @ended).micros()
 }
