@@ -6,33 +6,144 @@ pub data Restriction { from: Moment, until: Moment, max_kw: Power }
 
 // One site's restrictions, as the moments at which its limit changes.
 pub type Schedule { changes: List<Change> }
+  claim every j in 0..@changes.size {
+    every i in 0..j { @changes[i].at < @changes[j].at }
+  }
 
 data Change { at: Moment, limit: Power? }
 
 // Restrictions may come in any order. Where they overlap, the lowest applies.
 pub fn Schedule.new(restrictions: [Restriction]) -> Schedule {
+  claim every instant: Int {
+    is_lowest(result.limit_in_force(instant), restrictions, instant)
+  }
+
+  moments = edges(restrictions)
+  starting = restrictions.group_by(period => period.from)
+  prove every period in restrictions {
+    starting.get(period.from) is some(periods) and periods.has(period)
+  }
+
+  prove every at, periods in starting {
+    every period in periods { restrictions.has(period) and period.from == at }
+  }
+
+  var in_force = List<Restriction>(), changes = List<Change>()
+  for index, at in moments {
+    invariant changes.size == index
+    invariant every period in in_force {
+      restrictions.has(period) and index > 0 and period.from <= moments[index - 1]
+    }
+
+    invariant every period in restrictions {
+      if index > 0 and period.covers(moments[index - 1].micros()) { in_force.has(period) }
+    }
+
+    invariant every i in 0..index { changes[i].at == moments[i] }
+    invariant every change in changes { is_lowest(change.limit, restrictions, change.at.micros()) }
+
+    prove every period in restrictions {
+      if period.from < at { index > 0 and period.from <= moments[index - 1] }
+    }
+
+    if starting.get(at) is some(periods) { in_force.extend(periods) }
+    prove every period in restrictions {
+      if period.covers(at.micros()) { in_force.has(period) }
+    }
+
+    in_force.retain(period => at < period.until)
+    prove every period in restrictions {
+      if period.covers(at.micros()) { in_force.has(period) }
+    }
+
+    prove every period in in_force { restrictions.has(period) and period.covers(at.micros()) }
+    limit = in_force.min_by(period => period.max_kw)?.max_kw
+    prove is_lowest(limit, restrictions, at.micros())
+    changes.push(Change { at, limit })
+  }
+
+  prove every period in restrictions {
+    (any change in changes { change.at == period.from })
+      and any change in changes { change.at == period.until }
+  }
+
+  schedule = Schedule { changes }
+  prove every instant: Int {
+    is_lowest(schedule.limit_in_force(instant), restrictions, instant)
+  } by {
+    holds_between_changes(schedule, restrictions, instant)
+  }
+
+  schedule
+}
+
+// The moments at which a restriction begins or ends, in order.
+fn edges(restrictions: [Restriction]) -> List<Moment> {
+  claim every j in 0..result.size {
+    every i in 0..j { result[i] < result[j] }
+  }
+
+  claim every period in restrictions { result.has(period.from) and result.has(period.until) }
+
   var moments = restrictions.map(period => period.from) + restrictions.map(period => period.until)
   moments.sort()
   moments.dedup()
+  moments
+}
 
-  starting = restrictions.group_by(period => period.from)
-  var in_force = List<Restriction>(), changes = List<Change>()
-  for at in moments {
-    if starting.get(at) is some(periods) { in_force.extend(periods) }
-    in_force.retain(period => at < period.until)
-    changes.push(Change { at, limit: in_force.min_by(period => period.max_kw)?.max_kw })
+proof fn holds_between_changes(schedule: Schedule, restrictions: [Restriction], instant: Int) {
+  require every change in schedule.changes {
+    is_lowest(change.limit, restrictions, change.at.micros())
   }
 
-  Schedule { changes }
+  require every period in restrictions {
+    (any change in schedule.changes { change.at == period.from })
+      and any change in schedule.changes { change.at == period.until }
+  }
+
+  claim is_lowest(schedule.limit_in_force(instant), restrictions, instant)
+
+  if schedule.changes.last_where(change => change.at.micros() <= instant) is some(last) {
+    prove every change in schedule.changes {
+      (change.at.micros() <= instant) == (change.at <= last.at)
+    }
+
+    prove every period in restrictions { period.covers(instant) == period.covers(last.at.micros()) }
+  }
+}
+
+// An `instant` is a moment in microseconds.
+pub spec fn Schedule.limit_in_force(self, instant: Int) -> Power? {
+  (try @changes.last_where(change => change.at.micros() <= instant)).limit
+}
+
+spec fn Restriction.covers(self, instant: Int) -> Bool {
+  @from.micros() <= instant < @until.micros()
+}
+
+spec fn is_lowest(limit: Power?, restrictions: [Restriction], instant: Int) -> Bool {
+  lowest = limit else return every period in restrictions { not period.covers(instant) }
+  (any period in restrictions { period.covers(instant) and period.max_kw == lowest })
+    and every period in restrictions {
+      if period.covers(instant) { lowest <= period.max_kw }
+    }
 }
 
 // Returns none if no restriction is in force.
 pub fn Schedule.limit_at(self, moment: Moment) -> Power? {
+  claim result == @limit_in_force(moment.micros())
+
   (try @changes[..@count_through(moment)].last()).limit
 }
 
 // The moments after `after`, up to and including `through`, at which the limit may change.
 pub fn Schedule.changes_in(self, after: Moment, through: Moment) -> List<Moment> {
+  claim every moment in result { after < moment <= through }
+  claim every instant in after.micros() + 1..through.micros() + 1 {
+    @limit_in_force(instant) == @limit_in_force(instant - 1)
+      or any moment in result { moment.micros() == instant }
+  }
+
   @changes[@count_through(after)..@count_through(through)].map(change => change.at)
 }
 

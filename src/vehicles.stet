@@ -8,9 +8,30 @@ pub data Step { current: Current, from_percent: Percent, max_kw: Power }
 // Without a battery level, the limit is the curve's peak, since nothing shows that it was lower.
 // Returns none if the curve has no step that applies.
 pub fn limit(curve: [Step], current: Current, battery: Percent?) -> Power? {
+  claim result == step_in_force(curve, current, battery)?.max_kw
+
   steps = curve.filter(step => step.current == current)
   level = battery else return steps.max_by(step => step.max_kw)?.max_kw
   steps.filter(step => step.from_percent <= level).max_by(step => step.from_percent)?.max_kw
+}
+
+// The highest step that the battery has reached, or the most powerful one if its level is unknown.
+pub spec fn step_in_force(curve: [Step], current: Current, battery: Percent?) -> Step? {
+  curve.first_where(step => {
+    is_reached(step, current, battery) and every other in curve {
+      if is_reached(other, current, battery) {
+        if battery is none {
+          other.max_kw <= step.max_kw
+        } else {
+          other.from_percent <= step.from_percent
+        }
+      }
+    }
+  })
+}
+
+spec fn is_reached(step: Step, current: Current, battery: Percent?) -> Bool {
+  step.current == current and if battery is some(level) { step.from_percent <= level }
 }
 
 test "the limit follows the current and the battery level" {
