@@ -1,5 +1,7 @@
+import ./samples { at }
+
 fn steady(kw: Power, car: Power? = none, grid: Power? = none) -> Speed {
-  judge([Stretch { length: 30m, kw, model_limit: car, grid_limit: grid }], 100, 80)
+  judge([Stretch { from: at(0m), length: 30m, kw, model_limit: car, grid_limit: grid }], 100, 80)
 }
 
 test "each limit explains speeds down to its share, and no further" {
@@ -20,17 +22,30 @@ test "a car that could take more than the connector gives is charged at full spe
 }
 
 test "the lower of the car's two limits applies" {
-  expect judge([Stretch { length: 1m, kw: 30, requested_kw: 30, model_limit: 90 }], 100, 80)
-    == :car_limited
-  expect judge([Stretch { length: 1m, kw: 30, requested_kw: 90, model_limit: 30 }], 100, 80)
-    == :car_limited
+  expect judge(
+    [Stretch { from: at(0m), length: 1m, kw: 30, requested_kw: 30, model_limit: 90 }],
+    100,
+    80,
+  ) == :car_limited
+  expect judge(
+    [Stretch { from: at(0m), length: 1m, kw: 30, requested_kw: 90, model_limit: 30 }],
+    100,
+    80,
+  ) == :car_limited
 }
 
 test "a short restriction doesn't excuse a long slow charge" {
-  stretches = [Stretch { length: 2m, kw: 20, grid_limit: 20 }, Stretch { length: 28m, kw: 20 }]
+  stretches = [
+    Stretch { from: at(0m), length: 2m, kw: 20, grid_limit: 20 },
+    Stretch { from: at(2m), length: 28m, kw: 20 },
+  ]
   expect judge(stretches, 100, 80) == :slow
 }
 
 test "a short dip doesn't spoil a long fast charge" {
-  expect judge([Stretch { length: 2m, kw: 5 }, Stretch { length: 28m, kw: 95 }], 100, 80) == :full
+  expect judge(
+    [Stretch { from: at(0m), length: 2m, kw: 5 }, Stretch { from: at(2m), length: 28m, kw: 95 }],
+    100,
+    80,
+  ) == :full
 }

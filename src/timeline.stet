@@ -1,5 +1,8 @@
 // Lines up an attempt's readings with the limits of its car and of the grid.
+part proofs/timeline
+
 import ./attempts { Attempt, Reading }
+import ./facts { Facts }
 import ./grid { Schedule }
 import ./units { Percent, Power }
 import ./vehicles
@@ -8,6 +11,7 @@ pub type Length = Duration where it >= 0s
 
 // A time in which neither the power nor a limit changes. A limit is none if we know of none.
 pub data Stretch {
+  from: Moment,
   length: Length,
   kw: Power,
   requested_kw: Power? = none,
@@ -25,23 +29,63 @@ pub fn Stretch.is_grid_off(self) -> Bool { @grid_limit == 0 }
 pub fn Stretch.is_car_paused(self) -> Bool { @car_limit() == 0 }
 
 // Covers the whole attempt, in order. A change at its very end makes a stretch of no length.
-pub type Timeline { pub readonly stretches: List<Stretch> }
+pub type Timeline { pub readonly stretches: List<Stretch>, pub readonly facts: ProofOnly<Facts> }
   claim @stretches.size > 0
+  claim are_end_to_end(@stretches, @facts.attempt)
+
+  // At every instant, the power and the limits are those that the records give.
+  claim every index, stretch in @stretches {
+    every instant in edge(@stretches, index, @facts)..edge(@stretches, index + 1, @facts) {
+      stretch.shows(@facts, instant)
+    }
+  }
+
+spec fn are_end_to_end(stretches: [Stretch], attempt: Attempt) -> Bool {
+  stretches.first()?.from == attempt.began
+    and (every index, stretch in stretches {
+      stretch.from <= attempt.ended
+        and stretch.length == (stretches.get(index + 1)?.from else attempt.ended) - stretch.from
+    })
+    and every j in 0..stretches.size {
+      every i in 0..j { stretches[i].from < stretches[j].from }
+    }
+}
+
+// Where a stretch begins. The last one holds through the attempt's last instant.
+spec fn edge(stretches: [Stretch], index: Int, facts: Facts) -> Int {
+  if 0 <= index < stretches.size { stretches[index].from.micros() } else { facts.ended() + 1 }
+}
+
+pub spec fn Stretch.shows(self, facts: Facts, instant: Int) -> Bool {
+  @kw.units == facts.watts(instant)
+    and @requested_kw == facts.request(instant)
+    and @model_limit == facts.model_limit(instant)
+    and @grid_limit == facts.grid_limit(instant)
+}
 
 pub fn Timeline.new(attempt: Attempt, curve: [vehicles.Step], schedule: Schedule) -> Timeline {
-  var starts = schedule.changes_in(attempt.began, attempt.ended)
-  starts.push(attempt.began)
-  for reading in attempt.readings { starts.push(reading.at) }
-  starts.sort()
-  starts.dedup()
+  claim result.facts == Facts { attempt, curve, schedule }
 
+  spec known = Facts { attempt, curve, schedule }
+  starts = starts_of(attempt, schedule)
   var stretches = List<Stretch>(), battery: Percent? = none
   for index, start in starts {
-    reading = reading_at(attempt.readings, start)
+    invariant battery == level_before(known, starts, index)
+    invariant stretches.size == index
+    invariant every i, stretch in stretches {
+      stretch.from == starts[i]
+        and stretch.length == (starts.get(i + 1) else attempt.ended) - starts[i]
+    }
+
+    invariant every stretch in stretches { stretch.shows(known, stretch.from.micros()) }
+
+    reading = reading_at(attempt, start)
 
     // Every reading starts a stretch, so this is the last level that was reported.
     battery = reading.battery_percent else battery
+    prove battery == known.level(start.micros()) by { level_carries(known, starts, index) }
     stretches.push(Stretch {
+      from: start,
       length: (starts.get(index + 1) else attempt.ended) - start,
       kw: reading.kw,
       requested_kw: reading.requested_kw,
@@ -50,13 +94,49 @@ pub fn Timeline.new(attempt: Attempt, curve: [vehicles.Step], schedule: Schedule
     })
   }
 
-  Timeline { stretches }
+  prove every index, stretch in stretches {
+    every instant in edge(stretches, index, known)..edge(stretches, index + 1, known) {
+      stretch.shows(known, instant)
+    }
+  } by {
+    stays_steady(known, starts, stretch, index, instant)
+  }
+
+  Timeline { stretches, facts: proof_only(known) }
+}
+
+// The attempt's first moment, and each later one at which the power or a limit may change.
+fn starts_of(attempt: Attempt, schedule: Schedule) -> List<Moment> {
+  claim are_starts(result, attempt, schedule)
+
+  var starts = schedule.changes_in(attempt.began, attempt.ended)
+  starts.push(attempt.began)
+  for reading in attempt.readings { starts.push(reading.at) }
+  starts.sort()
+  starts.dedup()
+  starts
+}
+
+spec fn are_starts(starts: [Moment], attempt: Attempt, schedule: Schedule) -> Bool {
+  starts.first() == attempt.began
+    and (every start in starts { attempt.began <= start <= attempt.ended })
+    and (every j in 0..starts.size {
+      every i in 0..j { starts[i] < starts[j] }
+    })
+    and (every reading in attempt.readings { starts.has(reading.at) })
+    and every instant in attempt.began.micros() + 1..attempt.ended.micros() + 1 {
+      schedule.limit_in_force(instant) == schedule.limit_in_force(instant - 1)
+        or any start in starts { start.micros() == instant }
+    }
 }
 
 // No power flows before the first reading.
-fn reading_at(readings: [Reading], at: Moment) -> Reading {
-  taken = readings.partition_point(reading => reading.at <= at)
-  readings[..taken].last() else Reading { at, kw: 0 }
+fn reading_at(attempt: Attempt, at: Moment) -> Reading {
+  claim result == (attempt.latest_reading(at.micros()) else Reading { at, kw: 0 })
+
+  proof readings_rise(attempt)
+  taken = attempt.readings.partition_point(reading => reading.at <= at)
+  attempt.readings[..taken].last() else Reading { at, kw: 0 }
 }
 
 // The time before any power flowed, which is the whole attempt if none did.
