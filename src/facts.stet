@@ -28,3 +28,22 @@ pub spec fn Facts.model_limit(self, instant: Int) -> Power? {
 }
 
 pub spec fn Facts.grid_limit(self, instant: Int) -> Power? { @schedule.limit_in_force(instant) }
+pub spec fn Facts.is_grid_off(self, instant: Int) -> Bool { @grid_limit(instant) == 0 }
+
+// No power has flowed yet.
+pub spec fn Facts.is_waiting(self, instant: Int) -> Bool {
+  every earlier in @began()..instant + 1 { @watts(earlier) == 0 }
+}
+
+// The car takes power, or asks for some.
+pub spec fn Facts.is_active(self, instant: Int) -> Bool {
+  @watts(instant) > 0 or (@request(instant) is some(asked) and asked > 0)
+}
+
+// Power has begun, and the car is active now or later, or else the grid has been off since it was.
+// Any other time after the wait is parking.
+pub spec fn Facts.is_charging(self, instant: Int) -> Bool {
+  not @is_waiting(instant) and any active in @began()..@ended() + 1 {
+    @is_active(active) and every since in active + 1..instant + 1 { @is_grid_off(since) }
+  }
+}

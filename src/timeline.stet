@@ -141,17 +141,53 @@ fn reading_at(attempt: Attempt, at: Moment) -> Reading {
 
 // The time before any power flowed, which is the whole attempt if none did.
 pub fn Timeline.waiting(self) -> [Stretch] {
-  @stretches[..@stretches.find_where(stretch => stretch.kw > 0) else @stretches.size]
+  claim never panics
+  claim @is_part(result, 0, instant => @facts.is_waiting(instant))
+
+  end = @stretches.find_where(stretch => stretch.kw > 0) else @stretches.size
+  proof wait_ends_at(self, end)
+  @stretches[..end]
 }
 
 // From the first power until the car last took or asked for any, or else sat through the grid
 // outage that cut it off. After that the car is only parked, which mustn't look like slow charging.
 pub fn Timeline.charging(self) -> [Stretch] {
-  rest = @stretches[@waiting().size..]
+  claim never panics
+  claim terminates
+  claim @is_part(result, @waiting().size, instant => @facts.is_charging(instant))
+
+  first = @waiting().size
+  rest = @stretches[first..]
   last = rest.find_last_where(is_active) else return rest
   var end = last + 1
-  while end < rest.size and rest[end].is_grid_off() { end += 1 }
+  while end < rest.size and rest[end].is_grid_off() {
+    invariant last < end <= rest.size
+    invariant every i in first + last + 1..first + end { @stretches[i].is_grid_off() }
+
+    end += 1
+  }
+
+  prove every i in first + last + 1..@stretches.size { not is_active(@stretches[i]) }
+  prove every instant in @facts.began()..@facts.ended() + 1 {
+    @facts.is_charging(instant)
+      == (edge(@stretches, first, @facts) <= instant < edge(@stretches, first + end, @facts))
+  } by {
+    charging_ends_at(self, first, first + last, first + end, instant)
+  }
+
   rest[..end]
+}
+
+// `part` is the stretches from `first` on that hold the instants which `is_in` picks, and no
+// others.
+pub spec fn Timeline.is_part(self, part: [Stretch], first: Int, is_in: fn(Int) -> Bool) -> Bool {
+  end = first + part.size
+  0 <= first
+    and end <= @stretches.size
+    and part == @stretches[first..end]
+    and every instant in @facts.began()..@facts.ended() + 1 {
+      is_in(instant) == (edge(@stretches, first, @facts) <= instant < edge(@stretches, end, @facts))
+    }
 }
 
 fn is_active(stretch: Stretch) -> Bool {

@@ -43,3 +43,73 @@ proof fn readings_rise(attempt: Attempt) {
     every i in 0..j { attempt.readings[i].at < attempt.readings[j].at }
   }
 }
+
+spec fn Timeline.edge(self, index: Int) -> Int { edge(@stretches, index, @facts) }
+
+// The position of the stretch that holds an instant.
+spec fn Timeline.holder(self, instant: Int) -> Int {
+  require @facts.began() <= instant <= @facts.ended()
+  claim 0 <= result < @stretches.size and @edge(result) <= instant < @edge(result + 1)
+  claim @stretches[result].shows(@facts, instant)
+
+  @stretches.find_last_where(stretch => stretch.from.micros() <= instant) else 0
+}
+
+proof fn shows_its_start(timeline: Timeline, index: Int) {
+  require 0 <= index < timeline.stretches.size
+  claim timeline.facts.began()
+    <= timeline.edge(index)
+    < timeline.edge(index + 1)
+    <= timeline.facts.ended() + 1
+  claim timeline.stretches[index].shows(timeline.facts, timeline.edge(index))
+}
+
+proof fn wait_ends_at(timeline: Timeline, end: Int) {
+  require 0 <= end <= timeline.stretches.size
+  require every i in 0..end { timeline.stretches[i].kw == 0 }
+  require end == timeline.stretches.size or timeline.stretches[end].kw > 0
+  claim every instant in timeline.facts.began()..timeline.facts.ended() + 1 {
+    timeline.facts.is_waiting(instant) == (instant < timeline.edge(end))
+  }
+
+  prove every instant in timeline.facts.began()..timeline.edge(end) {
+    timeline.facts.watts(instant) == 0
+  } by {
+    prove timeline.holder(instant) < end
+  }
+
+  if end < timeline.stretches.size {
+    shows_its_start(timeline, end)
+    prove timeline.facts.watts(timeline.edge(end)) > 0
+  }
+}
+
+proof fn charging_ends_at(timeline: Timeline, first: Int, last: Int, end: Int, instant: Int) {
+  require 0 <= first <= last < end <= timeline.stretches.size
+  require timeline.facts.began() <= instant <= timeline.facts.ended()
+  require timeline.facts.is_waiting(instant) == (instant < timeline.edge(first))
+  require is_active(timeline.stretches[last])
+  require every i in last + 1..timeline.stretches.size { not is_active(timeline.stretches[i]) }
+  require every i in last + 1..end { timeline.stretches[i].is_grid_off() }
+  require end == timeline.stretches.size or not timeline.stretches[end].is_grid_off()
+  claim timeline.facts.is_charging(instant)
+    == (timeline.edge(first) <= instant < timeline.edge(end))
+
+  spec known = timeline.facts
+  spec idle = timeline.edge(last + 1)
+  shows_its_start(timeline, last)
+  if instant < timeline.edge(end) {
+    prove timeline.stretches[last].shows(known, idle - 1)
+    prove known.is_active(idle - 1)
+    prove every since in idle..instant + 1 { known.is_grid_off(since) } by {
+      prove last < timeline.holder(since) < end
+    }
+  } else {
+    shows_its_start(timeline, end)
+    prove idle <= timeline.edge(end)
+    prove not known.is_grid_off(timeline.edge(end))
+    prove every later in idle..known.ended() + 1 { not known.is_active(later) } by {
+      prove last < timeline.holder(later)
+    }
+  }
+}
