@@ -1,9 +1,12 @@
 // Tests one attempt against the criteria, and looks for the cause of each problem.
+part proofs/assessment
+
 import ./attempts { Attempt }
 import ./criteria { Criteria }
+import ./facts { Facts }
 import ./faults { Cause, ErrorCode, Fault, Problem }
 import ./speed { Speed }
-import ./timeline { Stretch, Timeline }
+import ./timeline { Stretch, Timeline, charging_adds_up, waiting_adds_up }
 import ./units { Power }
 
 pub type Assessment {
@@ -12,13 +15,27 @@ pub type Assessment {
   pub readonly is_car_limited: Bool,  // It was slow only because of the car, which isn't a fault.
 }
 
+// It has a fault on the attempt's connector for each criterion that was missed, and no others.
+pub spec fn Assessment.follows(self, known: Facts, criteria: Criteria) -> Bool {
+  (every fault in @faults {
+    known.has_problem(fault.problem, criteria) and fault.connector == known.attempt.connector.name
+  })
+    and every problem: Problem {
+      if known.has_problem(problem, criteria) {
+        any fault in @faults { fault.problem == problem }
+      }
+    }
+}
+
 pub fn assess(
   take attempt: Attempt,
   timeline: Timeline,
   known: Map<Text, ErrorCode>,
   criteria: Criteria,
 ) -> Assessment {
+  proved require timeline.facts.attempt == attempt
   claim result.attempt == old attempt
+  claim result.follows(timeline.facts, criteria)
   claim result.faults.any(fault => fault.problem.is_fatal) == not criteria.is_completed(old attempt)
 
   // A car at its own limit is never found slow, whatever else was logged.
@@ -36,6 +53,10 @@ pub fn assess(
   }
 
   pace = speed.judge(timeline.charging(), attempt.connector.rated_kw, criteria.min_speed_percent)
+  prove is_pace_of(pace, timeline.facts, criteria) by {
+    pace_adds_up(timeline, pace, attempt.connector.rated_kw, criteria)
+  }
+
   evidence = Evidence { attempt, timeline, pace, criteria }
   found = evidence.problems().map(problem => {
     Fault { connector: attempt.connector.name, problem, cause: evidence.cause(problem, known) }
@@ -66,16 +87,33 @@ spec fn has_evidence(
 }
 
 type Evidence { attempt: read Attempt, timeline: read Timeline, pace: Speed, criteria: Criteria }
+  claim @timeline.facts.attempt == @attempt
+  claim is_pace_of(@pace, @timeline.facts, @criteria)
   claim @pace
     == speed.judge(@timeline.charging(), @attempt.connector.rated_kw, @criteria.min_speed_percent)
 
+spec fn is_pace_of(pace: Speed, known: Facts, criteria: Criteria) -> Bool {
+  (pace is :full) == known.got_share_of(known.at_rated(), criteria)
+    and (pace is :full | :car_limited) == known.got_share_of(known.at_car_limit(), criteria)
+    and (pace is not :slow) == known.got_share_of(known.at_all_limits(), criteria)
+}
+
 fn Evidence.problems(self) -> List<Problem> {
   claim if result.has(:slow) { @pace is :grid_limited | :slow }
+  claim every problem: Problem {
+    result.has(problem) == @timeline.facts.has_problem(problem, @criteria)
+  }
 
+  proof waiting_adds_up(@timeline)
+  spec known = @timeline.facts
+  prove @attempt.energy() == known.delivered()
+  prove @criteria.is_completed(@attempt)
+    == (@attempt.ending is :driver | :vehicle and facts.is_enough(known.delivered(), @criteria))
   if @attempt.energy() == 0 { return [:no_start] }
 
   var problems = List<Problem>()
   if @waited_too_long(stretch => stretch.is_car_paused()) { problems.push(:late_start) }
+  prove problems.has(:late_start) == (known.wait() > @criteria.max_start_wait.micros())
   if @pace is :grid_limited | :slow { problems.push(:slow) }
   if not @criteria.is_completed(@attempt) {
     problems.push(if @attempt.ending.is_normal { :too_little } else { :interrupted })
@@ -85,12 +123,9 @@ fn Evidence.problems(self) -> List<Problem> {
 }
 
 fn Evidence.waited_too_long(self, is_excused: fn(Stretch) -> Bool) -> Bool {
-  var wait = 0s
-  for stretch in @timeline.waiting() {
-    if not is_excused(stretch) { wait += stretch.length }
-  }
-
-  wait > @criteria.max_start_wait
+  wait = @timeline.waiting()
+    .sum(stretch => if is_excused(stretch) { 0 } else { stretch.length.micros() })
+  wait > @criteria.max_start_wait.micros()
 }
 
 // A limit that accounts for the whole problem comes before the error codes, because a charger that

@@ -44,12 +44,14 @@ fn are_in_order(readings: [Reading], began: Moment, ended: Moment) -> Bool {
 pub fn Attempt.is_anonymous(self) -> Bool { @card is none and @car is none }
 
 pub fn Attempt.energy(self) -> Energy {
+  claim never panics
   claim result == @instants().sum(instant => @watts_at(instant))
 
   var total: Energy = 0
   for index, reading in @readings {
     invariant total
       == range_list(@began.micros(), @start_of(index)).sum(instant => @watts_at(instant))
+    invariant 0 <= total <= 10_000_000 * (@start_of(index) - @began.micros())
 
     until = @readings.get(index + 1)?.at else @ended
     prove every instant in reading.at.micros()..until.micros() {

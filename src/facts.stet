@@ -1,6 +1,8 @@
 // What the records say about one attempt, a microsecond at a time. Only claims use this. It's
 // written from README.md's rules and shares no working with the timeline, so that it can judge it.
 import ./attempts { Attempt }
+import ./criteria { Criteria }
+import ./faults { Problem }
 import ./grid { Schedule }
 import ./units { Percent, Power }
 import ./vehicles { Step }
@@ -45,5 +47,72 @@ pub spec fn Facts.is_active(self, instant: Int) -> Bool {
 pub spec fn Facts.is_charging(self, instant: Int) -> Bool {
   not @is_waiting(instant) and any active in @began()..@ended() + 1 {
     @is_active(active) and every since in active + 1..instant + 1 { @is_grid_off(since) }
+  }
+}
+
+// The most that the connector, and then the car too, and then the grid too, allow. All are in
+// watts.
+pub spec fn Facts.rated(self) -> Int { @attempt.connector.rated_kw.units }
+
+pub spec fn Facts.car_allows(self, instant: Int) -> Int {
+  capped(capped(@rated(), @request(instant)), @model_limit(instant))
+}
+
+pub spec fn Facts.all_allow(self, instant: Int) -> Int {
+  capped(@car_allows(instant), @grid_limit(instant))
+}
+
+spec fn capped(watts: Int, limit: Power?) -> Int {
+  if limit is some(most) and most.units < watts { most.units } else { watts }
+}
+
+pub spec fn Facts.is_car_paused(self, instant: Int) -> Bool {
+  @request(instant) == 0 or @model_limit(instant) == 0
+}
+
+// Adds something up over the instants that `is_in` picks.
+pub spec fn Facts.total(self, is_in: fn(Int) -> Bool, amount: fn(Int) -> Int) -> Int {
+  @attempt.instants().sum(instant => if is_in(instant) { amount(instant) } else { 0 })
+}
+
+// The energy that was delivered, and that each limit would have allowed while the car was charging.
+// All are in microjoules.
+pub spec fn Facts.delivered(self) -> Int {
+  @attempt.instants().sum(instant => @attempt.watts_at(instant))
+}
+
+pub spec fn Facts.at_rated(self) -> Int { @total(instant => @is_charging(instant), _ => @rated()) }
+
+pub spec fn Facts.at_car_limit(self) -> Int {
+  @total(instant => @is_charging(instant), instant => @car_allows(instant))
+}
+
+pub spec fn Facts.at_all_limits(self) -> Int {
+  @total(instant => @is_charging(instant), instant => @all_allow(instant))
+}
+
+pub spec fn Facts.got_share_of(self, possible: Int, criteria: Criteria) -> Bool {
+  100 * @delivered() >= criteria.min_speed_percent * possible
+}
+
+pub spec fn is_enough(microjoules: Int, criteria: Criteria) -> Bool {
+  microjoules >= criteria.min_kwh.units * 3600 * 1_000_000
+}
+
+// The microseconds before the first power, other than those in which the car wanted none.
+pub spec fn Facts.wait(self) -> Int {
+  @total(instant => @is_waiting(instant), instant => if @is_car_paused(instant) { 0 } else { 1 })
+}
+
+// The service criteria. An attempt that delivered nothing has only the one problem.
+pub spec fn Facts.has_problem(self, problem: Problem, criteria: Criteria) -> Bool {
+  if @delivered() == 0 { return problem is :no_start }
+
+  match problem {
+    :no_start => false
+    :late_start => @wait() > criteria.max_start_wait.micros()
+    :slow => not @got_share_of(@at_car_limit(), criteria)
+    :interrupted => @attempt.ending is :fault | :unknown
+    :too_little => @attempt.ending is :driver | :vehicle and not is_enough(@delivered(), criteria)
   }
 }

@@ -1,5 +1,7 @@
 // Judges how fast a car charged, by comparing the energy that it got with what was possible.
-import ./timeline { Stretch }
+part proofs/speed
+
+import ./timeline { Stretch, over_time }
 import ./units { Percent, Power }
 
 pub type Speed =
@@ -22,9 +24,19 @@ spec fn reaches(kw: Power, limit: Power?, share: Percent) -> Bool {
   limit is some(most) and 100 * kw.units >= share * most.units
 }
 
+// Over the whole charge, the car got the required share of what some limit allowed.
+pub spec fn gets_share(charging: [Stretch], allowed: fn(Stretch) -> Power, share: Percent) -> Bool {
+  100 * over_time(charging, stretch => stretch.kw.units)
+    >= share * over_time(charging, stretch => allowed(stretch).units)
+}
+
 // `share` is how much of the possible energy is enough. The car's limit is tried before the grid's,
 // so a restriction that the car would never have felt does no harm.
 pub fn judge(charging: [Stretch], rated: Power, share: Percent) -> Speed {
+  claim (result is :full) == gets_share(charging, _ => rated, share)
+  claim (result is :full | :car_limited)
+    == gets_share(charging, stretch => car_allows(stretch, rated), share)
+  claim (result is not :slow) == gets_share(charging, stretch => all_allow(stretch, rated), share)
   claim if at_cars_limit(charging, rated, share) { result is :full | :car_limited }
   claim if result is :slow {
     any stretch in charging {
@@ -41,6 +53,16 @@ pub fn judge(charging: [Stretch], rated: Power, share: Percent) -> Speed {
     any stretch in charging { stretch.grid_limit is some(limit) and limit < rated }
   }
 
+  proof surplus_adds_up(charging, _ => rated, share)
+  proof surplus_adds_up(charging, stretch => car_allows(stretch, rated), share)
+  proof surplus_adds_up(charging, stretch => all_allow(stretch, rated), share)
+  proof less_is_easier(charging, stretch => car_allows(stretch, rated), _ => rated, share)
+  proof less_is_easier(
+    charging,
+    stretch => all_allow(stretch, rated),
+    stretch => car_allows(stretch, rated),
+    share,
+  )
   if charging.sum(stretch => surplus(stretch, rated, share)) >= 0 {
     :full
   } else if charging.sum(stretch => surplus(stretch, car_allows(stretch, rated), share)) >= 0 {

@@ -1,9 +1,10 @@
 // Lines up an attempt's readings with the limits of its car and of the grid.
-part proofs/timeline
+part proofs/timeline, proofs/totals
 
 import ./attempts { Attempt, Reading }
 import ./facts { Facts }
 import ./grid { Schedule }
+import ./speed
 import ./units { Percent, Power }
 import ./vehicles
 
@@ -27,6 +28,11 @@ pub fn Stretch.car_limit(self) -> Power? {
 
 pub fn Stretch.is_grid_off(self) -> Bool { @grid_limit == 0 }
 pub fn Stretch.is_car_paused(self) -> Bool { @car_limit() == 0 }
+
+// Adds something up over time. Watts make microjoules.
+pub spec fn over_time(stretches: [Stretch], amount: fn(Stretch) -> Int) -> Int {
+  stretches.sum(stretch => amount(stretch) * stretch.length.micros())
+}
 
 // Covers the whole attempt, in order. A change at its very end makes a stretch of no length.
 pub type Timeline { pub readonly stretches: List<Stretch>, pub readonly facts: ProofOnly<Facts> }

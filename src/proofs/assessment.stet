@@ -1,0 +1,25 @@
+// Carries what's known of a timeline's stretches over to the records.
+part of assessment
+
+proof fn pace_adds_up(timeline: Timeline, pace: Speed, rated: Power, criteria: Criteria) {
+  spec known = timeline.facts
+  spec charging = timeline.charging()
+  spec share = criteria.min_speed_percent
+
+  require rated == known.attempt.connector.rated_kw
+  require (pace is :full) == speed.gets_share(charging, _ => rated, share)
+  require (pace is :full | :car_limited)
+    == speed.gets_share(charging, stretch => speed.car_allows(stretch, rated), share)
+  require (pace is not :slow)
+    == speed.gets_share(charging, stretch => speed.all_allow(stretch, rated), share)
+
+  claim is_pace_of(pace, known, criteria)
+
+  charging_adds_up(timeline)
+  prove speed.gets_share(charging, _ => rated, share)
+    == known.got_share_of(known.at_rated(), criteria)
+  prove speed.gets_share(charging, stretch => speed.car_allows(stretch, rated), share)
+    == known.got_share_of(known.at_car_limit(), criteria)
+  prove speed.gets_share(charging, stretch => speed.all_allow(stretch, rated), share)
+    == known.got_share_of(known.at_all_limits(), criteria)
+}

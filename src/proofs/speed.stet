@@ -1,0 +1,28 @@
+// Why adding up surpluses compares the energy of the whole charge.
+part of speed
+
+proof fn surplus_adds_up(charging: [Stretch], allowed: fn(Stretch) -> Power, share: Percent) {
+  claim charging.sum(stretch => surplus(stretch, allowed(stretch), share))
+    == 100 * over_time(charging, stretch => stretch.kw.units)
+      - share * over_time(charging, stretch => allowed(stretch).units)
+
+  if charging.size > 0 {
+    surplus_adds_up(charging[..charging.size - 1], allowed, share)
+  }
+}
+
+proof fn less_is_easier(
+  charging: [Stretch],
+  lower: fn(Stretch) -> Power,
+  higher: fn(Stretch) -> Power,
+  share: Percent,
+) {
+  require every stretch in charging { lower(stretch) <= higher(stretch) }
+  claim if gets_share(charging, higher, share) { gets_share(charging, lower, share) }
+
+  sum_le(
+    charging,
+    stretch => lower(stretch).units * stretch.length.micros(),
+    stretch => higher(stretch).units * stretch.length.micros(),
+  )
+}
