@@ -35,6 +35,8 @@
   vehicles.csv has no curve.
 - Slow charging under a grid restriction makes a visit troubled, and is the grid's responsibility.
   Where restrictions overlap, the lowest applies. One ends just before its `until`.
+- The grid is blamed for a slow or small charge only if the car felt a restriction: for some of the
+  charge it was below what the car could take, and the car was kept to it or was slow under it.
 - A charge that a limit kept under `min_kwh` is the car's or the grid's responsibility.
 - A visit is put down to its last fault of the site's, or else its last unexplained one, or else its
   last. For a lost visit, late starts and slow charging aren't candidates.

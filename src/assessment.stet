@@ -6,7 +6,7 @@ import ./criteria { Criteria }
 import ./facts { Facts }
 import ./faults { Cause, ErrorCode, Fault, Problem }
 import ./speed { Speed }
-import ./timeline { Stretch, Timeline, charging_adds_up, waiting_adds_up }
+import ./timeline { Stretch, Timeline, charging_adds_up, same_instants, waiting_adds_up }
 import ./units { Power }
 
 pub type Assessment {
@@ -95,7 +95,7 @@ type Evidence { attempt: read Attempt, timeline: read Timeline, pace: Speed, cri
 spec fn is_pace_of(pace: Speed, known: Facts, criteria: Criteria) -> Bool {
   (pace is :full) == known.got_share_of(known.at_rated(), criteria)
     and (pace is :full | :car_limited) == known.got_share_of(known.at_car_limit(), criteria)
-    and (pace is not :slow) == known.got_share_of(known.at_all_limits(), criteria)
+    and (pace is :grid_limited) == known.is_slowed_by_grid(criteria)
 }
 
 fn Evidence.problems(self) -> List<Problem> {
@@ -179,7 +179,9 @@ fn Evidence.limit_behind_small_charge(self) -> Cause? {
     return :car_limit
   }
 
-  if @pace is :grid_limited or @falls_short_at(stretch => speed.all_allow(stretch, rated)) {
+  if @pace is :grid_limited { return :grid_restriction }
+  if @falls_short_at(stretch => speed.all_allow(stretch, rated))
+      and speed.felt_grid(@timeline.charging(), rated, @criteria.min_speed_percent) {
     return :grid_restriction
   }
 

@@ -71,6 +71,32 @@ test "slow charging is blamed only on evidence" {
   expect faults_of(slow.logging(["card"])) == "slow:nobody"
 }
 
+// Ten minutes at `kw`, and then twenty at 55 kW.
+fn slows_down_from(kw: Power) -> Attempt {
+  metered([Reading { at: at(0s), kw }, Reading { at: at(10m), kw: 55 }])
+}
+
+test "the grid isn't blamed for a restriction that the car charged straight through" {
+  attempt = slows_down_from(each(100, 80))
+  restriction = limit(0m, 10m, each(0, 10))
+  expect faults_of(attempt.logging(["hot"]), [restriction]) == "slow:site"
+  expect faults_of(attempt, [restriction]) == "slow:nobody"
+
+  brief = Attempt { ..charge("a", kw: 85), ended: at(20s) }
+  expect faults_of(brief, [limit(0m, 1h, 20)]) == "too_little:nobody"
+}
+
+test "a car felt a restriction if it was kept to it, or was slow under it" {
+  expect faults_of(slows_down_from(79.999), [limit(0m, 10m, 10)]) == "slow:grid"
+
+  kept = metered([Reading { at: at(0s), kw: 85 }, Reading { at: at(15m), kw: 70 }])
+  expect faults_of(kept, [limit(0m, 15m, 85)]) == "slow:grid"
+
+  // The meter is read only every quarter of an hour, so it shows the restriction late.
+  lagging = metered([Reading { at: at(0s), kw: 100 }, Reading { at: at(15m), kw: 20 }])
+  expect faults_of(lagging.logging(["hot"]), [limit(10m, 20m, 20)]) == "slow:grid"
+}
+
 test "an interruption is blamed on the grid only if it was off at the end" {
   cut = Attempt { ..charge("a"), ending: each(:fault, :unknown) }
   expect faults_of(cut.logging(["bms"])) == "interrupted:vehicle"

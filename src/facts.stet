@@ -95,6 +95,26 @@ pub spec fn Facts.got_share_of(self, possible: Int, criteria: Criteria) -> Bool 
   100 * @delivered() >= criteria.min_speed_percent * possible
 }
 
+// At some instant of the charge, a restriction was below what the car could take, and the car was
+// kept to it or was slow.
+pub spec fn Facts.felt_grid(self, criteria: Criteria) -> Bool {
+  any instant in @began()..@ended() { @feels_grid(instant, criteria) }
+}
+
+pub spec fn Facts.feels_grid(self, instant: Int, criteria: Criteria) -> Bool {
+  is_slow = 100 * @watts(instant) < criteria.min_speed_percent * @car_allows(instant)
+  @is_charging(instant)
+    and @all_allow(instant) < @car_allows(instant)
+    and (@watts(instant) <= @all_allow(instant) or is_slow)
+}
+
+// The charge was too slow for the car, but fast enough for a restriction that the car felt.
+pub spec fn Facts.is_slowed_by_grid(self, criteria: Criteria) -> Bool {
+  not @got_share_of(@at_car_limit(), criteria)
+    and @got_share_of(@at_all_limits(), criteria)
+    and @felt_grid(criteria)
+}
+
 pub spec fn is_enough(microjoules: Int, criteria: Criteria) -> Bool {
   microjoules >= criteria.min_kwh.units * 3600 * 1_000_000
 }

@@ -51,20 +51,23 @@ fn Story.visit(self, criteria: Criteria) -> Visit {
 
 // Adds up the energy a minute at a time.
 fn Story.model_blame(self, share: Percent) -> Text {
-  var delivered = 0, car_allows = 0, both_allow = 0
+  var delivered = 0, car_allows = 0, both_allow = 0, is_felt = false
   for minute in 0..30 {
-    delivered += if minute < @taper { @delivered.0 } else { @delivered.1 }
-    var limit: Int = min(100, if minute < @taper { @car.0 } else { @car.1 })
-    car_allows += limit
+    got = if minute < @taper { @delivered.0 } else { @delivered.1 }
+    could_take: Int = min(100, if minute < @taper { @car.0 } else { @car.1 })
+    delivered += got
+    car_allows += could_take
+    var limit = could_take
     for (from, until, kw) in @restrictions {
       if from <= minute < until { limit = min(limit, kw) }
     }
 
     both_allow += limit
+    if limit < could_take and (got <= limit or 100 * got < share * could_take) { is_felt = true }
   }
 
   if 100 * delivered >= share * car_allows { return "nobody" }
-  if 100 * delivered >= share * both_allow { "grid" } else { "site" }
+  if is_felt and 100 * delivered >= share * both_allow { "grid" } else { "site" }
 }
 
 test "the blame for speed agrees with a plain model" (story: Story, share: Percent) {

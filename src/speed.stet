@@ -36,7 +36,10 @@ pub fn judge(charging: [Stretch], rated: Power, share: Percent) -> Speed {
   claim (result is :full) == gets_share(charging, _ => rated, share)
   claim (result is :full | :car_limited)
     == gets_share(charging, stretch => car_allows(stretch, rated), share)
-  claim (result is not :slow) == gets_share(charging, stretch => all_allow(stretch, rated), share)
+  claim (result is :grid_limited)
+    == (not gets_share(charging, stretch => car_allows(stretch, rated), share)
+      and gets_share(charging, stretch => all_allow(stretch, rated), share)
+      and felt_grid(charging, rated, share))
   claim if at_cars_limit(charging, rated, share) { result is :full | :car_limited }
   claim if result is :slow {
     any stretch in charging {
@@ -57,21 +60,28 @@ pub fn judge(charging: [Stretch], rated: Power, share: Percent) -> Speed {
   proof surplus_adds_up(charging, stretch => car_allows(stretch, rated), share)
   proof surplus_adds_up(charging, stretch => all_allow(stretch, rated), share)
   proof less_is_easier(charging, stretch => car_allows(stretch, rated), _ => rated, share)
-  proof less_is_easier(
-    charging,
-    stretch => all_allow(stretch, rated),
-    stretch => car_allows(stretch, rated),
-    share,
-  )
   if charging.sum(stretch => surplus(stretch, rated, share)) >= 0 {
     :full
   } else if charging.sum(stretch => surplus(stretch, car_allows(stretch, rated), share)) >= 0 {
     :car_limited
-  } else if charging.sum(stretch => surplus(stretch, all_allow(stretch, rated), share)) >= 0 {
+  } else if charging.sum(stretch => surplus(stretch, all_allow(stretch, rated), share)) >= 0
+      and felt_grid(charging, rated, share) {
     :grid_limited
   } else {
     :slow
   }
+}
+
+// For some time, a restriction was below what the car could take, and the car was kept to it or was
+// slow under it. One that the car charged straight through at a good speed explains nothing.
+pub fn felt_grid(charging: [Stretch], rated: Power, share: Percent) -> Bool {
+  charging.any(stretch => {
+    possible = car_allows(stretch, rated)
+    stretch.length > 0s
+      and stretch.grid_limit is some(limit)
+      and limit < possible
+      and (stretch.kw <= limit or 100 * stretch.kw.units < share * possible.units)
+  })
 }
 
 pub fn car_allows(stretch: Stretch, rated: Power) -> Power {

@@ -10,16 +10,28 @@ proof fn pace_adds_up(timeline: Timeline, pace: Speed, rated: Power, criteria: C
   require (pace is :full) == speed.gets_share(charging, _ => rated, share)
   require (pace is :full | :car_limited)
     == speed.gets_share(charging, stretch => speed.car_allows(stretch, rated), share)
-  require (pace is not :slow)
-    == speed.gets_share(charging, stretch => speed.all_allow(stretch, rated), share)
+  require (pace is :grid_limited)
+    == (pace is :grid_limited | :slow
+      and speed.gets_share(charging, stretch => speed.all_allow(stretch, rated), share)
+      and speed.felt_grid(charging, rated, share))
 
   claim is_pace_of(pace, known, criteria)
 
   charging_adds_up(timeline)
+  grid_is_felt(timeline, criteria)
   prove speed.gets_share(charging, _ => rated, share)
     == known.got_share_of(known.at_rated(), criteria)
   prove speed.gets_share(charging, stretch => speed.car_allows(stretch, rated), share)
     == known.got_share_of(known.at_car_limit(), criteria)
   prove speed.gets_share(charging, stretch => speed.all_allow(stretch, rated), share)
     == known.got_share_of(known.at_all_limits(), criteria)
+}
+
+proof fn grid_is_felt(timeline: Timeline, criteria: Criteria) {
+  spec known = timeline.facts
+  spec charging = timeline.charging()
+  spec rated = known.attempt.connector.rated_kw
+  claim speed.felt_grid(charging, rated, criteria.min_speed_percent) == known.felt_grid(criteria)
+
+  same_instants(timeline, charging, timeline.waiting().size, instant => known.is_charging(instant))
 }

@@ -113,3 +113,50 @@ proof fn charging_ends_at(timeline: Timeline, first: Int, last: Int, end: Int, i
     }
   }
 }
+
+// Each stretch of a part that takes any time shows one of its instants, and each instant is shown.
+pub proof fn same_instants(
+  timeline: Timeline,
+  part: [Stretch],
+  first: Int,
+  is_in: fn(Int) -> Bool,
+) {
+  spec known = timeline.facts
+
+  require timeline.is_part(part, first, is_in)
+
+  claim every stretch in part {
+    if stretch.length > 0s {
+      known.began() <= stretch.from.micros() < known.ended()
+        and is_in(stretch.from.micros())
+        and stretch.shows(known, stretch.from.micros())
+    }
+  }
+
+  claim every instant in known.began()..known.ended() {
+    if is_in(instant) {
+      any stretch in part { stretch.length > 0s and stretch.shows(known, instant) }
+    }
+  }
+
+  prove every index, stretch in part {
+    if stretch.length > 0s {
+      known.began() <= stretch.from.micros() < known.ended()
+        and is_in(stretch.from.micros())
+        and stretch.shows(known, stretch.from.micros())
+    }
+  } by {
+    shows_its_start(timeline, first + index)
+    prove timeline.edge(first + index + 1) <= timeline.edge(first + part.size)
+  }
+
+  prove every instant in known.began()..known.ended() {
+    if is_in(instant) {
+      any stretch in part { stretch.length > 0s and stretch.shows(known, instant) }
+    }
+  } by {
+    spec index = timeline.holder(instant)
+    prove first <= index < first + part.size
+    prove part[index - first].length > 0s and part[index - first].shows(known, instant)
+  }
+}
