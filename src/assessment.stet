@@ -3,7 +3,7 @@ part proofs/assessment
 
 import ./attempts { Attempt }
 import ./criteria { Criteria }
-import ./facts { Facts }
+import ./facts { Facts, is_enough }
 import ./faults { Cause, ErrorCode, Fault, Problem }
 import ./speed { Speed }
 import ./timeline { Stretch, Timeline, charging_adds_up, same_instants, waiting_adds_up }
@@ -16,12 +16,12 @@ pub type Assessment {
 }
 
 // It has a fault on the attempt's connector for each criterion that was missed, and no others.
-pub spec fn Assessment.follows(self, known: Facts, criteria: Criteria) -> Bool {
+pub spec fn Assessment.follows(self, facts: Facts, criteria: Criteria) -> Bool {
   (every fault in @faults {
-    known.has_problem(fault.problem, criteria) and fault.connector == known.attempt.connector.name
+    facts.has_problem(fault.problem, criteria) and fault.connector == facts.attempt.connector.name
   })
     and every problem: Problem {
-      if known.has_problem(problem, criteria) {
+      if facts.has_problem(problem, criteria) {
         any fault in @faults { fault.problem == problem }
       }
     }
@@ -92,10 +92,10 @@ type Evidence { attempt: read Attempt, timeline: read Timeline, pace: Speed, cri
   claim @pace
     == speed.judge(@timeline.charging(), @attempt.connector.rated_kw, @criteria.min_speed_percent)
 
-spec fn is_pace_of(pace: Speed, known: Facts, criteria: Criteria) -> Bool {
-  (pace is :full) == known.got_share_of(known.at_rated(), criteria)
-    and (pace is :full | :car_limited) == known.got_share_of(known.at_car_limit(), criteria)
-    and (pace is :grid_limited) == known.is_slowed_by_grid(criteria)
+spec fn is_pace_of(pace: Speed, facts: Facts, criteria: Criteria) -> Bool {
+  (pace is :full) == facts.got_share_of(facts.at_rated(), criteria)
+    and (pace is :full | :car_limited) == facts.got_share_of(facts.at_car_limit(), criteria)
+    and (pace is :grid_limited) == facts.is_slowed_by_grid(criteria)
 }
 
 fn Evidence.problems(self) -> List<Problem> {
@@ -105,15 +105,15 @@ fn Evidence.problems(self) -> List<Problem> {
   }
 
   proof waiting_adds_up(@timeline)
-  spec known = @timeline.facts
-  prove @attempt.energy() == known.delivered()
+  spec facts = @timeline.facts
+  prove @attempt.energy() == facts.delivered()
   prove @criteria.is_completed(@attempt)
-    == (@attempt.ending is :driver | :vehicle and facts.is_enough(known.delivered(), @criteria))
+    == (@attempt.ending is :driver | :vehicle and is_enough(facts.delivered(), @criteria))
   if @attempt.energy() == 0 { return [:no_start] }
 
   var problems = List<Problem>()
   if @waited_too_long(stretch => stretch.is_car_paused()) { problems.push(:late_start) }
-  prove problems.has(:late_start) == (known.wait() > @criteria.max_start_wait.micros())
+  prove problems.has(:late_start) == (facts.wait() > @criteria.max_start_wait.micros())
   if @pace is :grid_limited | :slow { problems.push(:slow) }
   if not @criteria.is_completed(@attempt) {
     problems.push(if @attempt.ending.is_normal { :too_little } else { :interrupted })

@@ -72,24 +72,24 @@ pub spec fn Stretch.shows(self, facts: Facts, instant: Int) -> Bool {
 pub fn Timeline.new(attempt: Attempt, curve: [vehicles.Step], schedule: Schedule) -> Timeline {
   claim result.facts == Facts { attempt, curve, schedule }
 
-  spec known = Facts { attempt, curve, schedule }
+  spec facts = Facts { attempt, curve, schedule }
   starts = starts_of(attempt, schedule)
   var stretches = List<Stretch>(), battery: Percent? = none
   for index, start in starts {
-    invariant battery == level_before(known, starts, index)
+    invariant battery == level_before(facts, starts, index)
     invariant stretches.size == index
     invariant every i, stretch in stretches {
       stretch.from == starts[i]
         and stretch.length == (starts.get(i + 1) else attempt.ended) - starts[i]
     }
 
-    invariant every stretch in stretches { stretch.shows(known, stretch.from.micros()) }
+    invariant every stretch in stretches { stretch.shows(facts, stretch.from.micros()) }
 
     reading = reading_at(attempt, start)
 
     // Every reading starts a stretch, so this is the last level that was reported.
     battery = reading.battery_percent else battery
-    prove battery == known.level(start.micros()) by { level_carries(known, starts, index) }
+    prove battery == facts.level(start.micros()) by { level_carries(facts, starts, index) }
     stretches.push(Stretch {
       from: start,
       length: (starts.get(index + 1) else attempt.ended) - start,
@@ -101,14 +101,14 @@ pub fn Timeline.new(attempt: Attempt, curve: [vehicles.Step], schedule: Schedule
   }
 
   prove every index, stretch in stretches {
-    every instant in edge(stretches, index, known)..edge(stretches, index + 1, known) {
-      stretch.shows(known, instant)
+    every instant in edge(stretches, index, facts)..edge(stretches, index + 1, facts) {
+      stretch.shows(facts, instant)
     }
   } by {
-    stays_steady(known, starts, stretch, index, instant)
+    stays_steady(facts, starts, stretch, index, instant)
   }
 
-  Timeline { stretches, facts: proof_only(known) }
+  Timeline { stretches, facts: proof_only(facts) }
 }
 
 // The attempt's first moment, and each later one at which the power or a limit may change.

@@ -2,11 +2,11 @@
 part of assessment
 
 proof fn pace_adds_up(timeline: Timeline, pace: Speed, rated: Power, criteria: Criteria) {
-  spec known = timeline.facts
+  spec facts = timeline.facts
   spec charging = timeline.charging()
   spec share = criteria.min_speed_percent
 
-  require rated == known.attempt.connector.rated_kw
+  require rated == facts.attempt.connector.rated_kw
   require (pace is :full) == speed.gets_share(charging, _ => rated, share)
   require (pace is :full | :car_limited)
     == speed.gets_share(charging, stretch => speed.car_allows(stretch, rated), share)
@@ -15,23 +15,23 @@ proof fn pace_adds_up(timeline: Timeline, pace: Speed, rated: Power, criteria: C
       and speed.gets_share(charging, stretch => speed.all_allow(stretch, rated), share)
       and speed.felt_grid(charging, rated, share))
 
-  claim is_pace_of(pace, known, criteria)
+  claim is_pace_of(pace, facts, criteria)
 
   charging_adds_up(timeline)
   grid_is_felt(timeline, criteria)
   prove speed.gets_share(charging, _ => rated, share)
-    == known.got_share_of(known.at_rated(), criteria)
+    == facts.got_share_of(facts.at_rated(), criteria)
   prove speed.gets_share(charging, stretch => speed.car_allows(stretch, rated), share)
-    == known.got_share_of(known.at_car_limit(), criteria)
+    == facts.got_share_of(facts.at_car_limit(), criteria)
   prove speed.gets_share(charging, stretch => speed.all_allow(stretch, rated), share)
-    == known.got_share_of(known.at_all_limits(), criteria)
+    == facts.got_share_of(facts.at_all_limits(), criteria)
 }
 
 proof fn grid_is_felt(timeline: Timeline, criteria: Criteria) {
-  spec known = timeline.facts
+  spec facts = timeline.facts
   spec charging = timeline.charging()
-  spec rated = known.attempt.connector.rated_kw
-  claim speed.felt_grid(charging, rated, criteria.min_speed_percent) == known.felt_grid(criteria)
+  spec rated = facts.attempt.connector.rated_kw
+  claim speed.felt_grid(charging, rated, criteria.min_speed_percent) == facts.felt_grid(criteria)
 
-  same_instants(timeline, charging, timeline.waiting().size, instant => known.is_charging(instant))
+  same_instants(timeline, charging, timeline.waiting().size, instant => facts.is_charging(instant))
 }

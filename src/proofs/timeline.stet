@@ -95,20 +95,20 @@ proof fn charging_ends_at(timeline: Timeline, first: Int, last: Int, end: Int, i
   claim timeline.facts.is_charging(instant)
     == (timeline.edge(first) <= instant < timeline.edge(end))
 
-  spec known = timeline.facts
+  spec facts = timeline.facts
   spec idle = timeline.edge(last + 1)
   shows_its_start(timeline, last)
   if instant < timeline.edge(end) {
-    prove timeline.stretches[last].shows(known, idle - 1)
-    prove known.is_active(idle - 1)
-    prove every since in idle..instant + 1 { known.is_grid_off(since) } by {
+    prove timeline.stretches[last].shows(facts, idle - 1)
+    prove facts.is_active(idle - 1)
+    prove every since in idle..instant + 1 { facts.is_grid_off(since) } by {
       prove last < timeline.holder(since) < end
     }
   } else {
     shows_its_start(timeline, end)
     prove idle <= timeline.edge(end)
-    prove not known.is_grid_off(timeline.edge(end))
-    prove every later in idle..known.ended() + 1 { not known.is_active(later) } by {
+    prove not facts.is_grid_off(timeline.edge(end))
+    prove every later in idle..facts.ended() + 1 { not facts.is_active(later) } by {
       prove last < timeline.holder(later)
     }
   }
@@ -121,42 +121,42 @@ pub proof fn same_instants(
   first: Int,
   is_in: fn(Int) -> Bool,
 ) {
-  spec known = timeline.facts
+  spec facts = timeline.facts
 
   require timeline.is_part(part, first, is_in)
 
   claim every stretch in part {
     if stretch.length > 0s {
-      known.began() <= stretch.from.micros() < known.ended()
+      facts.began() <= stretch.from.micros() < facts.ended()
         and is_in(stretch.from.micros())
-        and stretch.shows(known, stretch.from.micros())
+        and stretch.shows(facts, stretch.from.micros())
     }
   }
 
-  claim every instant in known.began()..known.ended() {
+  claim every instant in facts.began()..facts.ended() {
     if is_in(instant) {
-      any stretch in part { stretch.length > 0s and stretch.shows(known, instant) }
+      any stretch in part { stretch.length > 0s and stretch.shows(facts, instant) }
     }
   }
 
   prove every index, stretch in part {
     if stretch.length > 0s {
-      known.began() <= stretch.from.micros() < known.ended()
+      facts.began() <= stretch.from.micros() < facts.ended()
         and is_in(stretch.from.micros())
-        and stretch.shows(known, stretch.from.micros())
+        and stretch.shows(facts, stretch.from.micros())
     }
   } by {
     shows_its_start(timeline, first + index)
     prove timeline.edge(first + index + 1) <= timeline.edge(first + part.size)
   }
 
-  prove every instant in known.began()..known.ended() {
+  prove every instant in facts.began()..facts.ended() {
     if is_in(instant) {
-      any stretch in part { stretch.length > 0s and stretch.shows(known, instant) }
+      any stretch in part { stretch.length > 0s and stretch.shows(facts, instant) }
     }
   } by {
     spec index = timeline.holder(instant)
     prove first <= index < first + part.size
-    prove part[index - first].length > 0s and part[index - first].shows(known, instant)
+    prove part[index - first].length > 0s and part[index - first].shows(facts, instant)
   }
 }

@@ -96,77 +96,77 @@ proof fn only_between(
 
 // The totals that speed is judged by.
 pub proof fn charging_adds_up(timeline: Timeline) {
-  spec known = timeline.facts
+  spec facts = timeline.facts
   spec charging = timeline.charging()
-  spec rated = known.attempt.connector.rated_kw
-  claim over_time(charging, stretch => stretch.kw.units) == known.delivered()
-  claim over_time(charging, _ => rated.units) == known.at_rated()
+  spec rated = facts.attempt.connector.rated_kw
+  claim over_time(charging, stretch => stretch.kw.units) == facts.delivered()
+  claim over_time(charging, _ => rated.units) == facts.at_rated()
   claim over_time(charging, stretch => speed.car_allows(stretch, rated).units)
-    == known.at_car_limit()
+    == facts.at_car_limit()
   claim over_time(charging, stretch => speed.all_allow(stretch, rated).units)
-    == known.at_all_limits()
+    == facts.at_all_limits()
 
   spec first = timeline.waiting().size
   adds_up(
     timeline,
     charging,
     first,
-    instant => known.is_charging(instant),
+    instant => facts.is_charging(instant),
     stretch => stretch.kw.units,
-    instant => known.watts(instant),
+    instant => facts.watts(instant),
   )
-  power_is_charging(known)
+  power_is_charging(facts)
   adds_up(
     timeline,
     charging,
     first,
-    instant => known.is_charging(instant),
+    instant => facts.is_charging(instant),
     _ => rated.units,
-    _ => known.rated(),
+    _ => facts.rated(),
   )
   adds_up(
     timeline,
     charging,
     first,
-    instant => known.is_charging(instant),
+    instant => facts.is_charging(instant),
     stretch => speed.car_allows(stretch, rated).units,
-    instant => known.car_allows(instant),
+    instant => facts.car_allows(instant),
   )
   adds_up(
     timeline,
     charging,
     first,
-    instant => known.is_charging(instant),
+    instant => facts.is_charging(instant),
     stretch => speed.all_allow(stretch, rated).units,
-    instant => known.all_allow(instant),
+    instant => facts.all_allow(instant),
   )
 }
 
 // No energy is delivered while a car waits or is parked.
-proof fn power_is_charging(known: Facts) {
-  claim known.total(instant => known.is_charging(instant), instant => known.watts(instant))
-    == known.delivered()
+proof fn power_is_charging(facts: Facts) {
+  claim facts.total(instant => facts.is_charging(instant), instant => facts.watts(instant))
+    == facts.delivered()
 
-  prove every instant in known.began()..known.ended() {
-    known.watts(instant) == 0 or known.is_charging(instant)
+  prove every instant in facts.began()..facts.ended() {
+    facts.watts(instant) == 0 or facts.is_charging(instant)
   } by {
-    prove known.watts(instant) == 0 or known.is_active(instant)
+    prove facts.watts(instant) == 0 or facts.is_active(instant)
   }
 }
 
 // The totals that starting is judged by.
 pub proof fn waiting_adds_up(timeline: Timeline) {
-  spec known = timeline.facts
+  spec facts = timeline.facts
   spec waiting = timeline.waiting()
   claim waiting.sum(stretch => if stretch.is_car_paused() { 0 } else { stretch.length.micros() })
-    == known.wait()
+    == facts.wait()
 
   adds_up(
     timeline,
     waiting,
     0,
-    instant => known.is_waiting(instant),
+    instant => facts.is_waiting(instant),
     stretch => if stretch.is_car_paused() { 0 } else { 1 },
-    instant => if known.is_car_paused(instant) { 0 } else { 1 },
+    instant => if facts.is_car_paused(instant) { 0 } else { 1 },
   )
 }
