@@ -2,11 +2,12 @@
 part proofs/assessment
 
 import ./attempts { Attempt }
+import ./blame
 import ./criteria { Criteria }
 import ./facts { Facts, is_enough }
 import ./faults { Cause, ErrorCode, Fault, Problem }
 import ./speed { Speed }
-import ./timeline { Stretch, Timeline, charging_adds_up, same_instants, waiting_adds_up }
+import ./timeline { Stretch, Timeline, charging_adds_up, over_time, same_instants, waiting_adds_up }
 import ./units { Power }
 
 pub type Assessment {
@@ -15,16 +16,34 @@ pub type Assessment {
   pub readonly is_car_limited: Bool,  // It was slow only because of the car, which isn't a fault.
 }
 
-// It has a fault on the attempt's connector for each criterion that was missed, and no others.
-pub spec fn Assessment.follows(self, facts: Facts, criteria: Criteria) -> Bool {
-  (every fault in @faults {
-    facts.has_problem(fault.problem, criteria) and fault.connector == facts.attempt.connector.name
-  })
+// It has a fault on the attempt's connector for each criterion that was missed, and no others. Each
+// has the cause that the rules give it, and nobody is blamed without evidence.
+pub spec fn Assessment.follows(
+  self,
+  facts: Facts,
+  known: Map<Text, ErrorCode>,
+  criteria: Criteria,
+) -> Bool {
+  @is_car_limited == facts.is_slowed_by_car(criteria)
+    and (every fault in @faults { is_justified(fault, facts, known, criteria) })
     and every problem: Problem {
       if facts.has_problem(problem, criteria) {
         any fault in @faults { fault.problem == problem }
       }
     }
+}
+
+spec fn is_justified(
+  fault: Fault,
+  facts: Facts,
+  known: Map<Text, ErrorCode>,
+  criteria: Criteria,
+) -> Bool {
+  opaque
+  fault.connector == facts.attempt.connector.name
+    and facts.has_problem(fault.problem, criteria)
+    and blame.is_cause(fault.cause, fault.problem, facts, known, criteria)
+    and blame.has_evidence(fault, facts, known, criteria)
 }
 
 pub fn assess(
@@ -35,7 +54,7 @@ pub fn assess(
 ) -> Assessment {
   proved require timeline.facts.attempt == attempt
   claim result.attempt == old attempt
-  claim result.follows(timeline.facts, criteria)
+  claim result.follows(timeline.facts, known, criteria)
   claim result.faults.any(fault => fault.problem.is_fatal) == not criteria.is_completed(old attempt)
 
   // A car at its own limit is never found slow, whatever else was logged.
@@ -47,50 +66,19 @@ pub fn assess(
     every fault in result.faults { fault.problem != :slow }
   }
 
-  // Nobody is blamed without evidence.
-  claim every fault in result.faults {
-    has_evidence(fault.problem, fault.cause, old attempt, timeline, known)
-  }
-
   pace = speed.judge(timeline.charging(), attempt.connector.rated_kw, criteria.min_speed_percent)
   prove is_pace_of(pace, timeline.facts, criteria) by {
     pace_adds_up(timeline, pace, attempt.connector.rated_kw, criteria)
   }
 
   evidence = Evidence { attempt, timeline, pace, criteria }
-  found = evidence.problems().map(problem => {
-    Fault { connector: attempt.connector.name, problem, cause: evidence.cause(problem, known) }
-  })
-
+  found = evidence.problems().map(problem => evidence.fault(problem, known))
   Assessment { attempt, faults: found, is_car_limited: pace is :car_limited }
-}
-
-spec fn has_evidence(
-  problem: Problem,
-  cause: Cause,
-  attempt: Attempt,
-  timeline: Timeline,
-  known: Map<Text, ErrorCode>,
-) -> Bool {
-  match cause {
-    :error(code, party, _) => attempt.error_codes.has(code)
-      and known.get(code) is some(entry)
-      and entry.party == party
-      and entry.explains.has(problem.criterion)
-    :grid_restriction => any stretch in timeline.stretches { stretch.grid_limit is not none }
-    :car_limit => any stretch in timeline.stretches { stretch.car_limit() is not none }
-    :low_output => any stretch in timeline.stretches {
-      stretch.requested_kw is some(requested) and stretch.kw < requested
-    }
-    :unexplained(_) => true
-  }
 }
 
 type Evidence { attempt: read Attempt, timeline: read Timeline, pace: Speed, criteria: Criteria }
   claim @timeline.facts.attempt == @attempt
   claim is_pace_of(@pace, @timeline.facts, @criteria)
-  claim @pace
-    == speed.judge(@timeline.charging(), @attempt.connector.rated_kw, @criteria.min_speed_percent)
 
 spec fn is_pace_of(pace: Speed, facts: Facts, criteria: Criteria) -> Bool {
   (pace is :full) == facts.got_share_of(facts.at_rated(), criteria)
@@ -128,11 +116,19 @@ fn Evidence.waited_too_long(self, is_excused: fn(Stretch) -> Bool) -> Bool {
   wait > @criteria.max_start_wait.micros()
 }
 
+fn Evidence.fault(self, problem: Problem, known: Map<Text, ErrorCode>) -> Fault {
+  proved require @timeline.facts.has_problem(problem, @criteria)
+  claim result.problem == problem and is_justified(result, @timeline.facts, known, @criteria)
+
+  fault = Fault { connector: @attempt.connector.name, problem, cause: @cause(problem, known) }
+  proof blame.cause_has_evidence(fault, @timeline.facts, known, @criteria)
+  fault
+}
+
 // A limit that accounts for the whole problem comes before the error codes, because a charger that
 // is starved of power logs errors of its own.
 fn Evidence.cause(self, problem: Problem, known: Map<Text, ErrorCode>) -> Cause {
-  proved require problem != :slow or @pace is :grid_limited | :slow
-  claim has_evidence(problem, result, @attempt, @timeline, known)
+  claim blame.is_cause(result, problem, @timeline.facts, known, @criteria)
 
   if @limit_behind(problem) is some(cause) { return cause }
   if faults.logged_cause(@attempt.error_codes, known, problem.criterion) is some(cause) {
@@ -147,6 +143,8 @@ fn Evidence.cause(self, problem: Problem, known: Map<Text, ErrorCode>) -> Cause 
 }
 
 fn Evidence.limit_behind(self, problem: Problem) -> Cause? {
+  claim result == blame.limit_behind(problem, @timeline.facts, @criteria)
+
   match problem {
     :no_start if @timeline.is_grid_off_throughout() => :grid_restriction
     :late_start if @waited_for_grid() => :grid_restriction
@@ -157,23 +155,33 @@ fn Evidence.limit_behind(self, problem: Problem) -> Cause? {
   }
 }
 
+// A late start would have been in time, but for an outage.
 fn Evidence.waited_for_grid(self) -> Bool {
-  @timeline.waiting().any(stretch => stretch.is_grid_off())
-    and not @waited_too_long(stretch => stretch.is_car_paused() or stretch.is_grid_off())
+  claim result == (@timeline.facts.wait_with_grid_on() <= @criteria.max_start_wait.micros())
+
+  proof waiting_adds_up(@timeline)
+  not @waited_too_long(stretch => stretch.is_car_paused() or stretch.is_grid_off())
 }
 
 // A limit is the reason only if the connector's full power would have been enough in that time.
 fn Evidence.limit_behind_small_charge(self) -> Cause? {
-  claim match result {
-    some(:car_limit) => any stretch in @timeline.charging() { stretch.car_limit() is not none }
-    some(:grid_restriction) => any stretch in @timeline.charging() {
-      stretch.grid_limit is not none
-    }
-    some(_) => false
-    none => true
-  }
+  claim result == blame.limit_behind_small_charge(@timeline.facts, @criteria)
 
   rated = @attempt.connector.rated_kw
+  spec facts = @timeline.facts
+  spec charging = @timeline.charging()
+  proof charging_adds_up(@timeline)
+  prove rated == facts.attempt.connector.rated_kw
+  prove over_time(charging, _ => rated.units) == facts.at_rated()
+  prove over_time(charging, stretch => speed.car_allows(stretch, rated).units)
+    == facts.at_car_limit()
+  prove over_time(charging, stretch => speed.all_allow(stretch, rated).units)
+    == facts.at_all_limits()
+  prove speed.felt_grid(charging, rated, @criteria.min_speed_percent)
+      == facts.felt_grid(@criteria) by {
+    grid_is_felt(@timeline, @criteria)
+  }
+
   if @falls_short_at(_ => rated) { return none }
   if @pace is :car_limited or @falls_short_at(stretch => speed.car_allows(stretch, rated)) {
     return :car_limit
@@ -189,11 +197,22 @@ fn Evidence.limit_behind_small_charge(self) -> Cause? {
 }
 
 fn Evidence.falls_short_at(self, power: fn(Stretch) -> Power) -> Bool {
+  claim result
+    == not is_enough(over_time(@timeline.charging(), stretch => power(stretch).units), @criteria)
+
   possible = @timeline.charging().sum(stretch => units.energy(power(stretch), stretch.length))
   possible < units.from_kwh(@criteria.min_kwh)
 }
 
 // A model's curve is no proof that this car wanted more, since its battery may have been cold.
 fn Evidence.car_always_asked(self) -> Bool {
+  claim result == blame.always_asked(@timeline.facts)
+
+  proof same_instants(
+    @timeline,
+    @timeline.charging(),
+    @timeline.waiting().size,
+    instant => @timeline.facts.is_charging(instant),
+  )
   @timeline.charging().all(stretch => stretch.length == 0s or stretch.requested_kw is not none)
 }

@@ -95,6 +95,11 @@ pub spec fn Facts.got_share_of(self, possible: Int, criteria: Criteria) -> Bool 
   100 * @delivered() >= criteria.min_speed_percent * possible
 }
 
+// The charge was too slow for the connector, but fast enough for the car.
+pub spec fn Facts.is_slowed_by_car(self, criteria: Criteria) -> Bool {
+  not @got_share_of(@at_rated(), criteria) and @got_share_of(@at_car_limit(), criteria)
+}
+
 // At some instant of the charge, a restriction was below what the car could take, and the car was
 // kept to it or was slow.
 pub spec fn Facts.felt_grid(self, criteria: Criteria) -> Bool {
@@ -122,6 +127,13 @@ pub spec fn is_enough(microjoules: Int, criteria: Criteria) -> Bool {
 // The microseconds before the first power, other than those in which the car wanted none.
 pub spec fn Facts.wait(self) -> Int {
   @total(instant => @is_waiting(instant), instant => if @is_car_paused(instant) { 0 } else { 1 })
+}
+
+pub spec fn Facts.wait_with_grid_on(self) -> Int {
+  @total(
+    instant => @is_waiting(instant),
+    instant => if @is_car_paused(instant) or @is_grid_off(instant) { 0 } else { 1 },
+  )
 }
 
 // The service criteria. An attempt that delivered nothing has only the one problem.

@@ -2,6 +2,7 @@
 part proofs/timeline, proofs/totals
 
 import ./attempts { Attempt, Reading }
+import ./blame
 import ./facts { Facts }
 import ./grid { Schedule }
 import ./speed
@@ -201,9 +202,26 @@ fn is_active(stretch: Stretch) -> Bool {
 }
 
 pub fn Timeline.ends_with_grid_off(self) -> Bool {
+  claim result == @facts.is_grid_off(@facts.ended())
+
+  prove @holder(@facts.ended()) == @stretches.size - 1
   @stretches.last() is some(last) and last.is_grid_off()
 }
 
 pub fn Timeline.is_grid_off_throughout(self) -> Bool {
+  claim result == blame.is_grid_off_throughout(@facts)
+
+  prove every index, stretch in @stretches {
+    @facts.began() <= @edge(index) <= @facts.ended() and stretch.shows(@facts, @edge(index))
+  } by {
+    shows_its_start(self, index)
+  }
+
+  prove every instant in @facts.began()..@facts.ended() + 1 {
+    any stretch in @stretches { stretch.is_grid_off() == @facts.is_grid_off(instant) }
+  } by {
+    prove @stretches[@holder(instant)].shows(@facts, instant)
+  }
+
   @stretches.all(stretch => stretch.is_grid_off())
 }

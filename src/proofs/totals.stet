@@ -160,6 +160,11 @@ pub proof fn waiting_adds_up(timeline: Timeline) {
   spec waiting = timeline.waiting()
   claim waiting.sum(stretch => if stretch.is_car_paused() { 0 } else { stretch.length.micros() })
     == facts.wait()
+  claim waiting.sum(stretch => if stretch.is_car_paused() or stretch.is_grid_off() {
+    0
+  } else {
+    stretch.length.micros()
+  }) == facts.wait_with_grid_on()
 
   adds_up(
     timeline,
@@ -168,5 +173,13 @@ pub proof fn waiting_adds_up(timeline: Timeline) {
     instant => facts.is_waiting(instant),
     stretch => if stretch.is_car_paused() { 0 } else { 1 },
     instant => if facts.is_car_paused(instant) { 0 } else { 1 },
+  )
+  adds_up(
+    timeline,
+    waiting,
+    0,
+    instant => facts.is_waiting(instant),
+    stretch => if stretch.is_car_paused() or stretch.is_grid_off() { 0 } else { 1 },
+    instant => if facts.is_car_paused(instant) or facts.is_grid_off(instant) { 0 } else { 1 },
   )
 }

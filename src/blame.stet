@@ -1,0 +1,103 @@
+// Who may be blamed for a problem, in terms of the records. Only claims use this.
+part proofs/blame
+
+import ./criteria { Criteria }
+import ./facts { Facts, is_enough }
+import ./faults { Cause, ErrorCode, Fault, Problem }
+
+// What the records have to show before anyone is blamed.
+pub spec fn has_evidence(
+  fault: Fault,
+  facts: Facts,
+  known: Map<Text, ErrorCode>,
+  criteria: Criteria,
+) -> Bool {
+  match fault.cause {
+    :error(code, party, _) => facts.attempt.error_codes.has(code)
+      and known.get(code) is some(entry)
+      and entry.party == party
+      and entry.explains.has(fault.problem.criterion)
+    :grid_restriction => match fault.problem {
+      :no_start => is_grid_off_throughout(facts)
+      :late_start => any instant in facts.began()..facts.ended() {
+        facts.is_waiting(instant)
+          and facts.is_grid_off(instant)
+          and not facts.is_car_paused(instant)
+      }
+      :slow | :too_little => facts.felt_grid(criteria)
+      :interrupted => facts.is_grid_off(facts.ended())
+    }
+    :car_limit => fault.problem is :too_little and any instant in facts.began()..facts.ended() {
+      facts.is_charging(instant) and facts.car_allows(instant) < facts.rated()
+    }
+    :low_output => fault.problem is :slow and any instant in facts.began()..facts.ended() {
+      facts.is_charging(instant)
+        and facts.request(instant) is not none
+        and facts.watts(instant) < facts.all_allow(instant)
+    }
+    :unexplained(_) => true
+  }
+}
+
+// The cause is a limit that accounts for the problem, or else the first code that explains it, or
+// else the site's low output. Only a problem that has none of those is unexplained.
+pub spec fn is_cause(
+  cause: Cause,
+  problem: Problem,
+  facts: Facts,
+  known: Map<Text, ErrorCode>,
+  criteria: Criteria,
+) -> Bool {
+  if limit_behind(problem, facts, criteria) is some(limit) { return cause == limit }
+
+  logged = facts.attempt.error_codes
+  if logged.first_where(
+    code => known.get(code) is some(entry) and entry.explains.has(problem.criterion)
+  ) is some(first) {
+    return cause is :error(code, party, meaning)
+      and code == first
+      and known.get(first) is some(entry)
+      and party == entry.party
+      and meaning == entry.meaning
+  }
+
+  if problem is :slow and always_asked(facts) { return cause is :low_output }
+
+  cause is :unexplained(codes)
+    and (every code in codes { logged.has(code) })
+    and every code in logged { codes.has(code) }
+}
+
+pub spec fn limit_behind(problem: Problem, facts: Facts, criteria: Criteria) -> Cause? {
+  match problem {
+    :no_start if is_grid_off_throughout(facts) => :grid_restriction
+    :late_start if facts.wait_with_grid_on() <= criteria.max_start_wait.micros() =>
+      :grid_restriction
+    :slow if facts.is_slowed_by_grid(criteria) => :grid_restriction
+    :interrupted if facts.is_grid_off(facts.ended()) => :grid_restriction
+    :too_little => limit_behind_small_charge(facts, criteria)
+    else => none
+  }
+}
+
+pub spec fn limit_behind_small_charge(facts: Facts, criteria: Criteria) -> Cause? {
+  if not is_enough(facts.at_rated(), criteria) { return none }
+
+  if facts.is_slowed_by_car(criteria) or not is_enough(facts.at_car_limit(), criteria) {
+    return :car_limit
+  }
+
+  is_kept_short_by_grid =
+    facts.felt_grid(criteria) and not is_enough(facts.at_all_limits(), criteria)
+  if facts.is_slowed_by_grid(criteria) or is_kept_short_by_grid { :grid_restriction } else { none }
+}
+
+pub spec fn is_grid_off_throughout(facts: Facts) -> Bool {
+  every instant in facts.began()..facts.ended() + 1 { facts.is_grid_off(instant) }
+}
+
+pub spec fn always_asked(facts: Facts) -> Bool {
+  every instant in facts.began()..facts.ended() {
+    if facts.is_charging(instant) { facts.request(instant) is not none }
+  }
+}
