@@ -14,6 +14,7 @@ pub type Groups {
 // Starts with each item in a group of its own.
 pub fn Groups.new(size: Size) -> Groups {
   claim result.labels.size == size
+  claim every item, label in result.labels { label == item }
 
   Groups {
     labels: List.filled_by(size, item => item),
@@ -33,6 +34,7 @@ pub fn Groups.merge(edit self, a: Int, b: Int) {
   claim @labels.size == (old @labels).size
   claim @keeps_together(old self)
   claim @labels[a] == @labels[b]
+  claim @labels[a] == (old @labels)[a] or @labels[a] == (old @labels)[b]
   claim every i, was in old @labels {
     @labels[i] == if was == (old @labels)[a] or was == (old @labels)[b] { @labels[a] } else { was }
   }

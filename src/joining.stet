@@ -1,5 +1,7 @@
 // Joins related attempts. A visit is all the attempts that a chain of relations connects, so a
 // driver who changes cards is still followed by the car's id.
+part proofs/joining
+
 import ./attempts { Attempt }
 import ./criteria { Criteria }
 import ./groups { Groups }
@@ -12,25 +14,64 @@ pub fn join(attempts: [Attempt], criteria: Criteria) -> List<List<Attempt>> {
 
   claim every visit in result { visit.size > 0 }
 
-  // A driver's repeated tries are never split over visits.
-  claim every first in attempts {
+  claim joins_retries(result, attempts, criteria)
+  claim joins_nothing_else(result, attempts, criteria)
+
+  ordered = in_time_order(attempts)
+  groups = link(ordered, criteria)
+  spec in_turn = ordered
+  visits = gather(ordered, groups.labels)
+  proof retries_are_joined(visits, attempts, in_turn, groups.labels, criteria)
+  proof others_are_apart(visits, attempts, in_turn, groups.labels, criteria)
+  visits
+}
+
+// A driver's repeated tries are never split over visits, and nor is a quick anonymous retry.
+pub spec fn joins_retries(
+  visits: [List<Attempt>],
+  attempts: [Attempt],
+  criteria: Criteria,
+) -> Bool {
+  every first in attempts {
     every next in attempts {
-      if is_retry(first, next, criteria.retry_window) { are_together(result, first, next) }
+      if is_retry(first, next, criteria.retry_window)
+          or (is_quick_retry(first, next, criteria) and is_surely_next(first, next, attempts)) {
+        are_together(visits, first, next)
+      }
     }
   }
+}
 
-  ordered = attempts.sorted_by(attempt => (attempt.began, attempt.ended, attempt.id[..]))
-  var groups = Groups(ordered.size)
-  link_by_identity(edit groups, ordered, :card, criteria.retry_window)
-  link_by_identity(edit groups, ordered, :car, criteria.retry_window)
-  link_anonymous_retries(edit groups, ordered, criteria)
-  prove every i, first in ordered {
-    every j, next in ordered {
-      if is_retry(first, next, criteria.retry_window) { groups.labels[i] == groups.labels[j] }
+// Only a chain of retries makes a visit. So wherever a line can be drawn through the attempts
+// without cutting a retry, each visit is wholly on one side of it.
+pub spec fn joins_nothing_else(
+  visits: [List<Attempt>],
+  attempts: [Attempt],
+  criteria: Criteria,
+) -> Bool {
+  (every visit in visits {
+    every attempt in visit { attempts.has(attempt) }
+  })
+    and every side: List<Attempt> {
+      if cuts_no_retry(side, attempts, criteria) {
+        every visit in visits {
+          every a in visit {
+            every b in visit { side.has(a) == side.has(b) }
+          }
+        }
+      }
+    }
+}
+
+spec fn cuts_no_retry(side: [Attempt], attempts: [Attempt], criteria: Criteria) -> Bool {
+  every first in attempts {
+    every next in attempts {
+      if is_retry(first, next, criteria.retry_window)
+          or (is_quick_retry(first, next, criteria) and may_be_next(first, next, attempts)) {
+        side.has(first) == side.has(next)
+      }
     }
   }
-
-  gather(ordered, groups.labels)
 }
 
 pub spec fn occurrences(attempts: [Attempt], id: Text) -> Int {
@@ -46,8 +87,54 @@ spec fn is_retry(first: Attempt, next: Attempt, window: Duration) -> Bool {
     and next.began - first.ended <= window
 }
 
+spec fn is_quick_retry(first: Attempt, next: Attempt, criteria: Criteria) -> Bool {
+  share_connector(first, next)
+    and ((first.card is none and first.car is none) or (next.card is none and next.car is none))
+    and first.began <= next.began
+    and next.began - first.ended <= criteria.anonymous_retry_window
+    and not criteria.is_completed(first)
+}
+
+spec fn share_connector(a: Attempt, b: Attempt) -> Bool {
+  a.connector.site == b.connector.site and a.connector.name == b.connector.name
+}
+
+// These two differ only if attempts began on one connector at the same moment.
+spec fn is_surely_next(first: Attempt, next: Attempt, attempts: [Attempt]) -> Bool {
+  first.began < next.began and every other in attempts {
+    if share_connector(first, other) and first.began <= other.began <= next.began {
+      other == first or other == next
+    }
+  }
+}
+
+spec fn may_be_next(first: Attempt, next: Attempt, attempts: [Attempt]) -> Bool {
+  every other in attempts {
+    not (share_connector(first, other) and first.began < other.began < next.began)
+  }
+}
+
 spec fn are_together(visits: [List<Attempt>], a: Attempt, b: Attempt) -> Bool {
   any visit in visits { visit.has(a) and visit.has(b) }
+}
+
+fn in_time_order(attempts: [Attempt]) -> List<Attempt> {
+  claim is_permutation(result, attempts) and in_order(result)
+
+  attempts.sorted_by(attempt => (attempt.began, attempt.ended, attempt.id[..]))
+}
+
+// Returns the smallest groups that keep each retry with the try before it.
+fn link(ordered: [Attempt], criteria: Criteria) -> Groups {
+  proved require in_order(ordered)
+  claim keeps_links(result.labels, ordered, criteria)
+  claim is_finest(result.labels, ordered, criteria)
+
+  var groups = Groups(ordered.size)
+  link_by_identity(edit groups, ordered, :card, criteria)
+  link_by_identity(edit groups, ordered, :car, criteria)
+  link_anonymous_retries(edit groups, ordered, criteria)
+  groups
 }
 
 spec fn in_order(attempts: [Attempt]) -> Bool {
@@ -76,8 +163,16 @@ spec fn follows(first: Attempt, next: Attempt, identity: Identity, window: Durat
     and next.began - first.ended <= window
 }
 
-fn link_by_identity(edit groups: Groups, ordered: [Attempt], identity: Identity, window: Duration) {
+fn link_by_identity(
+  edit groups: Groups,
+  ordered: [Attempt],
+  identity: Identity,
+  criteria: Criteria,
+) {
   proved require groups.labels.size == ordered.size and in_order(ordered)
+  proved require is_finest(groups.labels, ordered, criteria)
+  spec window = criteria.retry_window
+  claim is_finest(groups.labels, ordered, criteria)
   claim groups.keeps_together(old groups)
   claim every j in 0..ordered.size {
     every i in 0..j {
@@ -88,6 +183,7 @@ fn link_by_identity(edit groups: Groups, ordered: [Attempt], identity: Identity,
   // Attempts can overlap, so the one that ends last needn't be the one that began last.
   var last_to_end = Map<Visitor, Int>()
   for index, attempt in ordered {
+    invariant is_finest(groups.labels, ordered, criteria)
     invariant every seen, last in last_to_end {
       0 <= last < index and visitor_of(ordered[last], identity) == seen
     }
@@ -108,7 +204,12 @@ fn link_by_identity(edit groups: Groups, ordered: [Attempt], identity: Identity,
 
     visitor = visitor_of(attempt, identity) else continue
     if last_to_end.get(visitor) is some(earlier) {
-      if attempt.began - ordered[earlier].ended <= window { groups.merge(earlier, index) }
+      if attempt.began - ordered[earlier].ended <= criteria.retry_window {
+        spec before = groups.labels
+        groups.merge(earlier, index)
+        proof stays_finest(before, groups.labels, earlier, index, ordered, criteria)
+      }
+
       if ordered[earlier].ended > attempt.ended { continue }
     }
 
@@ -118,13 +219,44 @@ fn link_by_identity(edit groups: Groups, ordered: [Attempt], identity: Identity,
 
 // A try can fail before the charger learns who made it, which leaves only the place and the time.
 fn link_anonymous_retries(edit groups: Groups, ordered: [Attempt], criteria: Criteria) {
+  proved require groups.labels.size == ordered.size and in_order(ordered)
+  proved require is_finest(groups.labels, ordered, criteria)
+  claim is_finest(groups.labels, ordered, criteria)
   claim groups.keeps_together(old groups)
+  claim every j in 0..ordered.size {
+    every i in 0..j {
+      if is_quick_link(ordered, i, j, criteria) { groups.labels[i] == groups.labels[j] }
+    }
+  }
 
   var previous = Map<(Text, Text), Int>()
   for index, attempt in ordered {
+    invariant is_finest(groups.labels, ordered, criteria)
+    invariant groups.keeps_together(old groups)
+    invariant every seen, last in previous {
+      0 <= last < index
+        and seen.0 == ordered[last].connector.site
+        and seen.1 == ordered[last].connector.name
+    }
+
+    invariant every i in 0..index {
+      previous.get((ordered[i].connector.site, ordered[i].connector.name)) is some(last)
+        and i <= last
+    }
+
+    invariant every j in 0..index {
+      every i in 0..j {
+        if is_quick_link(ordered, i, j, criteria) { groups.labels[i] == groups.labels[j] }
+      }
+    }
+
     connector = (attempt.connector.site, attempt.connector.name)
     if previous.get(connector) is some(earlier) {
-      if is_anonymous_retry(ordered[earlier], attempt, criteria) { groups.merge(earlier, index) }
+      if is_anonymous_retry(ordered[earlier], attempt, criteria) {
+        spec before = groups.labels
+        groups.merge(earlier, index)
+        proof stays_finest(before, groups.labels, earlier, index, ordered, criteria)
+      }
     }
 
     previous[connector] = index
@@ -144,6 +276,7 @@ fn gather(take ordered: List<Attempt>, labels: [Int]) -> List<List<Attempt>> {
   }
 
   claim every visit in result { visit.size > 0 }
+  claim every visit in result { has_one_label(visit, old ordered, labels) }
   claim every i, a in old ordered {
     every j, b in old ordered {
       if labels[i] == labels[j] { are_together(result, a, b) }
@@ -160,6 +293,22 @@ fn gather(take ordered: List<Attempt>, labels: [Int]) -> List<List<Attempt>> {
       positions.get(labels[i]) is some(at)
         and 0 <= at < visits.size
         and visits[at].has((old ordered)[i])
+    }
+
+    invariant every _, at in positions { 0 <= at < visits.size }
+    invariant visits.size == positions.size
+    invariant every at, visit in visits {
+      every member in visit {
+        any i in 0..index {
+          (old ordered)[i] == member and positions.get(labels[i]) == at
+        }
+      }
+    }
+
+    invariant every a, at in positions {
+      every b, other in positions {
+        if at == other { a == b }
+      }
     }
 
     if positions.get(labels[index]) is some(position) {
