@@ -12,6 +12,12 @@ pub type Schedule { changes: List<Change> }
 
 data Change { at: Moment, limit: Power? }
 
+pub fn Schedule.unrestricted() -> Schedule {
+  claim every instant: Int { result.limit_in_force(instant) is none }
+
+  Schedule { changes: [] }
+}
+
 // Restrictions may come in any order. Where they overlap, the lowest applies.
 pub fn Schedule.new(restrictions: [Restriction]) -> Schedule {
   claim every instant: Int {

@@ -2,6 +2,7 @@
 import ./assessment { Assessment }
 import ./attempts { Attempt }
 import ./criteria { Criteria }
+import ./facts { Facts }
 import ./faults { ErrorCode }
 import ./grid { Schedule }
 import ./joining
@@ -25,9 +26,43 @@ pub fn Network.visits(self, criteria: Criteria) -> List<Visit> {
       == @attempts.count(attempt => attempt.id == id)
   }
 
+  // A driver's repeated tries are one visit, and unrelated attempts aren't.
+  claim joining.joins_retries(result.map(visit => visit.attempts()), @attempts, criteria)
+  claim joining.joins_nothing_else(result.map(visit => visit.attempts()), @attempts, criteria)
+
+  // No site answers for an attempt at another.
+  claim every visit in result {
+    every tried in visit.tries { tried.attempt.connector.site == visit.site() }
+  }
+
   claim every visit in result { is_fair(visit, criteria) }
 
-  joining.join(@attempts, criteria).map(related => @judge(related, criteria))
+  // Each attempt is judged by its own readings, its model's curve and its site's restrictions.
+  claim every visit in result { @judges_by_records(visit, criteria) }
+
+  joined = joining.join(@attempts, criteria)
+  judged = joined.map(related => @judge(related, criteria))
+  prove identical(judged.map(visit => visit.attempts()), joined)
+  prove every related in joined {
+    every attempt in related { attempt.connector.site == related[0].connector.site }
+  } by {
+    joining.stays_at_one_site(joined, @attempts, criteria, related[0].connector.site)
+  }
+
+  judged
+}
+
+pub spec fn Network.facts(self, attempt: Attempt) -> Facts {
+  curve = if attempt.model is some(model) { @curves.get(model) else [] } else { [] }
+  Facts {
+    attempt,
+    curve,
+    schedule: @restrictions.get(attempt.connector.site) else Schedule.unrestricted(),
+  }
+}
+
+pub spec fn Network.judges_by_records(self, visit: Visit, criteria: Criteria) -> Bool {
+  every tried in visit.tries { tried.follows(@facts(tried.attempt), @error_codes, criteria) }
 }
 
 // A visit with a failed try isn't smooth, and one with a completed charge isn't lost.
@@ -46,7 +81,9 @@ fn Network.judge(self, related: [Attempt], criteria: Criteria) -> Visit {
     result.tries.count(tried => tried.attempt.id == id) == joining.occurrences(related, id)
   }
 
+  claim identical(result.attempts(), related)
   claim is_fair(result, criteria)
+  claim @judges_by_records(result, criteria)
 
   Visit(related.map(attempt => @assess(attempt, criteria)), criteria)
 }
@@ -56,8 +93,10 @@ fn Network.assess(self, attempt: Attempt, criteria: Criteria) -> Assessment {
 }
 
 fn Network.timeline(self, attempt: Attempt) -> Timeline {
+  claim identical(result.facts, @facts(attempt))
+
   curve = @curve_of(attempt) else []
-  Timeline(attempt, curve, @restrictions.get(attempt.connector.site) else Schedule([]))
+  Timeline(attempt, curve, @restrictions.get(attempt.connector.site) else Schedule.unrestricted())
 }
 
 fn Network.curve_of(self, attempt: Attempt) -> [vehicles.Step]? {

@@ -1,5 +1,6 @@
 // Judges a visit as its driver experienced it.
 import ./assessment { Assessment }
+import ./attempts { Attempt }
 import ./criteria { Criteria }
 import ./faults { Fault }
 import ./units
@@ -63,6 +64,8 @@ fn main_fault(candidates: [Fault]) -> Fault? {
     else candidates.last_where(fault => fault.is_unexplained())
     else candidates.last()
 }
+
+pub spec fn Visit.attempts(self) -> List<Attempt> { @tries.map(tried => tried.attempt) }
 
 pub fn Visit.site(self) -> Str { @tries[0].attempt.connector.site }
 pub fn Visit.began(self) -> Moment { @tries[0].attempt.began }

@@ -183,3 +183,20 @@ proof fn others_are_apart(
     prove refines(labels, sides)
   }
 }
+
+pub proof fn stays_at_one_site(
+  visits: [List<Attempt>],
+  attempts: [Attempt],
+  criteria: Criteria,
+  site: Text,
+) {
+  require joins_nothing_else(visits, attempts, criteria) and attempts.size <= 1 << 48
+  claim every visit in visits {
+    every a in visit {
+      every b in visit { (a.connector.site == site) == (b.connector.site == site) }
+    }
+  }
+
+  spec side = attempts.filter(attempt => attempt.connector.site == site)
+  prove cuts_no_retry(side, attempts, criteria)
+}
