@@ -1,6 +1,8 @@
 // Sums up each site's visits, and names the connectors and causes behind those that it lost.
+part proofs/sites
+
 import ./criteria { Criteria }
-import ./faults { Cause }
+import ./faults { Cause, Fault }
 import ./grades { Grade }
 import ./visits { Visit }
 
@@ -24,12 +26,22 @@ pub data ConnectorLosses { connector: Text, lost_visits: Int = 0, causes: List<C
 // records no attempts, and shouldn't vanish from the report for that.
 pub fn report(names: [Text], visits: [Visit], criteria: Criteria) -> List<SiteReport> {
   claim every visit in visits { result.any(summary => summary.site == visit.site()) }
+  claim every name in names { result.any(summary => summary.site == name) }
+  claim result.all_distinct(summary => summary.site)
   claim every summary in result { counts_losses_once(summary, visits) }
+  claim every summary in result { sums_up(summary, visits_to(summary.site, visits)) }
 
   by_site = group_by_site(names, visits)
   var summaries = List<SiteReport>()
   for site, its_visits in by_site {
     invariant every summary in summaries { counts_losses_once(summary, visits) }
+    invariant every summary in summaries { sums_up(summary, visits_to(summary.site, visits)) }
+
+    invariant every summary in summaries {
+      by_site.has(summary.site) and not _rest.has(summary.site)
+    }
+
+    invariant summaries.all_distinct(summary => summary.site)
 
     summaries.push(summarize(site, its_visits, criteria))
   }
@@ -43,8 +55,82 @@ spec fn counts_losses_once(summary: SiteReport, visits: [Visit]) -> Bool {
   summary.failed == lost and summary.causes.sum(losses => losses.lost_visits) == lost
 }
 
+pub spec fn visits_to(site: Text, visits: [Visit]) -> [Visit] {
+  visits.filter(visit => visit.site() == site)
+}
+
+pub spec fn sums_up(summary: SiteReport, visits: [Visit]) -> Bool {
+  opaque
+  summary.smooth == visits.count(visit => visit.verdict is :smooth)
+    and summary.troubled == visits.count(visit => visit.verdict is :troubled(_))
+    and summary.failed == visits.count(visit => visit.verdict is :failed(_))
+    and summary.unexplained == visits.count(visit => has_unexplained_fault(visit))
+    and lists_causes(summary.causes, visits)
+    and lists_connectors(summary.connectors, visits)
+}
+
+spec fn has_unexplained_fault(visit: Visit) -> Bool {
+  any tried in visit.tries {
+    any fault in tried.faults { fault.cause is :unexplained(_) }
+  }
+}
+
+// Each cause that lost a visit is listed once, with the number that it lost, and no other is.
+spec fn lists_causes(causes: [CauseLosses], visits: [Visit]) -> Bool {
+  causes.all_distinct(losses => losses.cause)
+    and (every losses in causes {
+      losses.lost_visits > 0
+        and losses.lost_visits == visits.count(visit => is_lost_to(visit, losses.cause))
+    })
+    and every visit in visits {
+      if visit.verdict is :failed(fault) {
+        any losses in causes { losses.cause == fault.cause }
+      }
+    }
+}
+
+spec fn is_lost_to(visit: Visit, cause: Cause) -> Bool {
+  visit.verdict is :failed(fault) and fault.cause == cause
+}
+
+// Each connector that failed in a lost visit is listed once, with the number of those visits and
+// the causes of those failures, and no other is.
+pub spec fn lists_connectors(connectors: [ConnectorLosses], visits: [Visit]) -> Bool {
+  connectors.all_distinct(losses => losses.connector)
+    and (every losses in connectors { tallies(losses, visits) })
+    and every visit in visits {
+      every fault in failures(visit) {
+        any losses in connectors { losses.connector == fault.connector }
+      }
+    }
+}
+
+spec fn tallies(losses: ConnectorLosses, visits: [Visit]) -> Bool {
+  losses.lost_visits > 0
+    and losses.lost_visits == visits.count(visit => failed_on(failures(visit), losses.connector))
+    and every cause: Cause {
+      losses.causes.has(cause)
+        == any visit in visits { failed_by(failures(visit), losses.connector, cause) }
+    }
+}
+
+// The faults that left a lost visit without a charge.
+pub spec fn failures(visit: Visit) -> [Fault] {
+  if visit.verdict is not :failed(_) { return [] }
+  visit.tries.flat_map(tried => tried.faults).filter(fault => fault.problem.is_fatal)
+}
+
+spec fn failed_on(faults: [Fault], connector: Text) -> Bool {
+  any fault in faults { fault.connector == connector }
+}
+
+spec fn failed_by(faults: [Fault], connector: Text, cause: Cause) -> Bool {
+  any fault in faults { fault.connector == connector and fault.cause == cause }
+}
+
 fn group_by_site(names: [Text], visits: [Visit]) -> Map<Text, List<Visit>> {
   claim every visit in visits { result.has(visit.site()) }
+  claim every name in names { result.has(name) }
   claim every site, group in result { group == visits.filter(visit => visit.site() == site) }
 
   var by_site = visits.group_by(visit => Text(visit.site()))
@@ -54,7 +140,7 @@ fn group_by_site(names: [Text], visits: [Visit]) -> Map<Text, List<Visit>> {
 }
 
 fn summarize(site: Str, visits: [Visit], criteria: Criteria) -> SiteReport {
-  claim result.site == site
+  claim result.site == site and sums_up(result, visits)
   claim result.failed == visits.count(visit => visit.verdict is :failed(_))
   claim result.smooth + result.troubled + result.failed == visits.size
   claim result.causes.sum(losses => losses.lost_visits) == result.failed
@@ -73,12 +159,22 @@ fn summarize(site: Str, visits: [Visit], criteria: Criteria) -> SiteReport {
 }
 
 fn losses_by_cause(visits: [Visit]) -> List<CauseLosses> {
+  claim lists_causes(result, visits)
   claim result.sum(losses => losses.lost_visits)
     == visits.count(visit => visit.verdict is :failed(_))
 
   var counts = Map<Cause, Int>()
   for index, visit in visits {
     invariant counts.values().sum() == visits[..index].count(seen => seen.verdict is :failed(_))
+
+    invariant every cause: Cause {
+      (counts.get(cause) else 0) == visits[..index].count(seen => is_lost_to(seen, cause))
+    }
+
+    invariant every _, lost in counts { lost > 0 }
+    invariant every i in 0..index {
+      if visits[i].verdict is :failed(fault) { counts.has(fault.cause) }
+    }
 
     if visit.verdict is :failed(fault) { counts.increment(fault.cause) }
   }
@@ -89,20 +185,73 @@ fn losses_by_cause(visits: [Visit]) -> List<CauseLosses> {
 }
 
 fn losses_by_connector(visits: [Visit]) -> List<ConnectorLosses> {
-  var by_name = Map<Text, ConnectorLosses>()
-  for visit in visits {
-    if visit.verdict is not :failed(_) { continue }
+  claim lists_connectors(result, visits)
 
-    var counted = Set<Text>()
-    for fault in visit.faults() {
-      if not fault.problem.is_fatal { continue }
-      connector = fault.connector
-      edit losses = by_name.get_or_insert(connector, ConnectorLosses { connector })
-      losses.causes.push_unique(fault.cause)
-      if not counted.has(connector) { losses.lost_visits += 1 }
-      counted.add(connector)
+  var by_name = Map<Text, ConnectorLosses>()
+  for index, visit in visits {
+    invariant is_keyed(by_name)
+    invariant every name: Text {
+      lost_on(by_name, name) == visits[..index].count(seen => failed_on(failures(seen), name))
+    }
+
+    invariant every name: Text {
+      every cause: Cause {
+        names_cause(by_name, name, cause)
+          == any i in 0..index { failed_by(failures(visits[i]), name, cause) }
+      }
+    }
+
+    if visit.verdict is not :failed(_) { continue }
+    add_lost_visit(edit by_name, visit.faults().filter(fault => fault.problem.is_fatal))
+  }
+
+  prove every _, losses in by_name { tallies(losses, visits) }
+  prove every visit in visits {
+    every fault in failures(visit) { by_name.has(fault.connector) }
+  } by {
+    prove names_cause(by_name, fault.connector, fault.cause)
+  }
+
+  prove lists_connectors(by_name.values(), visits)
+  by_name.values().sorted_by(losses => (-losses.lost_visits, losses.connector[..]))
+}
+
+// Counts the visit once for each connector, however often it failed there.
+fn add_lost_visit(edit by_name: Map<Text, ConnectorLosses>, fatal: [Fault]) {
+  proved require is_keyed(by_name)
+  claim is_keyed(by_name)
+  claim every name: Text {
+    lost_on(by_name, name)
+      == lost_on(old by_name, name) + if failed_on(fatal, name) { 1 } else { 0 }
+  }
+
+  claim every name: Text {
+    every cause: Cause {
+      names_cause(by_name, name, cause)
+        == (names_cause(old by_name, name, cause) or failed_by(fatal, name, cause))
     }
   }
 
-  by_name.values().sorted_by(losses => (-losses.lost_visits, losses.connector[..]))
+  var counted = Set<Text>()
+  for index, fault in fatal {
+    invariant is_keyed(by_name)
+    invariant every name: Text { counted.has(name) == failed_on(fatal[..index], name) }
+    invariant every name in counted { by_name.has(name) }
+    invariant every name: Text {
+      lost_on(by_name, name) == lost_on(old by_name, name) + if counted.has(name) { 1 } else { 0 }
+    }
+
+    invariant every name: Text {
+      every cause: Cause {
+        names_cause(by_name, name, cause)
+          == (names_cause(old by_name, name, cause) or failed_by(fatal[..index], name, cause))
+      }
+    }
+
+    connector = fault.connector
+    edit losses = by_name.get_or_insert(connector, ConnectorLosses { connector })
+    losses.causes.push_unique(fault.cause)
+    if not counted.has(connector) { losses.lost_visits += 1 }
+    counted.add(connector)
+  }
 }
