@@ -33,7 +33,7 @@ pub spec fn Assessment.follows(
     }
 }
 
-spec fn is_justified(
+pub spec fn is_justified(
   fault: Fault,
   facts: Facts,
   known: Map<Text, ErrorCode>,

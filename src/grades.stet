@@ -13,6 +13,7 @@ pub type Outlook = at_best | at_worst
 // Returns none if there are no visits to go by.
 pub fn grade(visits: [Visit], outlook: Outlook, criteria: Criteria) -> Grade? {
   claim (result is none) == visits.is_empty()
+  claim is_grade(result, visits, outlook, criteria)
 
   // Only a visit with a fault that counts costs anything, and it never costs more than one visit.
   claim if result is some(given) {
@@ -34,11 +35,40 @@ pub fn grade(visits: [Visit], outlook: Outlook, criteria: Criteria) -> Grade? {
   Grade { letter: letter_for(score, criteria.grades), score }
 }
 
+// The score is the percentage that the visits' costs leave, rounded down to a hundredth.
+pub spec fn is_grade(given: Grade?, visits: [Visit], outlook: Outlook, criteria: Criteria) -> Bool {
+  Grade { letter, score } = given else return visits.size == 0
+  kept = 100 * visits.size - visits.sum(visit => cost(visit, outlook, criteria))
+  score.units * visits.size <= 100 * kept < (score.units + 1) * visits.size
+    and is_letter(letter, score, criteria.grades)
+}
+
+spec fn is_letter(letter: Letter, score: Score, floors: GradeFloors) -> Bool {
+  match letter {
+    :a => floors.a <= score
+    :b => floors.b <= score < floors.a
+    :c => floors.c <= score < floors.b
+    :d => floors.d <= score < floors.c
+    :e => score < floors.d
+  }
+}
+
+// What a visit costs its site, as a percentage of one visit.
+pub spec fn cost(visit: Visit, outlook: Outlook, criteria: Criteria) -> Int {
+  if is_blameless(visit, outlook) { return 0 }
+  if visit.verdict is :failed(fault)
+      and (if fault.cause.party() is some(party) { party == :site } else { outlook == :at_worst }) {
+    return 100
+  }
+
+  criteria.troubled_weight_percent
+}
+
 spec fn is_lost_by_site(visit: Visit) -> Bool {
   visit.verdict is :failed(fault) and fault.cause.party() == :site
 }
 
-spec fn is_blameless(visit: Visit, outlook: Outlook) -> Bool {
+pub spec fn is_blameless(visit: Visit, outlook: Outlook) -> Bool {
   every tried in visit.tries {
     every fault in tried.faults {
       if fault.cause.party() is some(party) { party != :site } else { outlook == :at_best }
@@ -48,6 +78,7 @@ spec fn is_blameless(visit: Visit, outlook: Outlook) -> Bool {
 
 // A visit that another party lost still counts as troubled if the site did something else wrong.
 fn penalty(visit: Visit, outlook: Outlook, criteria: Criteria) -> Percent {
+  claim result == cost(visit, outlook, criteria)
   claim if is_blameless(visit, outlook) { result == 0 }
   claim if is_lost_by_site(visit) { result == 100 }
 

@@ -66,7 +66,7 @@ pub spec fn Network.judges_by_records(self, visit: Visit, criteria: Criteria) ->
 }
 
 // A visit with a failed try isn't smooth, and one with a completed charge isn't lost.
-spec fn is_fair(visit: Visit, criteria: Criteria) -> Bool {
+pub spec fn is_fair(visit: Visit, criteria: Criteria) -> Bool {
   every tried in visit.tries {
     if criteria.is_completed(tried.attempt) {
       visit.verdict is not :failed(_)

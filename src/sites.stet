@@ -29,13 +29,15 @@ pub fn report(names: [Text], visits: [Visit], criteria: Criteria) -> List<SiteRe
   claim every name in names { result.any(summary => summary.site == name) }
   claim result.all_distinct(summary => summary.site)
   claim every summary in result { counts_losses_once(summary, visits) }
-  claim every summary in result { sums_up(summary, visits_to(summary.site, visits)) }
+  claim every summary in result { sums_up(summary, visits_to(summary.site, visits), criteria) }
 
   by_site = group_by_site(names, visits)
   var summaries = List<SiteReport>()
   for site, its_visits in by_site {
     invariant every summary in summaries { counts_losses_once(summary, visits) }
-    invariant every summary in summaries { sums_up(summary, visits_to(summary.site, visits)) }
+    invariant every summary in summaries {
+      sums_up(summary, visits_to(summary.site, visits), criteria)
+    }
 
     invariant every summary in summaries {
       by_site.has(summary.site) and not _rest.has(summary.site)
@@ -59,12 +61,14 @@ pub spec fn visits_to(site: Text, visits: [Visit]) -> [Visit] {
   visits.filter(visit => visit.site() == site)
 }
 
-pub spec fn sums_up(summary: SiteReport, visits: [Visit]) -> Bool {
+pub spec fn sums_up(summary: SiteReport, visits: [Visit], criteria: Criteria) -> Bool {
   opaque
   summary.smooth == visits.count(visit => visit.verdict is :smooth)
     and summary.troubled == visits.count(visit => visit.verdict is :troubled(_))
     and summary.failed == visits.count(visit => visit.verdict is :failed(_))
     and summary.unexplained == visits.count(visit => has_unexplained_fault(visit))
+    and grades.is_grade(summary.at_best, visits, :at_best, criteria)
+    and grades.is_grade(summary.at_worst, visits, :at_worst, criteria)
     and lists_causes(summary.causes, visits)
     and lists_connectors(summary.connectors, visits)
 }
@@ -76,7 +80,7 @@ spec fn has_unexplained_fault(visit: Visit) -> Bool {
 }
 
 // Each cause that lost a visit is listed once, with the number that it lost, and no other is.
-spec fn lists_causes(causes: [CauseLosses], visits: [Visit]) -> Bool {
+pub spec fn lists_causes(causes: [CauseLosses], visits: [Visit]) -> Bool {
   causes.all_distinct(losses => losses.cause)
     and (every losses in causes {
       losses.lost_visits > 0
@@ -140,7 +144,7 @@ fn group_by_site(names: [Text], visits: [Visit]) -> Map<Text, List<Visit>> {
 }
 
 fn summarize(site: Str, visits: [Visit], criteria: Criteria) -> SiteReport {
-  claim result.site == site and sums_up(result, visits)
+  claim result.site == site and sums_up(result, visits, criteria)
   claim result.failed == visits.count(visit => visit.verdict is :failed(_))
   claim result.smooth + result.troubled + result.failed == visits.size
   claim result.causes.sum(losses => losses.lost_visits) == result.failed

@@ -1,0 +1,126 @@
+// Joins the claims about a network's visits to those about its reports.
+part of rules
+
+proof fn slow_car_is_blameless(visit: Visit, network: Network, criteria: Criteria) {
+  require network.judges_by_records(visit, criteria)
+  claim excuses_slow_cars(visit, network, criteria)
+  claim if has_only_slow_cars(visit, network, criteria) { grades.is_blameless(visit, :at_worst) }
+
+  prove every tried in visit.tries {
+    every fault in tried.faults {
+      is_fair_to_site(fault, network.facts(tried.attempt), criteria)
+    }
+  } by {
+    only_car_is_blamed(fault, network.facts(tried.attempt), network.error_codes, criteria)
+  }
+}
+
+spec fn is_fair_to_site(fault: Fault, facts: Facts, criteria: Criteria) -> Bool {
+  (if facts.got_share_of(facts.at_car_limit(), criteria) { fault.problem != :slow })
+    and if is_only_slow_by_car(facts, criteria) { fault.cause is :car_limit }
+}
+
+proof fn only_car_is_blamed(
+  fault: Fault,
+  facts: Facts,
+  known: Map<Text, ErrorCode>,
+  criteria: Criteria,
+) {
+  require assessment.is_justified(fault, facts, known, criteria)
+  claim is_fair_to_site(fault, facts, criteria)
+}
+
+proof fn slow_car_is_credited(
+  report: SiteReport,
+  visits: [Visit],
+  network: Network,
+  criteria: Criteria,
+) {
+  spec own = sites.visits_to(report.site, visits)
+
+  require every visit in visits { network.judges_by_records(visit, criteria) }
+  require sites.sums_up(report, own, criteria)
+
+  claim credits_slow_cars(report, visits, network, criteria)
+
+  prove every visit in own {
+    if has_only_slow_cars(visit, network, criteria) { grades.is_blameless(visit, :at_worst) }
+  } by {
+    slow_car_is_blameless(visit, network, criteria)
+  }
+
+  counts_in_full(
+    report.at_best,
+    own,
+    :at_best,
+    criteria,
+    visit => has_only_slow_cars(visit, network, criteria),
+  )
+  counts_in_full(
+    report.at_worst,
+    own,
+    :at_worst,
+    criteria,
+    visit => has_only_slow_cars(visit, network, criteria),
+  )
+}
+
+proof fn counts_in_full(
+  given: Grade?,
+  visits: [Visit],
+  outlook: Outlook,
+  criteria: Criteria,
+  is_free: fn(Visit) -> Bool,
+) {
+  require grades.is_grade(given, visits, outlook, criteria)
+  require every visit in visits {
+    if is_free(visit) { grades.is_blameless(visit, :at_worst) }
+  }
+
+  claim is_at_least(given, visits.count(is_free), visits.size)
+
+  prove visits.sum(visit => grades.cost(visit, outlook, criteria))
+    <= 100 * (visits.size - visits.count(is_free))
+}
+
+proof fn loss_is_shown(
+  report: SiteReport,
+  visit: Visit,
+  own: [Visit],
+  records: Network,
+  criteria: Criteria,
+) {
+  require records.judges_by_records(visit, criteria) and network.is_fair(visit, criteria)
+  require sites.sums_up(report, own, criteria) and own.has(visit)
+  claim shows_loss(report, visit)
+
+  prove sites.lists_causes(report.causes, own) and sites.lists_connectors(report.connectors, own)
+
+  every_try_failed(records, criteria, visit)
+}
+
+proof fn every_try_failed(records: Network, criteria: Criteria, visit: Visit) {
+  require records.judges_by_records(visit, criteria) and network.is_fair(visit, criteria)
+  claim if visit.verdict is :failed(_) {
+    every tried in visit.tries {
+      any fault in sites.failures(visit) { fault.connector == tried.attempt.connector.name }
+    }
+  }
+
+  prove if visit.verdict is :failed(_) {
+    every tried in visit.tries {
+      any fault in tried.faults {
+        fault.problem.is_fatal and fault.connector == tried.attempt.connector.name
+      }
+    }
+  } by {
+    prove every tried in visit.tries {
+      any fault in tried.faults { fault.problem.is_fatal }
+    } by {
+      spec facts = records.facts(tried.attempt)
+      prove facts.has_problem(:no_start, criteria)
+        or facts.has_problem(:interrupted, criteria)
+        or facts.has_problem(:too_little, criteria)
+    }
+  }
+}

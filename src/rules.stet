@@ -1,0 +1,112 @@
+// The rules that span the whole library, from a network's records to its sites' reports. Nothing
+// calls these: `stet prove` proves them of the two calls that the command makes.
+part proofs/rules
+
+import ./assessment
+import ./criteria { Criteria }
+import ./facts { Facts, is_enough }
+import ./faults { ErrorCode, Fault }
+import ./grades { Grade, Outlook }
+import ./network { Network }
+import ./sites { SiteReport }
+import ./visits { Visit }
+
+// Slow charging that the car's own limit explains never counts against the site, whatever was
+// logged and whatever the grid did.
+pub proof fn slow_cars_cost_nothing(network: Network, criteria: Criteria) {
+  claim if network.visits(criteria) returns visits {
+    if sites.report(network.sites, visits, criteria) returns reports {
+      (every visit in visits { excuses_slow_cars(visit, network, criteria) })
+        and every report in reports { credits_slow_cars(report, visits, network, criteria) }
+    }
+  }
+
+  if network.visits(criteria) returns visits {
+    if sites.report(network.sites, visits, criteria) returns reports {
+      prove every visit in visits { excuses_slow_cars(visit, network, criteria) } by {
+        slow_car_is_blameless(visit, network, criteria)
+      }
+
+      prove every report in reports { credits_slow_cars(report, visits, network, criteria) } by {
+        slow_car_is_credited(report, visits, network, criteria)
+      }
+    }
+  }
+}
+
+// A try that got the required share of its car's limit, over the whole charge, isn't found slow. A
+// score depends only on the faults, so this also covers a visit in which something else went wrong.
+spec fn excuses_slow_cars(visit: Visit, network: Network, criteria: Criteria) -> Bool {
+  every tried in visit.tries {
+    facts = network.facts(tried.attempt)
+    if facts.got_share_of(facts.at_car_limit(), criteria) {
+      every fault in tried.faults { fault.problem != :slow }
+    }
+  }
+}
+
+// A visit with nothing wrong but a slow car counts in full toward both of its site's scores.
+spec fn credits_slow_cars(
+  report: SiteReport,
+  visits: [Visit],
+  network: Network,
+  criteria: Criteria,
+) -> Bool {
+  own = sites.visits_to(report.site, visits)
+  credited = own.count(visit => has_only_slow_cars(visit, network, criteria))
+  is_at_least(report.at_best, credited, own.size)
+    and is_at_least(report.at_worst, credited, own.size)
+}
+
+// The score is at least `part` out of `whole`, before it's rounded down.
+spec fn is_at_least(given: Grade?, part: Int, whole: Int) -> Bool {
+  if given is some(grade) { (grade.score.units + 1) * whole > 10_000 * part } else { whole == 0 }
+}
+
+// Power came in time, the charge ended normally, and over the whole of it the car got the required
+// share of its own limit. If it's too small, that's because of the limit and not for lack of time.
+spec fn is_only_slow_by_car(facts: Facts, criteria: Criteria) -> Bool {
+  is_kept_small = is_enough(facts.at_rated(), criteria)
+    and not (is_enough(facts.at_car_limit(), criteria)
+      and facts.got_share_of(facts.at_rated(), criteria))
+  facts.delivered() > 0
+    and facts.wait() <= criteria.max_start_wait.micros()
+    and facts.attempt.ending is :driver | :vehicle
+    and facts.got_share_of(facts.at_car_limit(), criteria)
+    and (is_enough(facts.delivered(), criteria) or is_kept_small)
+}
+
+spec fn has_only_slow_cars(visit: Visit, network: Network, criteria: Criteria) -> Bool {
+  every tried in visit.tries { is_only_slow_by_car(network.facts(tried.attempt), criteria) }
+}
+
+// A lost visit is in its own site's report, under its cause, with every connector that it tried.
+pub proof fn lost_visits_are_reported(network: Network, criteria: Criteria) {
+  claim if network.visits(criteria) returns visits {
+    if sites.report(network.sites, visits, criteria) returns reports {
+      every visit in visits {
+        any report in reports { report.site == visit.site() and shows_loss(report, visit) }
+      }
+    }
+  }
+
+  if network.visits(criteria) returns visits {
+    if sites.report(network.sites, visits, criteria) returns reports {
+      prove every visit in visits {
+        every report in reports {
+          if report.site == visit.site() { shows_loss(report, visit) }
+        }
+      } by {
+        loss_is_shown(report, visit, sites.visits_to(report.site, visits), network, criteria)
+      }
+    }
+  }
+}
+
+spec fn shows_loss(report: SiteReport, visit: Visit) -> Bool {
+  if visit.verdict is :failed(main) {
+    (any losses in report.causes { losses.cause == main.cause }) and every tried in visit.tries {
+      any losses in report.connectors { losses.connector == tried.attempt.connector.name }
+    }
+  }
+}
