@@ -26,11 +26,7 @@ pub spec fn Assessment.follows(
 ) -> Bool {
   @is_car_limited == facts.is_slowed_by_car(criteria)
     and (every fault in @faults { is_justified(fault, facts, known, criteria) })
-    and every problem: Problem {
-      if facts.has_problem(problem, criteria) {
-        any fault in @faults { fault.problem == problem }
-      }
-    }
+    and @faults.map(fault => fault.problem) == facts.problems(criteria)
 }
 
 pub spec fn is_justified(
@@ -88,9 +84,7 @@ spec fn is_pace_of(pace: Speed, facts: Facts, criteria: Criteria) -> Bool {
 
 fn Evidence.problems(self) -> List<Problem> {
   claim if result.has(:slow) { @pace is :grid_limited | :slow }
-  claim every problem: Problem {
-    result.has(problem) == @timeline.facts.has_problem(problem, @criteria)
-  }
+  claim result == @timeline.facts.problems(@criteria)
 
   proof waiting_adds_up(@timeline)
   spec facts = @timeline.facts

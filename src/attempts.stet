@@ -45,7 +45,7 @@ pub fn Attempt.is_anonymous(self) -> Bool { @card is none and @car is none }
 
 pub fn Attempt.energy(self) -> Energy {
   claim never panics
-  claim result == @instants().sum(instant => @watts_at(instant))
+  claim result == @delivered()
 
   var total: Energy = 0
   for index, reading in @readings {
@@ -81,6 +81,8 @@ pub spec fn Attempt.latest_reading(self, instant: Int) -> Reading? {
 pub spec fn Attempt.watts_at(self, instant: Int) -> Int {
   @latest_reading(instant)?.kw.units else 0
 }
+
+pub spec fn Attempt.delivered(self) -> Int { @instants().sum(instant => @watts_at(instant)) }
 
 spec fn Attempt.start_of(self, index: Int) -> Int {
   (@readings.get(index)?.at else @ended).micros()

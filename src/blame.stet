@@ -63,9 +63,7 @@ pub spec fn is_cause(
 
   if problem is :slow and always_asked(facts) { return cause is :low_output }
 
-  cause is :unexplained(codes)
-    and (every code in codes { logged.has(code) })
-    and every code in logged { codes.has(code) }
+  cause is :unexplained(codes) and codes == logged.sorted().deduped()
 }
 
 pub spec fn limit_behind(problem: Problem, facts: Facts, criteria: Criteria) -> Cause? {

@@ -2,6 +2,7 @@
 import json { Json }
 import time
 import ./attempts { Attempt }
+import ./facts
 import ./units { KilowattHours, Percent }
 
 pub type Wait = time.Seconds where it >= 0s, "can't be negative"
@@ -32,5 +33,8 @@ pub data GradeFloors { a: Score = 98, b: Score = 95, c: Score = 90, d: Score = 8
   where a >= b >= c >= d, "a better grade can't need a lower score"
 
 pub fn Criteria.is_completed(self, attempt: Attempt) -> Bool {
+  claim result
+    == (attempt.ending is :driver | :vehicle and facts.is_enough(attempt.delivered(), self))
+
   attempt.ending.is_normal and attempt.energy() >= units.from_kwh(@min_kwh)
 }

@@ -77,9 +77,7 @@ pub spec fn Facts.total(self, is_in: fn(Int) -> Bool, amount: fn(Int) -> Int) ->
 
 // The energy that was delivered, and that each limit would have allowed while the car was charging.
 // All are in microjoules.
-pub spec fn Facts.delivered(self) -> Int {
-  @attempt.instants().sum(instant => @attempt.watts_at(instant))
-}
+pub spec fn Facts.delivered(self) -> Int { @attempt.delivered() }
 
 pub spec fn Facts.at_rated(self) -> Int { @total(instant => @is_charging(instant), _ => @rated()) }
 
@@ -147,4 +145,12 @@ pub spec fn Facts.has_problem(self, problem: Problem, criteria: Criteria) -> Boo
     :interrupted => @attempt.ending is :fault | :unknown
     :too_little => @attempt.ending is :driver | :vehicle and not is_enough(@delivered(), criteria)
   }
+}
+
+// The problems that an attempt has, in the order that a driver meets them.
+pub spec fn Facts.problems(self, criteria: Criteria) -> List<Problem> {
+  claim every problem: Problem { result.has(problem) == @has_problem(problem, criteria) }
+
+  all: List<Problem> = [:no_start, :late_start, :slow, :interrupted, :too_little]
+  all.filter(problem => @has_problem(problem, criteria))
 }

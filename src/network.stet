@@ -36,6 +36,7 @@ pub fn Network.visits(self, criteria: Criteria) -> List<Visit> {
   }
 
   claim every visit in result { is_fair(visit, criteria) }
+  claim every visit in result { visit.has_fair_verdict(criteria) }
 
   // Each attempt is judged by its own readings, its model's curve and its site's restrictions.
   claim every visit in result { @judges_by_records(visit, criteria) }
@@ -83,6 +84,7 @@ fn Network.judge(self, related: [Attempt], criteria: Criteria) -> Visit {
 
   claim identical(result.attempts(), related)
   claim is_fair(result, criteria)
+  claim result.has_fair_verdict(criteria)
   claim @judges_by_records(result, criteria)
 
   Visit(related.map(attempt => @assess(attempt, criteria)), criteria)

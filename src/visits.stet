@@ -39,12 +39,36 @@ pub fn Visit.new(take tries: List<Assessment>, criteria: Criteria) -> Visit {
   require tries.size > 0
   claim result.tries == old tries
   claim (result.verdict is :failed(_)) == not got_a_charge(old tries, criteria)
+  claim result.has_fair_verdict(criteria)
 
   verdict = verdict_of(tries, criteria)
   Visit { tries, verdict }
 }
 
+// A visit fails if it has no completed charge, and too little energy in all.
+pub spec fn Visit.has_fair_verdict(self, criteria: Criteria) -> Bool {
+  @verdict == verdict_for(@tries.flat_map(tried => tried.faults), is_charged(@attempts(), criteria))
+}
+
+pub spec fn is_charged(attempts: [Attempt], criteria: Criteria) -> Bool {
+  (any attempt in attempts { criteria.is_completed(attempt) })
+    or attempts.sum(attempt => attempt.delivered()) >= criteria.enough_kwh.units * 3600 * 1_000_000
+}
+
+// It's put down to its last fault of the site's, or else its last unexplained one, or else its
+// last.
+spec fn verdict_for(faults: [Fault], has_charge: Bool) -> Verdict {
+  candidates = if has_charge { faults } else { faults.filter(fault => fault.problem.is_fatal) }
+  chosen = candidates.last_where(fault => fault.cause.party() == :site)
+    else candidates.last_where(fault => fault.cause.party() is none)
+    else candidates.last()
+  main = chosen else return :smooth
+  if has_charge { :troubled(main) } else { :failed(main) }
+}
+
 fn verdict_of(tries: [Assessment], criteria: Criteria) -> Verdict {
+  claim result == verdict_for(tries.flat_map(tried => tried.faults), got_a_charge(tries, criteria))
+
   all_faults = tries.flat_map(tried => tried.faults)
   if got_a_charge(tries, criteria) { return :troubled(main_fault(all_faults) else return :smooth) }
 
@@ -53,6 +77,8 @@ fn verdict_of(tries: [Assessment], criteria: Criteria) -> Verdict {
 }
 
 fn got_a_charge(tries: [Assessment], criteria: Criteria) -> Bool {
+  claim result == is_charged(tries.map(tried => tried.attempt), criteria)
+
   tries.any(tried => criteria.is_completed(tried.attempt))
     or tries.sum(tried => tried.attempt.energy()) >= units.from_kwh(criteria.enough_kwh)
 }
