@@ -1,0 +1,171 @@
+// First each instant is the same, then each total, then each fault, and then each visit.
+part of repeats
+
+proof fn same_last_level(sparse: [Reading], full: [Reading], count: Int) {
+  require readings_omit_repeats(sparse, full) and 0 <= count <= full.size
+  claim last_level(sparse[..count]) == last_level(full[..count])
+  decreases count
+
+  if count > 0 {
+    same_last_level(sparse, full, count - 1)
+    prove last_level(sparse[..count])
+      == (sparse[count - 1].battery_percent else last_level(sparse[..count - 1]))
+    prove last_level(full[..count])
+      == (full[count - 1].battery_percent else last_level(full[..count - 1]))
+  }
+}
+
+spec fn are_twins(a: Facts, b: Facts) -> Bool {
+  omits_repeats(a.attempt, b.attempt)
+    and identical(a.curve, b.curve)
+    and identical(a.schedule, b.schedule)
+}
+
+// How many readings had been taken by then.
+spec fn taken_by(attempt: Attempt, instant: Int) -> Int {
+  claim 0 <= result <= attempt.readings.size
+  claim every i, reading in attempt.readings { (reading.at.micros() <= instant) == (i < result) }
+
+  attempt.readings.find_where(reading => reading.at.micros() > instant) else attempt.readings.size
+}
+
+proof fn level_is_last_taken(facts: Facts, instant: Int) {
+  spec count = taken_by(facts.attempt, instant)
+  claim facts.level(instant) == last_level(facts.attempt.readings[..count])
+  claim facts.attempt.latest_reading(instant) == facts.attempt.readings.get(count - 1)
+}
+
+proof fn same_instant(a: Facts, b: Facts, instant: Int) {
+  require are_twins(a, b)
+  claim agree_at(a, b, instant)
+
+  spec count = taken_by(a.attempt, instant)
+  prove every i, reading in b.attempt.readings { a.attempt.readings[i].at == reading.at }
+  prove count == taken_by(b.attempt, instant)
+  level_is_last_taken(a, instant)
+  level_is_last_taken(b, instant)
+  same_last_level(a.attempt.readings, b.attempt.readings, count)
+}
+
+spec fn agree_at(a: Facts, b: Facts, instant: Int) -> Bool {
+  a.watts(instant) == b.watts(instant)
+    and a.request(instant) == b.request(instant)
+    and a.model_limit(instant) == b.model_limit(instant)
+    and a.grid_limit(instant) == b.grid_limit(instant)
+}
+
+spec fn agree(a: Facts, b: Facts) -> Bool {
+  a.began() == b.began()
+    and a.ended() == b.ended()
+    and a.rated() == b.rated()
+    and every instant in a.began()..a.ended() + 1 { agree_at(a, b, instant) }
+}
+
+proof fn same_phase(a: Facts, b: Facts, instant: Int) {
+  require agree(a, b) and a.began() <= instant <= a.ended()
+  claim same_state(a, b, instant)
+
+  prove every other in a.began()..a.ended() + 1 {
+    a.is_active(other) == b.is_active(other) and a.is_grid_off(other) == b.is_grid_off(other)
+  }
+
+  prove a.is_waiting(instant) == b.is_waiting(instant)
+  prove a.is_charging(instant) == b.is_charging(instant)
+}
+
+spec fn same_state(a: Facts, b: Facts, instant: Int) -> Bool {
+  a.watts(instant) == b.watts(instant)
+    and a.request(instant) == b.request(instant)
+    and a.is_waiting(instant) == b.is_waiting(instant)
+    and a.is_charging(instant) == b.is_charging(instant)
+    and a.is_car_paused(instant) == b.is_car_paused(instant)
+    and a.is_grid_off(instant) == b.is_grid_off(instant)
+    and a.car_allows(instant) == b.car_allows(instant)
+    and a.all_allow(instant) == b.all_allow(instant)
+}
+
+// All that a fault or its cause is decided by.
+spec fn same_totals(a: Facts, b: Facts, criteria: Criteria) -> Bool {
+  a.delivered() == b.delivered()
+    and a.at_rated() == b.at_rated()
+    and a.at_car_limit() == b.at_car_limit()
+    and a.at_all_limits() == b.at_all_limits()
+    and a.wait() == b.wait()
+    and a.wait_with_grid_on() == b.wait_with_grid_on()
+    and a.felt_grid(criteria) == b.felt_grid(criteria)
+    and a.is_grid_off(a.ended()) == b.is_grid_off(b.ended())
+    and blame.is_grid_off_throughout(a) == blame.is_grid_off_throughout(b)
+    and blame.always_asked(a) == blame.always_asked(b)
+}
+
+proof fn totals_agree(a: Facts, b: Facts, criteria: Criteria) {
+  require are_twins(a, b)
+  claim same_totals(a, b, criteria)
+
+  prove every instant in a.began()..a.ended() + 1 { agree_at(a, b, instant) } by {
+    same_instant(a, b, instant)
+  }
+
+  prove agree(a, b)
+  prove every instant in a.began()..a.ended() + 1 { same_state(a, b, instant) } by {
+    same_phase(a, b, instant)
+  }
+
+  prove a.delivered() == b.delivered()
+  prove a.at_rated() == b.at_rated()
+  prove a.at_car_limit() == b.at_car_limit()
+  prove a.at_all_limits() == b.at_all_limits()
+  prove a.wait() == b.wait()
+  prove a.wait_with_grid_on() == b.wait_with_grid_on()
+  prove every instant in a.began()..a.ended() {
+    a.feels_grid(instant, criteria) == b.feels_grid(instant, criteria)
+  }
+
+  prove a.felt_grid(criteria) == b.felt_grid(criteria)
+  prove blame.is_grid_off_throughout(a) == blame.is_grid_off_throughout(b)
+  prove blame.always_asked(a) == blame.always_asked(b)
+}
+
+proof fn same_cause(
+  x: Cause,
+  y: Cause,
+  problem: Problem,
+  a: Facts,
+  b: Facts,
+  known: Map<Text, ErrorCode>,
+  criteria: Criteria,
+) {
+  require same_totals(a, b, criteria) and identical(a.attempt.error_codes, b.attempt.error_codes)
+  require blame.is_cause(x, problem, a, known, criteria)
+    and blame.is_cause(y, problem, b, known, criteria)
+  claim x == y
+
+  prove blame.limit_behind(problem, a, criteria) == blame.limit_behind(problem, b, criteria)
+}
+
+proof fn same_faults(
+  x: Assessment,
+  y: Assessment,
+  a: Facts,
+  b: Facts,
+  known: Map<Text, ErrorCode>,
+  criteria: Criteria,
+) {
+  require are_twins(a, b) and x.follows(a, known, criteria) and y.follows(b, known, criteria)
+  claim x.faults == y.faults and x.is_car_limited == y.is_car_limited
+
+  totals_agree(a, b, criteria)
+  prove every problem: Problem {
+    a.has_problem(problem, criteria) == b.has_problem(problem, criteria)
+  }
+
+  prove a.problems(criteria) == b.problems(criteria)
+  prove x.faults.size == y.faults.size
+  prove every i, fault in x.faults { fault == y.faults[i] } by {
+    prove fault.problem == a.problems(criteria)[i]
+      and y.faults[i].problem == b.problems(criteria)[i]
+    prove assessment.is_justified(fault, a, known, criteria)
+      and assessment.is_justified(y.faults[i], b, known, criteria)
+    same_cause(fault.cause, y.faults[i].cause, fault.problem, a, b, known, criteria)
+  }
+}
