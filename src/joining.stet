@@ -1,6 +1,6 @@
 // Joins related attempts. A visit is all the attempts that a chain of relations connects, so a
 // driver who changes cards is still followed by the car's id.
-part proofs/joining
+part proofs/joining, proofs/join_order
 
 import ./attempts { Attempt }
 import ./criteria { Criteria }
@@ -16,6 +16,7 @@ pub fn join(attempts: [Attempt], criteria: Criteria) -> List<List<Attempt>> {
 
   claim joins_retries(result, attempts, criteria)
   claim joins_nothing_else(result, attempts, criteria)
+  claim is_join_of(result, attempts, criteria)
 
   ordered = in_time_order(attempts)
   groups = link(ordered, criteria)
@@ -23,6 +24,7 @@ pub fn join(attempts: [Attempt], criteria: Criteria) -> List<List<Attempt>> {
   visits = gather(ordered, groups.labels)
   proof retries_are_joined(visits, attempts, in_turn, groups.labels, criteria)
   proof others_are_apart(visits, attempts, in_turn, groups.labels, criteria)
+  prove is_joined_by(visits, attempts, in_turn, groups.labels, criteria)
   visits
 }
 
@@ -119,7 +121,7 @@ spec fn are_together(visits: [List<Attempt>], a: Attempt, b: Attempt) -> Bool {
 }
 
 fn in_time_order(attempts: [Attempt]) -> List<Attempt> {
-  claim is_permutation(result, attempts) and in_order(result)
+  claim is_permutation(result, attempts) and in_order(result) and is_sorted(result)
 
   attempts.sorted_by(attempt => (attempt.began, attempt.ended, attempt.id[..]))
 }
@@ -276,6 +278,7 @@ fn gather(take ordered: List<Attempt>, labels: [Int]) -> List<List<Attempt>> {
   }
 
   claim every visit in result { visit.size > 0 }
+  claim is_laid_out(result, old ordered, layout(labels, labels.size))
   claim every visit in result { has_one_label(visit, old ordered, labels) }
   claim every i, a in old ordered {
     every j, b in old ordered {
@@ -311,6 +314,14 @@ fn gather(take ordered: List<Attempt>, labels: [Int]) -> List<List<Attempt>> {
       }
     }
 
+    spec places = layout(labels, index)
+
+    invariant is_laid_out(visits, old ordered, places)
+    invariant every at, members in places { positions.get(labels[members[0]]) == at }
+    invariant every label, at in positions { labels[places[at][0]] == label }
+
+    prove positions.get(labels[index])
+      == places.find_where(members => labels[members[0]] == labels[index])
     if positions.get(labels[index]) is some(position) {
       visits[position].push(attempt)
     } else {

@@ -29,6 +29,7 @@ pub fn Network.visits(self, criteria: Criteria) -> List<Visit> {
   // A driver's repeated tries are one visit, and unrelated attempts aren't.
   claim joining.joins_retries(result.map(visit => visit.attempts()), @attempts, criteria)
   claim joining.joins_nothing_else(result.map(visit => visit.attempts()), @attempts, criteria)
+  claim joining.is_join_of(result.map(visit => visit.attempts()), @attempts, criteria)
 
   // No site answers for an attempt at another.
   claim every visit in result {

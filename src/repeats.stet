@@ -1,6 +1,6 @@
 // Leaving out a battery level that only repeats the last one changes nothing. Nothing calls this:
 // `stet prove` proves it of the two calls that the command makes.
-part proofs/repeats
+part proofs/repeats, proofs/repeated_visits
 
 import ./assessment { Assessment }
 import ./attempts { Attempt, Reading }
@@ -8,11 +8,70 @@ import ./blame
 import ./criteria { Criteria }
 import ./facts { Facts }
 import ./faults { Cause, ErrorCode, Problem }
+import ./grades { Grade, Outlook }
+import ./joining
 import ./network { Network }
+import ./sites { SiteReport }
 import ./units { Percent }
+import ./visits { Visit }
+
+// The two networks have the same visits, with the same faults, causes and verdicts, and each site
+// has the same grades. The command refuses records in which two attempts have one id.
+pub proof fn repeats_change_nothing(full: Network, attempts: List<Attempt>, criteria: Criteria) {
+  spec sparse = Network { ..full, attempts }
+
+  require full.attempts.all_distinct(attempt => attempt.id)
+  require attempts.size == full.attempts.size
+  require every i, attempt in attempts { omits_repeats(attempt, full.attempts[i]) }
+
+  claim if sparse.visits(criteria) returns these {
+    if full.visits(criteria) returns those {
+      are_judged_alike(these, those)
+        and if sites.report(sparse.sites, these, criteria) returns ours {
+          if sites.report(full.sites, those, criteria) returns theirs {
+            are_graded_alike(ours, theirs)
+          }
+        }
+    }
+  }
+
+  if sparse.visits(criteria) returns these {
+    if full.visits(criteria) returns those {
+      same_visits(these, those, sparse, full, criteria)
+      if sites.report(sparse.sites, these, criteria) returns ours {
+        if sites.report(full.sites, those, criteria) returns theirs {
+          same_grades(ours, theirs, these, those, criteria)
+        }
+      }
+    }
+  }
+}
+
+spec fn are_judged_alike(these: [Visit], those: [Visit]) -> Bool {
+  these.size == those.size and every i, visit in these { is_judged_alike(visit, those[i]) }
+}
+
+spec fn is_judged_alike(a: Visit, b: Visit) -> Bool {
+  a.site() == b.site()
+    and a.verdict == b.verdict
+    and a.tries.size == b.tries.size
+    and every i, tried in a.tries {
+      tried.attempt.id == b.tries[i].attempt.id
+        and tried.faults == b.tries[i].faults
+        and tried.is_car_limited == b.tries[i].is_car_limited
+    }
+}
+
+spec fn are_graded_alike(ours: [SiteReport], theirs: [SiteReport]) -> Bool {
+  every a in ours {
+    every b in theirs {
+      if a.site == b.site { a.at_best == b.at_best and a.at_worst == b.at_worst }
+    }
+  }
+}
 
 // `sparse` is `full`, but some readings may leave out a level that repeats the last one reported.
-pub spec fn omits_repeats(sparse: Attempt, full: Attempt) -> Bool {
+spec fn omits_repeats(sparse: Attempt, full: Attempt) -> Bool {
   (sparse.id, sparse.connector, sparse.began, sparse.ended, sparse.ending)
       == (full.id, full.connector, full.began, full.ended, full.ending)
     and (sparse.card, sparse.car, sparse.model, sparse.error_codes)
@@ -30,21 +89,4 @@ spec fn readings_omit_repeats(sparse: [Reading], full: [Reading]) -> Bool {
 
 spec fn last_level(readings: [Reading]) -> Percent? {
   readings.last_where(reading => reading.battery_percent is not none)?.battery_percent
-}
-
-// An attempt has the same faults, with the same causes.
-pub proof fn repeats_change_no_fault(
-  sparse: Attempt,
-  full: Attempt,
-  x: Assessment,
-  y: Assessment,
-  records: Network,
-  criteria: Criteria,
-) {
-  require omits_repeats(sparse, full)
-  require x.follows(records.facts(sparse), records.error_codes, criteria)
-  require y.follows(records.facts(full), records.error_codes, criteria)
-  claim x.faults == y.faults and x.is_car_limited == y.is_car_limited
-
-  same_faults(x, y, records.facts(sparse), records.facts(full), records.error_codes, criteria)
 }

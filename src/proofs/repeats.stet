@@ -1,4 +1,4 @@
-// First each instant is the same, then each total, then each fault, and then each visit.
+// First each instant is the same, then each total, and then each fault.
 part of repeats
 
 proof fn same_last_level(sparse: [Reading], full: [Reading], count: Int) {
