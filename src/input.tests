@@ -1,4 +1,6 @@
 import ./criteria { Criteria }
+import ./samples { at }
+import ./units { Kilowatts }
 
 table valid(source: Table) -> Str {
   :connectors   => "site,connector,current,rated_kw\nEde,1,ac,11\n"
@@ -85,4 +87,138 @@ test "damaged input is judged or refused, and never panics" (source: Table, at: 
   bytes[Int(at) % bytes.size] = byte
   records = parse_with(source, bytes.utf8_lossy()) catch _ { return }
   expect records.visits(Criteria {}).size == 1
+}
+
+// The proofs begin with a `Network`, so these check that one holds just what the files say.
+type Site = ede | epe
+type Word = x | y
+type Minute = Int where 0 <= it <= 9
+type Watts = Int where 0 <= it <= 10_000_000
+
+data Metered { watts: Watts, battery_percent: Percent?, requested: Watts?, is_resent: Bool }
+
+data Sketch {
+  site: Site,
+  connector: Current,
+  from: Minute,
+  ending: Ending,
+  card: Word?,
+  car: Word?,
+  model: Word?,
+  codes: List<Word>,
+  readings: List<Metered>,
+}
+
+fn kw(watts: Watts) -> Power { Kilowatts.units(watts) }
+
+fn plug(site: Site, current: Current) -> Connector {
+  Connector { site: site.name, name: current.name, current, rated_kw: kw(7400 * (Int(site) + 1)) }
+}
+
+fn Sketch.attempt(self, id: Str) -> Attempt {
+  Attempt {
+    id,
+    connector: plug(@site, @connector),
+    began: at(@from * 1m),
+    ended: at((@from + @readings.size) * 1m),
+    ending: @ending,
+    card: @card?.name,
+    car: @car?.name,
+    model: @model?.name,
+    error_codes: @codes.map(code => Text(code.name)),
+    readings: List.filled_by(@readings.size, i => Reading {
+      at: at((@from + i) * 1m),
+      kw: kw(@readings[i].watts),
+      battery_percent: @readings[i].battery_percent,
+      requested_kw: @readings[i].requested.map(watts => kw(watts)),
+    }),
+  }
+}
+
+// Reads the valid tables' headers with other rows below them, which are written with commas.
+fn parse_rows(rows: Map<Table, List<Text>>, is_dutch: Bool) -> Network {
+  parse(source => {
+    var lines: List<Text> = [valid(source).lines()[0]]
+    if rows.get(source) is some(given) { lines.extend(given) }
+    if source is :connectors {
+      for site in Site.all {
+        for current in Current.all {
+          lines.push("{site},{current},{current},{plug(site, current).rated_kw}")
+        }
+      }
+    }
+
+    text = lines.join("\n")
+    if is_dutch { text.replace(",", ";").replace(".", ",") } else { text }
+  })
+}
+
+fn cell(moment: Moment) -> Text { "{Timestamp.of(moment)}" }
+
+test "attempts and their readings are read as they were written" (
+  sketches: List<Sketch>,
+  is_dutch: Bool,
+) {
+  written = List.filled_by(sketches.size, i => sketches[i].attempt("a{i}"))
+  var rows = Map<Table, List<Text>>(), power = List<(Moment, Text)>()
+  for i, a in written {
+    place = "{a.connector.site},{a.connector.name}"
+    who = "{a.card else ""},{a.car else ""},{a.model else ""}"
+    rows.get_or_insert(:attempts, []).push(
+      "{a.id},{place},{cell(a.began)},{cell(a.ended)},{a.ending},{who},{a.error_codes.join("|")}"
+    )
+    for k, reading in a.readings {
+      level = reading.battery_percent.map(percent => "{percent}") else ""
+      asked = reading.requested_kw.map(most => "{most}") else ""
+      row = "{a.id},{cell(reading.at)},{reading.kw},{level},{asked}"
+      power.push((reading.at, row))
+      if sketches[i].readings[k].is_resent { power.push((at(1h), row)) }
+    }
+  }
+
+  // Newest first, which also mixes the attempts.
+  rows[:power] = power.sorted_by(row => row.0).reversed().map(row => row.1)
+  records = parse_rows(rows, is_dutch)
+  expect records.attempts == written
+  expect records.sites == ["ede", "epe"]
+}
+
+test "each site gets its own restrictions" (
+  periods: List<(Site, Minute, Minute, Watts)>,
+  is_dutch: Bool,
+) {
+  rows = periods.map(
+    ((
+      site,
+      from,
+      length,
+      watts,
+    )) => "{site},{cell(at(from * 1m))},{cell(at((from + length) * 1m))},{kw(watts)}"
+  )
+  records = parse_rows(Map.of_pairs([(Table.restrictions, rows)]), is_dutch)
+  for site in Site.all {
+    for minute in 0..20 {
+      in_force = periods.filter(
+        ((place, from, length, _)) => place == site and from <= minute < from + length
+      )
+      limit = records.restrictions.get(site.name)?.limit_at(at(minute * 1m))
+      expect limit == in_force.map(period => kw(period.3)).min()
+    }
+  }
+}
+
+test "each model gets its own curve, and each code its own entry" {
+  var rows = Map<Table, List<Text>>()
+  rows[:vehicles] = ["Zoe,ac,0,22", "Leaf,dc,80,20.5", "Zoe,dc,0,46"]
+  rows[:error_codes] = ["E1,site,start|speed,broken", "E2,driver,,pressed stop"]
+  records = parse_rows(rows, is_dutch: each(false, true))
+  expect records.curves["Zoe"] == [
+    Step { current: :ac, from_percent: 0, max_kw: 22 },
+    Step { current: :dc, from_percent: 0, max_kw: 46 },
+  ]
+  expect records.curves["Leaf"] == [Step { current: :dc, from_percent: 80, max_kw: 20.5 }]
+  expect records.error_codes["E1"]
+    == ErrorCode { party: :site, explains: [:start, :speed], meaning: "broken" }
+  expect records.error_codes["E2"]
+    == ErrorCode { party: :driver, explains: [], meaning: "pressed stop" }
 }
