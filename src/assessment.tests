@@ -28,6 +28,17 @@ test "a failed start takes the first code that explains starting" {
   expect faults_of(dud("a").logging(["E99", "hot"])) == "no_start:nobody"
 }
 
+test "a code explains only the problems of its own criterion" {
+  troubled = Attempt {
+    ..metered([Reading { at: at(29m), kw: 20 }]),
+    ending: each(:fault, :driver),
+    error_codes: ["E99", "card", "bms", "hot"],
+  }
+
+  last = if troubled.ending is :fault { "interrupted" } else { "too_little" }
+  expect faults_of(troubled) == "late_start:provider slow:site {last}:vehicle"
+}
+
 test "a driver who gives up isn't blamed" {
   expect faults_of(Attempt { ..dud("a"), ending: :driver }) == "no_start:nobody"
 }

@@ -28,6 +28,7 @@ pub type Cause =
 // Returns none if nobody can be blamed.
 pub fn Cause.party(self) -> Party? {
   claim (result is none) == (self is :unexplained(_))
+  claim (result == :site) == (self is :low_output | :error(_, :site, _))
 
   match self {
     :error(_, party, _) => party

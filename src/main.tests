@@ -35,6 +35,15 @@ test "the operator's criteria change the grade" with scenarios {
   })
 }
 
+test "the operator's criteria decide the visits too" with scenarios {
+  with_example(() => {
+    write_file("strict.json", `{"retry_window": 60, "max_start_wait": 15}`)
+    listed = run_command("net --visits --criteria strict.json").stdout
+    expect listed.contains("2027-01-04T07:04:00Z  Breda Hazeldonk  failed (site)\n  b2")
+    expect listed.contains("b5  connector 4  24.550 kWh  started late: no known cause")
+  })
+}
+
 test "bad records or criteria exit with 1, and a missing file with 2" with scenarios {
   with_example(() => {
     write_file("odd.json", `{"grades": {"a": 50}}`)
@@ -220,6 +229,23 @@ test "the grid is blamed only for a restriction below the held level's limit" wi
         unfelt  connector 1  17.500 kWh  ok; speed limited by the car
       2027-01-04T09:00:00Z  Ede  troubled (grid)
         felt  connector 1  10.000 kWh  charged slowly: grid restriction [grid]
+      """)
+  })
+}
+
+test "a restriction that the car charged through doesn't excuse the site" with scenarios {
+  power = """
+    a,2027-01-04T08:00:00Z,135,20,135
+    a,2027-01-04T08:10:00Z,70,,135
+    """
+  with_id4([("a", "08:00", "08:30", "card-a", "")], power, () => {
+    write_file(
+      "net/restrictions.csv",
+      "site,from,until,max_kw\nEde,2027-01-04T08:00:00Z,2027-01-04T08:10:00Z,20\n",
+    )
+    expect run_command("net --visits") == printed("""
+      2027-01-04T08:00:00Z  Ede  troubled (site)
+        a  connector 1  45.833 kWh  charged slowly: less power than the car asked for [site]
       """)
   })
 }

@@ -1,6 +1,8 @@
 // Attempts for the tests to start from. Times are counted from the start of a test's day.
 import ./attempts { Attempt, Connector, Reading }
 import ./faults { ErrorCode }
+import ./grades { Grade }
+import ./sites { CauseLosses, ConnectorLosses, SiteReport }
 import ./units { Power }
 
 pub fn at(offset: Duration) -> Moment { Moment.epoch() + offset }
@@ -38,3 +40,28 @@ pub const known_codes: Map<Text, ErrorCode> = Map.of_pairs([
   ("card", ErrorCode { party: :provider, explains: [:start], meaning: "card declined" }),
   ("bms", ErrorCode { party: :vehicle, explains: [:completion], meaning: "battery fault" }),
 ])
+
+// No two of its counts are equal, so none can be printed in another's place.
+pub fn busy_site() -> SiteReport {
+  SiteReport {
+    site: "Ede",
+    smooth: 80,
+    troubled: 11,
+    failed: 9,
+    unexplained: 7,
+    at_best: Grade { letter: :b, score: 96 },
+    at_worst: Grade { letter: :d, score: 89.5 },
+    causes: [
+      CauseLosses { cause: :unexplained(["E1", "E2"]), lost_visits: 6 },
+      CauseLosses { cause: :grid_restriction, lost_visits: 3 },
+    ],
+    connectors: [
+      ConnectorLosses {
+        connector: "left",
+        lost_visits: 8,
+        causes: [:grid_restriction, :unexplained(["E1", "E2"])],
+      },
+      ConnectorLosses { connector: "right", lost_visits: 2, causes: [:grid_restriction] },
+    ],
+  }
+}
