@@ -30,13 +30,8 @@ pub fn Schedule.new(restrictions: [Restriction]) -> Schedule {
     starting.get(period.from) is some(periods) and periods.has(period)
   }
 
-  prove every at, periods in starting {
-    every period in periods { restrictions.has(period) and period.from == at }
-  }
-
   var in_force = List<Restriction>(), changes = List<Change>()
   for index, at in moments {
-    invariant changes.size == index
     invariant every period in in_force {
       restrictions.has(period) and index > 0 and period.from <= moments[index - 1]
     }
@@ -73,14 +68,7 @@ pub fn Schedule.new(restrictions: [Restriction]) -> Schedule {
       and any change in changes { change.at == period.until }
   }
 
-  schedule = Schedule { changes }
-  prove every instant: Int {
-    is_lowest(schedule.limit_in_force(instant), restrictions, instant)
-  } by {
-    holds_between_changes(schedule, restrictions, instant)
-  }
-
-  schedule
+  Schedule { changes }
 }
 
 // The moments at which a restriction begins or ends, in order.
@@ -95,27 +83,6 @@ fn edges(restrictions: [Restriction]) -> List<Moment> {
   moments.sort()
   moments.dedup()
   moments
-}
-
-proof fn holds_between_changes(schedule: Schedule, restrictions: [Restriction], instant: Int) {
-  require every change in schedule.changes {
-    is_lowest(change.limit, restrictions, change.at.micros())
-  }
-
-  require every period in restrictions {
-    (any change in schedule.changes { change.at == period.from })
-      and any change in schedule.changes { change.at == period.until }
-  }
-
-  claim is_lowest(schedule.limit_in_force(instant), restrictions, instant)
-
-  if schedule.changes.last_where(change => change.at.micros() <= instant) is some(last) {
-    prove every change in schedule.changes {
-      (change.at.micros() <= instant) == (change.at <= last.at)
-    }
-
-    prove every period in restrictions { period.covers(instant) == period.covers(last.at.micros()) }
-  }
 }
 
 // An `instant` is a moment in microseconds.

@@ -24,7 +24,6 @@ pub fn join(attempts: [Attempt], criteria: Criteria) -> List<List<Attempt>> {
   visits = gather(ordered, groups.labels)
   proof retries_are_joined(visits, attempts, in_turn, groups.labels, criteria)
   proof others_are_apart(visits, attempts, in_turn, groups.labels, criteria)
-  prove is_joined_by(visits, attempts, in_turn, groups.labels, criteria)
   visits
 }
 
@@ -233,8 +232,6 @@ fn link_anonymous_retries(edit groups: Groups, ordered: [Attempt], criteria: Cri
 
   var previous = Map<(Text, Text), Int>()
   for index, attempt in ordered {
-    invariant is_finest(groups.labels, ordered, criteria)
-    invariant groups.keeps_together(old groups)
     invariant every seen, last in previous {
       0 <= last < index
         and seen.0 == ordered[last].connector.site

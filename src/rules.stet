@@ -34,8 +34,8 @@ pub proof fn slow_cars_cost_nothing(network: Network, criteria: Criteria) {
   }
 }
 
-// A try that got the required share of its car's limit, over the whole charge, isn't found slow. A
-// score depends only on the faults, so this also covers a visit in which something else went wrong.
+// A try that got the required share of its car's limit, over the whole charge, isn't found slow,
+// even in a visit in which something else went wrong.
 spec fn excuses_slow_cars(visit: Visit, network: Network, criteria: Criteria) -> Bool {
   every tried in visit.tries {
     facts = network.facts(tried.attempt)

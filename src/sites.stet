@@ -43,8 +43,6 @@ pub fn report(names: [Text], visits: [Visit], criteria: Criteria) -> List<SiteRe
       by_site.has(summary.site) and not _rest.has(summary.site)
     }
 
-    invariant summaries.all_distinct(summary => summary.site)
-
     summaries.push(summarize(site, its_visits, criteria))
   }
 

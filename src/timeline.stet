@@ -141,7 +141,6 @@ spec fn are_starts(starts: [Moment], attempt: Attempt, schedule: Schedule) -> Bo
 fn reading_at(attempt: Attempt, at: Moment) -> Reading {
   claim result == (attempt.latest_reading(at.micros()) else Reading { at, kw: 0 })
 
-  proof readings_rise(attempt)
   taken = attempt.readings.partition_point(reading => reading.at <= at)
   attempt.readings[..taken].last() else Reading { at, kw: 0 }
 }
@@ -169,12 +168,10 @@ pub fn Timeline.charging(self) -> [Stretch] {
   var end = last + 1
   while end < rest.size and rest[end].is_grid_off() {
     invariant last < end <= rest.size
-    invariant every i in first + last + 1..first + end { @stretches[i].is_grid_off() }
 
     end += 1
   }
 
-  prove every i in first + last + 1..@stretches.size { not is_active(@stretches[i]) }
   prove every instant in @facts.began()..@facts.ended() + 1 {
     @facts.is_charging(instant)
       == (edge(@stretches, first, @facts) <= instant < edge(@stretches, first + end, @facts))
@@ -204,7 +201,6 @@ fn is_active(stretch: Stretch) -> Bool {
 pub fn Timeline.ends_with_grid_off(self) -> Bool {
   claim result == @facts.is_grid_off(@facts.ended())
 
-  prove @holder(@facts.ended()) == @stretches.size - 1
   @stretches.last() is some(last) and last.is_grid_off()
 }
 
@@ -213,8 +209,6 @@ pub fn Timeline.is_grid_off_throughout(self) -> Bool {
 
   prove every index, stretch in @stretches {
     @facts.began() <= @edge(index) <= @facts.ended() and stretch.shows(@facts, @edge(index))
-  } by {
-    shows_its_start(self, index)
   }
 
   prove every instant in @facts.began()..@facts.ended() + 1 {

@@ -19,12 +19,8 @@ proof fn pace_adds_up(timeline: Timeline, pace: Speed, rated: Power, criteria: C
 
   charging_adds_up(timeline)
   grid_is_felt(timeline, criteria)
-  prove speed.gets_share(charging, _ => rated, share)
-    == facts.got_share_of(facts.at_rated(), criteria)
   prove speed.gets_share(charging, stretch => speed.car_allows(stretch, rated), share)
     == facts.got_share_of(facts.at_car_limit(), criteria)
-  prove speed.gets_share(charging, stretch => speed.all_allow(stretch, rated), share)
-    == facts.got_share_of(facts.at_all_limits(), criteria)
 }
 
 proof fn grid_is_felt(timeline: Timeline, criteria: Criteria) {

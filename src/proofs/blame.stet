@@ -14,7 +14,6 @@ pub proof fn cause_has_evidence(
   match fault.cause {
     :car_limit => { car_was_limited(facts) }
     :low_output => { output_was_low(facts, criteria) }
-    :grid_restriction => { waited_for_grid(facts) }
     else => {}
   }
 }
@@ -22,12 +21,6 @@ pub proof fn cause_has_evidence(
 proof fn car_was_limited(facts: Facts) {
   claim facts.at_car_limit() == facts.at_rated() or any instant in facts.began()..facts.ended() {
     facts.is_charging(instant) and facts.car_allows(instant) < facts.rated()
-  }
-}
-
-proof fn waited_for_grid(facts: Facts) {
-  claim facts.wait_with_grid_on() == facts.wait() or any instant in facts.began()..facts.ended() {
-    facts.is_waiting(instant) and facts.is_grid_off(instant) and not facts.is_car_paused(instant)
   }
 }
 

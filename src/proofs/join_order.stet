@@ -122,39 +122,12 @@ proof fn sort_alike(
   spec our_keys = ours.map(attempt => sort_key(attempt))
   spec their_keys = theirs.map(attempt => sort_key(attempt))
   prove a.all_distinct(attempt => attempt.id)
-  keys_rise(ours, a)
-  keys_rise(theirs, b)
-  prove every attempt in ours {
-    any other in theirs { looks_like(attempt, other, criteria) }
-  } by {
-    prove a.has(attempt)
-  }
 
   prove every other in theirs {
     any attempt in ours { looks_like(attempt, other, criteria) }
-  } by {
-    prove b.has(other)
   }
 
-  prove every key in our_keys { their_keys.has(key) }
-  prove every key in their_keys { our_keys.has(key) }
   same_members_sorted(our_keys, their_keys, (x, y) => x < y)
-  prove theirs.all_distinct(attempt => attempt.id)
-  prove every i, attempt in ours { attempt.id == theirs[i].id } by {
-    prove our_keys[i] == their_keys[i]
-  }
-}
-
-proof fn keys_rise(ordered: [Attempt], attempts: [Attempt]) {
-  require is_permutation(ordered, attempts)
-    and is_sorted(ordered)
-    and attempts.all_distinct(attempt => attempt.id)
-  claim ordered.map(attempt => sort_key(attempt)).strictly_sorted((x, y) => x < y)
-
-  prove ordered.all_distinct(attempt => attempt.id)
-  prove every j in 0..ordered.size {
-    every i in 0..j { sort_key(ordered[i]) < sort_key(ordered[j]) }
-  }
 }
 
 proof fn link_alike(
@@ -173,14 +146,7 @@ proof fn link_alike(
     every i in 0..j {
       is_link(ours, i, j, criteria) == is_link(theirs, i, j, criteria)
     }
-  } by {
-    prove looks_like(ours[i], theirs[i], criteria) and looks_like(ours[j], theirs[j], criteria)
-    prove every k in i + 1..j {
-      share_connector(ours[i], ours[k]) == share_connector(theirs[i], theirs[k])
-    }
   }
-
-  prove keeps_links(their_labels, ours, criteria) and keeps_links(our_labels, theirs, criteria)
 }
 
 proof fn same_layout(ours: [Int], theirs: [Int], count: Int) {

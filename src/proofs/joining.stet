@@ -63,12 +63,6 @@ proof fn stays_finest(
   }
 
   claim is_finest(after, ordered, criteria)
-
-  prove every others: List<Int> {
-    if keeps_links(others, ordered, criteria) { refines(after, others) }
-  } by {
-    prove refines(before, others) and others[a] == others[b]
-  }
 }
 
 proof fn retries_are_joined(
@@ -91,20 +85,11 @@ proof fn retries_are_joined(
 
   prove every i, first in ordered {
     every j, next in ordered {
-      if is_retry(first, next, criteria.retry_window) { labels[i] == labels[j] }
-    }
-  } by {
-    prove i == j or is_link(ordered, i, j, criteria) or is_link(ordered, j, i, criteria)
-  }
-
-  prove every i, first in ordered {
-    every j, next in ordered {
       if is_quick_retry(first, next, criteria) and is_surely_next(first, next, attempts) {
         are_together(visits, first, next)
       }
     }
   } by {
-    prove is_surely_next(first, next, ordered)
     quick_retry_is_joined(visits, ordered, labels, i, j, criteria)
   }
 }
@@ -137,8 +122,6 @@ proof fn quick_retry_is_joined(
     } else {
       quick_retry_is_joined(visits, ordered, labels, i, k, criteria)
     }
-  } else {
-    prove is_link(ordered, i, j, criteria)
   }
 }
 
@@ -168,19 +151,7 @@ proof fn others_are_apart(
       every i in 0..j {
         if is_link(ordered, i, j, criteria) { sides[i] == sides[j] }
       }
-    } by {
-      prove attempts.has(ordered[i]) and attempts.has(ordered[j])
-      prove if is_quick_link(ordered, i, j, criteria) {
-        may_be_next(ordered[i], ordered[j], ordered)
-      }
-
-      prove if is_quick_link(ordered, i, j, criteria) {
-        may_be_next(ordered[i], ordered[j], attempts)
-      }
     }
-
-    prove keeps_links(sides, ordered, criteria)
-    prove refines(labels, sides)
   }
 }
 

@@ -43,16 +43,12 @@ proof fn same_visits(
 
   joining.joins_alike(ours, theirs, sparse.attempts, full.attempts, criteria)
   prove every at, visit in these { is_judged_alike(visit, those[at]) } by {
-    prove ours[at] == visit.attempts() and theirs[at] == those[at].attempts()
-    prove visit.tries.size == those[at].tries.size
     prove every k, tried in visit.tries {
       omits_repeats(tried.attempt, those[at].tries[k].attempt)
     } by {
-      prove ours[at][k] == tried.attempt and theirs[at][k] == those[at].tries[k].attempt
       paired_by_id(ours[at][k], theirs[at][k], sparse.attempts, full.attempts)
     }
 
-    prove full.judges_by_records(visit, criteria)
     same_verdict(visit, those[at], full, criteria)
   }
 }
@@ -103,9 +99,6 @@ proof fn same_charge(a: [Attempt], b: [Attempt], criteria: Criteria) {
   }
 
   claim visits.is_charged(a, criteria) == visits.is_charged(b, criteria)
-
-  prove a.map(attempt => attempt.delivered()) == b.map(attempt => attempt.delivered())
-  prove a.sum(attempt => attempt.delivered()) == b.sum(attempt => attempt.delivered())
 }
 
 proof fn same_list_of_faults(a: [Assessment], b: [Assessment]) {

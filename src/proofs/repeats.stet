@@ -6,13 +6,7 @@ proof fn same_last_level(sparse: [Reading], full: [Reading], count: Int) {
   claim last_level(sparse[..count]) == last_level(full[..count])
   decreases count
 
-  if count > 0 {
-    same_last_level(sparse, full, count - 1)
-    prove last_level(sparse[..count])
-      == (sparse[count - 1].battery_percent else last_level(sparse[..count - 1]))
-    prove last_level(full[..count])
-      == (full[count - 1].battery_percent else last_level(full[..count - 1]))
-  }
+  if count > 0 { same_last_level(sparse, full, count - 1) }
 }
 
 spec fn are_twins(a: Facts, b: Facts) -> Bool {
@@ -40,8 +34,6 @@ proof fn same_instant(a: Facts, b: Facts, instant: Int) {
   claim agree_at(a, b, instant)
 
   spec count = taken_by(a.attempt, instant)
-  prove every i, reading in b.attempt.readings { a.attempt.readings[i].at == reading.at }
-  prove count == taken_by(b.attempt, instant)
   level_is_last_taken(a, instant)
   level_is_last_taken(b, instant)
   same_last_level(a.attempt.readings, b.attempt.readings, count)

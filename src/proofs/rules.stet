@@ -56,6 +56,8 @@ proof fn slow_car_is_credited(
     criteria,
     visit => has_only_slow_cars(visit, network, criteria),
   )
+
+  // The same goes for the score that supposes that every unexplained fault is the site's.
   counts_in_full(
     report.at_worst,
     own,

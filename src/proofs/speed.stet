@@ -19,10 +19,4 @@ proof fn less_is_easier(
 ) {
   require every stretch in charging { lower(stretch) <= higher(stretch) }
   claim if gets_share(charging, higher, share) { gets_share(charging, lower, share) }
-
-  sum_le(
-    charging,
-    stretch => lower(stretch).units * stretch.length.micros(),
-    stretch => higher(stretch).units * stretch.length.micros(),
-  )
 }

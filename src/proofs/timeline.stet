@@ -14,8 +14,6 @@ proof fn stays_steady(facts: Facts, starts: [Moment], stretch: Stretch, index: I
     stays_steady(facts, starts, stretch, index, instant - 1)
     prove every start in starts { start.micros() != instant }
     prove every reading in facts.attempt.readings { reading.at.micros() != instant }
-    prove facts.attempt.latest_reading(instant) == facts.attempt.latest_reading(instant - 1)
-    prove facts.level(instant) == facts.level(instant - 1)
   }
 }
 
@@ -30,18 +28,10 @@ proof fn level_carries(facts: Facts, starts: [Moment], index: Int) {
   prove every reading in facts.attempt.readings {
     if reading.at < start { index > 0 and reading.at <= starts[index - 1] }
   }
-
-  readings_rise(facts.attempt)
 }
 
 spec fn level_before(facts: Facts, starts: [Moment], index: Int) -> Percent? {
   facts.level((try starts.get(index - 1)).micros())
-}
-
-proof fn readings_rise(attempt: Attempt) {
-  claim every j in 0..attempt.readings.size {
-    every i in 0..j { attempt.readings[i].at < attempt.readings[j].at }
-  }
 }
 
 spec fn Timeline.edge(self, index: Int) -> Int { edge(@stretches, index, @facts) }
@@ -77,11 +67,6 @@ proof fn wait_ends_at(timeline: Timeline, end: Int) {
   } by {
     prove timeline.holder(instant) < end
   }
-
-  if end < timeline.stretches.size {
-    shows_its_start(timeline, end)
-    prove timeline.facts.watts(timeline.edge(end)) > 0
-  }
 }
 
 proof fn charging_ends_at(timeline: Timeline, first: Int, last: Int, end: Int, instant: Int) {
@@ -97,17 +82,13 @@ proof fn charging_ends_at(timeline: Timeline, first: Int, last: Int, end: Int, i
 
   spec facts = timeline.facts
   spec idle = timeline.edge(last + 1)
-  shows_its_start(timeline, last)
   if instant < timeline.edge(end) {
     prove timeline.stretches[last].shows(facts, idle - 1)
-    prove facts.is_active(idle - 1)
     prove every since in idle..instant + 1 { facts.is_grid_off(since) } by {
       prove last < timeline.holder(since) < end
     }
   } else {
     shows_its_start(timeline, end)
-    prove idle <= timeline.edge(end)
-    prove not facts.is_grid_off(timeline.edge(end))
     prove every later in idle..facts.ended() + 1 { not facts.is_active(later) } by {
       prove last < timeline.holder(later)
     }

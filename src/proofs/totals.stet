@@ -22,7 +22,6 @@ pub proof fn adds_up(
   spec from = timeline.time_at(first)
   spec until = timeline.time_at(first + part.size)
   run_adds_up(timeline, first, first + part.size, of_stretch, of_instant)
-  prove timeline.facts.began() <= from <= until <= timeline.facts.ended()
   only_between(timeline.facts.began(), from, until, timeline.facts.ended(), is_in, of_instant)
 }
 
@@ -54,9 +53,7 @@ proof fn run_adds_up(
     run_adds_up(timeline, first, end - 1, of_stretch, of_instant)
     shows_its_start(timeline, end - 1)
     prove until - from == last.length.micros()
-    prove every instant in from..until { last.shows(timeline.facts, instant) }
     sum_bounds(range_list(from, until), of_instant, of_stretch(last), of_stretch(last))
-    range_list_join(timeline.time_at(first), from, until)
   }
 }
 
@@ -86,11 +83,6 @@ proof fn only_between(
     instant => if is_in(instant) { amount(instant) } else { 0 },
     0,
     0,
-  )
-  sum_same(
-    range_list(from, until),
-    instant => if is_in(instant) { amount(instant) } else { 0 },
-    amount,
   )
 }
 
@@ -149,8 +141,6 @@ proof fn power_is_charging(facts: Facts) {
 
   prove every instant in facts.began()..facts.ended() {
     facts.watts(instant) == 0 or facts.is_charging(instant)
-  } by {
-    prove facts.watts(instant) == 0 or facts.is_active(instant)
   }
 }
 
