@@ -7,12 +7,23 @@
   and ignoring them rewards a site that logs nothing. So a grade is a range that covers both.
 - **Whose is an attempt with no card and no car id?** It's joined only to a quick retry on the same
   connector. A driver who is never identified, and tries three plugs, shows as three visits. Joining
-  across plugs could hide one driver's lost visit behind another's charge.
+  across plugs could hide one driver's lost visit behind another's charge. That can still happen on
+  one plug, if a failed anonymous try comes quickly between one driver's failure and another's try.
 - **Is a grid restriction per connector or per site?** We take it as the most that each connector of
   the site may deliver. A budget that connectors share has to be divided before it's supplied.
 - **What can a car take below its curve's first step?** We take it that the model's limit is unknown
   for as long as such a level holds, so the car can be found slow even at its curve's peak. Using
   the peak there would excuse it. A curve that starts at 0% avoids the question.
+- **Which do we believe if the readings are above a restriction?** Meters lag, so we don't refuse
+  such records. A restriction that the car charged straight through at a good speed explains no slow
+  or small charge. But the grid is still blamed if the car was slow under it, or if a charge broke
+  off during an outage, even where the readings show more power than was allowed.
+- **Is a car that never asks for power at fault?** It may be full, or the handshake may have failed.
+  So it's a failed start and not slow charging, and is unexplained unless a code or an outage
+  explains it.
+- **Should `enough_kwh` allow for a slow car?** If the site breaks off a charge, a slow car is less
+  likely to have got enough, so the site loses a visit that a faster car would have left troubled.
+  We take that as the cost of the site's own fault, and not of slow charging.
 
 ## Rules that must always hold
 1. Every attempt belongs to exactly one visit.

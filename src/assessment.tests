@@ -129,3 +129,14 @@ test "a limit explains a tiny charge even if its speed passed" {
   expect faults_of(brief, [limit(0m, 1h, 85)]) == "too_little:grid"
   expect faults_of(brief) == "too_little:site"
 }
+
+// NOTES.md asks the owner about these.
+test "a car that never asks for power didn't start, and isn't blamed for it" {
+  expect faults_of(metered([Reading { at: at(0s), kw: 0, requested_kw: 0 }])) == "no_start:nobody"
+}
+
+test "a restriction that the readings exceed still explains a slow car or a broken-off charge" {
+  expect faults_of(charge("a", kw: 50), [limit(0m, 1h, 20)]) == "slow:grid"
+  expect faults_of(Attempt { ..charge("a"), ending: :fault }, [limit(0m, 1h, 0)])
+    == "interrupted:grid"
+}

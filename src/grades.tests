@@ -40,6 +40,13 @@ test "a car's failure doesn't erase the site's late start" {
   expect scores([attempt]) == [75, 75]
 }
 
+test "a charge that the site breaks off is lost if a slow car hadn't got enough yet" {
+  kw: Power = each(30, 40)
+  readings: List<Reading> = [Reading { at: at(0s), kw, requested_kw: kw }]
+  cut = Attempt { ..charge("a"), ending: :fault, error_codes: ["hot"], readings }
+  expect scores([cut]) == if kw == 30 { [50, 50] } else { [75, 75] }
+}
+
 test "a score is rounded down" { expect scores([dud("a"), charge("b", 1h)]) == [100, 66.66] }
 
 test "a grade begins at its floor" {

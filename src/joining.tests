@@ -42,6 +42,10 @@ test "an anonymous try joins only a quick retry on its connector" {
   expect joined([charge("a").by(none), dud("b", 31m).by(none)]) == "a b"
 }
 
+test "an anonymous try can tie two drivers together" {
+  expect joined([dud("a"), dud("b", 2m).by(none), charge("c", 4m).by("bram")]) == "a+b+c"
+}
+
 // There are few choices of each thing, so that generated attempts are often related.
 type Name = x | y
 type Minute = Int where 0 <= it <= 40
