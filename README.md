@@ -58,7 +58,8 @@ A criteria file may set any of these. Times are in seconds.
 
 A fault's cause is a limit that accounts for it, or else the first error code that explains that
 criterion. Failing those, slow charging is the site's if the car reported asking for more. Anything
-else is unexplained.
+else is unexplained. A restriction doesn't account for a slow or small charge if the car charged
+straight through it at a good speed.
 
 ## The library
 Build a `Network` (src/network.stet) yourself, or get one from CSV with `input.parse`. Only
@@ -76,26 +77,63 @@ pub fn strict_report(network: Network) -> List<SiteReport> {
 ```
 
 ## What's proved
-These hold for every call that returns.
-- Every attempt is in exactly one visit.
-- Tries at one site with the same card or car, within the retry window, are joined.
-- A visit with a try that wasn't completed is never smooth, and one with a completed charge never
-  failed.
-- A car that gets the required share of its own limit all the time that it charges is never found
-  slow, whatever was logged. Finding that limit from the readings and the curve is only tested.
-- A fault is blamed on someone only with evidence: a logged code that explains it, a known limit of
-  the grid or the car during the attempt, or a request for more power than was given.
+The proofs run from a `Network` to the visits and site reports that the library returns, and hold
+for every call that returns. They don't show that a call never panics.
+
+**Visits** (src/network.stet)
+- Every attempt is in exactly one visit, and all of a visit's attempts are at one site.
+- Tries at one site with the same card or car, within the retry window, are in one visit. So are a
+  failed try and a quick retry on its connector, if either is anonymous.
+- Only a chain of such retries puts two attempts in one visit.
+- A visit fails exactly when it has no completed charge and less than `enough_kwh`. One with a try
+  that wasn't completed is never smooth.
 - A lost visit with an unexplained failed try is put down to the site or left unexplained, and never
   put down to another party.
+
+**Faults and blame** (src/facts.stet and src/blame.stet state these a microsecond at a time)
+- An attempt's energy, its waiting, charging and parking time, and the limits at each moment are
+  those that its readings, its model's curve and its site's restrictions give.
+- It has a fault for each criterion that it missed, and no other. Each has the cause that the rules
+  above give it, so it's unexplained exactly when nothing explains it.
+- Nobody is blamed without evidence that fits the fault:
+  - A code was logged in that attempt, and explains that criterion.
+  - The grid is blamed for a slow or small charge only if, while the car was charging, a restriction
+    was below what it could take, and it was kept to that or was slow. For a failed start, a late
+    one or a broken-off charge, there was an outage throughout, during the wait, or at the end.
+  - The car's limit is blamed only for a small charge, and was below the connector's power for some
+    of it.
+  - The site's output is blamed only if the car got less than it asked for and every limit allowed.
+
+**Slow cars** (src/rules.stet)
+- A car that gets the required share of its own limit, over the whole charge, is never found slow,
+  whatever was logged and whatever the grid did.
+- A visit whose tries all did so, started in time and ended normally counts in full toward both of
+  its site's scores. That includes a charge that the car's limit kept under `min_kwh`.
+
+**Reports** (src/sites.stet, src/grades.stet and src/rules.stet)
+- Each site has one report, with the counts, scores and letters of its own visits.
 - Only visits with a fault of the site's (or at worst, an unexplained one) lower its score. Each
   costs at most one visit, however many tries it had, and one that the site lost costs a whole one.
-- A site's report counts each lost visit once, and the counts by cause add up to that.
+- Each lost visit is counted under one cause, and once under each connector that it tried, with the
+  causes of its failures there. No other cause or connector is listed.
+
+**Battery levels** (src/repeats.stet)
+- Leaving out levels that only repeat an attempt's last one changes no visit, fault, cause, verdict
+  or grade. This supposes that no two attempts have the same id.
 
 ## What's only tested
-- Against plain models: that unrelated attempts stay apart, joining anonymous tries, finding the
-  limits that applied at each moment, and whether the grid accounts for slow charging.
-- On generated visits: that leaving out a repeated battery level changes no verdict, cause or grade.
-- By examples: adding up energy, the start and completion criteria, telling parking from charging,
-  the letters, the list of connectors, reading CSV and printing.
+- Reading the CSV files into a `Network`, on generated records and on examples. That includes
+  refusing records that contradict each other, such as two attempts with one id.
+- Reading the criteria, the command's options, and printing the reports, by examples. That includes
+  the order of sites, causes and connectors, and rounding energy to kWh.
+- Which criterion each problem belongs to, and that a limit is the grid's or the vehicle's
+  responsibility, by examples. The claims use the same tables as the code.
+- Which anonymous try is the next if several begin on one connector at the same moment, against a
+  plain model.
+
+## What's checked at run time
+An attempt can't end before it begins, and its readings have to be within it and in order. Powers
+and percentages have to be in range. The command refuses such records, or sorts the readings, but a
+caller of the library that builds one gets a panic.
 
 A million attempts with five million readings take about 6 seconds and 2 GB of memory.

@@ -1,5 +1,5 @@
 // What the records say about one attempt, a microsecond at a time. Only claims use this. It's
-// written from README.md's rules and shares no working with the timeline, so that it can judge it.
+// kept apart from the timeline's working, so that one slip can't change both.
 import ./attempts { Attempt }
 import ./criteria { Criteria }
 import ./faults { Problem }
