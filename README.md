@@ -83,7 +83,7 @@ for every call that returns. They don't show that a call never panics.
 **Visits** (src/network.stet)
 - Every attempt is in exactly one visit, and all of a visit's attempts are at one site.
 - Tries at one site with the same card or car, within the retry window, are in one visit. So are a
-  failed try and a quick retry on its connector, if either is anonymous.
+  failed try and the next on its connector, if that comes quickly and either is anonymous.
 - Only a chain of such retries puts two attempts in one visit.
 - A visit fails exactly when it has no completed charge and less than `enough_kwh`. One with a try
   that wasn't completed is never smooth.
@@ -102,13 +102,14 @@ for every call that returns. They don't show that a call never panics.
     one or a broken-off charge, there was an outage throughout, during the wait, or at the end.
   - The car's limit is blamed only for a small charge, and was below the connector's power for some
     of it.
-  - The site's output is blamed only if the car got less than it asked for and every limit allowed.
+  - The site's output is blamed only if, at some moment of the charge, the car got less than it
+    asked for and than every limit allowed.
 
 **Slow cars** (src/rules.stet)
 - A car that gets the required share of its own limit, over the whole charge, is never found slow,
   whatever was logged and whatever the grid did.
-- A visit whose tries all did so, started in time and ended normally counts in full toward both of
-  its site's scores. That includes a charge that the car's limit kept under `min_kwh`.
+- A visit counts in full toward both of its site's scores if each try did so, started in time, ended
+  normally, and either delivered `min_kwh` or was kept under that by the car's limit.
 
 **Reports** (src/sites.stet, src/grades.stet and src/rules.stet)
 - Each site has one report, with the counts, scores and letters of its own visits.
