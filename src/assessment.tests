@@ -130,6 +130,29 @@ test "a limit explains a tiny charge even if its speed passed" {
   expect faults_of(brief) == "too_little:site"
 }
 
+// Ten seconds at `kw`, of the 100 that the car asks for, and then it gets nothing until `until`.
+fn tops_up(kw: Power, then_asks: Power?, until: Duration = 30m) -> Attempt {
+  readings: List<Reading> = [
+    Reading { at: at(0s), kw, requested_kw: 100 },
+    Reading { at: at(10s), kw: 0, requested_kw: then_asks },
+  ]
+  Attempt { ..metered(readings), ended: at(until) }.logging(["hot"])
+}
+
+test "a car that stays plugged in and wants no more explains its own tiny charge" {
+  expect faults_of(tops_up(100, then_asks: 0, until: each(18s, 30m))) == "too_little:vehicle"
+}
+
+test "a car's pause explains no tiny charge that was hurried, slow or only late" {
+  expect faults_of(tops_up(100, then_asks: 0, until: 18s - 1us)) == "too_little:site"
+  expect faults_of(tops_up(100, then_asks: none)) == "too_little:site"
+  expect faults_of(tops_up(79, then_asks: 0)) == "slow:site too_little:site"
+
+  handshake = Reading { at: at(0s), kw: 0, requested_kw: 0 }
+  expect faults_of(metered([handshake, Reading { at: at(30m - 5s), kw: 100 }]))
+    == "too_little:nobody"
+}
+
 // NOTES.md asks the owner about these.
 test "a car that never asks for power didn't start, and isn't blamed for it" {
   expect faults_of(metered([Reading { at: at(0s), kw: 0, requested_kw: 0 }])) == "no_start:nobody"

@@ -250,6 +250,16 @@ test "a restriction that the car charged through doesn't excuse the site" with s
   })
 }
 
+test "a car that's full at once doesn't cost the site its grade" with scenarios {
+  power = """
+    a,2027-01-04T08:00:00Z,35,99,35
+    a,2027-01-04T08:00:10Z,0,100,0
+    """
+  with_id4([("a", "08:00", "08:30", "card-a", each("", "Hot"))], power, () => {
+    expect run_command("net").stdout.contains("Ede   A      100.00 ")
+  })
+}
+
 test "a held level explains a charge that's too small" with scenarios {
   power = """
     tiny,2027-01-04T08:00:00Z,29,99,
