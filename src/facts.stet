@@ -50,6 +50,10 @@ pub spec fn Facts.is_charging(self, instant: Int) -> Bool {
   }
 }
 
+pub spec fn Facts.is_parked(self, instant: Int) -> Bool {
+  not @is_waiting(instant) and not @is_charging(instant)
+}
+
 // The most that the connector, and then the car too, and then the grid too, allow. All are in
 // watts.
 pub spec fn Facts.rated(self) -> Int { @attempt.connector.rated_kw.units }
@@ -87,6 +91,14 @@ pub spec fn Facts.at_car_limit(self) -> Int {
 
 pub spec fn Facts.at_all_limits(self) -> Int {
   @total(instant => @is_charging(instant), instant => @all_allow(instant))
+}
+
+// What the connector had for the car while it charged, and afterward while it wanted no more.
+pub spec fn Facts.on_offer(self) -> Int {
+  @at_rated() + @total(
+    instant => @is_parked(instant),
+    instant => if @is_car_paused(instant) { @rated() } else { 0 },
+  )
 }
 
 pub spec fn Facts.got_share_of(self, possible: Int, criteria: Criteria) -> Bool {

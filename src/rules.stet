@@ -66,9 +66,9 @@ spec fn is_at_least(given: Grade?, part: Int, whole: Int) -> Bool {
 // Power came in time, the charge ended normally, and over the whole of it the car got the required
 // share of its own limit. If it's too small, that's because of the limit and not for lack of time.
 spec fn is_only_slow_by_car(facts: Facts, criteria: Criteria) -> Bool {
-  is_kept_small = is_enough(facts.at_rated(), criteria)
+  is_kept_small = is_enough(facts.on_offer(), criteria)
     and not (is_enough(facts.at_car_limit(), criteria)
-      and facts.got_share_of(facts.at_rated(), criteria))
+      and facts.got_share_of(facts.on_offer(), criteria))
   facts.delivered() > 0
     and facts.wait() <= criteria.max_start_wait.micros()
     and facts.attempt.ending is :driver | :vehicle
