@@ -48,7 +48,8 @@
   Where restrictions overlap, the lowest applies. One ends just before its `until`.
 - The grid is blamed for a slow or small charge only if the car felt a restriction: for some of the
   charge it was below what the car could take, and the car was kept to it or was slow under it.
-- A charge that a limit kept under `min_kwh` is the car's or the grid's responsibility.
+- A charge that a limit kept under `min_kwh` is the car's or the grid's responsibility. That includes
+  a car that charged at a good speed, and then stayed plugged in and wanted no more.
 - A visit is put down to its last fault of the site's, or else its last unexplained one, or else its
   last. For a lost visit, late starts and slow charging aren't candidates.
 - A visit that another party lost costs the site a troubled visit if the site also had a fault in it.

@@ -101,7 +101,7 @@ for every call that returns. They don't show that a call never panics.
     was below what it could take, and it was kept to that or was slow. For a failed start, a late
     one or a broken-off charge, there was an outage throughout, during the wait, or at the end.
   - The car's limit is blamed only for a small charge, and was below the connector's power for some
-    of it.
+    of it, or was 0 while the car stayed plugged in afterward.
   - The site's output is blamed only if, at some moment of the charge, the car got less than it
     asked for and than every limit allowed.
 
@@ -109,7 +109,8 @@ for every call that returns. They don't show that a call never panics.
 - A car that gets the required share of its own limit, over the whole charge, is never found slow,
   whatever was logged and whatever the grid did.
 - A visit counts in full toward both of its site's scores if each try did so, started in time, ended
-  normally, and either delivered `min_kwh` or was kept under that by the car's limit.
+  normally, and either delivered `min_kwh` or was kept under that by the car's limit, as when it's
+  full and wants no more.
 
 **Reports** (src/sites.stet, src/grades.stet and src/rules.stet)
 - Each site has one report, with the counts, scores and letters of its own visits.

@@ -7,8 +7,10 @@ import ./criteria { Criteria }
 import ./facts { Facts, is_enough }
 import ./faults { Cause, ErrorCode, Fault, Problem }
 import ./speed { Speed }
-import ./timeline { Stretch, Timeline, charging_adds_up, over_time, same_instants, waiting_adds_up }
-import ./units { Power }
+import ./timeline {
+  Stretch, Timeline, charging_adds_up, over_time, parking_adds_up, same_instants, waiting_adds_up,
+}
+import ./units { Energy, Power }
 
 pub type Assessment {
   pub readonly attempt: Attempt,
@@ -176,11 +178,15 @@ fn Evidence.limit_behind_small_charge(self) -> Cause? {
     grid_is_felt(@timeline, @criteria)
   }
 
-  if @falls_short_at(_ => rated) { return none }
-  if @pace is :car_limited or @falls_short_at(stretch => speed.car_allows(stretch, rated)) {
-    return :car_limit
+  is_short_for_car = @falls_short_at(stretch => speed.car_allows(stretch, rated))
+  on_offer = @on_offer()
+  if @pace is :full | :car_limited and on_offer >= units.from_kwh(@criteria.min_kwh) {
+    took_its_share = 100 * @attempt.energy() >= @criteria.min_speed_percent * on_offer
+    if is_short_for_car or not took_its_share { return :car_limit }
   }
 
+  if @falls_short_at(_ => rated) { return none }
+  if is_short_for_car { return :car_limit }
   if @pace is :grid_limited { return :grid_restriction }
   if @falls_short_at(stretch => speed.all_allow(stretch, rated))
       and speed.felt_grid(@timeline.charging(), rated, @criteria.min_speed_percent) {
@@ -188,6 +194,19 @@ fn Evidence.limit_behind_small_charge(self) -> Cause? {
   }
 
   none
+}
+
+// What the connector had for the car while it charged, and afterward while it wanted no more. A
+// pause before the first power doesn't count, since that may be the handshake.
+fn Evidence.on_offer(self) -> Energy {
+  claim result == @timeline.facts.on_offer()
+
+  proof charging_adds_up(@timeline)
+  proof parking_adds_up(@timeline)
+  rated = @attempt.connector.rated_kw
+  @timeline.charging().sum(stretch => units.energy(rated, stretch.length))
+    + @timeline.parking()
+      .sum(stretch => if stretch.is_car_paused() { units.energy(rated, stretch.length) } else { 0 })
 }
 
 fn Evidence.falls_short_at(self, power: fn(Stretch) -> Power) -> Bool {

@@ -27,9 +27,8 @@ pub spec fn has_evidence(
       :slow | :too_little => facts.felt_grid(criteria)
       :interrupted => facts.is_grid_off(facts.ended())
     }
-    :car_limit => fault.problem is :too_little and any instant in facts.began()..facts.ended() {
-      facts.is_charging(instant) and facts.car_allows(instant) < facts.rated()
-    }
+    :car_limit => fault.problem is :too_little
+      and any instant in facts.began()..facts.ended() { is_held_back_by_car(facts, instant) }
     :low_output => fault.problem is :slow and any instant in facts.began()..facts.ended() {
       facts.is_charging(instant)
         and facts.request(instant) is not none
@@ -37,6 +36,12 @@ pub spec fn has_evidence(
     }
     :unexplained(_) => true
   }
+}
+
+// The car could take less than the connector's power during the charge, or wanted none after it.
+spec fn is_held_back_by_car(facts: Facts, instant: Int) -> Bool {
+  (facts.is_charging(instant) and facts.car_allows(instant) < facts.rated())
+    or (facts.is_parked(instant) and facts.is_car_paused(instant))
 }
 
 // The cause is a limit that accounts for the problem, or else the first code that explains it, or
@@ -79,11 +84,13 @@ pub spec fn limit_behind(problem: Problem, facts: Facts, criteria: Criteria) -> 
 }
 
 pub spec fn limit_behind_small_charge(facts: Facts, criteria: Criteria) -> Cause? {
-  if not is_enough(facts.at_rated(), criteria) { return none }
-
-  if facts.is_slowed_by_car(criteria) or not is_enough(facts.at_car_limit(), criteria) {
-    return :car_limit
+  is_short_for_car = not is_enough(facts.at_car_limit(), criteria)
+  if facts.got_share_of(facts.at_car_limit(), criteria) and is_enough(facts.on_offer(), criteria) {
+    if is_short_for_car or not facts.got_share_of(facts.on_offer(), criteria) { return :car_limit }
   }
+
+  if not is_enough(facts.at_rated(), criteria) { return none }
+  if is_short_for_car { return :car_limit }
 
   is_kept_short_by_grid =
     facts.felt_grid(criteria) and not is_enough(facts.at_all_limits(), criteria)

@@ -182,6 +182,14 @@ pub fn Timeline.charging(self) -> [Stretch] {
   rest[..end]
 }
 
+// The time after the charge.
+pub fn Timeline.parking(self) -> [Stretch] {
+  claim never panics
+  claim @is_part(result, @stretches.size - result.size, instant => @facts.is_parked(instant))
+
+  @stretches[@waiting().size + @charging().size..]
+}
+
 // `part` is the stretches from `first` on that hold the instants which `is_in` picks, and no
 // others.
 pub spec fn Timeline.is_part(self, part: [Stretch], first: Int, is_in: fn(Int) -> Bool) -> Bool {

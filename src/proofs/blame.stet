@@ -19,9 +19,11 @@ pub proof fn cause_has_evidence(
 }
 
 proof fn car_was_limited(facts: Facts) {
-  claim facts.at_car_limit() == facts.at_rated() or any instant in facts.began()..facts.ended() {
-    facts.is_charging(instant) and facts.car_allows(instant) < facts.rated()
-  }
+  claim facts.at_car_limit() == facts.at_rated()
+    or any instant in facts.began()..facts.ended() { is_held_back_by_car(facts, instant) }
+
+  claim facts.on_offer() == facts.at_rated()
+    or any instant in facts.began()..facts.ended() { is_held_back_by_car(facts, instant) }
 }
 
 proof fn output_was_low(facts: Facts, criteria: Criteria) {

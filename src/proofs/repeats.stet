@@ -80,6 +80,7 @@ spec fn same_state(a: Facts, b: Facts, instant: Int) -> Bool {
 spec fn same_totals(a: Facts, b: Facts, criteria: Criteria) -> Bool {
   a.delivered() == b.delivered()
     and a.at_rated() == b.at_rated()
+    and a.on_offer() == b.on_offer()
     and a.at_car_limit() == b.at_car_limit()
     and a.at_all_limits() == b.at_all_limits()
     and a.wait() == b.wait()
@@ -105,6 +106,7 @@ proof fn totals_agree(a: Facts, b: Facts, criteria: Criteria) {
 
   prove a.delivered() == b.delivered()
   prove a.at_rated() == b.at_rated()
+  prove a.on_offer() == b.on_offer()
   prove a.at_car_limit() == b.at_car_limit()
   prove a.at_all_limits() == b.at_all_limits()
   prove a.wait() == b.wait()

@@ -173,3 +173,19 @@ pub proof fn waiting_adds_up(timeline: Timeline) {
     instant => if facts.is_car_paused(instant) or facts.is_grid_off(instant) { 0 } else { 1 },
   )
 }
+
+pub proof fn parking_adds_up(timeline: Timeline) {
+  spec facts = timeline.facts
+  spec parking = timeline.parking()
+  claim over_time(parking, stretch => if stretch.is_car_paused() { facts.rated() } else { 0 })
+    == facts.on_offer() - facts.at_rated()
+
+  adds_up(
+    timeline,
+    parking,
+    timeline.stretches.size - parking.size,
+    instant => facts.is_parked(instant),
+    stretch => if stretch.is_car_paused() { facts.rated() } else { 0 },
+    instant => if facts.is_car_paused(instant) { facts.rated() } else { 0 },
+  )
+}
