@@ -81,6 +81,20 @@ test "a car that follows its own curve costs the site nothing" (story: Story, sh
   expect grades.grade([visit], :at_worst, criteria)?.score == 100
 }
 
+test "a car that arrives below its curve's first step isn't slow at the curve's peak" {
+  readings: List<Reading> = [Reading { at: at(0m), kw: 46, battery_percent: each(none, 10, 9) }]
+  var records = Network {
+    attempts: [Attempt { ..charge("a"), model: "Leaf", readings, error_codes: ["hot"] }],
+    error_codes: known_codes,
+  }
+
+  records.curves["Leaf"] = [
+    vehicles.Step { current: :dc, from_percent: 10, max_kw: 46 },
+    vehicles.Step { current: :dc, from_percent: 80, max_kw: 20 },
+  ]
+  expect records.visits(Criteria {})[0].verdict == :smooth
+}
+
 // What a reading says of the battery. A repeat before the attempt's first level says nothing.
 type Level = reported(Percent) | repeated | blank
 
