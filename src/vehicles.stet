@@ -10,6 +10,11 @@ pub data Step { current: Current, from_percent: Percent, max_kw: Power }
 pub fn limit(curve: [Step], current: Current, battery: Percent?) -> Power? {
   claim result == step_in_force(curve, current, battery)?.max_kw
 
+  // No battery level lets a car take more than its curve's peak.
+  claim if any step in curve { step.current == current } {
+    result is some(most) and any step in curve { step.current == current and most <= step.max_kw }
+  }
+
   steps = curve.filter(step => step.current == current)
   level = battery else return steps.max_by(step => step.max_kw)?.max_kw
   steps.filter(step => step.from_percent <= level).max_by(step => step.from_percent)?.max_kw
