@@ -11,9 +11,9 @@
   one plug, if a failed anonymous try comes quickly between one driver's failure and another's try.
 - **Is a grid restriction per connector or per site?** We take it as the most that each connector of
   the site may deliver. A budget that connectors share has to be divided before it's supplied.
-- **What can a car take below its curve's first step?** We take it that the model's limit is unknown
-  for as long as such a level holds, so the car can be found slow even at its curve's peak. Using
-  the peak there would excuse it. A curve that starts at 0% avoids the question.
+- **What can a car take below its curve's first step?** We take the curve's peak, as when the level
+  is unknown. So a curve that lists only its slow end would excuse slow charging at any level. A
+  curve that starts at 0% avoids the question.
 - **Which do we believe if the readings are above a restriction?** Meters lag, so we don't refuse
   such records. A restriction that the car charged straight through at a good speed explains no slow
   or small charge. But the grid is still blamed if the car was slow under it, or if a charge broke

@@ -35,9 +35,9 @@ between its cells uses a decimal comma.
 
 The battery level picks the step of the model's curve. A reported level holds until the same
 attempt's next reported level in time, higher or lower, or until the attempt ends. Before an
-attempt's first level, the curve's peak applies, and no level passes to another attempt. Levels
-aren't estimated between reports, so a car that slows down long after its last reported level can
-still be found slow.
+attempt's first level, and at a level below the curve's first step, the curve's peak applies. No
+level passes to another attempt. Levels aren't estimated between reports, so a car that slows down
+long after its last reported level can still be found slow.
 
 A blank request means that we don't know what the car asked for. An earlier request doesn't hold
 through it.

@@ -158,7 +158,7 @@ fn model_limits(attempt: Attempt, moment: Moment) -> (Power?, Power?) {
   so_far = attempt.readings.filter(reading => reading.at <= moment)
   limit: Power? = match so_far.filter_map(reading => reading.battery_percent).last() {
     none => 90
-    some(0..=1) => none
+    some(0..=1) => 90
     some(2..=19) => 40
     some(20..=79) => 90
     some(80..=99) => 10

@@ -5,8 +5,8 @@ import ./units { Percent, Power }
 // One step of a model's charging curve, which holds until the next step for the same current.
 pub data Step { current: Current, from_percent: Percent, max_kw: Power }
 
-// Without a battery level, the limit is the curve's peak, since nothing shows that it was lower.
-// Returns none if the curve has no step that applies.
+// Without a battery level, or below the first step, the limit is the curve's peak, since nothing
+// shows that it was lower. Returns none if the curve has no step for the current.
 pub fn limit(curve: [Step], current: Current, battery: Percent?) -> Power? {
   claim result == step_in_force(curve, current, battery)?.max_kw
 
@@ -16,12 +16,18 @@ pub fn limit(curve: [Step], current: Current, battery: Percent?) -> Power? {
   }
 
   steps = curve.filter(step => step.current == current)
-  level = battery else return steps.max_by(step => step.max_kw)?.max_kw
-  steps.filter(step => step.from_percent <= level).max_by(step => step.from_percent)?.max_kw
+  peak = steps.max_by(step => step.max_kw)?.max_kw
+  level = battery else return peak
+  reached = steps.filter(step => step.from_percent <= level)
+  reached.max_by(step => step.from_percent)?.max_kw else peak
+}
+
+pub spec fn step_in_force(curve: [Step], current: Current, battery: Percent?) -> Step? {
+  top_step(curve, current, battery) else top_step(curve, current, none)
 }
 
 // The highest step that the battery has reached, or the most powerful one if its level is unknown.
-pub spec fn step_in_force(curve: [Step], current: Current, battery: Percent?) -> Step? {
+spec fn top_step(curve: [Step], current: Current, battery: Percent?) -> Step? {
   curve.first_where(step => {
     is_reached(step, current, battery) and every other in curve {
       if is_reached(other, current, battery) {
@@ -49,7 +55,7 @@ test "the limit follows the current and the battery level" {
   expect limit(curve, :dc, 79) == 120
   expect limit(curve, :dc, 80) == 30
   expect limit(curve, :dc, none) == 120
-  expect limit(curve, :dc, 4) is none
+  expect limit(curve, :dc, 4) == 120
   expect limit(curve, :ac, 90) == 11
   expect limit(curve[..2], :ac, none) is none
 }
