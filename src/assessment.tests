@@ -97,6 +97,16 @@ test "the grid isn't blamed for a restriction that the car charged straight thro
   expect faults_of(brief, [limit(0m, 1h, 20)]) == "too_little:nobody"
 }
 
+test "a restriction that the car felt doesn't bring back one that it charged straight through" {
+  attempt = slows_down_from(100).logging(["hot"])
+  expect faults_of(attempt, [limit(0m, 10m, 10), limit(25m, 25m + 1s, each(10, 99))]) == "slow:site"
+  expect faults_of(attempt, [limit(0m, 10m, 10), limit(0m, 1h, 99)]) == "slow:site"
+
+  readings: List<Reading> = [Reading { at: at(0s), kw: 85 }, Reading { at: at(19s), kw: 99 }]
+  brief = Attempt { ..metered(readings), ended: at(20s) }
+  expect faults_of(brief, [limit(0s, 19s, 20), limit(19s, 1h, 99)]) == "too_little:nobody"
+}
+
 test "a car felt a restriction if it was kept to it, or was slow under it" {
   expect faults_of(slows_down_from(79.999), [limit(0m, 10m, 10)]) == "slow:grid"
 
@@ -106,6 +116,8 @@ test "a car felt a restriction if it was kept to it, or was slow under it" {
   // The meter is read only every quarter of an hour, so it shows the restriction late.
   lagging = metered([Reading { at: at(0s), kw: 100 }, Reading { at: at(15m), kw: 20 }])
   expect faults_of(lagging.logging(["hot"]), [limit(10m, 20m, 20)]) == "slow:grid"
+  expect faults_of(lagging.logging(["hot"]), [limit(10m, 15m, 20), limit(15m, 20m, 20)])
+    == "slow:grid"
 }
 
 test "an interruption is blamed on the grid only if it was off at the end" {
