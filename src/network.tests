@@ -81,6 +81,29 @@ test "a car that follows its own curve costs the site nothing" (story: Story, sh
   expect grades.grade([visit], :at_worst, criteria)?.score == 100
 }
 
+type Early = Int where 0 <= it <= 10
+type Cap = Int where 1 <= it < 100
+
+// The car gets the connector's full power for ten minutes, and anything may happen after eleven.
+test "restrictions that the car charged straight through change no fault" (
+  story: Story,
+  ignored: List<(Early, Early, Cap)>,
+  share: Percent,
+) {
+  criteria = Criteria { min_speed_percent: share, min_kwh: each(0.5, 45) }
+  without = Story {
+    ..story,
+    taper: 10,
+    car: (100, story.car.1),
+    delivered: (100, story.delivered.1),
+    restrictions: story.restrictions.map(((from, until, kw)) => (max(from, 11), until, kw)),
+  }
+
+  var restricted = copy without
+  for period in ignored { restricted.restrictions.push(period) }
+  expect restricted.visit(criteria).faults() == without.visit(criteria).faults()
+}
+
 test "a car that arrives below its curve's first step isn't slow at the curve's peak" {
   readings: List<Reading> = [Reading { at: at(0m), kw: 46, battery_percent: each(none, 10, 9) }]
   var records = Network {
