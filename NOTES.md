@@ -16,8 +16,9 @@
   curve that starts at 0% avoids the question.
 - **Which do we believe if the readings are above a restriction?** Meters lag, so we don't refuse
   such records. A restriction that the car charged straight through at a good speed explains no slow
-  or small charge. But the grid is still blamed if the car was slow under it, or if a charge broke
-  off during an outage, even where the readings show more power than was allowed.
+  or small charge. But one that the car felt for even a second counts for all of its time, and the
+  grid is still blamed if the car was slow under it, or if a charge broke off during an outage,
+  even where the readings show more power than was allowed.
 - **Is a car that never asks for power at fault?** It may be full, or the handshake may have failed.
   So it's a failed start and not slow charging, and is unexplained unless a code or an outage
   explains it.
@@ -48,6 +49,7 @@
   Where restrictions overlap, the lowest applies. One ends just before its `until`.
 - The grid is blamed for a slow or small charge only if the car felt a restriction: for some of the
   charge it was below what the car could take, and the car was kept to it or was slow under it.
+  Each restriction has to be felt for itself, and lasts for as long as the site's limit is the same.
 - A charge that a limit kept under `min_kwh` is the car's or the grid's responsibility. That includes
   a car that charged at a good speed, and then stayed plugged in and wanted no more.
 - A visit is put down to its last fault of the site's, or else its last unexplained one, or else its

@@ -8,7 +8,8 @@ import ./facts { Facts, is_enough }
 import ./faults { Cause, ErrorCode, Fault, Problem }
 import ./speed { Speed }
 import ./timeline {
-  Stretch, Timeline, charging_adds_up, over_time, parking_adds_up, same_instants, waiting_adds_up,
+  Stretch, Timeline, adds_up, charging_adds_up, over_time, parking_adds_up, same_instants,
+  waiting_adds_up,
 }
 import ./units { Energy, Power }
 
@@ -171,12 +172,6 @@ fn Evidence.limit_behind_small_charge(self) -> Cause? {
   prove over_time(charging, _ => rated.units) == facts.at_rated()
   prove over_time(charging, stretch => speed.car_allows(stretch, rated).units)
     == facts.at_car_limit()
-  prove over_time(charging, stretch => speed.all_allow(stretch, rated).units)
-    == facts.at_all_limits()
-  prove speed.felt_grid(charging, rated, @criteria.min_speed_percent)
-      == facts.felt_grid(@criteria) by {
-    grid_is_felt(@timeline, @criteria)
-  }
 
   is_short_for_car = @falls_short_at(stretch => speed.car_allows(stretch, rated))
   on_offer = @on_offer()
@@ -188,12 +183,10 @@ fn Evidence.limit_behind_small_charge(self) -> Cause? {
   if @falls_short_at(_ => rated) { return none }
   if is_short_for_car { return :car_limit }
   if @pace is :grid_limited { return :grid_restriction }
-  if @falls_short_at(stretch => speed.all_allow(stretch, rated))
-      and speed.felt_grid(@timeline.charging(), rated, @criteria.min_speed_percent) {
-    return :grid_restriction
-  }
 
-  none
+  proof felt_limits_add_up(@timeline, @criteria)
+  allowed = speed.at_felt_limits(@timeline.charging(), rated, @criteria.min_speed_percent)
+  if allowed < units.from_kwh(@criteria.min_kwh) { :grid_restriction } else { none }
 }
 
 // What the connector had for the car while it charged, and afterward while it wanted no more. A

@@ -92,8 +92,7 @@ pub spec fn limit_behind_small_charge(facts: Facts, criteria: Criteria) -> Cause
   if not is_enough(facts.at_rated(), criteria) { return none }
   if is_short_for_car { return :car_limit }
 
-  is_kept_short_by_grid =
-    facts.felt_grid(criteria) and not is_enough(facts.at_all_limits(), criteria)
+  is_kept_short_by_grid = not is_enough(facts.at_felt_limits(criteria), criteria)
   if facts.is_slowed_by_grid(criteria) or is_kept_short_by_grid { :grid_restriction } else { none }
 }
 

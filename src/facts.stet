@@ -30,6 +30,7 @@ pub spec fn Facts.model_limit(self, instant: Int) -> Power? {
 }
 
 pub spec fn Facts.grid_limit(self, instant: Int) -> Power? { @schedule.limit_in_force(instant) }
+pub spec fn Facts.grid_since(self, instant: Int) -> Moment? { @schedule.in_force_since(instant) }
 pub spec fn Facts.is_grid_off(self, instant: Int) -> Bool { @grid_limit(instant) == 0 }
 
 // No power has flowed yet.
@@ -89,8 +90,8 @@ pub spec fn Facts.at_car_limit(self) -> Int {
   @total(instant => @is_charging(instant), instant => @car_allows(instant))
 }
 
-pub spec fn Facts.at_all_limits(self) -> Int {
-  @total(instant => @is_charging(instant), instant => @all_allow(instant))
+pub spec fn Facts.at_felt_limits(self, criteria: Criteria) -> Int {
+  @total(instant => @is_charging(instant), instant => @felt_limits_allow(instant, criteria))
 }
 
 // What the connector had for the car while it charged, and afterward while it wanted no more.
@@ -123,11 +124,21 @@ pub spec fn Facts.feels_grid(self, instant: Int, criteria: Criteria) -> Bool {
     and (@watts(instant) <= @all_allow(instant) or is_slow)
 }
 
-// The charge was too slow for the car, but fast enough for a restriction that the car felt.
+// A restriction counts for as long as it lasts, if the car felt it at some instant.
+pub spec fn Facts.felt_limits_allow(self, instant: Int, criteria: Criteria) -> Int {
+  if @is_felt(@grid_since(instant), criteria) { @all_allow(instant) } else { @car_allows(instant) }
+}
+
+pub spec fn Facts.is_felt(self, since: Moment?, criteria: Criteria) -> Bool {
+  any instant in @began()..@ended() {
+    @grid_since(instant) == since and @feels_grid(instant, criteria)
+  }
+}
+
+// The charge was too slow for the car, but fast enough for the restrictions that the car felt.
 pub spec fn Facts.is_slowed_by_grid(self, criteria: Criteria) -> Bool {
   not @got_share_of(@at_car_limit(), criteria)
-    and @got_share_of(@at_all_limits(), criteria)
-    and @felt_grid(criteria)
+    and @got_share_of(@at_felt_limits(criteria), criteria)
 }
 
 pub spec fn is_enough(microjoules: Int, criteria: Criteria) -> Bool {

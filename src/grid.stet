@@ -6,9 +6,8 @@ pub data Restriction { from: Moment, until: Moment, max_kw: Power }
 
 // One site's restrictions, as the moments at which its limit changes.
 pub type Schedule { changes: List<Change> }
-  claim every j in 0..@changes.size {
-    every i in 0..j { @changes[i].at < @changes[j].at }
-  }
+  claim are_in_order(@changes)
+  claim every i in 1..@changes.size { @changes[i - 1].limit != @changes[i].limit }
 
 data Change { at: Moment, limit: Power? }
 
@@ -68,7 +67,38 @@ pub fn Schedule.new(restrictions: [Restriction]) -> Schedule {
       and any change in changes { change.at == period.until }
   }
 
-  Schedule { changes }
+  Schedule { changes: without_repeats(changes) }
+}
+
+// Restrictions that follow each other at one limit are one restriction to a car.
+fn without_repeats(changes: [Change]) -> List<Change> {
+  proved require are_in_order(changes)
+  claim are_in_order(result)
+  claim every i in 1..result.size { result[i - 1].limit != result[i].limit }
+  claim every instant: Int {
+    limit_among(result, instant) == limit_among(changes, instant)
+  }
+
+  var kept = List<Change>()
+  for index, change in changes {
+    invariant are_in_order(kept)
+    invariant every i in 1..kept.size { kept[i - 1].limit != kept[i].limit }
+    invariant every earlier in kept { index > 0 and earlier.at <= changes[index - 1].at }
+    invariant kept.last()?.limit == changes.get(index - 1)?.limit
+    invariant every instant: Int {
+      limit_among(kept, instant) == limit_among(changes[..index], instant)
+    }
+
+    if change.limit != kept.last()?.limit { kept.push(change) }
+  }
+
+  kept
+}
+
+spec fn are_in_order(changes: [Change]) -> Bool {
+  every j in 0..changes.size {
+    every i in 0..j { changes[i].at < changes[j].at }
+  }
 }
 
 // The moments at which a restriction begins or ends, in order.
@@ -86,8 +116,20 @@ fn edges(restrictions: [Restriction]) -> List<Moment> {
 }
 
 // An `instant` is a moment in microseconds.
-pub spec fn Schedule.limit_in_force(self, instant: Int) -> Power? {
-  (try @changes.last_where(change => change.at.micros() <= instant)).limit
+pub spec fn Schedule.limit_in_force(self, instant: Int) -> Power? { limit_among(@changes, instant) }
+
+spec fn limit_among(changes: [Change], instant: Int) -> Power? {
+  (try changes.last_where(change => change.at.micros() <= instant)).limit
+}
+
+// When the limit last changed, which tells one restriction from the next.
+pub spec fn Schedule.in_force_since(self, instant: Int) -> Moment? {
+  @changes.last_where(change => change.at.micros() <= instant)?.at
+}
+
+pub spec fn Schedule.changes_at(self, instant: Int) -> Bool {
+  @limit_in_force(instant) != @limit_in_force(instant - 1)
+    or @in_force_since(instant) != @in_force_since(instant - 1)
 }
 
 spec fn Restriction.covers(self, instant: Int) -> Bool {
@@ -109,12 +151,20 @@ pub fn Schedule.limit_at(self, moment: Moment) -> Power? {
   (try @changes[..@count_through(moment)].last()).limit
 }
 
-// The moments after `after`, up to and including `through`, at which the limit may change.
+// Returns none before the first restriction.
+pub fn Schedule.last_change_by(self, moment: Moment) -> Moment? {
+  claim result == @in_force_since(moment.micros())
+
+  @changes[..@count_through(moment)].last()?.at
+}
+
+// The moments after `after`, up to and including `through`, at which the limit changes.
 pub fn Schedule.changes_in(self, after: Moment, through: Moment) -> List<Moment> {
   claim every moment in result { after < moment <= through }
   claim every instant in after.micros() + 1..through.micros() + 1 {
-    @limit_in_force(instant) == @limit_in_force(instant - 1)
-      or any moment in result { moment.micros() == instant }
+    if @changes_at(instant) {
+      any moment in result { moment.micros() == instant }
+    }
   }
 
   @changes[@count_through(after)..@count_through(through)].map(change => change.at)

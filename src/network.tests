@@ -49,25 +49,31 @@ fn Story.visit(self, criteria: Criteria) -> Visit {
   records.visits(criteria)[0]
 }
 
-// Adds up the energy a minute at a time.
+fn Story.grid_limit(self, minute: Int) -> Kw? {
+  @restrictions.filter(((from, until, _)) => from <= minute < until).map(period => period.2).min()
+}
+
+// Adds up the energy a minute at a time, for each run of minutes with one grid limit.
 fn Story.model_blame(self, share: Percent) -> Text {
-  var delivered = 0, car_allows = 0, both_allow = 0, is_felt = false
-  for minute in 0..30 {
-    got = if minute < @taper { @delivered.0 } else { @delivered.1 }
-    could_take: Int = min(100, if minute < @taper { @car.0 } else { @car.1 })
-    delivered += got
-    car_allows += could_take
-    var limit = could_take
-    for (from, until, kw) in @restrictions {
-      if from <= minute < until { limit = min(limit, kw) }
+  var delivered = 0, car_allows = 0, withheld = 0
+  minutes = List.filled_by(30, minute => minute)
+  for run in minutes.chunks_by(minute => @grid_limit(minute)) {
+    var cut = 0, is_felt = false
+    for minute in run {
+      got = if minute < @taper { @delivered.0 } else { @delivered.1 }
+      could_take: Int = min(100, if minute < @taper { @car.0 } else { @car.1 })
+      limit: Int = min(could_take, @grid_limit(minute) else 100)
+      delivered += got
+      car_allows += could_take
+      cut += could_take - limit
+      if limit < could_take and (got <= limit or 100 * got < share * could_take) { is_felt = true }
     }
 
-    both_allow += limit
-    if limit < could_take and (got <= limit or 100 * got < share * could_take) { is_felt = true }
+    if is_felt { withheld += cut }
   }
 
   if 100 * delivered >= share * car_allows { return "nobody" }
-  if is_felt and 100 * delivered >= share * both_allow { "grid" } else { "site" }
+  if 100 * delivered >= share * (car_allows - withheld) { "grid" } else { "site" }
 }
 
 test "the blame for speed agrees with a plain model" (story: Story, share: Percent) {

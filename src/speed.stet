@@ -2,7 +2,7 @@
 part proofs/speed
 
 import ./timeline { Stretch, over_time }
-import ./units { Percent, Power }
+import ./units { Energy, Percent, Power }
 
 pub type Speed =
   | full          // Fast enough for the connector.
@@ -38,8 +38,11 @@ pub fn judge(charging: [Stretch], rated: Power, share: Percent) -> Speed {
     == gets_share(charging, stretch => car_allows(stretch, rated), share)
   claim (result is :grid_limited)
     == (not gets_share(charging, stretch => car_allows(stretch, rated), share)
-      and gets_share(charging, stretch => all_allow(stretch, rated), share)
-      and felt_grid(charging, rated, share))
+      and gets_share(
+        charging,
+        stretch => felt_limits_allow(stretch, charging, rated, share),
+        share,
+      ))
   claim if at_cars_limit(charging, rated, share) { result is :full | :car_limited }
   claim if result is :slow {
     any stretch in charging {
@@ -58,30 +61,75 @@ pub fn judge(charging: [Stretch], rated: Power, share: Percent) -> Speed {
 
   proof surplus_adds_up(charging, _ => rated, share)
   proof surplus_adds_up(charging, stretch => car_allows(stretch, rated), share)
-  proof surplus_adds_up(charging, stretch => all_allow(stretch, rated), share)
   proof less_is_easier(charging, stretch => car_allows(stretch, rated), _ => rated, share)
-  if charging.sum(stretch => surplus(stretch, rated, share)) >= 0 {
-    :full
-  } else if charging.sum(stretch => surplus(stretch, car_allows(stretch, rated), share)) >= 0 {
-    :car_limited
-  } else if charging.sum(stretch => surplus(stretch, all_allow(stretch, rated), share)) >= 0
-      and felt_grid(charging, rated, share) {
+  if charging.sum(stretch => surplus(stretch, rated, share)) >= 0 { return :full }
+  if charging.sum(stretch => surplus(stretch, car_allows(stretch, rated), share)) >= 0 {
+    return :car_limited
+  }
+
+  proof slow_falls_short(charging, rated, share)
+  delivered = charging.sum(stretch => units.energy(stretch.kw, stretch.length))
+  if 100 * delivered >= share * at_felt_limits(charging, rated, share) {
     :grid_limited
   } else {
     :slow
   }
 }
 
-// For some time, a restriction was below what the car could take, and the car was kept to it or was
-// slow under it. One that the car charged straight through at a good speed explains nothing.
-pub fn felt_grid(charging: [Stretch], rated: Power, share: Percent) -> Bool {
-  charging.any(stretch => {
-    possible = car_allows(stretch, rated)
-    stretch.length > 0s
-      and stretch.grid_limit is some(limit)
-      and limit < possible
-      and (stretch.kw <= limit or 100 * stretch.kw.units < share * possible.units)
+// The energy that the car's limit allowed, under the restrictions that it felt.
+pub fn at_felt_limits(charging: [Stretch], rated: Power, share: Percent) -> Energy {
+  claim result
+    == over_time(charging, stretch => felt_limits_allow(stretch, charging, rated, share).units)
+
+  var felt = Set<Moment?>()
+  for index, stretch in charging {
+    invariant every since: Moment? {
+      felt.has(since) == is_felt(since, charging[..index], rated, share)
+    }
+
+    if feels_grid(stretch, rated, share) { felt.add(stretch.grid_since) }
+  }
+
+  charging.sum(stretch => {
+    possible = if felt.has(stretch.grid_since) {
+      all_allow(stretch, rated)
+    } else {
+      car_allows(stretch, rated)
+    }
+
+    units.energy(possible, stretch.length)
   })
+}
+
+// A restriction that the car charged straight through at a good speed explains nothing. One that it
+// felt counts for all of its time, since meters lag.
+pub spec fn felt_limits_allow(
+  stretch: Stretch,
+  charging: [Stretch],
+  rated: Power,
+  share: Percent,
+) -> Power {
+  if is_felt(stretch.grid_since, charging, rated, share) {
+    all_allow(stretch, rated)
+  } else {
+    car_allows(stretch, rated)
+  }
+}
+
+pub spec fn is_felt(since: Moment?, charging: [Stretch], rated: Power, share: Percent) -> Bool {
+  any stretch in charging {
+    stretch.grid_since == since and feels_grid(stretch, rated, share)
+  }
+}
+
+// For some time, a restriction was below what the car could take, and the car was kept to it or was
+// slow under it.
+fn feels_grid(stretch: Stretch, rated: Power, share: Percent) -> Bool {
+  possible = car_allows(stretch, rated)
+  stretch.length > 0s
+    and stretch.grid_limit is some(limit)
+    and limit < possible
+    and (stretch.kw <= limit or 100 * stretch.kw.units < share * possible.units)
 }
 
 pub fn car_allows(stretch: Stretch, rated: Power) -> Power {

@@ -19,6 +19,7 @@ pub data Stretch {
   requested_kw: Power? = none,
   model_limit: Power? = none,
   grid_limit: Power? = none,
+  grid_since: Moment? = none,  // The stretches under one restriction have this in common.
 }
 
 // The lower of what the car asked for and what its model can take.
@@ -68,6 +69,7 @@ pub spec fn Stretch.shows(self, facts: Facts, instant: Int) -> Bool {
     and @requested_kw == facts.request(instant)
     and @model_limit == facts.model_limit(instant)
     and @grid_limit == facts.grid_limit(instant)
+    and @grid_since == facts.grid_since(instant)
 }
 
 pub fn Timeline.new(attempt: Attempt, curve: [vehicles.Step], schedule: Schedule) -> Timeline {
@@ -98,6 +100,7 @@ pub fn Timeline.new(attempt: Attempt, curve: [vehicles.Step], schedule: Schedule
       requested_kw: reading.requested_kw,
       model_limit: vehicles.limit(curve, attempt.connector.current, battery),
       grid_limit: schedule.limit_at(start),
+      grid_since: schedule.last_change_by(start),
     })
   }
 
@@ -132,8 +135,9 @@ spec fn are_starts(starts: [Moment], attempt: Attempt, schedule: Schedule) -> Bo
     })
     and (every reading in attempt.readings { starts.has(reading.at) })
     and every instant in attempt.began.micros() + 1..attempt.ended.micros() + 1 {
-      schedule.limit_in_force(instant) == schedule.limit_in_force(instant - 1)
-        or any start in starts { start.micros() == instant }
+      if schedule.changes_at(instant) {
+        any start in starts { start.micros() == instant }
+      }
     }
 }
 

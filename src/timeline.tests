@@ -8,7 +8,14 @@ test "a restriction splits a reading, and each part gets its limits" {
   curve = [vehicles.Step { current: :dc, from_percent: 0, max_kw: 50 }]
   expect Timeline(charge("a", kw: 20), curve, schedule).stretches == [
     Stretch { from: at(0m), length: 10m, kw: 20, model_limit: 50 },
-    Stretch { from: at(10m), length: 20m, kw: 20, model_limit: 50, grid_limit: 20 },
+    Stretch {
+      from: at(10m),
+      length: 20m,
+      kw: 20,
+      model_limit: 50,
+      grid_limit: 20,
+      grid_since: at(10m),
+    },
   ]
 }
 

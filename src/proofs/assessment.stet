@@ -12,22 +12,43 @@ proof fn pace_adds_up(timeline: Timeline, pace: Speed, rated: Power, criteria: C
     == speed.gets_share(charging, stretch => speed.car_allows(stretch, rated), share)
   require (pace is :grid_limited)
     == (pace is :grid_limited | :slow
-      and speed.gets_share(charging, stretch => speed.all_allow(stretch, rated), share)
-      and speed.felt_grid(charging, rated, share))
+      and speed.gets_share(
+        charging,
+        stretch => speed.felt_limits_allow(stretch, charging, rated, share),
+        share,
+      ))
 
   claim is_pace_of(pace, facts, criteria)
 
   charging_adds_up(timeline)
-  grid_is_felt(timeline, criteria)
+  felt_limits_add_up(timeline, criteria)
   prove speed.gets_share(charging, stretch => speed.car_allows(stretch, rated), share)
     == facts.got_share_of(facts.at_car_limit(), criteria)
 }
 
-proof fn grid_is_felt(timeline: Timeline, criteria: Criteria) {
+proof fn felt_limits_add_up(timeline: Timeline, criteria: Criteria) {
   spec facts = timeline.facts
   spec charging = timeline.charging()
   spec rated = facts.attempt.connector.rated_kw
-  claim speed.felt_grid(charging, rated, criteria.min_speed_percent) == facts.felt_grid(criteria)
+  spec share = criteria.min_speed_percent
+  claim over_time(
+    charging,
+    stretch => speed.felt_limits_allow(stretch, charging, rated, share).units,
+  ) == facts.at_felt_limits(criteria)
 
-  same_instants(timeline, charging, timeline.waiting().size, instant => facts.is_charging(instant))
+  spec first = timeline.waiting().size
+  prove every since: Moment? {
+    speed.is_felt(since, charging, rated, share) == facts.is_felt(since, criteria)
+  } by {
+    same_instants(timeline, charging, first, instant => facts.is_charging(instant))
+  }
+
+  adds_up(
+    timeline,
+    charging,
+    first,
+    instant => facts.is_charging(instant),
+    stretch => speed.felt_limits_allow(stretch, charging, rated, share).units,
+    instant => facts.felt_limits_allow(instant, criteria),
+  )
 }

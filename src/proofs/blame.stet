@@ -13,6 +13,7 @@ pub proof fn cause_has_evidence(
 
   match fault.cause {
     :car_limit => { car_was_limited(facts) }
+    :grid_restriction => { grid_was_felt(facts, criteria) }
     :low_output => { output_was_low(facts, criteria) }
     else => {}
   }
@@ -26,6 +27,10 @@ proof fn car_was_limited(facts: Facts) {
     or any instant in facts.began()..facts.ended() { is_held_back_by_car(facts, instant) }
 }
 
+proof fn grid_was_felt(facts: Facts, criteria: Criteria) {
+  claim facts.at_felt_limits(criteria) == facts.at_car_limit() or facts.felt_grid(criteria)
+}
+
 proof fn output_was_low(facts: Facts, criteria: Criteria) {
   require not facts.got_share_of(facts.at_car_limit(), criteria)
     and not facts.is_slowed_by_grid(criteria)
@@ -33,11 +38,7 @@ proof fn output_was_low(facts: Facts, criteria: Criteria) {
     facts.is_charging(instant) and facts.watts(instant) < facts.all_allow(instant)
   }
 
-  if facts.felt_grid(criteria) {
-    falls_short_somewhere(facts, instant => facts.all_allow(instant), criteria)
-  } else {
-    falls_short_somewhere(facts, instant => facts.car_allows(instant), criteria)
-  }
+  falls_short_somewhere(facts, instant => facts.felt_limits_allow(instant, criteria), criteria)
 }
 
 proof fn falls_short_somewhere(facts: Facts, allowed: fn(Int) -> Int, criteria: Criteria) {

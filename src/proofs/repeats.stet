@@ -82,10 +82,9 @@ spec fn same_totals(a: Facts, b: Facts, criteria: Criteria) -> Bool {
     and a.at_rated() == b.at_rated()
     and a.on_offer() == b.on_offer()
     and a.at_car_limit() == b.at_car_limit()
-    and a.at_all_limits() == b.at_all_limits()
+    and a.at_felt_limits(criteria) == b.at_felt_limits(criteria)
     and a.wait() == b.wait()
     and a.wait_with_grid_on() == b.wait_with_grid_on()
-    and a.felt_grid(criteria) == b.felt_grid(criteria)
     and a.is_grid_off(a.ended()) == b.is_grid_off(b.ended())
     and blame.is_grid_off_throughout(a) == blame.is_grid_off_throughout(b)
     and blame.always_asked(a) == blame.always_asked(b)
@@ -108,14 +107,14 @@ proof fn totals_agree(a: Facts, b: Facts, criteria: Criteria) {
   prove a.at_rated() == b.at_rated()
   prove a.on_offer() == b.on_offer()
   prove a.at_car_limit() == b.at_car_limit()
-  prove a.at_all_limits() == b.at_all_limits()
   prove a.wait() == b.wait()
   prove a.wait_with_grid_on() == b.wait_with_grid_on()
   prove every instant in a.began()..a.ended() {
     a.feels_grid(instant, criteria) == b.feels_grid(instant, criteria)
   }
 
-  prove a.felt_grid(criteria) == b.felt_grid(criteria)
+  prove every since: Moment? { a.is_felt(since, criteria) == b.is_felt(since, criteria) }
+  prove a.at_felt_limits(criteria) == b.at_felt_limits(criteria)
   prove blame.is_grid_off_throughout(a) == blame.is_grid_off_throughout(b)
   prove blame.always_asked(a) == blame.always_asked(b)
 }

@@ -20,3 +20,17 @@ proof fn less_is_easier(
   require every stretch in charging { lower(stretch) <= higher(stretch) }
   claim if gets_share(charging, higher, share) { gets_share(charging, lower, share) }
 }
+
+proof fn slow_falls_short(charging: [Stretch], rated: Power, share: Percent) {
+  claim gets_share(charging, stretch => felt_limits_allow(stretch, charging, rated, share), share)
+    or any stretch in charging {
+      stretch.length > 0s and stretch.kw < all_allow(stretch, rated)
+    }
+
+  surplus_adds_up(charging, stretch => felt_limits_allow(stretch, charging, rated, share), share)
+  prove every stretch in charging {
+    if stretch.length == 0s or stretch.kw >= all_allow(stretch, rated) {
+      surplus(stretch, felt_limits_allow(stretch, charging, rated, share), share) >= 0
+    }
+  }
+}

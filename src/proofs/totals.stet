@@ -95,8 +95,6 @@ pub proof fn charging_adds_up(timeline: Timeline) {
   claim over_time(charging, _ => rated.units) == facts.at_rated()
   claim over_time(charging, stretch => speed.car_allows(stretch, rated).units)
     == facts.at_car_limit()
-  claim over_time(charging, stretch => speed.all_allow(stretch, rated).units)
-    == facts.at_all_limits()
 
   spec first = timeline.waiting().size
   adds_up(
@@ -123,14 +121,6 @@ pub proof fn charging_adds_up(timeline: Timeline) {
     instant => facts.is_charging(instant),
     stretch => speed.car_allows(stretch, rated).units,
     instant => facts.car_allows(instant),
-  )
-  adds_up(
-    timeline,
-    charging,
-    first,
-    instant => facts.is_charging(instant),
-    stretch => speed.all_allow(stretch, rated).units,
-    instant => facts.all_allow(instant),
   )
 }
 
