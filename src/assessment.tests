@@ -127,6 +127,16 @@ test "an interruption is blamed on the grid only if it was off at the end" {
   expect faults_of(cut, [limit(31m, 1h, 0)]) == "interrupted:nobody"
 }
 
+test "an outage that's over just as the attempt ends still explains it" {
+  expect faults_of(dud("a").logging(["lock"]), [limit(0m, 1m, 0)]) == "no_start:grid"
+  expect faults_of(dud("a"), [limit(0m, 1m - 1us, 0)]) == "no_start:nobody"
+
+  readings: List<Reading> = [Reading { at: at(0s), kw: 100 }, Reading { at: at(10m), kw: 0 }]
+  cut = Attempt { ..metered(readings), ending: :fault }.logging(["hot"])
+  expect faults_of(cut, [limit(10m, 30m, 0)]) == "slow:grid interrupted:grid"
+  expect faults_of(cut, [limit(10m, 30m - 1us, 0)]) == "slow:grid interrupted:site"
+}
+
 test "a limit explains a tiny charge only if there was time for more" {
   trickle = charge("a", kw: 0.5).logging(["hot"])
   expect faults_of(trickle, model_kw: 0.5) == "too_little:vehicle"
