@@ -43,6 +43,7 @@ pub spec fn is_justified(
     and facts.has_problem(fault.problem, criteria)
     and blame.is_cause(fault.cause, fault.problem, facts, known, criteria)
     and blame.has_evidence(fault, facts, known, criteria)
+    and blame.blames_outages(fault, facts)
 }
 
 pub fn assess(

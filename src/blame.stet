@@ -44,6 +44,17 @@ spec fn is_held_back_by_car(facts: Facts, instant: Int) -> Bool {
     or (facts.is_parked(instant) and facts.is_car_paused(instant))
 }
 
+// Nobody else is blamed for an attempt that had no grid for any of its time, or lost it for good.
+pub spec fn blames_outages(fault: Fault, facts: Facts) -> Bool {
+  every from in facts.began()..facts.ended() {
+    if (every instant in from..facts.ended() { facts.is_grid_off(instant) })
+        and (fault.problem is :interrupted
+          or (fault.problem is :no_start and from == facts.began())) {
+      fault.cause is :grid_restriction
+    }
+  }
+}
+
 // The cause is a limit that accounts for the problem, or else the first code that explains it, or
 // else the site's low output. Only a problem that has none of those is unexplained.
 pub spec fn is_cause(

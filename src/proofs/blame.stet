@@ -10,6 +10,7 @@ pub proof fn cause_has_evidence(
   require facts.has_problem(fault.problem, criteria)
   require is_cause(fault.cause, fault.problem, facts, known, criteria)
   claim has_evidence(fault, facts, known, criteria)
+  claim blames_outages(fault, facts)
 
   match fault.cause {
     :car_limit => { car_was_limited(facts) }
