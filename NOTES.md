@@ -47,6 +47,8 @@
   vehicles.csv has no curve.
 - Slow charging under a grid restriction makes a visit troubled, and is the grid's responsibility.
   Where restrictions overlap, the lowest applies. One ends just before its `until`.
+- An outage explains a failed start if it takes all of the attempt's time, and a broken-off charge
+  if it lasts until the attempt's end or begins then.
 - The grid is blamed for a slow or small charge only if the car felt a restriction: for some of the
   charge it was below what the car could take, and the car was kept to it or was slow under it.
   Each restriction has to be felt for itself, and lasts for as long as the site's limit is the same.

@@ -100,6 +100,7 @@ for every call that returns. They don't show that a call never panics.
   - The grid is blamed for a slow or small charge only if, while the car was charging, a restriction
     was below what it could take, and it was kept to that or was slow. For a failed start, a late
     one or a broken-off charge, there was an outage throughout, during the wait, or at the end.
+    Nobody else is blamed for a failed start or a broken-off charge that had such an outage.
   - The car's limit is blamed only for a small charge, and was below the connector's power for some
     of it, or was 0 while the car stayed plugged in afterward.
   - The site's output is blamed only if, at some moment of the charge, the car got less than it

@@ -25,7 +25,7 @@ pub spec fn has_evidence(
           and not facts.is_car_paused(instant)
       }
       :slow | :too_little => facts.felt_grid(criteria)
-      :interrupted => facts.is_grid_off(facts.ended())
+      :interrupted => ends_with_grid_off(facts)
     }
     :car_limit => fault.problem is :too_little
       and any instant in facts.began()..facts.ended() { is_held_back_by_car(facts, instant) }
@@ -88,7 +88,7 @@ pub spec fn limit_behind(problem: Problem, facts: Facts, criteria: Criteria) -> 
     :late_start if facts.wait_with_grid_on() <= criteria.max_start_wait.micros() =>
       :grid_restriction
     :slow if facts.is_slowed_by_grid(criteria) => :grid_restriction
-    :interrupted if facts.is_grid_off(facts.ended()) => :grid_restriction
+    :interrupted if ends_with_grid_off(facts) => :grid_restriction
     :too_little => limit_behind_small_charge(facts, criteria)
     else => none
   }
@@ -108,7 +108,11 @@ pub spec fn limit_behind_small_charge(facts: Facts, criteria: Criteria) -> Cause
 }
 
 pub spec fn is_grid_off_throughout(facts: Facts) -> Bool {
-  every instant in facts.began()..facts.ended() + 1 { facts.is_grid_off(instant) }
+  every instant in facts.began()..facts.last_instant() + 1 { facts.is_grid_off(instant) }
+}
+
+pub spec fn ends_with_grid_off(facts: Facts) -> Bool {
+  facts.is_grid_off(facts.last_instant()) or facts.is_grid_off(facts.ended())
 }
 
 pub spec fn always_asked(facts: Facts) -> Bool {

@@ -11,6 +11,10 @@ pub spec data Facts { attempt: Attempt, curve: List<Step>, schedule: Schedule }
 
 pub spec fn Facts.began(self) -> Int { @attempt.began.micros() }
 pub spec fn Facts.ended(self) -> Int { @attempt.ended.micros() }
+
+// The moment at which an attempt ends takes no time, so its time runs out in the instant before.
+pub spec fn Facts.last_instant(self) -> Int { max(@began(), @ended() - 1) }
+
 pub spec fn Facts.watts(self, instant: Int) -> Int { @attempt.watts_at(instant) }
 
 // A request lasts only as long as its reading.

@@ -210,24 +210,34 @@ fn is_active(stretch: Stretch) -> Bool {
   stretch.kw > 0 or (stretch.requested_kw is some(requested) and requested > 0)
 }
 
+// The outage may begin, or be over, just as the attempt ends.
 pub fn Timeline.ends_with_grid_off(self) -> Bool {
-  claim result == @facts.is_grid_off(@facts.ended())
+  claim result == blame.ends_with_grid_off(@facts)
 
-  @stretches.last() is some(last) and last.is_grid_off()
+  @stretches[@last_in_time()].is_grid_off()
+    or (@stretches.last() is some(last) and last.is_grid_off())
 }
 
 pub fn Timeline.is_grid_off_throughout(self) -> Bool {
   claim result == blame.is_grid_off_throughout(@facts)
 
-  prove every index, stretch in @stretches {
-    @facts.began() <= @edge(index) <= @facts.ended() and stretch.shows(@facts, @edge(index))
+  during = @stretches[..@last_in_time() + 1]
+  prove every index, stretch in during {
+    @facts.began() <= @edge(index) <= @facts.last_instant() and stretch.shows(@facts, @edge(index))
   }
 
-  prove every instant in @facts.began()..@facts.ended() + 1 {
-    any stretch in @stretches { stretch.is_grid_off() == @facts.is_grid_off(instant) }
+  prove every instant in @facts.began()..@facts.last_instant() + 1 {
+    any stretch in during { stretch.is_grid_off() == @facts.is_grid_off(instant) }
   } by {
-    prove @stretches[@holder(instant)].shows(@facts, instant)
+    prove during[@holder(instant)].shows(@facts, instant)
   }
 
-  @stretches.all(stretch => stretch.is_grid_off())
+  during.all(stretch => stretch.is_grid_off())
+}
+
+// The position of the last stretch that takes any time, or of the only one.
+fn Timeline.last_in_time(self) -> Int {
+  claim result == @holder(@facts.last_instant())
+
+  @stretches.find_last_where(stretch => stretch.length > 0s) else 0
 }

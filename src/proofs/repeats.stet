@@ -85,7 +85,7 @@ spec fn same_totals(a: Facts, b: Facts, criteria: Criteria) -> Bool {
     and a.at_felt_limits(criteria) == b.at_felt_limits(criteria)
     and a.wait() == b.wait()
     and a.wait_with_grid_on() == b.wait_with_grid_on()
-    and a.is_grid_off(a.ended()) == b.is_grid_off(b.ended())
+    and blame.ends_with_grid_off(a) == blame.ends_with_grid_off(b)
     and blame.is_grid_off_throughout(a) == blame.is_grid_off_throughout(b)
     and blame.always_asked(a) == blame.always_asked(b)
 }
