@@ -1,0 +1,24 @@
+#!/bin/sh
+# Runs the built program, $PROGRAM, on records that would take minutes if its time grew with the
+# square of their number. Each run takes about a second.
+set -e
+
+# Makes a folder with one connector, and no other rows.
+network() {
+  mkdir "$1"
+  printf 'site,connector,current,rated_kw\nEde,1,dc,100\n' > "$1/connectors.csv"
+  echo 'attempt,site,connector,began,ended,ending,card,car,model,error_codes' > "$1/attempts.csv"
+  echo 'attempt,at,kw,battery_percent,requested_kw' > "$1/power.csv"
+  echo 'code,party,explains,meaning' > "$1/error_codes.csv"
+  echo 'model,current,from_percent,max_kw' > "$1/vehicles.csv"
+  echo 'site,from,until,max_kw' > "$1/restrictions.csv"
+}
+
+# Every failure logs a code of its own, and the connector's line lists each of them once.
+network codes
+awk 'BEGIN {
+  for (i = 0; i < 200000; i++)
+    print "a" i ",Ede,1,2027-01-04T08:00:00Z,2027-01-04T08:01:00Z,fault,card" i ",,,E" i
+}' >> codes/attempts.csv
+timeout 30 "$PROGRAM" codes > out
+test "$(grep '200000  connector 1' out | tr ';' '\n' | wc -l)" -eq 200000
