@@ -1,6 +1,6 @@
 // Attempts for the tests to start from. Times are counted from the start of a test's day.
 import ./attempts { Attempt, Connector, Reading }
-import ./faults { ErrorCode }
+import ./faults { Cause, ErrorCode }
 import ./grades { Grade }
 import ./sites { CauseLosses, ConnectorLosses, SiteReport }
 import ./units { Power }
@@ -59,9 +59,13 @@ pub fn busy_site() -> SiteReport {
       ConnectorLosses {
         connector: "left",
         lost_visits: 8,
-        causes: [:grid_restriction, :unexplained(["E1", "E2"])],
+        causes: Set.of<Cause>([:grid_restriction, :unexplained(["E1", "E2"])]),
       },
-      ConnectorLosses { connector: "right", lost_visits: 2, causes: [:grid_restriction] },
+      ConnectorLosses {
+        connector: "right",
+        lost_visits: 2,
+        causes: Set.of([Cause.grid_restriction]),
+      },
     ],
   }
 }

@@ -20,7 +20,7 @@ pub data SiteReport {
 }
 
 pub data CauseLosses { cause: Cause, lost_visits: Int }
-pub data ConnectorLosses { connector: Text, lost_visits: Int = 0, causes: List<Cause> = [] }
+pub data ConnectorLosses { connector: Text, lost_visits: Int = 0, causes: Set<Cause> = Set() }
 
 // Reports on every site that was visited or is in `names`, in order of name. A site that's offline
 // records no attempts, and shouldn't vanish from the report for that.
@@ -252,7 +252,7 @@ fn add_lost_visit(edit by_name: Map<Text, ConnectorLosses>, fatal: [Fault]) {
 
     connector = fault.connector
     edit losses = by_name.get_or_insert(connector, ConnectorLosses { connector })
-    losses.causes.push_unique(fault.cause)
+    losses.causes.add(fault.cause)
     if not counted.has(connector) { losses.lost_visits += 1 }
     counted.add(connector)
   }

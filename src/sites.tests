@@ -29,10 +29,11 @@ test "a lost visit counts under one cause, and once for each connector that it t
     ConnectorLosses {
       connector: "2",
       lost_visits: 3,
-      causes: [:unexplained([]), lock, :unexplained(["E99"])],
+      causes: Set.of<Cause>([:unexplained([]), lock, :unexplained(["E99"])]),
     },
-    ConnectorLosses { connector: "1", lost_visits: 1, causes: [lock] },
+    ConnectorLosses { connector: "1", lost_visits: 1, causes: Set.of([lock]) },
   ]
+  expect summary.connectors[0].causes.keys() == [:unexplained([]), lock, :unexplained(["E99"])]
 }
 
 test "each site is graded on its own visits, and one without any is still listed" {
