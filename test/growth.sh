@@ -22,3 +22,15 @@ awk 'BEGIN {
 }' >> codes/attempts.csv
 timeout 30 "$PROGRAM" codes > out
 test "$(grep '200000  connector 1' out | tr ';' '\n' | wc -l)" -eq 200000
+
+# A new restriction begins each second, and none of them ends. The last one is an outage.
+network limits
+awk 'BEGIN {
+  for (s = 0; s < 500000; s++)
+    printf "Ede,2027-01-%02dT%02d:%02d:%02dZ,2099-01-01T00:00:00Z,%d\n",
+      1 + s / 86400, s / 3600 % 24, s / 60 % 60, s % 60, s < 499999 ? 20 + s % 7 : 0
+}' >> limits/restrictions.csv
+echo 'a,Ede,1,2027-01-05T08:00:00Z,2027-01-05T08:01:00Z,fault,,,,' >> limits/attempts.csv
+echo 'b,Ede,1,2027-02-05T08:00:00Z,2027-02-05T08:01:00Z,fault,,,,' >> limits/attempts.csv
+timeout 30 "$PROGRAM" limits --visits > out
+test "$(grep -o 'failed (.*)' out | tr '\n' ' ')" = 'failed (unexplained) failed (grid) '
