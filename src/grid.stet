@@ -29,14 +29,14 @@ pub fn Schedule.new(restrictions: [Restriction]) -> Schedule {
     starting.get(period.from) is some(periods) and periods.has(period)
   }
 
-  var in_force = List<Restriction>(), changes = List<Change>()
+  var begun = Queue.new(), changes = List<Change>()
   for index, at in moments {
-    invariant every period in in_force {
+    invariant every period in begun.periods() {
       restrictions.has(period) and index > 0 and period.from <= moments[index - 1]
     }
 
     invariant every period in restrictions {
-      if index > 0 and period.covers(moments[index - 1].micros()) { in_force.has(period) }
+      if index > 0 and period.covers(moments[index - 1].micros()) { begun.periods().has(period) }
     }
 
     invariant every i in 0..index { changes[i].at == moments[i] }
@@ -46,18 +46,17 @@ pub fn Schedule.new(restrictions: [Restriction]) -> Schedule {
       if period.from < at { index > 0 and period.from <= moments[index - 1] }
     }
 
-    if starting.get(at) is some(periods) { in_force.extend(periods) }
+    if starting.get(at) is some(periods) { begun.add(periods) }
     prove every period in restrictions {
-      if period.covers(at.micros()) { in_force.has(period) }
+      if period.covers(at.micros()) { begun.periods().has(period) }
     }
 
-    in_force.retain(period => at < period.until)
+    limit = begun.lowest_at(at)
     prove every period in restrictions {
-      if period.covers(at.micros()) { in_force.has(period) }
+      if period.covers(at.micros()) { begun.periods().has(period) }
     }
 
-    prove every period in in_force { restrictions.has(period) and period.covers(at.micros()) }
-    limit = in_force.min_by(period => period.max_kw)?.max_kw
+    prove every period in begun.periods() { restrictions.has(period) and period.from <= at }
     prove is_lowest(limit, restrictions, at.micros())
     changes.push(Change { at, limit })
   }
@@ -68,6 +67,57 @@ pub fn Schedule.new(restrictions: [Restriction]) -> Schedule {
   }
 
   Schedule { changes: without_repeats(changes) }
+}
+
+// Restrictions that have begun, lowest first. One that has ended stays until it's the lowest.
+type Queue { heap: Heap<Restriction> }
+  claim is_heap(@heap.items(), is_lower)
+
+fn is_lower(a: Restriction, b: Restriction) -> Bool { a.max_kw < b.max_kw }
+
+fn Queue.new() -> Queue { Queue { heap: Heap() } }
+
+spec fn Queue.periods(self) -> [Restriction] { @heap.items() }
+
+fn Queue.add(edit self, periods: [Restriction]) {
+  claim every period: Restriction {
+    @periods().has(period) == ((old self).periods().has(period) or periods.has(period))
+  }
+
+  for index, added in periods {
+    invariant is_heap(@heap.items(), is_lower)
+    invariant every period: Restriction {
+      @heap.items().has(period)
+        == ((old self).periods().has(period) or periods[..index].has(period))
+    }
+
+    @heap.push(added, is_lower)
+  }
+}
+
+// The lowest limit of those that haven't ended by then. It may forget any that have.
+fn Queue.lowest_at(edit self, at: Moment) -> Power? {
+  claim every period in @periods() { (old self).periods().has(period) }
+  claim every period in (old self).periods() {
+    if at < period.until { @periods().has(period) }
+  }
+
+  claim every period in @periods() { result is some(lowest) and lowest <= period.max_kw }
+  claim if result is some(lowest) {
+    any period in @periods() { at < period.until and period.max_kw == lowest }
+  }
+
+  while @heap.peek() is some(lowest) and lowest.until <= at {
+    invariant is_heap(@heap.items(), is_lower)
+    invariant every period in @heap.items() { (old self).periods().has(period) }
+    invariant every period in (old self).periods() {
+      if at < period.until { @heap.items().has(period) }
+    }
+
+    @heap.pop(is_lower)
+  }
+
+  @heap.peek()?.max_kw
 }
 
 // Restrictions that follow each other at one limit are one restriction to a car.
