@@ -25,6 +25,18 @@
 - **Should `enough_kwh` allow for a slow car?** If the site breaks off a charge, a slow car is less
   likely to have got enough, so the site loses a visit that a faster car would have left troubled.
   We take that as the cost of the site's own fault, and not of slow charging.
+- **How much evidence does low output need?** The car has to report a request all through the
+  charge, so one blank leaves it unexplained. And low output explains only the speed: if the charge
+  is also too small, the lost visit is unexplained. Both could be put down to the site.
+- **Should an outage explain an attempt that it takes most of?** One that begins a second into a
+  failed start doesn't explain it, and one before the first power doesn't explain a small charge.
+  A code of the site's then makes it the site's lost visit.
+- **What is a gap in the power, if the car reports no requests?** It's parking if no power follows,
+  so a charger that stalls can look smooth. It's slow charging if any does, so a full car that wakes
+  up later can look slow.
+- **Should more records be refused?** We accept two attempts on one connector at once, and readings
+  above its rated power. Any text in `card` or `car` is an id, so a placeholder such as `-` joins
+  strangers into one visit.
 
 ## Rules that must always hold
 1. Every attempt belongs to exactly one visit.
@@ -58,6 +70,7 @@
   last. For a lost visit, late starts and slow charging aren't candidates.
 - A visit that another party lost costs the site a troubled visit if the site also had a fault in it.
 - Scores and energy are rounded down. Reports give times in UTC, and no cards or car ids.
-- Records that contradict each other stop the run. An exact repeat of a reading is ignored, but two
-  readings at one moment contradict each other even if one only leaves the battery level blank.
+- Records that contradict each other stop the run, apart from those in the open questions. An exact
+  repeat of a reading is ignored, but two readings at one moment contradict each other even if one
+  only leaves the battery level blank.
 - Power is 0 to 10,000 kW, with up to three decimals, so a car that feeds the grid is refused.

@@ -57,9 +57,9 @@ A criteria file may set any of these. Times are in seconds.
 | grades | a 98, b 95, c 90, d 80 | The lowest score for each grade. Below those is an E |
 
 A fault's cause is a limit that accounts for it, or else the first error code that explains that
-criterion. Failing those, slow charging is the site's if the car reported asking for more. Anything
-else is unexplained. A restriction doesn't account for a slow or small charge if the car charged
-straight through it at a good speed.
+criterion. Failing those, slow charging is the site's if the car asked for more, and none of its
+requests during the charge is blank. Anything else is unexplained. A restriction doesn't account for
+a slow or small charge if the car charged straight through it at a good speed.
 
 ## The library
 Build a `Network` (src/network.stet) yourself, or get one from CSV with `input.parse`. Only
@@ -110,8 +110,9 @@ for every call that returns. They don't show that a call never panics.
 - A car that gets the required share of its own limit, over the whole charge, is never found slow,
   whatever was logged and whatever the grid did.
 - A visit counts in full toward both of its site's scores if each try did so, started in time, ended
-  normally, and either delivered `min_kwh` or was kept under that by the car's limit, as when it's
-  full and wants no more.
+  normally, and either delivered `min_kwh` or was kept under that by the car's limit, as when it
+  fills up and wants no more. This doesn't cover a car that takes no power at all, or a slow car
+  whose visit also had a fault.
 
 **Reports** (src/sites.stet, src/grades.stet and src/rules.stet)
 - Each site has one report, with the counts, scores and letters of its own visits.
@@ -133,6 +134,7 @@ for every call that returns. They don't show that a call never panics.
   responsibility, by examples. The claims use the same tables as the code.
 - Which anonymous try is the next if several begin on one connector at the same moment, against a
   plain model.
+- That the reports list no site which is neither in the network's list nor visited, by examples.
 
 ## What's checked at run time
 An attempt can't end before it begins, and its readings have to be within it and in order. Powers

@@ -185,3 +185,31 @@ test "a restriction that the readings exceed still explains a slow car or a brok
   expect faults_of(Attempt { ..charge("a"), ending: :fault }, [limit(0m, 1h, 0)])
     == "interrupted:grid"
 }
+
+test "a restriction that the car felt for one second counts for all of its time" {
+  expect faults_of(slows_down_from(100).logging(["hot"]), [limit(0m, 10m + 1s, 10)]) == "slow:grid"
+}
+
+test "one blank request leaves low output unexplained" {
+  asking = Reading { at: at(1s), kw: 20, requested_kw: 100 }
+  expect faults_of(metered([Reading { at: at(0s), kw: 20 }, asking])) == "slow:nobody"
+}
+
+test "low output doesn't explain the tiny charge that it leaves" {
+  expect faults_of(metered([Reading { at: at(0s), kw: 0.4, requested_kw: 100 }]))
+    == "slow:site too_little:nobody"
+}
+
+test "an outage that takes most of an attempt explains no failed start or tiny charge" {
+  expect faults_of(dud("a").logging(["lock"]), [limit(1s, 1h, 0)]) == "no_start:site"
+
+  late = metered([Reading { at: at(30m - 10s), kw: 100 }]).logging(["hot"])
+  expect faults_of(late, [limit(0m, 30m - 10s, 0)]) == "late_start:grid too_little:site"
+}
+
+test "without requests, a gap in the power is parking unless more power follows" {
+  stops: List<Reading> = [Reading { at: at(0s), kw: 100 }, Reading { at: at(1m), kw: 0 }]
+  expect faults_of(metered(stops).logging(["hot"])) == ""
+  expect faults_of(metered(stops + [Reading { at: at(30m), kw: 0.1 }]).logging(["hot"]))
+    == "slow:site"
+}
