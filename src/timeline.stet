@@ -120,10 +120,17 @@ fn starts_of(attempt: Attempt, schedule: Schedule) -> List<Moment> {
   claim are_starts(result, attempt, schedule)
 
   var starts = schedule.changes_in(attempt.began, attempt.ended)
+  spec changes = starts
   starts.push(attempt.began)
-  for reading in attempt.readings { starts.push(reading.at) }
+  for reading in attempt.readings {
+    invariant every change in changes { starts.has(change) }
+
+    starts.push(reading.at)
+  }
+
   starts.sort()
   starts.dedup()
+  prove every change in changes { starts.has(change) }
   starts
 }
 
