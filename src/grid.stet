@@ -39,25 +39,17 @@ pub fn Schedule.new(restrictions: [Restriction]) -> Schedule {
       if index > 0 and period.covers(moments[index - 1].micros()) { begun.periods().has(period) }
     }
 
+    // There's one change for each moment so far, with the limit that applies then.
     invariant every i in 0..index { changes[i].at == moments[i] }
     invariant every change in changes { is_lowest(change.limit, restrictions, change.at.micros()) }
 
-    prove every period in restrictions {
-      if period.from < at { index > 0 and period.from <= moments[index - 1] }
-    }
-
     if starting.get(at) is some(periods) { begun.add(periods) }
-    prove every period in restrictions {
-      if period.covers(at.micros()) { begun.periods().has(period) }
-    }
-
     limit = begun.lowest_at(at)
     prove every period in restrictions {
       if period.covers(at.micros()) { begun.periods().has(period) }
     }
 
     prove every period in begun.periods() { restrictions.has(period) and period.from <= at }
-    prove is_lowest(limit, restrictions, at.micros())
     changes.push(Change { at, limit })
   }
 
@@ -84,15 +76,7 @@ fn Queue.add(edit self, periods: [Restriction]) {
     @periods().has(period) == ((old self).periods().has(period) or periods.has(period))
   }
 
-  for index, added in periods {
-    invariant is_heap(@heap.items(), is_lower)
-    invariant every period: Restriction {
-      @heap.items().has(period)
-        == ((old self).periods().has(period) or periods[..index].has(period))
-    }
-
-    @heap.push(added, is_lower)
-  }
+  for added in periods { @heap.push(added, is_lower) }
 }
 
 // The lowest limit of those that haven't ended by then. It may forget any that have.
@@ -107,15 +91,7 @@ fn Queue.lowest_at(edit self, at: Moment) -> Power? {
     any period in @periods() { at < period.until and period.max_kw == lowest }
   }
 
-  while @heap.peek() is some(lowest) and lowest.until <= at {
-    invariant is_heap(@heap.items(), is_lower)
-    invariant every period in @heap.items() { (old self).periods().has(period) }
-    invariant every period in (old self).periods() {
-      if at < period.until { @heap.items().has(period) }
-    }
-
-    @heap.pop(is_lower)
-  }
+  while @heap.peek() is some(lowest) and lowest.until <= at { @heap.pop(is_lower) }
 
   @heap.peek()?.max_kw
 }
@@ -130,15 +106,7 @@ fn without_repeats(changes: [Change]) -> List<Change> {
   }
 
   var kept = List<Change>()
-  for index, change in changes {
-    invariant are_in_order(kept)
-    invariant every i in 1..kept.size { kept[i - 1].limit != kept[i].limit }
-    invariant every earlier in kept { index > 0 and earlier.at <= changes[index - 1].at }
-    invariant kept.last()?.limit == changes.get(index - 1)?.limit
-    invariant every instant: Int {
-      limit_among(kept, instant) == limit_among(changes[..index], instant)
-    }
-
+  for change in changes {
     if change.limit != kept.last()?.limit { kept.push(change) }
   }
 

@@ -22,8 +22,6 @@ proof fn pace_adds_up(timeline: Timeline, pace: Speed, rated: Power, criteria: C
 
   charging_adds_up(timeline)
   felt_limits_add_up(timeline, criteria)
-  prove speed.gets_share(charging, stretch => speed.car_allows(stretch, rated), share)
-    == facts.got_share_of(facts.at_car_limit(), criteria)
 }
 
 proof fn felt_limits_add_up(timeline: Timeline, criteria: Criteria) {
