@@ -64,8 +64,8 @@
 - The grid is blamed for a slow or small charge only if the car felt a restriction: for some of the
   charge it was below what the car could take, and the car was kept to it or was slow under it.
   Each restriction has to be felt for itself, and lasts for as long as the site's limit is the same.
-- A charge that a limit kept under `min_kwh` is the car's or the grid's responsibility. That includes
-  a car that charged at a good speed, and then stayed plugged in and wanted no more.
+- A charge that a limit kept under `min_kwh` is the car's or the grid's responsibility. That
+  includes a car that charged at a good speed, and then stayed plugged in and wanted no more.
 - A visit is put down to its last fault of the site's, or else its last unexplained one, or else its
   last. For a lost visit, late starts and slow charging aren't candidates.
 - A visit that another party lost costs the site a troubled visit if the site also had a fault in it.

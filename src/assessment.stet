@@ -161,7 +161,8 @@ fn Evidence.waited_for_grid(self) -> Bool {
   not @waited_too_long(stretch => stretch.is_car_paused() or stretch.is_grid_off())
 }
 
-// A limit is the reason only if the connector's full power would have been enough in that time.
+// A limit is the reason only if the connector's full power would have been enough in that time. For
+// a car that got its share of its own limit, that includes the time in which it wanted no more.
 fn Evidence.limit_behind_small_charge(self) -> Cause? {
   claim result == blame.limit_behind_small_charge(@timeline.facts, @criteria)
 
@@ -198,9 +199,11 @@ fn Evidence.on_offer(self) -> Energy {
   proof charging_adds_up(@timeline)
   proof parking_adds_up(@timeline)
   rated = @attempt.connector.rated_kw
-  @timeline.charging().sum(stretch => units.energy(rated, stretch.length))
-    + @timeline.parking()
-      .sum(stretch => if stretch.is_car_paused() { units.energy(rated, stretch.length) } else { 0 })
+  charging = @timeline.charging().sum(stretch => units.energy(rated, stretch.length))
+  declined = @timeline.parking()
+    .sum(stretch => units.energy(if stretch.is_car_paused() { rated } else { 0 }, stretch.length))
+  prove charging == @timeline.facts.at_rated()
+  charging + declined
 }
 
 fn Evidence.falls_short_at(self, power: fn(Stretch) -> Power) -> Bool {
