@@ -42,8 +42,44 @@ test "an anonymous try joins only a quick retry on its connector" {
   expect joined([charge("a").by(none), dud("b", 31m).by(none)]) == "a b"
 }
 
-test "an anonymous try can tie two drivers together" {
-  expect joined([dud("a"), dud("b", 2m).by(none), charge("c", 4m).by("bram")]) == "a+b+c"
+// Anna fails, two anonymous tries fail, and then someone charges, long after Anna's retry window.
+fn after_anna(card: Text?, car: Text?, annas_car: Text? = none) -> Text {
+  attempts = [
+    dud("a").by("anna", annas_car),
+    dud("b", 2m).by(none),
+    dud("c", 4m).by(none),
+    charge("d", 6m).by(card, car),
+  ]
+  ids(join(attempts, Criteria { retry_window: 1m }))
+}
+
+test "anonymous tries stay with the driver before them, and don't bring in another" {
+  expect after_anna("bram", none) == "a+b+c d"
+  expect after_anna("bram", "van", annas_car: "car") == "a+b+c d"
+  expect after_anna(none, each("car", "anna")) == "a+b+c d"
+}
+
+test "anonymous tries lead on to a try with the same card or the same car" {
+  expect after_anna("anna", each(none, "van"), annas_car: "car") == "a+b+c+d"
+  expect after_anna(each(none, "bram"), "car", annas_car: "car") == "a+b+c+d"
+}
+
+test "anonymous tries that are joined to no driver before them join the one after" {
+  late = [dud("a"), dud("b", 2m).by(none), dud("c", 6m).by(none), charge("d", 8m).by("bram")]
+  expect joined(late) == "a+b c+d"
+
+  elsewhere = [dud("a", 0m, "2"), dud("b", 2m).by(none), charge("c", 4m).by("bram")]
+  expect joined(elsewhere) == "a b+c"
+}
+
+test "each driver in a queue keeps the anonymous try after their own" {
+  expect joined([
+    dud("a"),
+    dud("b", 2m).by(none),
+    dud("c", 4m).by("bram"),
+    dud("d", 6m).by(none),
+    charge("e", 8m).by("cees"),
+  ]) == "a+b c+d e"
 }
 
 // There are few choices of each thing, so that generated attempts are often related.

@@ -276,3 +276,101 @@ test "a held level explains a charge that's too small" with scenarios {
     expect run_command("net --visits --json") == printed(visit)
   })
 }
+
+// A site with three connectors of 50 kW. `attempts` and `power` are rows of their files.
+fn with_gouda(attempts: Str, power: Str, scene: fn()) {
+  scenarios.run(main, autostart: false, () => {
+    write_file(
+      "net/connectors.csv",
+      "site,connector,current,rated_kw\nGouda,1,dc,50\nGouda,2,dc,50\nGouda,3,dc,50\n",
+    )
+    write_file(
+      "net/attempts.csv",
+      "attempt,site,connector,began,ended,ending,card,car,model,error_codes\n{attempts}\n",
+    )
+    write_file("net/power.csv", "attempt,at,kw,battery_percent,requested_kw\n{power}\n")
+    write_file(
+      "net/error_codes.csv",
+      """
+        code,party,explains,meaning
+        Lock,site,start,plug didn't lock
+        Derated,site,speed,power module out
+        Cold,vehicle,speed,cold battery
+        Stop,driver,completion,stop button
+        """,
+    )
+    write_file("net/vehicles.csv", "model,current,from_percent,max_kw\n")
+    write_file("net/restrictions.csv", "site,from,until,max_kw\n")
+    scene()
+  })
+}
+
+test "an anonymous try doesn't hide a lost visit behind the next driver's charge" with scenarios {
+  attempts = """
+    anna,Gouda,1,2027-01-04T08:00:00Z,2027-01-04T08:01:00Z,fault,NL-anna,,,Lock
+    nameless,Gouda,1,2027-01-04T08:02:00Z,2027-01-04T08:03:00Z,fault,,,,Lock
+    bram,Gouda,1,2027-01-04T08:04:00Z,2027-01-04T08:34:00Z,driver,NL-bram,,,
+    """
+  with_gouda(attempts, "bram,2027-01-04T08:04:00Z,48,,", () => {
+    expect run_command("net --visits") == printed("""
+      2027-01-04T08:00:00Z  Gouda  failed (site)
+        anna      connector 1  0.000 kWh  didn't start: plug didn't lock (Lock) [site]
+        nameless  connector 1  0.000 kWh  didn't start: plug didn't lock (Lock) [site]
+      2027-01-04T08:04:00Z  Gouda  smooth
+        bram  connector 1  24.000 kWh  ok
+      """)
+    expect run_command("net") == printed("""
+      Site   Grade  Score  Smooth  Troubled  Failed  With unexplained
+      Gouda  E      50.00       1         0       1                 0
+
+      Gouda: lost visits by cause
+        1  plug didn't lock (Lock) [site]
+
+      Gouda: lost visits that tried each connector
+        1  connector 1: plug didn't lock (Lock)
+      """)
+  })
+}
+
+test "anonymous tries lead on to the same driver, or to anyone if they follow none" with scenarios {
+  attempts = """
+    a1,Gouda,1,2027-01-04T08:00:00Z,2027-01-04T08:01:00Z,fault,NL-anna,,,Lock
+    a2,Gouda,1,2027-01-04T08:02:00Z,2027-01-04T08:03:00Z,fault,,,,Lock
+    a3,Gouda,1,2027-01-04T08:04:00Z,2027-01-04T08:05:00Z,fault,,,,Lock
+    a4,Gouda,1,2027-01-04T08:06:00Z,2027-01-04T08:36:00Z,driver,NL-anna,,,
+    b1,Gouda,2,2027-01-04T09:00:00Z,2027-01-04T09:01:00Z,fault,NL-bram,,,Lock
+    b2,Gouda,2,2027-01-04T09:02:00Z,2027-01-04T09:03:00Z,fault,,,,Lock
+    b3,Gouda,2,2027-01-04T09:04:00Z,2027-01-04T09:05:00Z,fault,,,,Lock
+    b4,Gouda,2,2027-01-04T09:06:00Z,2027-01-04T09:36:00Z,driver,,car-7,,
+    c1,Gouda,3,2027-01-04T10:00:00Z,2027-01-04T10:30:00Z,driver,NL-cees,,,
+    c2,Gouda,3,2027-01-04T10:31:00Z,2027-01-04T10:32:00Z,fault,,,,Lock
+    c3,Gouda,3,2027-01-04T10:33:00Z,2027-01-04T11:03:00Z,driver,NL-daan,,,
+    """
+  power = """
+    a4,2027-01-04T08:06:00Z,48,,
+    b4,2027-01-04T09:06:00Z,48,,
+    c1,2027-01-04T10:00:00Z,48,,
+    c3,2027-01-04T10:33:00Z,48,,
+    """
+  with_gouda(attempts, power, () => {
+    write_file("criteria.json", `{"retry_window": 120}`)
+    expect run_command("net --criteria criteria.json --visits") == printed("""
+      2027-01-04T08:00:00Z  Gouda  troubled (site)
+        a1  connector 1   0.000 kWh  didn't start: plug didn't lock (Lock) [site]
+        a2  connector 1   0.000 kWh  didn't start: plug didn't lock (Lock) [site]
+        a3  connector 1   0.000 kWh  didn't start: plug didn't lock (Lock) [site]
+        a4  connector 1  24.000 kWh  ok
+      2027-01-04T09:00:00Z  Gouda  failed (site)
+        b1  connector 2  0.000 kWh  didn't start: plug didn't lock (Lock) [site]
+        b2  connector 2  0.000 kWh  didn't start: plug didn't lock (Lock) [site]
+        b3  connector 2  0.000 kWh  didn't start: plug didn't lock (Lock) [site]
+      2027-01-04T09:06:00Z  Gouda  smooth
+        b4  connector 2  24.000 kWh  ok
+      2027-01-04T10:00:00Z  Gouda  smooth
+        c1  connector 3  24.000 kWh  ok
+      2027-01-04T10:31:00Z  Gouda  troubled (site)
+        c2  connector 3   0.000 kWh  didn't start: plug didn't lock (Lock) [site]
+        c3  connector 3  24.000 kWh  ok
+      """)
+  })
+}
