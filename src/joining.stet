@@ -16,6 +16,7 @@ pub fn join(attempts: [Attempt], criteria: Criteria) -> List<List<Attempt>> {
 
   claim joins_retries(result, attempts, criteria)
   claim joins_nothing_else(result, attempts, criteria)
+  claim every visit in result { has_no_strangers(visit) }
   claim is_join_of(result, attempts, criteria)
 
   ordered = in_time_order(attempts)
@@ -75,25 +76,51 @@ spec fn cuts_no_retry(side: [Attempt], attempts: [Attempt], criteria: Criteria) 
   }
 }
 
+// Anonymous tries never hold a visit's named tries together. So wherever a line can be drawn
+// through it that parts no two tries with the same card or car, all its named tries are on one side.
+pub spec fn has_no_strangers(visit: [Attempt]) -> Bool {
+  every side: List<Attempt> {
+    if parts_no_driver(side, visit) {
+      every a in visit {
+        every b in visit {
+          is_nameless(a) or is_nameless(b) or side.has(a) == side.has(b)
+        }
+      }
+    }
+  }
+}
+
+spec fn parts_no_driver(side: [Attempt], visit: [Attempt]) -> Bool {
+  every a in visit {
+    every b in visit {
+      if share_card_or_car(a, b) { side.has(a) == side.has(b) }
+    }
+  }
+}
+
 pub spec fn occurrences(attempts: [Attempt], id: Text) -> Int {
   attempts.count(attempt => attempt.id == id)
 }
 
 spec fn is_retry(first: Attempt, next: Attempt, window: Duration) -> Bool {
-  has_same_card = first.card is not none and first.card == next.card
-  has_same_car = first.car is not none and first.car == next.car
   first.connector.site == next.connector.site
-    and (has_same_card or has_same_car)
+    and share_card_or_car(first, next)
     and first.began <= next.began
     and next.began - first.ended <= window
 }
 
 spec fn is_quick_retry(first: Attempt, next: Attempt, criteria: Criteria) -> Bool {
   share_connector(first, next)
-    and ((first.card is none and first.car is none) or (next.card is none and next.car is none))
+    and (is_nameless(first) or is_nameless(next))
     and first.began <= next.began
     and next.began - first.ended <= criteria.anonymous_retry_window
     and not criteria.is_completed(first)
+}
+
+spec fn is_nameless(attempt: Attempt) -> Bool { attempt.card is none and attempt.car is none }
+
+spec fn share_card_or_car(a: Attempt, b: Attempt) -> Bool {
+  (a.card is not none and a.card == b.card) or (a.car is not none and a.car == b.car)
 }
 
 spec fn share_connector(a: Attempt, b: Attempt) -> Bool {

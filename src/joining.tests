@@ -139,3 +139,17 @@ test "joining agrees with a plain model, in either order of the input" (sketches
   expect joined(attempts) == ids(model_join(attempts))
   expect joined(attempts.reversed()) == joined(attempts)
 }
+
+// Tries on one connector, a minute apart, all of which fail. Few drawn sketches come so close.
+fn queue(names: [(Name?, Name?)]) -> List<Attempt> {
+  List.filled_by(names.size, i => dud("{i}", i * 2m).by(names[i].0?.name, names[i].1?.name))
+}
+
+test "anonymous tries in a queue don't change which named tries are together" (
+  names: List<(Name?, Name?)>,
+) {
+  criteria = Criteria { retry_window: 10_000h }
+  named = queue(names).filter(attempt => not attempt.is_anonymous())
+  visits = join(queue(names), criteria).map(visit => visit.filter(attempt => named.has(attempt)))
+  expect ids(visits) == ids(join(named, criteria))
+}

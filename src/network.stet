@@ -31,6 +31,9 @@ pub fn Network.visits(self, criteria: Criteria) -> List<Visit> {
   claim joining.joins_nothing_else(result.map(visit => visit.attempts()), @attempts, criteria)
   claim joining.is_join_of(result.map(visit => visit.attempts()), @attempts, criteria)
 
+  // One driver's lost visit never hides in another's because an anonymous try came between them.
+  claim every visit in result { joining.has_no_strangers(visit.attempts()) }
+
   // No site answers for an attempt at another.
   claim every visit in result {
     every tried in visit.tries { tried.attempt.connector.site == visit.site() }
