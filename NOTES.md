@@ -7,8 +7,7 @@
   and ignoring them rewards a site that logs nothing. So a grade is a range that covers both.
 - **Whose is an attempt with no card and no car id?** It's joined only to a quick retry on the same
   connector. A driver who is never identified, and tries three plugs, shows as three visits. Joining
-  across plugs could hide one driver's lost visit behind another's charge. That can still happen on
-  one plug, if a failed anonymous try comes quickly between one driver's failure and another's try.
+  across plugs could hide one driver's lost visit behind another's charge.
 - **Is a grid restriction per connector or per site?** We take it as the most that each connector of
   the site may deliver. A budget that connectors share has to be divided before it's supplied.
 - **What can a car take below its curve's first step?** We take the curve's peak, as when the level
@@ -47,6 +46,8 @@
 6. Every lost visit is in its site's report, under one cause, with the connectors that failed.
 7. Leaving out a battery level that only repeats the attempt's last reported one never changes a
    verdict, a cause or a grade.
+8. Anonymous tries alone never put two named tries in one visit, unless those have the same card or
+   the same car.
 
 ## Other rules
 - Two cars that charge on one card at the same site and time are one visit.

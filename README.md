@@ -48,13 +48,19 @@ A criteria file may set any of these. Times are in seconds.
 | Setting | Default | Rule |
 |-|-|-|
 | retry_window | 900 | Attempts at one site with the same card or car are one visit if the gap is at most this |
-| anonymous_retry_window | 120 | So are a failed try and the next on its connector, if either has no card and no car |
+| anonymous_retry_window | 120 | So are a failed try and the next on its connector, if either is anonymous (see below) |
 | max_start_wait | 60 | Power has to flow this soon |
 | min_speed_percent | 80 | The car has to get this share of what the connector and its own limit allow |
 | min_kwh | 0.5 | A charge is completed if it delivers this much, and the driver or the vehicle ends it |
 | enough_kwh | 20 | A visit **failed** if it has no completed charge, and less than this in all. Otherwise it's **troubled** if an attempt missed a criterion, and **smooth** if none did |
 | troubled_weight_percent | 50 | The score is the percentage of visits that the site didn't spoil. A troubled one counts as this much of a failed one |
 | grades | a 98, b 95, c 90, d 80 | The lowest score for each grade. Below those is an E |
+
+A try is *named* if it has a card or a car, and *anonymous* if it has neither. Anonymous tries that
+are joined to the named try before them on their connector stay with it. The next named try is then
+joined through them only if those two have the same card or the same car. A card alone and a car
+alone aren't the same. Anonymous tries that are joined to no named try before them join the one
+after them.
 
 A fault's cause is a limit that accounts for it, or else the first error code that explains that
 criterion. Failing those, slow charging is the site's if the car asked for more, and none of its
@@ -83,8 +89,12 @@ for every call that returns. They don't show that a call never panics.
 **Visits** (src/network.stet)
 - Every attempt is in exactly one visit, and all of a visit's attempts are at one site.
 - Tries at one site with the same card or car, within the retry window, are in one visit. So are a
-  failed try and the next on its connector, if that comes quickly and either is anonymous.
+  failed try and the next on its connector, if that comes quickly and either is anonymous. The
+  exception is a named try after anonymous ones that are in the visit of the last named try there,
+  if it has neither that try's card nor its car.
 - Only a chain of such retries puts two attempts in one visit.
+- Anonymous tries alone never put two drivers in one visit: all of a visit's named tries are
+  connected by cards and cars that they share.
 - A visit fails exactly when it has no completed charge and less than `enough_kwh`. One with a try
   that wasn't completed is never smooth.
 - A lost visit with an unexplained failed try is put down to the site or left unexplained, and never

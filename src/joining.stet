@@ -25,10 +25,16 @@ pub fn join(attempts: [Attempt], criteria: Criteria) -> List<List<Attempt>> {
   visits = gather(ordered, groups.labels)
   proof retries_are_joined(visits, attempts, in_turn, groups.labels, criteria)
   proof others_are_apart(visits, attempts, in_turn, groups.labels, criteria)
+  prove every at, visit in visits { has_no_strangers(visit) } by {
+    spec label = groups.labels[layout(groups.labels, groups.labels.size)[at][0]]
+    strangers_are_apart(visit, in_turn, groups.labels, label, criteria)
+  }
+
   visits
 }
 
-// A driver's repeated tries are never split over visits, and nor is a quick anonymous retry.
+// A driver's repeated tries are never split over visits. Nor is a quick anonymous retry, unless the
+// anonymous try stays with another driver.
 pub spec fn joins_retries(
   visits: [List<Attempt>],
   attempts: [Attempt],
@@ -36,12 +42,38 @@ pub spec fn joins_retries(
 ) -> Bool {
   every first in attempts {
     every next in attempts {
-      if is_retry(first, next, criteria.retry_window)
-          or (is_quick_retry(first, next, criteria) and is_surely_next(first, next, attempts)) {
-        are_together(visits, first, next)
-      }
+      (if is_retry(first, next, criteria.retry_window) { are_together(visits, first, next) })
+        and if is_quick_retry(first, next, criteria) and is_surely_next(first, next, attempts) {
+          are_together(visits, first, next) or stays_with_another(visits, first, next, attempts)
+        }
     }
   }
+}
+
+// The anonymous `first` is in one visit with the last named try before it on its connector, and
+// `next` is named but has neither that try's card nor its car.
+spec fn stays_with_another(
+  visits: [List<Attempt>],
+  first: Attempt,
+  next: Attempt,
+  attempts: [Attempt],
+) -> Bool {
+  is_nameless(first) and not is_nameless(next) and any named in attempts {
+    may_be_last_named(named, first, attempts)
+      and are_together(visits, named, first)
+      and not share_card_or_car(named, next)
+  }
+}
+
+spec fn may_be_last_named(named: Attempt, later: Attempt, attempts: [Attempt]) -> Bool {
+  not is_nameless(named)
+    and share_connector(named, later)
+    and named.began <= later.began
+    and every other in attempts {
+      if share_connector(named, other) and named.began < other.began < later.began {
+        is_nameless(other)
+      }
+    }
 }
 
 // Only a chain of retries makes a visit. So wherever a line can be drawn through the attempts
@@ -77,7 +109,8 @@ spec fn cuts_no_retry(side: [Attempt], attempts: [Attempt], criteria: Criteria) 
 }
 
 // Anonymous tries never hold a visit's named tries together. So wherever a line can be drawn
-// through it that parts no two tries with the same card or car, all its named tries are on one side.
+// through it that parts no two tries with the same card or car, all its named tries are on one
+// side.
 pub spec fn has_no_strangers(visit: [Attempt]) -> Bool {
   every side: List<Attempt> {
     if parts_no_driver(side, visit) {
@@ -245,7 +278,11 @@ fn link_by_identity(
   }
 }
 
+// The last try on a connector. Its owner is the named try that it stays with, which may be itself.
+data LastTry { index: Int, owner: Int? }
+
 // A try can fail before the charger learns who made it, which leaves only the place and the time.
+// Such tries stay with the named try that they follow, and then lead on only to the same driver.
 fn link_anonymous_retries(edit groups: Groups, ordered: [Attempt], criteria: Criteria) {
   proved require groups.labels.size == ordered.size and in_order(ordered)
   proved require is_finest(groups.labels, ordered, criteria)
@@ -257,17 +294,18 @@ fn link_anonymous_retries(edit groups: Groups, ordered: [Attempt], criteria: Cri
     }
   }
 
-  var previous = Map<(Text, Text), Int>()
+  var previous = Map<(Text, Text), LastTry>()
   for index, attempt in ordered {
     invariant every seen, last in previous {
-      0 <= last < index
-        and seen.0 == ordered[last].connector.site
-        and seen.1 == ordered[last].connector.name
+      0 <= last.index < index
+        and seen.0 == ordered[last.index].connector.site
+        and seen.1 == ordered[last.index].connector.name
+        and last.owner == owner_of(ordered, last.index, criteria)
     }
 
     invariant every i in 0..index {
       previous.get((ordered[i].connector.site, ordered[i].connector.name)) is some(last)
-        and i <= last
+        and i <= last.index
     }
 
     invariant every j in 0..index {
@@ -277,16 +315,27 @@ fn link_anonymous_retries(edit groups: Groups, ordered: [Attempt], criteria: Cri
     }
 
     connector = (attempt.connector.site, attempt.connector.name)
-    if previous.get(connector) is some(earlier) {
-      if is_anonymous_retry(ordered[earlier], attempt, criteria) {
+    var owner: Int? = if attempt.is_anonymous() { none } else { index }
+    if previous.get(connector) is some(last) {
+      is_newcomer = last.owner is some(named) and are_strangers(ordered[named], attempt)
+      if is_anonymous_retry(ordered[last.index], attempt, criteria) and not is_newcomer {
         spec before = groups.labels
-        groups.merge(earlier, index)
-        proof stays_finest(before, groups.labels, earlier, index, ordered, criteria)
+        groups.merge(last.index, index)
+        proof stays_finest(before, groups.labels, last.index, index, ordered, criteria)
+        owner = owner else last.owner
       }
     }
 
-    previous[connector] = index
+    prove owner == owner_of(ordered, index, criteria)
+    previous[connector] = LastTry { index, owner }
   }
+}
+
+// Both are named, and they have neither the same card nor the same car.
+fn are_strangers(a: Attempt, b: Attempt) -> Bool {
+  has_same_card = a.card is not none and a.card == b.card
+  has_same_car = a.car is not none and a.car == b.car
+  not (a.is_anonymous() or b.is_anonymous() or has_same_card or has_same_car)
 }
 
 fn is_anonymous_retry(first: Attempt, next: Attempt, criteria: Criteria) -> Bool {
@@ -304,6 +353,10 @@ fn gather(take ordered: List<Attempt>, labels: [Int]) -> List<List<Attempt>> {
   claim every visit in result { visit.size > 0 }
   claim is_laid_out(result, old ordered, layout(labels, labels.size))
   claim every visit in result { has_one_label(visit, old ordered, labels) }
+  claim every at, visit in result {
+    is_group(visit, old ordered, labels, labels[layout(labels, labels.size)[at][0]])
+  }
+
   claim every i, a in old ordered {
     every j, b in old ordered {
       if labels[i] == labels[j] { are_together(result, a, b) }

@@ -96,27 +96,44 @@ data Sketch {
   works: Bool,
 }
 
-fn Sketch.attempt(self, id: Str) -> Attempt {
+fn Sketch.attempt(self, id: Str, after: Duration = 0s) -> Attempt {
   Attempt {
-    ..charge(id, @from * 1m, kw: if @works { 100 } else { 0 }),
+    ..charge(id, after + @from * 1m, kw: if @works { 100 } else { 0 }),
     connector: plug(@connector.name, @site.name),
-    ended: at((@from + @length) * 1m),
+    ended: at(after + (@from + @length) * 1m),
     card: @card?.name,
     car: @car?.name,
   }
 }
 
+fn model_is_named(a: Attempt) -> Bool { (a.card else a.car) is not none }
+
+fn model_is_same_driver(a: Attempt, b: Attempt) -> Bool {
+  (a.card is not none and a.card == b.card) or (a.car is not none and a.car == b.car)
+}
+
+fn model_is_quick(a: Attempt, b: Attempt) -> Bool {
+  got_nothing = a.readings[0].kw == 0 or a.began == a.ended
+  got_nothing and b.began <= a.ended + 2m
+}
+
 fn model_relates(ordered: [Attempt], i: Int, j: Int) -> Bool {
   a = ordered[i]
   b = ordered[j]
-  is_same_driver =
-    (a.card is not none and a.card == b.card) or (a.car is not none and a.car == b.car)
-  if a.connector.site == b.connector.site and is_same_driver { return b.began <= a.ended + 15m }
+  if a.connector.site == b.connector.site and model_is_same_driver(a, b) {
+    return b.began <= a.ended + 15m
+  }
 
   is_next = a.connector == b.connector and ordered[i + 1..j].all(c => c.connector != a.connector)
-  is_either_anonymous = (a.card else a.car) is none or (b.card else b.car) is none
-  got_nothing = a.readings[0].kw == 0 or a.began == a.ended
-  is_next and is_either_anonymous and got_nothing and b.began <= a.ended + 2m
+  if not (is_next and model_is_quick(a, b)) { return false }
+  if not model_is_named(b) { return true }
+  if model_is_named(a) { return false }
+
+  // The last named try on the connector, and the anonymous ones since.
+  earlier = ordered[..j].filter(c => c.connector == b.connector)
+  row = earlier[(earlier.find_last_where(model_is_named) else return true)..]
+  is_joined = every k in 1..row.size { model_is_quick(row[k - 1], row[k]) }
+  not is_joined or model_is_same_driver(row[0], b)
 }
 
 // Compares every pair of attempts.
@@ -152,4 +169,22 @@ test "anonymous tries in a queue don't change which named tries are together" (
   named = queue(names).filter(attempt => not attempt.is_anonymous())
   visits = join(queue(names), criteria).map(visit => visit.filter(attempt => named.has(attempt)))
   expect ids(visits) == ids(join(named, criteria))
+}
+
+// These are all on one connector, and short and close, so that anonymous tries come in rows.
+type Brief = Int where 0 <= it <= 3
+
+test "joining agrees with a plain model at a busy connector" (
+  tries: List<((Name?, Name?)?, Brief, Brief, Bool)>,
+) {
+  var attempts = List<Attempt>(), now = 0s
+  for index, (names, gap, length, works) in tries {
+    now += gap * 1m
+    (card, car) = names else (none, none)
+    sketch = Sketch { site: :x, connector: :x, card, car, from: 0, length, works }
+    attempts.push(sketch.attempt("{index}", after: now))
+    now += length * 1m
+  }
+
+  expect joined(attempts) == ids(model_join(attempts))
 }

@@ -142,11 +142,27 @@ proof fn link_alike(
   require keeps_links(their_labels, theirs, criteria) and is_finest(their_labels, theirs, criteria)
   claim refines(our_labels, their_labels) and refines(their_labels, our_labels)
 
+  prove every i in 0..ours.size {
+    owner_of(ours, i, criteria) == owner_of(theirs, i, criteria)
+  } by {
+    same_owner(ours, theirs, i, criteria)
+  }
+
   prove every j in 0..ours.size {
     every i in 0..j {
       is_link(ours, i, j, criteria) == is_link(theirs, i, j, criteria)
     }
   }
+}
+
+proof fn same_owner(ours: [Attempt], theirs: [Attempt], at: Int, criteria: Criteria) {
+  require look_alike(ours, theirs, criteria) and 0 <= at < ours.size
+  claim owner_of(ours, at, criteria) == owner_of(theirs, at, criteria)
+  decreases at
+
+  spec found = ours[..at].find_last_where(other => share_connector(other, ours[at]))
+  prove found == theirs[..at].find_last_where(other => share_connector(other, theirs[at]))
+  if found is some(before) { same_owner(ours, theirs, before, criteria) }
 }
 
 proof fn same_layout(ours: [Int], theirs: [Int], count: Int) {

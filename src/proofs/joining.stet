@@ -9,9 +9,38 @@ spec fn is_link(ordered: [Attempt], i: Int, j: Int, criteria: Criteria) -> Bool 
 }
 
 spec fn is_quick_link(ordered: [Attempt], i: Int, j: Int, criteria: Criteria) -> Bool {
+  is_quick_step(ordered, i, j, criteria)
+    and if owner_of(ordered, i, criteria) is some(named) {
+      is_nameless(ordered[j]) or share_card_or_car(ordered[named], ordered[j])
+    }
+}
+
+spec fn is_quick_step(ordered: [Attempt], i: Int, j: Int, criteria: Criteria) -> Bool {
   0 <= i < j < ordered.size
     and is_quick_retry(ordered[i], ordered[j], criteria)
     and every k in i + 1..j { not share_connector(ordered[i], ordered[k]) }
+}
+
+// A named try is its own owner. An anonymous one has the owner of the try that it quickly follows.
+spec fn owner_of(ordered: [Attempt], at: Int, criteria: Criteria) -> Int? {
+  require 0 <= at < ordered.size
+  decreases at
+  claim if result is some(named) {
+    0 <= named <= at
+      and not is_nameless(ordered[named])
+      and share_connector(ordered[named], ordered[at])
+      and every k in named + 1..at + 1 {
+        if share_connector(ordered[at], ordered[k]) { is_nameless(ordered[k]) }
+      }
+  }
+
+  if not is_nameless(ordered[at]) { return at }
+  before = try ordered[..at].find_last_where(other => share_connector(other, ordered[at]))
+  if is_quick_retry(ordered[before], ordered[at], criteria) {
+    owner_of(ordered, before, criteria)
+  } else {
+    none
+  }
 }
 
 spec fn keeps_links(labels: [Int], ordered: [Attempt], criteria: Criteria) -> Bool {
@@ -45,6 +74,17 @@ spec fn has_one_label(visit: [Attempt], ordered: [Attempt], labels: [Int]) -> Bo
       }
     }
   }
+}
+
+// The visit holds the attempts that have this label, and no others.
+spec fn is_group(visit: [Attempt], ordered: [Attempt], labels: [Int], label: Int) -> Bool {
+  labels.size == ordered.size
+    and (every i, attempt in ordered {
+      if labels[i] == label { visit.has(attempt) }
+    })
+    and every member in visit {
+      any i in 0..ordered.size { ordered[i] == member and labels[i] == label }
+    }
 }
 
 proof fn stays_finest(
@@ -86,23 +126,25 @@ proof fn retries_are_joined(
   prove every i, first in ordered {
     every j, next in ordered {
       if is_quick_retry(first, next, criteria) and is_surely_next(first, next, attempts) {
-        are_together(visits, first, next)
+        are_together(visits, first, next) or stays_with_another(visits, first, next, attempts)
       }
     }
   } by {
-    quick_retry_is_joined(visits, ordered, labels, i, j, criteria)
+    quick_retry_is_joined(visits, attempts, ordered, labels, i, j, criteria)
   }
 }
 
 // A caller may list an attempt twice, so this closes in on the two copies that are neighbors.
 proof fn quick_retry_is_joined(
   visits: [List<Attempt>],
+  attempts: [Attempt],
   ordered: [Attempt],
   labels: [Int],
   i: Int,
   j: Int,
   criteria: Criteria,
 ) {
+  require is_permutation(ordered, attempts)
   require in_order(ordered) and keeps_links(labels, ordered, criteria) and 0 <= i < j < ordered.size
   require every m, a in ordered {
     every n, b in ordered {
@@ -113,14 +155,36 @@ proof fn quick_retry_is_joined(
   require is_quick_retry(ordered[i], ordered[j], criteria)
     and is_surely_next(ordered[i], ordered[j], ordered)
   claim are_together(visits, ordered[i], ordered[j])
+    or stays_with_another(visits, ordered[i], ordered[j], attempts)
   decreases j - i
 
   if ordered[i + 1..j].find_where(other => share_connector(ordered[i], other)) is some(offset) {
     spec k = i + 1 + offset
     if ordered[k] == ordered[i] {
-      quick_retry_is_joined(visits, ordered, labels, k, j, criteria)
+      quick_retry_is_joined(visits, attempts, ordered, labels, k, j, criteria)
     } else {
-      quick_retry_is_joined(visits, ordered, labels, i, k, criteria)
+      quick_retry_is_joined(visits, attempts, ordered, labels, i, k, criteria)
+    }
+  } else {
+    prove is_quick_step(ordered, i, j, criteria)
+    stays_with_owner(ordered, labels, i, criteria)
+    if owner_of(ordered, i, criteria) is some(named) {
+      prove attempts.has(ordered[named])
+      prove may_be_last_named(ordered[named], ordered[i], attempts)
+      prove are_together(visits, ordered[named], ordered[i])
+    }
+  }
+}
+
+proof fn stays_with_owner(ordered: [Attempt], labels: [Int], at: Int, criteria: Criteria) {
+  require keeps_links(labels, ordered, criteria) and 0 <= at < ordered.size
+  claim if owner_of(ordered, at, criteria) is some(named) { labels[named] == labels[at] }
+  decreases at
+
+  if ordered[..at].find_last_where(other => share_connector(other, ordered[at])) is some(before) {
+    stays_with_owner(ordered, labels, before, criteria)
+    prove if is_nameless(ordered[at]) and is_quick_retry(ordered[before], ordered[at], criteria) {
+      is_link(ordered, before, at, criteria)
     }
   }
 }
@@ -151,6 +215,83 @@ proof fn others_are_apart(
       every i in 0..j {
         if is_link(ordered, i, j, criteria) { sides[i] == sides[j] }
       }
+    }
+  }
+}
+
+// A try is on its owner's side of a line. One with no owner is on the side of the try it leads to.
+spec fn is_on_side(side: [Attempt], ordered: [Attempt], at: Int, criteria: Criteria) -> Bool {
+  require 0 <= at < ordered.size
+  decreases ordered.size - at
+
+  if owner_of(ordered, at, criteria) is some(named) { return side.has(ordered[named]) }
+  offset =
+    ordered[at + 1..].find_where(other => share_connector(ordered[at], other)) else return false
+  is_on_side(side, ordered, at + 1 + offset, criteria)
+}
+
+proof fn link_keeps_side(
+  side: [Attempt],
+  visit: [Attempt],
+  ordered: [Attempt],
+  labels: [Int],
+  i: Int,
+  j: Int,
+  criteria: Criteria,
+) {
+  require keeps_links(labels, ordered, criteria) and is_link(ordered, i, j, criteria)
+  require parts_no_driver(side, visit)
+  require every k, attempt in ordered {
+    if labels[k] == labels[i] { visit.has(attempt) }
+  }
+
+  claim is_on_side(side, ordered, i, criteria) == is_on_side(side, ordered, j, criteria)
+
+  prove labels[i] == labels[j]
+
+  stays_with_owner(ordered, labels, i, criteria)
+  if is_quick_step(ordered, i, j, criteria) {
+    prove ordered[..j].find_last_where(other => share_connector(other, ordered[j])) == i
+    prove ordered[i + 1..].find_where(other => share_connector(ordered[i], other)) == j - i - 1
+  }
+}
+
+proof fn strangers_are_apart(
+  visit: [Attempt],
+  ordered: [Attempt],
+  labels: [Int],
+  label: Int,
+  criteria: Criteria,
+) {
+  require keeps_links(labels, ordered, criteria) and is_finest(labels, ordered, criteria)
+  require ordered.size <= 1 << 48 and is_group(visit, ordered, labels, label)
+  claim has_no_strangers(visit)
+
+  prove every side: List<Attempt> {
+    if parts_no_driver(side, visit) {
+      every a in visit {
+        every b in visit {
+          is_nameless(a) or is_nameless(b) or side.has(a) == side.has(b)
+        }
+      }
+    }
+  } by {
+    spec sides = range_list(0, ordered.size)
+      .map(i => if labels[i] == label and is_on_side(side, ordered, i, criteria) { 1 } else { 0 })
+    prove every j in 0..ordered.size {
+      every i in 0..j {
+        if is_link(ordered, i, j, criteria) { sides[i] == sides[j] }
+      }
+    } by {
+      if labels[i] == label {
+        link_keeps_side(side, visit, ordered, labels, i, j, criteria)
+      }
+    }
+
+    prove keeps_links(sides, ordered, criteria)
+    prove refines(labels, sides)
+    prove every i, attempt in ordered {
+      if labels[i] == label and not is_nameless(attempt) { (sides[i] == 1) == side.has(attempt) }
     }
   }
 }
