@@ -82,6 +82,36 @@ test "slow charging is blamed only on evidence" {
   expect faults_of(slow.logging(["card"])) == "slow:nobody"
 }
 
+// Ten minutes in which the car asks for 100 kW, and then twenty in which its request is blank.
+fn stops_reporting(kw: Power, then_kw: Power) -> Attempt {
+  metered([Reading { at: at(0s), kw, requested_kw: 100 }, Reading { at: at(10m), kw: then_kw }])
+}
+
+test "one blank request doesn't clear a weak charger" {
+  asking = Reading { at: at(1s), kw: 20, requested_kw: 100 }
+  expect faults_of(metered([Reading { at: at(0s), kw: 20 }, asking])) == "slow:site"
+}
+
+test "low output is under the required share of the shown demand" {
+  expect faults_of(stops_reporting(59.999, 50)) == "slow:site"
+  expect faults_of(stops_reporting(60, 50)) == "slow:nobody"
+  expect faults_of(stops_reporting(100, 1)) == "slow:nobody"
+}
+
+test "the shown demand is kept to the model's curve and to the restrictions that the car felt" {
+  expect faults_of(stops_reporting(40, 10), model_kw: 40) == "slow:nobody"
+  expect faults_of(stops_reporting(40, 10), [limit(0m, 10m, 40)]) == "slow:nobody"
+
+  // The car charges straight through the shorter restriction, and feels the longer one.
+  readings: List<Reading> = [
+    Reading { at: at(0s), kw: 80, requested_kw: 100 },
+    Reading { at: at(10m), kw: 10, requested_kw: 100 },
+    Reading { at: at(11m), kw: 1 },
+  ]
+  expect faults_of(metered(readings), [limit(0m, 10m, 50)]) == "slow:site"
+  expect faults_of(metered(readings), [limit(0m, 12m, 50)]) == "slow:nobody"
+}
+
 // Ten minutes at `kw`, and then twenty at 55 kW.
 fn slows_down_from(kw: Power) -> Attempt {
   metered([Reading { at: at(0s), kw }, Reading { at: at(10m), kw: 55 }])
@@ -188,11 +218,6 @@ test "a restriction that the readings exceed still explains a slow car or a brok
 
 test "a restriction that the car felt for one second counts for all of its time" {
   expect faults_of(slows_down_from(100).logging(["hot"]), [limit(0m, 10m + 1s, 10)]) == "slow:grid"
-}
-
-test "one blank request leaves low output unexplained" {
-  asking = Reading { at: at(1s), kw: 20, requested_kw: 100 }
-  expect faults_of(metered([Reading { at: at(0s), kw: 20 }, asking])) == "slow:nobody"
 }
 
 test "low output doesn't explain the tiny charge that it leaves" {

@@ -374,3 +374,55 @@ test "anonymous tries lead on to the same driver, or to anyone if they follow no
       """)
   })
 }
+
+test "a blank request neither clears a weak charger nor blames a good one" with scenarios {
+  attempts = """
+    a,Gouda,1,2027-01-04T08:00:00Z,2027-01-04T08:30:00Z,driver,a,,,
+    b,Gouda,1,2027-01-04T09:00:00Z,2027-01-04T09:30:00Z,driver,b,,,
+    """
+  power = """
+    a,2027-01-04T08:00:00Z,20,,50
+    a,2027-01-04T08:10:00Z,20,,
+    a,2027-01-04T08:11:00Z,20,,50
+    b,2027-01-04T09:00:00Z,48,,50
+    b,2027-01-04T09:10:00Z,20,,
+    """
+  with_gouda(attempts, power, () => {
+    expect run_command("net --visits") == printed("""
+      2027-01-04T08:00:00Z  Gouda  troubled (site)
+        a  connector 1  10.000 kWh  charged slowly: less power than the car asked for [site]
+      2027-01-04T09:00:00Z  Gouda  troubled (unexplained)
+        b  connector 1  14.666 kWh  charged slowly: no known cause [unexplained]
+      """)
+  })
+}
+
+test "exactly the required share of the shown demand isn't low output" with scenarios {
+  attempts = """
+    exact,Gouda,1,2027-01-04T08:00:00Z,2027-01-04T08:30:00Z,driver,a,,,
+    under,Gouda,1,2027-01-04T09:00:00Z,2027-01-04T09:30:00Z,driver,b,,,
+    capped,Gouda,1,2027-01-04T10:00:00Z,2027-01-04T10:30:00Z,driver,c,,,
+    """
+  power = """
+    exact,2027-01-04T08:00:00Z,30,,50
+    exact,2027-01-04T08:10:00Z,25,,
+    under,2027-01-04T09:00:00Z,29.9,,50
+    under,2027-01-04T09:10:00Z,25,,
+    capped,2027-01-04T10:00:00Z,20,,50
+    capped,2027-01-04T10:10:00Z,10,,
+    """
+  with_gouda(attempts, power, () => {
+    write_file(
+      "net/restrictions.csv",
+      "site,from,until,max_kw\nGouda,2027-01-04T10:00:00Z,2027-01-04T10:10:00Z,20\n",
+    )
+    expect run_command("net --visits") == printed("""
+      2027-01-04T08:00:00Z  Gouda  troubled (unexplained)
+        exact  connector 1  13.333 kWh  charged slowly: no known cause [unexplained]
+      2027-01-04T09:00:00Z  Gouda  troubled (site)
+        under  connector 1  13.316 kWh  charged slowly: less power than the car asked for [site]
+      2027-01-04T10:00:00Z  Gouda  troubled (unexplained)
+        capped  connector 1  6.666 kWh  charged slowly: no known cause [unexplained]
+      """)
+  })
+}
