@@ -1,14 +1,19 @@
 import ./attempts { Reading }
 import ./grid { Restriction, Schedule }
 import ./samples { at, charge, dud, known_codes }
-import ./units { Power }
+import ./units { Kilowatts, Percent, Power }
 import ./vehicles { Step }
 
 // Describes each fault as its problem and its party.
-fn faults_of(attempt: Attempt, limits: [Restriction] = [], model_kw: Power? = none) -> Text {
+fn faults_of(
+  attempt: Attempt,
+  limits: [Restriction] = [],
+  model_kw: Power? = none,
+  criteria: Criteria = Criteria {},
+) -> Text {
   var curve = List<Step>()
   if model_kw is some(max_kw) { curve.push(Step { current: :dc, from_percent: 0, max_kw }) }
-  assessed = assess(attempt, Timeline(attempt, curve, Schedule(limits)), known_codes, Criteria {})
+  assessed = assess(attempt, Timeline(attempt, curve, Schedule(limits)), known_codes, criteria)
   assessed.faults.map(f => "{f.problem}:{f.cause.party()?.name else "nobody"}").join(" ")
 }
 
@@ -203,6 +208,67 @@ test "a car's pause explains no tiny charge that was hurried, slow or only late"
   handshake = Reading { at: at(0s), kw: 0, requested_kw: 0 }
   expect faults_of(metered([handshake, Reading { at: at(30m - 5s), kw: 100 }]))
     == "too_little:nobody"
+}
+
+type Kw = Int where 1 <= it <= 120
+type Few = Int where 0 <= it <= 10
+
+data Minute { got: Kw, asked: Kw? }
+
+// A charge on a connector of 100 kW, whose first minutes may be under a restriction.
+data Meter { minutes: List<Minute>, model_kw: Kw?, grid_kw: Kw, restricted_minutes: Few }
+  where minutes.size > 0
+
+fn Meter.faults(self, criteria: Criteria) -> Text {
+  readings = List.filled_by(@minutes.size, i => Reading {
+    at: at(i * 1m),
+    kw: Kilowatts(@minutes[i].got),
+    requested_kw: @minutes[i].asked.map(kw => Kilowatts(kw)),
+  })
+
+  attempt = Attempt { ..charge("a"), ended: at(@minutes.size * 1m), readings }
+  restriction = limit(0m, @restricted_minutes * 1m, Kilowatts(@grid_kw))
+  faults_of(attempt, [restriction], @model_kw.map(kw => Kilowatts(kw)), criteria)
+}
+
+// In kilowatt-minutes.
+data Totals { delivered: Int = 0, for_car: Int = 0, for_grid: Int = 0, shown: Int = 0 }
+
+fn Meter.could_take(self, minute: Minute) -> Int {
+  min(100, min(minute.asked else 100, @model_kw else 100))
+}
+
+fn Meter.model_totals(self, share: Percent) -> Totals {
+  is_felt = @minutes.first_items(@restricted_minutes).any(minute => {
+    @grid_kw < @could_take(minute)
+      and (minute.got <= @grid_kw or 100 * minute.got < share * @could_take(minute))
+  })
+
+  var totals = Totals {}
+  for index, minute in @minutes {
+    var allowed = @could_take(minute)
+    if is_felt and index < @restricted_minutes { allowed = min(allowed, @grid_kw) }
+    totals.delivered += minute.got
+    totals.for_car += @could_take(minute)
+    totals.for_grid += allowed
+    totals.shown += if minute.asked is none { minute.got } else { allowed }
+  }
+
+  totals
+}
+
+fn Totals.model_speed(self, share: Percent) -> Text {
+  if 100 * @delivered >= share * @for_car { return "" }
+  if 100 * @delivered >= share * @for_grid { return "slow:grid" }
+  if 100 * @delivered >= share * @shown { "slow:nobody" } else { "slow:site" }
+}
+
+test "low output agrees with a plain model, whichever requests are blank" (
+  meter: Meter,
+  share: Percent,
+) {
+  expect meter.faults(Criteria { min_speed_percent: share, min_kwh: 0.001 })
+    == meter.model_totals(share).model_speed(share)
 }
 
 // NOTES.md asks the owner about these.

@@ -29,13 +29,26 @@ pub spec fn has_evidence(
     }
     :car_limit => fault.problem is :too_little
       and any instant in facts.began()..facts.ended() { is_held_back_by_car(facts, instant) }
-    :low_output => fault.problem is :slow and any instant in facts.began()..facts.ended() {
-      facts.is_charging(instant)
-        and facts.request(instant) is not none
-        and facts.watts(instant) < facts.all_allow(instant)
-    }
+    :low_output => fault.problem is :slow and fell_short_of_requests(facts, criteria)
     :unexplained(_) => true
   }
+}
+
+// Leaving out all the time in which its request was blank, the car still got less than its share,
+// and at some instant it got less than it asked for and than every limit allowed.
+spec fn fell_short_of_requests(facts: Facts, criteria: Criteria) -> Bool {
+  got = facts.total(instant => has_request(facts, instant), instant => facts.watts(instant))
+  allowed = facts.total(
+    instant => has_request(facts, instant),
+    instant => facts.felt_limits_allow(instant, criteria),
+  )
+  100 * got < criteria.min_speed_percent * allowed and any instant in facts.began()..facts.ended() {
+    has_request(facts, instant) and facts.watts(instant) < facts.all_allow(instant)
+  }
+}
+
+spec fn has_request(facts: Facts, instant: Int) -> Bool {
+  facts.is_charging(instant) and facts.request(instant) is not none
 }
 
 // The car could take less than the connector's power during the charge, or wanted none after it.
@@ -77,7 +90,9 @@ pub spec fn is_cause(
       and meaning == entry.meaning
   }
 
-  if problem is :slow and always_asked(facts) { return cause is :low_output }
+  if problem is :slow and not facts.got_share_of(facts.shown_demand(criteria), criteria) {
+    return cause is :low_output
+  }
 
   cause is :unexplained(codes) and codes == logged.sorted().deduped()
 }

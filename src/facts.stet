@@ -98,6 +98,15 @@ pub spec fn Facts.at_felt_limits(self, criteria: Criteria) -> Int {
   @total(instant => @is_charging(instant), instant => @felt_limits_allow(instant, criteria))
 }
 
+// The energy that the car is known to have wanted. Where its request is blank, that's what it got.
+pub spec fn Facts.shown_demand(self, criteria: Criteria) -> Int {
+  @total(instant => @is_charging(instant), instant => @demand(instant, criteria))
+}
+
+pub spec fn Facts.demand(self, instant: Int, criteria: Criteria) -> Int {
+  if @request(instant) is none { @watts(instant) } else { @felt_limits_allow(instant, criteria) }
+}
+
 // What the connector had for the car while it charged, and afterward while it wanted no more.
 pub spec fn Facts.on_offer(self) -> Int {
   @at_rated() + @total(
