@@ -24,9 +24,8 @@
 - **Should `enough_kwh` allow for a slow car?** If the site breaks off a charge, a slow car is less
   likely to have got enough, so the site loses a visit that a faster car would have left troubled.
   We take that as the cost of the site's own fault, and not of slow charging.
-- **How much evidence does low output need?** The car has to report a request all through the
-  charge, so one blank leaves it unexplained. And low output explains only the speed: if the charge
-  is also too small, the lost visit is unexplained. Both could be put down to the site.
+- **How much evidence does low output need?** It explains only the speed: if the charge is also too
+  small, the lost visit is unexplained. That could be put down to the site.
 - **Should an outage explain an attempt that it takes most of?** One that begins a second into a
   failed start doesn't explain it, and one before the first power doesn't explain a small charge.
   A code of the site's then makes it the site's lost visit.
@@ -48,6 +47,8 @@
    verdict, a cause or a grade.
 8. Anonymous tries alone never put two named tries in one visit, unless those have the same card or
    the same car.
+9. Low output is never blamed for a shortfall that lies only in time when the car's request was
+   blank.
 
 ## Other rules
 - Two cars that charge on one card at the same site and time are one visit.

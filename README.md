@@ -63,9 +63,13 @@ alone aren't the same. Anonymous tries that are joined to no named try before th
 after them.
 
 A fault's cause is a limit that accounts for it, or else the first error code that explains that
-criterion. Failing those, slow charging is the site's if the car asked for more, and none of its
-requests during the charge is blank. Anything else is unexplained. A restriction doesn't account for
-a slow or small charge if the car charged straight through it at a good speed.
+criterion, or else the site's low output. Anything else is unexplained. A restriction doesn't account
+for a slow or small charge if the car charged straight through it at a good speed.
+
+Low output goes by a charge's *shown demand*. Where a request is reported, that's the energy that the
+connector, the car's limit and the restrictions that it felt allowed. Where the request is blank,
+it's just the energy that was delivered. Slow charging is low output if the energy delivered is under
+`min_speed_percent` of the shown demand.
 
 ## The library
 Build a `Network` (src/network.stet) yourself, or get one from CSV with `input.parse`. Only
@@ -113,8 +117,9 @@ for every call that returns. They don't show that a call never panics.
     Nobody else is blamed for a failed start or a broken-off charge that had such an outage.
   - The car's limit is blamed only for a small charge, and was below the connector's power for some
     of it, or was 0 while the car stayed plugged in afterward.
-  - The site's output is blamed only if, at some moment of the charge, the car got less than it
-    asked for and than every limit allowed.
+  - The site's output is blamed only if the car got less than its share in just the time when its
+    request was reported, and at some moment of that got less than every limit allowed. So it's
+    never blamed for a shortfall that lies only where the request was blank.
 
 **Slow cars** (src/rules.stet)
 - A car that gets the required share of its own limit, over the whole charge, is never found slow,

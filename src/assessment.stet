@@ -133,7 +133,7 @@ fn Evidence.cause(self, problem: Problem, known: Map<Text, ErrorCode>) -> Cause 
     return cause
   }
 
-  if problem is :slow and @car_always_asked() { return :low_output }
+  if problem is :slow and @is_output_low() { return :low_output }
 
   var codes = @attempt.error_codes.sorted()
   codes.dedup()
@@ -214,15 +214,16 @@ fn Evidence.falls_short_at(self, power: fn(Stretch) -> Power) -> Bool {
   possible < units.from_kwh(@criteria.min_kwh)
 }
 
-// A model's curve is no proof that this car wanted more, since its battery may have been cold.
-fn Evidence.car_always_asked(self) -> Bool {
-  claim result == blame.always_asked(@timeline.facts)
+fn Evidence.is_output_low(self) -> Bool {
+  claim result
+    == not @timeline.facts.got_share_of(@timeline.facts.shown_demand(@criteria), @criteria)
 
-  proof same_instants(
-    @timeline,
-    @timeline.charging(),
-    @timeline.waiting().size,
-    instant => @timeline.facts.is_charging(instant),
-  )
-  @timeline.charging().all(stretch => stretch.length == 0s or stretch.requested_kw is not none)
+  100 * @attempt.energy() < @criteria.min_speed_percent * @shown_demand()
+}
+
+fn Evidence.shown_demand(self) -> Energy {
+  claim result == @timeline.facts.shown_demand(@criteria)
+
+  proof felt_limits_add_up(@timeline, @criteria)
+  speed.shown_demand(@timeline.charging(), @attempt.connector.rated_kw, @criteria.min_speed_percent)
 }

@@ -129,9 +129,3 @@ pub spec fn is_grid_off_throughout(facts: Facts) -> Bool {
 pub spec fn ends_with_grid_off(facts: Facts) -> Bool {
   facts.is_grid_off(facts.last_instant()) or facts.is_grid_off(facts.ended())
 }
-
-pub spec fn always_asked(facts: Facts) -> Bool {
-  every instant in facts.began()..facts.ended() {
-    if facts.is_charging(instant) { facts.request(instant) is not none }
-  }
-}

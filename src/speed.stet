@@ -81,6 +81,31 @@ pub fn at_felt_limits(charging: [Stretch], rated: Power, share: Percent) -> Ener
   claim result
     == over_time(charging, stretch => felt_limits_allow(stretch, charging, rated, share).units)
 
+  felt = felt_restrictions(charging, rated, share)
+  charging.sum(stretch => units.energy(allowed_under(felt, stretch, rated), stretch.length))
+}
+
+// The energy that the car is known to have wanted, and could have had. Without a request, that's
+// just what it got: its model's curve is no proof of more, since its battery may have been cold.
+pub fn shown_demand(charging: [Stretch], rated: Power, share: Percent) -> Energy {
+  claim result == over_time(charging, stretch => demand(stretch, charging, rated, share).units)
+
+  felt = felt_restrictions(charging, rated, share)
+  charging.sum(stretch => {
+    wanted = if stretch.requested_kw is none {
+      stretch.kw
+    } else {
+      allowed_under(felt, stretch, rated)
+    }
+
+    units.energy(wanted, stretch.length)
+  })
+}
+
+// Each restriction is named by its stretches' `grid_since`.
+fn felt_restrictions(charging: [Stretch], rated: Power, share: Percent) -> Set<Moment?> {
+  claim every since: Moment? { result.has(since) == is_felt(since, charging, rated, share) }
+
   var felt = Set<Moment?>()
   for index, stretch in charging {
     invariant every since: Moment? {
@@ -90,15 +115,19 @@ pub fn at_felt_limits(charging: [Stretch], rated: Power, share: Percent) -> Ener
     if feels_grid(stretch, rated, share) { felt.add(stretch.grid_since) }
   }
 
-  charging.sum(stretch => {
-    possible = if felt.has(stretch.grid_since) {
-      all_allow(stretch, rated)
-    } else {
-      car_allows(stretch, rated)
-    }
+  felt
+}
 
-    units.energy(possible, stretch.length)
-  })
+fn allowed_under(felt: Set<Moment?>, stretch: Stretch, rated: Power) -> Power {
+  if felt.has(stretch.grid_since) { all_allow(stretch, rated) } else { car_allows(stretch, rated) }
+}
+
+pub spec fn demand(stretch: Stretch, charging: [Stretch], rated: Power, share: Percent) -> Power {
+  if stretch.requested_kw is none {
+    stretch.kw
+  } else {
+    felt_limits_allow(stretch, charging, rated, share)
+  }
 }
 
 // A restriction that the car charged straight through at a good speed explains nothing. One that it

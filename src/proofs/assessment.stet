@@ -33,6 +33,8 @@ proof fn felt_limits_add_up(timeline: Timeline, criteria: Criteria) {
     charging,
     stretch => speed.felt_limits_allow(stretch, charging, rated, share).units,
   ) == facts.at_felt_limits(criteria)
+  claim over_time(charging, stretch => speed.demand(stretch, charging, rated, share).units)
+    == facts.shown_demand(criteria)
 
   spec first = timeline.waiting().size
   prove every since: Moment? {
@@ -48,5 +50,13 @@ proof fn felt_limits_add_up(timeline: Timeline, criteria: Criteria) {
     instant => facts.is_charging(instant),
     stretch => speed.felt_limits_allow(stretch, charging, rated, share).units,
     instant => facts.felt_limits_allow(instant, criteria),
+  )
+  adds_up(
+    timeline,
+    charging,
+    first,
+    instant => facts.is_charging(instant),
+    stretch => speed.demand(stretch, charging, rated, share).units,
+    instant => facts.demand(instant, criteria),
   )
 }

@@ -32,48 +32,66 @@ proof fn grid_was_felt(facts: Facts, criteria: Criteria) {
   claim facts.at_felt_limits(criteria) == facts.at_car_limit() or facts.felt_grid(criteria)
 }
 
+// Time with a blank request adds as much to the energy delivered as it does to the demand.
 proof fn output_was_low(facts: Facts, criteria: Criteria) {
-  require not facts.got_share_of(facts.at_car_limit(), criteria)
-    and not facts.is_slowed_by_grid(criteria)
-  claim any instant in facts.began()..facts.ended() {
-    facts.is_charging(instant) and facts.watts(instant) < facts.all_allow(instant)
-  }
+  require not facts.got_share_of(facts.shown_demand(criteria), criteria)
+  claim fell_short_of_requests(facts, criteria)
 
-  falls_short_somewhere(facts, instant => facts.felt_limits_allow(instant, criteria), criteria)
-}
-
-proof fn falls_short_somewhere(facts: Facts, allowed: fn(Int) -> Int, criteria: Criteria) {
-  spec share = criteria.min_speed_percent
-
-  require not facts.got_share_of(
-    facts.total(instant => facts.is_charging(instant), allowed),
-    criteria,
+  spec got = facts.total(instant => has_request(facts, instant), instant => facts.watts(instant))
+  spec allowed = facts.total(
+    instant => has_request(facts, instant),
+    instant => facts.felt_limits_allow(instant, criteria),
+  )
+  spec blank = facts.total(
+    instant => facts.is_charging(instant) and facts.request(instant) is none,
+    instant => facts.watts(instant),
   )
 
+  prove blank >= 0
+  prove facts.delivered() >= got + blank
+  prove facts.shown_demand(criteria) == allowed + blank
+  prove 100 * got < criteria.min_speed_percent * allowed
+  falls_short_somewhere(
+    facts,
+    instant => has_request(facts, instant),
+    instant => facts.felt_limits_allow(instant, criteria),
+    criteria.min_speed_percent,
+  )
+}
+
+proof fn falls_short_somewhere(
+  facts: Facts,
+  is_in: fn(Int) -> Bool,
+  allowed: fn(Int) -> Int,
+  share: Int,
+) {
+  require 100 * facts.total(is_in, instant => facts.watts(instant))
+    < share * facts.total(is_in, allowed)
+
   claim any instant in facts.began()..facts.ended() {
-    facts.is_charging(instant) and 100 * facts.watts(instant) < share * allowed(instant)
+    is_in(instant) and 100 * facts.watts(instant) < share * allowed(instant)
   }
 
   spec instants = facts.attempt.instants()
   if every instant in instants {
-    if facts.is_charging(instant) { 100 * facts.watts(instant) >= share * allowed(instant) }
+    if is_in(instant) { 100 * facts.watts(instant) >= share * allowed(instant) }
   } {
     sum_scaled(
       instants,
       100,
-      instant => facts.attempt.watts_at(instant),
-      instant => 100 * facts.watts(instant),
+      instant => if is_in(instant) { facts.watts(instant) } else { 0 },
+      instant => if is_in(instant) { 100 * facts.watts(instant) } else { 0 },
     )
     sum_scaled(
       instants,
       share,
-      instant => if facts.is_charging(instant) { allowed(instant) } else { 0 },
-      instant => if facts.is_charging(instant) { share * allowed(instant) } else { 0 },
+      instant => if is_in(instant) { allowed(instant) } else { 0 },
+      instant => if is_in(instant) { share * allowed(instant) } else { 0 },
     )
     sum_le(
       instants,
-      instant => if facts.is_charging(instant) { share * allowed(instant) } else { 0 },
-      instant => 100 * facts.watts(instant),
+      instant => if is_in(instant) { share * allowed(instant) } else { 0 },
+      instant => if is_in(instant) { 100 * facts.watts(instant) } else { 0 },
     )
   }
 }

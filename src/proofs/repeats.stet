@@ -83,11 +83,11 @@ spec fn same_totals(a: Facts, b: Facts, criteria: Criteria) -> Bool {
     and a.on_offer() == b.on_offer()
     and a.at_car_limit() == b.at_car_limit()
     and a.at_felt_limits(criteria) == b.at_felt_limits(criteria)
+    and a.shown_demand(criteria) == b.shown_demand(criteria)
     and a.wait() == b.wait()
     and a.wait_with_grid_on() == b.wait_with_grid_on()
     and blame.ends_with_grid_off(a) == blame.ends_with_grid_off(b)
     and blame.is_grid_off_throughout(a) == blame.is_grid_off_throughout(b)
-    and blame.always_asked(a) == blame.always_asked(b)
 }
 
 proof fn totals_agree(a: Facts, b: Facts, criteria: Criteria) {
@@ -115,8 +115,8 @@ proof fn totals_agree(a: Facts, b: Facts, criteria: Criteria) {
 
   prove every since: Moment? { a.is_felt(since, criteria) == b.is_felt(since, criteria) }
   prove a.at_felt_limits(criteria) == b.at_felt_limits(criteria)
+  prove a.shown_demand(criteria) == b.shown_demand(criteria)
   prove blame.is_grid_off_throughout(a) == blame.is_grid_off_throughout(b)
-  prove blame.always_asked(a) == blame.always_asked(b)
 }
 
 proof fn same_cause(
