@@ -210,6 +210,46 @@ test "a car's pause explains no tiny charge that was hurried, slow or only late"
     == "too_little:nobody"
 }
 
+// The car asks for 100 kW throughout.
+fn starved(kw: Power, until: Duration = 30m) -> Attempt {
+  Attempt { ..metered([Reading { at: at(0s), kw, requested_kw: 100 }]), ended: at(until) }
+}
+
+test "low output explains the tiny charge that it leaves, if there was time for more" {
+  expect faults_of(starved(0.4, until: each(18s, 30m))) == "slow:site too_little:site"
+  expect faults_of(starved(0.4, until: 18s - 1us)) == "slow:site too_little:nobody"
+}
+
+test "low output explains a tiny charge only if its slowness is the site's" {
+  expect faults_of(starved(0.4).logging(["fan", "cold"])) == "slow:site too_little:site"
+  expect faults_of(starved(0.4).logging(["cold", "fan"])) == "slow:vehicle too_little:nobody"
+  expect faults_of(starved(80, until: 20s)) == "too_little:nobody"
+}
+
+test "a limit or a code explains a tiny charge before low output does" {
+  expect faults_of(starved(0.4), [limit(0m, 1h, 0.9)]) == "slow:site too_little:grid"
+  expect faults_of(starved(0.4), model_kw: 0.9) == "slow:site too_little:vehicle"
+  expect faults_of(starved(0.4).logging(["bms"])) == "slow:site too_little:vehicle"
+}
+
+test "a site's code for speed explains no tiny charge that got its share of the shown demand" {
+  expect faults_of(charge("a", kw: 0.4).logging(["fan"])) == "slow:site too_little:nobody"
+
+  // The shown demand is 0.5 kWh, of which 0.4 were delivered.
+  readings: List<Reading> = [
+    Reading { at: at(0s), kw: 70, requested_kw: 100 },
+    Reading { at: at(12s), kw: 50 },
+  ]
+  exact = Attempt { ..metered(readings), ended: at(24s) }.logging(["fan"])
+  expect faults_of(exact) == "slow:site too_little:nobody"
+}
+
+test "low output explains no failed start or broken-off charge" {
+  expect faults_of(starved(0)) == "no_start:nobody"
+  expect faults_of(Attempt { ..starved(0.4), ending: each(:fault, :unknown) })
+    == "slow:site interrupted:nobody"
+}
+
 type Kw = Int where 1 <= it <= 120
 type Few = Int where 0 <= it <= 10
 
@@ -284,11 +324,6 @@ test "a restriction that the readings exceed still explains a slow car or a brok
 
 test "a restriction that the car felt for one second counts for all of its time" {
   expect faults_of(slows_down_from(100).logging(["hot"]), [limit(0m, 10m + 1s, 10)]) == "slow:grid"
-}
-
-test "low output doesn't explain the tiny charge that it leaves" {
-  expect faults_of(metered([Reading { at: at(0s), kw: 0.4, requested_kw: 100 }]))
-    == "slow:site too_little:nobody"
 }
 
 test "an outage that takes most of an attempt explains no failed start or tiny charge" {

@@ -426,3 +426,53 @@ test "exactly the required share of the shown demand isn't low output" with scen
       """)
   })
 }
+
+test "a charger that barely works loses the site a visit" with scenarios {
+  attempt = "a,Gouda,1,2027-01-04T08:00:00Z,2027-01-04T08:20:00Z,driver,a,,,"
+  with_gouda(attempt, "a,2027-01-04T08:00:00Z,1,,50", () => {
+    expect run_command("net") == printed("""
+      Site   Grade  Score  Smooth  Troubled  Failed  With unexplained
+      Gouda  E      0.00        0         0       1                 0
+
+      Gouda: lost visits by cause
+        1  less power than the car asked for [site]
+
+      Gouda: lost visits that tried each connector
+        1  connector 1: less power than the car asked for
+      """)
+  })
+}
+
+test "a small charge is low output only with enough demand and no other cause" with scenarios {
+  attempts = """
+    a,Gouda,1,2027-01-04T08:00:00Z,2027-01-04T08:00:35Z,driver,a,,,
+    b,Gouda,1,2027-01-04T09:00:00Z,2027-01-04T09:00:36Z,driver,b,,,
+    c,Gouda,1,2027-01-04T10:00:00Z,2027-01-04T10:20:00Z,driver,c,,,Derated
+    d,Gouda,1,2027-01-04T11:00:00Z,2027-01-04T11:20:00Z,driver,d,,,Cold
+    e,Gouda,1,2027-01-04T12:00:00Z,2027-01-04T12:20:00Z,driver,e,,,Stop
+    """
+  power = """
+    a,2027-01-04T08:00:00Z,10,,50
+    b,2027-01-04T09:00:00Z,10,,50
+    c,2027-01-04T10:00:00Z,1,,50
+    d,2027-01-04T11:00:00Z,1,,50
+    e,2027-01-04T12:00:00Z,1,,50
+    """
+  low = "less power than the car asked for [site]"
+  slow = "charged slowly:"
+  small = "delivered too little:"
+  with_gouda(attempts, power, () => {
+    expect run_command("net --visits") == printed("""
+      2027-01-04T08:00:00Z  Gouda  failed (unexplained)
+        a  connector 1  0.097 kWh  {slow} {low}; {small} no known cause [unexplained]
+      2027-01-04T09:00:00Z  Gouda  failed (site)
+        b  connector 1  0.100 kWh  {slow} {low}; {small} {low}
+      2027-01-04T10:00:00Z  Gouda  failed (site)
+        c  connector 1  0.333 kWh  {slow} power module out (Derated) [site]; {small} {low}
+      2027-01-04T11:00:00Z  Gouda  failed (unexplained)
+        d  connector 1  0.333 kWh  {slow} cold battery (Cold) [vehicle]; {small} no known cause (logged Cold) [unexplained]
+      2027-01-04T12:00:00Z  Gouda  failed (driver)
+        e  connector 1  0.333 kWh  {slow} {low}; {small} stop button (Stop) [driver]
+      """)
+  })
+}

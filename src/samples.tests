@@ -37,6 +37,8 @@ pub fn charge(id: Str, from: Duration = 0s, on: Str = "1", kw: Power = 100) -> A
 pub const known_codes: Map<Text, ErrorCode> = Map.of_pairs([
   ("lock", ErrorCode { party: :site, explains: [:start], meaning: "the plug didn't lock" }),
   ("hot", ErrorCode { party: :site, explains: [:speed, :completion], meaning: "overheated" }),
+  ("fan", ErrorCode { party: :site, explains: [:speed], meaning: "a fan has stopped" }),
+  ("cold", ErrorCode { party: :vehicle, explains: [:speed], meaning: "cold battery" }),
   ("card", ErrorCode { party: :provider, explains: [:start], meaning: "card declined" }),
   ("bms", ErrorCode { party: :vehicle, explains: [:completion], meaning: "battery fault" }),
 ])
