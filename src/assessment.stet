@@ -30,6 +30,22 @@ pub spec fn Assessment.follows(
   @is_car_limited == facts.is_slowed_by_car(criteria)
     and (every fault in @faults { is_justified(fault, facts, known, criteria) })
     and @faults.map(fault => fault.problem) == facts.problems(criteria)
+    and owns_small_charges(@faults, facts, criteria)
+}
+
+// Low output is blamed for a small charge only beside slow charging that's the site's. Such a
+// charge is never unexplained if the shown demand was enough, and the car didn't get its share.
+spec fn owns_small_charges(found: [Fault], facts: Facts, criteria: Criteria) -> Bool {
+  opaque
+  shown = facts.shown_demand(criteria)
+  is_starved = is_enough(shown, criteria)
+    and not facts.got_share_of(shown, criteria)
+    and any slow in found { slow.problem is :slow and slow.is_sites() }
+  every fault in found {
+    if fault.problem is :too_little and fault.cause is :low_output | :unexplained(_) {
+      (fault.cause is :low_output) == is_starved
+    }
+  }
 }
 
 pub spec fn is_justified(

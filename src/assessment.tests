@@ -1,7 +1,7 @@
 import ./attempts { Reading }
 import ./grid { Restriction, Schedule }
 import ./samples { at, charge, dud, known_codes }
-import ./units { Kilowatts, Percent, Power }
+import ./units { KilowattHours, Kilowatts, Percent, Power }
 import ./vehicles { Step }
 
 // Describes each fault as its problem and its party.
@@ -259,14 +259,14 @@ data Minute { got: Kw, asked: Kw? }
 data Meter { minutes: List<Minute>, model_kw: Kw?, grid_kw: Kw, restricted_minutes: Few }
   where minutes.size > 0
 
-fn Meter.faults(self, criteria: Criteria) -> Text {
+fn Meter.faults(self, criteria: Criteria, codes: [Text] = []) -> Text {
   readings = List.filled_by(@minutes.size, i => Reading {
     at: at(i * 1m),
     kw: Kilowatts(@minutes[i].got),
     requested_kw: @minutes[i].asked.map(kw => Kilowatts(kw)),
   })
 
-  attempt = Attempt { ..charge("a"), ended: at(@minutes.size * 1m), readings }
+  attempt = Attempt { ..charge("a"), ended: at(@minutes.size * 1m), readings }.logging(codes)
   restriction = limit(0m, @restricted_minutes * 1m, Kilowatts(@grid_kw))
   faults_of(attempt, [restriction], @model_kw.map(kw => Kilowatts(kw)), criteria)
 }
@@ -309,6 +309,25 @@ test "low output agrees with a plain model, whichever requests are blank" (
 ) {
   expect meter.faults(Criteria { min_speed_percent: share, min_kwh: 0.001 })
     == meter.model_totals(share).model_speed(share)
+}
+
+test "a small charge that no limit explains is the site's just if it starved the car" (
+  meter: Meter,
+  share: Percent,
+  margin: Kw,
+) {
+  totals = meter.model_totals(share)
+
+  // This many watt-hours is a little more than was delivered, so the charge is always too small.
+  needed = (totals.delivered + margin) * 1000 / 60
+  criteria = Criteria { min_speed_percent: share, min_kwh: KilowattHours.units(needed) }
+  found = meter.faults(criteria, each([], ["fan"], ["cold", "fan"]))
+  if found.ends_with("too_little:grid") or found.ends_with("too_little:vehicle") { return }
+
+  is_starved = found.contains("slow:site")
+    and 100 * totals.delivered < share * totals.shown
+    and totals.shown * 1000 >= needed * 60
+  expect found.ends_with(if is_starved { "too_little:site" } else { "too_little:nobody" })
 }
 
 // NOTES.md asks the owner about these.

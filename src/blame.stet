@@ -29,7 +29,9 @@ pub spec fn has_evidence(
     }
     :car_limit => fault.problem is :too_little
       and any instant in facts.began()..facts.ended() { is_held_back_by_car(facts, instant) }
-    :low_output => fault.problem is :slow and fell_short_of_requests(facts, criteria)
+    :low_output => fault.problem is :slow | :too_little
+      and facts.has_problem(:slow, criteria)
+      and fell_short_of_requests(facts, criteria)
     :unexplained(_) => true
   }
 }
@@ -79,10 +81,7 @@ pub spec fn is_cause(
 ) -> Bool {
   if limit_behind(problem, facts, criteria) is some(limit) { return cause == limit }
 
-  logged = facts.attempt.error_codes
-  if logged.first_where(
-    code => known.get(code) is some(entry) and entry.explains.has(problem.criterion)
-  ) is some(first) {
+  if first_code(problem, facts, known) is some(first) {
     return cause is :error(code, party, meaning)
       and code == first
       and known.get(first) is some(entry)
@@ -90,11 +89,34 @@ pub spec fn is_cause(
       and meaning == entry.meaning
   }
 
-  if problem is :slow and not facts.got_share_of(facts.shown_demand(criteria), criteria) {
-    return cause is :low_output
-  }
+  if is_low_output(problem, facts, known, criteria) { return cause is :low_output }
 
-  cause is :unexplained(codes) and codes == logged.sorted().deduped()
+  cause is :unexplained(codes) and codes == facts.attempt.error_codes.sorted().deduped()
+}
+
+spec fn first_code(problem: Problem, facts: Facts, known: Map<Text, ErrorCode>) -> Text? {
+  facts.attempt.error_codes.first_where(
+    code => known.get(code) is some(entry) and entry.explains.has(problem.criterion)
+  )
+}
+
+// The car got less than its share of the shown demand. That explains a small charge too, if the
+// demand was enough for a charge, and no limit or code puts its slowness down to another party.
+pub spec fn is_low_output(
+  problem: Problem,
+  facts: Facts,
+  known: Map<Text, ErrorCode>,
+  criteria: Criteria,
+) -> Bool {
+  shown = facts.shown_demand(criteria)
+  not facts.got_share_of(shown, criteria) and match problem {
+    :slow => true
+    :too_little => is_enough(shown, criteria)
+      and facts.has_problem(:slow, criteria)
+      and limit_behind(:slow, facts, criteria) is none
+      and if first_code(:slow, facts, known) is some(code) { known.get(code)?.party == :site }
+    else => false
+  }
 }
 
 pub spec fn limit_behind(problem: Problem, facts: Facts, criteria: Criteria) -> Cause? {
