@@ -24,8 +24,6 @@
 - **Should `enough_kwh` allow for a slow car?** If the site breaks off a charge, a slow car is less
   likely to have got enough, so the site loses a visit that a faster car would have left troubled.
   We take that as the cost of the site's own fault, and not of slow charging.
-- **How much evidence does low output need?** It explains only the speed: if the charge is also too
-  small, the lost visit is unexplained. That could be put down to the site.
 - **Should an outage explain an attempt that it takes most of?** One that begins a second into a
   failed start doesn't explain it, and one before the first power doesn't explain a small charge.
   A code of the site's then makes it the site's lost visit.

@@ -69,7 +69,9 @@ for a slow or small charge if the car charged straight through it at a good spee
 Low output goes by a charge's *shown demand*. Where a request is reported, that's the energy that the
 connector, the car's limit and the restrictions that it felt allowed. Where the request is blank,
 it's just the energy that was delivered. Slow charging is low output if the energy delivered is under
-`min_speed_percent` of the shown demand.
+`min_speed_percent` of the shown demand. A charge that delivered too little is low output if that
+holds, its shown demand is at least `min_kwh`, and it was also slow through the site's fault, by a
+code or by low output. Low output explains no failed start or broken-off charge.
 
 ## The library
 Build a `Network` (src/network.stet) yourself, or get one from CSV with `input.parse`. Only
@@ -120,6 +122,8 @@ for every call that returns. They don't show that a call never panics.
   - The site's output is blamed only if the car got less than its share in just the time when its
     request was reported, and at some moment of that got less than every limit allowed. So it's
     never blamed for a shortfall that lies only where the request was blank.
+- A small charge that no limit or code explains is low output exactly when the attempt also has slow
+  charging of the site's, a shown demand of at least `min_kwh`, and less than its share of that.
 
 **Slow cars** (src/rules.stet)
 - A car that gets the required share of its own limit, over the whole charge, is never found slow,

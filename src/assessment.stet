@@ -89,6 +89,7 @@ pub fn assess(
 
   evidence = Evidence { attempt, timeline, pace, criteria }
   found = evidence.problems().map(problem => evidence.fault(problem, known))
+  proof small_charges_are_owned(found, timeline.facts, known, criteria)
   Assessment { attempt, faults: found, is_car_limited: pace is :car_limited }
 }
 
@@ -142,6 +143,7 @@ fn Evidence.fault(self, problem: Problem, known: Map<Text, ErrorCode>) -> Fault 
 // A limit that accounts for the whole problem comes before the error codes, because a charger that
 // is starved of power logs errors of its own.
 fn Evidence.cause(self, problem: Problem, known: Map<Text, ErrorCode>) -> Cause {
+  proved require @timeline.facts.has_problem(problem, @criteria)
   claim blame.is_cause(result, problem, @timeline.facts, known, @criteria)
 
   if @limit_behind(problem) is some(cause) { return cause }
@@ -149,7 +151,7 @@ fn Evidence.cause(self, problem: Problem, known: Map<Text, ErrorCode>) -> Cause 
     return cause
   }
 
-  if problem is :slow and @is_output_low() { return :low_output }
+  if @is_low_output(problem, known) { return :low_output }
 
   var codes = @attempt.error_codes.sorted()
   codes.dedup()
@@ -230,11 +232,19 @@ fn Evidence.falls_short_at(self, power: fn(Stretch) -> Power) -> Bool {
   possible < units.from_kwh(@criteria.min_kwh)
 }
 
-fn Evidence.is_output_low(self) -> Bool {
-  claim result
-    == not @timeline.facts.got_share_of(@timeline.facts.shown_demand(@criteria), @criteria)
+fn Evidence.is_low_output(self, problem: Problem, known: Map<Text, ErrorCode>) -> Bool {
+  proved require @timeline.facts.has_problem(problem, @criteria)
+  claim result == blame.is_low_output(problem, @timeline.facts, known, @criteria)
 
-  100 * @attempt.energy() < @criteria.min_speed_percent * @shown_demand()
+  if problem is not :slow | :too_little { return false }
+
+  demand = @shown_demand()
+  if 100 * @attempt.energy() >= @criteria.min_speed_percent * demand { return false }
+  if problem is :slow { return true }
+
+  // A small charge is the site's only if its slowness is, and the car wanted enough for a charge.
+  why_slow = faults.logged_cause(@attempt.error_codes, known, :speed) else :low_output
+  @pace is :slow and why_slow.party() == :site and demand >= units.from_kwh(@criteria.min_kwh)
 }
 
 fn Evidence.shown_demand(self) -> Energy {

@@ -59,6 +59,13 @@ pub fn Fault.is_unexplained(self) -> Bool { @cause is :unexplained(_) }
 
 // The first code that explains the criterion wins, since later errors tend to follow from it.
 pub fn logged_cause(codes: [Text], known: Map<Text, ErrorCode>, criterion: Criterion) -> Cause? {
+  spec first =
+    codes.first_where(code => known.get(code) is some(entry) and entry.explains.has(criterion))
+  claim (result is none) == (first is none)
+  claim if first is some(code) {
+    known.get(code) is some(entry) and result == :error(code, entry.party, entry.meaning)
+  }
+
   for code in codes {
     entry = known.get(code) else continue
     if entry.explains.has(criterion) { return :error(code, entry.party, entry.meaning) }

@@ -60,3 +60,23 @@ proof fn felt_limits_add_up(timeline: Timeline, criteria: Criteria) {
     instant => facts.demand(instant, criteria),
   )
 }
+
+proof fn small_charges_are_owned(
+  found: [Fault],
+  facts: Facts,
+  known: Map<Text, ErrorCode>,
+  criteria: Criteria,
+) {
+  require every fault in found { is_justified(fault, facts, known, criteria) }
+  require found.map(fault => fault.problem) == facts.problems(criteria)
+  claim owns_small_charges(found, facts, criteria)
+
+  prove every fault in found {
+    facts.has_problem(fault.problem, criteria)
+      and blame.is_cause(fault.cause, fault.problem, facts, known, criteria)
+  }
+
+  prove if facts.has_problem(:slow, criteria) {
+    any fault in found { fault.problem is :slow }
+  }
+}
