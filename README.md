@@ -63,15 +63,23 @@ alone aren't the same. Anonymous tries that are joined to no named try before th
 after them.
 
 A fault's cause is a limit that accounts for it, or else the first error code that explains that
-criterion, or else the site's low output. Anything else is unexplained. A restriction doesn't account
-for a slow or small charge if the car charged straight through it at a good speed.
+criterion, or else the site's low output. Anything else is unexplained. A restriction doesn't
+account for a slow or small charge if the car charged straight through it at a good speed.
 
-Low output goes by a charge's *shown demand*. Where a request is reported, that's the energy that the
-connector, the car's limit and the restrictions that it felt allowed. Where the request is blank,
-it's just the energy that was delivered. Slow charging is low output if the energy delivered is under
-`min_speed_percent` of the shown demand. A charge that delivered too little is low output if that
-holds, its shown demand is at least `min_kwh`, and it was also slow through the site's fault, by a
-code or by low output. Low output explains no failed start or broken-off charge.
+Low output goes by a charge's *shown demand*. Where a request is reported, that's the energy that
+the connector, the car's limit and the restrictions that it felt allowed. Where the request is
+blank, it's just the energy that was delivered. Slow charging is low output if the energy delivered
+is under `min_speed_percent` of the shown demand. A charge that delivered too little is low output
+if that holds, its shown demand is at least `min_kwh`, and it was also slow through the site's
+fault, by a code or by low output. Low output explains no failed start or broken-off charge.
+
+## Limits to know about
+- **A driver who is never identified makes a visit for each plug.** Three failed tries on three
+  plugs, with no card and no car, are three lost visits.
+- **Without requests, a stalled charger can look smooth, and a full car that wakes up can look
+  slow.** A gap in the power is taken for parking if no power follows, and for charging if any does.
+- **A placeholder such as `-` in `card` or `car` is an id,** and joins strangers into one visit.
+  Blank it before you supply the records.
 
 ## The library
 Build a `Network` (src/network.stet) yourself, or get one from CSV with `input.parse`. Only

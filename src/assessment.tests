@@ -330,7 +330,7 @@ test "a small charge that no limit explains is the site's just if it starved the
   expect found.ends_with(if is_starved { "too_little:site" } else { "too_little:nobody" })
 }
 
-// NOTES.md asks the owner about these.
+// The owner has settled these as rules, which are in NOTES.md.
 test "a car that never asks for power didn't start, and isn't blamed for it" {
   expect faults_of(metered([Reading { at: at(0s), kw: 0, requested_kw: 0 }])) == "no_start:nobody"
 }
