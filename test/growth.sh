@@ -34,3 +34,18 @@ echo 'a,Ede,1,2027-01-05T08:00:00Z,2027-01-05T08:01:00Z,fault,,,,' >> limits/att
 echo 'b,Ede,1,2027-02-05T08:00:00Z,2027-02-05T08:01:00Z,fault,,,,' >> limits/attempts.csv
 timeout 30 "$PROGRAM" limits --visits > out
 test "$(grep -o 'failed (.*)' out | tr '\n' ' ')" = 'failed (unexplained) failed (grid) '
+
+# Anna fails, a very long row of anonymous tries stays with her, and then Bram comes. His meter
+# drops every other request, and his weak charge is still the site's.
+network row
+awk 'function at(s) {
+  return sprintf("2027-01-%02dT%02d:%02d:%02dZ", 1 + s / 86400, s / 3600 % 24, s / 60 % 60, s % 60)
+}
+BEGIN {
+  for (s = 0; s < 200000; s++)
+    print "a" s ",Ede,1," at(s) "," at(s + 1) ",fault," (s == 0 ? "anna" : "") ",,,"
+  print "b,Ede,1," at(200000) "," at(400000) ",driver,bram,,,"
+  for (s = 200000; s < 400000; s++) print "b," at(s) ",0.001,," (s % 2 ? 50 : "") >> "row/power.csv"
+}' >> row/attempts.csv
+timeout 30 "$PROGRAM" row --visits > out
+test "$(grep -o 'failed (.*)' out | tr '\n' ' ')" = 'failed (unexplained) failed (site) '
