@@ -107,11 +107,7 @@ fn felt_restrictions(charging: [Stretch], rated: Power, share: Percent) -> Set<M
   claim every since: Moment? { result.has(since) == is_felt(since, charging, rated, share) }
 
   var felt = Set<Moment?>()
-  for index, stretch in charging {
-    invariant every since: Moment? {
-      felt.has(since) == is_felt(since, charging[..index], rated, share)
-    }
-
+  for stretch in charging {
     if feels_grid(stretch, rated, share) { felt.add(stretch.grid_since) }
   }
 

@@ -73,6 +73,8 @@ proof fn falls_short_somewhere(
   }
 
   spec instants = facts.attempt.instants()
+
+  // If every instant got its share, then so would their sum.
   if every instant in instants {
     if is_in(instant) { 100 * facts.watts(instant) >= share * allowed(instant) }
   } {

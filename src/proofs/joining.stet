@@ -168,11 +168,6 @@ proof fn quick_retry_is_joined(
   } else {
     prove is_quick_step(ordered, i, j, criteria)
     stays_with_owner(ordered, labels, i, criteria)
-    if owner_of(ordered, i, criteria) is some(named) {
-      prove attempts.has(ordered[named])
-      prove may_be_last_named(ordered[named], ordered[i], attempts)
-      prove are_together(visits, ordered[named], ordered[i])
-    }
   }
 }
 
@@ -250,10 +245,6 @@ proof fn link_keeps_side(
   prove labels[i] == labels[j]
 
   stays_with_owner(ordered, labels, i, criteria)
-  if is_quick_step(ordered, i, j, criteria) {
-    prove ordered[..j].find_last_where(other => share_connector(other, ordered[j])) == i
-    prove ordered[i + 1..].find_where(other => share_connector(ordered[i], other)) == j - i - 1
-  }
 }
 
 proof fn strangers_are_apart(
@@ -288,8 +279,6 @@ proof fn strangers_are_apart(
       }
     }
 
-    prove keeps_links(sides, ordered, criteria)
-    prove refines(labels, sides)
     prove every i, attempt in ordered {
       if labels[i] == label and not is_nameless(attempt) { (sides[i] == 1) == side.has(attempt) }
     }
