@@ -16,6 +16,10 @@ None.
    the same car.
 9. Low output is never blamed for a shortfall that lies only in time when the car's request was
    blank.
+10. The shares under a budget's row never add up to more than its `max_kw`.
+11. A budget is blamed only if, while that car was charging, the cars under one of its rows could
+    together take more than the row allowed.
+12. Budgets change only causes and grades, never a visit's attempts or its verdict.
 
 ## Other rules
 - The operator's criteria are settings. Those that aren't set have the defaults in README.md.
@@ -34,8 +38,8 @@ None.
   vehicles.csv has no curve.
 - Below its curve's first step, a car can take the curve's peak. So a curve that lists only its slow
   end excuses slow charging at any level.
-- A restriction is the most that each connector of the site may deliver. A budget that connectors
-  share has to be divided before it's supplied.
+- A restriction is the most that each connector of the site may deliver. A supply that connectors
+  share is a budget.
 - Slow charging under a grid restriction makes a visit troubled, and is the grid's responsibility.
   Where restrictions overlap, the lowest applies. One ends just before its `until`.
 - An outage explains a failed start if it takes all of the attempt's time, and a broken-off charge
@@ -48,8 +52,21 @@ None.
 - Readings above a restriction are accepted, since meters lag. A restriction that the car felt for
   even a second counts for all of its time. The grid is still blamed if the car was slow under it,
   or if a charge broke off during an outage, even where the readings show more than was allowed.
-- A charge that a limit kept under `min_kwh` is the car's or the grid's responsibility. That
-  includes a car that charged at a good speed, and then stayed plugged in and wanted no more.
+- All the rows that have no room for a step stop their cars at once, even if one of them would have
+  had room once another's cars had stopped. So a few watts of a row may go unused.
+- A car that asks for power has a share even if it gets none, and a car that takes power with a
+  blank request has a share of up to all that it could take. Every restriction limits a share,
+  whether or not the car felt it.
+- A held share is felt if, for some of the charge, the car was kept to it or was slow for its own
+  limit. It then counts for all of its time, even if another budget takes over holding it. A pause
+  in which the car neither takes nor asks for power ends it.
+- Time in which several rows of one budget hold a share counts once toward naming that budget.
+  Names are ordered by their bytes, so `Z` comes before `a`.
+- A connector that a budget's row lists twice counts once. A `connectors` cell that has only `|` is
+  refused, and isn't taken for the whole site. A row that ends as it begins applies at no time.
+- A charge that a limit kept under `min_kwh` is the responsibility of the car, the grid or the
+  budget's party. That includes a car that charged at a good speed, and then stayed plugged in and
+  wanted no more.
 - `enough_kwh` doesn't allow for a slow car. If the site breaks off a charge, it may lose a visit
   that a faster car would have left troubled.
 - A visit is put down to its last fault of the site's, or else its last unexplained one, or else its
