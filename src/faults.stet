@@ -14,6 +14,12 @@ pub table Problem | criterion: Criterion | is_fatal: Bool | words: Str {
 // `provider` is whoever issues the charge card or takes the payment.
 pub type Party = site | vehicle | driver | grid | provider
 
+// Who answers for a supply that connectors share.
+pub table Supplier | party: Party {
+  site             | :site
+  grid             | :grid
+}
+
 // What the operator says about an error code. It's evidence only for the criteria in `explains`, so
 // a declined card can't be the reason that charging was slow.
 pub data ErrorCode { party: Party, explains: List<Criterion>, meaning: Text }
