@@ -1,11 +1,13 @@
-// Lines up an attempt's readings with the limits of its car and of the grid.
+// Lines up an attempt's readings with the limits of its car, of the grid and of its site's budgets.
 part proofs/timeline, proofs/totals
 
-import ./attempts { Attempt, Reading }
+import ./attempts { Attempt, Connector, Reading }
 import ./blame
+import ./budgets { Car }
 import ./facts { Facts }
 import ./grid { Schedule }
 import ./speed
+import ./supply { Supply, Want }
 import ./units { Percent, Power }
 import ./vehicles
 
@@ -20,6 +22,8 @@ pub data Stretch {
   model_limit: Power? = none,
   grid_limit: Power? = none,
   grid_since: Moment? = none,  // The stretches under one restriction have this in common.
+  held_share: Power? = none,   // The car's share, if a budget holds it below its other limits.
+  held_since: Moment? = none,  // The stretches under one held share have this in common.
 }
 
 // The lower of what the car asked for and what its model can take.
@@ -72,11 +76,16 @@ pub spec fn Stretch.shows(self, facts: Facts, instant: Int) -> Bool {
     and @grid_since == facts.grid_since(instant)
 }
 
-pub fn Timeline.new(attempt: Attempt, curve: [vehicles.Step], schedule: Schedule) -> Timeline {
+pub fn Timeline.new(
+  attempt: Attempt,
+  curve: [vehicles.Step],
+  schedule: Schedule,
+  supply: Supply = Supply.unshared(),
+) -> Timeline {
   claim result.facts == Facts { attempt, curve, schedule }
 
   spec facts = Facts { attempt, curve, schedule }
-  starts = starts_of(attempt, schedule)
+  starts = starts_of(attempt, schedule, supply)
   var stretches = List<Stretch>(), battery: Percent? = none
   for index, start in starts {
     invariant battery == level_before(facts, starts, index)
@@ -93,7 +102,7 @@ pub fn Timeline.new(attempt: Attempt, curve: [vehicles.Step], schedule: Schedule
     // Every reading starts a stretch, so this is the last level that was reported.
     battery = reading.battery_percent else battery
     prove battery == facts.level(start.micros()) by { level_carries(facts, starts, index) }
-    stretches.push(Stretch {
+    var stretch = Stretch {
       from: start,
       length: (starts.get(index + 1) else attempt.ended) - start,
       kw: reading.kw,
@@ -101,7 +110,16 @@ pub fn Timeline.new(attempt: Attempt, curve: [vehicles.Step], schedule: Schedule
       model_limit: vehicles.limit(curve, attempt.connector.current, battery),
       grid_limit: schedule.limit_at(start),
       grid_since: schedule.last_change_by(start),
-    })
+    }
+
+    if budgets.lowest_over(supply.ceilings_at(start), attempt.connector.name) is some(ceiling)
+        and ceiling < wanted(stretch, attempt.connector.rated_kw) {
+      stretch.held_share = ceiling
+      is_same = stretches.last()?.held_share == ceiling
+      stretch.held_since = if is_same { stretches.last()?.held_since } else { start }
+    }
+
+    stretches.push(stretch)
   }
 
   prove every index, stretch in stretches {
@@ -116,10 +134,11 @@ pub fn Timeline.new(attempt: Attempt, curve: [vehicles.Step], schedule: Schedule
 }
 
 // The attempt's first moment, and each later one at which the power or a limit may change.
-fn starts_of(attempt: Attempt, schedule: Schedule) -> List<Moment> {
+fn starts_of(attempt: Attempt, schedule: Schedule, supply: Supply) -> List<Moment> {
   claim are_starts(result, attempt, schedule)
 
   var starts = schedule.changes_in(attempt.began, attempt.ended)
+  starts.append(supply.changes_in(attempt.began, attempt.ended))
   spec changes = starts
   starts.push(attempt.began)
   for reading in attempt.readings {
@@ -215,6 +234,33 @@ pub spec fn Timeline.is_part(self, part: [Stretch], first: Int, is_in: fn(Int) -
 
 fn is_active(stretch: Stretch) -> Bool {
   stretch.kw > 0 or (stretch.requested_kw is some(requested) and requested > 0)
+}
+
+// The most that a share could rise to. A car that neither takes nor asks for power has none.
+fn wanted(stretch: Stretch, rated: Power) -> Power {
+  if is_active(stretch) { speed.all_allow(stretch, rated) } else { 0 }
+}
+
+// What the car wants of its site's budgets. Readings that don't change that make one want.
+pub fn Timeline.wants(self, connector: Connector) -> List<Want> {
+  from connector
+
+  var wants = List<Want>()
+  for stretch in @stretches {
+    max_kw = wanted(stretch, connector.rated_kw)
+    if max_kw == 0 { continue }
+
+    until = stretch.from + stretch.length
+    if edit wants.last() is some(last)
+        and last.until == stretch.from
+        and last.car.max_kw == max_kw {
+      last.until = until
+    } else {
+      wants.push(Want { car: Car { connector: connector.name, max_kw }, from: stretch.from, until })
+    }
+  }
+
+  wants
 }
 
 // The outage may begin, or be over, just as the attempt ends.
