@@ -6,7 +6,9 @@ import ./blame
 import ./criteria { Criteria }
 import ./facts { Facts, is_enough }
 import ./faults { Cause, ErrorCode, Fault, Problem }
+import ./holders
 import ./speed { Speed }
+import ./supply { Supply }
 import ./timeline {
   Stretch, Timeline, adds_up, charging_adds_up, over_time, parking_adds_up, same_instants,
   waiting_adds_up,
@@ -67,6 +69,7 @@ pub fn assess(
   timeline: Timeline,
   known: Map<Text, ErrorCode>,
   criteria: Criteria,
+  supply: Supply = Supply.unshared(),
 ) -> Assessment {
   proved require timeline.facts.attempt == attempt
   claim result.attempt == old attempt
@@ -87,13 +90,19 @@ pub fn assess(
     pace_adds_up(timeline, pace, attempt.connector.rated_kw, criteria)
   }
 
-  evidence = Evidence { attempt, timeline, pace, criteria }
+  evidence = Evidence { attempt, timeline, supply, pace, criteria }
   found = evidence.problems().map(problem => evidence.fault(problem, known))
   proof small_charges_are_owned(found, timeline.facts, known, criteria)
   Assessment { attempt, faults: found, is_car_limited: pace is :car_limited }
 }
 
-type Evidence { attempt: read Attempt, timeline: read Timeline, pace: Speed, criteria: Criteria }
+type Evidence {
+  attempt: read Attempt,
+  timeline: read Timeline,
+  supply: read Supply,
+  pace: Speed,
+  criteria: Criteria,
+}
   claim @timeline.facts.attempt == @attempt
   claim is_pace_of(@pace, @timeline.facts, @criteria)
 
@@ -165,6 +174,7 @@ fn Evidence.limit_behind(self, problem: Problem) -> Cause? {
     :no_start if @timeline.is_grid_off_throughout() => :grid_restriction
     :late_start if @waited_for_grid() => :grid_restriction
     :slow if @pace is :grid_limited => :grid_restriction
+    :slow if @is_slowed_by_shares() => @shared_power()
     :interrupted if @timeline.ends_with_grid_off() => :grid_restriction
     :too_little => @limit_behind_small_charge()
     else => none
@@ -206,7 +216,29 @@ fn Evidence.limit_behind_small_charge(self) -> Cause? {
 
   proof felt_limits_add_up(@timeline, @criteria)
   allowed = speed.at_felt_limits(@timeline.charging(), rated, @criteria.min_speed_percent)
-  if allowed < units.from_kwh(@criteria.min_kwh) { :grid_restriction } else { none }
+  if allowed < units.from_kwh(@criteria.min_kwh) { return :grid_restriction }
+
+  is_kept_short_by_shares = @at_felt_shares() < units.from_kwh(@criteria.min_kwh)
+  if @is_slowed_by_shares() or is_kept_short_by_shares { @shared_power() } else { none }
+}
+
+// The charge was too slow for the car and the grid, but fast enough for the shares that it felt.
+fn Evidence.is_slowed_by_shares(self) -> Bool {
+  @pace is :slow and 100 * @attempt.energy() >= @criteria.min_speed_percent * @at_felt_shares()
+}
+
+fn Evidence.at_felt_shares(self) -> Energy {
+  speed.at_felt_shares(
+    @timeline.charging(),
+    @attempt.connector.rated_kw,
+    @criteria.min_speed_percent,
+  )
+}
+
+fn Evidence.shared_power(self) -> Cause {
+  holder =
+    holders.longest(@timeline.charging(), @attempt.connector, @supply, @criteria.min_speed_percent)
+  :shared_power(holder else panic("shares account for a fault only if the car felt one"))
 }
 
 // What the connector had for the car while it charged, and afterward while it wanted no more. A
@@ -244,7 +276,10 @@ fn Evidence.is_low_output(self, problem: Problem, known: Map<Text, ErrorCode>) -
 
   // A small charge is the site's only if its slowness is, and the car wanted enough for a charge.
   why_slow = faults.logged_cause(@attempt.error_codes, known, :speed) else :low_output
-  @pace is :slow and why_slow.party() == :site and demand >= units.from_kwh(@criteria.min_kwh)
+  @pace is :slow
+    and not @is_slowed_by_shares()
+    and why_slow.party() == :site
+    and demand >= units.from_kwh(@criteria.min_kwh)
 }
 
 fn Evidence.shown_demand(self) -> Energy {

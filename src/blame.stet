@@ -29,6 +29,7 @@ pub spec fn has_evidence(
     }
     :car_limit => fault.problem is :too_little
       and any instant in facts.began()..facts.ended() { is_held_back_by_car(facts, instant) }
+    :shared_power(_) => fault.problem is :slow | :too_little
     :low_output => fault.problem is :slow | :too_little
       and facts.has_problem(:slow, criteria)
       and fell_short_of_requests(facts, criteria)

@@ -15,10 +15,10 @@ pub table Problem | criterion: Criterion | is_fatal: Bool | words: Str {
 pub type Party = site | vehicle | driver | grid | provider
 
 // Who answers for a supply that connectors share.
-pub table Supplier | party: Party {
-  site             | :site
-  grid             | :grid
-}
+pub type Supplier = site | grid
+
+// A budget that holds a car's share down.
+pub data Holder { name: Text, party: Supplier }
 
 // What the operator says about an error code. It's evidence only for the criteria in `explains`, so
 // a declined card can't be the reason that charging was slow.
@@ -28,18 +28,21 @@ pub type Cause =
   | error(code: Text, party: Party, meaning: Text)
   | grid_restriction
   | car_limit
-  | low_output                      // The car asked for more, and the grid allowed it.
+  | shared_power(Holder)
+  | low_output  // The car asked for more, and the grid and its share allowed it.
   | unexplained(codes: List<Text>)  // These were logged, but explain nothing.
 
 // Returns none if nobody can be blamed.
 pub fn Cause.party(self) -> Party? {
   claim (result is none) == (self is :unexplained(_))
-  claim (result == :site) == (self is :low_output | :error(_, :site, _))
+  claim (result == :site)
+    == (self is :low_output | :error(_, :site, _) | :shared_power(Holder { party: :site, .. }))
 
   match self {
     :error(_, party, _) => party
     :grid_restriction => :grid
     :car_limit => :vehicle
+    :shared_power(holder) => if holder.party is :site { :site } else { :grid }
     :low_output => :site
     :unexplained(_) => none
   }
@@ -52,6 +55,7 @@ pub fn Cause.words(self) -> Text {
     :error(code, _, meaning) => "{meaning} ({code})"
     :grid_restriction => "grid restriction"
     :car_limit => "the car's own limit"
+    :shared_power(holder) => "shared power ({holder.name})"
     :low_output => "less power than the car asked for"
     :unexplained(codes) if codes.is_empty() => "no known cause"
     :unexplained(codes) => "no known cause (logged {codes.join(", ")})"

@@ -1,11 +1,13 @@
 // The library's entry point: a network's records, and the verdicts on them.
 import ./assessment { Assessment }
 import ./attempts { Attempt }
+import ./budgets { Budget }
 import ./criteria { Criteria }
 import ./facts { Facts }
 import ./faults { ErrorCode }
 import ./grid { Schedule }
 import ./joining
+import ./supply { Supply, Want }
 import ./timeline { Timeline }
 import ./vehicles
 import ./visits { Visit }
@@ -16,6 +18,7 @@ pub data Network {
   error_codes: Map<Text, ErrorCode> = Map(),
   curves: Map<Text, List<vehicles.Step>> = Map(),  // By model.
   restrictions: Map<Text, Schedule> = Map(),       // By site.
+  budgets: Map<Text, List<Budget>> = Map(),        // By site.
 }
 
 // Returns the visits in the order they began.
@@ -46,7 +49,8 @@ pub fn Network.visits(self, criteria: Criteria) -> List<Visit> {
   claim every visit in result { @judges_by_records(visit, criteria) }
 
   joined = joining.join(@attempts, criteria)
-  judged = joined.map(related => @judge(related, criteria))
+  supplies = @supplies()
+  judged = joined.map(related => @judge(related, supplies, criteria))
   prove identical(judged.map(visit => visit.attempts()), joined)
   prove every related in joined {
     every attempt in related { attempt.connector.site == related[0].connector.site }
@@ -81,7 +85,26 @@ pub spec fn is_fair(visit: Visit, criteria: Criteria) -> Bool {
   }
 }
 
-fn Network.judge(self, related: [Attempt], criteria: Criteria) -> Visit {
+// Divides the budgets of each site that has any among all of that site's attempts.
+fn Network.supplies(self) -> Map<Text, Supply> {
+  var wants = Map<Text, List<Want>>()
+  for attempt in @attempts {
+    site = attempt.connector.site
+    if not @budgets.has(site) { continue }
+    wants.get_or_insert(site, []).append(@timeline(attempt).wants(attempt.connector))
+  }
+
+  var supplies = Map<Text, Supply>()
+  for site, rows in @budgets { supplies[site] = Supply(wants.get(site) else [], rows) }
+  supplies
+}
+
+fn Network.judge(
+  self,
+  related: [Attempt],
+  supplies: Map<Text, Supply>,
+  criteria: Criteria,
+) -> Visit {
   claim every id: Text {
     result.tries.count(tried => tried.attempt.id == id) == joining.occurrences(related, id)
   }
@@ -91,18 +114,25 @@ fn Network.judge(self, related: [Attempt], criteria: Criteria) -> Visit {
   claim result.has_fair_verdict(criteria)
   claim @judges_by_records(result, criteria)
 
-  Visit(related.map(attempt => @assess(attempt, criteria)), criteria)
+  Visit(related.map(attempt => @assess(attempt, supplies, criteria)), criteria)
 }
 
-fn Network.assess(self, attempt: Attempt, criteria: Criteria) -> Assessment {
-  assessment.assess(attempt, @timeline(attempt), @error_codes, criteria)
+fn Network.assess(
+  self,
+  attempt: Attempt,
+  supplies: Map<Text, Supply>,
+  criteria: Criteria,
+) -> Assessment {
+  supply = supplies.get(attempt.connector.site) else Supply.unshared()
+  assessment.assess(attempt, @timeline(attempt, supply), @error_codes, criteria, supply)
 }
 
-fn Network.timeline(self, attempt: Attempt) -> Timeline {
+fn Network.timeline(self, attempt: Attempt, supply: Supply = Supply.unshared()) -> Timeline {
   claim identical(result.facts, @facts(attempt))
 
   curve = @curve_of(attempt) else []
-  Timeline(attempt, curve, @restrictions.get(attempt.connector.site) else Schedule.unrestricted())
+  schedule = @restrictions.get(attempt.connector.site) else Schedule.unrestricted()
+  Timeline(attempt, curve, schedule, supply)
 }
 
 fn Network.curve_of(self, attempt: Attempt) -> [vehicles.Step]? {

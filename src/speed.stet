@@ -85,17 +85,25 @@ pub fn at_felt_limits(charging: [Stretch], rated: Power, share: Percent) -> Ener
   charging.sum(stretch => units.energy(allowed_under(felt, stretch, rated), stretch.length))
 }
 
+// The same, with the shares that it felt as further limits.
+pub fn at_felt_shares(charging: [Stretch], rated: Power, share: Percent) -> Energy {
+  felt = felt_restrictions(charging, rated, share)
+  held = felt_shares(charging, rated, share)
+  charging.sum(stretch => units.energy(shared_under(felt, held, stretch, rated), stretch.length))
+}
+
 // The energy that the car is known to have wanted, and could have had. Without a request, that's
 // just what it got: its model's curve is no proof of more, since its battery may have been cold.
 pub fn shown_demand(charging: [Stretch], rated: Power, share: Percent) -> Energy {
   claim result == over_time(charging, stretch => demand(stretch, charging, rated, share).units)
 
   felt = felt_restrictions(charging, rated, share)
+  held = felt_shares(charging, rated, share)
   charging.sum(stretch => {
     wanted = if stretch.requested_kw is none {
       stretch.kw
     } else {
-      allowed_under(felt, stretch, rated)
+      shared_under(felt, held, stretch, rated)
     }
 
     units.energy(wanted, stretch.length)
@@ -108,7 +116,7 @@ fn felt_restrictions(charging: [Stretch], rated: Power, share: Percent) -> Set<M
 
   var felt = Set<Moment?>()
   for stretch in charging {
-    if feels_grid(stretch, rated, share) { felt.add(stretch.grid_since) }
+    if feels(stretch, stretch.grid_limit, rated, share) { felt.add(stretch.grid_since) }
   }
 
   felt
@@ -116,6 +124,21 @@ fn felt_restrictions(charging: [Stretch], rated: Power, share: Percent) -> Set<M
 
 fn allowed_under(felt: Set<Moment?>, stretch: Stretch, rated: Power) -> Power {
   if felt.has(stretch.grid_since) { all_allow(stretch, rated) } else { car_allows(stretch, rated) }
+}
+
+// Each held share is named by its stretches' `held_since`.
+pub fn felt_shares(charging: [Stretch], rated: Power, share: Percent) -> Set<Moment?> {
+  var felt = Set<Moment?>()
+  for stretch in charging {
+    if feels(stretch, stretch.held_share, rated, share) { felt.add(stretch.held_since) }
+  }
+
+  felt
+}
+
+fn shared_under(felt: Set<Moment?>, held: Set<Moment?>, stretch: Stretch, rated: Power) -> Power {
+  if stretch.held_share is some(most) and held.has(stretch.held_since) { return most }
+  allowed_under(felt, stretch, rated)
 }
 
 pub spec fn demand(stretch: Stretch, charging: [Stretch], rated: Power, share: Percent) -> Power {
@@ -143,16 +166,16 @@ pub spec fn felt_limits_allow(
 
 pub spec fn is_felt(since: Moment?, charging: [Stretch], rated: Power, share: Percent) -> Bool {
   any stretch in charging {
-    stretch.grid_since == since and feels_grid(stretch, rated, share)
+    stretch.grid_since == since and feels(stretch, stretch.grid_limit, rated, share)
   }
 }
 
-// For some time, a restriction was below what the car could take, and the car was kept to it or was
-// slow under it.
-fn feels_grid(stretch: Stretch, rated: Power, share: Percent) -> Bool {
+// For some time, a restriction or a held share was below what the car could take, and the car was
+// kept to it or was slow under it.
+fn feels(stretch: Stretch, imposed: Power?, rated: Power, share: Percent) -> Bool {
   possible = car_allows(stretch, rated)
   stretch.length > 0s
-    and stretch.grid_limit is some(limit)
+    and imposed is some(limit)
     and limit < possible
     and (stretch.kw <= limit or 100 * stretch.kw.units < share * possible.units)
 }
