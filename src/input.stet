@@ -3,22 +3,27 @@
 import csv
 import time { Timestamp }
 import ./attempts { Attempt, Connector, Current, Ending, Reading }
-import ./faults { Criterion, ErrorCode, Party }
+import ./budgets { Budget }
+import ./faults { Criterion, ErrorCode, Party, Supplier }
 import ./grid { Restriction, Schedule }
 import ./network { Network }
 import ./units { Percent, Power }
 import ./vehicles { Step }
 
-pub type Table = connectors | attempts | power | error_codes | vehicles | restrictions
+pub type Table = connectors | attempts | power | error_codes | vehicles | restrictions | budgets
 
 pub data BadInput { source: Table, message: Text }
 
 pub BadInput is Shown {
-  fn text(self) -> Text { "{@source.name}.csv: {@message}" }
+  // The budgets' file may have any name.
+  fn text(self) -> Text {
+    if @source is :budgets { "the budgets: {@message}" } else { "{@source.name}.csv: {@message}" }
+  }
 }
 
-// `text_of` supplies each table, with its header row.
-pub fn parse<E>(text_of: fn(Table) -> Text fails E) -> Network {
+// `text_of` supplies each table, with its header row. It's asked for the budgets only if
+// `has_budgets` is true.
+pub fn parse<E>(text_of: fn(Table) -> Text fails E, has_budgets: Bool = false) -> Network {
   connectors = parse_connectors(text_of(:connectors))
   sites = Set.of(connectors.map((_, connector) => connector.site))
   var by_id = parse_attempts(text_of(:attempts), connectors)
@@ -29,6 +34,7 @@ pub fn parse<E>(text_of: fn(Table) -> Text fails E) -> Network {
     error_codes: parse_error_codes(text_of(:error_codes)),
     curves: parse_curves(text_of(:vehicles)),
     restrictions: parse_restrictions(text_of(:restrictions), sites),
+    budgets: if has_budgets { parse_budgets(text_of(:budgets), sites, connectors) } else { Map() },
   }
 }
 
@@ -170,6 +176,52 @@ fn parse_restrictions(text: Str, sites: Set<Text>) -> Map<Text, Schedule> {
   })
 
   Map.of_pairs(by_site.map((site, periods) => (site, Schedule(periods))))
+}
+
+data BudgetRow is csv.Csv {
+  budget: Name,
+  site: Name,
+  connectors: Text,
+  from: Timestamp?,
+  until: Timestamp?,
+  max_kw: Power,
+  party: Supplier,
+}
+
+fn parse_budgets(
+  text: Str,
+  sites: Set<Text>,
+  known: Map<(Text, Text), Connector>,
+) -> Map<Text, List<Budget>> {
+  var by_site = Map<Text, List<Budget>>(), parties = Map<(Text, Text), Supplier>()
+  each_row<BudgetRow>(:budgets, text, row => {
+    BudgetRow { budget: name, site, max_kw, party, .. } = row
+    if not sites.has(site) { fail bad_row("site {site} isn't in connectors.csv") }
+
+    connectors = split_list(row.connectors)
+    if connectors.is_empty() and not row.connectors.is_blank() {
+      fail bad_row("connectors must name a connector, or be blank")
+    }
+
+    if connectors.first_where(connector => not known.has((site, connector))) is some(unknown) {
+      fail bad_row("connector {unknown} of {site} isn't in connectors.csv")
+    }
+
+    if max_kw == 0 { fail bad_row("max_kw must be more than 0") }
+    if row.from is some(from) and row.until is some(until) and until < from {
+      fail bad_row("the budget ends before it begins")
+    }
+
+    if parties.get_or_insert((site, name), party) != party {
+      fail bad_row("budget {name} of {site} has two parties")
+    }
+
+    from = row.from?.moment()
+    until = row.until?.moment()
+    by_site.get_or_insert(site, []).push(Budget { name, connectors, from, until, max_kw, party })
+  })
+
+  by_site
 }
 
 type Name = Text where not it.is_empty(), "can't be blank"

@@ -13,10 +13,11 @@ table valid(source: Table) -> Str {
   :error_codes  => "code,party,explains,meaning\nE1,site,start|speed,broken\n"
   :vehicles     => "model,current,from_percent,max_kw\nZoe,ac,0,22\n"
   :restrictions => "site,from,until,max_kw\n"
+  :budgets      => "budget,site,connectors,from,until,max_kw,party\nPole,Ede,1,,,3.7,site\n"
 }
 
 fn parse_with(changed: Table, text: Str) -> Network {
-  parse(source => if source == changed { text } else { valid(source) })
+  parse(source => if source == changed { text } else { valid(source) }, has_budgets: true)
 }
 
 fn refusal(source: Table, added_row: Str) -> Text {
@@ -150,7 +151,7 @@ fn parse_rows(rows: Map<Table, List<Text>>, is_dutch: Bool) -> Network {
 
     text = lines.join("\n")
     if is_dutch { text.replace(",", ";").replace(".", ",") } else { text }
-  })
+  }, has_budgets: true)
 }
 
 fn cell(moment: Moment) -> Text { "{Timestamp.of(moment)}" }
@@ -221,4 +222,57 @@ test "each model gets its own curve, and each code its own entry" {
     == ErrorCode { party: :site, explains: [:start, :speed], meaning: "broken" }
   expect records.error_codes["E2"]
     == ErrorCode { party: :driver, explains: [], meaning: "pressed stop" }
+}
+
+test "the budgets aren't read unless they're asked for" {
+  expect parse(source => if source is :budgets { "" } else { valid(source) }).budgets.is_empty()
+}
+
+test "each site gets its own budgets, and a name may have another party at another site" {
+  var rows = Map<Table, List<Text>>()
+  rows[:budgets] = [
+    "Main,ede,,,,25,grid",
+    "Main,epe,dc | ac,{cell(at(1m))},,7.4,site",
+    "Main,ede,ac,{cell(at(2m))},{cell(at(2m))},0.001,grid",
+    "Pole,ede,,,{cell(at(3m))},11,site",
+  ]
+  records = parse_rows(rows, is_dutch: each(false, true))
+  expect records.budgets["ede"] == [
+    Budget { name: "Main", max_kw: 25, party: :grid },
+    Budget {
+      name: "Main",
+      connectors: ["ac"],
+      from: at(2m),
+      until: at(2m),
+      max_kw: 0.001,
+      party: :grid,
+    },
+    Budget { name: "Pole", until: at(3m), max_kw: 11, party: :site },
+  ]
+  expect records.budgets["epe"]
+    == [Budget { name: "Main", connectors: ["dc", "ac"], from: at(1m), max_kw: 7.4, party: :site }]
+}
+
+test "a bad budget is refused, with its line" {
+  expect refusal(:budgets, "B,Epe,,,,4,site") == "line 3: site Epe isn't in connectors.csv"
+  expect refusal(:budgets, "B,Ede,1|2,,,4,site")
+    == "line 3: connector 2 of Ede isn't in connectors.csv"
+  expect refusal(:budgets, "B,Ede,|,,,4,site")
+    == "line 3: connectors must name a connector, or be blank"
+  expect refusal(:budgets, "B,Ede,,,,0,site") == "line 3: max_kw must be more than 0"
+  expect refusal(:budgets, "B,Ede,,{late},{early},4,site")
+    == "line 3: the budget ends before it begins"
+  expect refusal(:budgets, "Pole,Ede,,,,4,grid") == "line 3: budget Pole of Ede has two parties"
+
+  bad_cell = each(
+    ",Ede,,,,4,site",
+    "B,Ede,,noon,,4,site",
+    "B,Ede,,,,,site",
+    "B,Ede,,,,-1,site",
+    "B,Ede,,,,11000,site",
+    "B,Ede,,,,4,vehicle",
+    "B,Ede,,,,4,",
+    "B,Ede,,,,4",
+  )
+  expect refusal(:budgets, bad_cell).contains("line 3")
 }

@@ -13,6 +13,7 @@ import ./text_report
 data Options {
   folder: cli.File,     // the folder that has the network's CSV files
   criteria: cli.File?,  // the operator's service criteria, as JSON
+  budgets: cli.File?,   // the supplies that connectors share, as CSV
   visits: Bool,         // list each visit and its attempts, in place of the sites
   as_json: Bool,        // print one JSON object on each line
 }
@@ -24,9 +25,14 @@ fn read_criteria(file: cli.File?) -> Criteria {
   json.decode_strict<Criteria>(io.read(named.path()))
 }
 
+fn read_table(source: input.Table, options: Options) -> Text {
+  if source is :budgets and options.budgets is some(file) { return io.read_text(file.path()) }
+  io.read_text("{options.folder.path()}/{source.name}.csv")
+}
+
 fn run(options: Options) -> Text {
   criteria = read_criteria(options.criteria)
-  network = input.parse(source => io.read_text("{options.folder.path()}/{source.name}.csv"))
+  network = input.parse(source => read_table(source, options), options.budgets is not none)
   visits = network.visits(criteria)
   if options.visits {
     return if options.as_json {
