@@ -26,12 +26,18 @@ data SiteJson is Json {
   at_worst: Grade?,
   causes: List<CauseLossesJson>,
   connectors: List<ConnectorLossesJson>,
+  budgets: List<BudgetVisitsJson>?,  // Left out if no budget held a visit back.
 }
 
 data CauseLossesJson { cause: CauseJson, lost_visits: Int }
 data ConnectorLossesJson { connector: Text, lost_visits: Int, causes: List<CauseJson> }
+data BudgetVisitsJson { cause: CauseJson, visits: Int }
 
 fn site_json(report: SiteReport) -> SiteJson {
+  budgets = report.budgets.map(held => {
+    BudgetVisitsJson { cause: cause_json(:shared_power(held.budget)), visits: held.visits }
+  })
+
   SiteJson {
     site: report.site,
     smooth: report.smooth,
@@ -47,6 +53,7 @@ fn site_json(report: SiteReport) -> SiteJson {
       causes = lost.causes.map(cause_json)
       ConnectorLossesJson { connector: lost.connector, lost_visits: lost.lost_visits, causes }
     }),
+    budgets: if budgets.is_empty() { none } else { budgets },
   }
 }
 

@@ -668,3 +668,93 @@ test "bad budgets exit with 1 and name the line, and a missing file with 2" with
     expect run_command("net").exit_code == 0
   })
 }
+
+test "a site's last section has the visits that each budget held back" with scenarios {
+  attempts = """
+    anna,Delft,1,2027-01-04T08:00:00Z,2027-01-04T10:00:00Z,driver,NL-anna,,,
+    bram,Delft,2,2027-01-04T08:00:00Z,2027-01-04T10:00:00Z,driver,NL-bram,,,
+    cees,Delft,3,2027-01-04T08:00:00Z,2027-01-04T10:00:00Z,driver,NL-cees,,,
+    daan,Delft,1,2027-01-04T17:00:00Z,2027-01-04T19:00:00Z,driver,NL-daan,,,
+    eva,Delft,2,2027-01-04T17:00:00Z,2027-01-04T19:00:00Z,driver,NL-eva,,,
+    femke,Delft,3,2027-01-04T17:00:00Z,2027-01-04T19:00:00Z,driver,NL-femke,,,
+    gijs,Delft,4,2027-01-04T18:00:00Z,2027-01-04T18:05:00Z,driver,NL-gijs,,,
+    hanna,Gouda,1,2027-01-04T08:00:00Z,2027-01-04T09:00:00Z,driver,NL-hanna,,,
+    """
+  power = """
+    anna,2027-01-04T08:00:00Z,5.500,,11.000
+    bram,2027-01-04T08:00:00Z,5.500,,11.000
+    cees,2027-01-04T08:00:00Z,11.000,,11.000
+    daan,2027-01-04T17:00:00Z,4.000,,11.000
+    eva,2027-01-04T17:00:00Z,4.000,,11.000
+    femke,2027-01-04T17:00:00Z,4.000,,11.000
+    gijs,2027-01-04T18:00:00Z,3.000,,11.000
+    hanna,2027-01-04T08:00:00Z,11.000,,11.000
+    """
+  budgets = """
+    Pole A,Delft,1|2,,,11.000,site
+    Connection,Delft,,,,25.000,grid
+    Connection,Delft,,2027-01-04T16:00:00Z,2027-01-04T21:00:00Z,12.000,grid
+    Connection,Gouda,,,,25.000,site
+    """
+  with_delft(attempts, power, budgets, () => {
+    write_file("net/connectors.csv", "{delft}\nGouda,1,ac,11.000\n")
+    expect run_command("net --budgets net/budgets.csv") == printed("""
+      Site   Grade  Score   Smooth  Troubled  Failed  With unexplained
+      Delft  D      85.71        1         5       1                 0
+      Gouda  A      100.00       1         0       0                 0
+
+      Delft: lost visits by cause
+        1  shared power (Connection) [grid]
+
+      Delft: lost visits that tried each connector
+        1  connector 4: shared power (Connection)
+
+      Delft: visits held back by each budget
+        4  shared power (Connection) [grid]
+        2  shared power (Pole A) [site]
+      """)
+  })
+}
+
+test "in JSON the budgets are a site's last key, even if it lost no visit" with scenarios {
+  attempts = """
+    anna,Delft,1,2027-01-04T08:00:00Z,2027-01-04T11:00:00Z,driver,NL-anna,,,
+    bram,Delft,2,2027-01-04T08:00:00Z,2027-01-04T11:00:00Z,driver,NL-bram,,,
+    cees,Delft,1,2027-01-04T17:00:00Z,2027-01-04T18:00:00Z,driver,NL-cees,,,
+    daan,Delft,2,2027-01-04T17:00:00Z,2027-01-04T18:00:00Z,driver,NL-daan,,,
+    eva,Delft,3,2027-01-04T20:00:00Z,2027-01-04T21:00:00Z,driver,NL-eva,,,
+    """
+  power = """
+    anna,2027-01-04T08:00:00Z,5.500,,11.000
+    anna,2027-01-04T10:00:00Z,4.000,,11.000
+    bram,2027-01-04T08:00:00Z,5.500,,11.000
+    bram,2027-01-04T10:00:00Z,4.000,,11.000
+    cees,2027-01-04T17:00:00Z,5.500,,11.000
+    daan,2027-01-04T17:00:00Z,5.500,,11.000
+    eva,2027-01-04T20:00:00Z,11.000,,11.000
+    """
+  budgets = """
+    A pole,Delft,1|2,,,11.000,site
+    Morning,Delft,,2027-01-04T10:00:00Z,2027-01-04T11:00:00Z,8.000,grid
+    Peak,Delft,,2027-01-04T17:00:00Z,2027-01-04T18:00:00Z,11.000,grid
+    Evening,Delft,,2027-01-04T17:00:00Z,2027-01-04T19:00:00Z,11.000,grid
+    """
+  with_delft(attempts, power, budgets, () => {
+    expected: List<Text> = [
+      `{"site":"Delft","smooth":1,"troubled":4,"failed":0,"with_unexplained":0,`,
+      `"at_best":{"letter":"d","score":80.00},"at_worst":{"letter":"d","score":80.00},`,
+      `"causes":[],"connectors":[],"budgets":[`,
+      `{"cause":{"responsibility":"site","description":"shared power (A pole)"},"visits":2},`,
+      `{"cause":{"responsibility":"grid","description":"shared power (Evening)"},"visits":2}]}`,
+    ]
+    expect run_command("net --budgets net/budgets.csv --json") == printed(expected.join(""))
+    expect run_command("net --budgets net/budgets.csv") == printed("""
+      Site   Grade  Score  Smooth  Troubled  Failed  With unexplained
+      Delft  D      80.00       1         4       0                 0
+
+      Delft: visits held back by each budget
+        2  shared power (A pole) [site]
+        2  shared power (Evening) [grid]
+      """)
+  })
+}

@@ -2,7 +2,7 @@
 part proofs/sites
 
 import ./criteria { Criteria }
-import ./faults { Cause, Fault }
+import ./faults { Cause, Fault, Holder }
 import ./grades { Grade }
 import ./visits { Visit }
 
@@ -17,10 +17,12 @@ pub data SiteReport {
   at_worst: Grade?,
   causes: List<CauseLosses>,  // Each lost visit is under one of these. The worst comes first.
   connectors: List<ConnectorLosses>,  // A lost visit is under every connector that it tried.
+  budgets: List<BudgetVisits> = [],  // A visit is under each that a fault of its is put down to.
 }
 
 pub data CauseLosses { cause: Cause, lost_visits: Int }
 pub data ConnectorLosses { connector: Text, lost_visits: Int = 0, causes: Set<Cause> = Set() }
+pub data BudgetVisits { budget: Holder, visits: Int }
 
 // Reports on every site that was visited or is in `names`, in order of name. A site that's offline
 // records no attempts, and shouldn't vanish from the report for that.
@@ -157,6 +159,7 @@ fn summarize(site: Str, visits: [Visit], criteria: Criteria) -> SiteReport {
     at_worst: grades.grade(visits, :at_worst, criteria),
     causes: losses_by_cause(visits),
     connectors: losses_by_connector(visits),
+    budgets: visits_by_budget(visits),
   }
 }
 
@@ -256,4 +259,26 @@ fn add_lost_visit(edit by_name: Map<Text, ConnectorLosses>, fatal: [Fault]) {
     if not counted.has(connector) { losses.lost_visits += 1 }
     counted.add(connector)
   }
+}
+
+fn visits_by_budget(visits: [Visit]) -> List<BudgetVisits> {
+  var counts = Map<Holder, Int>()
+  for visit in visits {
+    for budget in budgets_blamed(visit) { counts.increment(budget) }
+  }
+
+  var ranked = counts.map((budget, held_back) => BudgetVisits { budget, visits: held_back })
+  ranked.sort_by(held => (-held.visits, held.budget.name[..]))
+  ranked
+}
+
+fn budgets_blamed(visit: Visit) -> Set<Holder> {
+  var blamed = Set<Holder>()
+  for tried in visit.tries {
+    for fault in tried.faults {
+      if fault.cause is :shared_power(budget) { blamed.add(budget) }
+    }
+  }
+
+  blamed
 }

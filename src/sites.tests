@@ -1,6 +1,7 @@
 import ./attempts { Attempt }
+import ./budgets { Budget }
 import ./network { Network }
-import ./samples { charge, dud, known_codes, plug }
+import ./samples { at, charge, dud, known_codes, plug }
 
 fn reports(attempts: [Attempt], names: [Text] = []) -> List<SiteReport> {
   report(names, Network { attempts, error_codes: known_codes }.visits(Criteria {}), Criteria {})
@@ -41,4 +42,26 @@ test "each site is graded on its own visits, and one without any is still listed
   summaries = reports([charge("a"), elsewhere], names: ["Utrecht", "Delft"])
   expect summaries.map(summary => "{summary.site} {summary.at_best?.letter.name else "-"}")
     == ["Breda e", "Delft -", "Utrecht a"]
+}
+
+test "a visit counts once under each budget that held it back, and the most come first" {
+  var records = Network {
+    attempts: [
+      charge("a1", 0m, kw: 20),
+      charge("a2", 30m, kw: 20),
+      charge("a3", 1h, kw: 20),
+      Attempt { ..charge("b", 3h, kw: 20), ended: at(3h + 1m) },
+      charge("c", 5h, kw: 20),
+    ],
+  }
+
+  records.budgets["Utrecht"] = [
+    Budget { name: "Pole 2", until: at(1h), max_kw: 20, party: :grid },
+    Budget { name: "Street", from: at(1h), until: at(4h), max_kw: 20, party: :grid },
+    Budget { name: "Pole", from: at(4h), max_kw: 20, party: :site },
+  ]
+  summary = report([], records.visits(Criteria {}), Criteria {})[0]
+  expect (summary.troubled, summary.failed) == (2, 1)
+  expect summary.budgets.map(held => "{held.budget.name}: {held.visits}")
+    == ["Street: 2", "Pole: 1", "Pole 2: 1"]
 }

@@ -17,6 +17,7 @@ pub fn of_sites(reports: [SiteReport]) -> Text {
   var text = format_table(rows, [:left, :left, :left, :right, :right, :right, :right])
   for report in reports {
     if report.failed > 0 { text += losses(report) }
+    if not report.budgets.is_empty() { text += held_back(report) }
   }
 
   text
@@ -46,6 +47,11 @@ fn losses(report: SiteReport) -> Text {
 
   counted_list("{report.site}: lost visits by cause", by_cause)
     + counted_list("{report.site}: lost visits that tried each connector", by_connector)
+}
+
+fn held_back(report: SiteReport) -> Text {
+  by_budget = report.budgets.map(held => (held.visits, explanation(:shared_power(held.budget))))
+  counted_list("{report.site}: visits held back by each budget", by_budget)
 }
 
 fn counted_list(title: Str, items: [(Int, Text)]) -> Text {
