@@ -25,37 +25,57 @@ pub data Ceiling { row: read Budget, kw: Power }
 
 // Shares rise together, and the first rows to run out of room stop the cars under them. A car's
 // share is its own limit, or the lowest ceiling over it if that's less.
-pub fn divide(take cars: List<Car>, rows: [read Budget]) -> List<Ceiling> {
-  var ceilings = List<Ceiling>()
-  var ahead = rows.filter_map(row => ceiling_of(row, cars))
-  while ahead.map(ceiling => ceiling.kw).min() is some(level) {
-    reached = ahead.filter(ceiling => ceiling.kw == level)
-    for edit car in cars {
-      if reached.any(ceiling => ceiling.row.is_over(car.connector)) {
-        car.max_kw = min(car.max_kw, level)
-      }
+pub fn divide(cars: [Car], rows: [read Budget]) -> List<Ceiling> {
+  var limits = cars.map(car => car.max_kw), ceilings = List<Ceiling>()
+  var crowded = branches(cars, rows)
+  loop {
+    // Cars that have stopped leave more room for the others, so a row with room for all stays so.
+    for edit branch in crowded {
+      branch.full_at = full_at(branch.row.max_kw, branch.cars, limits)
     }
 
-    ceilings.extend(reached)
+    crowded.retain(branch => branch.full_at is not none)
 
-    // The cars that have stopped leave more room for the others.
-    ahead = ahead.filter_map(ceiling => ceiling_of(ceiling.row, cars))
+    level = crowded.filter_map(branch => branch.full_at).min() else return ceilings
+    for branch in crowded {
+      if branch.full_at != level { continue }
+      for car in branch.cars { limits[car] = min(limits[car], level) }
+      ceilings.push(Ceiling { row: branch.row, kw: level })
+    }
   }
-
-  ceilings
 }
 
-// Where the row would run out of room if no other did. Returns none if it has room for all.
-fn ceiling_of(row: Budget, cars: [Car]) -> Ceiling? {
-  wanted = cars.sum(car => if row.is_over(car.connector) { car.max_kw.units } else { 0 })
-  if wanted <= row.max_kw.units { return none }
+// A row, the positions of the cars under it, and where it would run out of room if no other did.
+data Branch { row: read Budget, cars: List<Int>, full_at: Power? = none }
 
-  limits = cars.filter(car => row.is_over(car.connector)).map(car => car.max_kw.units)
+// A plaza has many cars and many rows, so this looks the cars up and doesn't try every pair.
+fn branches(cars: [Car], rows: [read Budget]) -> List<Branch> {
+  everyone = List.filled_by(cars.size, car => car)
+  by_connector = everyone.group_by(car => cars[car].connector)
+  rows.map(row => {
+    if row.connectors.is_empty() { return Branch { row, cars: everyone } }
+
+    var under = List<Int>()
+    for connector in row.connectors {
+      if by_connector.get(connector) is some(found) { under.extend(found) }
+    }
+
+    under.sort()
+    under.dedup()
+    Branch { row, cars: under }
+  })
+}
+
+// How far the cars' shares rise before there's no room for a step. Returns none if all of them
+// reach their limits.
+fn full_at(max_kw: Power, cars: [Int], limits: [Power]) -> Power? {
+  if cars.sum(car => limits[car].units) <= max_kw.units { return none }
+
   var level = 0
   loop {
-    rising = limits.count(limit => limit > level)
-    room = row.max_kw.units - limits.sum(limit => min(limit, level))
-    if room < rising { return Ceiling { row, kw: Kilowatts.units(level) } }
+    rising = cars.count(car => limits[car].units > level)
+    room = max_kw.units - cars.sum(car => min(limits[car].units, level))
+    if room < rising { return Kilowatts.units(level) }
 
     // There's room for this many steps even if no car stops on the way.
     level += room / rising
