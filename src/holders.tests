@@ -1,12 +1,12 @@
 // These follow cars that share power from the records to their faults.
-import ./attempts { Attempt, Reading }
-import ./budgets { Budget }
+import ./attempts { Attempt, Connector, Reading }
+import ./budgets { Budget, Car }
 import ./criteria { Criteria }
-import ./faults { Supplier }
+import ./faults { Problem, Supplier }
 import ./grid { Restriction, Schedule }
 import ./network { Network }
 import ./samples { at, charge, dud, known_codes }
-import ./units { Power }
+import ./units { KilowattHours, Kilowatts, Power }
 
 // The faults of attempt "a", which shares its site with one that wants 100 kW for the first hour.
 fn faults_of(attempt: Attempt, rows: [Budget], limits: [Restriction] = []) -> Text {
@@ -115,4 +115,162 @@ test "a budget at another site holds nobody" {
   var records = Network { attempts: [asking(50)] }
   records.budgets["Breda"] = [row("Pole", 50)]
   expect records.visits(Criteria {})[0].faults().map(fault => fault.cause) == [:low_output]
+}
+
+// A site in miniature: powers are a few watts and times are whole hours, so that a model can go a
+// watt and an hour at a time. Each car has its own connector of 12 W, and all come at hour 0.
+type Watts = Int where 0 <= it <= 12
+type Hour = Int where 0 <= it <= 4
+type Plug = Int where 0 <= it < 3
+type Name = a | b | c
+
+data Metered { got: Watts, asked: Watts? }
+data Stay { hours: [Metered; 4], leaves: Hour }
+data Line { name: Name, plugs: List<Plug>, from: Hour?, until: Hour?, watts: Watts }
+data Plaza { stays: [Stay; 3], lines: List<Line>, restricted: [Watts?; 4] }
+
+const plugs = ["0", "1", "2"]
+
+fn watts(count: Int) -> Power { Kilowatts.units(count) }
+fn numbers(count: Int) -> List<Int> { List.filled_by(count, number => number) }
+
+fn Line.row(self) -> Budget {
+  Budget {
+    name: @name.name,
+    connectors: @plugs.map(plug => Text(plugs[plug])),
+    from: @from.map(hour => at(hour * 1h)),
+    until: @until.map(hour => at(hour * 1h)),
+    max_kw: watts(@watts + 1),
+    party: if @name is :b { :grid } else { :site },
+  }
+}
+
+// Outages have tests of their own, so a restriction here is at least a watt.
+fn Plaza.grid_limit(self, hour: Int) -> Int? { @restricted[hour].map(limit => limit + 1) }
+
+fn Plaza.records(self) -> Network {
+  attempts = numbers(3).map(plug => Attempt {
+    id: plugs[plug],
+    connector: Connector { site: "Ede", name: plugs[plug], current: :ac, rated_kw: watts(12) },
+    began: at(0h),
+    ended: at(@stays[plug].leaves * 1h),
+    ending: :driver,
+    readings: numbers(@stays[plug].leaves).map(hour => {
+      Metered { got, asked } = @stays[plug].hours[hour]
+      Reading { at: at(hour * 1h), kw: watts(got), requested_kw: asked.map(most => watts(most)) }
+    }),
+  })
+
+  var records = Network { attempts }
+  records.budgets["Ede"] = @lines.map(line => line.row())
+  records.restrictions["Ede"] = Schedule(numbers(4).filter_map(hour => {
+    limit = try @grid_limit(hour)
+    Restriction { from: at(hour * 1h), until: at((hour + 1) * 1h), max_kw: watts(limit) }
+  }))
+
+  records
+}
+
+fn Stay.is_active(self, hour: Int) -> Bool {
+  hour < @leaves and (@hours[hour].got > 0 or (@hours[hour].asked else 0) > 0)
+}
+
+fn Stay.could_take(self, hour: Int) -> Int { @hours[hour].asked else 12 }
+
+// A car's share in one hour if it's held, and the budgets that hold it.
+fn Plaza.held(self, plug: Int, hour: Int) -> (Int?, List<Name>) {
+  cars = numbers(3).map(other => {
+    most = min(@stays[other].could_take(hour), @grid_limit(hour) else 12)
+    Car {
+      connector: plugs[other],
+      max_kw: watts(if @stays[other].is_active(hour) { most } else { 0 }),
+    }
+  })
+
+  lines = @lines.filter(line => (line.from else 0) <= hour < (line.until else 9))
+  share = budgets.model_shares(cars, lines.map(line => line.row()))[plug]
+  if share.held_by.is_empty() { return (none, []) }
+  (share.watts, share.held_by.map(line => lines[line].name))
+}
+
+// The limit in each of the charge's hours, if the car felt it in that run of hours at one power.
+fn Stay.felt(self, charging: [Int], limit_in: fn(Int) -> Int?) -> Map<Int, Int> {
+  var felt = Map<Int, Int>()
+  for run in charging.chunks_by(hour => limit_in(hour)) {
+    limit = limit_in(run[0]) else continue
+    is_felt = run.any(hour => {
+      got = @hours[hour].got
+      limit < @could_take(hour) and (got <= limit or 100 * got < 80 * @could_take(hour))
+    })
+
+    if is_felt {
+      for hour in run { felt[hour] = limit }
+    }
+  }
+
+  felt
+}
+
+// The cause of a slow or small charge that neither the car's limit nor restrictions account for.
+fn Plaza.model_cause(self, plug: Int, problem: Problem, needed: Int) -> Text {
+  stay = @stays[plug]
+  charging = numbers(4).filter(hour => {
+    stay.hours[..hour + 1].any(metered => metered.got > 0)
+      and numbers(4)[hour..].any(later => stay.is_active(later))
+  })
+
+  restrictions = stay.felt(charging, hour => @grid_limit(hour))
+  shares = stay.felt(charging, hour => @held(plug, hour).0)
+  var got = 0, for_car = 0, allowed = 0, shown = 0
+  for hour in charging {
+    most = min(stay.could_take(hour), min(restrictions.get(hour) else 12, shares.get(hour) else 12))
+    got += stay.hours[hour].got
+    for_car += stay.could_take(hour)
+    allowed += most
+    shown += if stay.hours[hour].asked is none { stay.hours[hour].got } else { most }
+  }
+
+  is_slow = 100 * got < 80 * for_car
+  is_slowed_by_shares = is_slow and 100 * got >= 80 * allowed
+  is_shared = if problem is :slow {
+    is_slowed_by_shares
+  } else {
+    12 * charging.size >= needed and (is_slowed_by_shares or allowed < needed)
+  }
+
+  if is_shared {
+    grids_first: List<Name> = [:b, :a, :c]
+    longest = grids_first.min_by(name => -shares.count((hour, _) => @held(plug, hour).1.has(name)))
+    return "shared power ({longest else panic("there are three names")})"
+  }
+
+  is_low = 100 * got < 80 * shown
+    and (problem is :slow or (is_slow and not is_slowed_by_shares and shown >= needed))
+  if is_low { low } else { "no known cause" }
+}
+
+test "budgets change just the causes that a plain model says" (plaza: Plaza) {
+  needed = each(1, 10, 25)
+  criteria = Criteria { min_kwh: KilowattHours.units(needed) }
+  records = plaza.records()
+  shared = records.visits(criteria)
+  unshared = Network { ..records, budgets: Map() }.visits(criteria)
+  expect shared.map(visit => visit.verdict.word()) == unshared.map(visit => visit.verdict.word())
+
+  before = unshared.flat_map(visit => visit.tries)
+  for index, tried in shared.flat_map(visit => visit.tries) {
+    expect tried.attempt == before[index].attempt
+    plug = plugs.find(tried.attempt.id) else panic("an attempt is named after its plug")
+    expected = before[index].faults.map(fault => {
+      is_tested_again =
+        fault.problem is :slow | :too_little and fault.cause is not :car_limit | :grid_restriction
+      if is_tested_again {
+        plaza.model_cause(plug, fault.problem, needed)
+      } else {
+        fault.cause.words()
+      }
+    })
+
+    expect tried.faults.map(fault => fault.cause.words()) == expected
+  }
 }
