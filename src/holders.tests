@@ -47,6 +47,15 @@ test "a share explains speeds down to the required part of it, and comes before 
   expect faults_of(asking(39.999), [row("Pole", 100)]) == "slow: {low}"
 }
 
+test "a car that got its share whenever its request was known isn't put down to low output" {
+  readings: List<Reading> = [
+    Reading { at: at(0m), kw: 50, requested_kw: 100 },
+    Reading { at: at(10m), kw: 10 },
+  ]
+  expect faults_of(Attempt { ..charge("a"), readings }, [row("Pole", 100)])
+    == "slow: no known cause"
+}
+
 test "the budget that held the felt shares for longest is named" {
   rows = [row("A", 80, until: 14m), row("B", 100, from: 14m)]
   expect faults_of(asking(40), rows) == "slow: shared power (B)"

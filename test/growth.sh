@@ -49,3 +49,59 @@ BEGIN {
 }' >> row/attempts.csv
 timeout 30 "$PROGRAM" row --visits > out
 test "$(grep -o 'failed (.*)' out | tr '\n' ' ')" = 'failed (unexplained) failed (site) '
+
+# Makes a folder with no budgets yet.
+shared() {
+  network "$1"
+  echo 'budget,site,connectors,from,until,max_kw,party' > "$1/budgets.csv"
+}
+
+at='function at(s) {
+  return sprintf("2027-01-%02dT%02d:%02d:%02dZ", 1 + s / 86400, s / 3600 % 24, s / 60 % 60, s % 60)
+}'
+
+# Each second has a budget of its own. It holds one very long charge, and a car that comes just then.
+shared seconds
+awk "$at"'
+BEGIN {
+  print "long,Ede,1," at(0) "," at(100000) ",driver,anna,,,"
+  print "long," at(0) ",20,," >> "seconds/power.csv"
+  for (s = 0; s < 100000; s++) {
+    print "a" s ",Ede,1," at(s) "," at(s + 1) ",driver,card" s ",,,"
+    print "a" s "," at(s) ",20,," >> "seconds/power.csv"
+    print "B" s ",Ede,," at(s) "," at(s + 1) "," 40 + s % 2 ",grid" >> "seconds/budgets.csv"
+  }
+}' >> seconds/attempts.csv
+timeout 30 "$PROGRAM" seconds --budgets seconds/budgets.csv > out
+test "$(grep -c '^  1  shared power (B[0-9]*) \[grid\]$' out)" -eq 99999
+grep -q '^  2  shared power (B0) \[grid\]$' out
+
+# Very many rows pile up while the site is empty. They end just as very many cars come at once.
+shared crowd
+awk "$at"'
+BEGIN {
+  for (s = 0; s < 200000; s++) print "Old,Ede,1," at(s) "," at(200000) ",1,grid" >> "crowd/budgets.csv"
+  print "Main,Ede,,,,10000,site" >> "crowd/budgets.csv"
+  for (i = 0; i < 100000; i++) {
+    print "a" i ",Ede,1," at(200000) "," at(230000) ",driver,card" i ",,,"
+    print "a" i "," at(200000) ",0.1,," 1 + i / 1000 >> "crowd/power.csv"
+  }
+}' >> crowd/attempts.csv
+timeout 30 "$PROGRAM" crowd --budgets crowd/budgets.csv > out
+test "$(tail -n 1 out)" = '  100000  shared power (Main) [site]'
+
+# A garage has 200 poles of two plugs, and a car comes and goes every minute. Each pole is full at
+# a level of its own.
+shared garage
+awk "$at"'
+BEGIN {
+  for (p = 0; p < 400; p++) print "Ede,p" p ",ac,22" >> "garage/connectors.csv"
+  for (p = 0; p < 400; p += 2)
+    print "Pole " p ",Ede,p" p "|p" p + 1 ",,," 11 + p / 1000 ",site" >> "garage/budgets.csv"
+  for (i = 0; i < 4000; i++) {
+    print "a" i ",Ede,p" i % 400 "," at(60 * i) "," at(60 * i + 24000) ",driver,card" i ",,,"
+    print "a" i "," at(60 * i) ",5.5,,22" >> "garage/power.csv"
+  }
+}' >> garage/attempts.csv
+timeout 30 "$PROGRAM" garage --budgets garage/budgets.csv > out
+test "$(grep -c '^  20  shared power (Pole [0-9]*) \[site\]$' out)" -eq 200
