@@ -5,7 +5,7 @@ import ./attempts { Attempt }
 import ./blame
 import ./criteria { Criteria }
 import ./facts { Facts, is_enough }
-import ./faults { Cause, ErrorCode, Fault, Problem }
+import ./faults { Cause, ErrorCode, Fault, Holder, Problem }
 import ./holders
 import ./speed { Speed }
 import ./supply { Supply }
@@ -35,14 +35,18 @@ pub spec fn Assessment.follows(
     and owns_small_charges(@faults, facts, criteria)
 }
 
-// Low output is blamed for a small charge only beside slow charging that's the site's. Such a
-// charge is never unexplained if the shown demand was enough, and the car didn't get its share.
+// Low output is blamed for a small charge only beside slow charging that's the site's, by a code or
+// by low output. Such a charge is never unexplained if the shown demand was enough, and the car
+// didn't get its share.
 spec fn owns_small_charges(found: [Fault], facts: Facts, criteria: Criteria) -> Bool {
   opaque
   shown = facts.shown_demand(criteria)
   is_starved = is_enough(shown, criteria)
     and not facts.got_share_of(shown, criteria)
-    and any slow in found { slow.problem is :slow and slow.is_sites() }
+    and any slow in found {
+      slow.problem is :slow and slow.cause is :low_output | :error(_, :site, _)
+    }
+
   every fault in found {
     if fault.problem is :too_little and fault.cause is :low_output | :unexplained(_) {
       (fault.cause is :low_output) == is_starved
@@ -71,7 +75,7 @@ pub fn assess(
   criteria: Criteria,
   supply: Supply = Supply.unshared(),
 ) -> Assessment {
-  proved require timeline.facts.attempt == attempt
+  proved require timeline.facts.attempt == attempt and supply.divides(timeline.facts.site)
   claim result.attempt == old attempt
   claim result.follows(timeline.facts, known, criteria)
   claim result.faults.any(fault => fault.problem.is_fatal) == not criteria.is_completed(old attempt)
@@ -103,7 +107,7 @@ type Evidence {
   pace: Speed,
   criteria: Criteria,
 }
-  claim @timeline.facts.attempt == @attempt
+  claim @timeline.facts.attempt == @attempt and @supply.divides(@timeline.facts.site)
   claim is_pace_of(@pace, @timeline.facts, @criteria)
 
 spec fn is_pace_of(pace: Speed, facts: Facts, criteria: Criteria) -> Bool {
@@ -224,10 +228,15 @@ fn Evidence.limit_behind_small_charge(self) -> Cause? {
 
 // The charge was too slow for the car and the grid, but fast enough for the shares that it felt.
 fn Evidence.is_slowed_by_shares(self) -> Bool {
+  claim result == @timeline.facts.is_slowed_by_shares(@criteria)
+
   @pace is :slow and 100 * @attempt.energy() >= @criteria.min_speed_percent * @at_felt_shares()
 }
 
 fn Evidence.at_felt_shares(self) -> Energy {
+  claim result == @timeline.facts.at_felt_shares(@criteria)
+
+  proof felt_shares_add_up(@timeline, @criteria)
   speed.at_felt_shares(
     @timeline.charging(),
     @attempt.connector.rated_kw,
@@ -236,9 +245,14 @@ fn Evidence.at_felt_shares(self) -> Energy {
 }
 
 fn Evidence.shared_power(self) -> Cause {
+  claim blame.shared_power(@timeline.facts, @criteria) == result
+
+  proof times_held_add_up(@timeline, @supply, @criteria)
   holder =
     holders.longest(@timeline.charging(), @attempt.connector, @supply, @criteria.min_speed_percent)
-  :shared_power(holder else panic("shares account for a fault only if the car felt one"))
+  named = holder else panic("shares account for a fault only if the car felt one")
+  proof blame.longest_is_named(named, @timeline.facts, @criteria)
+  :shared_power(named)
 }
 
 // What the connector had for the car while it charged, and afterward while it wanted no more. A
@@ -270,6 +284,7 @@ fn Evidence.is_low_output(self, problem: Problem, known: Map<Text, ErrorCode>) -
 
   if problem is not :slow | :too_little { return false }
 
+  proof blame.some_budget_is_named(@timeline.facts, @criteria)
   demand = @shown_demand()
   if 100 * @attempt.energy() >= @criteria.min_speed_percent * demand { return false }
   if problem is :slow { return true }
@@ -285,6 +300,6 @@ fn Evidence.is_low_output(self, problem: Problem, known: Map<Text, ErrorCode>) -
 fn Evidence.shown_demand(self) -> Energy {
   claim result == @timeline.facts.shown_demand(@criteria)
 
-  proof felt_limits_add_up(@timeline, @criteria)
+  proof felt_shares_add_up(@timeline, @criteria)
   speed.shown_demand(@timeline.charging(), @attempt.connector.rated_kw, @criteria.min_speed_percent)
 }

@@ -1,9 +1,11 @@
 // Who may be blamed for a problem, in terms of the records. Only claims use this.
 part proofs/blame
 
+import ./budgets { Budget }
 import ./criteria { Criteria }
-import ./facts { Facts, is_enough }
-import ./faults { Cause, ErrorCode, Fault, Problem }
+import ./division { is_under, is_within }
+import ./facts { Facts, holder_of, is_enough }
+import ./faults { Cause, ErrorCode, Fault, Holder, Problem }
 
 // What the records have to show before anyone is blamed.
 pub spec fn has_evidence(
@@ -29,12 +31,33 @@ pub spec fn has_evidence(
     }
     :car_limit => fault.problem is :too_little
       and any instant in facts.began()..facts.ended() { is_held_back_by_car(facts, instant) }
-    :shared_power(_) => fault.problem is :slow | :too_little
+    :shared_power(holder) => fault.problem is :slow | :too_little and was_crowded(facts, holder)
     :low_output => fault.problem is :slow | :too_little
       and facts.has_problem(:slow, criteria)
       and fell_short_of_requests(facts, criteria)
     :unexplained(_) => true
   }
+}
+
+// While the car was charging, the cars under one of the budget's rows, of which it was one, could
+// together take more than the row allowed.
+spec fn was_crowded(facts: Facts, holder: Holder) -> Bool {
+  any instant in facts.began()..facts.ended() {
+    facts.is_charging(instant) and any row in facts.site.budgets {
+      holder_of(row) == holder
+        and is_within(instant, row.from, row.until)
+        and is_under(facts.attempt.connector.name, row)
+        and wanted_under(row, facts.site.attempts, instant) > row.max_kw.units
+    }
+  }
+}
+
+spec fn wanted_under(row: Budget, attempts: [Facts], instant: Int) -> Int {
+  attempts.sum(other => if is_under(other.attempt.connector.name, row) {
+    other.wanted(instant)
+  } else {
+    0
+  })
 }
 
 // Leaving out all the time in which its request was blank, the car still got less than its share,
@@ -43,7 +66,7 @@ spec fn fell_short_of_requests(facts: Facts, criteria: Criteria) -> Bool {
   got = facts.total(instant => has_request(facts, instant), instant => facts.watts(instant))
   allowed = facts.total(
     instant => has_request(facts, instant),
-    instant => facts.felt_limits_allow(instant, criteria),
+    instant => facts.felt_shares_allow(instant, criteria),
   )
   100 * got < criteria.min_speed_percent * allowed and any instant in facts.began()..facts.ended() {
     has_request(facts, instant) and facts.watts(instant) < facts.all_allow(instant)
@@ -126,6 +149,7 @@ pub spec fn limit_behind(problem: Problem, facts: Facts, criteria: Criteria) -> 
     :late_start if facts.wait_with_grid_on() <= criteria.max_start_wait.micros() =>
       :grid_restriction
     :slow if facts.is_slowed_by_grid(criteria) => :grid_restriction
+    :slow if facts.is_slowed_by_shares(criteria) => shared_power(facts, criteria)
     :interrupted if ends_with_grid_off(facts) => :grid_restriction
     :too_little => limit_behind_small_charge(facts, criteria)
     else => none
@@ -142,7 +166,38 @@ pub spec fn limit_behind_small_charge(facts: Facts, criteria: Criteria) -> Cause
   if is_short_for_car { return :car_limit }
 
   is_kept_short_by_grid = not is_enough(facts.at_felt_limits(criteria), criteria)
-  if facts.is_slowed_by_grid(criteria) or is_kept_short_by_grid { :grid_restriction } else { none }
+  if facts.is_slowed_by_grid(criteria) or is_kept_short_by_grid { return :grid_restriction }
+
+  is_kept_short_by_shares = not is_enough(facts.at_felt_shares(criteria), criteria)
+  if facts.is_slowed_by_shares(criteria) or is_kept_short_by_shares {
+    shared_power(facts, criteria)
+  } else {
+    none
+  }
+}
+
+pub spec fn shared_power(facts: Facts, criteria: Criteria) -> Cause? {
+  opaque
+  row = try facts.site.budgets.first_where(row => held_longest(holder_of(row), facts, criteria))
+  :shared_power(holder_of(row))
+}
+
+pub spec fn held_longest(holder: Holder, facts: Facts, criteria: Criteria) -> Bool {
+  facts.time_held(holder, criteria) > 0
+    and every other: Holder { comes_first(holder, other, facts, criteria) }
+}
+
+// It held the car's felt shares for longer. A tie goes to the grid's, and then to the first by
+// name.
+spec fn comes_first(holder: Holder, other: Holder, facts: Facts, criteria: Criteria) -> Bool {
+  lead = facts.time_held(holder, criteria) - facts.time_held(other, criteria)
+  wins_tie = if holder.party == other.party {
+    holder.name <= other.name
+  } else {
+    holder.party is :grid
+  }
+
+  lead > 0 or (lead == 0 and wins_tie)
 }
 
 pub spec fn is_grid_off_throughout(facts: Facts) -> Bool {

@@ -189,5 +189,7 @@ fn lower(edit limits: List<Power>, cars: [Int], level: Power) {
 
 // The lowest ceiling over a connector. It holds the share of any car there that could take more.
 pub fn lowest_over(ceilings: [Ceiling], connector: Str) -> Power? {
+  claim result == ceilings.first_where(ceiling => is_under(connector, ceiling.row))?.kw
+
   ceilings.first_where(ceiling => ceiling.row.is_over(connector))?.kw
 }

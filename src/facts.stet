@@ -1,13 +1,23 @@
 // What the records say about one attempt, a microsecond at a time. Only claims use this. It's
 // kept apart from the timeline's working, so that one slip can't change both.
 import ./attempts { Attempt }
+import ./budgets { Budget, Car }
 import ./criteria { Criteria }
-import ./faults { Problem }
+import ./division { Division, is_under, rows_at }
+import ./faults { Holder, Problem }
 import ./grid { Schedule }
-import ./units { Percent, Power }
+import ./units { Kilowatts, Percent, Power }
 import ./vehicles { Step }
 
-pub spec data Facts { attempt: Attempt, curve: List<Step>, schedule: Schedule }
+pub spec data Facts {
+  attempt: Attempt,
+  curve: List<Step>,
+  schedule: Schedule,
+  site: Site = Site {},
+}
+
+// All the attempts at a site, each by its own records alone, and the budgets that they share.
+pub spec data Site { attempts: List<Facts> = [], budgets: List<Budget> = [] }
 
 pub spec fn Facts.began(self) -> Int { @attempt.began.micros() }
 pub spec fn Facts.ended(self) -> Int { @attempt.ended.micros() }
@@ -98,13 +108,17 @@ pub spec fn Facts.at_felt_limits(self, criteria: Criteria) -> Int {
   @total(instant => @is_charging(instant), instant => @felt_limits_allow(instant, criteria))
 }
 
+pub spec fn Facts.at_felt_shares(self, criteria: Criteria) -> Int {
+  @total(instant => @is_charging(instant), instant => @felt_shares_allow(instant, criteria))
+}
+
 // The energy that the car is known to have wanted. Where its request is blank, that's what it got.
 pub spec fn Facts.shown_demand(self, criteria: Criteria) -> Int {
   @total(instant => @is_charging(instant), instant => @demand(instant, criteria))
 }
 
 pub spec fn Facts.demand(self, instant: Int, criteria: Criteria) -> Int {
-  if @request(instant) is none { @watts(instant) } else { @felt_limits_allow(instant, criteria) }
+  if @request(instant) is none { @watts(instant) } else { @felt_shares_allow(instant, criteria) }
 }
 
 // What the connector had for the car while it charged, and afterward while it wanted no more.
@@ -152,6 +166,102 @@ pub spec fn Facts.is_felt(self, since: Moment?, criteria: Criteria) -> Bool {
 pub spec fn Facts.is_slowed_by_grid(self, criteria: Criteria) -> Bool {
   not @got_share_of(@at_car_limit(), criteria)
     and @got_share_of(@at_felt_limits(criteria), criteria)
+}
+
+// The most that the attempt's share can rise to. It has none unless it takes or asks for power, and
+// none from the moment that it ends.
+pub spec fn Facts.wanted(self, instant: Int) -> Int {
+  claim 0 <= result <= @rated()
+
+  if @began() <= instant < @ended() and @is_active(instant) { @all_allow(instant) } else { 0 }
+}
+
+pub spec fn Facts.car(self, instant: Int) -> Car {
+  Car { connector: @attempt.connector.name, max_kw: Kilowatts.units(@wanted(instant)) }
+}
+
+pub spec fn cars_among(attempts: [Facts], instant: Int) -> [Car] {
+  attempts.filter(facts => facts.wanted(instant) > 0).map(facts => facts.car(instant))
+}
+
+pub spec fn Site.division(self, instant: Int) -> Division {
+  Division { cars: cars_among(@attempts, instant), rows: rows_at(@budgets, instant) }
+}
+
+pub spec fn Facts.share(self, instant: Int) -> Int { @site.division(instant).share(@car(instant)) }
+
+pub spec fn Facts.held_share(self, instant: Int) -> Int? {
+  opaque
+
+  claim if result is some(share) { share < @all_allow(instant) }
+
+  if @share(instant) < @wanted(instant) { @share(instant) } else { none }
+}
+
+// A held share lasts for as long as it stays held at the same power. This is its first instant.
+pub spec fn Facts.held_since(self, instant: Int) -> Int? {
+  decreases max(instant - @began(), 0)
+
+  if @held_share(instant) is none { return none }
+
+  goes_on = instant > @began() and @held_share(instant - 1) == @held_share(instant)
+  if goes_on { @held_since(instant - 1) } else { instant }
+}
+
+// One of the budget's rows is over the car, and has no room for its share to rise.
+pub spec fn Facts.is_held_by(self, holder: Holder, instant: Int) -> Bool {
+  opaque
+  division = @site.division(instant)
+  @held_share(instant) is some(share) and any row in division.rows {
+    holder_of(row) == holder
+      and is_under(@attempt.connector.name, row)
+      and division.runs_out(row, share)
+  }
+}
+
+pub spec fn holder_of(row: Budget) -> Holder { Holder { name: row.name, party: row.party } }
+
+// While it charged, the car was kept to a held share or was slow under it.
+pub spec fn Facts.feels_share(self, instant: Int, criteria: Criteria) -> Bool {
+  is_slow = 100 * @watts(instant) < criteria.min_speed_percent * @car_allows(instant)
+  @is_charging(instant)
+    and @held_share(instant) is some(share)
+    and share < @car_allows(instant)
+    and (@watts(instant) <= share or is_slow)
+}
+
+pub spec fn Facts.is_share_felt(self, since: Int?, criteria: Criteria) -> Bool {
+  any instant in @began()..@ended() {
+    @held_since(instant) == since and @feels_share(instant, criteria)
+  }
+}
+
+// The shares that the car felt are further limits, beside the restrictions that it felt.
+pub spec fn Facts.felt_shares_allow(self, instant: Int, criteria: Criteria) -> Int {
+  allowed = @felt_limits_allow(instant, criteria)
+  share = @held_share(instant) else return allowed
+  if @is_share_felt(@held_since(instant), criteria) { min(allowed, share) } else { allowed }
+}
+
+// The charge was too slow for the car and for the restrictions, but fast enough for its shares.
+pub spec fn Facts.is_slowed_by_shares(self, criteria: Criteria) -> Bool {
+  not @got_share_of(@at_car_limit(), criteria)
+    and not @is_slowed_by_grid(criteria)
+    and @got_share_of(@at_felt_shares(criteria), criteria)
+}
+
+// The microseconds of the charge in which a budget held a share that the car felt.
+pub spec fn Facts.time_held(self, holder: Holder, criteria: Criteria) -> Int {
+  @total(
+    instant => @is_charging(instant),
+    instant => {
+      if @is_share_felt(@held_since(instant), criteria) and @is_held_by(holder, instant) {
+        1
+      } else {
+        0
+      }
+    },
+  )
 }
 
 pub spec fn is_enough(microjoules: Int, criteria: Criteria) -> Bool {

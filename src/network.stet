@@ -1,14 +1,16 @@
 // The library's entry point: a network's records, and the verdicts on them.
+part proofs/network
+
 import ./assessment { Assessment }
 import ./attempts { Attempt }
 import ./budgets { Budget }
 import ./criteria { Criteria }
-import ./facts { Facts }
+import ./facts { Facts, Site, cars_among }
 import ./faults { ErrorCode }
 import ./grid { Schedule }
 import ./joining
-import ./supply { Supply, Want }
-import ./timeline { Timeline }
+import ./supply { Supply, Want, cars_at }
+import ./timeline { Timeline, alone }
 import ./vehicles
 import ./visits { Visit }
 
@@ -34,6 +36,9 @@ pub fn Network.visits(self, criteria: Criteria) -> List<Visit> {
   claim joining.joins_nothing_else(result.map(visit => visit.attempts()), @attempts, criteria)
   claim joining.is_join_of(result.map(visit => visit.attempts()), @attempts, criteria)
 
+  // Only the attempts and the criteria decide which attempts make a visit.
+  claim identical(result.map(visit => visit.attempts()), joining.join(@attempts, criteria))
+
   // One driver's lost visit never hides in another's because an anonymous try came between them.
   claim every visit in result { joining.has_no_strangers(visit.attempts()) }
 
@@ -44,8 +49,12 @@ pub fn Network.visits(self, criteria: Criteria) -> List<Visit> {
 
   claim every visit in result { is_fair(visit, criteria) }
   claim every visit in result { visit.has_fair_verdict(criteria) }
+  claim every visit in result {
+    (visit.verdict is :failed(_)) == not visits.is_charged(visit.attempts(), criteria)
+  }
 
-  // Each attempt is judged by its own readings, its model's curve and its site's restrictions.
+  // Each attempt is judged by its own readings, its model's curve, its site's restrictions and its
+  // share of its site's budgets.
   claim every visit in result { @judges_by_records(visit, criteria) }
 
   joined = joining.join(@attempts, criteria)
@@ -62,11 +71,33 @@ pub fn Network.visits(self, criteria: Criteria) -> List<Visit> {
 }
 
 pub spec fn Network.facts(self, attempt: Attempt) -> Facts {
+  Facts { ..@own_facts(attempt), site: @site_facts(attempt.connector.site) }
+}
+
+pub spec fn Network.own_facts(self, attempt: Attempt) -> Facts {
   curve = if attempt.model is some(model) { @curves.get(model) else [] } else { [] }
   Facts {
     attempt,
     curve,
     schedule: @restrictions.get(attempt.connector.site) else Schedule.unrestricted(),
+  }
+}
+
+pub spec fn Network.site_facts(self, site: Text) -> Site {
+  Site { attempts: @facts_at(site, @attempts), budgets: @budgets.get(site) else [] }
+}
+
+pub spec fn Network.facts_at(self, site: Text, attempts: [Attempt]) -> [Facts] {
+  attempts.filter(attempt => attempt.connector.site == site).map(attempt => @own_facts(attempt))
+}
+
+spec fn Network.is_divided_by(self, supplies: Map<Text, Supply>) -> Bool {
+  every site: Text {
+    if supplies.get(site) is some(supply) {
+      supply.divides(@site_facts(site))
+    } else {
+      not @budgets.has(site)
+    }
   }
 }
 
@@ -87,16 +118,41 @@ pub spec fn is_fair(visit: Visit, criteria: Criteria) -> Bool {
 
 // Divides the budgets of each site that has any among all of that site's attempts.
 fn Network.supplies(self) -> Map<Text, Supply> {
-  var wants = Map<Text, List<Want>>()
-  for attempt in @attempts {
-    site = attempt.connector.site
-    if not @budgets.has(site) { continue }
-    wants.get_or_insert(site, []).append(@timeline(attempt).wants(attempt.connector))
+  claim @is_divided_by(result)
+
+  wants = @wants()
+  var supplies = Map<Text, Supply>()
+  for site, rows in @budgets {
+    invariant every name, supply in supplies { supply.divides(@site_facts(name)) }
+    invariant every name, _ in @budgets { _rest.has(name) or supplies.has(name) }
+
+    supply = Supply(wants.get(site) else [], rows)
+    prove supply.divides(@site_facts(site))
+    supplies[site] = supply
   }
 
-  var supplies = Map<Text, Supply>()
-  for site, rows in @budgets { supplies[site] = Supply(wants.get(site) else [], rows) }
   supplies
+}
+
+fn Network.wants(self) -> Map<Text, List<Want>> {
+  claim every site, _ in @budgets { @are_wants(result.get(site) else [], site, @attempts) }
+
+  var wants = Map<Text, List<Want>>()
+  for index, attempt in @attempts {
+    invariant every site, _ in @budgets {
+      @are_wants(wants.get(site) else [], site, @attempts[..index])
+    }
+
+    name = attempt.connector.site
+    proof others_want_nothing(self, index)
+    if not @budgets.has(name) { continue }
+
+    added = @timeline(attempt).wants(attempt.connector)
+    proof wants_are_added(self, wants.get(name) else [], added, index)
+    wants.get_or_insert(name, []).append(added)
+  }
+
+  wants
 }
 
 fn Network.judge(
@@ -105,6 +161,7 @@ fn Network.judge(
   supplies: Map<Text, Supply>,
   criteria: Criteria,
 ) -> Visit {
+  proved require @is_divided_by(supplies)
   claim every id: Text {
     result.tries.count(tried => tried.attempt.id == id) == joining.occurrences(related, id)
   }
@@ -112,6 +169,7 @@ fn Network.judge(
   claim identical(result.attempts(), related)
   claim is_fair(result, criteria)
   claim result.has_fair_verdict(criteria)
+  claim (result.verdict is :failed(_)) == not visits.is_charged(related, criteria)
   claim @judges_by_records(result, criteria)
 
   Visit(related.map(attempt => @assess(attempt, supplies, criteria)), criteria)
@@ -123,16 +181,27 @@ fn Network.assess(
   supplies: Map<Text, Supply>,
   criteria: Criteria,
 ) -> Assessment {
+  proved require @is_divided_by(supplies)
+  claim result.attempt == attempt and result.follows(@facts(attempt), @error_codes, criteria)
+  claim result.faults.any(fault => fault.problem.is_fatal) == not criteria.is_completed(attempt)
+
   supply = supplies.get(attempt.connector.site) else Supply.unshared()
-  assessment.assess(attempt, @timeline(attempt, supply), @error_codes, criteria, supply)
+  site: ProofOnly<Site> = proof_only(@site_facts(attempt.connector.site))
+  assessment.assess(attempt, @timeline(attempt, supply, site), @error_codes, criteria, supply)
 }
 
-fn Network.timeline(self, attempt: Attempt, supply: Supply = Supply.unshared()) -> Timeline {
-  claim identical(result.facts, @facts(attempt))
+fn Network.timeline(
+  self,
+  attempt: Attempt,
+  supply: Supply = Supply.unshared(),
+  site: ProofOnly<Site> = alone(),
+) -> Timeline {
+  proved require supply.divides(site)
+  claim identical(result.facts, Facts { ..@own_facts(attempt), site })
 
   curve = @curve_of(attempt) else []
   schedule = @restrictions.get(attempt.connector.site) else Schedule.unrestricted()
-  Timeline(attempt, curve, schedule, supply)
+  Timeline(attempt, curve, schedule, supply, site)
 }
 
 fn Network.curve_of(self, attempt: Attempt) -> [vehicles.Step]? {

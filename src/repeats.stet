@@ -6,8 +6,8 @@ import ./assessment { Assessment }
 import ./attempts { Attempt, Reading }
 import ./blame
 import ./criteria { Criteria }
-import ./facts { Facts }
-import ./faults { Cause, ErrorCode, Problem }
+import ./facts { Facts, Site, cars_among }
+import ./faults { Cause, ErrorCode, Holder, Problem }
 import ./grades { Grade, Outlook }
 import ./joining
 import ./network { Network }

@@ -2,12 +2,16 @@
 // calls these: `stet prove` proves them of the two calls that the command makes.
 part proofs/rules
 
-import ./assessment
+import ./assessment { Assessment }
+import ./attempts { Attempt }
+import ./budgets { Budget }
 import ./criteria { Criteria }
+import ./division { is_under, is_within }
 import ./facts { Facts, is_enough }
 import ./faults { ErrorCode, Fault }
 import ./grades { Grade, Outlook }
 import ./network { Network }
+import ./repeats
 import ./sites { SiteReport }
 import ./visits { Visit }
 
@@ -109,4 +113,56 @@ spec fn shows_loss(report: SiteReport, visit: Visit) -> Bool {
       any losses in report.connectors { losses.connector == tried.attempt.connector.name }
     }
   }
+}
+
+// The shares under a row never add up to more than it allows. These are the shares that
+// `Network.visits` judges each attempt by.
+pub proof fn shares_fit_their_rows(network: Network, site: Text, row: Budget, instant: Int) {
+  require network.budgets.get(site) is some(rows) and rows.has(row)
+  require is_within(instant, row.from, row.until)
+
+  claim network.attempts.sum(attempt => {
+    is_under_row = attempt.connector.site == site and is_under(attempt.connector.name, row)
+    if is_under_row { network.facts(attempt).share(instant) } else { 0 }
+  }) <= row.max_kw.units
+
+  division.shares_fit(network.site_facts(site).division(instant), row)
+  shares_add_up(network, network.attempts, site, row, instant)
+}
+
+// With any other budgets, or none, each visit has the same attempts, problems and verdict.
+pub proof fn budgets_change_only_causes(
+  network: Network,
+  budgets: Map<Text, List<Budget>>,
+  criteria: Criteria,
+) {
+  spec other = Network { ..network, budgets }
+
+  claim if network.visits(criteria) returns these {
+    if other.visits(criteria) returns those {
+      these.size == those.size
+        and every i, visit in these { differ_only_in_causes(visit, those[i]) }
+    }
+  }
+
+  if network.visits(criteria) returns these {
+    if other.visits(criteria) returns those {
+      prove every i, visit in these { differ_only_in_causes(visit, those[i]) } by {
+        prove identical(visit.attempts(), those[i].attempts())
+        only_causes_differ(visit, those[i], network, other, criteria)
+      }
+    }
+  }
+}
+
+spec fn differ_only_in_causes(a: Visit, b: Visit) -> Bool {
+  a.attempts() == b.attempts()
+    and (a.verdict is :smooth) == (b.verdict is :smooth)
+    and (a.verdict is :failed(_)) == (b.verdict is :failed(_))
+    and every i, tried in a.tries { have_same_problems(tried, b.tries[i]) }
+}
+
+spec fn have_same_problems(a: Assessment, b: Assessment) -> Bool {
+  a.faults.map(fault => fault.problem) == b.faults.map(fault => fault.problem)
+    and a.is_car_limited == b.is_car_limited
 }

@@ -71,6 +71,7 @@ pub spec fn sums_up(summary: SiteReport, visits: [Visit], criteria: Criteria) ->
     and grades.is_grade(summary.at_worst, visits, :at_worst, criteria)
     and lists_causes(summary.causes, visits)
     and lists_connectors(summary.connectors, visits)
+    and lists_budgets(summary.budgets, visits)
 }
 
 spec fn has_unexplained_fault(visit: Visit) -> Bool {
@@ -130,6 +131,25 @@ spec fn failed_on(faults: [Fault], connector: Text) -> Bool {
 
 spec fn failed_by(faults: [Fault], connector: Text, cause: Cause) -> Bool {
   any fault in faults { fault.connector == connector and fault.cause == cause }
+}
+
+// Each budget that a fault is put down to is listed once, with the number of visits that have such
+// a fault, and no other is.
+pub spec fn lists_budgets(budgets: [BudgetVisits], visits: [Visit]) -> Bool {
+  budgets.all_distinct(held => held.budget)
+    and (every held in budgets {
+      held.visits > 0 and held.visits == visits.count(visit => is_held_back(visit, held.budget))
+    })
+    and every budget: Holder {
+      visits.count(visit => is_held_back(visit, budget)) == 0
+        or any held in budgets { held.budget == budget }
+    }
+}
+
+spec fn is_held_back(visit: Visit, budget: Holder) -> Bool {
+  any tried in visit.tries {
+    any fault in tried.faults { fault.cause == :shared_power(budget) }
+  }
 }
 
 fn group_by_site(names: [Text], visits: [Visit]) -> Map<Text, List<Visit>> {
@@ -262,9 +282,28 @@ fn add_lost_visit(edit by_name: Map<Text, ConnectorLosses>, fatal: [Fault]) {
 }
 
 fn visits_by_budget(visits: [Visit]) -> List<BudgetVisits> {
+  claim lists_budgets(result, visits)
+
   var counts = Map<Holder, Int>()
-  for visit in visits {
-    for budget in budgets_blamed(visit) { counts.increment(budget) }
+  for index, visit in visits {
+    invariant every budget: Holder {
+      (counts.get(budget) else 0) == visits[..index].count(seen => is_held_back(seen, budget))
+    }
+
+    invariant every _, held_back in counts { held_back > 0 }
+
+    blamed = budgets_blamed(visit)
+    spec before = counts
+    for budget in blamed {
+      invariant every _, held_back in counts { held_back > 0 }
+      invariant every other: Holder {
+        (counts.get(other) else 0)
+          == (before.get(other) else 0)
+            + if blamed.has(other) and not _rest.has(other) { 1 } else { 0 }
+      }
+
+      counts.increment(budget)
+    }
   }
 
   var ranked = counts.map((budget, held_back) => BudgetVisits { budget, visits: held_back })
@@ -273,6 +312,8 @@ fn visits_by_budget(visits: [Visit]) -> List<BudgetVisits> {
 }
 
 fn budgets_blamed(visit: Visit) -> Set<Holder> {
+  claim every budget: Holder { result.has(budget) == is_held_back(visit, budget) }
+
   var blamed = Set<Holder>()
   for tried in visit.tries {
     for fault in tried.faults {

@@ -87,6 +87,9 @@ pub fn at_felt_limits(charging: [Stretch], rated: Power, share: Percent) -> Ener
 
 // The same, with the shares that it felt as further limits.
 pub fn at_felt_shares(charging: [Stretch], rated: Power, share: Percent) -> Energy {
+  claim result
+    == over_time(charging, stretch => felt_shares_allow(stretch, charging, rated, share).units)
+
   felt = felt_restrictions(charging, rated, share)
   held = felt_shares(charging, rated, share)
   charging.sum(stretch => units.energy(shared_under(felt, held, stretch, rated), stretch.length))
@@ -128,6 +131,10 @@ fn allowed_under(felt: Set<Moment?>, stretch: Stretch, rated: Power) -> Power {
 
 // Each held share is named by its stretches' `held_since`.
 pub fn felt_shares(charging: [Stretch], rated: Power, share: Percent) -> Set<Moment?> {
+  claim every since: Moment? {
+    result.has(since) == is_share_felt(since, charging, rated, share)
+  }
+
   var felt = Set<Moment?>()
   for stretch in charging {
     if feels(stretch, stretch.held_share, rated, share) { felt.add(stretch.held_since) }
@@ -145,7 +152,33 @@ pub spec fn demand(stretch: Stretch, charging: [Stretch], rated: Power, share: P
   if stretch.requested_kw is none {
     stretch.kw
   } else {
-    felt_limits_allow(stretch, charging, rated, share)
+    felt_shares_allow(stretch, charging, rated, share)
+  }
+}
+
+// A held share is below the car's other limits, so it takes their place if the car felt it.
+pub spec fn felt_shares_allow(
+  stretch: Stretch,
+  charging: [Stretch],
+  rated: Power,
+  share: Percent,
+) -> Power {
+  if stretch.held_share is some(most)
+      and is_share_felt(stretch.held_since, charging, rated, share) {
+    return most
+  }
+
+  felt_limits_allow(stretch, charging, rated, share)
+}
+
+pub spec fn is_share_felt(
+  since: Moment?,
+  charging: [Stretch],
+  rated: Power,
+  share: Percent,
+) -> Bool {
+  any stretch in charging {
+    stretch.held_since == since and feels(stretch, stretch.held_share, rated, share)
   }
 }
 

@@ -2,7 +2,9 @@
 part proofs/supply
 
 import ./budgets { Budget, Car, Ceiling }
-import ./division { Division, is_within, rows_at }
+import ./division { Division, is_under, is_within, rows_at }
+import ./facts { Facts, Site, holder_of }
+import ./faults { Holder }
 import ./units { Power }
 
 // A car takes or asks for power from `from` until just before `until`, and its limits don't change.
@@ -30,6 +32,14 @@ spec fn ceilings_among(changes: [Change], instant: Int) -> [Ceiling] {
   last.ceilings
 }
 
+// At every instant, the ceilings are those that the site's attempts and budgets give.
+pub spec fn Supply.divides(self, site: Site) -> Bool {
+  opaque
+  every instant: Int {
+    site.division(instant).has_ceilings(@ceilings_in_force(instant))
+  }
+}
+
 pub spec fn Supply.changes_at(self, instant: Int) -> Bool {
   @ceilings_in_force(instant) != @ceilings_in_force(instant - 1)
 }
@@ -44,6 +54,17 @@ pub spec fn division_at(wants: [Want], rows: [Budget], instant: Int) -> Division
 
 pub fn Supply.unshared() -> Supply {
   claim every instant: Int { result.ceilings_in_force(instant).size == 0 }
+  claim every site: Site {
+    if site.budgets.size == 0 { result.divides(site) }
+  }
+
+  prove every site: Site {
+    every instant: Int {
+      if site.budgets.size == 0 { site.division(instant).has_ceilings([]) }
+    }
+  } by {
+    division.nobody_runs_out(site.division(instant))
+  }
 
   Supply { changes: [] }
 }

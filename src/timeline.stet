@@ -1,13 +1,14 @@
 // Lines up an attempt's readings with the limits of its car, of the grid and of its site's budgets.
-part proofs/timeline, proofs/totals
+part proofs/timeline, proofs/totals, proofs/shares
 
 import ./attempts { Attempt, Connector, Reading }
 import ./blame
 import ./budgets { Car }
-import ./facts { Facts }
+import ./facts { Facts, Site }
+import ./faults { Holder }
 import ./grid { Schedule }
 import ./speed
-import ./supply { Supply, Want }
+import ./supply { Supply, Want, cars_at }
 import ./units { Percent, Power }
 import ./vehicles
 
@@ -69,6 +70,10 @@ spec fn edge(stretches: [Stretch], index: Int, facts: Facts) -> Int {
 }
 
 pub spec fn Stretch.shows(self, facts: Facts, instant: Int) -> Bool {
+  @shows_limits(facts, instant) and if instant < facts.ended() { @shows_share(facts, instant) }
+}
+
+spec fn Stretch.shows_limits(self, facts: Facts, instant: Int) -> Bool {
   @kw.units == facts.watts(instant)
     and @requested_kw == facts.request(instant)
     and @model_limit == facts.model_limit(instant)
@@ -76,15 +81,32 @@ pub spec fn Stretch.shows(self, facts: Facts, instant: Int) -> Bool {
     and @grid_since == facts.grid_since(instant)
 }
 
+// The same budgets hold the same share all through a stretch.
+pub spec fn Stretch.shows_share(self, facts: Facts, instant: Int) -> Bool {
+  opaque
+  @held_share?.units == facts.held_share(instant)
+    and @held_since?.micros() == facts.held_since(instant)
+    and facts.held_share(@from.micros()) == facts.held_share(instant)
+    and every holder: Holder {
+      facts.is_held_by(holder, @from.micros()) == facts.is_held_by(holder, instant)
+    }
+}
+
+// The site of an attempt whose neighbours are left out.
+pub fn alone() -> ProofOnly<Site> { proof_only(Site {}) }
+
+// `site` is only for the claims, which say what the supply stands for.
 pub fn Timeline.new(
   attempt: Attempt,
   curve: [vehicles.Step],
   schedule: Schedule,
   supply: Supply = Supply.unshared(),
+  site: ProofOnly<Site> = alone(),
 ) -> Timeline {
-  claim result.facts == Facts { attempt, curve, schedule }
+  spec facts = Facts { attempt, curve, schedule, site }
+  proved require supply.divides(site)
+  claim identical(result.facts, facts)
 
-  spec facts = Facts { attempt, curve, schedule }
   starts = starts_of(attempt, schedule, supply)
   var stretches = List<Stretch>(), battery: Percent? = none
   for index, start in starts {
@@ -112,11 +134,16 @@ pub fn Timeline.new(
       grid_since: schedule.last_change_by(start),
     }
 
+    prove stretch.shows_limits(facts, start.micros())
     if budgets.lowest_over(supply.ceilings_at(start), attempt.connector.name) is some(ceiling)
         and ceiling < wanted(stretch, attempt.connector.rated_kw) {
       stretch.held_share = ceiling
       is_same = stretches.last()?.held_share == ceiling
       stretch.held_since = if is_same { stretches.last()?.held_since } else { start }
+    }
+
+    prove if start < attempt.ended { stretch.shows_share(facts, start.micros()) } by {
+      share_carries(facts, supply, starts, index, stretch, stretches.last())
     }
 
     stretches.push(stretch)
@@ -128,6 +155,9 @@ pub fn Timeline.new(
     }
   } by {
     stays_steady(facts, starts, stretch, index, instant)
+    if instant < facts.ended() {
+      share_stays_steady(facts, supply, starts, stretch, index, instant)
+    }
   }
 
   Timeline { stretches, facts: proof_only(facts) }
@@ -135,7 +165,7 @@ pub fn Timeline.new(
 
 // The attempt's first moment, and each later one at which the power or a limit may change.
 fn starts_of(attempt: Attempt, schedule: Schedule, supply: Supply) -> List<Moment> {
-  claim are_starts(result, attempt, schedule)
+  claim are_starts(result, attempt, schedule) and has_changes(result, attempt, supply)
 
   var starts = schedule.changes_in(attempt.began, attempt.ended)
   starts.append(supply.changes_in(attempt.began, attempt.ended))
@@ -165,6 +195,14 @@ spec fn are_starts(starts: [Moment], attempt: Attempt, schedule: Schedule) -> Bo
         any start in starts { start.micros() == instant }
       }
     }
+}
+
+spec fn has_changes(starts: [Moment], attempt: Attempt, supply: Supply) -> Bool {
+  every instant in attempt.began.micros() + 1..attempt.ended.micros() + 1 {
+    if supply.changes_at(instant) {
+      any start in starts { start.micros() == instant }
+    }
+  }
 }
 
 // No power flows before the first reading.
@@ -244,9 +282,17 @@ fn wanted(stretch: Stretch, rated: Power) -> Power {
 // What the car wants of its site's budgets. Readings that don't change that make one want.
 pub fn Timeline.wants(self, connector: Connector) -> List<Want> {
   from connector
+  proved require connector == @facts.attempt.connector
+  claim every instant: Int {
+    cars_at(result, instant) == facts.cars_among([@facts], instant)
+  }
 
   var wants = List<Want>()
-  for stretch in @stretches {
+  for index, stretch in @stretches {
+    invariant are_wants_until(wants, @facts, @time_at(index))
+
+    proof stretch_is_wanted(self, index)
+    spec before = wants
     max_kw = wanted(stretch, connector.rated_kw)
     if max_kw == 0 { continue }
 
@@ -258,6 +304,8 @@ pub fn Timeline.wants(self, connector: Connector) -> List<Want> {
     } else {
       wants.push(Want { car: Car { connector: connector.name, max_kw }, from: stretch.from, until })
     }
+
+    proof want_is_added(before, wants, @facts, stretch.from, until, max_kw)
   }
 
   wants

@@ -33,16 +33,9 @@ proof fn felt_limits_add_up(timeline: Timeline, criteria: Criteria) {
     charging,
     stretch => speed.felt_limits_allow(stretch, charging, rated, share).units,
   ) == facts.at_felt_limits(criteria)
-  claim over_time(charging, stretch => speed.demand(stretch, charging, rated, share).units)
-    == facts.shown_demand(criteria)
 
   spec first = timeline.waiting().size
-  prove every since: Moment? {
-    speed.is_felt(since, charging, rated, share) == facts.is_felt(since, criteria)
-  } by {
-    same_instants(timeline, charging, first, instant => facts.is_charging(instant))
-  }
-
+  felt_alike(timeline, criteria)
   adds_up(
     timeline,
     charging,
@@ -50,6 +43,134 @@ proof fn felt_limits_add_up(timeline: Timeline, criteria: Criteria) {
     instant => facts.is_charging(instant),
     stretch => speed.felt_limits_allow(stretch, charging, rated, share).units,
     instant => facts.felt_limits_allow(instant, criteria),
+  )
+}
+
+proof fn felt_alike(timeline: Timeline, criteria: Criteria) {
+  spec facts = timeline.facts
+  spec charging = timeline.charging()
+  spec rated = facts.attempt.connector.rated_kw
+  claim every since: Moment? {
+    speed.is_felt(since, charging, rated, criteria.min_speed_percent)
+      == facts.is_felt(since, criteria)
+  }
+
+  same_instants(timeline, charging, timeline.waiting().size, instant => facts.is_charging(instant))
+}
+
+proof fn shares_felt_alike(timeline: Timeline, criteria: Criteria) {
+  spec facts = timeline.facts
+  spec charging = timeline.charging()
+  spec rated = facts.attempt.connector.rated_kw
+  claim every since: Moment? {
+    speed.is_share_felt(since, charging, rated, criteria.min_speed_percent)
+      == facts.is_share_felt(since?.micros(), criteria)
+  }
+
+  same_instants(timeline, charging, timeline.waiting().size, instant => facts.is_charging(instant))
+  prove every stretch in charging {
+    every instant in facts.began()..facts.ended() {
+      if stretch.shows(facts, instant) {
+        stretch.held_share?.units == facts.held_share(instant)
+          and stretch.held_since?.micros() == facts.held_since(instant)
+      }
+    }
+  }
+}
+
+proof fn times_held_add_up(timeline: Timeline, divided: Supply, criteria: Criteria) {
+  spec facts = timeline.facts
+  spec charging = timeline.charging()
+  spec connector = facts.attempt.connector
+  spec share = criteria.min_speed_percent
+
+  require divided.divides(facts.site)
+
+  claim every holder: Holder {
+    holders.time_held(holder, charging, connector, divided, share)
+      == facts.time_held(holder, criteria)
+  } by {
+    shares_felt_alike(timeline, criteria)
+    prove every stretch in timeline.stretches {
+      every instant in facts.began()..facts.ended() {
+        if stretch.shows(facts, instant) {
+          holders.holds(holder, stretch, connector.name, divided)
+              == facts.is_held_by(holder, instant)
+            and stretch.held_since?.micros() == facts.held_since(instant)
+        }
+      }
+    } by {
+      holds_alike(holder, stretch, facts, divided, instant)
+    }
+
+    adds_up(
+      timeline,
+      charging,
+      timeline.waiting().size,
+      instant => facts.is_charging(instant),
+      stretch => holders.held_in(stretch, holder, charging, connector, divided, share),
+      instant => {
+        if facts.is_share_felt(facts.held_since(instant), criteria)
+            and facts.is_held_by(holder, instant) {
+          1
+        } else {
+          0
+        }
+      },
+    )
+  }
+}
+
+proof fn holds_alike(
+  holder: Holder,
+  stretch: Stretch,
+  facts: Facts,
+  divided: Supply,
+  instant: Int,
+) {
+  require divided.divides(facts.site) and stretch.shows_share(facts, instant)
+  claim holders.holds(holder, stretch, facts.attempt.connector.name, divided)
+    == facts.is_held_by(holder, instant)
+
+  supply.shows_share(divided, facts, stretch.from.micros())
+}
+
+proof fn felt_shares_add_up(timeline: Timeline, criteria: Criteria) {
+  spec facts = timeline.facts
+  spec charging = timeline.charging()
+  spec rated = facts.attempt.connector.rated_kw
+  spec share = criteria.min_speed_percent
+  claim over_time(
+    charging,
+    stretch => speed.felt_shares_allow(stretch, charging, rated, share).units,
+  ) == facts.at_felt_shares(criteria)
+  claim over_time(charging, stretch => speed.demand(stretch, charging, rated, share).units)
+    == facts.shown_demand(criteria)
+
+  spec first = timeline.waiting().size
+  felt_alike(timeline, criteria)
+  shares_felt_alike(timeline, criteria)
+  prove every stretch in timeline.stretches {
+    every instant in facts.began()..facts.ended() {
+      if stretch.shows(facts, instant) {
+        speed.felt_shares_allow(stretch, charging, rated, share).units
+          == facts.felt_shares_allow(instant, criteria)
+      }
+    }
+  } by {
+    prove stretch.held_share?.units == facts.held_share(instant)
+      and stretch.held_since?.micros() == facts.held_since(instant)
+    prove speed.felt_limits_allow(stretch, charging, rated, share).units
+      == facts.felt_limits_allow(instant, criteria)
+  }
+
+  adds_up(
+    timeline,
+    charging,
+    first,
+    instant => facts.is_charging(instant),
+    stretch => speed.felt_shares_allow(stretch, charging, rated, share).units,
+    instant => facts.felt_shares_allow(instant, criteria),
   )
   adds_up(
     timeline,
@@ -71,6 +192,7 @@ proof fn small_charges_are_owned(
   require found.map(fault => fault.problem) == facts.problems(criteria)
   claim owns_small_charges(found, facts, criteria)
 
+  blame.some_budget_is_named(facts, criteria)
   prove every fault in found {
     facts.has_problem(fault.problem, criteria)
       and blame.is_cause(fault.cause, fault.problem, facts, known, criteria)

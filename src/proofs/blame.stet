@@ -15,6 +15,7 @@ pub proof fn cause_has_evidence(
   match fault.cause {
     :car_limit => { car_was_limited(facts) }
     :grid_restriction => { grid_was_felt(facts, criteria) }
+    :shared_power(holder) => { budget_was_crowded(holder, facts, criteria) }
     :low_output => { output_was_low(facts, criteria) }
     else => {}
   }
@@ -32,6 +33,108 @@ proof fn grid_was_felt(facts: Facts, criteria: Criteria) {
   claim facts.at_felt_limits(criteria) == facts.at_car_limit() or facts.felt_grid(criteria)
 }
 
+proof fn budget_was_crowded(holder: Holder, facts: Facts, criteria: Criteria) {
+  require shared_power(facts, criteria) == :shared_power(holder)
+  claim was_crowded(facts, holder)
+
+  prove facts.time_held(holder, criteria) > 0
+  prove any instant in facts.began()..facts.ended() {
+    facts.is_charging(instant) and facts.is_held_by(holder, instant)
+  }
+
+  prove every instant in facts.began()..facts.ended() {
+    if facts.is_charging(instant) and facts.is_held_by(holder, instant) {
+      was_crowded(facts, holder)
+    }
+  } by {
+    spec rule = facts.site.division(instant)
+    prove every row in rule.rows {
+      if rule.runs_out(row, facts.share(instant)) {
+        wanted_under(row, facts.site.attempts, instant) > row.max_kw.units
+      }
+    } by {
+      division.only_crowds_run_out(rule, row, facts.share(instant))
+      prove rule.wanted(row) == wanted_under(row, facts.site.attempts, instant)
+    }
+  }
+}
+
+// Only one budget held the shares for longest, and it's one of the site's.
+pub proof fn longest_is_named(holder: Holder, facts: Facts, criteria: Criteria) {
+  require held_longest(holder, facts, criteria)
+  claim shared_power(facts, criteria) == :shared_power(holder)
+
+  only_rows_hold(holder, facts, criteria)
+  prove every other: Holder {
+    if held_longest(other, facts, criteria) { other == holder }
+  }
+}
+
+// Whenever the felt shares allow less than the other limits do, there's a budget to name.
+pub proof fn some_budget_is_named(facts: Facts, criteria: Criteria) {
+  claim facts.at_felt_shares(criteria) == facts.at_felt_limits(criteria)
+    or shared_power(facts, criteria) is not none
+
+  spec rows = facts.site.budgets
+  prove every instant in facts.began()..facts.ended() {
+    if facts.is_charging(instant)
+        and facts.felt_shares_allow(instant, criteria)
+          != facts.felt_limits_allow(instant, criteria) {
+      any row in rows { facts.time_held(holder_of(row), criteria) > 0 }
+    }
+  } by {
+    division.limit_is_lowest(
+      facts.site.division(instant),
+      facts.car(instant),
+      facts.wanted(instant),
+    )
+    prove any row in rows { facts.is_held_by(holder_of(row), instant) }
+    prove every row in rows {
+      if facts.is_held_by(holder_of(row), instant) { facts.time_held(holder_of(row), criteria) > 0 }
+    } by {
+      held_time_counts(holder_of(row), facts, criteria, instant)
+    }
+  }
+
+  if any row in rows { facts.time_held(holder_of(row), criteria) > 0 } {
+    spec best = first_among(rows, facts, criteria)
+    prove every other: Holder { comes_first(best, other, facts, criteria) } by {
+      only_rows_hold(other, facts, criteria)
+    }
+
+    longest_is_named(best, facts, criteria)
+  }
+}
+
+proof fn held_time_counts(holder: Holder, facts: Facts, criteria: Criteria, instant: Int) {
+  require facts.began() <= instant < facts.ended() and facts.is_charging(instant)
+  require facts.is_share_felt(facts.held_since(instant), criteria)
+    and facts.is_held_by(holder, instant)
+  claim facts.time_held(holder, criteria) > 0
+
+  prove facts.attempt.instants()[instant - facts.began()] == instant
+}
+
+proof fn only_rows_hold(holder: Holder, facts: Facts, criteria: Criteria) {
+  claim facts.time_held(holder, criteria) <= 0
+    or any row in facts.site.budgets { holder_of(row) == holder }
+
+  if facts.time_held(holder, criteria) > 0 {
+    prove any instant in facts.began()..facts.ended() { facts.is_held_by(holder, instant) }
+  }
+}
+
+spec fn first_among(rows: [Budget], facts: Facts, criteria: Criteria) -> Holder {
+  require rows.size > 0
+  claim every row in rows { comes_first(result, holder_of(row), facts, criteria) }
+
+  last = holder_of(rows[rows.size - 1])
+  if rows.size == 1 { return last }
+
+  best = first_among(rows[..rows.size - 1], facts, criteria)
+  if comes_first(best, last, facts, criteria) { best } else { last }
+}
+
 // Time with a blank request adds as much to the energy delivered as it does to the demand.
 proof fn output_was_low(facts: Facts, criteria: Criteria) {
   require not facts.got_share_of(facts.shown_demand(criteria), criteria)
@@ -40,7 +143,7 @@ proof fn output_was_low(facts: Facts, criteria: Criteria) {
   spec got = facts.total(instant => has_request(facts, instant), instant => facts.watts(instant))
   spec allowed = facts.total(
     instant => has_request(facts, instant),
-    instant => facts.felt_limits_allow(instant, criteria),
+    instant => facts.felt_shares_allow(instant, criteria),
   )
   spec blank = facts.total(
     instant => facts.is_charging(instant) and facts.request(instant) is none,
@@ -54,7 +157,7 @@ proof fn output_was_low(facts: Facts, criteria: Criteria) {
   falls_short_somewhere(
     facts,
     instant => has_request(facts, instant),
-    instant => facts.felt_limits_allow(instant, criteria),
+    instant => facts.felt_shares_allow(instant, criteria),
     criteria.min_speed_percent,
   )
 }

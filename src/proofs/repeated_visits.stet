@@ -33,6 +33,7 @@ proof fn same_visits(
   require are_visits_of(these, sparse, criteria) and are_visits_of(those, full, criteria)
   claim are_judged_alike(these, those)
 
+  same_sites(sparse, full)
   spec ours = these.map(visit => visit.attempts())
   spec theirs = those.map(visit => visit.attempts())
   prove every i, attempt in sparse.attempts {
@@ -49,7 +50,23 @@ proof fn same_visits(
       paired_by_id(ours[at][k], theirs[at][k], sparse.attempts, full.attempts)
     }
 
-    same_verdict(visit, those[at], full, criteria)
+    same_verdict(visit, those[at], sparse, full, criteria)
+  }
+}
+
+proof fn same_sites(sparse: Network, full: Network) {
+  require identical(sparse, Network { ..full, attempts: sparse.attempts })
+  require sparse.attempts.size == full.attempts.size
+  require every i, attempt in sparse.attempts { omits_repeats(attempt, full.attempts[i]) }
+  claim every site: Text {
+    are_divided_alike(sparse.site_facts(site), full.site_facts(site))
+  } by {
+    prove identical(sparse.facts_at(site, sparse.attempts), full.facts_at(site, sparse.attempts))
+    prove every instant: Int {
+      identical(sparse.site_facts(site).division(instant), full.site_facts(site).division(instant))
+    } by {
+      same_cars(sparse.attempts, full.attempts, full, site, instant)
+    }
   }
 }
 
@@ -60,10 +77,15 @@ proof fn paired_by_id(a: Attempt, b: Attempt, sparse: [Attempt], full: [Attempt]
   claim omits_repeats(a, b)
 }
 
-proof fn same_verdict(a: Visit, b: Visit, records: Network, criteria: Criteria) {
+proof fn same_verdict(a: Visit, b: Visit, sparse: Network, records: Network, criteria: Criteria) {
+  require identical(sparse, Network { ..records, attempts: sparse.attempts })
+  require every site: Text {
+    are_divided_alike(sparse.site_facts(site), records.site_facts(site))
+  }
+
   require a.tries.size == b.tries.size
   require every k, tried in a.tries { omits_repeats(tried.attempt, b.tries[k].attempt) }
-  require records.judges_by_records(a, criteria) and records.judges_by_records(b, criteria)
+  require sparse.judges_by_records(a, criteria) and records.judges_by_records(b, criteria)
   require a.has_fair_verdict(criteria) and b.has_fair_verdict(criteria)
   claim is_judged_alike(a, b)
 
@@ -73,7 +95,7 @@ proof fn same_verdict(a: Visit, b: Visit, records: Network, criteria: Criteria) 
     same_faults(
       tried,
       b.tries[k],
-      records.facts(tried.attempt),
+      sparse.facts(tried.attempt),
       records.facts(b.tries[k].attempt),
       records.error_codes,
       criteria,

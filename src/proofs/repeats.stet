@@ -76,23 +76,25 @@ spec fn same_state(a: Facts, b: Facts, instant: Int) -> Bool {
     and a.all_allow(instant) == b.all_allow(instant)
 }
 
-// All that a fault or its cause is decided by.
+// All that a fault or its cause is decided by, apart from the shares.
 spec fn same_totals(a: Facts, b: Facts, criteria: Criteria) -> Bool {
   a.delivered() == b.delivered()
     and a.at_rated() == b.at_rated()
     and a.on_offer() == b.on_offer()
     and a.at_car_limit() == b.at_car_limit()
     and a.at_felt_limits(criteria) == b.at_felt_limits(criteria)
-    and a.shown_demand(criteria) == b.shown_demand(criteria)
     and a.wait() == b.wait()
     and a.wait_with_grid_on() == b.wait_with_grid_on()
     and blame.ends_with_grid_off(a) == blame.ends_with_grid_off(b)
     and blame.is_grid_off_throughout(a) == blame.is_grid_off_throughout(b)
 }
 
-proof fn totals_agree(a: Facts, b: Facts, criteria: Criteria) {
+proof fn instants_agree(a: Facts, b: Facts, criteria: Criteria) {
   require are_twins(a, b)
-  claim same_totals(a, b, criteria)
+  claim every instant in a.began()..a.ended() + 1 { same_state(a, b, instant) }
+  claim every instant in a.began()..a.ended() {
+    a.felt_limits_allow(instant, criteria) == b.felt_limits_allow(instant, criteria)
+  }
 
   prove every instant in a.began()..a.ended() + 1 { agree_at(a, b, instant) } by {
     same_instant(a, b, instant)
@@ -103,20 +105,125 @@ proof fn totals_agree(a: Facts, b: Facts, criteria: Criteria) {
     same_phase(a, b, instant)
   }
 
+  prove every instant in a.began()..a.ended() {
+    a.feels_grid(instant, criteria) == b.feels_grid(instant, criteria)
+  }
+
+  prove every since: Moment? { a.is_felt(since, criteria) == b.is_felt(since, criteria) }
+}
+
+proof fn totals_agree(a: Facts, b: Facts, criteria: Criteria) {
+  require are_twins(a, b)
+  claim same_totals(a, b, criteria)
+
+  instants_agree(a, b, criteria)
   prove a.delivered() == b.delivered()
   prove a.at_rated() == b.at_rated()
   prove a.on_offer() == b.on_offer()
   prove a.at_car_limit() == b.at_car_limit()
   prove a.wait() == b.wait()
   prove a.wait_with_grid_on() == b.wait_with_grid_on()
-  prove every instant in a.began()..a.ended() {
-    a.feels_grid(instant, criteria) == b.feels_grid(instant, criteria)
+  prove a.at_felt_limits(criteria) == b.at_felt_limits(criteria)
+  prove blame.is_grid_off_throughout(a) == blame.is_grid_off_throughout(b)
+}
+
+spec fn are_divided_alike(a: Site, b: Site) -> Bool {
+  identical(a.budgets, b.budgets)
+    and every instant: Int { identical(a.division(instant), b.division(instant)) }
+}
+
+proof fn same_car(a: Facts, b: Facts, instant: Int) {
+  require are_twins(a, b)
+  claim a.wanted(instant) == b.wanted(instant) and identical(a.car(instant), b.car(instant))
+
+  same_instant(a, b, instant)
+}
+
+proof fn same_cars(sparse: [Attempt], full: [Attempt], records: Network, site: Text, instant: Int) {
+  require sparse.size == full.size
+    and every i, attempt in sparse { omits_repeats(attempt, full[i]) }
+  claim identical(
+    cars_among(records.facts_at(site, sparse), instant),
+    cars_among(records.facts_at(site, full), instant),
+  )
+
+  if sparse.size > 0 {
+    spec last = sparse.size - 1
+    same_cars(sparse[..last], full[..last], records, site, instant)
+    same_car(records.own_facts(sparse[last]), records.own_facts(full[last]), instant)
+    network.one_more_car(sparse, records, site, instant)
+    network.one_more_car(full, records, site, instant)
+  }
+}
+
+proof fn same_share(a: Facts, b: Facts, instant: Int) {
+  require are_twins(a, b) and are_divided_alike(a.site, b.site)
+  claim a.held_share(instant) == b.held_share(instant)
+    and a.held_since(instant) == b.held_since(instant)
+  claim every holder: Holder {
+    a.is_held_by(holder, instant) == b.is_held_by(holder, instant)
   }
 
-  prove every since: Moment? { a.is_felt(since, criteria) == b.is_felt(since, criteria) }
-  prove a.at_felt_limits(criteria) == b.at_felt_limits(criteria)
+  decreases max(instant - a.began(), 0)
+
+  same_car(a, b, instant)
+  prove a.share(instant) == b.share(instant)
+  if instant > a.began() { same_share(a, b, instant - 1) }
+}
+
+spec fn same_shared_totals(a: Facts, b: Facts, criteria: Criteria) -> Bool {
+  a.at_felt_shares(criteria) == b.at_felt_shares(criteria)
+    and a.shown_demand(criteria) == b.shown_demand(criteria)
+    and blame.shared_power(a, criteria) == blame.shared_power(b, criteria)
+}
+
+proof fn shared_totals_agree(a: Facts, b: Facts, criteria: Criteria) {
+  require are_twins(a, b) and are_divided_alike(a.site, b.site)
+  claim same_shared_totals(a, b, criteria)
+
+  instants_agree(a, b, criteria)
+  prove every instant in a.began()..a.ended() {
+    a.held_share(instant) == b.held_share(instant)
+      and a.held_since(instant) == b.held_since(instant)
+      and every holder: Holder {
+        a.is_held_by(holder, instant) == b.is_held_by(holder, instant)
+      }
+  } by {
+    same_share(a, b, instant)
+  }
+
+  prove every instant in a.began()..a.ended() {
+    a.feels_share(instant, criteria) == b.feels_share(instant, criteria)
+  }
+
+  prove every since: Int? {
+    a.is_share_felt(since, criteria) == b.is_share_felt(since, criteria)
+  }
+
+  prove every instant in a.began()..a.ended() {
+    a.felt_shares_allow(instant, criteria) == b.felt_shares_allow(instant, criteria)
+  }
+
+  prove a.at_felt_shares(criteria) == b.at_felt_shares(criteria)
   prove a.shown_demand(criteria) == b.shown_demand(criteria)
-  prove blame.is_grid_off_throughout(a) == blame.is_grid_off_throughout(b)
+  prove every holder: Holder {
+    a.time_held(holder, criteria) == b.time_held(holder, criteria)
+  }
+
+  same_holder(a, b, criteria)
+}
+
+proof fn same_holder(a: Facts, b: Facts, criteria: Criteria) {
+  require identical(a.site.budgets, b.site.budgets)
+  require every holder: Holder {
+    a.time_held(holder, criteria) == b.time_held(holder, criteria)
+  }
+
+  claim blame.shared_power(a, criteria) == blame.shared_power(b, criteria)
+
+  prove every holder: Holder {
+    blame.held_longest(holder, a, criteria) == blame.held_longest(holder, b, criteria)
+  }
 }
 
 proof fn same_cause(
@@ -128,12 +235,25 @@ proof fn same_cause(
   known: Map<Text, ErrorCode>,
   criteria: Criteria,
 ) {
-  require same_totals(a, b, criteria) and identical(a.attempt.error_codes, b.attempt.error_codes)
+  require same_totals(a, b, criteria) and same_shared_totals(a, b, criteria)
+  require identical(a.attempt.error_codes, b.attempt.error_codes)
   require blame.is_cause(x, problem, a, known, criteria)
     and blame.is_cause(y, problem, b, known, criteria)
   claim x == y
 
   prove blame.limit_behind(problem, a, criteria) == blame.limit_behind(problem, b, criteria)
+}
+
+// The two may be at sites with different budgets.
+pub proof fn same_problems(a: Facts, b: Facts, criteria: Criteria) {
+  require are_twins(a, b)
+  claim a.problems(criteria) == b.problems(criteria)
+  claim a.is_slowed_by_car(criteria) == b.is_slowed_by_car(criteria)
+
+  totals_agree(a, b, criteria)
+  prove every problem: Problem {
+    a.has_problem(problem, criteria) == b.has_problem(problem, criteria)
+  }
 }
 
 proof fn same_faults(
@@ -144,15 +264,13 @@ proof fn same_faults(
   known: Map<Text, ErrorCode>,
   criteria: Criteria,
 ) {
-  require are_twins(a, b) and x.follows(a, known, criteria) and y.follows(b, known, criteria)
+  require are_twins(a, b) and are_divided_alike(a.site, b.site)
+  require x.follows(a, known, criteria) and y.follows(b, known, criteria)
   claim x.faults == y.faults and x.is_car_limited == y.is_car_limited
 
   totals_agree(a, b, criteria)
-  prove every problem: Problem {
-    a.has_problem(problem, criteria) == b.has_problem(problem, criteria)
-  }
-
-  prove a.problems(criteria) == b.problems(criteria)
+  shared_totals_agree(a, b, criteria)
+  same_problems(a, b, criteria)
   prove x.faults.size == y.faults.size
   prove every i, fault in x.faults { fault == y.faults[i] } by {
     prove fault.problem == a.problems(criteria)[i]

@@ -126,3 +126,50 @@ proof fn every_try_failed(records: Network, criteria: Criteria, visit: Visit) {
     }
   }
 }
+
+proof fn shares_add_up(
+  records: Network,
+  attempts: [Attempt],
+  site: Text,
+  row: Budget,
+  instant: Int,
+) {
+  spec rule = records.site_facts(site).division(instant)
+  claim attempts.sum(attempt => {
+    is_under_row = attempt.connector.site == site and is_under(attempt.connector.name, row)
+    if is_under_row { records.facts(attempt).share(instant) } else { 0 }
+  })
+    == facts.cars_among(records.facts_at(site, attempts), instant)
+      .sum(car => if is_under(car.connector, row) { rule.share(car) } else { 0 })
+
+  if attempts.size > 0 {
+    spec last = attempts[attempts.size - 1]
+    shares_add_up(records, attempts[..attempts.size - 1], site, row, instant)
+    network.one_more_car(attempts, records, site, instant)
+    prove identical(records.facts(last).car(instant), records.own_facts(last).car(instant))
+  }
+}
+
+proof fn only_causes_differ(
+  a: Visit,
+  b: Visit,
+  ours: Network,
+  theirs: Network,
+  criteria: Criteria,
+) {
+  require identical(theirs, Network { ..ours, budgets: theirs.budgets })
+  require identical(a.attempts(), b.attempts())
+  require ours.judges_by_records(a, criteria) and theirs.judges_by_records(b, criteria)
+  require (a.verdict is :failed(_)) == not visits.is_charged(a.attempts(), criteria)
+  require (b.verdict is :failed(_)) == not visits.is_charged(b.attempts(), criteria)
+  claim differ_only_in_causes(a, b)
+
+  prove a.tries.size == b.tries.size
+  prove every i, tried in a.tries { have_same_problems(tried, b.tries[i]) } by {
+    prove identical(tried.attempt, a.attempts()[i])
+      and identical(b.tries[i].attempt, b.attempts()[i])
+    repeats.same_problems(ours.facts(tried.attempt), theirs.facts(tried.attempt), criteria)
+  }
+
+  prove every i, tried in a.tries { tried.faults.size == b.tries[i].faults.size }
+}

@@ -230,3 +230,26 @@ proof fn stays_right(
     }
   }
 }
+
+// The ceilings show whether an attempt's share is held, at what power, and by which budgets.
+pub proof fn shows_share(supply: Supply, facts: Facts, instant: Int) {
+  spec ceilings = supply.ceilings_in_force(instant)
+  spec connector = facts.attempt.connector.name
+  spec lowest = ceilings.first_where(ceiling => is_under(connector, ceiling.row))?.kw.units
+
+  require supply.divides(facts.site)
+
+  claim facts.held_share(instant)
+    == if lowest is some(watts) and watts < facts.wanted(instant) { lowest } else { none }
+  claim every holder: Holder {
+    facts.is_held_by(holder, instant) == any ceiling in ceilings {
+      holder_of(ceiling.row) == holder
+        and is_under(connector, ceiling.row)
+        and facts.held_share(instant) == ceiling.kw.units
+    }
+  }
+
+  prove facts.site.division(instant).has_ceilings(ceilings)
+  division.limit_is_lowest(facts.site.division(instant), facts.car(instant), facts.wanted(instant))
+  prove facts.share(instant) == min(facts.wanted(instant), lowest else facts.wanted(instant))
+}

@@ -4,10 +4,10 @@ part of timeline
 // Nothing changes between one start and the next.
 proof fn stays_steady(facts: Facts, starts: [Moment], stretch: Stretch, index: Int, instant: Int) {
   require are_starts(starts, facts.attempt, facts.schedule)
-  require 0 <= index < starts.size and stretch.shows(facts, starts[index].micros())
+  require 0 <= index < starts.size and stretch.shows_limits(facts, starts[index].micros())
   require starts[index].micros() <= instant <= facts.ended()
   require index + 1 == starts.size or instant < starts[index + 1].micros()
-  claim stretch.shows(facts, instant)
+  claim stretch.shows_limits(facts, instant)
   decreases instant - starts[index].micros()
 
   if instant > starts[index].micros() {

@@ -1,0 +1,63 @@
+// Why the wants that are gathered for a site are those of all of its attempts.
+part of network
+
+spec fn Network.are_wants(self, wants: [Want], site: Text, attempts: [Attempt]) -> Bool {
+  every instant: Int {
+    cars_at(wants, instant) == cars_among(@facts_at(site, attempts), instant)
+  }
+}
+
+proof fn others_want_nothing(records: Network, index: Int) {
+  require 0 <= index < records.attempts.size
+  claim every site: Text {
+    if site != records.attempts[index].connector.site {
+      identical(
+        records.facts_at(site, records.attempts[..index + 1]),
+        records.facts_at(site, records.attempts[..index]),
+      )
+    }
+  }
+}
+
+proof fn wants_are_added(records: Network, wants: [Want], added: [Want], index: Int) {
+  require 0 <= index < records.attempts.size
+
+  spec attempt = records.attempts[index]
+  spec site = attempt.connector.site
+
+  require records.are_wants(wants, site, records.attempts[..index])
+  require every instant: Int {
+    cars_at(added, instant) == cars_among([records.own_facts(attempt)], instant)
+  }
+
+  claim records.are_wants(wants + added, site, records.attempts[..index + 1])
+
+  spec earlier = records.facts_at(site, records.attempts[..index])
+  prove identical(
+    records.facts_at(site, records.attempts[..index + 1]),
+    earlier + [records.own_facts(attempt)],
+  )
+  prove every instant: Int {
+    cars_at(wants + added, instant) == cars_at(wants, instant) + cars_at(added, instant)
+  }
+
+  prove every instant: Int {
+    cars_among(earlier + [records.own_facts(attempt)], instant)
+      == cars_among(earlier, instant) + cars_among([records.own_facts(attempt)], instant)
+  }
+}
+
+pub proof fn one_more_car(attempts: [Attempt], records: Network, site: Text, instant: Int) {
+  require attempts.size > 0
+
+  spec last = records.own_facts(attempts[attempts.size - 1])
+  claim identical(
+    cars_among(records.facts_at(site, attempts), instant),
+    cars_among(records.facts_at(site, attempts[..attempts.size - 1]), instant)
+      + if last.attempt.connector.site == site and last.wanted(instant) > 0 {
+        [last.car(instant)]
+      } else {
+        []
+      },
+  )
+}
