@@ -38,8 +38,11 @@ pub fn divide(cars: [Car], rows: [read Budget]) -> List<Ceiling> {
   var crowded = branches(cars, rows)
   spec var steps = 0
   loop {
+    // The limits and the ceilings are those that the rule gives after this many steps of a watt.
     invariant 0 <= steps <= 10_000_001 and are_limits(limits, rule, steps)
     invariant are_ceilings_below(ceilings, rule, steps)
+
+    // Only the crowded rows can still run out of room.
     invariant are_crowded(crowded, rule, steps)
 
     // Cars that have stopped leave more room for the others, so a row with room for all stays so.
@@ -55,9 +58,7 @@ pub fn divide(cars: [Car], rows: [read Budget]) -> List<Ceiling> {
     proof lowest_runs_out(crowded, rule, steps, level.units)
     spec (old_limits, old_ceilings) = (limits, ceilings)
     stop_cars(edit limits, crowded, level)
-    for index, branch in crowded {
-      invariant are_added(old_ceilings, ceilings, crowded[..index], level)
-
+    for branch in crowded {
       if branch.full_at == level { ceilings.push(Ceiling { row: branch.row, kw: level }) }
     }
 
@@ -83,16 +84,9 @@ fn branches(cars: [Car], rows: [read Budget]) -> List<Branch> {
     }
   }
 
-  prove every car in 0..cars.size { by_connector.has(cars[car].connector) }
   rows.map(row => {
-    Branch {
-      row,
-      cars: if row.connectors.is_empty() {
-        everyone
-      } else {
-        look_up(row.connectors, by_connector)
-      },
-    }
+    under = if row.connectors.is_empty() { everyone } else { look_up(row.connectors, by_connector) }
+    Branch { row, cars: under }
   })
 }
 
@@ -171,9 +165,7 @@ fn full_at(max_kw: Power, cars: [Int], limits: [Power]) -> Power? {
 fn stop_cars(edit limits: List<Power>, crowded: [Branch], level: Power) {
   claim are_stopped(old limits, limits, crowded, level)
 
-  for index, branch in crowded {
-    invariant are_stopped(old limits, limits, crowded[..index], level)
-
+  for branch in crowded {
     if branch.full_at == level { lower(edit limits, branch.cars, level) }
   }
 }

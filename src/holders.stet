@@ -33,7 +33,6 @@ pub fn longest(
   }
 
   micros = times_held(charging, connector, supply, min_speed)
-
   micros.entry_list().min_by(held => (-held.value, held.key.party is :site, held.key.name[..]))?.key
 }
 

@@ -148,7 +148,6 @@ pub proof fn budgets_change_only_causes(
   if network.visits(criteria) returns these {
     if other.visits(criteria) returns those {
       prove every i, visit in these { differ_only_in_causes(visit, those[i]) } by {
-        prove identical(visit.attempts(), those[i].attempts())
         only_causes_differ(visit, those[i], network, other, criteria)
       }
     }

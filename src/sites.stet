@@ -37,9 +37,6 @@ pub fn report(names: [Text], visits: [Visit], criteria: Criteria) -> List<SiteRe
   var summaries = List<SiteReport>()
   for site, its_visits in by_site {
     invariant every summary in summaries { counts_losses_once(summary, visits) }
-    invariant every summary in summaries {
-      sums_up(summary, visits_to(summary.site, visits), criteria)
-    }
 
     invariant every summary in summaries {
       by_site.has(summary.site) and not _rest.has(summary.site)

@@ -58,14 +58,6 @@ pub fn Supply.unshared() -> Supply {
     if site.budgets.size == 0 { result.divides(site) }
   }
 
-  prove every site: Site {
-    every instant: Int {
-      if site.budgets.size == 0 { site.division(instant).has_ceilings([]) }
-    }
-  } by {
-    division.nobody_runs_out(site.division(instant))
-  }
-
   Supply { changes: [] }
 }
 
@@ -83,11 +75,11 @@ pub fn Supply.new(wants: [Want], rows: [Budget]) -> Supply {
   moments = edges(wants, rows)
   proof starts_empty(wants, rows, moments)
   for index, at in moments {
-    invariant lists_cars(cars.spans, wants) and lists_rows(in_force.spans, rows)
     invariant if index < moments.size {
       cars.is_before(moments[index]) and in_force.is_before(moments[index])
     }
 
+    // The changes so far give the right ceilings at every instant before this edge.
     invariant is_right_before(changes, wants, rows, moments, index)
 
     // Rows are left alone while the site is empty, since there may be very many.

@@ -134,7 +134,6 @@ pub fn Timeline.new(
       grid_since: schedule.last_change_by(start),
     }
 
-    prove stretch.shows_limits(facts, start.micros())
     if budgets.lowest_over(supply.ceilings_at(start), attempt.connector.name) is some(ceiling)
         and ceiling < wanted(stretch, attempt.connector.rated_kw) {
       stretch.held_share = ceiling

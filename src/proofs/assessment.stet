@@ -150,19 +150,6 @@ proof fn felt_shares_add_up(timeline: Timeline, criteria: Criteria) {
   spec first = timeline.waiting().size
   felt_alike(timeline, criteria)
   shares_felt_alike(timeline, criteria)
-  prove every stretch in timeline.stretches {
-    every instant in facts.began()..facts.ended() {
-      if stretch.shows(facts, instant) {
-        speed.felt_shares_allow(stretch, charging, rated, share).units
-          == facts.felt_shares_allow(instant, criteria)
-      }
-    }
-  } by {
-    prove stretch.held_share?.units == facts.held_share(instant)
-      and stretch.held_since?.micros() == facts.held_since(instant)
-    prove speed.felt_limits_allow(stretch, charging, rated, share).units
-      == facts.felt_limits_allow(instant, criteria)
-  }
 
   adds_up(
     timeline,
@@ -192,7 +179,6 @@ proof fn small_charges_are_owned(
   require found.map(fault => fault.problem) == facts.problems(criteria)
   claim owns_small_charges(found, facts, criteria)
 
-  blame.some_budget_is_named(facts, criteria)
   prove every fault in found {
     facts.has_problem(fault.problem, criteria)
       and blame.is_cause(fault.cause, fault.problem, facts, known, criteria)

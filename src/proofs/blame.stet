@@ -65,9 +65,6 @@ pub proof fn longest_is_named(holder: Holder, facts: Facts, criteria: Criteria) 
   claim shared_power(facts, criteria) == :shared_power(holder)
 
   only_rows_hold(holder, facts, criteria)
-  prove every other: Holder {
-    if held_longest(other, facts, criteria) { other == holder }
-  }
 }
 
 // Whenever the felt shares allow less than the other limits do, there's a budget to name.

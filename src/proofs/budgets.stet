@@ -90,8 +90,6 @@ proof fn carries_the_load(branch: Branch, limits: [Power], rule: Division, steps
   prove every car in branch.cars { under.has(car) } by { prove all[car] == car }
   same_members_sorted(branch.cars, under, (a, b) => a < b)
   prove branch.cars == under
-  prove carried(under, limits, level)
-    == all.sum(car => if branch.cars.has(car) { min(watts_of(limits, car), level) } else { 0 })
 }
 
 proof fn crowds_are_kept(
@@ -115,20 +113,10 @@ proof fn crowds_are_kept(
 
   claim are_crowded(crowded, rule, steps) and know_their_levels(crowded, rule, steps)
 
-  prove every branch in crowded { rule.rows.has(branch.row) and branch.lists(rule.cars) }
   prove every was in before {
     carried(was.cars, limits, 10_000_000) == rule.load(was.row, steps, 10_000_000)
   } by {
     carries_the_load(was, limits, rule, steps, 10_000_000)
-  }
-
-  prove every branch in crowded {
-    rule.load(branch.row, steps, branch.level())
-      <= branch.row.max_kw.units
-      < rule.load(branch.row, steps, branch.level() + 1)
-  } by {
-    carries_the_load(branch, limits, rule, steps, branch.level())
-    carries_the_load(branch, limits, rule, steps, branch.level() + 1)
   }
 }
 
@@ -173,20 +161,6 @@ proof fn lowest_runs_out(crowded: [Branch], rule: Division, steps: Int, level: I
 
   prove every branch in crowded { steps <= branch.level() } by {
     division.steps_fit(rule, branch.row, steps)
-    if branch.level() < steps {
-      division.load_grows(rule, branch.row, steps, branch.level() + 1, steps)
-    }
-  }
-
-  prove every branch in crowded {
-    rule.load(branch.row, steps, level) <= branch.row.max_kw.units
-      and (rule.load(branch.row, steps, level + 1) > branch.row.max_kw.units)
-        == (branch.level() == level)
-  } by {
-    division.load_grows(rule, branch.row, steps, level, branch.level())
-    if level < branch.level() {
-      division.load_grows(rule, branch.row, steps, level + 1, branch.level())
-    }
   }
 
   prove every row in rule.rows {
@@ -196,15 +170,11 @@ proof fn lowest_runs_out(crowded: [Branch], rule: Division, steps: Int, level: I
         and rule.load(row, level + 1, 10_000_000) <= row.max_kw.units
     }
   } by {
-    division.room_stays(rule, row, steps, steps, level)
     division.room_stays(rule, row, steps, level, level + 1)
     division.room_stays(rule, row, steps, level + 1, 10_000_000)
   }
 
   division.room_lasts(rule, steps, level)
-  prove every branch in crowded {
-    rule.load(branch.row, level, level + 1) == rule.load(branch.row, steps, level + 1)
-  }
 }
 
 spec fn are_stopped(before: [Power], after: [Power], crowded: [Branch], level: Power) -> Bool {
@@ -241,14 +211,6 @@ proof fn limits_follow(
     and are_next(crowded, rule, steps, level.units)
   require are_limits(before, rule, steps) and are_stopped(before, after, crowded, level)
   claim are_limits(after, rule, level.units + 1)
-
-  prove every branch in crowded { rule.rows.has(branch.row) and branch.lists(rule.cars) }
-  prove every i, car in rule.cars {
-    (any branch in crowded { branch.full_at == level and branch.cars.has(i) })
-      == any row in rule.rows {
-        is_under(car.connector, row) and rule.runs_out(row, level.units)
-      }
-  }
 }
 
 proof fn ceilings_follow(
@@ -264,7 +226,4 @@ proof fn ceilings_follow(
     and are_next(crowded, rule, steps, level.units)
   require are_ceilings_below(before, rule, steps) and are_added(before, after, crowded, level)
   claim are_ceilings_below(after, rule, level.units + 1)
-
-  prove every branch in crowded { rule.rows.has(branch.row) }
-  prove every ceiling in before { ceiling.kw.units < steps and after.has(ceiling) }
 }

@@ -27,14 +27,10 @@ pub proof fn steps_fit(division: Division, row: Budget, steps: Int) {
   claim division.load(row, steps, steps) <= row.max_kw.units
   decreases steps
 
-  if steps == 0 {
-    prove division.load(row, 0, 0) <= 0
-  } else {
+  if steps > 0 {
     steps_fit(division, row, steps - 1)
     if division.runs_out(row, steps - 1) {
       prove division.load(row, steps, steps) <= division.load(row, steps - 1, steps - 1)
-    } else {
-      prove division.load(row, steps, steps) <= division.load(row, steps - 1, steps)
     }
   }
 }
@@ -55,18 +51,7 @@ pub proof fn room_lasts(division: Division, steps: Int, level: Int) {
 
   decreases level - steps
 
-  if level > steps {
-    prove every row in division.rows {
-      division.load(row, steps, level - 1) <= row.max_kw.units
-    } by {
-      load_grows(division, row, steps, level - 1, level)
-    }
-
-    room_lasts(division, steps, level - 1)
-    prove every row in division.rows { not division.runs_out(row, level - 1) } by {
-      prove division.load(row, level - 1, level) == division.load(row, steps, level)
-    }
-  }
+  if level > steps { room_lasts(division, steps, level - 1) }
 }
 
 // Limits only fall, so a row that has room for all that its cars can still get always will.
@@ -80,8 +65,6 @@ pub proof fn room_stays(division: Division, row: Budget, steps: Int, later: Int,
     limit_is_lowest(division, car, steps)
     limit_is_lowest(division, car, later)
   }
-
-  prove division.load(row, later, level) <= division.load(row, steps, 10_000_000)
 }
 
 // A row runs out only if its cars could take more than it allows.
@@ -92,8 +75,6 @@ pub proof fn only_crowds_run_out(division: Division, row: Budget, level: Int) {
   prove every car in division.cars { division.limit(car, level) <= car.max_kw.units } by {
     limit_is_lowest(division, car, level)
   }
-
-  prove division.load(row, level, level + 1) <= division.wanted(row)
 }
 
 // The shares under a row never add up to more than it allows.

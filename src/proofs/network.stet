@@ -40,11 +40,6 @@ proof fn wants_are_added(records: Network, wants: [Want], added: [Want], index: 
   prove every instant: Int {
     cars_at(wants + added, instant) == cars_at(wants, instant) + cars_at(added, instant)
   }
-
-  prove every instant: Int {
-    cars_among(earlier + [records.own_facts(attempt)], instant)
-      == cars_among(earlier, instant) + cars_among([records.own_facts(attempt)], instant)
-  }
 }
 
 pub proof fn one_more_car(attempts: [Attempt], records: Network, site: Text, instant: Int) {

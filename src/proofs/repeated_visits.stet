@@ -61,7 +61,6 @@ proof fn same_sites(sparse: Network, full: Network) {
   claim every site: Text {
     are_divided_alike(sparse.site_facts(site), full.site_facts(site))
   } by {
-    prove identical(sparse.facts_at(site, sparse.attempts), full.facts_at(site, sparse.attempts))
     prove every instant: Int {
       identical(sparse.site_facts(site).division(instant), full.site_facts(site).division(instant))
     } by {

@@ -34,7 +34,6 @@ proof fn same_instant(a: Facts, b: Facts, instant: Int) {
   claim agree_at(a, b, instant)
 
   spec count = taken_by(a.attempt, instant)
-  level_is_last_taken(a, instant)
   level_is_last_taken(b, instant)
   same_last_level(a.attempt.readings, b.attempt.readings, count)
 }
@@ -100,13 +99,8 @@ proof fn instants_agree(a: Facts, b: Facts, criteria: Criteria) {
     same_instant(a, b, instant)
   }
 
-  prove agree(a, b)
   prove every instant in a.began()..a.ended() + 1 { same_state(a, b, instant) } by {
     same_phase(a, b, instant)
-  }
-
-  prove every instant in a.began()..a.ended() {
-    a.feels_grid(instant, criteria) == b.feels_grid(instant, criteria)
   }
 
   prove every since: Moment? { a.is_felt(since, criteria) == b.is_felt(since, criteria) }
@@ -156,21 +150,6 @@ proof fn same_cars(sparse: [Attempt], full: [Attempt], records: Network, site: T
   }
 }
 
-proof fn same_share(a: Facts, b: Facts, instant: Int) {
-  require are_twins(a, b) and are_divided_alike(a.site, b.site)
-  claim a.held_share(instant) == b.held_share(instant)
-    and a.held_since(instant) == b.held_since(instant)
-  claim every holder: Holder {
-    a.is_held_by(holder, instant) == b.is_held_by(holder, instant)
-  }
-
-  decreases max(instant - a.began(), 0)
-
-  same_car(a, b, instant)
-  prove a.share(instant) == b.share(instant)
-  if instant > a.began() { same_share(a, b, instant - 1) }
-}
-
 spec fn same_shared_totals(a: Facts, b: Facts, criteria: Criteria) -> Bool {
   a.at_felt_shares(criteria) == b.at_felt_shares(criteria)
     and a.shown_demand(criteria) == b.shown_demand(criteria)
@@ -188,8 +167,6 @@ proof fn shared_totals_agree(a: Facts, b: Facts, criteria: Criteria) {
       and every holder: Holder {
         a.is_held_by(holder, instant) == b.is_held_by(holder, instant)
       }
-  } by {
-    same_share(a, b, instant)
   }
 
   prove every instant in a.began()..a.ended() {
@@ -205,7 +182,6 @@ proof fn shared_totals_agree(a: Facts, b: Facts, criteria: Criteria) {
   }
 
   prove a.at_felt_shares(criteria) == b.at_felt_shares(criteria)
-  prove a.shown_demand(criteria) == b.shown_demand(criteria)
   prove every holder: Holder {
     a.time_held(holder, criteria) == b.time_held(holder, criteria)
   }
@@ -251,9 +227,6 @@ pub proof fn same_problems(a: Facts, b: Facts, criteria: Criteria) {
   claim a.is_slowed_by_car(criteria) == b.is_slowed_by_car(criteria)
 
   totals_agree(a, b, criteria)
-  prove every problem: Problem {
-    a.has_problem(problem, criteria) == b.has_problem(problem, criteria)
-  }
 }
 
 proof fn same_faults(
@@ -275,8 +248,6 @@ proof fn same_faults(
   prove every i, fault in x.faults { fault == y.faults[i] } by {
     prove fault.problem == a.problems(criteria)[i]
       and y.faults[i].problem == b.problems(criteria)[i]
-    prove assessment.is_justified(fault, a, known, criteria)
-      and assessment.is_justified(y.faults[i], b, known, criteria)
     same_cause(fault.cause, y.faults[i].cause, fault.problem, a, b, known, criteria)
   }
 }

@@ -164,12 +164,9 @@ proof fn only_causes_differ(
   require (b.verdict is :failed(_)) == not visits.is_charged(b.attempts(), criteria)
   claim differ_only_in_causes(a, b)
 
-  prove a.tries.size == b.tries.size
   prove every i, tried in a.tries { have_same_problems(tried, b.tries[i]) } by {
     prove identical(tried.attempt, a.attempts()[i])
       and identical(b.tries[i].attempt, b.attempts()[i])
     repeats.same_problems(ours.facts(tried.attempt), theirs.facts(tried.attempt), criteria)
   }
-
-  prove every i, tried in a.tries { tried.faults.size == b.tries[i].faults.size }
 }

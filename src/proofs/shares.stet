@@ -23,11 +23,7 @@ proof fn share_stays_steady(
     share_stays_steady(facts, divided, starts, stretch, index, instant - 1)
     stays_steady(facts, starts, stretch, index, instant - 1)
     stays_steady(facts, starts, stretch, index, instant)
-    prove every start in starts { start.micros() != instant }
-    prove not divided.changes_at(instant)
-    prove facts.wanted(instant) == facts.wanted(instant - 1)
     same_share(facts, divided, instant - 1, instant)
-    prove facts.held_since(instant) == facts.held_since(instant - 1)
   }
 }
 
@@ -76,12 +72,9 @@ proof fn share_carries(
   claim stretch.shows_share(facts, start)
 
   supply.shows_share(divided, facts, start)
-  prove stretch.held_share?.units == facts.held_share(start)
   if previous is some(last) {
     share_stays_steady(facts, divided, starts, last, index - 1, start - 1)
   }
-
-  prove stretch.held_since?.micros() == facts.held_since(start)
 }
 
 // The wants are the attempt's before `end`, and there are none after it.
@@ -105,8 +98,6 @@ proof fn stretch_is_wanted(timeline: Timeline, index: Int) {
     timeline.facts.wanted(instant)
       == wanted(stretch, timeline.facts.attempt.connector.rated_kw).units
   }
-
-  shows_its_start(timeline, index)
 }
 
 proof fn want_is_added(
@@ -128,19 +119,4 @@ proof fn want_is_added(
       and after == before[..before.size - 1] + [Want { ..last, until }])
 
   claim are_wants_until(after, facts, until.micros())
-
-  prove every instant: Int {
-    cars_at(after, instant)
-      == cars_at(before, instant)
-        + if from.micros() <= instant < until.micros() { [car] } else { [] }
-  } by {
-    cars_join(after[..after.size - 1], after[after.size - 1], instant)
-    if before.last() is some(last) { cars_join(before[..before.size - 1], last, instant) }
-  }
-}
-
-proof fn cars_join(wants: [Want], last: Want, instant: Int) {
-  claim cars_at(wants + [last], instant)
-    == cars_at(wants, instant)
-      + if last.from.micros() <= instant < last.until.micros() { [last.car] } else { [] }
 }

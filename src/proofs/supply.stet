@@ -54,14 +54,8 @@ proof fn open_spans_follow<T: Copy>(
   claim identical(open, spans.filter(span => is_within(now, span.from, span.until)))
 
   ended_stay_ended(spans[..had_begun], was, now)
-  filter_join(spans[..had_begun], spans[had_begun..begun], span => is_within(now, none, span.until))
   filter_join(spans[..begun], spans[begun..], span => is_within(now, span.from, span.until))
   filter_none(spans[begun..], span => is_within(now, span.from, span.until))
-  filter_same(
-    spans[..begun],
-    span => is_within(now, none, span.until),
-    span => is_within(now, span.from, span.until),
-  )
 }
 
 proof fn ended_stay_ended<T: Copy>(spans: [Span<T>], was: Int, now: Int) {
@@ -77,13 +71,6 @@ proof fn ended_stay_ended<T: Copy>(spans: [Span<T>], was: Int, now: Int) {
 proof fn same_items<T: Copy>(a: [Span<T>], b: [Span<T>], instant: Int) {
   require is_permutation(a, b)
   claim is_permutation(items_at(a, instant), items_at(b, instant))
-
-  permutation_filter(a, b, span => is_within(instant, span.from, span.until))
-  permutation_map(
-    a.filter(span => is_within(instant, span.from, span.until)),
-    b.filter(span => is_within(instant, span.from, span.until)),
-    span => span.item,
-  )
 }
 
 proof fn spans_of_wants(wants: [Want], instant: Int) {
@@ -162,15 +149,6 @@ spec fn is_right_before(
 proof fn starts_empty(wants: [Want], rows: [Budget], moments: [Moment]) {
   require are_edges(moments, wants, rows)
   claim is_right_before([], wants, rows, moments, 0)
-
-  prove every instant: Int {
-    if is_within(instant, none, moments.get(0)) {
-      division_at(wants, rows, instant).has_ceilings([])
-    }
-  } by {
-    filter_none(wants, want => want.from.micros() <= instant < want.until.micros())
-    division.nobody_runs_out(division_at(wants, rows, instant))
-  }
 }
 
 proof fn steady_between_edges(
@@ -188,7 +166,6 @@ proof fn steady_between_edges(
   )
 
   spec edge = moments[index].micros()
-  prove every moment in moments { (moment.micros() <= instant) == (moment.micros() <= edge) }
   filter_same(
     wants,
     want => want.from.micros() <= instant < want.until.micros(),
@@ -222,11 +199,8 @@ proof fn stays_right(
       division_at(wants, rows, instant).has_ceilings(ceilings_among(after, instant))
     }
   } by {
-    if instant < moments[index].micros() {
-      prove ceilings_among(after, instant) == ceilings_among(before, instant)
-    } else {
+    if instant >= moments[index].micros() {
       steady_between_edges(wants, rows, moments, index, instant)
-      prove ceilings_among(after, instant) == ceilings
     }
   }
 }
@@ -251,5 +225,4 @@ pub proof fn shows_share(supply: Supply, facts: Facts, instant: Int) {
 
   prove facts.site.division(instant).has_ceilings(ceilings)
   division.limit_is_lowest(facts.site.division(instant), facts.car(instant), facts.wanted(instant))
-  prove facts.share(instant) == min(facts.wanted(instant), lowest else facts.wanted(instant))
 }
