@@ -104,6 +104,16 @@ test "a charger that falls far short of a share that was enough loses its own vi
   expect faults_of(asking(0.5), [row("Pole", 100)]) == "slow: {low}; too_little: {low}"
 }
 
+// A reading above the connector's power makes the shown demand enough, though full power wasn't.
+test "a small charge isn't low output if its slowness is put down to a share" {
+  readings: List<Reading> = [
+    Reading { at: at(0s), kw: 1000 },
+    Reading { at: at(1s), kw: 0, requested_kw: 100 },
+  ]
+  expect faults_of(Attempt { ..asking(0, 17s), readings }, [row("Pole", 100)])
+    == "slow: shared power (Pole); too_little: no known cause"
+}
+
 test "a restriction that accounts for a fault comes before the shares" {
   limit = Restriction { from: at(0m), until: at(1h), max_kw: 6 }
   expect faults_of(asking(5, 1m), [row("Pole", 10)], [limit])
