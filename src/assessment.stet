@@ -230,7 +230,16 @@ fn Evidence.limit_behind_small_charge(self) -> Cause? {
 fn Evidence.is_slowed_by_shares(self) -> Bool {
   claim result == @timeline.facts.is_slowed_by_shares(@criteria)
 
-  @pace is :slow and 100 * @attempt.energy() >= @criteria.min_speed_percent * @at_felt_shares()
+  if @pace is not :slow { return false }
+
+  // This spares the sums for a car that was never held, as at any site without budgets.
+  if @timeline.stretches.all(stretch => stretch.held_share is none) {
+    proof felt_limits_add_up(@timeline, @criteria)
+    proof felt_shares_add_up(@timeline, @criteria)
+    return false
+  }
+
+  100 * @attempt.energy() >= @criteria.min_speed_percent * @at_felt_shares()
 }
 
 fn Evidence.at_felt_shares(self) -> Energy {
