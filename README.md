@@ -8,6 +8,7 @@ connectors and causes behind its lost visits.
     tmp/main example                                          # grades and lost visits
     tmp/main example --visits                                 # each visit, with its attempts
     tmp/main example --criteria example/criteria.json --json  # one JSON object on each line
+    tmp/main example --budgets FILE                           # with supplies that plugs share
 
 The first report begins:
 
@@ -17,7 +18,8 @@ The first report begins:
     Zwolle Noord     -      no visits            0         0       0                 0
 
 Breda scores 70 if none of its unexplained faults is its own, and 50 if they all are. The exit code
-is 1 for bad records or criteria, 2 for a wrong option or an unreadable file, and 3 for lost output.
+is 1 for bad records, budgets or criteria, 2 for a wrong option or an unreadable file, and 3 for
+lost output.
 
 ## The records
 The folder has six CSV files, as [example/](example) does. Each needs its whole header, but may have
@@ -67,13 +69,44 @@ criterion, or else the site's low output. Anything else is unexplained. A restri
 account for a slow or small charge if the car charged straight through it at a good speed.
 
 Low output goes by a charge's *shown demand*. Where a request is reported, that's the energy that
-the connector, the car's limit and the restrictions that it felt allowed. Where the request is
-blank, it's just the energy that was delivered. Slow charging is low output if the energy delivered
-is under `min_speed_percent` of the shown demand. A charge that delivered too little is low output
-if that holds, its shown demand is at least `min_kwh`, and it was also slow through the site's
-fault, by a code or by low output. Low output explains no failed start or broken-off charge.
+the connector, the car's limit, and the restrictions and shares that it felt allowed. Where the
+request is blank, it's just the energy that was delivered. Slow charging is low output if the energy
+delivered is under `min_speed_percent` of the shown demand. A charge that delivered too little is
+low output if that holds, its shown demand is at least `min_kwh`, and it was also slow through the
+site's fault, by a code or by low output. Low output explains no failed start or broken-off charge.
+
+## Shared power
+`--budgets FILE` names one more table, of the supplies that connectors share:
+
+    budget,site,connectors,from,until,max_kw,party
+    Pole A,Utrecht Lombok,1|2,,,11,site
+    Peak,Utrecht Lombok,,2027-01-04T16:00:00+01:00,2027-01-04T21:00:00+01:00,6,grid
+
+A row is the most that its connectors, or all of the site's if that cell is blank, may deliver
+together, from `from` until just before `until`. A blank time leaves that end open. `max_kw` is more
+than 0. The party is `site` or `grid`, and is the same in all of a budget's rows at one site. Rows
+may overlap, and each applies by itself.
+
+At each moment, the attempts that are taking or asking for power have *shares*, which rise together
+from 0, a watt at a time. Each stops at what its connector, its car's limit and the restrictions
+allow. Otherwise it stops when a row over it has no room for the next step, and that row's budget
+*holds* it. So 22 kW, among cars that can take 3.7, 11 and 11, holds the last two to 9.15 each.
+
+A held share is felt, or not, just as a restriction is, and lasts for as long as it stays held at
+the same power. If neither the car's limit nor restrictions account for a slow or small charge, it's
+tested again with the felt shares as further limits. If they account for it, its cause is
+`shared power (NAME)`, and that budget's party is responsible. The budget named is the one that held
+the felt shares for longest while the car charged. A tie goes to the grid's, and then to the first
+by name. A share is never an outage, so it explains no failed start, late start or broken-off
+charge.
+
+A site's last section, `visits held back by each budget`, shows which supply to enlarge. A visit
+counts once under each budget that one of its faults is put down to, whatever its verdict. In JSON
+that's the key `budgets`. A site with no such visit has neither.
 
 ## Limits to know about
+- **Shared power is taken to be divided evenly.** A site that queues cars, or favours some, can
+  still be found slow.
 - **A driver who is never identified makes a visit for each plug.** Three failed tries on three
   plugs, with no card and no car, are three lost visits.
 - **Without requests, a stalled charger can look smooth, and a full car that wakes up can look
@@ -82,8 +115,9 @@ fault, by a code or by low output. Low output explains no failed start or broken
   Blank it before you supply the records.
 
 ## The library
-Build a `Network` (src/network.stet) yourself, or get one from CSV with `input.parse`. Only
-src/main.stet reads or prints anything.
+Build a `Network` (src/network.stet) yourself, or get one from CSV with `input.parse`. Its
+`budgets` are each site's rows (src/budgets.stet), which `input.parse` reads if you pass
+`has_budgets: true`. Only src/main.stet reads or prints anything.
 
 ```stet
 import ./criteria { Criteria }
@@ -127,11 +161,22 @@ for every call that returns. They don't show that a call never panics.
     Nobody else is blamed for a failed start or a broken-off charge that had such an outage.
   - The car's limit is blamed only for a small charge, and was below the connector's power for some
     of it, or was 0 while the car stayed plugged in afterward.
-  - The site's output is blamed only if the car got less than its share in just the time when its
-    request was reported, and at some moment of that got less than every limit allowed. So it's
-    never blamed for a shortfall that lies only where the request was blank.
+  - A budget is blamed only for a slow or small charge, and only if, while the car was charging, the
+    cars under one of its rows that was over that car could together take more than the row allowed.
+  - The site's output is blamed only if the car got less than `min_speed_percent` of its shown
+    demand in just the time when its request was reported, and at some moment of that got less than
+    its connector, its own limit and the restrictions allowed. So it's never blamed for a shortfall
+    that lies only where the request was blank.
 - A small charge that no limit or code explains is low output exactly when the attempt also has slow
-  charging of the site's, a shown demand of at least `min_kwh`, and less than its share of that.
+  charging of the site's by a code or by low output, a shown demand of at least `min_kwh`, and less
+  than `min_speed_percent` of that.
+
+**Shared power** (src/division.stet states the rule a watt at a time, and see src/rules.stet)
+- At each moment, an attempt's held share and the budgets that hold it are those that the rule gives
+  for all of its site's attempts and rows. The budget that's named is the one that the rule names.
+- The shares under a row never add up to more than its `max_kw`.
+- With other budgets, or none, every visit has the same attempts, each missed the same criteria, and
+  it's still smooth, troubled or failed.
 
 **Slow cars** (src/rules.stet)
 - A car that gets the required share of its own limit, over the whole charge, is never found slow,
@@ -147,18 +192,21 @@ for every call that returns. They don't show that a call never panics.
   costs at most one visit, however many tries it had, and one that the site lost costs a whole one.
 - Each lost visit is counted under one cause, and once under each connector that it tried, with the
   causes of its failures there. No other cause or connector is listed.
+- Each budget that a fault is put down to is listed once, with the number of visits that have such a
+  fault. No other budget is listed.
 
 **Battery levels** (src/repeats.stet)
 - Leaving out levels that only repeat an attempt's last one changes no visit, fault, cause, verdict
-  or grade. This supposes that no two attempts have the same id.
+  or grade, even of a neighbour. This supposes that no two attempts have the same id.
 
 ## What's only tested
 - Reading the CSV files into a `Network`, on generated records and on examples. That includes
   refusing records that contradict each other, such as two attempts with one id.
 - Reading the criteria, the command's options, and printing the reports, by examples. That includes
-  the order of sites, causes and connectors, and rounding energy to kWh.
-- Which criterion each problem belongs to, and that a limit is the grid's or the vehicle's
-  responsibility, by examples. The claims use the same tables as the code.
+  the order of sites, causes, connectors and budgets, and rounding energy to kWh.
+- Which criterion each problem belongs to, that a limit is the grid's or the vehicle's
+  responsibility, and that a grid's budget is the grid's, by examples. The claims use the same
+  tables as the code.
 - Which anonymous try is the next if several begin on one connector at the same moment, against a
   plain model.
 - That the reports list no site which is neither in the network's list nor visited, by examples.
@@ -166,6 +214,8 @@ for every call that returns. They don't show that a call never panics.
 ## What's checked at run time
 An attempt can't end before it begins, and its readings have to be within it and in order. Powers
 and percentages have to be in range. The command refuses such records, or sorts the readings, but a
-caller of the library that builds one gets a panic.
+caller of the library that builds one gets a panic. Only `input.parse` refuses bad budgets.
 
-A million attempts with five million readings take about 6 seconds and 2 GB of memory.
+A million attempts with five million readings take about 6 seconds and 2 GB of memory. With
+budgets, the time also grows with the cars and the rows that a site has at once. If every reading
+changes the request, that's about 10 seconds at sites of 4 plugs, and 30 at sites of 40.
