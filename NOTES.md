@@ -1,7 +1,11 @@
 # Notes
 
 ## Open questions
-None.
+- **Which period has a visit whose tries begin on both sides of `--from` or `--until`?** The ticket
+  speaks of the charges that began in a period. But a driver who fails at 23:58 and tries again at
+  00:01 would then make two failed visits, or a lost one and a smooth one, against rules 2 and 3. So
+  the whole visit is in the period in which its first try began, and the try at 00:01 is reported in
+  the earlier month. Is the first try the right one to go by?
 
 ## Rules that must always hold
 1. Every attempt belongs to exactly one visit.
@@ -20,6 +24,8 @@ None.
 11. A budget is blamed only if, while that car was charging, the cars under one of its rows could
     together take more than the row allowed.
 12. Budgets change only causes and grades, never a visit's attempts or its verdict.
+13. No attempt is reported in two periods that don't overlap.
+14. A period that covers all of the records gives the same answers as no period.
 
 ## Other rules
 - The operator's criteria are settings. Those that aren't set have the defaults in README.md.
@@ -72,6 +78,9 @@ None.
 - A visit is put down to its last fault of the site's, or else its last unexplained one, or else its
   last. For a lost visit, late starts and slow charging aren't candidates.
 - A visit that another party lost costs the site a troubled visit if the site also had a fault in it.
+- A period only chooses among the visits, which are joined and judged from all of the records. So a
+  car that came before the period, or after it, still takes its share of a budget.
+- A period's ends are cut to the microsecond, as the records' times are.
 - Scores and energy are rounded down. Reports give times in UTC, and no cards or car ids.
 - Records that contradict each other stop the run. An exact repeat of a reading is ignored, but two
   readings at one moment contradict each other even if one only leaves the battery level blank.
