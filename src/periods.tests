@@ -1,4 +1,3 @@
-import ./attempts { Attempt }
 import ./budgets { Budget }
 import ./criteria { Criteria }
 import ./network { Network }

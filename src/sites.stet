@@ -4,6 +4,7 @@ part proofs/sites
 import ./criteria { Criteria }
 import ./faults { Cause, Fault, Holder }
 import ./grades { Grade }
+import ./periods { Period }
 import ./visits { Visit }
 
 pub data SiteReport {
@@ -25,18 +26,25 @@ pub data ConnectorLosses { connector: Text, lost_visits: Int = 0, causes: Set<Ca
 pub data BudgetVisits { budget: Holder, visits: Int }
 
 // Reports on every site that was visited or is in `names`, in order of name. A site that's offline
-// records no attempts, and shouldn't vanish from the report for that.
-pub fn report(names: [Text], visits: [Visit], criteria: Criteria) -> List<SiteReport> {
+// records no attempts, and shouldn't vanish from the report for that. Only the period's visits are
+// counted, but the same sites are listed for every period.
+pub fn report(
+  names: [Text],
+  visits: [Visit],
+  criteria: Criteria,
+  period: Period = Period {},
+) -> List<SiteReport> {
+  spec counted = period.among(visits)
   claim every visit in visits { result.any(summary => summary.site == visit.site()) }
   claim every name in names { result.any(summary => summary.site == name) }
   claim result.all_distinct(summary => summary.site)
-  claim every summary in result { counts_losses_once(summary, visits) }
-  claim every summary in result { sums_up(summary, visits_to(summary.site, visits), criteria) }
+  claim every summary in result { counts_losses_once(summary, counted) }
+  claim every summary in result { sums_up(summary, visits_to(summary.site, counted), criteria) }
 
-  by_site = group_by_site(names, visits)
+  by_site = group_by_site(names, visits, period)
   var summaries = List<SiteReport>()
   for site, its_visits in by_site {
-    invariant every summary in summaries { counts_losses_once(summary, visits) }
+    invariant every summary in summaries { counts_losses_once(summary, counted) }
 
     invariant every summary in summaries {
       by_site.has(summary.site) and not _rest.has(summary.site)
@@ -149,12 +157,13 @@ spec fn is_held_back(visit: Visit, budget: Holder) -> Bool {
   }
 }
 
-fn group_by_site(names: [Text], visits: [Visit]) -> Map<Text, List<Visit>> {
+fn group_by_site(names: [Text], visits: [Visit], period: Period) -> Map<Text, List<Visit>> {
   claim every visit in visits { result.has(visit.site()) }
   claim every name in names { result.has(name) }
-  claim every site, group in result { group == visits.filter(visit => visit.site() == site) }
+  claim every site, group in result { group == visits_to(site, period.among(visits)) }
 
   var by_site = visits.group_by(visit => Text(visit.site()))
+  for _, edit group in by_site { group.retain(visit => period.has(visit)) }
   for name in names { _ = by_site.get_or_insert(name, []) }
 
   by_site

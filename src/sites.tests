@@ -65,3 +65,15 @@ test "a visit counts once under each budget that held it back, and the most come
   expect summary.budgets.map(held => "{held.budget.name}: {held.visits}")
     == ["Street: 2", "Pole: 1", "Pole 2: 1"]
 }
+
+test "a period's report counts only its visits, and lists a site that was visited outside it" {
+  elsewhere = Attempt { ..dud("b", codes: ["lock"]), connector: plug("1", "Breda") }
+  during: List<Attempt> = [dud("c", 1h, "2", ["E99"]), charge("d", 2h)]
+  attempts = during + [dud("a", 0m, "1", ["lock"]), elsewhere, dud("e", 3h, "3")]
+  visits = Network { attempts, error_codes: known_codes }.visits(Criteria {})
+
+  expect report(["Delft"], visits, Criteria {}, Period { from: at(1h), until: at(3h) })
+    == reports(during, names: ["Breda", "Delft"])
+  expect report([], visits, Criteria {}, Period { from: at(0m), until: at(3h + 1us) })
+    == reports(attempts)
+}
