@@ -3,9 +3,11 @@ import cli
 import io
 import json
 import system
+import time { Timestamp }
 import ./criteria { Criteria }
 import ./input
 import ./json_report
+import ./periods { Period }
 import ./sites
 import ./text_report
 
@@ -14,11 +16,15 @@ data Options {
   folder: cli.File,     // the folder that has the network's CSV files
   criteria: cli.File?,  // the operator's service criteria, as JSON
   budgets: cli.File?,   // the supplies that connectors share, as CSV
+  from: Timestamp?,     // report only the visits that began at this time or later
+  until: Timestamp?,    // report only the visits that began before this time
   visits: Bool,         // list each visit and its attempts, in place of the sites
   as_json: Bool,        // print one JSON object on each line
-}
+} where not (from is some(first) and until is some(end) and end < first), "--until is before --from"
 
-Options is cli.Cli { folder as "FOLDER", as_json as "--json" }
+Options is cli.Cli {
+  folder as "FOLDER", from as "--from TIME", until as "--until TIME", as_json as "--json"
+}
 
 fn read_criteria(file: cli.File?) -> Criteria {
   named = file else return Criteria {}
@@ -34,15 +40,17 @@ fn run(options: Options) -> Text {
   criteria = read_criteria(options.criteria)
   network = input.parse(source => read_table(source, options), options.budgets is not none)
   visits = network.visits(criteria)
+  period = Period { from: options.from?.moment(), until: options.until?.moment() }
   if options.visits {
+    listed = period.select(visits)
     return if options.as_json {
-      json_report.of_visits(visits)
+      json_report.of_visits(listed)
     } else {
-      text_report.of_visits(visits)
+      text_report.of_visits(listed)
     }
   }
 
-  reports = sites.report(network.sites, visits, criteria)
+  reports = sites.report(network.sites, visits, criteria, period)
   if options.as_json { json_report.of_sites(reports) } else { text_report.of_sites(reports) }
 }
 

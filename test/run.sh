@@ -56,3 +56,24 @@ END
 "$PROGRAM" net --visits > out
 awk '/^ / { print $1 }' out | sort > listed
 tail -n +2 net/attempts.csv | cut -d, -f1 | sort | cmp - listed
+
+# Cutting the day in two, between many drivers' tries, neither splits a visit nor repeats one.
+noon=2027-01-04T13:00:00+01:00
+"$PROGRAM" net --visits --until $noon > halves
+"$PROGRAM" net --visits --from $noon >> halves
+cmp out halves
+
+"$PROGRAM" net --from $noon > out
+diff - out <<'END'
+Site  Grade  Score      Smooth  Troubled  Failed  With unexplained
+Ede   E      50.05        5620      5600    5600              5600
+Epe   -      no visits       0         0       0                 0
+Erp   -      no visits       0         0       0                 0
+
+Ede: lost visits by cause
+  5600  no lock (lock) [site]
+
+Ede: lost visits that tried each connector
+  5600  connector 1: no lock (lock)
+  5600  connector 2: no known cause
+END
