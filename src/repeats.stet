@@ -1,5 +1,5 @@
 // Leaving out a battery level that only repeats the last one changes nothing. Nothing calls this:
-// `stet prove` proves it of the two calls that the command makes.
+// `stet prove` proves it of the calls that the command makes.
 part proofs/repeats, proofs/repeated_visits
 
 import ./assessment { Assessment }
@@ -11,13 +11,20 @@ import ./faults { Cause, ErrorCode, Holder, Problem }
 import ./grades { Grade, Outlook }
 import ./joining
 import ./network { Network }
+import ./periods { Period }
 import ./sites { SiteReport }
 import ./units { Percent }
 import ./visits { Visit }
 
 // The two networks have the same visits, with the same faults, causes and verdicts, and each site
-// has the same grades. The command refuses records in which two attempts have one id.
-pub proof fn repeats_change_nothing(full: Network, attempts: List<Attempt>, criteria: Criteria) {
+// has the same grades for any period. The command refuses records in which two attempts have one
+// id.
+pub proof fn repeats_change_nothing(
+  full: Network,
+  attempts: List<Attempt>,
+  criteria: Criteria,
+  period: Period,
+) {
   spec sparse = Network { ..full, attempts }
 
   require full.attempts.all_distinct(attempt => attempt.id)
@@ -27,8 +34,8 @@ pub proof fn repeats_change_nothing(full: Network, attempts: List<Attempt>, crit
   claim if sparse.visits(criteria) returns these {
     if full.visits(criteria) returns those {
       are_judged_alike(these, those)
-        and if sites.report(sparse.sites, these, criteria) returns ours {
-          if sites.report(full.sites, those, criteria) returns theirs {
+        and if sites.report(sparse.sites, these, criteria, period) returns ours {
+          if sites.report(full.sites, those, criteria, period) returns theirs {
             are_graded_alike(ours, theirs)
           }
         }
@@ -38,9 +45,10 @@ pub proof fn repeats_change_nothing(full: Network, attempts: List<Attempt>, crit
   if sparse.visits(criteria) returns these {
     if full.visits(criteria) returns those {
       same_visits(these, those, sparse, full, criteria)
-      if sites.report(sparse.sites, these, criteria) returns ours {
-        if sites.report(full.sites, those, criteria) returns theirs {
-          same_grades(ours, theirs, these, those, criteria)
+      if sites.report(sparse.sites, these, criteria, period) returns ours {
+        if sites.report(full.sites, those, criteria, period) returns theirs {
+          same_in_period(these, those, period)
+          same_grades(ours, theirs, period.among(these), period.among(those), criteria)
         }
       }
     }
@@ -53,6 +61,7 @@ spec fn are_judged_alike(these: [Visit], those: [Visit]) -> Bool {
 
 spec fn is_judged_alike(a: Visit, b: Visit) -> Bool {
   a.site() == b.site()
+    and a.began() == b.began()
     and a.verdict == b.verdict
     and a.tries.size == b.tries.size
     and every i, tried in a.tries {

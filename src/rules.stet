@@ -1,5 +1,5 @@
 // The rules that span the whole library, from a network's records to its sites' reports. Nothing
-// calls these: `stet prove` proves them of the two calls that the command makes.
+// calls these: `stet prove` proves them of the calls that the command makes.
 part proofs/rules
 
 import ./assessment { Assessment }
@@ -11,28 +11,33 @@ import ./facts { Facts, is_enough }
 import ./faults { ErrorCode, Fault }
 import ./grades { Grade, Outlook }
 import ./network { Network }
+import ./periods { Period }
 import ./repeats
 import ./sites { SiteReport }
 import ./visits { Visit }
 
 // Slow charging that the car's own limit explains never counts against the site, whatever was
 // logged and whatever the grid did.
-pub proof fn slow_cars_cost_nothing(network: Network, criteria: Criteria) {
+pub proof fn slow_cars_cost_nothing(network: Network, criteria: Criteria, period: Period) {
   claim if network.visits(criteria) returns visits {
-    if sites.report(network.sites, visits, criteria) returns reports {
+    if sites.report(network.sites, visits, criteria, period) returns reports {
       (every visit in visits { excuses_slow_cars(visit, network, criteria) })
-        and every report in reports { credits_slow_cars(report, visits, network, criteria) }
+        and every report in reports {
+          credits_slow_cars(report, period.among(visits), network, criteria)
+        }
     }
   }
 
   if network.visits(criteria) returns visits {
-    if sites.report(network.sites, visits, criteria) returns reports {
+    if sites.report(network.sites, visits, criteria, period) returns reports {
       prove every visit in visits { excuses_slow_cars(visit, network, criteria) } by {
         slow_car_is_blameless(visit, network, criteria)
       }
 
-      prove every report in reports { credits_slow_cars(report, visits, network, criteria) } by {
-        slow_car_is_credited(report, visits, network, criteria)
+      prove every report in reports {
+        credits_slow_cars(report, period.among(visits), network, criteria)
+      } by {
+        slow_car_is_credited(report, period.among(visits), network, criteria)
       }
     }
   }
@@ -84,24 +89,26 @@ spec fn has_only_slow_cars(visit: Visit, network: Network, criteria: Criteria) -
   every tried in visit.tries { is_only_slow_by_car(network.facts(tried.attempt), criteria) }
 }
 
-// A lost visit is in its own site's report, under its cause, with every connector that it tried.
-pub proof fn lost_visits_are_reported(network: Network, criteria: Criteria) {
+// A lost visit is in its own site's report for its period, under its cause, with every connector
+// that it tried.
+pub proof fn lost_visits_are_reported(network: Network, criteria: Criteria, period: Period) {
   claim if network.visits(criteria) returns visits {
-    if sites.report(network.sites, visits, criteria) returns reports {
-      every visit in visits {
+    if sites.report(network.sites, visits, criteria, period) returns reports {
+      every visit in period.among(visits) {
         any report in reports { report.site == visit.site() and shows_loss(report, visit) }
       }
     }
   }
 
   if network.visits(criteria) returns visits {
-    if sites.report(network.sites, visits, criteria) returns reports {
-      prove every visit in visits {
+    if sites.report(network.sites, visits, criteria, period) returns reports {
+      spec counted = period.among(visits)
+      prove every visit in counted {
         every report in reports {
           if report.site == visit.site() { shows_loss(report, visit) }
         }
       } by {
-        loss_is_shown(report, visit, sites.visits_to(report.site, visits), network, criteria)
+        loss_is_shown(report, visit, sites.visits_to(report.site, counted), network, criteria)
       }
     }
   }

@@ -45,6 +45,9 @@ pub fn report(
   var summaries = List<SiteReport>()
   for site, its_visits in by_site {
     invariant every summary in summaries { counts_losses_once(summary, counted) }
+    invariant every summary in summaries {
+      sums_up(summary, visits_to(summary.site, counted), criteria)
+    }
 
     invariant every summary in summaries {
       by_site.has(summary.site) and not _rest.has(summary.site)
@@ -162,8 +165,17 @@ fn group_by_site(names: [Text], visits: [Visit], period: Period) -> Map<Text, Li
   claim every name in names { result.has(name) }
   claim every site, group in result { group == visits_to(site, period.among(visits)) }
 
-  var by_site = visits.group_by(visit => Text(visit.site()))
-  for _, edit group in by_site { group.retain(visit => period.has(visit)) }
+  var by_site = Map<Text, List<Visit>>()
+  for index, visit in visits {
+    invariant every i in 0..index { by_site.has(visits[i].site()) }
+    invariant every site: Text {
+      (by_site.get(site) else []) == visits_to(site, period.among(visits[..index]))
+    }
+
+    edit group = by_site.get_or_insert(visit.site(), [])
+    if period.has(visit) { group.push(visit) }
+  }
+
   for name in names { _ = by_site.get_or_insert(name, []) }
 
   by_site

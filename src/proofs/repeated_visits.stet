@@ -129,6 +129,17 @@ proof fn same_list_of_faults(a: [Assessment], b: [Assessment]) {
   if a.size > 0 { same_list_of_faults(a[..a.size - 1], b[..b.size - 1]) }
 }
 
+proof fn same_in_period(these: [Visit], those: [Visit], period: Period) {
+  require are_judged_alike(these, those)
+  claim are_judged_alike(period.among(these), period.among(those))
+
+  if these.size > 0 {
+    spec last = these.size - 1
+    same_in_period(these[..last], those[..last], period)
+    prove is_judged_alike(these[last], those[last])
+  }
+}
+
 proof fn same_grades(
   ours: [SiteReport],
   theirs: [SiteReport],
