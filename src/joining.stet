@@ -13,6 +13,7 @@ pub fn join(attempts: [Attempt], criteria: Criteria) -> List<List<Attempt>> {
   }
 
   claim every visit in result { visit.size > 0 }
+  claim every visit in result { has_earliest_first(visit) }
 
   claim joins_retries(result, attempts, criteria)
   claim joins_nothing_else(result, attempts, criteria)
@@ -30,6 +31,7 @@ pub fn join(attempts: [Attempt], criteria: Criteria) -> List<List<Attempt>> {
     strangers_are_apart(visit, in_turn, groups.labels, label, criteria)
   }
 
+  proof firsts_are_earliest(visits, in_turn, groups.labels)
   visits
 }
 
@@ -129,6 +131,10 @@ spec fn parts_no_driver(side: [Attempt], visit: [Attempt]) -> Bool {
       if share_card_or_car(a, b) { side.has(a) == side.has(b) }
     }
   }
+}
+
+pub spec fn has_earliest_first(visit: [Attempt]) -> Bool {
+  every attempt in visit { visit[0].began <= attempt.began }
 }
 
 pub spec fn occurrences(attempts: [Attempt], id: Text) -> Int {

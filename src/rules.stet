@@ -10,6 +10,7 @@ import ./division { is_under, is_within }
 import ./facts { Facts, is_enough }
 import ./faults { ErrorCode, Fault }
 import ./grades { Grade, Outlook }
+import ./joining
 import ./network { Network }
 import ./periods { Period }
 import ./repeats
@@ -171,4 +172,70 @@ spec fn differ_only_in_causes(a: Visit, b: Visit) -> Bool {
 spec fn have_same_problems(a: Assessment, b: Assessment) -> Bool {
   a.faults.map(fault => fault.problem) == b.faults.map(fault => fault.problem)
     and a.is_car_limited == b.is_car_limited
+}
+
+// No attempt is reported in two periods that don't overlap.
+pub proof fn periods_share_no_attempt(network: Network, criteria: Criteria, a: Period, b: Period) {
+  require every instant: Int {
+    not (is_within(instant, a.from, a.until) and is_within(instant, b.from, b.until))
+  }
+
+  claim if network.visits(criteria) returns visits {
+    every id: Text {
+      times_listed(id, a.among(visits)) + times_listed(id, b.among(visits))
+        <= joining.occurrences(network.attempts, id)
+    }
+  }
+}
+
+// No attempt falls between one period and the next.
+pub proof fn next_period_misses_nothing(visits: [Visit], a: Period, b: Period, both: Period) {
+  require a.until is not none and a.until == b.from
+  require both.from == a.from and both.until == b.until
+
+  claim every id: Text {
+    times_listed(id, a.among(visits)) + times_listed(id, b.among(visits))
+      == times_listed(id, both.among(visits))
+  }
+}
+
+spec fn times_listed(id: Text, visits: [Visit]) -> Int {
+  visits.sum(visit => visit.tries.count(tried => tried.attempt.id == id))
+}
+
+// What happened before a period never counts in it. A try that began in it is left out only with a
+// visit that had begun earlier.
+pub proof fn periods_have_their_own_tries(network: Network, criteria: Criteria, period: Period) {
+  claim if network.visits(criteria) returns visits {
+    every visit in visits {
+      period.among(visits).has(visit)
+        == ((any tried in visit.tries { period.covers(tried.attempt) })
+          and not any tried in visit.tries {
+            period.from is some(from) and tried.attempt.began < from
+          })
+    }
+  }
+}
+
+// A period that covers all of the records has every visit, and each site's report sums up all of
+// its own, just as with no period.
+pub proof fn whole_period_changes_nothing(network: Network, criteria: Criteria, period: Period) {
+  require every attempt in network.attempts { period.covers(attempt) }
+
+  claim if network.visits(criteria) returns visits {
+    identical(period.among(visits), visits)
+      and if sites.report(network.sites, visits, criteria, period) returns reports {
+        every report in reports {
+          sites.sums_up(report, sites.visits_to(report.site, visits), criteria)
+        }
+      }
+  }
+
+  if network.visits(criteria) returns visits {
+    prove every visit in visits { period.covers(visit.tries[0].attempt) } by {
+      prove network.attempts.has(visit.attempts()[0])
+    }
+
+    prove identical(period.among(visits), visits)
+  }
 }

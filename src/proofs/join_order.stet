@@ -56,6 +56,24 @@ spec fn is_laid_out(visits: [List<Attempt>], ordered: [Attempt], places: [List<I
   }
 }
 
+proof fn firsts_are_earliest(visits: [List<Attempt>], ordered: [Attempt], labels: [Int]) {
+  require in_order(ordered) and is_laid_out(visits, ordered, layout(labels, labels.size))
+  claim every visit in visits { has_earliest_first(visit) }
+
+  firsts_are_lowest(labels, labels.size)
+}
+
+proof fn firsts_are_lowest(labels: [Int], count: Int) {
+  require 0 <= count <= labels.size
+  claim every members in layout(labels, count) {
+    every i in members { members[0] <= i }
+  }
+
+  decreases count
+
+  if count > 0 { firsts_are_lowest(labels, count - 1) }
+}
+
 pub spec fn look_alike(a: [Attempt], b: [Attempt], criteria: Criteria) -> Bool {
   a.size == b.size and every i, attempt in a { looks_like(attempt, b[i], criteria) }
 }
