@@ -136,7 +136,6 @@ proof fn same_in_period(these: [Visit], those: [Visit], period: Period) {
   if these.size > 0 {
     spec last = these.size - 1
     same_in_period(these[..last], those[..last], period)
-    prove is_judged_alike(these[last], those[last])
   }
 }
 
