@@ -9,6 +9,7 @@ connectors and causes behind its lost visits.
     tmp/main example --visits                                 # each visit, with its attempts
     tmp/main example --criteria example/criteria.json --json  # one JSON object on each line
     tmp/main example --budgets FILE                           # with supplies that plugs share
+    tmp/main example --from TIME --until TIME                 # for one month, or any period
 
 The first report begins:
 
@@ -20,6 +21,29 @@ The first report begins:
 Breda scores 70 if none of its unexplained faults is its own, and 50 if they all are. The exit code
 is 1 for bad records, budgets or criteria, 2 for a wrong option or an unreadable file, and 3 for
 lost output.
+
+## A month's report
+`--from` and `--until` limit a report to the visits that began in a period, from `--from` until just
+before `--until`. They work with every other option, and either may be left out. A time is written
+as in the records, with an offset, so January in the Netherlands is:
+
+    tmp/main example --from 2027-01-01T00:00:00+01:00 --until 2027-02-01T00:00:00+01:00
+
+    Site             Grade  Score           Smooth  Troubled  Failed  With unexplained
+    Breda Hazeldonk  E      70.00 to 50.00       1         2       2                 2
+    Utrecht Lombok   A      100.00               2         1       0                 0
+    Zwolle Noord     -      no visits            0         0       0                 0
+
+The lost visits follow as usual. All of the example's records are from January, so its report for
+December has `no visits` at each of the three sites.
+
+A visit is judged whole, however late it ends, and is in the period in which its first try began.
+So a driver who fails at 23:58 on 31 December, and charges at 00:01, has one troubled visit in
+December and none in January. Supply the whole export: tries outside the period still join visits
+and share power, and bad records are refused whatever their date.
+
+A period that ends as it begins is empty. A time that can't be read, such as a date alone, or an
+`--until` before `--from`, is a wrong option.
 
 ## The records
 The folder has six CSV files, as [example/](example) does. Each needs its whole header, but may have
@@ -119,14 +143,18 @@ Build a `Network` (src/network.stet) yourself, or get one from CSV with `input.p
 `budgets` are each site's rows (src/budgets.stet), which `input.parse` reads if you pass
 `has_budgets: true`. Only src/main.stet reads or prints anything.
 
+For a `Period` (src/periods.stet), get all of the network's visits first. `period.select(visits)`
+keeps those that began in it, and `sites.report` takes it as a last, optional argument.
+
 ```stet
 import ./criteria { Criteria }
 import ./network { Network }
+import ./periods { Period }
 import ./sites { SiteReport }
 
-pub fn strict_report(network: Network) -> List<SiteReport> {
+pub fn strict_report(network: Network, from: Moment, until: Moment) -> List<SiteReport> {
   criteria = Criteria { max_start_wait: 30s }
-  sites.report(network.sites, network.visits(criteria), criteria)
+  sites.report(network.sites, network.visits(criteria), criteria, Period { from, until })
 }
 ```
 
@@ -187,7 +215,8 @@ for every call that returns. They don't show that a call never panics.
   whose visit also had a fault.
 
 **Reports** (src/sites.stet, src/grades.stet and src/rules.stet)
-- Each site has one report, with the counts, scores and letters of its own visits.
+- Each site has one report, with the counts, scores and letters of its own visits. With a period,
+  these rules are about the period's visits, and a site that has none is still listed.
 - Only visits with a fault of the site's (or at worst, an unexplained one) lower its score. Each
   costs at most one visit, however many tries it had, and one that the site lost costs a whole one.
 - Each lost visit is counted under one cause, and once under each connector that it tried, with the
@@ -195,15 +224,23 @@ for every call that returns. They don't show that a call never panics.
 - Each budget that a fault is put down to is listed once, with the number of visits that have such a
   fault. No other budget is listed.
 
+**Periods** (src/periods.stet and src/rules.stet)
+- A visit is in a period exactly when one of its tries began in it, and none began before it. It's
+  the same visit as with no period.
+- No attempt is in two periods that don't overlap, and none is lost between one and the next.
+- A period in which every attempt began has every visit, and each site's report has the counts,
+  grades, causes, connectors and budgets of all of its visits.
+
 **Battery levels** (src/repeats.stet)
 - Leaving out levels that only repeat an attempt's last one changes no visit, fault, cause, verdict
-  or grade, even of a neighbour. This supposes that no two attempts have the same id.
+  or grade, even of a neighbour, in any period. This supposes that no two attempts have the same id.
 
 ## What's only tested
 - Reading the CSV files into a `Network`, on generated records and on examples. That includes
   refusing records that contradict each other, such as two attempts with one id.
 - Reading the criteria, the command's options, and printing the reports, by examples. That includes
-  the order of sites, causes, connectors and budgets, and rounding energy to kWh.
+  the order of sites, causes, connectors and budgets, and rounding energy to kWh, and that
+  a period which covers the records prints just what no period does.
 - Which criterion each problem belongs to, that a limit is the grid's or the vehicle's
   responsibility, and that a grid's budget is the grid's, by examples. The claims use the same
   tables as the code.
@@ -213,9 +250,11 @@ for every call that returns. They don't show that a call never panics.
 
 ## What's checked at run time
 An attempt can't end before it begins, and its readings have to be within it and in order. Powers
-and percentages have to be in range. The command refuses such records, or sorts the readings, but a
-caller of the library that builds one gets a panic. Only `input.parse` refuses bad budgets.
+and percentages have to be in range, and a period can't end before it begins. The command refuses
+such records and periods, or sorts the readings, but a caller of the library that builds one gets a
+panic. Only `input.parse` refuses bad budgets.
 
 A million attempts with five million readings take about 6 seconds and 2 GB of memory. With
 budgets, the time also grows with the cars and the rows that a site has at once. If every reading
-changes the request, that's about 10 seconds at sites of 4 plugs, and 30 at sites of 40.
+changes the request, that's about 10 seconds at sites of 4 plugs, and 30 at sites of 40. A period
+takes as long as the whole export, since every record is still read and judged.
