@@ -160,16 +160,17 @@ pub fn strict_report(network: Network, from: Moment, until: Moment) -> List<Site
 
 ## What's proved
 The proofs run from a `Network` to the visits and site reports that the library returns, and hold
-for every call that returns. They don't show that a call never panics.
+for every call that returns. They don't show that a call never panics. They know a driver only by
+card or car, so people who share a card, or who have neither, can be taken for one driver.
 
 **Visits** (src/network.stet)
 - Every attempt is in exactly one visit, and all of a visit's attempts are at one site.
 - Tries at one site with the same card or car, within the retry window, are in one visit. So are a
-  failed try and the next on its connector, if that comes quickly and either is anonymous. The
-  exception is a named try after anonymous ones that are in the visit of the last named try there,
-  if it has neither that try's card nor its car.
+  failed try and the next on its connector, if that comes quickly and either is anonymous. But
+  anonymous tries that belong to the last named try on their connector needn't join the next named
+  try, if it has neither the same card nor the same car.
 - Only a chain of such retries puts two attempts in one visit.
-- Anonymous tries alone never put two drivers in one visit: all of a visit's named tries are
+- Anonymous tries alone never put two named tries in one visit: all of a visit's named tries are
   connected by cards and cars that they share.
 - A visit fails exactly when it has no completed charge and less than `enough_kwh`. One with a try
   that wasn't completed is never smooth.
@@ -179,36 +180,40 @@ for every call that returns. They don't show that a call never panics.
 **Faults and blame** (src/facts.stet and src/blame.stet state these a microsecond at a time)
 - An attempt's energy, its waiting, charging and parking time, and the limits at each moment are
   those that its readings, its model's curve and its site's restrictions give.
-- It has a fault for each criterion that it missed, and no other. Each has the cause that the rules
-  above give it, so it's unexplained exactly when nothing explains it.
+- It has a fault for each criterion that it missed, and no other. If it delivered nothing, its only
+  fault is the failed start. Each fault has the cause that the rules above give it, so it's
+  unexplained exactly when nothing explains it.
 - Nobody is blamed without evidence that fits the fault:
-  - A code was logged in that attempt, and explains that criterion.
-  - The grid is blamed for a slow or small charge only if, while the car was charging, a restriction
-    was below what it could take, and it was kept to that or was slow. For a failed start, a late
-    one or a broken-off charge, there was an outage throughout, during the wait, or at the end.
-    Nobody else is blamed for a failed start or a broken-off charge that had such an outage.
-  - The car's limit is blamed only for a small charge, and was below the connector's power for some
-    of it, or was 0 while the car stayed plugged in afterward.
+  - A code is blamed only if it was logged in that attempt, and explains that criterion.
+  - A restriction is blamed for a slow or small charge only if, at some moment of the charge, it was
+    below what the car could take, and the car was kept to it or was slow. The grid can also be
+    responsible with no restriction, through a code or a budget of its own.
+  - An outage is blamed for a failed start exactly when it took all of the attempt's time, and for a
+    broken-off charge exactly when it was in force at the end. It's blamed for a late start only if
+    it took some of the wait.
+  - The car's limit is blamed only for a small charge, and only if it was below the connector's
+    power for some of the charge, or was 0 while the car stayed plugged in afterward.
   - A budget is blamed only for a slow or small charge, and only if, while the car was charging, the
     cars under one of its rows that was over that car could together take more than the row allowed.
-  - The site's output is blamed only if the car got less than `min_speed_percent` of its shown
-    demand in just the time when its request was reported, and at some moment of that got less than
-    its connector, its own limit and the restrictions allowed. So it's never blamed for a shortfall
-    that lies only where the request was blank.
-- A small charge that no limit or code explains is low output exactly when the attempt also has slow
-  charging of the site's by a code or by low output, a shown demand of at least `min_kwh`, and less
-  than `min_speed_percent` of that.
+  - Low output is never blamed for a shortfall that lies only where the request was blank. In the
+    rest of the charge, the car has to have got less than `min_speed_percent` of its shown demand,
+    and at some moment less than its connector, its own limit and the restrictions allowed.
+- A small charge that no limit or code explains is low output exactly when three things hold. It was
+  also slow, by a code of the site's or by low output. Its shown demand was at least `min_kwh`. It
+  delivered less than `min_speed_percent` of that demand.
 
 **Shared power** (src/division.stet states the rule a watt at a time, and see src/rules.stet)
 - At each moment, an attempt's held share and the budgets that hold it are those that the rule gives
   for all of its site's attempts and rows. The budget that's named is the one that the rule names.
-- The shares under a row never add up to more than its `max_kw`.
-- With other budgets, or none, every visit has the same attempts, each missed the same criteria, and
-  it's still smooth, troubled or failed.
+- The shares under a row never add up to more than its `max_kw`. Shares are worked out, not
+  measured, so the readings may add up to more.
+- Budgets never change which attempts make a visit, which criteria they missed, or whether the visit
+  is smooth, troubled or failed.
 
 **Slow cars** (src/rules.stet)
-- A car that gets the required share of its own limit, over the whole charge, is never found slow,
-  whatever was logged and whatever the grid did.
+- A car that gets `min_speed_percent` of its own limit, over the whole charge, is never found slow,
+  whatever was logged and whatever the grid did. Its limit is known only from its requests and its
+  model's curve.
 - A visit counts in full toward both of its site's scores if each try did so, started in time, ended
   normally, and either delivered `min_kwh` or was kept under that by the car's limit, as when it
   fills up and wants no more. This doesn't cover a car that takes no power at all, or a slow car
@@ -226,10 +231,11 @@ for every call that returns. They don't show that a call never panics.
 
 **Periods** (src/periods.stet and src/rules.stet)
 - A visit is in a period exactly when one of its tries began in it, and none began before it. It's
-  the same visit as with no period.
+  the same visit as with no period. So a try that began in a period isn't reported there if its
+  visit began earlier, however long before.
 - No attempt is in two periods that don't overlap, and none is lost between one and the next.
-- A period in which every attempt began has every visit, and each site's report has the counts,
-  grades, causes, connectors and budgets of all of its visits.
+- If every attempt began within a period, it has all of the visits, and each site's report has the
+  counts, grades, causes, connectors and budgets of all of that site's visits.
 
 **Battery levels** (src/repeats.stet)
 - Leaving out levels that only repeat an attempt's last one changes no visit, fault, cause, verdict
@@ -241,9 +247,8 @@ for every call that returns. They don't show that a call never panics.
 - Reading the criteria, the command's options, and printing the reports, by examples. That includes
   the order of sites, causes, connectors and budgets, and rounding energy to kWh, and that
   a period which covers the records prints just what no period does.
-- Which criterion each problem belongs to, that a limit is the grid's or the vehicle's
-  responsibility, and that a grid's budget is the grid's, by examples. The claims use the same
-  tables as the code.
+- Which criterion each problem belongs to, and which party answers for a cause that isn't the
+  site's, by examples. Whether a cause is the site's, another party's or nobody's is proved.
 - Which anonymous try is the next if several begin on one connector at the same moment, against a
   plain model.
 - That the reports list no site which is neither in the network's list nor visited, by examples.
