@@ -974,3 +974,83 @@ test "a bad record outside the period is still refused" with scenarios {
     }
   })
 }
+
+// Each plug is a site and a connector of 11 kW.
+fn with_plugs(plugs: [Str], attempts: Str, power: Str, scene: fn()) {
+  rows = plugs.map(plug => "{plug},ac,11.000\n")
+  with_three_sites(attempts, power, () => {
+    write_file("net/connectors.csv", "site,connector,current,rated_kw\n{rows.join("")}")
+    scene()
+  })
+}
+
+test "vans that share a card lose their own visits" with scenarios {
+  attempts = """
+    v0,Gouda,1,2027-01-04T00:00:00Z,2027-01-04T08:00:00Z,driver,fleet,van0,,
+    v1,Gouda,2,2027-01-04T06:00:00Z,2027-01-04T14:00:00Z,driver,fleet,van1,,
+    v2,Gouda,1,2027-01-04T12:00:00Z,2027-01-04T20:00:00Z,driver,fleet,van2,,
+    v3,Gouda,2,2027-01-04T18:00:00Z,2027-01-05T02:00:00Z,driver,fleet,van3,,
+    v4,Gouda,1,2027-01-05T00:00:00Z,2027-01-05T08:00:00Z,fault,fleet,van0,,lock
+    v5,Gouda,2,2027-01-05T06:00:00Z,2027-01-05T14:00:00Z,fault,fleet,van1,,lock
+    v6,Gouda,1,2027-01-05T12:00:00Z,2027-01-05T20:00:00Z,fault,fleet,van2,,lock
+    v7,Gouda,2,2027-01-05T18:00:00Z,2027-01-06T02:00:00Z,fault,fleet,van3,,lock
+    """
+  power = """
+    v0,2027-01-04T00:00:00Z,11.000,,
+    v1,2027-01-04T06:00:00Z,11.000,,
+    v2,2027-01-04T12:00:00Z,11.000,,
+    v3,2027-01-04T18:00:00Z,11.000,,
+    """
+  with_plugs(["Gouda,1", "Gouda,2"], attempts, power, () => {
+    expect run_command("net --from 2027-01-05T00:00:00Z") == printed("""
+      Site   Grade  Score  Smooth  Troubled  Failed  With unexplained
+      Gouda  E      0.00        0         0       4                 0
+
+      Gouda: lost visits by cause
+        4  plug didn't lock (lock) [site]
+
+      Gouda: lost visits that tried each connector
+        2  connector 1: plug didn't lock (lock)
+        2  connector 2: plug didn't lock (lock)
+      """)
+  })
+}
+
+test "a shared card joins different cars only through a try with no car" with scenarios {
+  attempts = """
+    a1,Gouda,1,2027-01-04T08:00:00Z,2027-01-04T08:01:00Z,fault,fleet,van1,,lock
+    b1,Gouda,2,2027-01-04T08:01:00Z,2027-01-04T09:01:00Z,driver,fleet,van2,,
+    a2,Gouda,3,2027-01-04T08:03:00Z,2027-01-04T09:03:00Z,driver,spare,van1,,
+    c1,Gouda,1,2027-01-04T10:00:00Z,2027-01-04T10:01:00Z,fault,fleet,van3,,lock
+    c2,Gouda,1,2027-01-04T10:02:00Z,2027-01-04T10:03:00Z,fault,,,,lock
+    d1,Gouda,1,2027-01-04T10:04:00Z,2027-01-04T11:04:00Z,driver,fleet,van4,,
+    e1,Gouda,1,2027-01-04T12:00:00Z,2027-01-04T13:00:00Z,driver,fleet,van5,,
+    e2,Gouda,2,2027-01-04T12:01:00Z,2027-01-04T13:01:00Z,driver,fleet,van6,,
+    e3,Gouda,3,2027-01-04T12:30:00Z,2027-01-04T12:31:00Z,fault,fleet,,,lock
+    """
+  power = """
+    b1,2027-01-04T08:01:00Z,11.000,,
+    a2,2027-01-04T08:03:00Z,11.000,,
+    d1,2027-01-04T10:04:00Z,11.000,,
+    e1,2027-01-04T12:00:00Z,11.000,,
+    e2,2027-01-04T12:01:00Z,11.000,,
+    """
+  with_plugs(["Gouda,1", "Gouda,2", "Gouda,3"], attempts, power, () => {
+    expect run_command("net --visits") == printed("""
+      2027-01-04T08:00:00Z  Gouda  troubled (site)
+        a1  connector 1   0.000 kWh  didn't start: plug didn't lock (lock) [site]
+        a2  connector 3  11.000 kWh  ok
+      2027-01-04T08:01:00Z  Gouda  smooth
+        b1  connector 2  11.000 kWh  ok
+      2027-01-04T10:00:00Z  Gouda  failed (site)
+        c1  connector 1  0.000 kWh  didn't start: plug didn't lock (lock) [site]
+        c2  connector 1  0.000 kWh  didn't start: plug didn't lock (lock) [site]
+      2027-01-04T10:04:00Z  Gouda  smooth
+        d1  connector 1  11.000 kWh  ok
+      2027-01-04T12:00:00Z  Gouda  troubled (site)
+        e1  connector 1  11.000 kWh  ok
+        e2  connector 2  11.000 kWh  ok
+        e3  connector 3   0.000 kWh  didn't start: plug didn't lock (lock) [site]
+      """)
+  })
+}
