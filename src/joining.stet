@@ -18,6 +18,7 @@ pub fn join(attempts: [Attempt], criteria: Criteria) -> List<List<Attempt>> {
   claim joins_retries(result, attempts, criteria)
   claim joins_nothing_else(result, attempts, criteria)
   claim every visit in result { has_no_strangers(visit) }
+  claim every visit in result { keeps_cars_apart(visit) }
   claim is_join_of(result, attempts, criteria)
 
   ordered = in_time_order(attempts)
@@ -130,6 +131,14 @@ spec fn parts_no_driver(side: [Attempt], visit: [Attempt]) -> Bool {
     every b in visit {
       if share_card_or_car(a, b) { side.has(a) == side.has(b) }
     }
+  }
+}
+
+// Only a try with a card and no car can bring two different cars into one visit. So if every try
+// has a car, no visit has two.
+pub spec fn keeps_cars_apart(visit: [Attempt]) -> Bool {
+  (any attempt in visit { attempt.card is not none and attempt.car is none }) or every a in visit {
+    every b in visit { a.car is none or b.car is none or a.car == b.car }
   }
 }
 

@@ -109,7 +109,8 @@ fn Sketch.attempt(self, id: Str, after: Duration = 0s) -> Attempt {
 fn model_is_named(a: Attempt) -> Bool { (a.card else a.car) is not none }
 
 fn model_is_same_driver(a: Attempt, b: Attempt) -> Bool {
-  (a.card is not none and a.card == b.card) or (a.car is not none and a.car == b.car)
+  if a.car is not none and b.car is not none { return a.car == b.car }
+  a.card is not none and a.card == b.card
 }
 
 fn model_is_quick(a: Attempt, b: Attempt) -> Bool {

@@ -42,6 +42,9 @@ pub fn Network.visits(self, criteria: Criteria) -> List<Visit> {
   // One driver's lost visit never hides in another's because an anonymous try came between them.
   claim every visit in result { joining.has_no_strangers(visit.attempts()) }
 
+  // Nor does one car's hide in another's because they share a card.
+  claim every visit in result { joining.keeps_cars_apart(visit.attempts()) }
+
   // A visit begins with its earliest try, which decides its period.
   claim every visit in result { joining.has_earliest_first(visit.attempts()) }
 
