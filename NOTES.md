@@ -1,11 +1,7 @@
 # Notes
 
 ## Open questions
-- **Which period has a visit whose tries begin on both sides of `--from` or `--until`?** The ticket
-  speaks of the charges that began in a period. But a driver who fails at 23:58 and tries again at
-  00:01 would then make two failed visits, or a lost one and a smooth one, against rules 2 and 3. So
-  the whole visit is in the period in which its first try began, and the try at 00:01 is reported in
-  the earlier month. Is the first try the right one to go by?
+None.
 
 ## Rules that must always hold
 1. Every attempt belongs to exactly one visit.
@@ -16,8 +12,8 @@
 6. Every lost visit is in its site's report, under one cause, with the connectors that failed.
 7. Leaving out a battery level that only repeats the attempt's last reported one never changes a
    verdict, a cause or a grade.
-8. Anonymous tries alone never put two named tries in one visit, unless those have the same card or
-   the same car.
+8. Anonymous tries alone never put two named tries in one visit, unless those have the same car,
+   or the same card and not two different cars.
 9. Low output is never blamed for a shortfall that lies only in time when the car's request was
    blank.
 10. The shares under a budget's row never add up to more than its `max_kw`.
@@ -26,11 +22,11 @@
 12. Budgets change only causes and grades, never a visit's attempts or its verdict.
 13. No attempt is reported in two periods that don't overlap.
 14. A period that covers all of the records gives the same answers as no period.
+15. If every try has a car, no visit has two different cars.
 
 ## Other rules
 - The operator's criteria are settings. Those that aren't set have the defaults in README.md.
 - A grade is a range, from none of the site's unexplained faults being its own to all of them.
-- Two cars that charge on one card at the same site and time are one visit.
 - An anonymous try is joined only on its own connector, and never across plugs.
 - An attempt with no readings didn't start. An `unknown` ending isn't a normal one.
 - A car that never asks for power is a failed start and not slow charging. It's unexplained unless a

@@ -73,7 +73,7 @@ A criteria file may set any of these. Times are in seconds.
 
 | Setting | Default | Rule |
 |-|-|-|
-| retry_window | 900 | Attempts at one site with the same card or car are one visit if the gap is at most this |
+| retry_window | 900 | Attempts at one site by the same driver (see below) are one visit if the gap is at most this |
 | anonymous_retry_window | 120 | So are a failed try and the next on its connector, if either is anonymous (see below) |
 | max_start_wait | 60 | Power has to flow this soon |
 | min_speed_percent | 80 | The car has to get this share of what the connector and its own limit allow |
@@ -82,11 +82,13 @@ A criteria file may set any of these. Times are in seconds.
 | troubled_weight_percent | 50 | The score is the percentage of visits that the site didn't spoil. A troubled one counts as this much of a failed one |
 | grades | a 98, b 95, c 90, d 80 | The lowest score for each grade. Below those is an E |
 
+Two tries are by the *same driver* if they have the same car, or the same card and not two different
+cars. So vans that share a card make their own visits. A card alone and a car alone aren't the same.
+
 A try is *named* if it has a card or a car, and *anonymous* if it has neither. Anonymous tries that
 are joined to the named try before them on their connector stay with it. The next named try is then
-joined through them only if those two have the same card or the same car. A card alone and a car
-alone aren't the same. Anonymous tries that are joined to no named try before them join the one
-after them.
+joined through them only if those two are by the same driver. Anonymous tries that are joined to no
+named try before them join the one after them.
 
 A fault's cause is a limit that accounts for it, or else the first error code that explains that
 criterion, or else the site's low output. Anything else is unexplained. A restriction doesn't
@@ -131,6 +133,8 @@ that's the key `budgets`. A site with no such visit has neither.
 ## Limits to know about
 - **Shared power is taken to be divided evenly.** A site that queues cars, or favours some, can
   still be found slow.
+- **A shared card with blank cars can still chain visits.** A try with a fleet's card and no car
+  joins each van that's on that card within the retry window, and they're all one visit.
 - **A driver who is never identified makes a visit for each plug.** Three failed tries on three
   plugs, with no card and no car, are three lost visits.
 - **Without requests, a stalled charger can look smooth, and a full car that wakes up can look
@@ -161,17 +165,20 @@ pub fn strict_report(network: Network, from: Moment, until: Moment) -> List<Site
 ## What's proved
 The proofs run from a `Network` to the visits and site reports that the library returns, and hold
 for every call that returns. They don't show that a call never panics. They know a driver only by
-card or car, so people who share a card, or who have neither, can be taken for one driver.
+card or car, so people who share a card and have no car's id, or who have neither, can be taken for
+one driver.
 
 **Visits** (src/network.stet)
 - Every attempt is in exactly one visit, and all of a visit's attempts are at one site.
-- Tries at one site with the same card or car, within the retry window, are in one visit. So are a
+- Tries at one site by the same driver, within the retry window, are in one visit. So are a
   failed try and the next on its connector, if that comes quickly and either is anonymous. But
   anonymous tries that belong to the last named try on their connector needn't join the next named
-  try, if it has neither the same card nor the same car.
+  try, if that's another driver's.
 - Only a chain of such retries puts two attempts in one visit.
 - Anonymous tries alone never put two named tries in one visit: all of a visit's named tries are
-  connected by cards and cars that they share.
+  connected by pairs that have the same driver.
+- Only a try with a card and no car can bring two different cars into one visit. So if every try has
+  a car, no visit has two.
 - A visit fails exactly when it has no completed charge and less than `enough_kwh`. One with a try
   that wasn't completed is never smooth.
 - A lost visit with an unexplained failed try is put down to the site or left unexplained, and never

@@ -11,7 +11,7 @@ pub type Points = Decimal(2)
 pub type Score = Points where 0 <= it <= 100
 
 pub data Criteria is Json {
-  // How soon after an attempt another with the same card or car is part of the same visit.
+  // How soon after an attempt another by the same driver is part of the same visit.
   retry_window: Wait = 15m,
   // The same for a retry on one connector, when either try has no card and no car.
   anonymous_retry_window: Wait = 2m,

@@ -32,6 +32,8 @@ pub fn join(attempts: [Attempt], criteria: Criteria) -> List<List<Attempt>> {
     strangers_are_apart(visit, in_turn, groups.labels, label, criteria)
   }
 
+  prove every visit in visits { keeps_cars_apart(visit) } by { cars_are_apart(visit) }
+
   proof firsts_are_earliest(visits, in_turn, groups.labels)
   visits
 }
@@ -54,7 +56,7 @@ pub spec fn joins_retries(
 }
 
 // The anonymous `first` is in one visit with the last named try before it on its connector, and
-// `next` is named but has neither that try's card nor its car.
+// `next` is named but is another driver's.
 spec fn stays_with_another(
   visits: [List<Attempt>],
   first: Attempt,
@@ -64,7 +66,7 @@ spec fn stays_with_another(
   is_nameless(first) and not is_nameless(next) and any named in attempts {
     may_be_last_named(named, first, attempts)
       and are_together(visits, named, first)
-      and not share_card_or_car(named, next)
+      and not are_one_driver(named, next)
   }
 }
 
@@ -112,8 +114,7 @@ spec fn cuts_no_retry(side: [Attempt], attempts: [Attempt], criteria: Criteria) 
 }
 
 // Anonymous tries never hold a visit's named tries together. So wherever a line can be drawn
-// through it that parts no two tries with the same card or car, all its named tries are on one
-// side.
+// through it that parts no two tries of one driver, all its named tries are on one side.
 pub spec fn has_no_strangers(visit: [Attempt]) -> Bool {
   every side: List<Attempt> {
     if parts_no_driver(side, visit) {
@@ -129,7 +130,7 @@ pub spec fn has_no_strangers(visit: [Attempt]) -> Bool {
 spec fn parts_no_driver(side: [Attempt], visit: [Attempt]) -> Bool {
   every a in visit {
     every b in visit {
-      if share_card_or_car(a, b) { side.has(a) == side.has(b) }
+      if are_one_driver(a, b) { side.has(a) == side.has(b) }
     }
   }
 }
@@ -152,7 +153,7 @@ pub spec fn occurrences(attempts: [Attempt], id: Text) -> Int {
 
 spec fn is_retry(first: Attempt, next: Attempt, window: Duration) -> Bool {
   first.connector.site == next.connector.site
-    and share_card_or_car(first, next)
+    and are_one_driver(first, next)
     and first.began <= next.began
     and next.began - first.ended <= window
 }
@@ -167,8 +168,10 @@ spec fn is_quick_retry(first: Attempt, next: Attempt, criteria: Criteria) -> Boo
 
 spec fn is_nameless(attempt: Attempt) -> Bool { attempt.card is none and attempt.car is none }
 
-spec fn share_card_or_car(a: Attempt, b: Attempt) -> Bool {
-  (a.card is not none and a.card == b.card) or (a.car is not none and a.car == b.car)
+// They have the same car, or else the same card and not two different cars.
+spec fn are_one_driver(a: Attempt, b: Attempt) -> Bool {
+  (a.car is not none and a.car == b.car)
+    or (a.card is not none and a.card == b.card and (a.car is none or b.car is none))
 }
 
 spec fn share_connector(a: Attempt, b: Attempt) -> Bool {
@@ -207,8 +210,11 @@ fn link(ordered: [Attempt], criteria: Criteria) -> Groups {
   claim is_finest(result.labels, ordered, criteria)
 
   var groups = Groups(ordered.size)
-  link_by_identity(edit groups, ordered, :card, criteria)
-  link_by_identity(edit groups, ordered, :car, criteria)
+  link_by_identity(edit groups, ordered, Match { first: :car, next: :car }, criteria)
+
+  // A fleet's cars share a card, so a card links two tries only if one of them has no car.
+  link_by_identity(edit groups, ordered, Match { first: :card_alone, next: :card }, criteria)
+  link_by_identity(edit groups, ordered, Match { first: :card_of_car, next: :card_alone }, criteria)
   link_anonymous_retries(edit groups, ordered, criteria)
   groups
 }
@@ -219,32 +225,34 @@ spec fn in_order(attempts: [Attempt]) -> Bool {
   }
 }
 
-type Identity = card | car
+type Identity = car | card | card_alone | card_of_car
+
+// What an earlier try and a later one are each known by, when they're compared.
+data Match { first: Identity, next: Identity }
+  where (first, next) is (:car, :car) | (:card_alone, :card) | (:card_of_car, :card_alone)
 
 // A site, and a card or a car that was seen there.
-data Visitor { site: Text, id: Text }
+data Visitor { site: Str, id: Str }
 
 fn visitor_of(attempt: Attempt, identity: Identity) -> Visitor? {
-  id = match identity {
-    :card => attempt.card
-    :car => attempt.car
+  id: Str = match identity {
+    :car => try attempt.car
+    :card => try attempt.card
+    :card_alone if attempt.car is none => try attempt.card
+    :card_of_car if attempt.car is not none => try attempt.card
+    else => return none
   }
 
-  Visitor { site: attempt.connector.site, id: try id }
+  Visitor { site: attempt.connector.site, id }
 }
 
-spec fn follows(first: Attempt, next: Attempt, identity: Identity, window: Duration) -> Bool {
-  visitor_of(first, identity) is some(visitor)
-    and visitor_of(next, identity) == visitor
+spec fn follows(first: Attempt, next: Attempt, rule: Match, window: Duration) -> Bool {
+  visitor_of(first, rule.first) is some(visitor)
+    and visitor_of(next, rule.next) == visitor
     and next.began - first.ended <= window
 }
 
-fn link_by_identity(
-  edit groups: Groups,
-  ordered: [Attempt],
-  identity: Identity,
-  criteria: Criteria,
-) {
+fn link_by_identity(edit groups: Groups, ordered: [Attempt], rule: Match, criteria: Criteria) {
   proved require groups.labels.size == ordered.size and in_order(ordered)
   proved require is_finest(groups.labels, ordered, criteria)
   spec window = criteria.retry_window
@@ -252,45 +260,83 @@ fn link_by_identity(
   claim groups.keeps_together(old groups)
   claim every j in 0..ordered.size {
     every i in 0..j {
-      if follows(ordered[i], ordered[j], identity, window) { groups.labels[i] == groups.labels[j] }
+      if follows(ordered[i], ordered[j], rule, window) { groups.labels[i] == groups.labels[j] }
     }
   }
 
-  // Attempts can overlap, so the one that ends last needn't be the one that began last.
-  var last_to_end = Map<Visitor, Int>()
+  // The tries that a later one may yet follow.
+  var recent = Map<Visitor, List<Int>>()
   for index, attempt in ordered {
     invariant is_finest(groups.labels, ordered, criteria)
-    invariant every seen, last in last_to_end {
-      0 <= last < index and visitor_of(ordered[last], identity) == seen
+    invariant groups.keeps_together(old groups)
+    invariant every seen, tries in recent {
+      every i in tries {
+        0 <= i < index and visitor_of(ordered[i], rule.first) == seen
+      }
     }
 
     invariant every i in 0..index {
-      if visitor_of(ordered[i], identity) is some(seen) {
-        last_to_end.get(seen) is some(last) and ordered[i].ended <= ordered[last].ended
+      if visitor_of(ordered[i], rule.first) is some(seen) {
+        recent.get(seen) is some(tries)
+          and is_remembered(i, tries, index, groups.labels, ordered, window)
       }
     }
 
     invariant every j in 0..index {
       every i in 0..j {
-        if follows(ordered[i], ordered[j], identity, window) {
-          groups.labels[i] == groups.labels[j]
-        }
+        if follows(ordered[i], ordered[j], rule, window) { groups.labels[i] == groups.labels[j] }
       }
     }
 
-    visitor = visitor_of(attempt, identity) else continue
-    if last_to_end.get(visitor) is some(earlier) {
-      if attempt.began - ordered[earlier].ended <= criteria.retry_window {
-        spec before = groups.labels
-        groups.merge(earlier, index)
-        proof stays_finest(before, groups.labels, earlier, index, ordered, criteria)
-      }
-
-      if ordered[earlier].ended > attempt.ended { continue }
+    if visitor_of(attempt, rule.next) is some(visitor) and edit recent.get(visitor) is some(tries) {
+      link_recent(edit groups, edit tries, index, ordered, criteria)
     }
 
-    last_to_end[visitor] = index
+    if visitor_of(attempt, rule.first) is some(visitor) {
+      recent.get_or_insert(visitor, []).push(index)
+    }
   }
+}
+
+// Links a try to each of its driver's recent ones that's within the window. Those are then one
+// group, so only the one that ends last is kept. It needn't be the one that began last.
+fn link_recent(
+  edit groups: Groups,
+  edit recent: List<Int>,
+  index: Int,
+  ordered: [Attempt],
+  criteria: Criteria,
+) {
+  spec window = criteria.retry_window
+  proved require groups.labels.size == ordered.size and in_order(ordered)
+  proved require is_finest(groups.labels, ordered, criteria) and 0 <= index < ordered.size
+  proved require every i in recent {
+    0 <= i < index
+      and ordered[i].connector.site == ordered[index].connector.site
+      and are_one_driver(ordered[i], ordered[index])
+  }
+
+  claim is_finest(groups.labels, ordered, criteria) and groups.keeps_together(old groups)
+  claim every i in recent { (old recent).has(i) }
+  claim every i in old recent {
+    if ordered[index].began - ordered[i].ended <= window {
+      groups.labels[i] == groups.labels[index] and any kept in recent {
+        groups.labels[kept] == groups.labels[index] and ordered[i].ended <= ordered[kept].ended
+      }
+    }
+  }
+
+  recent.retain(earlier => ordered[index].began - ordered[earlier].ended <= criteria.retry_window)
+  for at, earlier in recent {
+    invariant is_finest(groups.labels, ordered, criteria) and groups.keeps_together(old groups)
+    invariant every k in 0..at { groups.labels[recent[k]] == groups.labels[index] }
+
+    spec before = groups.labels
+    groups.merge(earlier, index)
+    proof stays_finest(before, groups.labels, earlier, index, ordered, criteria)
+  }
+
+  if recent.max_by(earlier => ordered[earlier].ended) is some(last) { recent = [last] }
 }
 
 // The last try on a connector. Its owner is the named try that it stays with, which may be itself.
@@ -346,11 +392,10 @@ fn link_anonymous_retries(edit groups: Groups, ordered: [Attempt], criteria: Cri
   }
 }
 
-// Both are named, and they have neither the same card nor the same car.
+// Both are named, and they have different cars. If one has no car, their cards decide.
 fn are_strangers(a: Attempt, b: Attempt) -> Bool {
-  has_same_card = a.card is not none and a.card == b.card
-  has_same_car = a.car is not none and a.car == b.car
-  not (a.is_anonymous() or b.is_anonymous() or has_same_card or has_same_car)
+  if a.is_anonymous() or b.is_anonymous() { return false }
+  if a.car is not none and b.car is not none { a.car != b.car } else { a.card != b.card }
 }
 
 fn is_anonymous_retry(first: Attempt, next: Attempt, criteria: Criteria) -> Bool {

@@ -34,6 +34,17 @@ test "a later try ties a card to a car" {
     == "a+b+c"
 }
 
+test "a try with no car joins each car on its card that's within the window, before it or after" {
+  vans = [
+    dud("gone").by("fleet", "w"),
+    charge("a", 1m).by("fleet", "x"),
+    dud("b", 20m).by("fleet", "y"),
+    dud("d", 40m).by("fleet", "z"),
+  ]
+  expect joined(vans) == "gone a b d"
+  expect joined(vans + [dud("c", 30m).by("fleet")]) == "gone a+b+c+d"
+}
+
 test "an anonymous try joins only a quick retry on its connector" {
   expect joined([dud("a").by(none), dud("b", 3m).by(none), charge("c", 5m)]) == "a+b+c"
   expect joined([dud("a"), dud("b", 2m).by(none)]) == "a+b"
@@ -55,12 +66,13 @@ fn after_anna(card: Text?, car: Text?, annas_car: Text? = none) -> Text {
 
 test "anonymous tries stay with the driver before them, and don't bring in another" {
   expect after_anna("bram", none) == "a+b+c d"
-  expect after_anna("bram", "van", annas_car: "car") == "a+b+c d"
+  expect after_anna(each("anna", "bram"), "van", annas_car: "car") == "a+b+c d"
   expect after_anna(none, each("car", "anna")) == "a+b+c d"
 }
 
-test "anonymous tries lead on to a try with the same card or the same car" {
-  expect after_anna("anna", each(none, "van"), annas_car: "car") == "a+b+c+d"
+test "anonymous tries lead on to a try with the same car, or the same card and no other car" {
+  expect after_anna("anna", each(none, "car"), annas_car: "car") == "a+b+c+d"
+  expect after_anna("anna", "van") == "a+b+c+d"
   expect after_anna(each(none, "bram"), "car", annas_car: "car") == "a+b+c+d"
 }
 

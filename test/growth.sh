@@ -50,6 +50,19 @@ BEGIN {
 timeout 30 "$PROGRAM" row --visits > out
 test "$(grep -o 'failed (.*)' out | tr '\n' ' ')" = 'failed (unexplained) failed (site) '
 
+# Very many vans fail at once on one card. Then as many tries with that card and no car chain them.
+network fleet
+awk 'BEGIN {
+  for (i = 0; i < 200000; i++)
+    print "a" i ",Ede,1,2027-01-04T08:00:00Z,2027-01-04T08:01:00Z,fault,fleet,van" i ",,"
+}' >> fleet/attempts.csv
+timeout 30 "$PROGRAM" fleet --json | grep -q '"failed":200000,'
+awk 'BEGIN {
+  for (i = 0; i < 200000; i++)
+    print "b" i ",Ede,1,2027-01-04T08:02:00Z,2027-01-04T08:03:00Z,fault,fleet,,,"
+}' >> fleet/attempts.csv
+timeout 30 "$PROGRAM" fleet --json | grep -q '"failed":1,'
+
 # Makes a folder with no budgets yet.
 shared() {
   network "$1"

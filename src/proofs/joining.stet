@@ -11,7 +11,7 @@ spec fn is_link(ordered: [Attempt], i: Int, j: Int, criteria: Criteria) -> Bool 
 spec fn is_quick_link(ordered: [Attempt], i: Int, j: Int, criteria: Criteria) -> Bool {
   is_quick_step(ordered, i, j, criteria)
     and if owner_of(ordered, i, criteria) is some(named) {
-      is_nameless(ordered[j]) or share_card_or_car(ordered[named], ordered[j])
+      is_nameless(ordered[j]) or are_one_driver(ordered[named], ordered[j])
     }
 }
 
@@ -103,6 +103,25 @@ proof fn stays_finest(
   }
 
   claim is_finest(after, ordered, criteria)
+}
+
+// No try from `index` on is within the window of try `i`, or else one of `recent` stands in for it.
+spec fn is_remembered(
+  i: Int,
+  recent: [Int],
+  index: Int,
+  labels: [Int],
+  ordered: [Attempt],
+  window: Duration,
+) -> Bool {
+  require 0 <= i < ordered.size and labels.size == ordered.size and 0 <= index
+
+  (every j in index..ordered.size { ordered[j].began - ordered[i].ended > window })
+    or any kept in recent {
+      0 <= kept < ordered.size
+        and labels[kept] == labels[i]
+        and ordered[i].ended <= ordered[kept].ended
+    }
 }
 
 proof fn retries_are_joined(
@@ -281,6 +300,20 @@ proof fn strangers_are_apart(
 
     prove every i, attempt in ordered {
       if labels[i] == label and not is_nameless(attempt) { (sides[i] == 1) == side.has(attempt) }
+    }
+  }
+}
+
+proof fn cars_are_apart(visit: [Attempt]) {
+  require has_no_strangers(visit) and visit.size <= 1 << 48
+  claim keeps_cars_apart(visit)
+
+  if every attempt in visit { attempt.card is none or attempt.car is not none } {
+    prove every a in visit {
+      every b in visit { a.car is none or b.car is none or a.car == b.car }
+    } by {
+      spec side = visit.filter(attempt => attempt.car == a.car)
+      prove parts_no_driver(side, visit)
     }
   }
 }
