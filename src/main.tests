@@ -1054,3 +1054,67 @@ test "a shared card joins different cars only through a try with no car" with sc
       """)
   })
 }
+
+fn write_budgets(rows: Str) {
+  write_file("net/budgets.csv", "budget,site,connectors,from,until,max_kw,party\n{rows}\n")
+}
+
+test "an attempt that was left open doesn't swallow its driver's later tries" with scenarios {
+  attempts = """
+    open,Gouda,1,2027-01-04T08:00:00Z,2027-01-09T00:00:00Z,unknown,anna,,,
+    b,Gouda,1,2027-01-04T12:00:00Z,2027-01-04T13:00:00Z,driver,bram,,,
+    a1,Gouda,1,2027-01-05T08:00:00Z,2027-01-05T08:01:00Z,fault,anna,,,lock
+    a2,Gouda,2,2027-01-06T08:00:00Z,2027-01-06T08:01:00Z,fault,anna,,,lock
+    """
+  power = """
+    open,2027-01-04T08:00:00Z,11.000,,
+    open,2027-01-04T10:00:00Z,0.000,,
+    b,2027-01-04T12:00:00Z,11.000,,
+    """
+  with_plugs(["Gouda,1", "Gouda,2"], attempts, power, () => {
+    expect run_command("net --visits") == printed("""
+      2027-01-04T08:00:00Z  Gouda  troubled (unexplained)
+        open  connector 1  22.000 kWh  didn't end normally: no known cause [unexplained]
+      2027-01-04T12:00:00Z  Gouda  smooth
+        b  connector 1  11.000 kWh  ok
+      2027-01-05T08:00:00Z  Gouda  failed (site)
+        a1  connector 1  0.000 kWh  didn't start: plug didn't lock (lock) [site]
+      2027-01-06T08:00:00Z  Gouda  failed (site)
+        a2  connector 2  0.000 kWh  didn't start: plug didn't lock (lock) [site]
+      """)
+  })
+}
+
+test "an attempt that was left open loses its share, and other overlaps stay" with scenarios {
+  attempts = """
+    open,Gouda,1,2027-01-04T08:00:00Z,2027-01-07T00:00:00Z,unknown,anna,,,
+    weak,Gouda,1,2027-01-04T11:00:00Z,2027-01-04T12:00:00Z,driver,bram,,,
+    fault,Breda,1,2027-01-04T08:01:00Z,2027-01-04T11:01:00Z,fault,cees,,,
+    next,Breda,1,2027-01-04T09:00:00Z,2027-01-04T10:00:00Z,driver,daan,,,
+    last,Breda,2,2027-01-04T08:02:00Z,2027-01-04T11:02:00Z,unknown,eva,,,
+    """
+  power = """
+    open,2027-01-04T08:00:00Z,11.000,,
+    open,2027-01-04T13:00:00Z,7.000,,
+    weak,2027-01-04T11:00:00Z,5.000,,11.000
+    fault,2027-01-04T08:01:00Z,11.000,,
+    next,2027-01-04T09:00:00Z,11.000,,
+    last,2027-01-04T08:02:00Z,11.000,,
+    """
+  budgets = "Peak,Gouda,,,,11.000,grid"
+  with_plugs(["Breda,1", "Breda,2", "Gouda,1"], attempts, power, () => {
+    write_budgets(budgets)
+    expect run_command("net --budgets net/budgets.csv --visits") == printed("""
+      2027-01-04T08:00:00Z  Gouda  troubled (unexplained)
+        open  connector 1  33.000 kWh  didn't end normally: no known cause [unexplained]
+      2027-01-04T08:01:00Z  Breda  troubled (unexplained)
+        fault  connector 1  33.000 kWh  didn't end normally: no known cause [unexplained]
+      2027-01-04T08:02:00Z  Breda  troubled (unexplained)
+        last  connector 2  33.000 kWh  didn't end normally: no known cause [unexplained]
+      2027-01-04T09:00:00Z  Breda  smooth
+        next  connector 1  11.000 kWh  ok
+      2027-01-04T11:00:00Z  Gouda  troubled (site)
+        weak  connector 1  5.000 kWh  charged slowly: less power than the car asked for [site]
+      """)
+  })
+}
