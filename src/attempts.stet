@@ -43,6 +43,14 @@ fn are_in_order(readings: [Reading], began: Moment, ended: Moment) -> Bool {
 
 pub fn Attempt.is_anonymous(self) -> Bool { @card is none and @car is none }
 
+// `open` never got its stop message, and this one began on its connector while it seemed to last.
+pub spec fn Attempt.cuts_short(self, open: Attempt) -> Bool {
+  open.ending is :unknown
+    and @connector.site == open.connector.site
+    and @connector.name == open.connector.name
+    and open.began < @began < open.ended
+}
+
 pub fn Attempt.energy(self) -> Energy {
   claim never panics
   claim result == @delivered()

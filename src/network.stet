@@ -45,6 +45,13 @@ pub fn Network.visits(self, criteria: Criteria) -> List<Visit> {
   // Nor does one car's hide in another's because they share a card.
   claim every visit in result { joining.keeps_cars_apart(visit.attempts()) }
 
+  // No try whose ending is unknown outlasts the start of a later attempt on its connector.
+  claim every visit in result {
+    every tried in visit.tries {
+      every other in @attempts { not other.cuts_short(tried.attempt) }
+    }
+  }
+
   // A visit begins with its earliest try, which decides its period.
   claim every visit in result { joining.has_earliest_first(visit.attempts()) }
 

@@ -3,7 +3,8 @@ import ./attempts { Ending, Reading }
 import ./grades
 import ./grid { Restriction }
 import ./json_report
-import ./samples { at, charge, known_codes }
+import ./samples { at, charge, known_codes, plug }
+import ./sites
 import ./units { Kilowatts, Percent, Power }
 
 type Minute = Int where 0 <= it < 30
@@ -223,4 +224,90 @@ test "leaving out a repeated level changes no verdict, cause or grade" (
   for outlook in grades.Outlook.all {
     expect grades.grade(sparse, outlook, criteria) == grades.grade(full, outlook, criteria)
   }
+}
+
+// Two sites with two plugs and a budget each. There are few drivers and times, so that attempts
+// often overlap or begin together.
+type Name = x | y
+type Slot = Int where 0 <= it <= 5
+
+data Session {
+  site: Name,
+  connector: Name,
+  card: Name?,
+  from: Slot,
+  slots: Slot,
+  ending: Ending?,  // None for unknown, so that it's drawn often.
+  metered: [(Kw?, Kw?)?; 6],
+}
+
+fn Session.attempt(self, id: Str) -> Attempt {
+  readings = List.filled_by(@slots + 1, slot => slot).filter_map(slot => {
+    (kw, asked) = try @metered[slot]
+    Reading { at: at((@from + slot) * 10m), kw: power(kw), requested_kw: asked.map(k => power(k)) }
+  })
+
+  Attempt {
+    id,
+    connector: plug(@connector.name, @site.name),
+    began: at(@from * 10m),
+    ended: at((@from + @slots) * 10m),
+    ending: @ending else :unknown,
+    card: @card?.name,
+    readings,
+  }
+}
+
+fn attempts_of(sessions: [Session]) -> List<Attempt> {
+  List.filled_by(sessions.size, i => sessions[i].attempt("{i}"))
+}
+
+fn visits_of(attempts: [Attempt]) -> List<Visit> {
+  var records = Network { attempts }
+  for site in Name.all {
+    records.budgets[site.name] = [Budget { name: "Pole", max_kw: 60, party: :grid }]
+  }
+
+  records.visits(Criteria {})
+}
+
+// All that the command can print of these attempts.
+fn reports_of(attempts: [Attempt]) -> Text {
+  found = visits_of(attempts)
+  json_report.of_visits(found) + json_report.of_sites(sites.report([], found, Criteria {}))
+}
+
+// When an attempt is cut short, if it is.
+fn model_cut(open: Attempt, attempts: [Attempt]) -> Moment? {
+  if open.ending is not :unknown { return none }
+  attempts
+    .filter(other => other.connector == open.connector and open.began < other.began < open.ended)
+    .map(other => other.began)
+    .min()
+}
+
+test "attempts that were left open are judged as a plain model cuts them" (
+  sessions: List<Session>,
+) {
+  attempts = attempts_of(sessions)
+  expected = attempts.map(attempt => {
+    ended = model_cut(attempt, attempts) else return attempt
+    Attempt { ..attempt, ended, readings: attempt.readings.filter(reading => reading.at < ended) }
+  })
+
+  for visit in visits_of(attempts) {
+    for tried in visit.tries { expect expected.has(tried.attempt) }
+  }
+
+  expect reports_of(attempts) == reports_of(expected)
+}
+
+test "once an attempt is cut short, a later end changes no report" (sessions: List<Session>) {
+  attempts = attempts_of(sessions)
+  moved = attempts.map(attempt => {
+    is_cut = model_cut(attempt, attempts) is not none
+    if is_cut { Attempt { ..attempt, ended: attempt.ended + 10_000h } } else { attempt }
+  })
+
+  expect reports_of(moved) == reports_of(attempts)
 }
