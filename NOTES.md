@@ -23,6 +23,8 @@ None.
 13. No attempt is reported in two periods that don't overlap.
 14. A period that covers all of the records gives the same answers as no period.
 15. If every try has a car, no visit has two different cars.
+16. Once a later attempt has cut an `unknown` one short, moving that one's `ended` later changes no
+    answer.
 
 ## Other rules
 - The operator's criteria are settings. Those that aren't set have the defaults in README.md.
@@ -80,6 +82,9 @@ None.
 - Scores and energy are rounded down. Reports give times in UTC, and no cards or car ids.
 - Records that contradict each other stop the run. An exact repeat of a reading is ignored, but two
   readings at one moment contradict each other even if one only leaves the battery level blank.
+- An attempt that was cut short ends just as the next on its connector begins. So that one is a retry
+  of it if it's by the same driver or is anonymous, however long the plug stood idle.
+- Records are refused as they're written, so even readings that are ignored mustn't contradict.
 - Two attempts on one connector at once are accepted, and so are readings above its rated power. Any
   text in `card` or `car` is an id.
 - Power is 0 to 10,000 kW, with up to three decimals, so a car that feeds the grid is refused.

@@ -68,6 +68,11 @@ long after its last reported level can still be found slow.
 A blank request means that we don't know what the car asked for. An earlier request doesn't hold
 through it.
 
+An attempt whose ending is `unknown` may have been left open. If another begins on its connector
+after its `began` and before its `ended`, it's taken to have ended when the first such one began.
+That goes for joining, energy, faults and shares. Its readings from that moment on are ignored, and
+its ending stays `unknown`.
+
 ## The criteria
 A criteria file may set any of these. Times are in seconds.
 
@@ -135,6 +140,8 @@ that's the key `budgets`. A site with no such visit has neither.
   still be found slow.
 - **A shared card with blank cars can still chain visits.** A try with a fleet's card and no car
   joins each van that's on that card within the retry window, and they're all one visit.
+- **An attempt stays open until its connector is used again.** Until then, one that never got its
+  stop message keeps its last reading and its share, and joins its driver's tries on any plug.
 - **A driver who is never identified makes a visit for each plug.** Three failed tries on three
   plugs, with no card and no car, are three lost visits.
 - **Without requests, a stalled charger can look smooth, and a full car that wakes up can look
@@ -145,7 +152,8 @@ that's the key `budgets`. A site with no such visit has neither.
 ## The library
 Build a `Network` (src/network.stet) yourself, or get one from CSV with `input.parse`. Its
 `budgets` are each site's rows (src/budgets.stet), which `input.parse` reads if you pass
-`has_budgets: true`. Only src/main.stet reads or prints anything.
+`has_budgets: true`. A visit holds each attempt as it's taken to have ended.
+Only src/main.stet reads or prints anything.
 
 For a `Period` (src/periods.stet), get all of the network's visits first. `period.select(visits)`
 keeps those that began in it, and `sites.report` takes it as a last, optional argument.
@@ -183,6 +191,12 @@ one driver.
   that wasn't completed is never smooth.
 - A lost visit with an unexplained failed try is put down to the site or left unexplained, and never
   put down to another party.
+
+**Attempts that were left open** (src/closing.stet and src/rules.stet)
+- Each attempt is joined, judged and given its share as the rule above cuts it, and the other rules
+  here are about attempts as cut. No try with an unknown ending outlasts the start of a later
+  attempt on its connector.
+- Once an attempt is cut short, moving its `ended` later changes nothing in any visit.
 
 **Faults and blame** (src/facts.stet and src/blame.stet state these a microsecond at a time)
 - An attempt's energy, its waiting, charging and parking time, and the limits at each moment are

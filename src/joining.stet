@@ -7,26 +7,26 @@ import ./criteria { Criteria }
 import ./groups { Groups }
 
 // Returns each visit's attempts. Visits, and the attempts in each, are in the order they began.
-pub fn join(attempts: [Attempt], criteria: Criteria) -> List<List<Attempt>> {
+pub fn join(take attempts: List<Attempt>, criteria: Criteria) -> List<List<Attempt>> {
   claim every id: Text {
-    result.sum(visit => occurrences(visit, id)) == occurrences(attempts, id)
+    result.sum(visit => occurrences(visit, id)) == occurrences(old attempts, id)
   }
 
   claim every visit in result { visit.size > 0 }
   claim every visit in result { has_earliest_first(visit) }
 
-  claim joins_retries(result, attempts, criteria)
-  claim joins_nothing_else(result, attempts, criteria)
+  claim joins_retries(result, old attempts, criteria)
+  claim joins_nothing_else(result, old attempts, criteria)
   claim every visit in result { has_no_strangers(visit) }
   claim every visit in result { keeps_cars_apart(visit) }
-  claim is_join_of(result, attempts, criteria)
+  claim is_join_of(result, old attempts, criteria)
 
   ordered = in_time_order(attempts)
   groups = link(ordered, criteria)
   spec in_turn = ordered
   visits = gather(ordered, groups.labels)
-  proof retries_are_joined(visits, attempts, in_turn, groups.labels, criteria)
-  proof others_are_apart(visits, attempts, in_turn, groups.labels, criteria)
+  proof retries_are_joined(visits, old attempts, in_turn, groups.labels, criteria)
+  proof others_are_apart(visits, old attempts, in_turn, groups.labels, criteria)
   prove every at, visit in visits { has_no_strangers(visit) } by {
     spec label = groups.labels[layout(groups.labels, groups.labels.size)[at][0]]
     strangers_are_apart(visit, in_turn, groups.labels, label, criteria)
@@ -197,10 +197,11 @@ spec fn are_together(visits: [List<Attempt>], a: Attempt, b: Attempt) -> Bool {
   any visit in visits { visit.has(a) and visit.has(b) }
 }
 
-fn in_time_order(attempts: [Attempt]) -> List<Attempt> {
-  claim is_permutation(result, attempts) and in_order(result) and is_sorted(result)
+fn in_time_order(take attempts: List<Attempt>) -> List<Attempt> {
+  claim is_permutation(result, old attempts) and in_order(result) and is_sorted(result)
 
-  attempts.sorted_by(attempt => (attempt.began, attempt.ended, attempt.id[..]))
+  attempts.sort_by(attempt => (attempt.began, attempt.ended, attempt.id[..]))
+  attempts
 }
 
 // Returns the smallest groups that keep each retry with the try before it.

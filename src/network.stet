@@ -4,6 +4,7 @@ part proofs/network
 import ./assessment { Assessment }
 import ./attempts { Attempt }
 import ./budgets { Budget }
+import ./closing
 import ./criteria { Criteria }
 import ./facts { Facts, Site, cars_among }
 import ./faults { ErrorCode }
@@ -23,7 +24,8 @@ pub data Network {
   budgets: Map<Text, List<Budget>> = Map(),        // By site.
 }
 
-// Returns the visits in the order they began.
+// Returns the visits in the order they began. An attempt that was left open is in its visit as it's
+// taken to have ended.
 pub fn Network.visits(self, criteria: Criteria) -> List<Visit> {
   // Every attempt is in exactly one visit, and nothing else is in any.
   claim every id: Text {
@@ -32,12 +34,12 @@ pub fn Network.visits(self, criteria: Criteria) -> List<Visit> {
   }
 
   // A driver's repeated tries are one visit, and unrelated attempts aren't.
-  claim joining.joins_retries(result.map(visit => visit.attempts()), @attempts, criteria)
-  claim joining.joins_nothing_else(result.map(visit => visit.attempts()), @attempts, criteria)
-  claim joining.is_join_of(result.map(visit => visit.attempts()), @attempts, criteria)
+  claim joining.joins_retries(result.map(visit => visit.attempts()), @tries(), criteria)
+  claim joining.joins_nothing_else(result.map(visit => visit.attempts()), @tries(), criteria)
+  claim joining.is_join_of(result.map(visit => visit.attempts()), @tries(), criteria)
 
   // Only the attempts and the criteria decide which attempts make a visit.
-  claim identical(result.map(visit => visit.attempts()), joining.join(@attempts, criteria))
+  claim identical(result.map(visit => visit.attempts()), joining.join(@tries(), criteria))
 
   // One driver's lost visit never hides in another's because an anonymous try came between them.
   claim every visit in result { joining.has_no_strangers(visit.attempts()) }
@@ -47,8 +49,8 @@ pub fn Network.visits(self, criteria: Criteria) -> List<Visit> {
 
   // No try whose ending is unknown outlasts the start of a later attempt on its connector.
   claim every visit in result {
-    every tried in visit.tries {
-      every other in @attempts { not other.cuts_short(tried.attempt) }
+    every attempt in visit.attempts() {
+      every other in @attempts { not other.cuts_short(attempt) }
     }
   }
 
@@ -70,18 +72,28 @@ pub fn Network.visits(self, criteria: Criteria) -> List<Visit> {
   // share of its site's budgets.
   claim every visit in result { @judges_by_records(visit, criteria) }
 
-  joined = joining.join(@attempts, criteria)
-  supplies = @supplies()
+  tries = closing.close(@attempts)
+  supplies = @supplies(tries)
+  joined = joining.join(tries, criteria)
   judged = joined.map(related => @judge(related, supplies, criteria))
   prove identical(judged.map(visit => visit.attempts()), joined)
   prove every related in joined {
+    every attempt in related {
+      every other in @attempts { not other.cuts_short(attempt) }
+    }
+  }
+
+  prove every related in joined {
     every attempt in related { attempt.connector.site == related[0].connector.site }
   } by {
-    joining.stays_at_one_site(joined, @attempts, criteria, related[0].connector.site)
+    joining.stays_at_one_site(joined, @tries(), criteria, related[0].connector.site)
   }
 
   judged
 }
+
+// The attempts as they're judged.
+pub spec fn Network.tries(self) -> [Attempt] { closing.closed(@attempts) }
 
 pub spec fn Network.facts(self, attempt: Attempt) -> Facts {
   Facts { ..@own_facts(attempt), site: @site_facts(attempt.connector.site) }
@@ -97,7 +109,7 @@ pub spec fn Network.own_facts(self, attempt: Attempt) -> Facts {
 }
 
 pub spec fn Network.site_facts(self, site: Text) -> Site {
-  Site { attempts: @facts_at(site, @attempts), budgets: @budgets.get(site) else [] }
+  Site { attempts: @facts_at(site, @tries()), budgets: @budgets.get(site) else [] }
 }
 
 pub spec fn Network.facts_at(self, site: Text, attempts: [Attempt]) -> [Facts] {
@@ -130,10 +142,12 @@ pub spec fn is_fair(visit: Visit, criteria: Criteria) -> Bool {
 }
 
 // Divides the budgets of each site that has any among all of that site's attempts.
-fn Network.supplies(self) -> Map<Text, Supply> {
+fn Network.supplies(self, tries: [Attempt]) -> Map<Text, Supply> {
+  from self
+  proved require identical(tries, @tries())
   claim @is_divided_by(result)
 
-  wants = @wants()
+  wants = @wants(tries)
   var supplies = Map<Text, Supply>()
   for site, rows in @budgets {
     invariant every name, supply in supplies { supply.divides(@site_facts(name)) }
@@ -147,21 +161,21 @@ fn Network.supplies(self) -> Map<Text, Supply> {
   supplies
 }
 
-fn Network.wants(self) -> Map<Text, List<Want>> {
-  claim every site, _ in @budgets { @are_wants(result.get(site) else [], site, @attempts) }
+fn Network.wants(self, tries: [Attempt]) -> Map<Text, List<Want>> {
+  claim every site, _ in @budgets { @are_wants(result.get(site) else [], site, tries) }
 
   var wants = Map<Text, List<Want>>()
-  for index, attempt in @attempts {
+  for index, attempt in tries {
     invariant every site, _ in @budgets {
-      @are_wants(wants.get(site) else [], site, @attempts[..index])
+      @are_wants(wants.get(site) else [], site, tries[..index])
     }
 
     name = attempt.connector.site
-    proof others_want_nothing(self, index)
+    proof others_want_nothing(self, tries, index)
     if not @budgets.has(name) { continue }
 
     added = @timeline(attempt).wants(attempt.connector)
-    proof wants_are_added(self, wants.get(name) else [], added, index)
+    proof wants_are_added(self, wants.get(name) else [], added, tries, index)
     wants.get_or_insert(name, []).append(added)
   }
 

@@ -5,6 +5,7 @@ part proofs/repeats, proofs/repeated_visits
 import ./assessment { Assessment }
 import ./attempts { Attempt, Reading }
 import ./blame
+import ./closing
 import ./criteria { Criteria }
 import ./facts { Facts, Site, cars_among }
 import ./faults { Cause, ErrorCode, Holder, Problem }
@@ -44,6 +45,7 @@ pub proof fn repeats_change_nothing(
 
   if sparse.visits(criteria) returns these {
     if full.visits(criteria) returns those {
+      same_tries(attempts, full.attempts)
       same_visits(these, those, sparse, full, criteria)
       if sites.report(sparse.sites, these, criteria, period) returns ours {
         if sites.report(full.sites, those, criteria, period) returns theirs {

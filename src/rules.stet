@@ -5,6 +5,7 @@ part proofs/rules
 import ./assessment { Assessment }
 import ./attempts { Attempt }
 import ./budgets { Budget }
+import ./closing
 import ./criteria { Criteria }
 import ./division { is_under, is_within }
 import ./facts { Facts, is_enough }
@@ -129,13 +130,13 @@ pub proof fn shares_fit_their_rows(network: Network, site: Text, row: Budget, in
   require network.budgets.get(site) is some(rows) and rows.has(row)
   require is_within(instant, row.from, row.until)
 
-  claim network.attempts.sum(attempt => {
+  claim network.tries().sum(attempt => {
     is_under_row = attempt.connector.site == site and is_under(attempt.connector.name, row)
     if is_under_row { network.facts(attempt).share(instant) } else { 0 }
   }) <= row.max_kw.units
 
   division.shares_fit(network.site_facts(site).division(instant), row)
-  shares_add_up(network, network.attempts, site, row, instant)
+  shares_add_up(network, network.tries(), site, row, instant)
 }
 
 // With any other budgets, or none, each visit has the same attempts, problems and verdict.
@@ -172,6 +173,38 @@ spec fn differ_only_in_causes(a: Visit, b: Visit) -> Bool {
 spec fn have_same_problems(a: Assessment, b: Assessment) -> Bool {
   a.faults.map(fault => fault.problem) == b.faults.map(fault => fault.problem)
     and a.is_car_limited == b.is_car_limited
+}
+
+// Once a later attempt has cut an open one short, moving that one's end later changes no visit.
+// The reports are made from the visits alone.
+pub proof fn later_end_changes_nothing(
+  network: Network,
+  index: Int,
+  ended: Moment,
+  criteria: Criteria,
+) {
+  require 0 <= index < network.attempts.size
+
+  spec open = network.attempts[index]
+
+  require open.ended <= ended and any other in network.attempts { other.cuts_short(open) }
+
+  spec attempts = network.attempts.with_item_at(index, Attempt { ..open, ended })
+  spec moved = Network { ..network, attempts }
+  claim if network.visits(criteria) returns these {
+    if moved.visits(criteria) returns those { these == those }
+  }
+
+  closed_alike(network.attempts, attempts, index, ended)
+  if network.visits(criteria) returns these {
+    if moved.visits(criteria) returns those {
+      prove identical(these.map(visit => visit.attempts()), those.map(visit => visit.attempts()))
+      prove every i, visit in these { visit == those[i] } by {
+        prove identical(visit.attempts(), those[i].attempts())
+        repeats.same_visit(visit, those[i], network, moved, criteria)
+      }
+    }
+  }
 }
 
 // No attempt is reported in two periods that don't overlap.
@@ -233,7 +266,7 @@ pub proof fn whole_period_changes_nothing(network: Network, criteria: Criteria, 
 
   if network.visits(criteria) returns visits {
     prove every visit in visits { period.covers(visit.tries[0].attempt) } by {
-      prove network.attempts.has(visit.attempts()[0])
+      prove network.tries().has(visit.attempts()[0])
     }
 
     prove identical(period.among(visits), visits)

@@ -63,6 +63,20 @@ awk 'BEGIN {
 }' >> fleet/attempts.csv
 timeout 30 "$PROGRAM" fleet --json | grep -q '"failed":1,'
 
+# Every attempt on the plug was left open until the export. Each has 10 kWh before the next begins.
+network open
+awk 'function at(m) {
+  return sprintf("%d-01-%02dT%02d:%02d:00Z", 2000 + m / 43200, 1 + m / 1440 % 30, m / 60 % 24, m % 60)
+}
+BEGIN {
+  for (i = 0; i < 200000; i++) {
+    print "a" i ",Ede,1," at(6 * i) ",2099-01-01T00:00:00Z,unknown,card" i ",,,"
+    print "a" i "," at(6 * i) ",100,," >> "open/power.csv"
+  }
+}' >> open/attempts.csv
+timeout 30 "$PROGRAM" open --visits > out
+test "$(grep -c ' 10.000 kWh' out)" -eq 199972  # The others are the last of each of 28 years.
+
 # Makes a folder with no budgets yet.
 shared() {
   network "$1"

@@ -7,34 +7,37 @@ spec fn Network.are_wants(self, wants: [Want], site: Text, attempts: [Attempt]) 
   }
 }
 
-proof fn others_want_nothing(records: Network, index: Int) {
-  require 0 <= index < records.attempts.size
+proof fn others_want_nothing(records: Network, tries: [Attempt], index: Int) {
+  require 0 <= index < tries.size
   claim every site: Text {
-    if site != records.attempts[index].connector.site {
-      identical(
-        records.facts_at(site, records.attempts[..index + 1]),
-        records.facts_at(site, records.attempts[..index]),
-      )
+    if site != tries[index].connector.site {
+      identical(records.facts_at(site, tries[..index + 1]), records.facts_at(site, tries[..index]))
     }
   }
 }
 
-proof fn wants_are_added(records: Network, wants: [Want], added: [Want], index: Int) {
-  require 0 <= index < records.attempts.size
+proof fn wants_are_added(
+  records: Network,
+  wants: [Want],
+  added: [Want],
+  tries: [Attempt],
+  index: Int,
+) {
+  require 0 <= index < tries.size
 
-  spec attempt = records.attempts[index]
+  spec attempt = tries[index]
   spec site = attempt.connector.site
 
-  require records.are_wants(wants, site, records.attempts[..index])
+  require records.are_wants(wants, site, tries[..index])
   require every instant: Int {
     cars_at(added, instant) == cars_among([records.own_facts(attempt)], instant)
   }
 
-  claim records.are_wants(wants + added, site, records.attempts[..index + 1])
+  claim records.are_wants(wants + added, site, tries[..index + 1])
 
-  spec earlier = records.facts_at(site, records.attempts[..index])
+  spec earlier = records.facts_at(site, tries[..index])
   prove identical(
-    records.facts_at(site, records.attempts[..index + 1]),
+    records.facts_at(site, tries[..index + 1]),
     earlier + [records.own_facts(attempt)],
   )
   prove every instant: Int {

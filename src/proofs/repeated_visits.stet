@@ -8,13 +8,47 @@ proof fn same_energy(sparse: Attempt, full: Attempt, records: Network, criteria:
   totals_agree(records.facts(sparse), records.facts(full), criteria)
 }
 
+// Both lists are cut at the same moments, and a cut only drops an attempt's last readings.
+proof fn same_tries(sparse: [Attempt], full: [Attempt]) {
+  require sparse.size == full.size
+    and every i, attempt in sparse { omits_repeats(attempt, full[i]) }
+  require full.all_distinct(attempt => attempt.id)
+
+  spec ours = closing.closed(sparse)
+  spec theirs = closing.closed(full)
+  claim ours.size == theirs.size and theirs.all_distinct(attempt => attempt.id)
+  claim every i, attempt in ours { omits_repeats(attempt, theirs[i]) }
+
+  prove ours.size == sparse.size and theirs.size == full.size
+  prove every i, attempt in full { theirs[i].id == attempt.id }
+  prove every i, attempt in ours { omits_repeats(attempt, theirs[i]) } by {
+    prove closing.first_cut(sparse[i], sparse) == closing.first_cut(full[i], full)
+    if closing.first_cut(full[i], full) is some(cut) {
+      same_readings_before(sparse[i], full[i], cut)
+    }
+
+    prove identical(attempt, closing.as_closed(sparse[i], sparse))
+    prove identical(theirs[i], closing.as_closed(full[i], full))
+    prove omits_repeats(closing.as_closed(sparse[i], sparse), closing.as_closed(full[i], full))
+  }
+}
+
+proof fn same_readings_before(sparse: Attempt, full: Attempt, cut: Moment) {
+  require omits_repeats(sparse, full)
+  claim readings_omit_repeats(
+    sparse.readings.filter(reading => reading.at < cut),
+    full.readings.filter(reading => reading.at < cut),
+  )
+
+  spec count = taken_by(full, cut.micros() - 1)
+  prove taken_by(sparse, cut.micros() - 1) == count
+  prove full.readings.filter(reading => reading.at < cut) == full.readings[..count]
+  prove sparse.readings.filter(reading => reading.at < cut) == sparse.readings[..count]
+}
+
 spec fn are_visits_of(judged: [Visit], records: Network, criteria: Criteria) -> Bool {
-  joining.is_join_of(judged.map(visit => visit.attempts()), records.attempts, criteria)
-    and joining.joins_nothing_else(
-      judged.map(visit => visit.attempts()),
-      records.attempts,
-      criteria,
-    )
+  joining.is_join_of(judged.map(visit => visit.attempts()), records.tries(), criteria)
+    and joining.joins_nothing_else(judged.map(visit => visit.attempts()), records.tries(), criteria)
     and (every visit in judged { visit.has_fair_verdict(criteria) })
     and every visit in judged { records.judges_by_records(visit, criteria) }
 }
@@ -27,27 +61,27 @@ proof fn same_visits(
   criteria: Criteria,
 ) {
   require identical(sparse, Network { ..full, attempts: sparse.attempts })
-  require full.attempts.all_distinct(attempt => attempt.id)
-    and sparse.attempts.size == full.attempts.size
-  require every i, attempt in sparse.attempts { omits_repeats(attempt, full.attempts[i]) }
+  require full.tries().all_distinct(attempt => attempt.id)
+    and sparse.tries().size == full.tries().size
+  require every i, attempt in sparse.tries() { omits_repeats(attempt, full.tries()[i]) }
   require are_visits_of(these, sparse, criteria) and are_visits_of(those, full, criteria)
   claim are_judged_alike(these, those)
 
   same_sites(sparse, full)
   spec ours = these.map(visit => visit.attempts())
   spec theirs = those.map(visit => visit.attempts())
-  prove every i, attempt in sparse.attempts {
-    joining.looks_like(attempt, full.attempts[i], criteria)
+  prove every i, attempt in sparse.tries() {
+    joining.looks_like(attempt, full.tries()[i], criteria)
   } by {
-    same_energy(attempt, full.attempts[i], full, criteria)
+    same_energy(attempt, full.tries()[i], full, criteria)
   }
 
-  joining.joins_alike(ours, theirs, sparse.attempts, full.attempts, criteria)
+  joining.joins_alike(ours, theirs, sparse.tries(), full.tries(), criteria)
   prove every at, visit in these { is_judged_alike(visit, those[at]) } by {
     prove every k, tried in visit.tries {
       omits_repeats(tried.attempt, those[at].tries[k].attempt)
     } by {
-      paired_by_id(ours[at][k], theirs[at][k], sparse.attempts, full.attempts)
+      paired_by_id(ours[at][k], theirs[at][k], sparse.tries(), full.tries())
     }
 
     same_verdict(visit, those[at], sparse, full, criteria)
@@ -56,15 +90,15 @@ proof fn same_visits(
 
 proof fn same_sites(sparse: Network, full: Network) {
   require identical(sparse, Network { ..full, attempts: sparse.attempts })
-  require sparse.attempts.size == full.attempts.size
-  require every i, attempt in sparse.attempts { omits_repeats(attempt, full.attempts[i]) }
+  require sparse.tries().size == full.tries().size
+  require every i, attempt in sparse.tries() { omits_repeats(attempt, full.tries()[i]) }
   claim every site: Text {
     are_divided_alike(sparse.site_facts(site), full.site_facts(site))
   } by {
     prove every instant: Int {
       identical(sparse.site_facts(site).division(instant), full.site_facts(site).division(instant))
     } by {
-      same_cars(sparse.attempts, full.attempts, full, site, instant)
+      same_cars(sparse.tries(), full.tries(), full, site, instant)
     }
   }
 }
@@ -110,6 +144,23 @@ proof fn same_verdict(a: Visit, b: Visit, sparse: Network, records: Network, cri
 
   same_charge(a.attempts(), b.attempts(), criteria)
   same_list_of_faults(a.tries, b.tries)
+}
+
+// Only the attempts as they're judged decide a visit, and not as they were recorded.
+pub proof fn same_visit(a: Visit, b: Visit, ours: Network, theirs: Network, criteria: Criteria) {
+  require identical(ours, Network { ..theirs, attempts: ours.attempts })
+  require identical(ours.tries(), theirs.tries()) and identical(a.attempts(), b.attempts())
+  require ours.judges_by_records(a, criteria) and theirs.judges_by_records(b, criteria)
+  require a.has_fair_verdict(criteria) and b.has_fair_verdict(criteria)
+  claim a == b
+
+  prove every k, tried in a.tries { identical(tried.attempt, b.tries[k].attempt) } by {
+    prove identical(a.attempts()[k], b.attempts()[k])
+  }
+
+  same_sites(ours, theirs)
+  same_verdict(a, b, ours, theirs, criteria)
+  prove every k, tried in a.tries { tried == b.tries[k] }
 }
 
 proof fn same_charge(a: [Attempt], b: [Attempt], criteria: Criteria) {

@@ -170,3 +170,26 @@ proof fn only_causes_differ(
     repeats.same_problems(ours.facts(tried.attempt), theirs.facts(tried.attempt), criteria)
   }
 }
+
+proof fn closed_alike(attempts: [Attempt], moved: [Attempt], index: Int, ended: Moment) {
+  require 0 <= index < attempts.size
+
+  spec open = attempts[index]
+
+  require open.ended <= ended and any other in attempts { other.cuts_short(open) }
+  require identical(moved, attempts.with_item_at(index, Attempt { ..open, ended }))
+
+  claim identical(closing.closed(attempts), closing.closed(moved))
+
+  prove every i, attempt in attempts {
+    moved[i].began == attempt.began and moved[i].connector == attempt.connector
+  }
+
+  prove every i, attempt in attempts {
+    closing.first_cut(attempt, attempts) == closing.first_cut(moved[i], moved)
+  }
+
+  prove every i, attempt in attempts {
+    identical(closing.as_closed(attempt, attempts), closing.as_closed(moved[i], moved))
+  }
+}
