@@ -1118,3 +1118,55 @@ test "an attempt that was left open loses its share, and other overlaps stay" wi
       """)
   })
 }
+
+test "a standby draw is no start, and doesn't turn parking into charging" with scenarios {
+  attempts = """
+    declined,Gouda,1,2027-01-04T08:00:00Z,2027-01-04T08:05:00Z,driver,anna,,,card
+    late,Gouda,2,2027-01-04T08:01:00Z,2027-01-04T16:01:00Z,driver,bram,,,
+    parked,Gouda,3,2027-01-04T08:02:00Z,2027-01-04T18:02:00Z,driver,cees,,,
+    """
+  power = """
+    declined,2027-01-04T08:00:00Z,0.004,,11.000
+    late,2027-01-04T08:01:00Z,0.004,,
+    late,2027-01-04T09:31:00Z,11.000,,
+    parked,2027-01-04T08:02:00Z,11.000,,
+    parked,2027-01-04T09:02:00Z,0.004,,
+    """
+  with_plugs(["Gouda,1", "Gouda,2", "Gouda,3"], attempts, power, () => {
+    expect run_command("net --visits") == printed("""
+      2027-01-04T08:00:00Z  Gouda  failed (provider)
+        declined  connector 1  0.000 kWh  didn't start: card declined (card) [provider]
+      2027-01-04T08:01:00Z  Gouda  troubled (unexplained)
+        late  connector 2  71.500 kWh  started late: no known cause [unexplained]
+      2027-01-04T08:02:00Z  Gouda  smooth
+        parked  connector 3  11.000 kWh  ok
+      """)
+  })
+}
+
+test "a standby draw takes no share, but exactly 0.05 kW is power" with scenarios {
+  attempts = """
+    under,Gouda,1,2027-01-04T08:00:00Z,2027-01-04T18:00:00Z,driver,anna,,,
+    weak,Gouda,2,2027-01-04T10:00:00Z,2027-01-04T11:00:00Z,driver,bram,,,
+    at,Breda,1,2027-01-04T08:01:00Z,2027-01-04T19:01:00Z,driver,cees,,,
+    """
+  power = """
+    under,2027-01-04T08:00:00Z,11.000,,
+    under,2027-01-04T09:00:00Z,0.049,,
+    weak,2027-01-04T10:00:00Z,5.000,,11.000
+    at,2027-01-04T08:01:00Z,11.000,,
+    at,2027-01-04T09:01:00Z,0.050,,
+    """
+  budgets = "Peak,Gouda,,,,11.000,grid"
+  with_plugs(["Breda,1", "Gouda,1", "Gouda,2"], attempts, power, () => {
+    write_budgets(budgets)
+    expect run_command("net --budgets net/budgets.csv --visits") == printed("""
+      2027-01-04T08:00:00Z  Gouda  smooth
+        under  connector 1  11.000 kWh  ok
+      2027-01-04T08:01:00Z  Breda  troubled (unexplained)
+        at  connector 1  11.500 kWh  charged slowly: no known cause [unexplained]
+      2027-01-04T10:00:00Z  Gouda  troubled (site)
+        weak  connector 2  5.000 kWh  charged slowly: less power than the car asked for [site]
+      """)
+  })
+}
