@@ -86,8 +86,10 @@ pub spec fn Attempt.latest_reading(self, instant: Int) -> Reading? {
   @readings.last_where(reading => reading.at.micros() <= instant)
 }
 
+// A reading below 50 watts is a standby draw, and counts as 0.
 pub spec fn Attempt.watts_at(self, instant: Int) -> Int {
-  @latest_reading(instant)?.kw.units else 0
+  metered = @latest_reading(instant)?.kw.units else 0
+  if metered < 50 { 0 } else { metered }
 }
 
 pub spec fn Attempt.delivered(self) -> Int { @instants().sum(instant => @watts_at(instant)) }

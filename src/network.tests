@@ -311,3 +311,21 @@ test "once an attempt is cut short, a later end changes no report" (sessions: Li
 
   expect reports_of(moved) == reports_of(attempts)
 }
+
+type Standby = Int where 0 < it < 50
+
+test "a standby draw in place of a reading of 0 changes no report" (
+  sessions: List<Session>,
+  draw: Standby,
+) {
+  attempts = attempts_of(sessions)
+  drawing = attempts.map(attempt => {
+    readings = attempt.readings.map(reading => {
+      if reading.kw == 0 { Reading { ..reading, kw: Kilowatts.units(draw) } } else { reading }
+    })
+
+    Attempt { ..attempt, readings }
+  })
+
+  expect reports_of(drawing) == reports_of(attempts)
+}

@@ -1,5 +1,6 @@
-// Leaving out a battery level that only repeats the last one changes nothing. Nothing calls this:
-// `stet prove` proves it of the calls that the command makes.
+// Leaving out a battery level that only repeats the last one changes nothing, and nor does writing
+// a standby draw as 0. Nothing calls this: `stet prove` proves it of the calls that the command
+// makes.
 part proofs/repeats, proofs/repeated_visits
 
 import ./assessment { Assessment }
@@ -17,10 +18,10 @@ import ./sites { SiteReport }
 import ./units { Percent }
 import ./visits { Visit }
 
-// The two networks have the same visits, with the same faults, causes and verdicts, and each site
-// has the same grades for any period. The command refuses records in which two attempts have one
-// id.
-pub proof fn repeats_change_nothing(
+// The two networks have the same visits, with the same energy, faults, causes and verdicts, and
+// each site has the same grades for any period. The command refuses records in which two attempts
+// have one id.
+pub proof fn rewording_changes_nothing(
   full: Network,
   attempts: List<Attempt>,
   criteria: Criteria,
@@ -30,7 +31,7 @@ pub proof fn repeats_change_nothing(
 
   require full.attempts.all_distinct(attempt => attempt.id)
   require attempts.size == full.attempts.size
-  require every i, attempt in attempts { omits_repeats(attempt, full.attempts[i]) }
+  require every i, attempt in attempts { says_the_same(attempt, full.attempts[i]) }
 
   claim if sparse.visits(criteria) returns these {
     if full.visits(criteria) returns those {
@@ -68,6 +69,7 @@ spec fn is_judged_alike(a: Visit, b: Visit) -> Bool {
     and a.tries.size == b.tries.size
     and every i, tried in a.tries {
       tried.attempt.id == b.tries[i].attempt.id
+        and tried.attempt.delivered() == b.tries[i].attempt.delivered()
         and tried.faults == b.tries[i].faults
         and tried.is_car_limited == b.tries[i].is_car_limited
     }
@@ -81,20 +83,24 @@ spec fn are_graded_alike(ours: [SiteReport], theirs: [SiteReport]) -> Bool {
   }
 }
 
-// `sparse` is `full`, but some readings may leave out a level that repeats the last one reported.
-spec fn omits_repeats(sparse: Attempt, full: Attempt) -> Bool {
+// `sparse` is `full`, but some readings may leave out a level that repeats the last one reported,
+// and some that were below 0.05 kW may be 0.
+spec fn says_the_same(sparse: Attempt, full: Attempt) -> Bool {
   (sparse.id, sparse.connector, sparse.began, sparse.ended, sparse.ending)
       == (full.id, full.connector, full.began, full.ended, full.ending)
     and (sparse.card, sparse.car, sparse.model, sparse.error_codes)
       == (full.card, full.car, full.model, full.error_codes)
-    and readings_omit_repeats(sparse.readings, full.readings)
+    and readings_say_the_same(sparse.readings, full.readings)
 }
 
-spec fn readings_omit_repeats(sparse: [Reading], full: [Reading]) -> Bool {
+spec fn readings_say_the_same(sparse: [Reading], full: [Reading]) -> Bool {
   sparse.size == full.size and every i, reading in full {
-    sparse[i] == reading
-      or (sparse[i] == Reading { ..reading, battery_percent: none }
-        and reading.battery_percent == last_level(full[..i]))
+    other = sparse[i]
+    other.at == reading.at
+      and other.requested_kw == reading.requested_kw
+      and (other.kw == reading.kw or (other.kw == 0 and reading.kw < 0.05))
+      and (other.battery_percent == reading.battery_percent
+        or (other.battery_percent is none and reading.battery_percent == last_level(full[..i])))
   }
 }
 

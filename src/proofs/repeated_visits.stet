@@ -2,7 +2,7 @@
 part of repeats
 
 proof fn same_energy(sparse: Attempt, full: Attempt, records: Network, criteria: Criteria) {
-  require omits_repeats(sparse, full)
+  require says_the_same(sparse, full)
   claim sparse.delivered() == full.delivered() and joining.looks_like(sparse, full, criteria)
 
   totals_agree(records.facts(sparse), records.facts(full), criteria)
@@ -11,17 +11,17 @@ proof fn same_energy(sparse: Attempt, full: Attempt, records: Network, criteria:
 // Both lists are cut at the same moments, and a cut only drops an attempt's last readings.
 proof fn same_tries(sparse: [Attempt], full: [Attempt]) {
   require sparse.size == full.size
-    and every i, attempt in sparse { omits_repeats(attempt, full[i]) }
+    and every i, attempt in sparse { says_the_same(attempt, full[i]) }
   require full.all_distinct(attempt => attempt.id)
 
   spec ours = closing.closed(sparse)
   spec theirs = closing.closed(full)
   claim ours.size == theirs.size and theirs.all_distinct(attempt => attempt.id)
-  claim every i, attempt in ours { omits_repeats(attempt, theirs[i]) }
+  claim every i, attempt in ours { says_the_same(attempt, theirs[i]) }
 
   prove ours.size == sparse.size and theirs.size == full.size
   prove every i, attempt in full { theirs[i].id == attempt.id }
-  prove every i, attempt in ours { omits_repeats(attempt, theirs[i]) } by {
+  prove every i, attempt in ours { says_the_same(attempt, theirs[i]) } by {
     prove closing.first_cut(sparse[i], sparse) == closing.first_cut(full[i], full)
     if closing.first_cut(full[i], full) is some(cut) {
       same_readings_before(sparse[i], full[i], cut)
@@ -29,13 +29,13 @@ proof fn same_tries(sparse: [Attempt], full: [Attempt]) {
 
     prove identical(attempt, closing.as_closed(sparse[i], sparse))
     prove identical(theirs[i], closing.as_closed(full[i], full))
-    prove omits_repeats(closing.as_closed(sparse[i], sparse), closing.as_closed(full[i], full))
+    prove says_the_same(closing.as_closed(sparse[i], sparse), closing.as_closed(full[i], full))
   }
 }
 
 proof fn same_readings_before(sparse: Attempt, full: Attempt, cut: Moment) {
-  require omits_repeats(sparse, full)
-  claim readings_omit_repeats(
+  require says_the_same(sparse, full)
+  claim readings_say_the_same(
     sparse.readings.filter(reading => reading.at < cut),
     full.readings.filter(reading => reading.at < cut),
   )
@@ -63,7 +63,7 @@ proof fn same_visits(
   require identical(sparse, Network { ..full, attempts: sparse.attempts })
   require full.tries().all_distinct(attempt => attempt.id)
     and sparse.tries().size == full.tries().size
-  require every i, attempt in sparse.tries() { omits_repeats(attempt, full.tries()[i]) }
+  require every i, attempt in sparse.tries() { says_the_same(attempt, full.tries()[i]) }
   require are_visits_of(these, sparse, criteria) and are_visits_of(those, full, criteria)
   claim are_judged_alike(these, those)
 
@@ -79,7 +79,7 @@ proof fn same_visits(
   joining.joins_alike(ours, theirs, sparse.tries(), full.tries(), criteria)
   prove every at, visit in these { is_judged_alike(visit, those[at]) } by {
     prove every k, tried in visit.tries {
-      omits_repeats(tried.attempt, those[at].tries[k].attempt)
+      says_the_same(tried.attempt, those[at].tries[k].attempt)
     } by {
       paired_by_id(ours[at][k], theirs[at][k], sparse.tries(), full.tries())
     }
@@ -91,7 +91,7 @@ proof fn same_visits(
 proof fn same_sites(sparse: Network, full: Network) {
   require identical(sparse, Network { ..full, attempts: sparse.attempts })
   require sparse.tries().size == full.tries().size
-  require every i, attempt in sparse.tries() { omits_repeats(attempt, full.tries()[i]) }
+  require every i, attempt in sparse.tries() { says_the_same(attempt, full.tries()[i]) }
   claim every site: Text {
     are_divided_alike(sparse.site_facts(site), full.site_facts(site))
   } by {
@@ -105,9 +105,9 @@ proof fn same_sites(sparse: Network, full: Network) {
 
 proof fn paired_by_id(a: Attempt, b: Attempt, sparse: [Attempt], full: [Attempt]) {
   require full.all_distinct(attempt => attempt.id) and sparse.size == full.size
-  require every i, attempt in sparse { omits_repeats(attempt, full[i]) }
+  require every i, attempt in sparse { says_the_same(attempt, full[i]) }
   require sparse.has(a) and full.has(b) and a.id == b.id
-  claim omits_repeats(a, b)
+  claim says_the_same(a, b)
 }
 
 proof fn same_verdict(a: Visit, b: Visit, sparse: Network, records: Network, criteria: Criteria) {
@@ -117,7 +117,7 @@ proof fn same_verdict(a: Visit, b: Visit, sparse: Network, records: Network, cri
   }
 
   require a.tries.size == b.tries.size
-  require every k, tried in a.tries { omits_repeats(tried.attempt, b.tries[k].attempt) }
+  require every k, tried in a.tries { says_the_same(tried.attempt, b.tries[k].attempt) }
   require sparse.judges_by_records(a, criteria) and records.judges_by_records(b, criteria)
   require a.has_fair_verdict(criteria) and b.has_fair_verdict(criteria)
   claim is_judged_alike(a, b)

@@ -2,7 +2,7 @@
 part of repeats
 
 proof fn same_last_level(sparse: [Reading], full: [Reading], count: Int) {
-  require readings_omit_repeats(sparse, full) and 0 <= count <= full.size
+  require readings_say_the_same(sparse, full) and 0 <= count <= full.size
   claim last_level(sparse[..count]) == last_level(full[..count])
   decreases count
 
@@ -10,7 +10,7 @@ proof fn same_last_level(sparse: [Reading], full: [Reading], count: Int) {
 }
 
 spec fn are_twins(a: Facts, b: Facts) -> Bool {
-  omits_repeats(a.attempt, b.attempt)
+  says_the_same(a.attempt, b.attempt)
     and identical(a.curve, b.curve)
     and identical(a.schedule, b.schedule)
 }
@@ -135,7 +135,7 @@ proof fn same_car(a: Facts, b: Facts, instant: Int) {
 
 proof fn same_cars(sparse: [Attempt], full: [Attempt], records: Network, site: Text, instant: Int) {
   require sparse.size == full.size
-    and every i, attempt in sparse { omits_repeats(attempt, full[i]) }
+    and every i, attempt in sparse { says_the_same(attempt, full[i]) }
   claim identical(
     cars_among(records.facts_at(site, sparse), instant),
     cars_among(records.facts_at(site, full), instant),
