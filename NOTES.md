@@ -25,6 +25,7 @@ None.
 15. If every try has a car, no visit has two different cars.
 16. Once a later attempt has cut an `unknown` one short, moving that one's `ended` later changes no
     answer.
+17. Changing a reading's `kw` from below 0.05 to 0 changes no report.
 
 ## Other rules
 - The operator's criteria are settings. Those that aren't set have the defaults in README.md.
@@ -85,6 +86,7 @@ None.
 - An attempt that was cut short ends just as the next on its connector begins. So that one is a retry
   of it if it's by the same driver or is anonymous, however long the plug stood idle.
 - Records are refused as they're written, so even readings that are ignored mustn't contradict.
+  Two at one moment, of 0.004 and 0 kW, still do.
 - Two attempts on one connector at once are accepted, and so are readings above its rated power. Any
   text in `card` or `car` is an id.
 - Power is 0 to 10,000 kW, with up to three decimals, so a car that feeds the grid is refused.

@@ -68,6 +68,9 @@ long after its last reported level can still be found slow.
 A blank request means that we don't know what the car asked for. An earlier request doesn't hold
 through it.
 
+A `kw` below 0.05 is a standby draw, and counts as 0 for every purpose, including energy and shares.
+Requests and limits are taken as written.
+
 An attempt whose ending is `unknown` may have been left open. If another begins on its connector
 after its `began` and before its `ended`, it's taken to have ended when the first such one began.
 That goes for joining, energy, faults and shares. Its readings from that moment on are ignored, and
@@ -258,9 +261,10 @@ one driver.
 - If every attempt began within a period, it has all of the visits, and each site's report has the
   counts, grades, causes, connectors and budgets of all of that site's visits.
 
-**Battery levels** (src/repeats.stet)
-- Leaving out levels that only repeat an attempt's last one changes no visit, fault, cause, verdict
-  or grade, even of a neighbour, in any period. This supposes that no two attempts have the same id.
+**Battery levels and standby draws** (src/repeats.stet)
+- Leaving out levels that only repeat an attempt's last one, or changing a `kw` from below 0.05 to
+  0, changes no visit, energy, fault, cause, verdict or grade, even of a neighbour, in any period.
+  This supposes that no two attempts have the same id.
 
 ## What's only tested
 - Reading the CSV files into a `Network`, on generated records and on examples. That includes

@@ -330,6 +330,15 @@ test "a small charge that no limit explains is the site's just if it starved the
   expect found.ends_with(if is_starved { "too_little:site" } else { "too_little:nobody" })
 }
 
+test "a request or a restriction below 0.05 kW is taken as written" {
+  asks_a_little: List<Reading> = [
+    Reading { at: at(0m), kw: 0.04, requested_kw: 0.04 },
+    Reading { at: at(10m), kw: 100 },
+  ]
+  expect faults_of(metered(asks_a_little)) == "late_start:nobody"
+  expect faults_of(dud("a"), [limit(0m, 1h, 0.04)]) == "no_start:nobody"
+}
+
 // The owner has settled these as rules, which are in NOTES.md.
 test "a car that never asks for power didn't start, and isn't blamed for it" {
   expect faults_of(metered([Reading { at: at(0s), kw: 0, requested_kw: 0 }])) == "no_start:nobody"

@@ -23,6 +23,14 @@ pub data Reading {
   requested_kw: Power? = none,  // The most that the car said it would take.
 }
 
+// Anything less is a charger's or a car's standby draw.
+const least_power: Power = 0.05
+
+// The power that counts. Use this for every purpose, and not `kw`, which is as the meter gave it.
+pub fn Reading.power(self) -> Power {
+  if @kw < least_power { 0 } else { @kw }
+}
+
 pub data Attempt {
   id: Text,
   connector: Connector,
@@ -69,10 +77,10 @@ pub fn Attempt.energy(self) -> Energy {
     proof sum_bounds(
       range_list(reading.at.micros(), until.micros()),
       instant => @watts_at(instant),
-      reading.kw.units,
-      reading.kw.units,
+      reading.power().units,
+      reading.power().units,
     )
-    total += units.energy(reading.kw, until - reading.at)
+    total += units.energy(reading.power(), until - reading.at)
   }
 
   total

@@ -6,3 +6,8 @@ test "each reading holds until the next, and the last until the end" {
 }
 
 test "an attempt without readings delivered nothing" { expect dud("a").energy() == 0 }
+
+test "a reading below 0.05 kW delivers nothing" {
+  expect charge("a", kw: each(0.001, 0.049)).energy() == 0
+  expect charge("a", kw: 0.05).energy() == units.from_kwh(0.025)
+}

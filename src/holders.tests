@@ -136,17 +136,20 @@ test "a budget at another site holds nobody" {
   expect records.visits(Criteria {})[0].faults().map(fault => fault.cause) == [:low_output]
 }
 
-// A site in miniature: powers are a few watts and times are whole hours, so that a model can go a
-// watt and an hour at a time. Each car has its own connector of 12 W, and all come at hour 0.
-type Watts = Int where 0 <= it <= 12
+// A site in miniature: powers are a few steps of 25 W and times are whole hours, so that a model
+// can go a watt and an hour at a time. Each car has its own connector, and all come at hour 0.
+const step = 25
+const rated = 12 * step
+
+type Steps = Int where 0 <= it <= 12
 type Hour = Int where 0 <= it <= 4
 type Plug = Int where 0 <= it < 3
 type Name = a | b | c
 
-data Metered { got: Watts, asked: Watts? }
+data Metered { got: Steps, asked: Steps? }
 data Stay { hours: [Metered; 4], leaves: Hour }
-data Line { name: Name, plugs: List<Plug>, from: Hour?, until: Hour?, watts: Watts }
-data Plaza { stays: [Stay; 3], lines: List<Line>, restricted: [Watts?; 4] }
+data Line { name: Name, plugs: List<Plug>, from: Hour?, until: Hour?, steps: Steps }
+data Plaza { stays: [Stay; 3], lines: List<Line>, restricted: [Steps?; 4] }
 
 const plugs = ["0", "1", "2"]
 
@@ -159,24 +162,28 @@ fn Line.row(self) -> Budget {
     connectors: @plugs.map(plug => Text(plugs[plug])),
     from: @from.map(hour => at(hour * 1h)),
     until: @until.map(hour => at(hour * 1h)),
-    max_kw: watts(@watts + 1),
+    max_kw: watts((@steps + 1) * step),
     party: if @name is :b { :grid } else { :site },
   }
 }
 
-// Outages have tests of their own, so a restriction here is at least a watt.
-fn Plaza.grid_limit(self, hour: Int) -> Int? { @restricted[hour].map(limit => limit + 1) }
+// Outages have tests of their own, so a restriction here is at least a step.
+fn Plaza.grid_limit(self, hour: Int) -> Int? { @restricted[hour].map(limit => (limit + 1) * step) }
 
 fn Plaza.records(self) -> Network {
   attempts = numbers(3).map(plug => Attempt {
     id: plugs[plug],
-    connector: Connector { site: "Ede", name: plugs[plug], current: :ac, rated_kw: watts(12) },
+    connector: Connector { site: "Ede", name: plugs[plug], current: :ac, rated_kw: watts(rated) },
     began: at(0h),
     ended: at(@stays[plug].leaves * 1h),
     ending: :driver,
     readings: numbers(@stays[plug].leaves).map(hour => {
       Metered { got, asked } = @stays[plug].hours[hour]
-      Reading { at: at(hour * 1h), kw: watts(got), requested_kw: asked.map(most => watts(most)) }
+      Reading {
+        at: at(hour * 1h),
+        kw: watts(got * step),
+        requested_kw: asked.map(most => watts(most * step)),
+      }
     }),
   })
 
@@ -190,16 +197,21 @@ fn Plaza.records(self) -> Network {
   records
 }
 
-fn Stay.is_active(self, hour: Int) -> Bool {
-  hour < @leaves and (@hours[hour].got > 0 or (@hours[hour].asked else 0) > 0)
+// One step is a standby draw, and two are exactly 0.05 kW.
+fn Stay.got(self, hour: Int) -> Int {
+  if @hours[hour].got < 2 { 0 } else { @hours[hour].got * step }
 }
 
-fn Stay.could_take(self, hour: Int) -> Int { @hours[hour].asked else 12 }
+fn Stay.is_active(self, hour: Int) -> Bool {
+  hour < @leaves and (@got(hour) > 0 or (@hours[hour].asked else 0) > 0)
+}
+
+fn Stay.could_take(self, hour: Int) -> Int { (@hours[hour].asked else 12) * step }
 
 // A car's share in one hour if it's held, and the budgets that hold it.
 fn Plaza.held(self, plug: Int, hour: Int) -> (Int?, List<Name>) {
   cars = numbers(3).map(other => {
-    most = min(@stays[other].could_take(hour), @grid_limit(hour) else 12)
+    most = min(@stays[other].could_take(hour), @grid_limit(hour) else rated)
     Car {
       connector: plugs[other],
       max_kw: watts(if @stays[other].is_active(hour) { most } else { 0 }),
@@ -218,7 +230,7 @@ fn Stay.felt(self, charging: [Int], limit_in: fn(Int) -> Int?) -> Map<Int, Int> 
   for run in charging.chunks_by(hour => limit_in(hour)) {
     limit = limit_in(run[0]) else continue
     is_felt = run.any(hour => {
-      got = @hours[hour].got
+      got = @got(hour)
       limit < @could_take(hour) and (got <= limit or 100 * got < 80 * @could_take(hour))
     })
 
@@ -234,7 +246,7 @@ fn Stay.felt(self, charging: [Int], limit_in: fn(Int) -> Int?) -> Map<Int, Int> 
 fn Plaza.model_cause(self, plug: Int, problem: Problem, needed: Int) -> Text {
   stay = @stays[plug]
   charging = numbers(4).filter(hour => {
-    stay.hours[..hour + 1].any(metered => metered.got > 0)
+    numbers(hour + 1).any(earlier => stay.got(earlier) > 0)
       and numbers(4)[hour..].any(later => stay.is_active(later))
   })
 
@@ -242,11 +254,14 @@ fn Plaza.model_cause(self, plug: Int, problem: Problem, needed: Int) -> Text {
   shares = stay.felt(charging, hour => @held(plug, hour).0)
   var got = 0, for_car = 0, allowed = 0, shown = 0
   for hour in charging {
-    most = min(stay.could_take(hour), min(restrictions.get(hour) else 12, shares.get(hour) else 12))
-    got += stay.hours[hour].got
+    most = min(
+      stay.could_take(hour),
+      min(restrictions.get(hour) else rated, shares.get(hour) else rated),
+    )
+    got += stay.got(hour)
     for_car += stay.could_take(hour)
     allowed += most
-    shown += if stay.hours[hour].asked is none { stay.hours[hour].got } else { most }
+    shown += if stay.hours[hour].asked is none { stay.got(hour) } else { most }
   }
 
   is_slow = 100 * got < 80 * for_car
@@ -254,7 +269,7 @@ fn Plaza.model_cause(self, plug: Int, problem: Problem, needed: Int) -> Text {
   is_shared = if problem is :slow {
     is_slowed_by_shares
   } else {
-    12 * charging.size >= needed and (is_slowed_by_shares or allowed < needed)
+    rated * charging.size >= needed and (is_slowed_by_shares or allowed < needed)
   }
 
   if is_shared {
@@ -269,7 +284,7 @@ fn Plaza.model_cause(self, plug: Int, problem: Problem, needed: Int) -> Text {
 }
 
 test "budgets change just the causes that a plain model says" (plaza: Plaza) {
-  needed = each(1, 10, 25)
+  needed = each(1, 10, 25) * step
   criteria = Criteria { min_kwh: KilowattHours.units(needed) }
   records = plaza.records()
   shared = records.visits(criteria)

@@ -127,7 +127,7 @@ pub fn Timeline.new(
     var stretch = Stretch {
       from: start,
       length: (starts.get(index + 1) else attempt.ended) - start,
-      kw: reading.kw,
+      kw: reading.power(),
       requested_kw: reading.requested_kw,
       model_limit: vehicles.limit(curve, attempt.connector.current, battery),
       grid_limit: schedule.limit_at(start),

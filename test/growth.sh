@@ -45,7 +45,8 @@ BEGIN {
   for (s = 0; s < 200000; s++)
     print "a" s ",Ede,1," at(s) "," at(s + 1) ",fault," (s == 0 ? "anna" : "") ",,,"
   print "b,Ede,1," at(200000) "," at(400000) ",driver,bram,,,"
-  for (s = 200000; s < 400000; s++) print "b," at(s) ",0.001,," (s % 2 ? 50 : "") >> "row/power.csv"
+  for (s = 200000; s < 400000; s++)
+    print "b," at(s) "," (s % 10 ? 0 : 0.05) ",," (s % 2 ? 50 : "") >> "row/power.csv"
 }' >> row/attempts.csv
 timeout 30 "$PROGRAM" row --visits > out
 test "$(grep -o 'failed (.*)' out | tr '\n' ' ')" = 'failed (unexplained) failed (site) '
