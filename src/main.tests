@@ -1170,3 +1170,65 @@ test "a standby draw takes no share, but exactly 0.05 kW is power" with scenario
       """)
   })
 }
+
+test "the budget that cost the most energy is blamed, though another held for longer"
+    with scenarios {
+  attempts = "a,Gouda,1,2027-01-04T08:00:00Z,2027-01-04T16:01:00Z,driver,anna,,,"
+  power = """
+    a,2027-01-04T08:00:00Z,2.000,,11.000
+    a,2027-01-04T12:00:00Z,10.900,,11.000
+    """
+  budgets = """
+    Pole,Gouda,,2027-01-04T08:00:00Z,2027-01-04T12:00:00Z,2.000,site
+    Peak,Gouda,,2027-01-04T12:00:00Z,,10.900,grid
+    """
+  with_plugs(["Gouda,1"], attempts, power, () => {
+    write_budgets(budgets)
+    expect run_command("net --budgets net/budgets.csv") == printed("""
+      Site   Grade  Score  Smooth  Troubled  Failed  With unexplained
+      Gouda  E      50.00       0         1       0                 0
+
+      Gouda: visits held back by each budget
+        1  shared power (Pole) [site]
+      """)
+  })
+}
+
+test "a budget's cost goes by the car's request and the restrictions, and may tie" with scenarios {
+  attempts = """
+    tie,Gouda,1,2027-01-04T08:00:00Z,2027-01-04T11:00:00Z,driver,anna,,,
+    request,Gouda,1,2027-01-05T08:00:00Z,2027-01-05T11:00:00Z,driver,bram,,,
+    restricted,Gouda,1,2027-01-06T08:00:00Z,2027-01-06T11:00:00Z,driver,cees,,,
+    """
+  power = """
+    tie,2027-01-04T08:00:00Z,7.000,,11.000
+    tie,2027-01-04T10:00:00Z,3.000,,11.000
+    request,2027-01-05T08:00:00Z,5.000,,11.000
+    request,2027-01-05T09:00:00Z,2.000,,4.000
+    restricted,2027-01-06T08:00:00Z,5.000,,11.000
+    restricted,2027-01-06T09:00:00Z,2.000,,11.000
+    """
+  budgets = """
+    Pole,Gouda,,2027-01-04T08:00:00Z,2027-01-04T10:00:00Z,7.000,site
+    Peak,Gouda,,2027-01-04T10:00:00Z,2027-01-04T11:00:00Z,3.000,grid
+    Pole,Gouda,,2027-01-05T08:00:00Z,2027-01-05T09:00:00Z,5.000,site
+    Peak,Gouda,,2027-01-05T09:00:00Z,2027-01-05T11:00:00Z,2.000,grid
+    Pole,Gouda,,2027-01-06T08:00:00Z,2027-01-06T09:00:00Z,5.000,site
+    Peak,Gouda,,2027-01-06T09:00:00Z,2027-01-06T11:00:00Z,2.000,grid
+    """
+  with_plugs(["Gouda,1"], attempts, power, () => {
+    write_budgets(budgets)
+    write_file(
+      "net/restrictions.csv",
+      "site,from,until,max_kw\nGouda,2027-01-06T09:00:00Z,2027-01-06T11:00:00Z,4.000\n",
+    )
+    expect run_command("net --budgets net/budgets.csv --visits") == printed("""
+      2027-01-04T08:00:00Z  Gouda  troubled (grid)
+        tie  connector 1  17.000 kWh  charged slowly: shared power (Peak) [grid]
+      2027-01-05T08:00:00Z  Gouda  troubled (site)
+        request  connector 1  9.000 kWh  charged slowly: shared power (Pole) [site]
+      2027-01-06T08:00:00Z  Gouda  troubled (site)
+        restricted  connector 1  9.000 kWh  charged slowly: shared power (Pole) [site]
+      """)
+  })
+}
