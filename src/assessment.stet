@@ -260,7 +260,7 @@ fn Evidence.shared_power(self) -> Cause {
   holder =
     holders.longest(@timeline.charging(), @attempt.connector, @supply, @criteria.min_speed_percent)
   named = holder else panic("shares account for a fault only if the car felt one")
-  proof blame.longest_is_named(named, @timeline.facts, @criteria)
+  proof blame.costliest_is_named(named, @timeline.facts, @criteria)
   :shared_power(named)
 }
 

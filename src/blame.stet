@@ -178,19 +178,18 @@ pub spec fn limit_behind_small_charge(facts: Facts, criteria: Criteria) -> Cause
 
 pub spec fn shared_power(facts: Facts, criteria: Criteria) -> Cause? {
   opaque
-  row = try facts.site.budgets.first_where(row => held_longest(holder_of(row), facts, criteria))
+  row = try facts.site.budgets.first_where(row => cost_most(holder_of(row), facts, criteria))
   :shared_power(holder_of(row))
 }
 
-pub spec fn held_longest(holder: Holder, facts: Facts, criteria: Criteria) -> Bool {
-  facts.time_held(holder, criteria) > 0
+pub spec fn cost_most(holder: Holder, facts: Facts, criteria: Criteria) -> Bool {
+  facts.cost_of(holder, criteria) > 0
     and every other: Holder { comes_first(holder, other, facts, criteria) }
 }
 
-// It held the car's felt shares for longer. A tie goes to the grid's, and then to the first by
-// name.
+// It cost the car more energy. A tie goes to the grid's, and then to the first by name.
 spec fn comes_first(holder: Holder, other: Holder, facts: Facts, criteria: Criteria) -> Bool {
-  lead = facts.time_held(holder, criteria) - facts.time_held(other, criteria)
+  lead = facts.cost_of(holder, criteria) - facts.cost_of(other, criteria)
   wins_tie = if holder.party == other.party {
     holder.name <= other.name
   } else {

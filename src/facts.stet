@@ -250,18 +250,18 @@ pub spec fn Facts.is_slowed_by_shares(self, criteria: Criteria) -> Bool {
     and @got_share_of(@at_felt_shares(criteria), criteria)
 }
 
-// The microseconds of the charge in which a budget held a share that the car felt.
-pub spec fn Facts.time_held(self, holder: Holder, criteria: Criteria) -> Int {
-  @total(
-    instant => @is_charging(instant),
-    instant => {
-      if @is_share_felt(@held_since(instant), criteria) and @is_held_by(holder, instant) {
-        1
-      } else {
-        0
-      }
-    },
-  )
+// The energy that a budget cost the car, in microjoules. While it held a share that the car felt,
+// that's what the connector, the car and all restrictions allowed, less the share.
+pub spec fn Facts.cost_of(self, holder: Holder, criteria: Criteria) -> Int {
+  @total(instant => @is_charging(instant), instant => @withheld_by(holder, instant, criteria))
+}
+
+pub spec fn Facts.withheld_by(self, holder: Holder, instant: Int, criteria: Criteria) -> Int {
+  claim result >= 0
+
+  share = @held_share(instant) else return 0
+  is_to_blame = @is_share_felt(@held_since(instant), criteria) and @is_held_by(holder, instant)
+  if is_to_blame { @all_allow(instant) - share } else { 0 }
 }
 
 pub spec fn is_enough(microjoules: Int, criteria: Criteria) -> Bool {

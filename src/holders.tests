@@ -242,6 +242,17 @@ fn Stay.felt(self, charging: [Int], limit_in: fn(Int) -> Int?) -> Map<Int, Int> 
   felt
 }
 
+// The watt-hours that a budget cost a car, given its felt share in each hour.
+fn Plaza.cost(self, plug: Int, name: Name, shares: Map<Int, Int>) -> Int {
+  var cost = 0
+  for hour, share in shares {
+    if not @held(plug, hour).1.has(name) { continue }
+    cost += min(@stays[plug].could_take(hour), @grid_limit(hour) else rated) - share
+  }
+
+  cost
+}
+
 // The cause of a slow or small charge that neither the car's limit nor restrictions account for.
 fn Plaza.model_cause(self, plug: Int, problem: Problem, needed: Int) -> Text {
   stay = @stays[plug]
@@ -274,8 +285,8 @@ fn Plaza.model_cause(self, plug: Int, problem: Problem, needed: Int) -> Text {
 
   if is_shared {
     grids_first: List<Name> = [:b, :a, :c]
-    longest = grids_first.min_by(name => -shares.count((hour, _) => @held(plug, hour).1.has(name)))
-    return "shared power ({longest else panic("there are three names")})"
+    costliest = grids_first.min_by(name => -@cost(plug, name, shares))
+    return "shared power ({costliest else panic("there are three names")})"
   }
 
   is_low = 100 * got < 80 * shown

@@ -88,7 +88,7 @@ proof fn times_held_add_up(timeline: Timeline, divided: Supply, criteria: Criter
 
   claim every holder: Holder {
     holders.time_held(holder, charging, connector, divided, share)
-      == facts.time_held(holder, criteria)
+      == facts.cost_of(holder, criteria)
   } by {
     shares_felt_alike(timeline, criteria)
     prove every stretch in timeline.stretches {

@@ -37,7 +37,7 @@ proof fn budget_was_crowded(holder: Holder, facts: Facts, criteria: Criteria) {
   require shared_power(facts, criteria) == :shared_power(holder)
   claim was_crowded(facts, holder)
 
-  prove facts.time_held(holder, criteria) > 0
+  prove facts.cost_of(holder, criteria) > 0
   prove any instant in facts.began()..facts.ended() {
     facts.is_charging(instant) and facts.is_held_by(holder, instant)
   }
@@ -59,9 +59,9 @@ proof fn budget_was_crowded(holder: Holder, facts: Facts, criteria: Criteria) {
   }
 }
 
-// Only one budget held the shares for longest, and it's one of the site's.
-pub proof fn longest_is_named(holder: Holder, facts: Facts, criteria: Criteria) {
-  require held_longest(holder, facts, criteria)
+// Only one budget cost the most, and it's one of the site's.
+pub proof fn costliest_is_named(holder: Holder, facts: Facts, criteria: Criteria) {
+  require cost_most(holder, facts, criteria)
   claim shared_power(facts, criteria) == :shared_power(holder)
 
   only_rows_hold(holder, facts, criteria)
@@ -77,7 +77,7 @@ pub proof fn some_budget_is_named(facts: Facts, criteria: Criteria) {
     if facts.is_charging(instant)
         and facts.felt_shares_allow(instant, criteria)
           != facts.felt_limits_allow(instant, criteria) {
-      any row in rows { facts.time_held(holder_of(row), criteria) > 0 }
+      any row in rows { facts.cost_of(holder_of(row), criteria) > 0 }
     }
   } by {
     division.limit_is_lowest(
@@ -87,36 +87,36 @@ pub proof fn some_budget_is_named(facts: Facts, criteria: Criteria) {
     )
     prove any row in rows { facts.is_held_by(holder_of(row), instant) }
     prove every row in rows {
-      if facts.is_held_by(holder_of(row), instant) { facts.time_held(holder_of(row), criteria) > 0 }
+      if facts.is_held_by(holder_of(row), instant) { facts.cost_of(holder_of(row), criteria) > 0 }
     } by {
-      held_time_counts(holder_of(row), facts, criteria, instant)
+      held_time_costs(holder_of(row), facts, criteria, instant)
     }
   }
 
-  if any row in rows { facts.time_held(holder_of(row), criteria) > 0 } {
+  if any row in rows { facts.cost_of(holder_of(row), criteria) > 0 } {
     spec best = first_among(rows, facts, criteria)
     prove every other: Holder { comes_first(best, other, facts, criteria) } by {
       only_rows_hold(other, facts, criteria)
     }
 
-    longest_is_named(best, facts, criteria)
+    costliest_is_named(best, facts, criteria)
   }
 }
 
-proof fn held_time_counts(holder: Holder, facts: Facts, criteria: Criteria, instant: Int) {
+proof fn held_time_costs(holder: Holder, facts: Facts, criteria: Criteria, instant: Int) {
   require facts.began() <= instant < facts.ended() and facts.is_charging(instant)
   require facts.is_share_felt(facts.held_since(instant), criteria)
     and facts.is_held_by(holder, instant)
-  claim facts.time_held(holder, criteria) > 0
+  claim facts.cost_of(holder, criteria) > 0
 
   prove facts.attempt.instants()[instant - facts.began()] == instant
 }
 
 proof fn only_rows_hold(holder: Holder, facts: Facts, criteria: Criteria) {
-  claim facts.time_held(holder, criteria) <= 0
+  claim facts.cost_of(holder, criteria) <= 0
     or any row in facts.site.budgets { holder_of(row) == holder }
 
-  if facts.time_held(holder, criteria) > 0 {
+  if facts.cost_of(holder, criteria) > 0 {
     prove any instant in facts.began()..facts.ended() { facts.is_held_by(holder, instant) }
   }
 }

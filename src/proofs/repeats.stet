@@ -182,23 +182,19 @@ proof fn shared_totals_agree(a: Facts, b: Facts, criteria: Criteria) {
   }
 
   prove a.at_felt_shares(criteria) == b.at_felt_shares(criteria)
-  prove every holder: Holder {
-    a.time_held(holder, criteria) == b.time_held(holder, criteria)
-  }
+  prove every holder: Holder { a.cost_of(holder, criteria) == b.cost_of(holder, criteria) }
 
   same_holder(a, b, criteria)
 }
 
 proof fn same_holder(a: Facts, b: Facts, criteria: Criteria) {
   require identical(a.site.budgets, b.site.budgets)
-  require every holder: Holder {
-    a.time_held(holder, criteria) == b.time_held(holder, criteria)
-  }
+  require every holder: Holder { a.cost_of(holder, criteria) == b.cost_of(holder, criteria) }
 
   claim blame.shared_power(a, criteria) == blame.shared_power(b, criteria)
 
   prove every holder: Holder {
-    blame.held_longest(holder, a, criteria) == blame.held_longest(holder, b, criteria)
+    blame.cost_most(holder, a, criteria) == blame.cost_most(holder, b, criteria)
   }
 }
 
