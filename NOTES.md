@@ -65,8 +65,8 @@ None.
 - A held share is felt if, for some of the charge, the car was kept to it or was slow for its own
   limit. It then counts for all of its time, even if another budget takes over holding it. A pause
   in which the car neither takes nor asks for power ends it.
-- Time in which several rows of one budget hold a share counts once toward naming that budget.
-  Names are ordered by their bytes, so `Z` comes before `a`.
+- A budget's cost allows for every restriction, whether or not the car felt it. In a tie, names are
+  ordered by their bytes, so `Z` comes before `a`.
 - A connector that a budget's row lists twice counts once. A `connectors` cell that has only `|` is
   refused, and isn't taken for the whole site. A row that ends as it begins applies at no time.
 - A charge that a limit kept under `min_kwh` is the responsibility of the car, the grid or the

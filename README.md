@@ -129,10 +129,13 @@ allow. Otherwise it stops when a row over it has no room for the next step, and 
 A held share is felt, or not, just as a restriction is, and lasts for as long as it stays held at
 the same power. If neither the car's limit nor restrictions account for a slow or small charge, it's
 tested again with the felt shares as further limits. If they account for it, its cause is
-`shared power (NAME)`, and that budget's party is responsible. The budget named is the one that held
-the felt shares for longest while the car charged. A tie goes to the grid's, and then to the first
-by name. A share is never an outage, so it explains no failed start, late start or broken-off
-charge.
+`shared power (NAME)`, and that budget's party is responsible. A share is never an outage, so it
+explains no failed start, late start or broken-off charge.
+
+The budget named is the one that cost the most energy. Over the time that it held a felt share while
+the car charged, its cost is what the connector, the car's limit and all restrictions allowed, less
+the share. Budgets that hold a share together each count it in full, once. A tie goes to the grid's,
+and then to the first by name.
 
 A site's last section, `visits held back by each budget`, shows which supply to enlarge. A visit
 counts once under each budget that one of its faults is put down to, whatever its verdict. In JSON
@@ -228,7 +231,8 @@ one driver.
 
 **Shared power** (src/division.stet states the rule a watt at a time, and see src/rules.stet)
 - At each moment, an attempt's held share and the budgets that hold it are those that the rule gives
-  for all of its site's attempts and rows. The budget that's named is the one that the rule names.
+  for all of its site's attempts and rows. The budget that's named is the one that cost the most
+  energy, with ties as above.
 - The shares under a row never add up to more than its `max_kw`. Shares are worked out, not
   measured, so the readings may add up to more.
 - Budgets never change which attempts make a visit, which criteria they missed, or whether the visit

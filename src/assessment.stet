@@ -256,9 +256,14 @@ fn Evidence.at_felt_shares(self) -> Energy {
 fn Evidence.shared_power(self) -> Cause {
   claim blame.shared_power(@timeline.facts, @criteria) == result
 
-  proof times_held_add_up(@timeline, @supply, @criteria)
-  holder =
-    holders.longest(@timeline.charging(), @attempt.connector, @supply, @criteria.min_speed_percent)
+  proof shares_are_held_down(@timeline)
+  proof costs_add_up(@timeline, @supply, @criteria)
+  holder = holders.costliest(
+    @timeline.charging(),
+    @attempt.connector,
+    @supply,
+    @criteria.min_speed_percent,
+  )
   named = holder else panic("shares account for a fault only if the car felt one")
   proof blame.costliest_is_named(named, @timeline.facts, @criteria)
   :shared_power(named)

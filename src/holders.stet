@@ -6,100 +6,122 @@ import ./faults { Holder }
 import ./speed
 import ./supply { Supply }
 import ./timeline { Stretch, over_time }
-import ./units { Percent }
+import ./units { Energy, Percent, Power }
 
-// The budget that held the car's felt shares for longest. A tie goes to the grid's, and then to the
-// first by name. Returns none if the car felt no share.
-pub fn longest(
+// The budget whose felt shares cost the car the most energy. A tie goes to the grid's, and then to
+// the first by name. Returns none if the car felt no share.
+pub fn costliest(
   charging: [Stretch],
   connector: Connector,
   supply: Supply,
   min_speed: Percent,
 ) -> Holder? {
+  proved require are_held_down(charging, connector.rated_kw)
   claim every other: Holder {
-    others = time_held(other, charging, connector, supply, min_speed)
+    others = cost_of(other, charging, connector, supply, min_speed)
     if result is some(holder) {
-      time = time_held(holder, charging, connector, supply, min_speed)
+      cost = cost_of(holder, charging, connector, supply, min_speed)
       wins_tie = if holder.party == other.party {
         holder.name <= other.name
       } else {
         holder.party is :grid
       }
 
-      time > 0 and (time > others or (time == others and wins_tie))
+      cost > 0 and (cost > others or (cost == others and wins_tie))
     } else {
       others == 0
     }
   }
 
-  micros = times_held(charging, connector, supply, min_speed)
-  micros.entry_list().min_by(held => (-held.value, held.key.party is :site, held.key.name[..]))?.key
+  found = costs(charging, connector, supply, min_speed)
+  found.entry_list().min_by(held => (-held.value, held.key.party is :site, held.key.name[..]))?.key
 }
 
-// In microseconds.
-fn times_held(
+// A held share is below the car's other limits.
+pub spec fn are_held_down(charging: [Stretch], rated: Power) -> Bool {
+  every stretch in charging {
+    if stretch.length > 0s and stretch.held_share is some(share) {
+      share < speed.all_allow(stretch, rated)
+    }
+  }
+}
+
+fn costs(
   charging: [Stretch],
   connector: Connector,
   supply: Supply,
   min_speed: Percent,
-) -> Map<Holder, Int> {
-  claim every _, time in result { time > 0 }
+) -> Map<Holder, Energy> {
+  proved require are_held_down(charging, connector.rated_kw)
+  claim every _, cost in result { cost > 0 }
   claim every holder: Holder {
-    (result.get(holder) else 0) == time_held(holder, charging, connector, supply, min_speed)
+    (result.get(holder) else 0) == cost_of(holder, charging, connector, supply, min_speed)
   }
 
   felt = speed.felt_shares(charging, connector.rated_kw, min_speed)
-  var micros = Map<Holder, Int>()
+  var found = Map<Holder, Energy>()
   for index, stretch in charging {
-    invariant every _, time in micros { time > 0 }
+    invariant every _, cost in found { cost > 0 }
     invariant every holder: Holder {
-      (micros.get(holder) else 0) == over_time(
+      (found.get(holder) else 0) == over_time(
         charging[..index],
-        seen => held_in(seen, holder, charging, connector, supply, min_speed),
+        seen => withheld_by(holder, seen, charging, connector, supply, min_speed),
       )
     }
 
+    share = stretch.held_share else continue
     if stretch.length == 0s or not felt.has(stretch.held_since) { continue }
-    add_time(edit micros, holders_of(stretch, connector.name, supply), stretch.length.micros())
+
+    cost = units.energy(speed.all_allow(stretch, connector.rated_kw) - share, stretch.length)
+    add_cost(edit found, holders_of(stretch, connector.name, supply), cost)
   }
 
-  micros
+  found
 }
 
-fn add_time(edit micros: Map<Holder, Int>, holders: Set<Holder>, time: Int) {
+// Budgets that hold a share together each count its cost in full.
+fn add_cost(edit found: Map<Holder, Energy>, holders: Set<Holder>, cost: Energy) {
   claim every holder: Holder {
-    micros.get(holder)
+    found.get(holder)
       == if holders.has(holder) {
-        ((old micros).get(holder) else 0) + time
+        ((old found).get(holder) else 0) + cost
       } else {
-        (old micros).get(holder)
+        (old found).get(holder)
       }
   }
 
-  for holder in holders { micros.get_or_insert(holder, 0) += time }
+  for holder in holders { found.get_or_insert(holder, 0) += cost }
 }
 
-pub spec fn time_held(
+pub spec fn cost_of(
   holder: Holder,
   charging: [Stretch],
   connector: Connector,
   supply: Supply,
   min_speed: Percent,
 ) -> Int {
-  over_time(charging, stretch => held_in(stretch, holder, charging, connector, supply, min_speed))
+  over_time(
+    charging,
+    stretch => withheld_by(holder, stretch, charging, connector, supply, min_speed),
+  )
 }
 
-// This is 1 if the budget holds a felt share in the stretch, and otherwise 0.
-pub spec fn held_in(
+// The watts that the budget keeps from the car, if it holds a felt share in the stretch.
+pub spec fn withheld_by(
+  holder: Holder,
   stretch: Stretch,
-  holder: Holder,
   charging: [Stretch],
   connector: Connector,
   supply: Supply,
   min_speed: Percent,
 ) -> Int {
+  share = stretch.held_share else return 0
   is_felt = speed.is_share_felt(stretch.held_since, charging, connector.rated_kw, min_speed)
-  if is_felt and holds(holder, stretch, connector.name, supply) { 1 } else { 0 }
+  if is_felt and holds(holder, stretch, connector.name, supply) {
+    speed.all_allow(stretch, connector.rated_kw).units - share.units
+  } else {
+    0
+  }
 }
 
 pub spec fn holds(holder: Holder, stretch: Stretch, connector: Str, supply: Supply) -> Bool {

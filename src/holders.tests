@@ -56,9 +56,26 @@ test "a car that got its share whenever its request was known isn't put down to 
     == "slow: no known cause"
 }
 
-test "the budget that held the felt shares for longest is named" {
-  rows = [row("A", 80, until: 14m), row("B", 100, from: 14m)]
-  expect faults_of(asking(40), rows) == "slow: shared power (B)"
+test "the budget whose felt shares cost the most energy is named" {
+  // A holds the car to 40 kW and B to 50, so five minutes of A cost as much as six of B.
+  (handover, named) = each((10m + 1us, "A"), (10m - 1us, "B"))
+  rows = [row("A", 80, until: handover), row("B", 100, from: handover)]
+  expect faults_of(asking(40, 22m), rows) == "slow: shared power ({named})"
+}
+
+test "budgets that hold a share together each count its cost in full" {
+  rows = [row("A", 100, until: 14m), row("B", 100, from: 14m), row("C", 100, from: 14m)]
+  expect faults_of(asking(50), rows) == "slow: shared power (B)"
+}
+
+test "a restriction lowers a budget's cost, even if the car didn't feel it" {
+  readings: List<Reading> = [Reading { at: at(0m), kw: 85 }, Reading { at: at(1m), kw: 1 }]
+  rows = [row("A", 2, until: 2m), row("B", 2, from: 2m)]
+  attempt = Attempt { ..asking(0, 239s), readings }
+  expect faults_of(attempt, rows) == "slow: shared power (A)"
+
+  unfelt = Restriction { from: at(0m), until: at(1m), max_kw: 50 }
+  expect faults_of(attempt, rows, [unfelt]) == "slow: shared power (B)"
 }
 
 test "a tie goes to the grid's budget, and then to the first by name" {

@@ -78,7 +78,20 @@ proof fn shares_felt_alike(timeline: Timeline, criteria: Criteria) {
   }
 }
 
-proof fn times_held_add_up(timeline: Timeline, divided: Supply, criteria: Criteria) {
+proof fn shares_are_held_down(timeline: Timeline) {
+  spec facts = timeline.facts
+  spec charging = timeline.charging()
+  claim holders.are_held_down(charging, facts.attempt.connector.rated_kw)
+
+  same_instants(timeline, charging, timeline.waiting().size, instant => facts.is_charging(instant))
+  prove every stretch in charging {
+    if stretch.length > 0s {
+      stretch.held_share?.units == facts.held_share(stretch.from.micros())
+    }
+  }
+}
+
+proof fn costs_add_up(timeline: Timeline, divided: Supply, criteria: Criteria) {
   spec facts = timeline.facts
   spec charging = timeline.charging()
   spec connector = facts.attempt.connector
@@ -87,8 +100,7 @@ proof fn times_held_add_up(timeline: Timeline, divided: Supply, criteria: Criter
   require divided.divides(facts.site)
 
   claim every holder: Holder {
-    holders.time_held(holder, charging, connector, divided, share)
-      == facts.cost_of(holder, criteria)
+    holders.cost_of(holder, charging, connector, divided, share) == facts.cost_of(holder, criteria)
   } by {
     shares_felt_alike(timeline, criteria)
     prove every stretch in timeline.stretches {
@@ -97,6 +109,7 @@ proof fn times_held_add_up(timeline: Timeline, divided: Supply, criteria: Criter
           holders.holds(holder, stretch, connector.name, divided)
               == facts.is_held_by(holder, instant)
             and stretch.held_since?.micros() == facts.held_since(instant)
+            and stretch.held_share?.units == facts.held_share(instant)
         }
       }
     } by {
@@ -108,15 +121,8 @@ proof fn times_held_add_up(timeline: Timeline, divided: Supply, criteria: Criter
       charging,
       timeline.waiting().size,
       instant => facts.is_charging(instant),
-      stretch => holders.held_in(stretch, holder, charging, connector, divided, share),
-      instant => {
-        if facts.is_share_felt(facts.held_since(instant), criteria)
-            and facts.is_held_by(holder, instant) {
-          1
-        } else {
-          0
-        }
-      },
+      stretch => holders.withheld_by(holder, stretch, charging, connector, divided, share),
+      instant => facts.withheld_by(holder, instant, criteria),
     )
   }
 }
