@@ -144,6 +144,9 @@ that's the key `budgets`. A site with no such visit has neither.
 ## Limits to know about
 - **Shared power is taken to be divided evenly.** A site that queues cars, or favours some, can
   still be found slow.
+- **A row over a whole large garage can still be slow,** even if it applies only briefly. A month
+  at 400 plugs, with a reading each minute, takes 3 seconds if each pole has just its own budget.
+  With a row of 2,500 kW over them all as well, it took 114 seconds.
 - **A shared card with blank cars can still chain visits.** A try with a fleet's card and no car
   joins each van that's on that card within the retry window, and they're all one visit.
 - **An attempt stays open until its connector is used again.** Until then, one that never got its
@@ -280,6 +283,9 @@ one driver.
   site's, by examples. Whether a cause is the site's, another party's or nobody's is proved.
 - Which anonymous try is the next if several begin on one connector at the same moment, against a
   plain model.
+- That a standby draw, or a later end of an attempt that was cut short, changes nothing in the JSON
+  reports, on generated records.
+- The speed, by scripts that run large records through the command.
 - That the reports list no site which is neither in the network's list nor visited, by examples.
 
 ## What's checked at run time
@@ -289,6 +295,8 @@ such records and periods, or sorts the readings, but a caller of the library tha
 panic. Only `input.parse` refuses bad budgets.
 
 A million attempts with five million readings take about 6 seconds and 2 GB of memory. With
-budgets, the time also grows with the cars and the rows that a site has at once. If every reading
-changes the request, that's about 10 seconds at sites of 4 plugs, and 30 at sites of 40. A period
-takes as long as the whole export, since every record is still read and judged.
+budgets, the time also grows with the cars and the rows that a circuit has at once. A *circuit* is
+the connectors that a chain of rows links, so poles that share no row take about as long at one site
+as at many. If every reading changes the request, that's about 10 seconds for circuits of 4 plugs,
+and 30 for circuits of 40. A period takes as long as the whole export, since every record is still
+read and judged.

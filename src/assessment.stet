@@ -75,7 +75,8 @@ pub fn assess(
   criteria: Criteria,
   supply: Supply = Supply.unshared(),
 ) -> Assessment {
-  proved require timeline.facts.attempt == attempt and supply.divides(timeline.facts.site)
+  proved require timeline.facts.attempt == attempt
+    and supply.divides(timeline.facts.site, attempt.connector.name)
   claim result.attempt == old attempt
   claim result.follows(timeline.facts, known, criteria)
   claim result.faults.any(fault => fault.problem.is_fatal) == not criteria.is_completed(old attempt)
@@ -107,7 +108,8 @@ type Evidence {
   pace: Speed,
   criteria: Criteria,
 }
-  claim @timeline.facts.attempt == @attempt and @supply.divides(@timeline.facts.site)
+  claim @timeline.facts.attempt == @attempt
+    and @supply.divides(@timeline.facts.site, @attempt.connector.name)
   claim is_pace_of(@pace, @timeline.facts, @criteria)
 
 spec fn is_pace_of(pace: Speed, facts: Facts, criteria: Criteria) -> Bool {

@@ -63,6 +63,24 @@ pub spec fn Division.has_ceilings(self, ceilings: [Ceiling]) -> Bool {
     }
 }
 
+// The same, but it may leave out the rows that aren't over this connector.
+pub spec fn Division.has_ceilings_over(self, connector: Str, ceilings: [Ceiling]) -> Bool {
+  opaque
+  (every j in 0..ceilings.size {
+    every i in 0..j { ceilings[i].kw <= ceilings[j].kw }
+  })
+    and (every ceiling in ceilings {
+      @rows.has(ceiling.row) and @runs_out(ceiling.row, ceiling.kw.units)
+    })
+    and every row in @rows {
+      every level: Int {
+        if is_under(connector, row) and @runs_out(row, level) {
+          any ceiling in ceilings { ceiling.row == row and ceiling.kw.units == level }
+        }
+      }
+    }
+}
+
 // An `instant` is a moment in microseconds.
 pub spec fn rows_at(rows: [Budget], instant: Int) -> [Budget] {
   rows.filter(row => is_within(instant, row.from, row.until))

@@ -4,6 +4,7 @@ part proofs/network
 import ./assessment { Assessment }
 import ./attempts { Attempt }
 import ./budgets { Budget }
+import ./circuits { Circuits }
 import ./closing
 import ./criteria { Criteria }
 import ./facts { Facts, Site, cars_among }
@@ -116,10 +117,10 @@ pub spec fn Network.facts_at(self, site: Text, attempts: [Attempt]) -> [Facts] {
   attempts.filter(attempt => attempt.connector.site == site).map(attempt => @own_facts(attempt))
 }
 
-spec fn Network.is_divided_by(self, supplies: Map<Text, Supply>) -> Bool {
+spec fn Network.is_divided_by(self, supplies: Map<Text, Circuits>) -> Bool {
   every site: Text {
-    if supplies.get(site) is some(supply) {
-      supply.divides(@site_facts(site))
+    if supplies.get(site) is some(divided) {
+      divided.divides(@site_facts(site))
     } else {
       not @budgets.has(site)
     }
@@ -142,20 +143,18 @@ pub spec fn is_fair(visit: Visit, criteria: Criteria) -> Bool {
 }
 
 // Divides the budgets of each site that has any among all of that site's attempts.
-fn Network.supplies(self, tries: [Attempt]) -> Map<Text, Supply> {
+fn Network.supplies(self, tries: [Attempt]) -> Map<Text, Circuits> {
   from self
   proved require identical(tries, @tries())
   claim @is_divided_by(result)
 
   wants = @wants(tries)
-  var supplies = Map<Text, Supply>()
+  var supplies = Map<Text, Circuits>()
   for site, rows in @budgets {
-    invariant every name, supply in supplies { supply.divides(@site_facts(name)) }
+    invariant every name, divided in supplies { divided.divides(@site_facts(name)) }
     invariant every name, _ in @budgets { _rest.has(name) or supplies.has(name) }
 
-    supply = Supply(wants.get(site) else [], rows)
-    prove supply.divides(@site_facts(site))
-    supplies[site] = supply
+    supplies[site] = Circuits(wants.get(site) else [], rows, proof_only(@site_facts(site)))
   }
 
   supplies
@@ -185,7 +184,7 @@ fn Network.wants(self, tries: [Attempt]) -> Map<Text, List<Want>> {
 fn Network.judge(
   self,
   related: [Attempt],
-  supplies: Map<Text, Supply>,
+  supplies: Map<Text, Circuits>,
   criteria: Criteria,
 ) -> Visit {
   proved require @is_divided_by(supplies)
@@ -205,14 +204,15 @@ fn Network.judge(
 fn Network.assess(
   self,
   attempt: Attempt,
-  supplies: Map<Text, Supply>,
+  supplies: Map<Text, Circuits>,
   criteria: Criteria,
 ) -> Assessment {
   proved require @is_divided_by(supplies)
   claim result.attempt == attempt and result.follows(@facts(attempt), @error_codes, criteria)
   claim result.faults.any(fault => fault.problem.is_fatal) == not criteria.is_completed(attempt)
 
-  supply = supplies.get(attempt.connector.site) else Supply.unshared()
+  supply =
+    supplies.get(attempt.connector.site)?.supply_of(attempt.connector.name) else Supply.unshared()
   site: ProofOnly<Site> = proof_only(@site_facts(attempt.connector.site))
   assessment.assess(attempt, @timeline(attempt, supply, site), @error_codes, criteria, supply)
 }
@@ -223,7 +223,7 @@ fn Network.timeline(
   supply: Supply = Supply.unshared(),
   site: ProofOnly<Site> = alone(),
 ) -> Timeline {
-  proved require supply.divides(site)
+  proved require supply.divides(site, attempt.connector.name)
   claim identical(result.facts, Facts { ..@own_facts(attempt), site })
 
   curve = @curve_of(attempt) else []

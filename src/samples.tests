@@ -1,5 +1,6 @@
 // Attempts for the tests to start from. Times are counted from the start of a test's day.
 import ./attempts { Attempt, Connector, Reading }
+import ./budgets { Budget }
 import ./faults { Cause, ErrorCode }
 import ./grades { Grade }
 import ./sites { CauseLosses, ConnectorLosses, SiteReport }
@@ -70,4 +71,10 @@ pub fn busy_site() -> SiteReport {
       },
     ],
   }
+}
+
+pub fn borrowed(rows: [Budget]) -> List<read Budget> {
+  var found = List<read Budget>()
+  for row in rows { found.push(row) }
+  found
 }

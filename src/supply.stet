@@ -1,4 +1,4 @@
-// Follows how one site's budgets are divided as cars and rows come and go.
+// Follows how one circuit's budgets are divided as cars and rows come and go.
 part proofs/supply
 
 import ./budgets { Budget, Car, Ceiling }
@@ -10,7 +10,7 @@ import ./units { Power }
 // A car takes or asks for power from `from` until just before `until`, and its limits don't change.
 pub data Want { car: Car, from: Moment, until: Moment }
 
-// One site's ceilings, as the moments at which they change.
+// One circuit's ceilings, as the moments at which they change.
 pub type Supply { changes: List<Change> }
   claim are_in_order(@changes)
 
@@ -32,11 +32,12 @@ spec fn ceilings_among(changes: [Change], instant: Int) -> [Ceiling] {
   last.ceilings
 }
 
-// At every instant, the ceilings are those that the site's attempts and budgets give.
-pub spec fn Supply.divides(self, site: Site) -> Bool {
+// At every instant, the ceilings over a connector are those that its site's attempts and budgets
+// give.
+pub spec fn Supply.divides(self, site: Site, connector: Str) -> Bool {
   opaque
   every instant: Int {
-    site.division(instant).has_ceilings(@ceilings_in_force(instant))
+    site.division(instant).has_ceilings_over(connector, @ceilings_in_force(instant))
   }
 }
 
@@ -55,14 +56,18 @@ pub spec fn division_at(wants: [Want], rows: [Budget], instant: Int) -> Division
 pub fn Supply.unshared() -> Supply {
   claim every instant: Int { result.ceilings_in_force(instant).size == 0 }
   claim every site: Site {
-    if site.budgets.size == 0 { result.divides(site) }
+    every connector: Text {
+      if every row in site.budgets { not is_under(connector, row) } {
+        result.divides(site, connector)
+      }
+    }
   }
 
   Supply { changes: [] }
 }
 
 // Wants and rows may come in any order.
-pub fn Supply.new(wants: [Want], rows: [Budget]) -> Supply {
+pub fn Supply.new(wants: [Want], rows: [read Budget]) -> Supply {
   claim every instant: Int {
     division_at(wants, rows, instant).has_ceilings(result.ceilings_in_force(instant))
   }
@@ -82,7 +87,7 @@ pub fn Supply.new(wants: [Want], rows: [Budget]) -> Supply {
     // The changes so far give the right ceilings at every instant before this edge.
     invariant is_right_before(changes, wants, rows, moments, index)
 
-    // Rows are left alone while the site is empty, since there may be very many.
+    // Rows are left alone while the circuit is empty, since there may be very many.
     present = cars.advance(at)
     ceilings = if present.is_empty() { [] } else { budgets.divide(present, in_force.advance(at)) }
     prove division_at(wants, rows, at.micros()).has_ceilings(ceilings) by {
@@ -100,7 +105,7 @@ pub fn Supply.new(wants: [Want], rows: [Budget]) -> Supply {
 }
 
 // The moments at which a want or a row begins or ends, in order.
-fn edges(wants: [Want], rows: [Budget]) -> List<Moment> {
+fn edges(wants: [Want], rows: [read Budget]) -> List<Moment> {
   claim are_edges(result, wants, rows)
 
   var moments = wants.map(want => want.from) + wants.map(want => want.until)

@@ -1,4 +1,4 @@
-import ./samples { at }
+import ./samples { at, borrowed }
 import ./units { Kilowatts }
 
 fn want(connector: Str, from: Duration, until: Duration) -> Want {
@@ -11,7 +11,7 @@ fn levels(supply: Supply, offset: Duration) -> List<Power> {
 
 test "a neighbour counts from when it comes until just before it goes" {
   rows = [Budget { name: "Pole", max_kw: 11, party: :site }]
-  supply = Supply([want("2", 30m, 1h), want("1", 0m, 2h)], rows)
+  supply = Supply([want("2", 30m, 1h), want("1", 0m, 2h)], borrowed(rows))
   expect levels(supply, each(-1h, 0m, 30m - 1us, 1h, 3h)) == []
   expect levels(supply, each(30m, 1h - 1us)) == [5.5]
   expect supply.changes_in(at(0m), at(2h)) == [at(30m), at(1h)]
@@ -23,7 +23,7 @@ test "a row applies from its first moment until just before its last" {
     Budget { name: "Never", from: at(1h), until: at(1h), max_kw: 1, party: :grid },
     Budget { name: "Early", until: at(30m), max_kw: 4, party: :grid },
   ]
-  supply = Supply([want("1", 0m, 2h)], rows)
+  supply = Supply([want("1", 0m, 2h)], borrowed(rows))
   expect levels(supply, each(0m, 30m - 1us)) == [4]
   expect levels(supply, each(30m, 1h, 90m - 1us)) == []
   expect levels(supply, 90m) == [6]
@@ -54,7 +54,7 @@ test "each minute is divided among just the cars and the rows of that minute" (
     party: :site,
   })
 
-  supply = Supply(wants, rows)
+  supply = Supply(wants, borrowed(rows))
   for minute in 0..9 {
     now = at(minute * 1m)
     cars = wants.filter(want => want.from <= now < want.until).map(want => want.car)

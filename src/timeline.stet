@@ -104,7 +104,7 @@ pub fn Timeline.new(
   site: ProofOnly<Site> = alone(),
 ) -> Timeline {
   spec facts = Facts { attempt, curve, schedule, site }
-  proved require supply.divides(site)
+  proved require supply.divides(site, attempt.connector.name)
   claim identical(result.facts, facts)
 
   starts = starts_of(attempt, schedule, supply)

@@ -1,6 +1,6 @@
 import ./budgets { Budget }
 import ./grid { Restriction }
-import ./samples { at, charge, dud }
+import ./samples { at, borrowed, charge, dud }
 
 fn minutes(stretches: [Stretch]) -> List<Int> { stretches.map(stretch => stretch.length / 1m) }
 
@@ -81,7 +81,7 @@ test "a held share lasts while it stays at one power, whichever budget holds it"
     Budget { name: "Second", from: at(2m), max_kw: 30, party: :grid },
     Budget { name: "Dip", from: at(7m), until: at(8m), max_kw: 10, party: :grid },
   ]
-  supply = Supply(Timeline(attempt, [], Schedule([])).wants(attempt.connector), rows)
+  supply = Supply(Timeline(attempt, [], Schedule([])).wants(attempt.connector), borrowed(rows))
   stretches = Timeline(attempt, [], Schedule([]), supply).stretches
   expect stretches.map(stretch => (stretch.from, stretch.held_share, stretch.held_since)) == [
     (at(0m), 30, at(0m)),

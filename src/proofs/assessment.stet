@@ -97,7 +97,7 @@ proof fn costs_add_up(timeline: Timeline, divided: Supply, criteria: Criteria) {
   spec connector = facts.attempt.connector
   spec share = criteria.min_speed_percent
 
-  require divided.divides(facts.site)
+  require divided.divides(facts.site, facts.attempt.connector.name)
 
   claim every holder: Holder {
     holders.cost_of(holder, charging, connector, divided, share) == facts.cost_of(holder, criteria)
@@ -134,7 +134,8 @@ proof fn holds_alike(
   divided: Supply,
   instant: Int,
 ) {
-  require divided.divides(facts.site) and stretch.shows_share(facts, instant)
+  require divided.divides(facts.site, facts.attempt.connector.name)
+    and stretch.shows_share(facts, instant)
   claim holders.holds(holder, stretch, facts.attempt.connector.name, divided)
     == facts.is_held_by(holder, instant)
 

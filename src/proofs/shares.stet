@@ -12,7 +12,7 @@ proof fn share_stays_steady(
 ) {
   require are_starts(starts, facts.attempt, facts.schedule)
     and has_changes(starts, facts.attempt, divided)
-  require divided.divides(facts.site)
+  require divided.divides(facts.site, facts.attempt.connector.name)
   require 0 <= index < starts.size and stretch.shows(facts, starts[index].micros())
   require starts[index].micros() <= instant < facts.ended()
   require index + 1 == starts.size or instant < starts[index + 1].micros()
@@ -28,7 +28,8 @@ proof fn share_stays_steady(
 }
 
 proof fn same_share(facts: Facts, divided: Supply, a: Int, b: Int) {
-  require divided.divides(facts.site) and facts.wanted(a) == facts.wanted(b)
+  require divided.divides(facts.site, facts.attempt.connector.name)
+    and facts.wanted(a) == facts.wanted(b)
   require divided.ceilings_in_force(a) == divided.ceilings_in_force(b)
   claim facts.held_share(a) == facts.held_share(b)
   claim every holder: Holder { facts.is_held_by(holder, a) == facts.is_held_by(holder, b) }
@@ -51,7 +52,7 @@ proof fn share_carries(
 
   require are_starts(starts, facts.attempt, facts.schedule)
     and has_changes(starts, facts.attempt, divided)
-  require divided.divides(facts.site)
+  require divided.divides(facts.site, facts.attempt.connector.name)
   require 0 <= index < starts.size and stretch.from == starts[index] and start < facts.ended()
   require if previous is some(last) {
     index > 0 and last.shows(facts, starts[index - 1].micros())

@@ -26,7 +26,7 @@ spec fn lists_cars(spans: [Span<Car>], wants: [Want]) -> Bool {
   }))
 }
 
-spec fn lists_rows(spans: [Span<read Budget>], rows: [Budget]) -> Bool {
+spec fn lists_rows(spans: [Span<read Budget>], rows: [read Budget]) -> Bool {
   is_permutation(spans, rows.map(row => Span<read Budget> {
     item: row,
     from: row.from,
@@ -83,7 +83,7 @@ proof fn spans_of_wants(wants: [Want], instant: Int) {
   )
 }
 
-proof fn spans_of_rows(rows: [Budget], instant: Int) {
+proof fn spans_of_rows(rows: [read Budget], instant: Int) {
   claim identical(
     items_at(
       rows.map(row => Span<read Budget> { item: row, from: row.from, until: row.until }),
@@ -97,7 +97,7 @@ proof fn swept_alike(
   cars: [Span<Car>],
   in_force: [Span<read Budget>],
   wants: [Want],
-  rows: [Budget],
+  rows: [read Budget],
   instant: Int,
   ceilings: [Ceiling],
 ) {
@@ -211,7 +211,7 @@ pub proof fn shows_share(supply: Supply, facts: Facts, instant: Int) {
   spec connector = facts.attempt.connector.name
   spec lowest = ceilings.first_where(ceiling => is_under(connector, ceiling.row))?.kw.units
 
-  require supply.divides(facts.site)
+  require supply.divides(facts.site, facts.attempt.connector.name)
 
   claim facts.held_share(instant)
     == if lowest is some(watts) and watts < facts.wanted(instant) { lowest } else { none }
@@ -223,6 +223,6 @@ pub proof fn shows_share(supply: Supply, facts: Facts, instant: Int) {
     }
   }
 
-  prove facts.site.division(instant).has_ceilings(ceilings)
+  prove facts.site.division(instant).has_ceilings_over(connector, ceilings)
   division.limit_is_lowest(facts.site.division(instant), facts.car(instant), facts.wanted(instant))
 }
