@@ -102,11 +102,7 @@ fn number_connectors(rows: [Budget]) -> Map<Str, Int> {
 fn merge_all(edit groups: Groups, connectors: [Text], numbers: Map<Str, Int>) {
   claim groups.keeps_together(old groups) and is_merged(connectors, numbers, groups)
 
-  for index, connector in connectors {
-    invariant groups.keeps_together(old groups) and is_merged(connectors[..index], numbers, groups)
-
-    groups.merge(numbers[connectors[0]], numbers[connector])
-  }
+  for connector in connectors { groups.merge(numbers[connectors[0]], numbers[connector]) }
 }
 
 fn circuit_of(row: Budget, labels: Labels) -> Int? { labels.get(try row.connectors.first()) }

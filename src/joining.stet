@@ -268,8 +268,6 @@ fn link_by_identity(edit groups: Groups, ordered: [Attempt], rule: Match, criter
   // The tries that a later one may yet follow.
   var recent = Map<Visitor, List<Int>>()
   for index, attempt in ordered {
-    invariant is_finest(groups.labels, ordered, criteria)
-    invariant groups.keeps_together(old groups)
     invariant every seen, tries in recent {
       every i in tries {
         0 <= i < index and visitor_of(ordered[i], rule.first) == seen
@@ -283,6 +281,7 @@ fn link_by_identity(edit groups: Groups, ordered: [Attempt], rule: Match, criter
       }
     }
 
+    // All the tries so far are linked, including through those that `recent` no longer lists.
     invariant every j in 0..index {
       every i in 0..j {
         if follows(ordered[i], ordered[j], rule, window) { groups.labels[i] == groups.labels[j] }
@@ -329,7 +328,6 @@ fn link_recent(
 
   recent.retain(earlier => ordered[index].began - ordered[earlier].ended <= criteria.retry_window)
   for at, earlier in recent {
-    invariant is_finest(groups.labels, ordered, criteria) and groups.keeps_together(old groups)
     invariant every k in 0..at { groups.labels[recent[k]] == groups.labels[index] }
 
     spec before = groups.labels

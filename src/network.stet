@@ -78,10 +78,11 @@ pub fn Network.visits(self, criteria: Criteria) -> List<Visit> {
   joined = joining.join(tries, criteria)
   judged = joined.map(related => @judge(related, supplies, criteria))
   prove identical(judged.map(visit => visit.attempts()), joined)
-  prove every related in joined {
-    every attempt in related {
-      every other in @attempts { not other.cuts_short(attempt) }
-    }
+
+  // Judging a visit neither loses a try nor adds one.
+  prove every id: Text {
+    judged.sum(visit => visit.tries.count(tried => tried.attempt.id == id))
+      == joined.sum(related => joining.occurrences(related, id))
   }
 
   prove every related in joined {

@@ -200,7 +200,6 @@ pub proof fn later_end_changes_nothing(
     if moved.visits(criteria) returns those {
       prove identical(these.map(visit => visit.attempts()), those.map(visit => visit.attempts()))
       prove every i, visit in these { visit == those[i] } by {
-        prove identical(visit.attempts(), those[i].attempts())
         repeats.same_visit(visit, those[i], network, moved, criteria)
       }
     }

@@ -154,13 +154,7 @@ pub proof fn same_visit(a: Visit, b: Visit, ours: Network, theirs: Network, crit
   require a.has_fair_verdict(criteria) and b.has_fair_verdict(criteria)
   claim a == b
 
-  prove every k, tried in a.tries { identical(tried.attempt, b.tries[k].attempt) } by {
-    prove identical(a.attempts()[k], b.attempts()[k])
-  }
-
-  same_sites(ours, theirs)
   same_verdict(a, b, ours, theirs, criteria)
-  prove every k, tried in a.tries { tried == b.tries[k] }
 }
 
 proof fn same_charge(a: [Attempt], b: [Attempt], criteria: Criteria) {
