@@ -1,7 +1,10 @@
 # Notes
 
 ## Open questions
-None.
+- **Should a request below 0.05 kW count as 0 too?** Requests are taken as written, and a standby
+  draw counts as 0. So a car that charges at 11 kW for ten minutes, and then asks for 0.04 kW and
+  draws it for 13 hours, got none of that, and is the site's low output. Rule 4 holds only because
+  the draw doesn't count. Rule 17 means that the cure would have to cover a reading of 0 as well.
 
 ## Rules that must always hold
 1. Every attempt belongs to exactly one visit.
@@ -83,8 +86,8 @@ None.
 - Scores and energy are rounded down. Reports give times in UTC, and no cards or car ids.
 - Records that contradict each other stop the run. An exact repeat of a reading is ignored, but two
   readings at one moment contradict each other even if one only leaves the battery level blank.
-- An attempt that was cut short ends just as the next on its connector begins. So that one is a retry
-  of it if it's by the same driver or is anonymous, however long the plug stood idle.
+- An attempt that was cut short ends just as the next on its connector begins. So that one is a
+  retry of it if it's by the same driver or is anonymous, however long the plug stood idle.
 - Records are refused as they're written, so even readings that are ignored mustn't contradict.
   Two at one moment, of 0.004 and 0 kW, still do.
 - Two attempts on one connector at once are accepted, and so are readings above its rated power. Any

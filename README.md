@@ -182,8 +182,8 @@ pub fn strict_report(network: Network, from: Moment, until: Moment) -> List<Site
 ## What's proved
 The proofs run from a `Network` to the visits and site reports that the library returns, and hold
 for every call that returns. They don't show that a call never panics. They know a driver only by
-card or car, so people who share a card and have no car's id, or who have neither, can be taken for
-one driver.
+card or car, so people who share a card can be taken for one driver if a try has no car, and so can
+people who have neither.
 
 **Visits** (src/network.stet)
 - Every attempt is in exactly one visit, and all of a visit's attempts are at one site.
@@ -209,7 +209,8 @@ one driver.
 
 **Faults and blame** (src/facts.stet and src/blame.stet state these a microsecond at a time)
 - An attempt's energy, its waiting, charging and parking time, and the limits at each moment are
-  those that its readings, its model's curve and its site's restrictions give.
+  those that its readings, its model's curve and its site's restrictions give. Here and in every
+  other rule, a standby draw counts as 0.
 - It has a fault for each criterion that it missed, and no other. If it delivered nothing, its only
   fault is the failed start. Each fault has the cause that the rules above give it, so it's
   unexplained exactly when nothing explains it.
@@ -244,7 +245,7 @@ one driver.
 **Slow cars** (src/rules.stet)
 - A car that gets `min_speed_percent` of its own limit, over the whole charge, is never found slow,
   whatever was logged and whatever the grid did. Its limit is known only from its requests and its
-  model's curve.
+  model's curve. A car that asks for less than 0.05 kW, and draws just that, counts as getting none.
 - A visit counts in full toward both of its site's scores if each try did so, started in time, ended
   normally, and either delivered `min_kwh` or was kept under that by the car's limit, as when it
   fills up and wants no more. This doesn't cover a car that takes no power at all, or a slow car

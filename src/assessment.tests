@@ -339,6 +339,15 @@ test "a request or a restriction below 0.05 kW is taken as written" {
   expect faults_of(dud("a"), [limit(0m, 1h, 0.04)]) == "no_start:nobody"
 }
 
+// This is NOTES.md's open question.
+test "a car that asks for a standby draw, and takes it, counts as getting none of it" {
+  readings: List<Reading> = [
+    Reading { at: at(0m), kw: 11, requested_kw: 11 },
+    Reading { at: at(10m), kw: 0.04, requested_kw: 0.04 },
+  ]
+  expect faults_of(Attempt { ..metered(readings), ended: at(13h + 10m) }) == "slow:site"
+}
+
 // The owner has settled these as rules, which are in NOTES.md.
 test "a car that never asks for power didn't start, and isn't blamed for it" {
   expect faults_of(metered([Reading { at: at(0s), kw: 0, requested_kw: 0 }])) == "no_start:nobody"
