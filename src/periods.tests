@@ -50,6 +50,16 @@ test "a car from outside the period still takes its share of a budget" {
   expect selected[0].faults().map(fault => fault.cause.words()) == ["shared power (Pole)"]
 }
 
+test "a fleet's month of failures isn't hidden in the month before" {
+  attempts = List.filled_by(224, i => {
+    stay = if i < 112 { charge("{i}", i * 6h, "{i % 2}") } else { dud("{i}", i * 6h, "{i % 2}") }
+    Attempt { ..stay, ended: stay.began + 8h, card: "fleet", car: "van {i % 8}" }
+  })
+
+  second_month = Period { from: at(112 * 6h) }.select(Network { attempts }.visits(Criteria {}))
+  expect second_month.map(visit => visit.verdict.word()) == List.filled(112, Text("failed"))
+}
+
 // There are few drivers and times, so that visits often lie across a period's end.
 type Driver = anna | bram
 type Minute = Int where 0 <= it <= 90
