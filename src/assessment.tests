@@ -330,22 +330,24 @@ test "a small charge that no limit explains is the site's just if it starved the
   expect found.ends_with(if is_starved { "too_little:site" } else { "too_little:nobody" })
 }
 
-test "a request or a restriction below 0.05 kW is taken as written" {
+test "a restriction below 0.05 kW is taken as written" {
+  expect faults_of(dud("a"), [limit(0m, 1h, 0.04)]) == "no_start:nobody"
+}
+
+test "a car that asks for a standby draw before its charge isn't late" {
   asks_a_little: List<Reading> = [
     Reading { at: at(0m), kw: 0.04, requested_kw: 0.04 },
     Reading { at: at(10m), kw: 100 },
   ]
-  expect faults_of(metered(asks_a_little)) == "late_start:nobody"
-  expect faults_of(dud("a"), [limit(0m, 1h, 0.04)]) == "no_start:nobody"
+  expect faults_of(metered(asks_a_little)) == ""
 }
 
-// This is NOTES.md's open question.
-test "a car that asks for a standby draw, and takes it, counts as getting none of it" {
+test "a car that asks for a standby draw after its charge isn't slow" {
   readings: List<Reading> = [
     Reading { at: at(0m), kw: 11, requested_kw: 11 },
     Reading { at: at(10m), kw: 0.04, requested_kw: 0.04 },
   ]
-  expect faults_of(Attempt { ..metered(readings), ended: at(13h + 10m) }) == "slow:site"
+  expect faults_of(Attempt { ..metered(readings), ended: at(13h + 10m) }) == ""
 }
 
 // The owner has settled these as rules, which are in NOTES.md.
