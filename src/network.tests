@@ -329,3 +329,78 @@ test "a standby draw in place of a reading of 0 changes no report" (
 
   expect reports_of(drawing) == reports_of(attempts)
 }
+
+// Powers on both sides of 0.05 kW are drawn often, and so are those of a real charge.
+type FewWatts = Int where 0 <= it <= 60
+type Amount = trickle(FewWatts) | full(Kw)
+type Band = Int where 0 <= it < 3
+
+fn Amount.power(self) -> Power {
+  match self {
+    :trickle(watts) => Kilowatts.units(watts)
+    :full(kw) => Kilowatts(kw)
+  }
+}
+
+// A reading, with how long it holds and the step of the curve that the battery is at.
+data Spell { minutes: Minute, kw: Amount, asked: Amount?, band: Band }
+data Guest { spells: List<Spell>, curve: [Amount; 3], ending: Ending }
+
+// Two cars that come together and share a budget. Their chargers log the site's codes.
+data Pair { guests: [Guest; 2], budget: Kw, restriction: (Minute, Minute, Amount) }
+
+fn Guest.attempt(self, id: Str) -> Attempt {
+  var readings = List<Reading>(), now = at(0m)
+  for spell in @spells {
+    readings.push(Reading {
+      at: now,
+      kw: spell.kw.power(),
+      battery_percent: 40 * spell.band,
+      requested_kw: spell.asked?.power(),
+    })
+
+    now += (spell.minutes + 1) * 1m
+  }
+
+  Attempt {
+    ..charge(id, on: id),
+    ended: now,
+    ending: @ending,
+    card: id,
+    model: id,
+    error_codes: ["lock", "hot"],
+    readings,
+  }
+}
+
+fn Pair.records(self) -> Network {
+  var records = Network { attempts: [], error_codes: known_codes }
+  for index, guest in @guests {
+    records.attempts.push(guest.attempt("{index}"))
+    records.curves["{index}"] = List.filled_by(3, band => {
+      vehicles.Step { current: :dc, from_percent: 40 * band, max_kw: guest.curve[band].power() }
+    })
+  }
+
+  (from, until, most) = @restriction
+  restriction = Restriction { from: at(from * 1m), until: at(until * 1m), max_kw: most.power() }
+  records.restrictions["Utrecht"] = Schedule([restriction])
+  records.budgets["Utrecht"] = [Budget { name: "Pole", max_kw: Kilowatts(@budget), party: :site }]
+  records
+}
+
+test "a car whose meter shows at least its own limit is never slow or late" (pair: Pair) {
+  var served = copy pair
+  for edit guest in served.guests {
+    for edit spell in guest.spells {
+      most = guest.curve[spell.band]
+      limit = if spell.asked is some(asked) and asked.power() < most.power() { asked } else { most }
+      if spell.kw.power() < limit.power() { spell.kw = limit }
+    }
+  }
+
+  strictest = Criteria { max_start_wait: 0s, min_speed_percent: 100 }
+  for visit in served.records().visits(strictest) {
+    expect visit.faults().all(fault => fault.problem is not :slow | :late_start)
+  }
+}

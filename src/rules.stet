@@ -16,6 +16,7 @@ import ./network { Network }
 import ./periods { Period }
 import ./repeats
 import ./sites { SiteReport }
+import ./vehicles { step_in_force }
 import ./visits { Visit }
 
 // Slow charging that the car's own limit explains never counts against the site, whatever was
@@ -89,6 +90,43 @@ spec fn is_only_slow_by_car(facts: Facts, criteria: Criteria) -> Bool {
 
 spec fn has_only_slow_cars(visit: Visit, network: Network, criteria: Criteria) -> Bool {
   every tried in visit.tries { is_only_slow_by_car(network.facts(tried.attempt), criteria) }
+}
+
+// A car whose meter shows at least its own limit throughout is never found slow or late, however
+// small that limit is.
+pub proof fn cars_at_their_limit_are_never_slow_or_late(network: Network, criteria: Criteria) {
+  claim if network.visits(criteria) returns visits {
+    every visit in visits {
+      every tried in visit.tries {
+        if is_metered_at_its_limit(network.facts(tried.attempt)) {
+          every fault in tried.faults { fault.problem is not :slow | :late_start }
+        }
+      }
+    }
+  }
+
+  if network.visits(criteria) returns visits {
+    prove every visit in visits {
+      every tried in visit.tries {
+        if is_metered_at_its_limit(network.facts(tried.attempt)) {
+          every fault in tried.faults { fault.problem is not :slow | :late_start }
+        }
+      }
+    } by {
+      own_limit_is_enough(network.facts(tried.attempt), criteria)
+    }
+  }
+}
+
+// This goes by the numbers as they're written, so it doesn't depend on which of them count as 0.
+spec fn is_metered_at_its_limit(facts: Facts) -> Bool {
+  every instant in facts.began()..facts.ended() {
+    reading = facts.attempt.latest_reading(instant)
+    step = step_in_force(facts.curve, facts.attempt.connector.current, facts.level(instant))
+    metered = reading?.kw else 0
+    (reading?.requested_kw is some(asked) and asked <= metered)
+      or (step?.max_kw is some(most) and most <= metered)
+  }
 }
 
 // A lost visit is in its own site's report for its period, under its cause, with every connector

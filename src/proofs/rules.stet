@@ -85,6 +85,22 @@ proof fn counts_in_full(
     <= 100 * (visits.size - visits.count(is_free))
 }
 
+proof fn own_limit_is_enough(facts: Facts, criteria: Criteria) {
+  claim if is_metered_at_its_limit(facts) {
+    not facts.has_problem(:slow, criteria) and not facts.has_problem(:late_start, criteria)
+  }
+
+  if is_metered_at_its_limit(facts) {
+    prove every instant in facts.began()..facts.ended() {
+      facts.car_allows(instant) <= facts.watts(instant)
+        and if facts.is_waiting(instant) { facts.is_car_paused(instant) }
+    }
+
+    prove facts.wait() == 0
+    prove 0 <= facts.at_car_limit() <= facts.delivered()
+  }
+}
+
 proof fn loss_is_shown(
   report: SiteReport,
   visit: Visit,
