@@ -29,7 +29,7 @@ pub spec fn Facts.watts(self, instant: Int) -> Int { @attempt.watts_at(instant) 
 
 // A request lasts only as long as its reading.
 pub spec fn Facts.request(self, instant: Int) -> Power? {
-  @attempt.latest_reading(instant)?.requested_kw
+  as_counted(@attempt.latest_reading(instant)?.requested_kw)
 }
 
 // A battery level lasts until the next one that's reported.
@@ -40,7 +40,12 @@ pub spec fn Facts.level(self, instant: Int) -> Percent? {
 }
 
 pub spec fn Facts.model_limit(self, instant: Int) -> Power? {
-  vehicles.step_in_force(@curve, @attempt.connector.current, @level(instant))?.max_kw
+  as_counted(vehicles.step_in_force(@curve, @attempt.connector.current, @level(instant))?.max_kw)
+}
+
+// A request or a curve's step below 50 watts counts as 0. One that isn't known stays unknown.
+pub spec fn as_counted(limit: Power?) -> Power? {
+  if limit is some(most) and most.units < 50 { 0 } else { limit }
 }
 
 pub spec fn Facts.grid_limit(self, instant: Int) -> Power? { @schedule.limit_in_force(instant) }

@@ -214,16 +214,18 @@ fn Plaza.records(self) -> Network {
   records
 }
 
-// One step is a standby draw, and two are exactly 0.05 kW.
-fn Stay.got(self, hour: Int) -> Int {
-  if @hours[hour].got < 2 { 0 } else { @hours[hour].got * step }
+// The watts that a reading or a request counts as. Two steps are exactly 0.05 kW.
+fn counted(steps: Steps) -> Int {
+  if steps < 2 { 0 } else { steps * step }
 }
+
+fn Stay.got(self, hour: Int) -> Int { counted(@hours[hour].got) }
 
 fn Stay.is_active(self, hour: Int) -> Bool {
-  hour < @leaves and (@got(hour) > 0 or (@hours[hour].asked else 0) > 0)
+  hour < @leaves and (@got(hour) > 0 or counted(@hours[hour].asked else 0) > 0)
 }
 
-fn Stay.could_take(self, hour: Int) -> Int { (@hours[hour].asked else 12) * step }
+fn Stay.could_take(self, hour: Int) -> Int { counted(@hours[hour].asked else 12) }
 
 // A car's share in one hour if it's held, and the budgets that hold it.
 fn Plaza.held(self, plug: Int, hour: Int) -> (Int?, List<Name>) {

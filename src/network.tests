@@ -1,4 +1,5 @@
 // These follow generated charges from the records to the verdict.
+import arrays
 import ./attempts { Ending, Reading }
 import ./grades
 import ./grid { Restriction }
@@ -272,8 +273,9 @@ fn visits_of(attempts: [Attempt]) -> List<Visit> {
 }
 
 // All that the command can print of these attempts.
-fn reports_of(attempts: [Attempt]) -> Text {
-  found = visits_of(attempts)
+fn reports_of(attempts: [Attempt]) -> Text { reports_on(visits_of(attempts)) }
+
+fn reports_on(found: [Visit]) -> Text {
   json_report.of_visits(found) + json_report.of_sites(sites.report([], found, Criteria {}))
 }
 
@@ -403,4 +405,23 @@ test "a car whose meter shows at least its own limit is never slow or late" (pai
   for visit in served.records().visits(strictest) {
     expect visit.faults().all(fault => fault.problem is not :slow | :late_start)
   }
+}
+
+fn Amount.zeroed(self) -> Amount {
+  if @power() < 0.05 { :trickle(0) } else { self }
+}
+
+test "writing 0 for a reading, a request or a step below 0.05 kW changes no report" (pair: Pair) {
+  var zeroed = copy pair
+  changed = each("readings", "requests", "steps")
+  for edit guest in zeroed.guests {
+    if changed == "steps" { guest.curve = arrays.map(guest.curve, most => most.zeroed()) }
+    for edit spell in guest.spells {
+      if changed == "readings" { spell.kw = spell.kw.zeroed() }
+      if changed == "requests" { spell.asked = spell.asked?.zeroed() }
+    }
+  }
+
+  expect reports_on(zeroed.records().visits(Criteria {}))
+    == reports_on(pair.records().visits(Criteria {}))
 }

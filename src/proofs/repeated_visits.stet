@@ -60,7 +60,7 @@ proof fn same_visits(
   full: Network,
   criteria: Criteria,
 ) {
-  require identical(sparse, Network { ..full, attempts: sparse.attempts })
+  require have_same_setting(sparse, full)
   require full.tries().all_distinct(attempt => attempt.id)
     and sparse.tries().size == full.tries().size
   require every i, attempt in sparse.tries() { says_the_same(attempt, full.tries()[i]) }
@@ -89,7 +89,7 @@ proof fn same_visits(
 }
 
 proof fn same_sites(sparse: Network, full: Network) {
-  require identical(sparse, Network { ..full, attempts: sparse.attempts })
+  require have_same_setting(sparse, full)
   require sparse.tries().size == full.tries().size
   require every i, attempt in sparse.tries() { says_the_same(attempt, full.tries()[i]) }
   claim every site: Text {
@@ -98,7 +98,7 @@ proof fn same_sites(sparse: Network, full: Network) {
     prove every instant: Int {
       identical(sparse.site_facts(site).division(instant), full.site_facts(site).division(instant))
     } by {
-      same_cars(sparse.tries(), full.tries(), full, site, instant)
+      same_cars(sparse.tries(), full.tries(), sparse, full, site, instant)
     }
   }
 }
@@ -111,7 +111,7 @@ proof fn paired_by_id(a: Attempt, b: Attempt, sparse: [Attempt], full: [Attempt]
 }
 
 proof fn same_verdict(a: Visit, b: Visit, sparse: Network, records: Network, criteria: Criteria) {
-  require identical(sparse, Network { ..records, attempts: sparse.attempts })
+  require have_same_setting(sparse, records)
   require every site: Text {
     are_divided_alike(sparse.site_facts(site), records.site_facts(site))
   }

@@ -9,9 +9,22 @@ proof fn same_last_level(sparse: [Reading], full: [Reading], count: Int) {
   if count > 0 { same_last_level(sparse, full, count - 1) }
 }
 
+// The peak may be another step, but only if every step counts as 0.
+proof fn same_model_limit(sparse: [Step], full: [Step], current: Current, level: Percent?) {
+  require steps_say_the_same(sparse, full)
+  claim as_counted(step_in_force(sparse, current, level)?.max_kw)
+    == as_counted(step_in_force(full, current, level)?.max_kw)
+}
+
+// Apart from their attempts, the two networks differ only in how their curves are written.
+spec fn have_same_setting(sparse: Network, full: Network) -> Bool {
+  identical(sparse, Network { ..full, attempts: sparse.attempts, curves: sparse.curves })
+    and curves_say_the_same(sparse.curves, full.curves)
+}
+
 spec fn are_twins(a: Facts, b: Facts) -> Bool {
   says_the_same(a.attempt, b.attempt)
-    and identical(a.curve, b.curve)
+    and steps_say_the_same(a.curve, b.curve)
     and identical(a.schedule, b.schedule)
 }
 
@@ -36,6 +49,7 @@ proof fn same_instant(a: Facts, b: Facts, instant: Int) {
   spec count = taken_by(a.attempt, instant)
   level_is_last_taken(b, instant)
   same_last_level(a.attempt.readings, b.attempt.readings, count)
+  same_model_limit(a.curve, b.curve, a.attempt.connector.current, a.level(instant))
 }
 
 spec fn agree_at(a: Facts, b: Facts, instant: Int) -> Bool {
@@ -133,20 +147,28 @@ proof fn same_car(a: Facts, b: Facts, instant: Int) {
   same_instant(a, b, instant)
 }
 
-proof fn same_cars(sparse: [Attempt], full: [Attempt], records: Network, site: Text, instant: Int) {
+proof fn same_cars(
+  sparse: [Attempt],
+  full: [Attempt],
+  ours: Network,
+  theirs: Network,
+  site: Text,
+  instant: Int,
+) {
+  require have_same_setting(ours, theirs)
   require sparse.size == full.size
     and every i, attempt in sparse { says_the_same(attempt, full[i]) }
   claim identical(
-    cars_among(records.facts_at(site, sparse), instant),
-    cars_among(records.facts_at(site, full), instant),
+    cars_among(ours.facts_at(site, sparse), instant),
+    cars_among(theirs.facts_at(site, full), instant),
   )
 
   if sparse.size > 0 {
     spec last = sparse.size - 1
-    same_cars(sparse[..last], full[..last], records, site, instant)
-    same_car(records.own_facts(sparse[last]), records.own_facts(full[last]), instant)
-    network.one_more_car(sparse, records, site, instant)
-    network.one_more_car(full, records, site, instant)
+    same_cars(sparse[..last], full[..last], ours, theirs, site, instant)
+    same_car(ours.own_facts(sparse[last]), theirs.own_facts(full[last]), instant)
+    network.one_more_car(sparse, ours, site, instant)
+    network.one_more_car(full, theirs, site, instant)
   }
 }
 
