@@ -1,10 +1,7 @@
 # Notes
 
 ## Open questions
-- **Should a request below 0.05 kW count as 0 too?** Requests are taken as written, and a standby
-  draw counts as 0. So a car that charges at 11 kW for ten minutes, and then asks for 0.04 kW and
-  draws it for 13 hours, got none of that, and is the site's low output. Rule 4 holds only because
-  the draw doesn't count. Rule 17 means that the cure would have to cover a reading of 0 as well.
+None.
 
 ## Rules that must always hold
 1. Every attempt belongs to exactly one visit.
@@ -28,15 +25,17 @@
 15. If every try has a car, no visit has two different cars.
 16. Once a later attempt has cut an `unknown` one short, moving that one's `ended` later changes no
     answer.
-17. Changing a reading's `kw` from below 0.05 to 0 changes no report.
+17. Changing a reading's `kw`, a request or a curve's step from below 0.05 to 0 changes no report.
+18. A car whose meter shows at least its own limit, from the attempt's first moment to its last, is
+    never found slow or late, however small that limit is.
 
 ## Other rules
 - The operator's criteria are settings. Those that aren't set have the defaults in README.md.
 - A grade is a range, from none of the site's unexplained faults being its own to all of them.
 - An anonymous try is joined only on its own connector, and never across plugs.
 - An attempt with no readings didn't start. An `unknown` ending isn't a normal one.
-- A car that never asks for power is a failed start and not slow charging. It's unexplained unless a
-  code or an outage explains it.
+- A car that never asks for power, or only for less than 0.05 kW, and takes none, is a failed start
+  and not slow charging. It's unexplained unless a code or an outage explains it.
 - A driver who gives up isn't blamed for it. Only an error code can blame a driver.
 - Time in which the car asks for no power doesn't make a start late.
 - Time after the car last took or asked for power is parking, and doesn't count for speed, unless a
@@ -89,7 +88,7 @@
 - An attempt that was cut short ends just as the next on its connector begins. So that one is a
   retry of it if it's by the same driver or is anonymous, however long the plug stood idle.
 - Records are refused as they're written, so even readings that are ignored mustn't contradict.
-  Two at one moment, of 0.004 and 0 kW, still do.
+  Two at one moment do even if they differ only in a `kw` or a request of 0.004 and of 0.
 - Two attempts on one connector at once are accepted, and so are readings above its rated power. Any
   text in `card` or `car` is an id.
 - Power is 0 to 10,000 kW, with up to three decimals, so a car that feeds the grid is refused.

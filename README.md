@@ -68,8 +68,9 @@ long after its last reported level can still be found slow.
 A blank request means that we don't know what the car asked for. An earlier request doesn't hold
 through it.
 
-A `kw` below 0.05 is a standby draw, and counts as 0 for every purpose, including energy and shares.
-Requests and limits are taken as written.
+A `kw` below 0.05 is a standby draw. It counts as 0 for every purpose, including energy, waiting,
+parking and shares, and so does a `requested_kw` or a curve's step below 0.05. Exactly 0.05 is taken
+as written, and so are restrictions, budgets and rated powers, however small.
 
 An attempt whose ending is `unknown` may have been left open. If another begins on its connector
 after its `began` and before its `ended`, it's taken to have ended when the first such one began.
@@ -210,7 +211,8 @@ people who have neither.
 **Faults and blame** (src/facts.stet and src/blame.stet state these a microsecond at a time)
 - An attempt's energy, its waiting, charging and parking time, and the limits at each moment are
   those that its readings, its model's curve and its site's restrictions give. Here and in every
-  other rule, a standby draw counts as 0.
+  other rule, a reading, a request or a curve's step below 0.05 kW counts as 0, unless the rule says
+  that it goes by them as they're written.
 - It has a fault for each criterion that it missed, and no other. If it delivered nothing, its only
   fault is the failed start. Each fault has the cause that the rules above give it, so it's
   unexplained exactly when nothing explains it.
@@ -245,7 +247,10 @@ people who have neither.
 **Slow cars** (src/rules.stet)
 - A car that gets `min_speed_percent` of its own limit, over the whole charge, is never found slow,
   whatever was logged and whatever the grid did. Its limit is known only from its requests and its
-  model's curve. A car that asks for less than 0.05 kW, and draws just that, counts as getting none.
+  model's curve.
+- A car whose meter shows at least its own limit, from the attempt's first moment to its last, is
+  never found slow or late, however small that limit is. This goes by the readings, the requests and
+  the curve as they're written, and needs a known limit at every moment.
 - A visit counts in full toward both of its site's scores if each try did so, started in time, ended
   normally, and either delivered `min_kwh` or was kept under that by the car's limit, as when it
   fills up and wants no more. This doesn't cover a car that takes no power at all, or a slow car
@@ -270,9 +275,9 @@ people who have neither.
   counts, grades, causes, connectors and budgets of all of that site's visits.
 
 **Battery levels and standby draws** (src/repeats.stet)
-- Leaving out levels that only repeat an attempt's last one, or changing a `kw` from below 0.05 to
-  0, changes no visit, energy, fault, cause, verdict or grade, even of a neighbour, in any period.
-  This supposes that no two attempts have the same id.
+- Leaving out levels that only repeat an attempt's last one, or changing a `kw`, a request or a
+  curve's step from below 0.05 to 0, changes no visit, energy, fault, cause, verdict or grade, even
+  of a neighbour, in any period. This supposes that no two attempts have the same id.
 
 ## What's only tested
 - Reading the CSV files into a `Network`, on generated records and on examples. That includes
@@ -284,8 +289,8 @@ people who have neither.
   site's, by examples. Whether a cause is the site's, another party's or nobody's is proved.
 - Which anonymous try is the next if several begin on one connector at the same moment, against a
   plain model.
-- That a standby draw, or a later end of an attempt that was cut short, changes nothing in the JSON
-  reports, on generated records.
+- That writing 0 for a `kw`, a request or a step below 0.05, or a later end for an attempt that was
+  cut short, changes nothing in the JSON reports, on generated records.
 - The speed, by scripts that run large records through the command.
 - That the reports list no site which is neither in the network's list nor visited, by examples.
 

@@ -23,13 +23,10 @@ pub data Reading {
   requested_kw: Power? = none,  // The most that the car said it would take.
 }
 
-// Anything less is a charger's or a car's standby draw.
-const least_power: Power = 0.05
-
-// The power that counts. Use this for every purpose, and not `kw`, which is as the meter gave it.
-pub fn Reading.power(self) -> Power {
-  if @kw < least_power { 0 } else { @kw }
-}
+// The power and the request that count. Use these for every purpose, and not `kw` and
+// `requested_kw`, which are as the charger gave them.
+pub fn Reading.power(self) -> Power { units.ignoring_standby(@kw) }
+pub fn Reading.request(self) -> Power? { units.ignoring_standby(try @requested_kw) }
 
 pub data Attempt {
   id: Text,

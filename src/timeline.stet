@@ -128,7 +128,7 @@ pub fn Timeline.new(
       from: start,
       length: (starts.get(index + 1) else attempt.ended) - start,
       kw: reading.power(),
-      requested_kw: reading.requested_kw,
+      requested_kw: reading.request(),
       model_limit: vehicles.limit(curve, attempt.connector.current, battery),
       grid_limit: schedule.limit_at(start),
       grid_since: schedule.last_change_by(start),

@@ -6,6 +6,14 @@ pub type KilowattHours = Decimal(3)
 // No charger comes near 10 MW, so a larger number is a mistake, such as watts given as kilowatts.
 pub type Power = Kilowatts where 0 <= it <= 10_000
 
+// Anything less is a charger's or a car's standby draw.
+const least_power: Power = 0.05
+
+// What a reading, a request or a curve's step counts as. Other limits are taken as written.
+pub fn ignoring_standby(power: Power) -> Power {
+  if power < least_power { 0 } else { power }
+}
+
 pub type Percent = Int where 0 <= it <= 100
 
 // In microjoules, which are watts times microseconds.

@@ -1,14 +1,18 @@
 // How much power a model of car can take.
 import ./attempts { Current }
+import ./facts { as_counted }
 import ./units { Percent, Power }
 
 // One step of a model's charging curve, which holds until the next step for the same current.
 pub data Step { current: Current, from_percent: Percent, max_kw: Power }
 
+// The limit that counts, where `max_kw` is as it's written.
+fn Step.power(self) -> Power { units.ignoring_standby(@max_kw) }
+
 // Without a battery level, or below the first step, the limit is the curve's peak, since nothing
 // shows that it was lower. Returns none if the curve has no step for the current.
 pub fn limit(curve: [Step], current: Current, battery: Percent?) -> Power? {
-  claim result == step_in_force(curve, current, battery)?.max_kw
+  claim result == as_counted(step_in_force(curve, current, battery)?.max_kw)
 
   // No battery level lets a car take more than its curve's peak.
   claim if any step in curve { step.current == current } {
@@ -16,10 +20,10 @@ pub fn limit(curve: [Step], current: Current, battery: Percent?) -> Power? {
   }
 
   steps = curve.filter(step => step.current == current)
-  peak = steps.max_by(step => step.max_kw)?.max_kw
+  peak = steps.max_by(step => step.max_kw)?.power()
   level = battery else return peak
   reached = steps.filter(step => step.from_percent <= level)
-  reached.max_by(step => step.from_percent)?.max_kw else peak
+  reached.max_by(step => step.from_percent)?.power() else peak
 }
 
 pub spec fn step_in_force(curve: [Step], current: Current, battery: Percent?) -> Step? {
@@ -58,4 +62,10 @@ test "the limit follows the current and the battery level" {
   expect limit(curve, :dc, 4) == 120
   expect limit(curve, :ac, 90) == 11
   expect limit(curve[..2], :ac, none) is none
+}
+
+test "a step below 0.05 kW counts as 0, even if it's the peak" {
+  (max_kw, counted) = each<(Power, Power)>((0.001, 0), (0.049, 0), (0.05, 0.05))
+  expect limit([Step { current: :ac, from_percent: 50, max_kw }], :ac, each(none, 49, 50))
+    == counted
 }

@@ -14,6 +14,19 @@ proof fn same_model_limit(sparse: [Step], full: [Step], current: Current, level:
   require steps_say_the_same(sparse, full)
   claim as_counted(step_in_force(sparse, current, level)?.max_kw)
     == as_counted(step_in_force(full, current, level)?.max_kw)
+
+  peak_is_highest(sparse, current)
+  peak_is_highest(full, current)
+}
+
+proof fn peak_is_highest(curve: [Step], current: Current) {
+  claim every step in curve {
+    if step.current == current {
+      step_in_force(curve, current, none) is some(peak) and step.max_kw <= peak.max_kw
+    }
+  }
+
+  if curve.size > 0 { peak_is_highest(curve[..curve.size - 1], current) }
 }
 
 // Apart from their attempts, the two networks differ only in how their curves are written.
