@@ -85,8 +85,6 @@ None.
 - Scores and energy are rounded down. Reports give times in UTC, and no cards or car ids.
 - Records that contradict each other stop the run. An exact repeat of a reading is ignored, but two
   readings at one moment contradict each other even if one only leaves the battery level blank.
-- An attempt that was cut short ends just as the next on its connector begins. So that one is a
-  retry of it if it's by the same driver or is anonymous, however long the plug stood idle.
 - Records are refused as they're written, so even readings that are ignored mustn't contradict.
   Two at one moment do even if they differ only in a `kw` or a request of 0.004 and of 0.
 - Two attempts on one connector at once are accepted, and so are readings above its rated power. Any

@@ -152,6 +152,11 @@ that's the key `budgets`. A site with no such visit has neither.
   joins each van that's on that card within the retry window, and they're all one visit.
 - **An attempt stays open until its connector is used again.** Until then, one that never got its
   stop message keeps its last reading and its share, and joins its driver's tries on any plug.
+- **The attempt that cuts an open one short can hide a lost visit, days later.** It's that one's
+  retry if it's by the same driver or is anonymous, however long the plug stood idle. So a failed
+  start that was left open on Monday, and an anonymous charge on Thursday, are one troubled visit.
+- **A draw below 0.05 kW counts as none, even if the car asked for barely more.** A car that charges
+  for ten minutes, and then asks for 0.05 kW and draws 0.04 for 13 hours, is the site's low output.
 - **A driver who is never identified makes a visit for each plug.** Three failed tries on three
   plugs, with no card and no car, are three lost visits.
 - **Without requests, a stalled charger can look smooth, and a full car that wakes up can look
@@ -247,7 +252,7 @@ people who have neither.
 **Slow cars** (src/rules.stet)
 - A car that gets `min_speed_percent` of its own limit, over the whole charge, is never found slow,
   whatever was logged and whatever the grid did. Its limit is known only from its requests and its
-  model's curve.
+  model's curve. A draw below 0.05 kW counts as none of it.
 - A car whose meter shows at least its own limit, from the attempt's first moment to its last, is
   never found slow or late, however small that limit is. This goes by the readings, the requests and
   the curve as they're written, and needs a known limit at every moment.

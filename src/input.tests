@@ -74,6 +74,11 @@ test "records that contradict each other are refused, with their line" {
     == "line 2: the restriction ends before it begins"
 }
 
+test "readings at one moment contradict each other if they differ as written" {
+  rows = each("a,{early},0.04,,\na,{early},0,,", "a,{early},0,,0.04\na,{early},0,,0")
+  expect refusal(:power, rows) == "attempt a has two different readings at {early}"
+}
+
 test "values that make no sense are refused" {
   expect refusal(:connectors, "Ede,2,dc,0") == "line 3: rated_kw must be more than 0"
   expect refusal(:error_codes, "E2,site,sped,x") == "line 3: sped isn't start, speed or completion"

@@ -1366,3 +1366,28 @@ test "a request for a trickle takes no share, and a restriction to one isn't an 
       """)
   })
 }
+
+// README.md gives this as a limit.
+test "the attempt that cuts an open one short can hide a lost visit, days later" with scenarios {
+  attempts = """
+    lost,Gouda,1,2027-01-04T08:00:00Z,2027-01-09T00:00:00Z,unknown,anna,,,lock
+    stranger,Gouda,1,2027-01-07T08:00:00Z,2027-01-07T09:00:00Z,driver,,,,
+    charged,Gouda,2,2027-01-04T09:00:00Z,2027-01-09T00:00:00Z,unknown,bram,,,
+    again,Gouda,2,2027-01-07T09:00:00Z,2027-01-07T09:01:00Z,fault,bram,,,lock
+    """
+  power = """
+    stranger,2027-01-07T08:00:00Z,11.000,,
+    charged,2027-01-04T09:00:00Z,11.000,,
+    charged,2027-01-04T11:00:00Z,0.000,,
+    """
+  with_plugs(["Gouda,1", "Gouda,2"], attempts, power, () => {
+    expect run_command("net --visits") == printed("""
+      2027-01-04T08:00:00Z  Gouda  troubled (site)
+        lost      connector 1   0.000 kWh  didn't start: plug didn't lock (lock) [site]
+        stranger  connector 1  11.000 kWh  ok
+      2027-01-04T09:00:00Z  Gouda  troubled (site)
+        charged  connector 2  22.000 kWh  didn't end normally: no known cause [unexplained]
+        again    connector 2   0.000 kWh  didn't start: plug didn't lock (lock) [site]
+      """)
+  })
+}
