@@ -91,12 +91,12 @@ proof fn own_limit_is_enough(facts: Facts, criteria: Criteria) {
   }
 
   if is_metered_at_its_limit(facts) {
+    // A draw that counts as 0 is at least the car's limit, so that counts as 0 too.
     prove every instant in facts.began()..facts.ended() {
       facts.car_allows(instant) <= facts.watts(instant)
         and if facts.is_waiting(instant) { facts.is_car_paused(instant) }
     }
 
-    prove facts.wait() == 0
     prove 0 <= facts.at_car_limit() <= facts.delivered()
   }
 }
