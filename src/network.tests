@@ -1,5 +1,4 @@
 // These follow generated charges from the records to the verdict.
-import arrays
 import ./attempts { Ending, Reading }
 import ./grades
 import ./grid { Restriction }
@@ -415,7 +414,10 @@ test "writing 0 for a reading, a request or a step below 0.05 kW changes no repo
   var zeroed = copy pair
   changed = each("readings", "requests", "steps")
   for edit guest in zeroed.guests {
-    if changed == "steps" { guest.curve = arrays.map(guest.curve, most => most.zeroed()) }
+    for edit most in guest.curve {
+      if changed == "steps" { most = most.zeroed() }
+    }
+
     for edit spell in guest.spells {
       if changed == "readings" { spell.kw = spell.kw.zeroed() }
       if changed == "requests" { spell.asked = spell.asked?.zeroed() }
