@@ -1,4 +1,5 @@
-// These tests run the real main on a simulated machine that has the example's files.
+// Runs the real main on a simulated machine. The tests here are of the example and the exit codes.
+// Those in command/ have a file for each subject, and give their own records.
 import server/scenarios { CommandResult, run_command, start_command, write_file }
 
 const example = embed "../example/"
@@ -8,12 +9,54 @@ const visits_output: Str = embed "../test/visits.out"
 const sites_json: Str = embed "../test/sites_json.out"
 const visits_json: Str = embed "../test/visits_json.out"
 
-fn with_example(scene: fn()) {
+// The rows of each table, without its header. There's no budgets.csv unless `budgets` is given.
+pub data Records {
+  connectors: Text,
+  attempts: Text,
+  power: Text = "",
+  error_codes: Text = "",
+  vehicles: Text = "",
+  restrictions: Text = "",
+  budgets: Text? = none,
+}
+
+// Runs the scene with these records, and no others, in the folder `net`.
+pub fn with_records(records: Records, scene: fn()) {
+  scenarios.run(main, autostart: false, () => {
+    write_table(:connectors, records.connectors)
+    write_table(:attempts, records.attempts)
+    write_table(:power, records.power)
+    write_table(:error_codes, records.error_codes)
+    write_table(:vehicles, records.vehicles)
+    write_table(:restrictions, records.restrictions)
+    if records.budgets is some(rows) { write_table(:budgets, rows) }
+    scene()
+  })
+}
+
+fn write_table(source: input.Table, rows: Str) {
+  write_file("net/{source.name}.csv", "{header(source)}\n{rows}\n")
+}
+
+table header(source: input.Table) -> Str {
+  :connectors   => "site,connector,current,rated_kw"
+  :attempts     => "attempt,site,connector,began,ended,ending,card,car,model,error_codes"
+  :power        => "attempt,at,kw,battery_percent,requested_kw"
+  :error_codes  => "code,party,explains,meaning"
+  :vehicles     => "model,current,from_percent,max_kw"
+  :restrictions => "site,from,until,max_kw"
+  :budgets      => "budget,site,connectors,from,until,max_kw,party"
+}
+
+// Runs the scene with the example's files in the folder `net`.
+pub fn with_example(scene: fn()) {
   scenarios.run(main, autostart: false, () => {
     for (name, bytes) in example { write_file("net/{name}", bytes) }
     scene()
   })
 }
+
+pub fn printed(lines: Str) -> CommandResult { CommandResult { stdout: "{lines}\n" } }
 
 test "the example's sites and visits" with scenarios {
   with_example(() => {
@@ -95,144 +138,6 @@ fn with_id4(attempts: [(Str, Str, Str, Str, Str)], power: Str, scene: fn()) {
   })
 }
 
-fn printed(lines: Str) -> CommandResult { CommandResult { stdout: "{lines}\n" } }
-
-test "a nearly full car isn't slow where its battery level is blank" with scenarios {
-  power = """
-    a,2027-01-04T08:00:00Z,35,82,
-    a,2027-01-04T08:05:00Z,35,,
-    a,2027-01-04T08:10:00Z,35,,
-    a,2027-01-04T08:15:00Z,35,93,
-    """
-  with_id4([("a", "08:00", "08:20", "card-a", "Hot")], power, () => {
-    expect run_command("net --visits") == printed("""
-      2027-01-04T08:00:00Z  Ede  smooth
-        a  connector 1  11.666 kWh  ok; speed limited by the car
-      """)
-    expect run_command("net") == printed("""
-      Site  Grade  Score   Smooth  Troubled  Failed  With unexplained
-      Ede   A      100.00       1         0       0                 0
-      """)
-  })
-}
-
-test "a held level excuses no more than the curve allows at that level" with scenarios {
-  attempts = [
-    ("edge", "08:00", "08:30", "card-edge", "Hot"),
-    ("under", "09:00", "09:30", "card-under", "Hot"),
-    ("low", "10:00", "10:30", "card-low", "Hot"),
-  ]
-  power = """
-    edge,2027-01-04T08:00:00Z,28,80,
-    edge,2027-01-04T08:05:00Z,28,,
-    under,2027-01-04T09:00:00Z,27.999,80,
-    under,2027-01-04T09:05:00Z,27.999,,
-    low,2027-01-04T10:00:00Z,35,30,
-    low,2027-01-04T10:05:00Z,35,,
-    """
-  with_id4(attempts, power, () => {
-    expect run_command("net --visits") == printed("""
-      2027-01-04T08:00:00Z  Ede  smooth
-        edge  connector 1  14.000 kWh  ok; speed limited by the car
-      2027-01-04T09:00:00Z  Ede  troubled (site)
-        under  connector 1  13.999 kWh  charged slowly: charger overheated (Hot) [site]
-      2027-01-04T10:00:00Z  Ede  troubled (site)
-        low  connector 1  17.500 kWh  charged slowly: charger overheated (Hot) [site]
-      """)
-  })
-}
-
-test "a level holds until the next one in time, even a lower one" with scenarios {
-  attempts = [
-    ("shuffled", "08:00", "08:30", "card-shuffled", "Hot"),
-    ("falls", "09:00", "09:30", "card-falls", "Hot"),
-  ]
-  power = """
-    shuffled,2027-01-04T08:20:00Z,35,,
-    shuffled,2027-01-04T08:00:00Z,70,65,
-    shuffled,2027-01-04T08:10:00Z,35,81,
-    shuffled,2027-01-04T08:05:00Z,70,,
-    falls,2027-01-04T09:00:00Z,35,80,
-    falls,2027-01-04T09:05:00Z,35,79,
-    falls,2027-01-04T09:10:00Z,35,,
-    """
-  with_id4(attempts, power, () => {
-    expect run_command("net --visits") == printed("""
-      2027-01-04T08:00:00Z  Ede  smooth
-        shuffled  connector 1  23.333 kWh  ok; speed limited by the car
-      2027-01-04T09:00:00Z  Ede  troubled (site)
-        falls  connector 1  17.500 kWh  charged slowly: charger overheated (Hot) [site]
-      """)
-  })
-}
-
-test "a level doesn't pass to the visit's next attempt" with scenarios {
-  attempts = [("first", "08:00", "08:10", "anna", "Hot"), ("second", "08:12", "08:32", "anna", "")]
-  power = """
-    first,2027-01-04T08:00:00Z,35,82,
-    first,2027-01-04T08:02:00Z,35,,
-    second,2027-01-04T08:12:00Z,35,,
-    second,2027-01-04T08:27:00Z,35,95,
-    """
-  with_id4(attempts, power, () => {
-    expect run_command("net --visits") == printed("""
-      2027-01-04T08:00:00Z  Ede  troubled (unexplained)
-        first   connector 1   5.833 kWh  ok; speed limited by the car
-        second  connector 1  11.666 kWh  charged slowly: no known cause [unexplained]
-      """)
-  })
-}
-
-test "a level holds through a blank, but a request doesn't" with scenarios {
-  attempts = [
-    ("stale", "08:00", "08:30", "card-stale", ""),
-    ("asks", "09:00", "09:30", "card-asks", ""),
-  ]
-  power = """
-    stale,2027-01-04T08:00:00Z,20,30,20
-    stale,2027-01-04T08:05:00Z,20,,
-    asks,2027-01-04T09:00:00Z,35,82,100
-    asks,2027-01-04T09:05:00Z,35,,100
-    """
-  with_id4(attempts, power, () => {
-    expect run_command("net --visits") == printed("""
-      2027-01-04T08:00:00Z  Ede  troubled (unexplained)
-        stale  connector 1  10.000 kWh  charged slowly: no known cause [unexplained]
-      2027-01-04T09:00:00Z  Ede  smooth
-        asks  connector 1  17.500 kWh  ok; speed limited by the car
-      """)
-  })
-}
-
-test "the grid is blamed only for a restriction below the held level's limit" with scenarios {
-  attempts = [
-    ("unfelt", "08:00", "08:30", "card-unfelt", "Hot"),
-    ("felt", "09:00", "09:30", "card-felt", "Hot"),
-  ]
-  power = """
-    unfelt,2027-01-04T08:00:00Z,35,82,
-    unfelt,2027-01-04T08:05:00Z,35,,
-    felt,2027-01-04T09:00:00Z,20,82,
-    felt,2027-01-04T09:05:00Z,20,,
-    """
-  with_id4(attempts, power, () => {
-    write_file(
-      "net/restrictions.csv",
-      """
-        site,from,until,max_kw
-        Ede,2027-01-04T08:10:00Z,2027-01-04T08:50:00Z,40
-        Ede,2027-01-04T09:00:00Z,2027-01-04T10:00:00Z,20
-        """,
-    )
-    expect run_command("net --visits") == printed("""
-      2027-01-04T08:00:00Z  Ede  smooth
-        unfelt  connector 1  17.500 kWh  ok; speed limited by the car
-      2027-01-04T09:00:00Z  Ede  troubled (grid)
-        felt  connector 1  10.000 kWh  charged slowly: grid restriction [grid]
-      """)
-  })
-}
-
 test "a restriction that the car charged through doesn't excuse the site" with scenarios {
   power = """
     a,2027-01-04T08:00:00Z,135,20,135
@@ -257,23 +162,6 @@ test "a car that's full at once doesn't cost the site its grade" with scenarios 
     """
   with_id4([("a", "08:00", "08:30", "card-a", each("", "Hot"))], power, () => {
     expect run_command("net").stdout.contains("Ede   A      100.00 ")
-  })
-}
-
-test "a held level explains a charge that's too small" with scenarios {
-  power = """
-    tiny,2027-01-04T08:00:00Z,29,99,
-    tiny,2027-01-04T08:00:15Z,29,,
-    """
-  fault = `{"connector":"1","problem":"too_little",`
-    + `"cause":{"responsibility":"vehicle","description":"the car's own limit"}}`
-  visit = `{"site":"Ede","began":"2027-01-04T08:00:00Z","verdict":"failed","main_fault":`
-    + fault
-    + `,"attempts":[{"id":"tiny","connector":"1","kwh":0.483,"car_limited":true,"faults":[`
-    + fault
-    + "]}]}"
-  with_id4([("tiny", "08:00", "08:01", "card-tiny", "Hot")], power, () => {
-    expect run_command("net --visits --json") == printed(visit)
   })
 }
 
