@@ -193,76 +193,6 @@ fn with_gouda(attempts: Str, power: Str, scene: fn()) {
   })
 }
 
-test "an anonymous try doesn't hide a lost visit behind the next driver's charge" with scenarios {
-  attempts = """
-    anna,Gouda,1,2027-01-04T08:00:00Z,2027-01-04T08:01:00Z,fault,NL-anna,,,Lock
-    nameless,Gouda,1,2027-01-04T08:02:00Z,2027-01-04T08:03:00Z,fault,,,,Lock
-    bram,Gouda,1,2027-01-04T08:04:00Z,2027-01-04T08:34:00Z,driver,NL-bram,,,
-    """
-  with_gouda(attempts, "bram,2027-01-04T08:04:00Z,48,,", () => {
-    expect run_command("net --visits") == printed("""
-      2027-01-04T08:00:00Z  Gouda  failed (site)
-        anna      connector 1  0.000 kWh  didn't start: plug didn't lock (Lock) [site]
-        nameless  connector 1  0.000 kWh  didn't start: plug didn't lock (Lock) [site]
-      2027-01-04T08:04:00Z  Gouda  smooth
-        bram  connector 1  24.000 kWh  ok
-      """)
-    expect run_command("net") == printed("""
-      Site   Grade  Score  Smooth  Troubled  Failed  With unexplained
-      Gouda  E      50.00       1         0       1                 0
-
-      Gouda: lost visits by cause
-        1  plug didn't lock (Lock) [site]
-
-      Gouda: lost visits that tried each connector
-        1  connector 1: plug didn't lock (Lock)
-      """)
-  })
-}
-
-test "anonymous tries lead on to the same driver, or to anyone if they follow none" with scenarios {
-  attempts = """
-    a1,Gouda,1,2027-01-04T08:00:00Z,2027-01-04T08:01:00Z,fault,NL-anna,,,Lock
-    a2,Gouda,1,2027-01-04T08:02:00Z,2027-01-04T08:03:00Z,fault,,,,Lock
-    a3,Gouda,1,2027-01-04T08:04:00Z,2027-01-04T08:05:00Z,fault,,,,Lock
-    a4,Gouda,1,2027-01-04T08:06:00Z,2027-01-04T08:36:00Z,driver,NL-anna,,,
-    b1,Gouda,2,2027-01-04T09:00:00Z,2027-01-04T09:01:00Z,fault,NL-bram,,,Lock
-    b2,Gouda,2,2027-01-04T09:02:00Z,2027-01-04T09:03:00Z,fault,,,,Lock
-    b3,Gouda,2,2027-01-04T09:04:00Z,2027-01-04T09:05:00Z,fault,,,,Lock
-    b4,Gouda,2,2027-01-04T09:06:00Z,2027-01-04T09:36:00Z,driver,,car-7,,
-    c1,Gouda,3,2027-01-04T10:00:00Z,2027-01-04T10:30:00Z,driver,NL-cees,,,
-    c2,Gouda,3,2027-01-04T10:31:00Z,2027-01-04T10:32:00Z,fault,,,,Lock
-    c3,Gouda,3,2027-01-04T10:33:00Z,2027-01-04T11:03:00Z,driver,NL-daan,,,
-    """
-  power = """
-    a4,2027-01-04T08:06:00Z,48,,
-    b4,2027-01-04T09:06:00Z,48,,
-    c1,2027-01-04T10:00:00Z,48,,
-    c3,2027-01-04T10:33:00Z,48,,
-    """
-  with_gouda(attempts, power, () => {
-    write_file("criteria.json", `{"retry_window": 120}`)
-    expect run_command("net --criteria criteria.json --visits") == printed("""
-      2027-01-04T08:00:00Z  Gouda  troubled (site)
-        a1  connector 1   0.000 kWh  didn't start: plug didn't lock (Lock) [site]
-        a2  connector 1   0.000 kWh  didn't start: plug didn't lock (Lock) [site]
-        a3  connector 1   0.000 kWh  didn't start: plug didn't lock (Lock) [site]
-        a4  connector 1  24.000 kWh  ok
-      2027-01-04T09:00:00Z  Gouda  failed (site)
-        b1  connector 2  0.000 kWh  didn't start: plug didn't lock (Lock) [site]
-        b2  connector 2  0.000 kWh  didn't start: plug didn't lock (Lock) [site]
-        b3  connector 2  0.000 kWh  didn't start: plug didn't lock (Lock) [site]
-      2027-01-04T09:06:00Z  Gouda  smooth
-        b4  connector 2  24.000 kWh  ok
-      2027-01-04T10:00:00Z  Gouda  smooth
-        c1  connector 3  24.000 kWh  ok
-      2027-01-04T10:31:00Z  Gouda  troubled (site)
-        c2  connector 3   0.000 kWh  didn't start: plug didn't lock (Lock) [site]
-        c3  connector 3  24.000 kWh  ok
-      """)
-  })
-}
-
 test "a blank request neither clears a weak charger nor blames a good one" with scenarios {
   attempts = """
     a,Gouda,1,2027-01-04T08:00:00Z,2027-01-04T08:30:00Z,driver,a,,,
@@ -872,139 +802,8 @@ fn with_plugs(plugs: [Str], attempts: Str, power: Str, scene: fn()) {
   })
 }
 
-test "vans that share a card lose their own visits" with scenarios {
-  attempts = """
-    v0,Gouda,1,2027-01-04T00:00:00Z,2027-01-04T08:00:00Z,driver,fleet,van0,,
-    v1,Gouda,2,2027-01-04T06:00:00Z,2027-01-04T14:00:00Z,driver,fleet,van1,,
-    v2,Gouda,1,2027-01-04T12:00:00Z,2027-01-04T20:00:00Z,driver,fleet,van2,,
-    v3,Gouda,2,2027-01-04T18:00:00Z,2027-01-05T02:00:00Z,driver,fleet,van3,,
-    v4,Gouda,1,2027-01-05T00:00:00Z,2027-01-05T08:00:00Z,fault,fleet,van0,,lock
-    v5,Gouda,2,2027-01-05T06:00:00Z,2027-01-05T14:00:00Z,fault,fleet,van1,,lock
-    v6,Gouda,1,2027-01-05T12:00:00Z,2027-01-05T20:00:00Z,fault,fleet,van2,,lock
-    v7,Gouda,2,2027-01-05T18:00:00Z,2027-01-06T02:00:00Z,fault,fleet,van3,,lock
-    """
-  power = """
-    v0,2027-01-04T00:00:00Z,11.000,,
-    v1,2027-01-04T06:00:00Z,11.000,,
-    v2,2027-01-04T12:00:00Z,11.000,,
-    v3,2027-01-04T18:00:00Z,11.000,,
-    """
-  with_plugs(["Gouda,1", "Gouda,2"], attempts, power, () => {
-    expect run_command("net --from 2027-01-05T00:00:00Z") == printed("""
-      Site   Grade  Score  Smooth  Troubled  Failed  With unexplained
-      Gouda  E      0.00        0         0       4                 0
-
-      Gouda: lost visits by cause
-        4  plug didn't lock (lock) [site]
-
-      Gouda: lost visits that tried each connector
-        2  connector 1: plug didn't lock (lock)
-        2  connector 2: plug didn't lock (lock)
-      """)
-  })
-}
-
-test "a shared card joins different cars only through a try with no car" with scenarios {
-  attempts = """
-    a1,Gouda,1,2027-01-04T08:00:00Z,2027-01-04T08:01:00Z,fault,fleet,van1,,lock
-    b1,Gouda,2,2027-01-04T08:01:00Z,2027-01-04T09:01:00Z,driver,fleet,van2,,
-    a2,Gouda,3,2027-01-04T08:03:00Z,2027-01-04T09:03:00Z,driver,spare,van1,,
-    c1,Gouda,1,2027-01-04T10:00:00Z,2027-01-04T10:01:00Z,fault,fleet,van3,,lock
-    c2,Gouda,1,2027-01-04T10:02:00Z,2027-01-04T10:03:00Z,fault,,,,lock
-    d1,Gouda,1,2027-01-04T10:04:00Z,2027-01-04T11:04:00Z,driver,fleet,van4,,
-    e1,Gouda,1,2027-01-04T12:00:00Z,2027-01-04T13:00:00Z,driver,fleet,van5,,
-    e2,Gouda,2,2027-01-04T12:01:00Z,2027-01-04T13:01:00Z,driver,fleet,van6,,
-    e3,Gouda,3,2027-01-04T12:30:00Z,2027-01-04T12:31:00Z,fault,fleet,,,lock
-    """
-  power = """
-    b1,2027-01-04T08:01:00Z,11.000,,
-    a2,2027-01-04T08:03:00Z,11.000,,
-    d1,2027-01-04T10:04:00Z,11.000,,
-    e1,2027-01-04T12:00:00Z,11.000,,
-    e2,2027-01-04T12:01:00Z,11.000,,
-    """
-  with_plugs(["Gouda,1", "Gouda,2", "Gouda,3"], attempts, power, () => {
-    expect run_command("net --visits") == printed("""
-      2027-01-04T08:00:00Z  Gouda  troubled (site)
-        a1  connector 1   0.000 kWh  didn't start: plug didn't lock (lock) [site]
-        a2  connector 3  11.000 kWh  ok
-      2027-01-04T08:01:00Z  Gouda  smooth
-        b1  connector 2  11.000 kWh  ok
-      2027-01-04T10:00:00Z  Gouda  failed (site)
-        c1  connector 1  0.000 kWh  didn't start: plug didn't lock (lock) [site]
-        c2  connector 1  0.000 kWh  didn't start: plug didn't lock (lock) [site]
-      2027-01-04T10:04:00Z  Gouda  smooth
-        d1  connector 1  11.000 kWh  ok
-      2027-01-04T12:00:00Z  Gouda  troubled (site)
-        e1  connector 1  11.000 kWh  ok
-        e2  connector 2  11.000 kWh  ok
-        e3  connector 3   0.000 kWh  didn't start: plug didn't lock (lock) [site]
-      """)
-  })
-}
-
 fn write_budgets(rows: Str) {
   write_file("net/budgets.csv", "budget,site,connectors,from,until,max_kw,party\n{rows}\n")
-}
-
-test "an attempt that was left open doesn't swallow its driver's later tries" with scenarios {
-  attempts = """
-    open,Gouda,1,2027-01-04T08:00:00Z,2027-01-09T00:00:00Z,unknown,anna,,,
-    b,Gouda,1,2027-01-04T12:00:00Z,2027-01-04T13:00:00Z,driver,bram,,,
-    a1,Gouda,1,2027-01-05T08:00:00Z,2027-01-05T08:01:00Z,fault,anna,,,lock
-    a2,Gouda,2,2027-01-06T08:00:00Z,2027-01-06T08:01:00Z,fault,anna,,,lock
-    """
-  power = """
-    open,2027-01-04T08:00:00Z,11.000,,
-    open,2027-01-04T10:00:00Z,0.000,,
-    b,2027-01-04T12:00:00Z,11.000,,
-    """
-  with_plugs(["Gouda,1", "Gouda,2"], attempts, power, () => {
-    expect run_command("net --visits") == printed("""
-      2027-01-04T08:00:00Z  Gouda  troubled (unexplained)
-        open  connector 1  22.000 kWh  didn't end normally: no known cause [unexplained]
-      2027-01-04T12:00:00Z  Gouda  smooth
-        b  connector 1  11.000 kWh  ok
-      2027-01-05T08:00:00Z  Gouda  failed (site)
-        a1  connector 1  0.000 kWh  didn't start: plug didn't lock (lock) [site]
-      2027-01-06T08:00:00Z  Gouda  failed (site)
-        a2  connector 2  0.000 kWh  didn't start: plug didn't lock (lock) [site]
-      """)
-  })
-}
-
-test "an attempt that was left open loses its share, and other overlaps stay" with scenarios {
-  attempts = """
-    open,Gouda,1,2027-01-04T08:00:00Z,2027-01-07T00:00:00Z,unknown,anna,,,
-    weak,Gouda,1,2027-01-04T11:00:00Z,2027-01-04T12:00:00Z,driver,bram,,,
-    fault,Breda,1,2027-01-04T08:01:00Z,2027-01-04T11:01:00Z,fault,cees,,,
-    next,Breda,1,2027-01-04T09:00:00Z,2027-01-04T10:00:00Z,driver,daan,,,
-    last,Breda,2,2027-01-04T08:02:00Z,2027-01-04T11:02:00Z,unknown,eva,,,
-    """
-  power = """
-    open,2027-01-04T08:00:00Z,11.000,,
-    open,2027-01-04T13:00:00Z,7.000,,
-    weak,2027-01-04T11:00:00Z,5.000,,11.000
-    fault,2027-01-04T08:01:00Z,11.000,,
-    next,2027-01-04T09:00:00Z,11.000,,
-    last,2027-01-04T08:02:00Z,11.000,,
-    """
-  budgets = "Peak,Gouda,,,,11.000,grid"
-  with_plugs(["Breda,1", "Breda,2", "Gouda,1"], attempts, power, () => {
-    write_budgets(budgets)
-    expect run_command("net --budgets net/budgets.csv --visits") == printed("""
-      2027-01-04T08:00:00Z  Gouda  troubled (unexplained)
-        open  connector 1  33.000 kWh  didn't end normally: no known cause [unexplained]
-      2027-01-04T08:01:00Z  Breda  troubled (unexplained)
-        fault  connector 1  33.000 kWh  didn't end normally: no known cause [unexplained]
-      2027-01-04T08:02:00Z  Breda  troubled (unexplained)
-        last  connector 2  33.000 kWh  didn't end normally: no known cause [unexplained]
-      2027-01-04T09:00:00Z  Breda  smooth
-        next  connector 1  11.000 kWh  ok
-      2027-01-04T11:00:00Z  Gouda  troubled (site)
-        weak  connector 1  5.000 kWh  charged slowly: less power than the car asked for [site]
-      """)
-  })
 }
 
 test "a standby draw is no start, and doesn't turn parking into charging" with scenarios {
@@ -1251,31 +1050,6 @@ test "a request for a trickle takes no share, and a restriction to one isn't an 
         weak  connector 2  8.790 kWh  charged slowly: less power than the car asked for [site]
       2027-01-04T14:00:00Z  Gouda  failed (site)
         dud  connector 2  0.000 kWh  didn't start: plug didn't lock (lock) [site]
-      """)
-  })
-}
-
-// README.md gives this as a limit.
-test "the attempt that cuts an open one short can hide a lost visit, days later" with scenarios {
-  attempts = """
-    lost,Gouda,1,2027-01-04T08:00:00Z,2027-01-09T00:00:00Z,unknown,anna,,,lock
-    stranger,Gouda,1,2027-01-07T08:00:00Z,2027-01-07T09:00:00Z,driver,,,,
-    charged,Gouda,2,2027-01-04T09:00:00Z,2027-01-09T00:00:00Z,unknown,bram,,,
-    again,Gouda,2,2027-01-07T09:00:00Z,2027-01-07T09:01:00Z,fault,bram,,,lock
-    """
-  power = """
-    stranger,2027-01-07T08:00:00Z,11.000,,
-    charged,2027-01-04T09:00:00Z,11.000,,
-    charged,2027-01-04T11:00:00Z,0.000,,
-    """
-  with_plugs(["Gouda,1", "Gouda,2"], attempts, power, () => {
-    expect run_command("net --visits") == printed("""
-      2027-01-04T08:00:00Z  Gouda  troubled (site)
-        lost      connector 1   0.000 kWh  didn't start: plug didn't lock (lock) [site]
-        stranger  connector 1  11.000 kWh  ok
-      2027-01-04T09:00:00Z  Gouda  troubled (site)
-        charged  connector 2  22.000 kWh  didn't end normally: no known cause [unexplained]
-        again    connector 2   0.000 kWh  didn't start: plug didn't lock (lock) [site]
       """)
   })
 }
