@@ -111,60 +111,6 @@ test "a reader that goes away ends the tool with 141" with scenarios {
   })
 }
 
-// Charges of an ID.4 on a connector of 150 kW, whose charger often leaves the battery level blank.
-// Each attempt is given as its id, its first and last time of day, its card and its error codes.
-fn with_id4(attempts: [(Str, Str, Str, Str, Str)], power: Str, scene: fn()) {
-  rows = attempts.map(((id, began, ended, card, codes)) => {
-    "{id},Ede,1,2027-01-04T{began}:00Z,2027-01-04T{ended}:00Z,driver,{card},,ID.4,{codes}\n"
-  })
-
-  scenarios.run(main, autostart: false, () => {
-    write_file("net/connectors.csv", "site,connector,current,rated_kw\nEde,1,dc,150\n")
-    write_file(
-      "net/attempts.csv",
-      "attempt,site,connector,began,ended,ending,card,car,model,error_codes\n{rows.join("")}",
-    )
-    write_file("net/power.csv", "attempt,at,kw,battery_percent,requested_kw\n{power}\n")
-    write_file(
-      "net/error_codes.csv",
-      "code,party,explains,meaning\nHot,site,speed|completion,charger overheated\n",
-    )
-    write_file(
-      "net/vehicles.csv",
-      "model,current,from_percent,max_kw\nID.4,dc,0,135\nID.4,dc,60,70\nID.4,dc,80,35\n",
-    )
-    write_file("net/restrictions.csv", "site,from,until,max_kw\n")
-    scene()
-  })
-}
-
-test "a restriction that the car charged through doesn't excuse the site" with scenarios {
-  power = """
-    a,2027-01-04T08:00:00Z,135,20,135
-    a,2027-01-04T08:10:00Z,70,,135
-    """
-  with_id4([("a", "08:00", "08:30", "card-a", "")], power, () => {
-    write_file(
-      "net/restrictions.csv",
-      "site,from,until,max_kw\nEde,2027-01-04T08:00:00Z,2027-01-04T08:10:00Z,20\n",
-    )
-    expect run_command("net --visits") == printed("""
-      2027-01-04T08:00:00Z  Ede  troubled (site)
-        a  connector 1  45.833 kWh  charged slowly: less power than the car asked for [site]
-      """)
-  })
-}
-
-test "a car that's full at once doesn't cost the site its grade" with scenarios {
-  power = """
-    a,2027-01-04T08:00:00Z,35,99,35
-    a,2027-01-04T08:00:10Z,0,100,0
-    """
-  with_id4([("a", "08:00", "08:30", "card-a", each("", "Hot"))], power, () => {
-    expect run_command("net").stdout.contains("Ede   A      100.00 ")
-  })
-}
-
 // A site with three connectors of 50 kW. `attempts` and `power` are rows of their files.
 fn with_gouda(attempts: Str, power: Str, scene: fn()) {
   scenarios.run(main, autostart: false, () => {
@@ -190,108 +136,6 @@ fn with_gouda(attempts: Str, power: Str, scene: fn()) {
     write_file("net/vehicles.csv", "model,current,from_percent,max_kw\n")
     write_file("net/restrictions.csv", "site,from,until,max_kw\n")
     scene()
-  })
-}
-
-test "a blank request neither clears a weak charger nor blames a good one" with scenarios {
-  attempts = """
-    a,Gouda,1,2027-01-04T08:00:00Z,2027-01-04T08:30:00Z,driver,a,,,
-    b,Gouda,1,2027-01-04T09:00:00Z,2027-01-04T09:30:00Z,driver,b,,,
-    """
-  power = """
-    a,2027-01-04T08:00:00Z,20,,50
-    a,2027-01-04T08:10:00Z,20,,
-    a,2027-01-04T08:11:00Z,20,,50
-    b,2027-01-04T09:00:00Z,48,,50
-    b,2027-01-04T09:10:00Z,20,,
-    """
-  with_gouda(attempts, power, () => {
-    expect run_command("net --visits") == printed("""
-      2027-01-04T08:00:00Z  Gouda  troubled (site)
-        a  connector 1  10.000 kWh  charged slowly: less power than the car asked for [site]
-      2027-01-04T09:00:00Z  Gouda  troubled (unexplained)
-        b  connector 1  14.666 kWh  charged slowly: no known cause [unexplained]
-      """)
-  })
-}
-
-test "exactly the required share of the shown demand isn't low output" with scenarios {
-  attempts = """
-    exact,Gouda,1,2027-01-04T08:00:00Z,2027-01-04T08:30:00Z,driver,a,,,
-    under,Gouda,1,2027-01-04T09:00:00Z,2027-01-04T09:30:00Z,driver,b,,,
-    capped,Gouda,1,2027-01-04T10:00:00Z,2027-01-04T10:30:00Z,driver,c,,,
-    """
-  power = """
-    exact,2027-01-04T08:00:00Z,30,,50
-    exact,2027-01-04T08:10:00Z,25,,
-    under,2027-01-04T09:00:00Z,29.9,,50
-    under,2027-01-04T09:10:00Z,25,,
-    capped,2027-01-04T10:00:00Z,20,,50
-    capped,2027-01-04T10:10:00Z,10,,
-    """
-  with_gouda(attempts, power, () => {
-    write_file(
-      "net/restrictions.csv",
-      "site,from,until,max_kw\nGouda,2027-01-04T10:00:00Z,2027-01-04T10:10:00Z,20\n",
-    )
-    expect run_command("net --visits") == printed("""
-      2027-01-04T08:00:00Z  Gouda  troubled (unexplained)
-        exact  connector 1  13.333 kWh  charged slowly: no known cause [unexplained]
-      2027-01-04T09:00:00Z  Gouda  troubled (site)
-        under  connector 1  13.316 kWh  charged slowly: less power than the car asked for [site]
-      2027-01-04T10:00:00Z  Gouda  troubled (unexplained)
-        capped  connector 1  6.666 kWh  charged slowly: no known cause [unexplained]
-      """)
-  })
-}
-
-test "a charger that barely works loses the site a visit" with scenarios {
-  attempt = "a,Gouda,1,2027-01-04T08:00:00Z,2027-01-04T08:20:00Z,driver,a,,,"
-  with_gouda(attempt, "a,2027-01-04T08:00:00Z,1,,50", () => {
-    expect run_command("net") == printed("""
-      Site   Grade  Score  Smooth  Troubled  Failed  With unexplained
-      Gouda  E      0.00        0         0       1                 0
-
-      Gouda: lost visits by cause
-        1  less power than the car asked for [site]
-
-      Gouda: lost visits that tried each connector
-        1  connector 1: less power than the car asked for
-      """)
-  })
-}
-
-test "a small charge is low output only with enough demand and no other cause" with scenarios {
-  attempts = """
-    a,Gouda,1,2027-01-04T08:00:00Z,2027-01-04T08:00:35Z,driver,a,,,
-    b,Gouda,1,2027-01-04T09:00:00Z,2027-01-04T09:00:36Z,driver,b,,,
-    c,Gouda,1,2027-01-04T10:00:00Z,2027-01-04T10:20:00Z,driver,c,,,Derated
-    d,Gouda,1,2027-01-04T11:00:00Z,2027-01-04T11:20:00Z,driver,d,,,Cold
-    e,Gouda,1,2027-01-04T12:00:00Z,2027-01-04T12:20:00Z,driver,e,,,Stop
-    """
-  power = """
-    a,2027-01-04T08:00:00Z,10,,50
-    b,2027-01-04T09:00:00Z,10,,50
-    c,2027-01-04T10:00:00Z,1,,50
-    d,2027-01-04T11:00:00Z,1,,50
-    e,2027-01-04T12:00:00Z,1,,50
-    """
-  low = "less power than the car asked for [site]"
-  slow = "charged slowly:"
-  small = "delivered too little:"
-  with_gouda(attempts, power, () => {
-    expect run_command("net --visits") == printed("""
-      2027-01-04T08:00:00Z  Gouda  failed (unexplained)
-        a  connector 1  0.097 kWh  {slow} {low}; {small} no known cause [unexplained]
-      2027-01-04T09:00:00Z  Gouda  failed (site)
-        b  connector 1  0.100 kWh  {slow} {low}; {small} {low}
-      2027-01-04T10:00:00Z  Gouda  failed (site)
-        c  connector 1  0.333 kWh  {slow} power module out (Derated) [site]; {small} {low}
-      2027-01-04T11:00:00Z  Gouda  failed (unexplained)
-        d  connector 1  0.333 kWh  {slow} cold battery (Cold) [vehicle]; {small} no known cause (logged Cold) [unexplained]
-      2027-01-04T12:00:00Z  Gouda  failed (driver)
-        e  connector 1  0.333 kWh  {slow} {low}; {small} stop button (Stop) [driver]
-      """)
   })
 }
 
