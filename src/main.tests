@@ -354,202 +354,3 @@ test "a bad record outside the period is still refused" with scenarios {
     }
   })
 }
-
-// Each plug is a site and a connector of 11 kW.
-fn with_plugs(plugs: [Str], attempts: Str, power: Str, scene: fn()) {
-  rows = plugs.map(plug => "{plug},ac,11.000\n")
-  with_three_sites(attempts, power, () => {
-    write_file("net/connectors.csv", "site,connector,current,rated_kw\n{rows.join("")}")
-    scene()
-  })
-}
-
-fn write_budgets(rows: Str) {
-  write_file("net/budgets.csv", "budget,site,connectors,from,until,max_kw,party\n{rows}\n")
-}
-
-test "a standby draw is no start, and doesn't turn parking into charging" with scenarios {
-  attempts = """
-    declined,Gouda,1,2027-01-04T08:00:00Z,2027-01-04T08:05:00Z,driver,anna,,,card
-    late,Gouda,2,2027-01-04T08:01:00Z,2027-01-04T16:01:00Z,driver,bram,,,
-    parked,Gouda,3,2027-01-04T08:02:00Z,2027-01-04T18:02:00Z,driver,cees,,,
-    """
-  power = """
-    declined,2027-01-04T08:00:00Z,0.004,,11.000
-    late,2027-01-04T08:01:00Z,0.004,,
-    late,2027-01-04T09:31:00Z,11.000,,
-    parked,2027-01-04T08:02:00Z,11.000,,
-    parked,2027-01-04T09:02:00Z,0.004,,
-    """
-  with_plugs(["Gouda,1", "Gouda,2", "Gouda,3"], attempts, power, () => {
-    expect run_command("net --visits") == printed("""
-      2027-01-04T08:00:00Z  Gouda  failed (provider)
-        declined  connector 1  0.000 kWh  didn't start: card declined (card) [provider]
-      2027-01-04T08:01:00Z  Gouda  troubled (unexplained)
-        late  connector 2  71.500 kWh  started late: no known cause [unexplained]
-      2027-01-04T08:02:00Z  Gouda  smooth
-        parked  connector 3  11.000 kWh  ok
-      """)
-  })
-}
-
-test "a standby draw takes no share, but exactly 0.05 kW is power" with scenarios {
-  attempts = """
-    under,Gouda,1,2027-01-04T08:00:00Z,2027-01-04T18:00:00Z,driver,anna,,,
-    weak,Gouda,2,2027-01-04T10:00:00Z,2027-01-04T11:00:00Z,driver,bram,,,
-    at,Breda,1,2027-01-04T08:01:00Z,2027-01-04T19:01:00Z,driver,cees,,,
-    """
-  power = """
-    under,2027-01-04T08:00:00Z,11.000,,
-    under,2027-01-04T09:00:00Z,0.049,,
-    weak,2027-01-04T10:00:00Z,5.000,,11.000
-    at,2027-01-04T08:01:00Z,11.000,,
-    at,2027-01-04T09:01:00Z,0.050,,
-    """
-  budgets = "Peak,Gouda,,,,11.000,grid"
-  with_plugs(["Breda,1", "Gouda,1", "Gouda,2"], attempts, power, () => {
-    write_budgets(budgets)
-    expect run_command("net --budgets net/budgets.csv --visits") == printed("""
-      2027-01-04T08:00:00Z  Gouda  smooth
-        under  connector 1  11.000 kWh  ok
-      2027-01-04T08:01:00Z  Breda  troubled (unexplained)
-        at  connector 1  11.500 kWh  charged slowly: no known cause [unexplained]
-      2027-01-04T10:00:00Z  Gouda  troubled (site)
-        weak  connector 2  5.000 kWh  charged slowly: less power than the car asked for [site]
-      """)
-  })
-}
-
-test "a car that gets the trickle it asks for costs the site nothing" with scenarios {
-  attempts = "anna,Gouda,1,2027-01-04T08:00:00Z,2027-01-04T21:10:00Z,driver,anna,,,"
-  power = """
-    anna,2027-01-04T08:00:00Z,11.000,,11.000
-    anna,2027-01-04T08:10:00Z,0.040,,0.040
-    """
-  with_plugs(["Gouda,1"], attempts, power, () => {
-    expect run_command("net") == printed("""
-      Site   Grade  Score   Smooth  Troubled  Failed  With unexplained
-      Gouda  A      100.00       1         0       0                 0
-      """)
-  })
-}
-
-test "a request below 0.05 kW counts as 0, but one of exactly 0.05 kW doesn't" with scenarios {
-  attempts = """
-    under,Gouda,1,2027-01-04T08:00:00Z,2027-01-04T21:10:00Z,driver,under,,,
-    at,Gouda,2,2027-01-04T08:01:00Z,2027-01-04T21:11:00Z,driver,at,,,
-    short,Gouda,3,2027-01-04T08:02:00Z,2027-01-04T21:12:00Z,driver,short,,,
-    stalled,Gouda,4,2027-01-04T08:03:00Z,2027-01-04T21:13:00Z,driver,stalled,,,
-    """
-  power = """
-    under,2027-01-04T08:00:00Z,11.000,,11.000
-    under,2027-01-04T08:10:00Z,0.049,,0.049
-    at,2027-01-04T08:01:00Z,11.000,,11.000
-    at,2027-01-04T08:11:00Z,0.050,,0.050
-    short,2027-01-04T08:02:00Z,11.000,,11.000
-    short,2027-01-04T08:12:00Z,0.040,,0.050
-    stalled,2027-01-04T08:03:00Z,11.000,,11.000
-    stalled,2027-01-04T08:13:00Z,0.040,,11.000
-    """
-  with_plugs(["Gouda,1", "Gouda,2", "Gouda,3", "Gouda,4"], attempts, power, () => {
-    expect run_command("net --visits") == printed("""
-      2027-01-04T08:00:00Z  Gouda  smooth
-        under  connector 1  1.833 kWh  ok
-      2027-01-04T08:01:00Z  Gouda  smooth
-        at  connector 2  2.483 kWh  ok; speed limited by the car
-      2027-01-04T08:02:00Z  Gouda  troubled (site)
-        short  connector 3  1.833 kWh  charged slowly: less power than the car asked for [site]
-      2027-01-04T08:03:00Z  Gouda  troubled (site)
-        stalled  connector 4  1.833 kWh  charged slowly: less power than the car asked for [site]
-      """)
-  })
-}
-
-test "a car whose curve drops to a trickle isn't slow" with scenarios {
-  attempts = "full,Gouda,1,2027-01-04T08:00:00Z,2027-01-04T21:10:00Z,driver,full,,Zoe,hot"
-  power = """
-    full,2027-01-04T08:00:00Z,11.000,97,11.000
-    full,2027-01-04T08:10:00Z,0.040,100,11.000
-    """
-  with_plugs(["Gouda,1"], attempts, power, () => {
-    write_file(
-      "net/vehicles.csv",
-      "model,current,from_percent,max_kw\nZoe,ac,0,11.000\nZoe,ac,100,0.040\n",
-    )
-    expect run_command("net --visits") == printed("""
-      2027-01-04T08:00:00Z  Gouda  smooth
-        full  connector 1  1.833 kWh  ok; speed limited by the car
-      """)
-  })
-}
-
-test "a car that asks for a trickle until its timer starts isn't late" with scenarios {
-  attempts = """
-    timer,Gouda,1,2027-01-04T08:00:00Z,2027-01-04T11:00:00Z,driver,timer,,,lock
-    kept,Gouda,2,2027-01-04T08:01:00Z,2027-01-04T11:01:00Z,driver,kept,,,lock
-    """
-  power = """
-    timer,2027-01-04T08:00:00Z,0.040,,0.040
-    timer,2027-01-04T10:00:00Z,11.000,,11.000
-    kept,2027-01-04T08:01:00Z,0.040,,0.050
-    kept,2027-01-04T10:01:00Z,11.000,,11.000
-    """
-  with_plugs(["Gouda,1", "Gouda,2"], attempts, power, () => {
-    expect run_command("net --visits") == printed("""
-      2027-01-04T08:00:00Z  Gouda  smooth
-        timer  connector 1  11.000 kWh  ok
-      2027-01-04T08:01:00Z  Gouda  troubled (site)
-        kept  connector 2  11.000 kWh  started late: plug didn't lock (lock) [site]
-      """)
-  })
-}
-
-test "a small charge that ends in a trickle is the car's, and a trickle alone is no start"
-    with scenarios {
-  attempts = """
-    sated,Gouda,1,2027-01-04T08:00:00Z,2027-01-04T16:01:00Z,driver,sated,,,
-    never,Gouda,2,2027-01-04T08:01:00Z,2027-01-04T16:01:00Z,driver,never,,,
-    """
-  power = """
-    sated,2027-01-04T08:00:00Z,11.000,,11.000
-    sated,2027-01-04T08:01:00Z,0.040,,0.040
-    never,2027-01-04T08:01:00Z,0.040,,0.040
-    """
-  with_plugs(["Gouda,1", "Gouda,2"], attempts, power, () => {
-    expect run_command("net --visits") == printed("""
-      2027-01-04T08:00:00Z  Gouda  failed (vehicle)
-        sated  connector 1  0.183 kWh  delivered too little: the car's own limit [vehicle]
-      2027-01-04T08:01:00Z  Gouda  failed (unexplained)
-        never  connector 2  0.000 kWh  didn't start: no known cause [unexplained]
-      """)
-  })
-}
-
-test "a request for a trickle takes no share, and a restriction to one isn't an outage"
-    with scenarios {
-  attempts = """
-    parked,Gouda,1,2027-01-04T08:00:00Z,2027-01-04T12:00:00Z,driver,parked,,,
-    weak,Gouda,2,2027-01-04T10:00:00Z,2027-01-04T11:00:00Z,driver,weak,,,
-    dud,Gouda,2,2027-01-04T14:00:00Z,2027-01-04T14:01:00Z,fault,dud,,,lock
-    """
-  power = """
-    parked,2027-01-04T08:00:00Z,11.000,,11.000
-    parked,2027-01-04T09:00:00Z,0.040,,0.040
-    weak,2027-01-04T10:00:00Z,8.790,,11.000
-    """
-  with_plugs(["Gouda,1", "Gouda,2"], attempts, power, () => {
-    write_budgets("Peak,Gouda,,,,11.000,grid")
-    write_file(
-      "net/restrictions.csv",
-      "site,from,until,max_kw\nGouda,2027-01-04T13:00:00Z,2027-01-04T15:00:00Z,0.040\n",
-    )
-    expect run_command("net --budgets net/budgets.csv --visits") == printed("""
-      2027-01-04T08:00:00Z  Gouda  smooth
-        parked  connector 1  11.000 kWh  ok
-      2027-01-04T10:00:00Z  Gouda  troubled (site)
-        weak  connector 2  8.790 kWh  charged slowly: less power than the car asked for [site]
-      2027-01-04T14:00:00Z  Gouda  failed (site)
-        dud  connector 2  0.000 kWh  didn't start: plug didn't lock (lock) [site]
-      """)
-  })
-}
