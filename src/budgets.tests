@@ -1,3 +1,5 @@
+import ./samples { borrowed }
+
 // A share in watts, and the positions of the rows that hold it.
 pub data Share { watts: Int, held_by: List<Int> = [] }
 
@@ -24,10 +26,7 @@ pub fn model_shares(cars: [Car], rows: [Budget]) -> List<Share> {
 }
 
 fn shares(cars: [Car], rows: [Budget]) -> List<Share> {
-  var in_force = List<read Budget>()
-  for row in rows { in_force.push(row) }
-
-  ceilings = divide(cars, in_force)
+  ceilings = divide(cars, borrowed(rows))
   cars.map(car => {
     kw = min(car.max_kw, lowest_over(ceilings, car.connector) else car.max_kw)
     held_by = List.filled_by(rows.size, at => at).filter(at => {

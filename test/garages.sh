@@ -2,18 +2,12 @@
 # Runs the built program, $PROGRAM, on large garages whose poles have two plugs and a budget each.
 # Poles that share no row must take about as long at one site as when each is a site of its own.
 set -e
+. "$(dirname "$0")/tables.sh"
 
 # Makes the folder `together` or `apart`, with this many plugs. The awk code adds the rows for plug
 # p, at site g.
 garage() {
-  mkdir "$1"
-  echo 'site,connector,current,rated_kw' > "$1/connectors.csv"
-  echo 'attempt,site,connector,began,ended,ending,card,car,model,error_codes' > "$1/attempts.csv"
-  echo 'attempt,at,kw,battery_percent,requested_kw' > "$1/power.csv"
-  echo 'code,party,explains,meaning' > "$1/error_codes.csv"
-  echo 'model,current,from_percent,max_kw' > "$1/vehicles.csv"
-  echo 'site,from,until,max_kw' > "$1/restrictions.csv"
-  echo 'budget,site,connectors,from,until,max_kw,party' > "$1/budgets.csv"
+  empty_tables "$1"
   (cd "$1" && awk -v layout="$1" -v plugs="$2" '
     function at(d, s) {
       return sprintf("2026-%02d-%02dT%02d:%02d:%02dZ", 1 + d / 28, 1 + d % 28, s / 3600, s / 60 % 60, s % 60)

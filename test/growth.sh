@@ -2,16 +2,12 @@
 # Runs the built program, $PROGRAM, on records that would take minutes if its time grew with the
 # square of their number. Each run takes about a second.
 set -e
+. "$(dirname "$0")/tables.sh"
 
 # Makes a folder with one connector, and no other rows.
 network() {
-  mkdir "$1"
-  printf 'site,connector,current,rated_kw\nEde,1,dc,100\n' > "$1/connectors.csv"
-  echo 'attempt,site,connector,began,ended,ending,card,car,model,error_codes' > "$1/attempts.csv"
-  echo 'attempt,at,kw,battery_percent,requested_kw' > "$1/power.csv"
-  echo 'code,party,explains,meaning' > "$1/error_codes.csv"
-  echo 'model,current,from_percent,max_kw' > "$1/vehicles.csv"
-  echo 'site,from,until,max_kw' > "$1/restrictions.csv"
+  empty_tables "$1"
+  echo 'Ede,1,dc,100' >> "$1/connectors.csv"
 }
 
 # Every failure logs a code of its own, and the connector's line lists each of them once.
@@ -78,18 +74,12 @@ BEGIN {
 timeout 30 "$PROGRAM" open --visits > out
 test "$(grep -c ' 10.000 kWh' out)" -eq 199972  # The others are the last of each of 28 years.
 
-# Makes a folder with no budgets yet.
-shared() {
-  network "$1"
-  echo 'budget,site,connectors,from,until,max_kw,party' > "$1/budgets.csv"
-}
-
 at='function at(s) {
   return sprintf("2027-01-%02dT%02d:%02d:%02dZ", 1 + s / 86400, s / 3600 % 24, s / 60 % 60, s % 60)
 }'
 
 # Each second has a budget of its own. It holds one very long charge, and a car that comes just then.
-shared seconds
+network seconds
 awk "$at"'
 BEGIN {
   print "long,Ede,1," at(0) "," at(100000) ",driver,anna,,,"
@@ -105,7 +95,7 @@ test "$(grep -c '^  1  shared power (B[0-9]*) \[grid\]$' out)" -eq 99999
 grep -q '^  2  shared power (B0) \[grid\]$' out
 
 # Very many rows pile up while the site is empty. They end just as very many cars come at once.
-shared crowd
+network crowd
 awk "$at"'
 BEGIN {
   for (s = 0; s < 200000; s++) print "Old,Ede,1," at(s) "," at(200000) ",1,grid" >> "crowd/budgets.csv"
@@ -120,7 +110,7 @@ test "$(tail -n 1 out)" = '  100000  shared power (Main) [site]'
 
 # A garage has 200 poles of two plugs, and a car comes and goes every minute. Each pole is full at
 # a level of its own.
-shared garage
+network garage
 awk "$at"'
 BEGIN {
   for (p = 0; p < 400; p++) print "Ede,p" p ",ac,22" >> "garage/connectors.csv"

@@ -1,15 +1,13 @@
 #!/bin/sh
 # Runs the built program, $PROGRAM, on a large network whose verdicts are known.
 set -e
+. "$(dirname "$0")/tables.sh"
 
-mkdir net
+empty_tables net
 cd net
-printf 'site,connector,current,rated_kw\nEde,1,dc,100\nEde,2,dc,100\nEpe,1,ac,11\nErp,1,dc,100\n' > connectors.csv
-printf 'code,party,explains,meaning\nlock,site,start,no lock\n' > error_codes.csv
-printf 'model,current,from_percent,max_kw\nLeaf,dc,0,46\nLeaf,dc,80,20\n' > vehicles.csv
-echo 'site,from,until,max_kw' > restrictions.csv
-echo 'attempt,site,connector,began,ended,ending,card,car,model,error_codes' > attempts.csv
-echo 'attempt,at,kw,battery_percent,requested_kw' > power.csv
+printf 'Ede,1,dc,100\nEde,2,dc,100\nEpe,1,ac,11\nErp,1,dc,100\n' >> connectors.csv
+echo 'lock,site,start,no lock' >> error_codes.csv
+printf 'Leaf,dc,0,46\nLeaf,dc,80,20\n' >> vehicles.csv
 
 awk '
   function at(s) { return sprintf("2027-01-04T%02d:%02d:%02dZ", s / 3600, s / 60 % 60, s % 60) }
