@@ -1,5 +1,5 @@
-// Runs the real main on a simulated machine. The tests here are of the example and the exit codes.
-// Those in command/ have a file for each subject, and give their own records.
+// Runs the real main on a simulated machine. The tests here are of the example, the files' form
+// and the exit codes. Those in command/ have a file for each subject.
 import server/scenarios { CommandResult, run_command, start_command, write_file }
 
 const example = embed "../example/"
@@ -84,6 +84,41 @@ test "the operator's criteria decide the visits too" with scenarios {
     listed = run_command("net --visits --criteria strict.json").stdout
     expect listed.contains("2027-01-04T07:04:00Z  Breda Hazeldonk  failed (site)\n  b2")
     expect listed.contains("b5  connector 4  24.550 kWh  started late: no known cause")
+  })
+}
+
+fn write_dutch_table(source: input.Table, rows: Str) {
+  lines = "{header(source).replace(",", ";")}\n{rows}"
+  write_file("net/{source.name}.csv", lines.replace("\n", "\r\n"))
+}
+
+test "a Dutch spreadsheet's export is judged across the end of summer time" with scenarios {
+  times = "2026-10-25T02:30:00+02:00;2026-10-25T02:30:00+01:00"
+  power = """
+    night;2026-10-25T02:00:00+01:00;3,1;;
+    night;2026-10-25T02:30:00+02:00;3,7;;
+    night;2026-10-25T00:30:00Z;3,7;;
+    """
+  scenarios.run(main, autostart: false, () => {
+    write_dutch_table(:connectors, "Den Haag, Centrum;1;ac;7,4\n")
+    write_dutch_table(:attempts, "night;Den Haag, Centrum;1;{times};vehicle;anna;;Leaf;\n")
+    write_dutch_table(:power, "{power}\n")
+    write_dutch_table(:error_codes, "")
+    write_dutch_table(:vehicles, "Leaf;ac;0;3,7\n")
+    write_dutch_table(:restrictions, "")
+    expect run_command("net --visits") == printed("""
+      2026-10-25T00:30:00Z  Den Haag, Centrum  smooth
+        night  connector 1  3.400 kWh  ok; speed limited by the car
+      """)
+  })
+}
+
+test "a misspelled setting exits with 1, and is named" with scenarios {
+  with_example(() => {
+    write_file("typo.json", `{"retry_windows": 600}`)
+    refused = run_command("net --criteria typo.json")
+    expect refused.exit_code == 1 and refused.stdout == ""
+    expect refused.stderr.contains("retry_windows")
   })
 }
 

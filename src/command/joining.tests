@@ -2,6 +2,48 @@
 import server/scenarios { run_command, write_file }
 import ../main { Records, printed, with_records }
 
+test "a driver is followed by card and by car, at one site and within the window" with scenarios {
+  records = Records {
+    connectors: """
+      Gouda,1,ac,11.000
+      Gouda,2,ac,11.000
+      Gouda,3,ac,11.000
+      Breda,1,ac,11.000
+      """,
+    attempts: """
+      a1,Gouda,1,2027-01-04T08:00:00Z,2027-01-04T08:01:00Z,fault,anna,red,,card
+      a2,Gouda,2,2027-01-04T08:16:00Z,2027-01-04T08:17:00Z,fault,work,red,,lock
+      a3,Gouda,3,2027-01-04T08:32:00Z,2027-01-04T09:33:00Z,driver,work,,,
+      b1,Gouda,1,2027-01-04T10:00:00Z,2027-01-04T10:01:00Z,fault,bram,,,lock
+      b2,Gouda,2,2027-01-04T10:16:01Z,2027-01-04T11:17:02Z,driver,bram,,,
+      b3,Breda,1,2027-01-04T11:20:00Z,2027-01-04T11:21:00Z,fault,bram,,,card
+      """,
+    power: """
+      a3,2027-01-04T08:33:00Z,11.000,,
+      b2,2027-01-04T10:17:02Z,11.000,,
+      """,
+    error_codes: """
+      lock,site,start,plug didn't lock
+      card,provider,start,card declined
+      """,
+  }
+
+  with_records(records, () => {
+    expect run_command("net --visits") == printed("""
+      2027-01-04T08:00:00Z  Gouda  troubled (site)
+        a1  connector 1   0.000 kWh  didn't start: card declined (card) [provider]
+        a2  connector 2   0.000 kWh  didn't start: plug didn't lock (lock) [site]
+        a3  connector 3  11.000 kWh  ok
+      2027-01-04T10:00:00Z  Gouda  failed (site)
+        b1  connector 1  0.000 kWh  didn't start: plug didn't lock (lock) [site]
+      2027-01-04T10:16:01Z  Gouda  troubled (unexplained)
+        b2  connector 2  11.000 kWh  started late: no known cause [unexplained]
+      2027-01-04T11:20:00Z  Breda  failed (provider)
+        b3  connector 1  0.000 kWh  didn't start: card declined (card) [provider]
+      """)
+  })
+}
+
 test "an anonymous try doesn't hide a lost visit behind the next driver's charge" with scenarios {
   records = Records {
     connectors: """
