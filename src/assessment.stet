@@ -37,12 +37,12 @@ pub spec fn Assessment.follows(
 
 // Low output is blamed for a small charge only beside slow charging that's the site's, by a code or
 // by low output. Such a charge is never unexplained if the shown demand was enough, and the car
-// didn't get its share.
+// didn't keep up with it.
 spec fn owns_small_charges(found: [Fault], facts: Facts, criteria: Criteria) -> Bool {
   opaque
   shown = facts.shown_demand(criteria)
   is_starved = is_enough(shown, criteria)
-    and not facts.got_share_of(shown, criteria)
+    and not facts.keeps_up_with(shown, criteria)
     and any slow in found {
       slow.problem is :slow and slow.cause is :low_output | :error(_, :site, _)
     }
@@ -113,8 +113,8 @@ type Evidence {
   claim is_pace_of(@pace, @timeline.facts, @criteria)
 
 spec fn is_pace_of(pace: Speed, facts: Facts, criteria: Criteria) -> Bool {
-  (pace is :full) == facts.got_share_of(facts.at_rated(), criteria)
-    and (pace is :full | :car_limited) == facts.got_share_of(facts.at_car_limit(), criteria)
+  (pace is :full) == facts.keeps_up_with(facts.at_rated(), criteria)
+    and (pace is :full | :car_limited) == facts.keeps_up_with(facts.at_car_limit(), criteria)
     and (pace is :grid_limited) == facts.is_slowed_by_grid(criteria)
 }
 
@@ -196,7 +196,7 @@ fn Evidence.waited_for_grid(self) -> Bool {
 }
 
 // A limit is the reason only if the connector's full power would have been enough in that time. For
-// a car that got its share of its own limit, that includes the time in which it wanted no more.
+// a car that kept up with its own limit, that includes the time in which it wanted no more.
 fn Evidence.limit_behind_small_charge(self) -> Cause? {
   claim result == blame.limit_behind_small_charge(@timeline.facts, @criteria)
 
@@ -212,8 +212,8 @@ fn Evidence.limit_behind_small_charge(self) -> Cause? {
   is_short_for_car = @falls_short_at(stretch => speed.car_allows(stretch, rated))
   on_offer = @on_offer()
   if @pace is :full | :car_limited and on_offer >= units.from_kwh(@criteria.min_kwh) {
-    took_its_share = 100 * @attempt.energy() >= @criteria.min_speed_percent * on_offer
-    if is_short_for_car or not took_its_share { return :car_limit }
+    took_what_was_offered = 100 * @attempt.energy() >= @criteria.min_speed_percent * on_offer
+    if is_short_for_car or not took_what_was_offered { return :car_limit }
   }
 
   if @falls_short_at(_ => rated) { return none }

@@ -97,7 +97,7 @@ test "one blank request doesn't clear a weak charger" {
   expect faults_of(metered([Reading { at: at(0s), kw: 20 }, asking])) == "slow:site"
 }
 
-test "low output is under the required share of the shown demand" {
+test "low output is under the required percentage of the shown demand" {
   expect faults_of(stops_reporting(59.999, 50)) == "slow:site"
   expect faults_of(stops_reporting(60, 50)) == "slow:nobody"
   expect faults_of(stops_reporting(100, 1)) == "slow:nobody"
@@ -232,7 +232,7 @@ test "a limit or a code explains a tiny charge before low output does" {
   expect faults_of(starved(0.4).logging(["bms"])) == "slow:site too_little:vehicle"
 }
 
-test "a site's code for speed explains no tiny charge that got its share of the shown demand" {
+test "a site's code for speed explains no tiny charge that kept up with the shown demand" {
   expect faults_of(charge("a", kw: 0.4).logging(["fan"])) == "slow:site too_little:nobody"
 
   // The shown demand is 0.5 kWh, of which 0.4 were delivered.
@@ -278,10 +278,10 @@ fn Meter.could_take(self, minute: Minute) -> Int {
   min(100, min(minute.asked else 100, @model_kw else 100))
 }
 
-fn Meter.model_totals(self, share: Percent) -> Totals {
+fn Meter.model_totals(self, min_speed: Percent) -> Totals {
   is_felt = @minutes.first_items(@restricted_minutes).any(minute => {
     @grid_kw < @could_take(minute)
-      and (minute.got <= @grid_kw or 100 * minute.got < share * @could_take(minute))
+      and (minute.got <= @grid_kw or 100 * minute.got < min_speed * @could_take(minute))
   })
 
   var totals = Totals {}
@@ -297,35 +297,35 @@ fn Meter.model_totals(self, share: Percent) -> Totals {
   totals
 }
 
-fn Totals.model_speed(self, share: Percent) -> Text {
-  if 100 * @delivered >= share * @for_car { return "" }
-  if 100 * @delivered >= share * @for_grid { return "slow:grid" }
-  if 100 * @delivered >= share * @shown { "slow:nobody" } else { "slow:site" }
+fn Totals.model_speed(self, min_speed: Percent) -> Text {
+  if 100 * @delivered >= min_speed * @for_car { return "" }
+  if 100 * @delivered >= min_speed * @for_grid { return "slow:grid" }
+  if 100 * @delivered >= min_speed * @shown { "slow:nobody" } else { "slow:site" }
 }
 
 test "low output agrees with a plain model, whichever requests are blank" (
   meter: Meter,
-  share: Percent,
+  min_speed: Percent,
 ) {
-  expect meter.faults(Criteria { min_speed_percent: share, min_kwh: 0.001 })
-    == meter.model_totals(share).model_speed(share)
+  expect meter.faults(Criteria { min_speed_percent: min_speed, min_kwh: 0.001 })
+    == meter.model_totals(min_speed).model_speed(min_speed)
 }
 
 test "a small charge that no limit explains is the site's just if it starved the car" (
   meter: Meter,
-  share: Percent,
+  min_speed: Percent,
   margin: Kw,
 ) {
-  totals = meter.model_totals(share)
+  totals = meter.model_totals(min_speed)
 
   // This many watt-hours is a little more than was delivered, so the charge is always too small.
   needed = (totals.delivered + margin) * 1000 / 60
-  criteria = Criteria { min_speed_percent: share, min_kwh: KilowattHours.units(needed) }
+  criteria = Criteria { min_speed_percent: min_speed, min_kwh: KilowattHours.units(needed) }
   found = meter.faults(criteria, each([], ["fan"], ["cold", "fan"]))
   if found.ends_with("too_little:grid") or found.ends_with("too_little:vehicle") { return }
 
   is_starved = found.contains("slow:site")
-    and 100 * totals.delivered < share * totals.shown
+    and 100 * totals.delivered < min_speed * totals.shown
     and totals.shown * 1000 >= needed * 60
   expect found.ends_with(if is_starved { "too_little:site" } else { "too_little:nobody" })
 }

@@ -60,8 +60,8 @@ spec fn wanted_under(row: Budget, attempts: [Facts], instant: Int) -> Int {
   })
 }
 
-// Leaving out all the time in which its request was blank, the car still got less than its share,
-// and at some instant it got less than it asked for and than every limit allowed.
+// Leaving out all the time in which its request was blank, the car was still too slow, and at some
+// instant it got less than it asked for and than every limit allowed.
 spec fn fell_short_of_requests(facts: Facts, criteria: Criteria) -> Bool {
   got = facts.total(instant => has_request(facts, instant), instant => facts.watts(instant))
   allowed = facts.total(
@@ -124,7 +124,7 @@ spec fn first_code(problem: Problem, facts: Facts, known: Map<Text, ErrorCode>) 
   )
 }
 
-// The car got less than its share of the shown demand. That explains a small charge too, if the
+// The car didn't keep up with the shown demand. That explains a small charge too, if the
 // demand was enough for a charge, and no limit or code puts its slowness down to another party.
 pub spec fn is_low_output(
   problem: Problem,
@@ -133,7 +133,7 @@ pub spec fn is_low_output(
   criteria: Criteria,
 ) -> Bool {
   shown = facts.shown_demand(criteria)
-  not facts.got_share_of(shown, criteria) and match problem {
+  not facts.keeps_up_with(shown, criteria) and match problem {
     :slow => true
     :too_little => is_enough(shown, criteria)
       and facts.has_problem(:slow, criteria)
@@ -158,8 +158,8 @@ pub spec fn limit_behind(problem: Problem, facts: Facts, criteria: Criteria) -> 
 
 pub spec fn limit_behind_small_charge(facts: Facts, criteria: Criteria) -> Cause? {
   is_short_for_car = not is_enough(facts.at_car_limit(), criteria)
-  if facts.got_share_of(facts.at_car_limit(), criteria) and is_enough(facts.on_offer(), criteria) {
-    if is_short_for_car or not facts.got_share_of(facts.on_offer(), criteria) { return :car_limit }
+  if facts.keeps_up_with(facts.at_car_limit(), criteria) and is_enough(facts.on_offer(), criteria) {
+    if is_short_for_car or not facts.keeps_up_with(facts.on_offer(), criteria) { return :car_limit }
   }
 
   if not is_enough(facts.at_rated(), criteria) { return none }

@@ -23,7 +23,7 @@ pub data Criteria is Json {
   min_kwh: Charge = 0.5,
   // A visit that delivers this much isn't lost, even if no attempt ended normally.
   enough_kwh: Charge = 20,
-  // What a troubled visit costs the site, as a share of what a failed one does.
+  // What a troubled visit costs the site, as a percentage of what a failed one does.
   troubled_weight_percent: Percent = 50,
   grades: GradeFloors = GradeFloors {},
 }

@@ -134,13 +134,14 @@ pub spec fn Facts.on_offer(self) -> Int {
   )
 }
 
-pub spec fn Facts.got_share_of(self, possible: Int, criteria: Criteria) -> Bool {
+// The car got at least the required percentage of the energy that was possible.
+pub spec fn Facts.keeps_up_with(self, possible: Int, criteria: Criteria) -> Bool {
   100 * @delivered() >= criteria.min_speed_percent * possible
 }
 
 // The charge was too slow for the connector, but fast enough for the car.
 pub spec fn Facts.is_slowed_by_car(self, criteria: Criteria) -> Bool {
-  not @got_share_of(@at_rated(), criteria) and @got_share_of(@at_car_limit(), criteria)
+  not @keeps_up_with(@at_rated(), criteria) and @keeps_up_with(@at_car_limit(), criteria)
 }
 
 // At some instant of the charge, a restriction was below what the car could take, and the car was
@@ -169,8 +170,8 @@ pub spec fn Facts.is_felt(self, since: Moment?, criteria: Criteria) -> Bool {
 
 // The charge was too slow for the car, but fast enough for the restrictions that the car felt.
 pub spec fn Facts.is_slowed_by_grid(self, criteria: Criteria) -> Bool {
-  not @got_share_of(@at_car_limit(), criteria)
-    and @got_share_of(@at_felt_limits(criteria), criteria)
+  not @keeps_up_with(@at_car_limit(), criteria)
+    and @keeps_up_with(@at_felt_limits(criteria), criteria)
 }
 
 // The most that the attempt's share can rise to. It has none unless it takes or asks for power, and
@@ -250,9 +251,9 @@ pub spec fn Facts.felt_shares_allow(self, instant: Int, criteria: Criteria) -> I
 
 // The charge was too slow for the car and for the restrictions, but fast enough for its shares.
 pub spec fn Facts.is_slowed_by_shares(self, criteria: Criteria) -> Bool {
-  not @got_share_of(@at_car_limit(), criteria)
+  not @keeps_up_with(@at_car_limit(), criteria)
     and not @is_slowed_by_grid(criteria)
-    and @got_share_of(@at_felt_shares(criteria), criteria)
+    and @keeps_up_with(@at_felt_shares(criteria), criteria)
 }
 
 // The energy that a budget cost the car, in microjoules. While it held a share that the car felt,
@@ -292,7 +293,7 @@ pub spec fn Facts.has_problem(self, problem: Problem, criteria: Criteria) -> Boo
   match problem {
     :no_start => false
     :late_start => @wait() > criteria.max_start_wait.micros()
-    :slow => not @got_share_of(@at_car_limit(), criteria)
+    :slow => not @keeps_up_with(@at_car_limit(), criteria)
     :interrupted => @attempt.ending is :fault | :unknown
     :too_little => @attempt.ending is :driver | :vehicle and not is_enough(@delivered(), criteria)
   }

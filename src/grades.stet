@@ -1,4 +1,4 @@
-// Grades a site by the share of its visits that it didn't spoil.
+// Grades a site by the percentage of its visits that it didn't spoil.
 import ./criteria { Criteria, GradeFloors, Points, Score }
 import ./faults { Fault }
 import ./units { Percent }

@@ -55,7 +55,7 @@ fn Story.grid_limit(self, minute: Int) -> Kw? {
 }
 
 // Adds up the energy a minute at a time, for each run of minutes with one grid limit.
-fn Story.model_blame(self, share: Percent) -> Text {
+fn Story.model_blame(self, min_speed: Percent) -> Text {
   var delivered = 0, car_allows = 0, withheld = 0
   minutes = List.filled_by(30, minute => minute)
   for run in minutes.chunks_by(minute => @grid_limit(minute)) {
@@ -67,23 +67,25 @@ fn Story.model_blame(self, share: Percent) -> Text {
       delivered += got
       car_allows += could_take
       cut += could_take - limit
-      if limit < could_take and (got <= limit or 100 * got < share * could_take) { is_felt = true }
+      if limit < could_take and (got <= limit or 100 * got < min_speed * could_take) {
+        is_felt = true
+      }
     }
 
     if is_felt { withheld += cut }
   }
 
-  if 100 * delivered >= share * car_allows { return "nobody" }
-  if 100 * delivered >= share * (car_allows - withheld) { "grid" } else { "site" }
+  if 100 * delivered >= min_speed * car_allows { return "nobody" }
+  if 100 * delivered >= min_speed * (car_allows - withheld) { "grid" } else { "site" }
 }
 
-test "the blame for speed agrees with a plain model" (story: Story, share: Percent) {
-  verdict = story.visit(Criteria { min_speed_percent: share }).verdict
-  expect (verdict.fault()?.cause.responsibility() else "nobody") == story.model_blame(share)
+test "the blame for speed agrees with a plain model" (story: Story, min_speed: Percent) {
+  verdict = story.visit(Criteria { min_speed_percent: min_speed }).verdict
+  expect (verdict.fault()?.cause.responsibility() else "nobody") == story.model_blame(min_speed)
 }
 
-test "a car that follows its own curve costs the site nothing" (story: Story, share: Percent) {
-  criteria = Criteria { min_speed_percent: share, min_kwh: each(0.5, 50) }
+test "a car that follows its own curve costs the site nothing" (story: Story, min_speed: Percent) {
+  criteria = Criteria { min_speed_percent: min_speed, min_kwh: each(0.5, 50) }
   visit = Story { ..story, delivered: story.car }.visit(criteria)
   expect grades.grade([visit], :at_worst, criteria)?.score == 100
 }
@@ -95,9 +97,9 @@ type Cap = Int where 1 <= it < 100
 test "restrictions that the car charged straight through change no fault" (
   story: Story,
   ignored: List<(Early, Early, Cap)>,
-  share: Percent,
+  min_speed: Percent,
 ) {
-  criteria = Criteria { min_speed_percent: share, min_kwh: each(0.5, 45) }
+  criteria = Criteria { min_speed_percent: min_speed, min_kwh: each(0.5, 45) }
   without = Story {
     ..story,
     taper: 10,
@@ -215,9 +217,9 @@ test "the car's limits at each minute agree with a plain model" (stop: Stop) {
 
 test "leaving out a repeated level changes no verdict, cause or grade" (
   stop: Stop,
-  share: Percent,
+  min_speed: Percent,
 ) {
-  criteria = Criteria { min_speed_percent: share, min_kwh: each(0.5, 50) }
+  criteria = Criteria { min_speed_percent: min_speed, min_kwh: each(0.5, 50) }
   full = stop.records(gives_repeats: true).visits(criteria)
   sparse = stop.records(gives_repeats: false).visits(criteria)
   expect json_report.of_visits(sparse) == json_report.of_visits(full)

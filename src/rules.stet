@@ -46,12 +46,12 @@ pub proof fn slow_cars_cost_nothing(network: Network, criteria: Criteria, period
   }
 }
 
-// A try that got the required share of its car's limit, over the whole charge, isn't found slow,
+// A try that kept up with its car's limit, over the whole charge, isn't found slow,
 // even in a visit in which something else went wrong.
 spec fn excuses_slow_cars(visit: Visit, network: Network, criteria: Criteria) -> Bool {
   every tried in visit.tries {
     facts = network.facts(tried.attempt)
-    if facts.got_share_of(facts.at_car_limit(), criteria) {
+    if facts.keeps_up_with(facts.at_car_limit(), criteria) {
       every fault in tried.faults { fault.problem != :slow }
     }
   }
@@ -75,16 +75,16 @@ spec fn is_at_least(given: Grade?, part: Int, whole: Int) -> Bool {
   if given is some(grade) { (grade.score.units + 1) * whole > 10_000 * part } else { whole == 0 }
 }
 
-// Power came in time, the charge ended normally, and over the whole of it the car got the required
-// share of its own limit. If it's too small, that's because of the limit and not for lack of time.
+// Power came in time, the charge ended normally, and over the whole of it the car kept up with its
+// own limit. If it's too small, that's because of the limit and not for lack of time.
 spec fn is_only_slow_by_car(facts: Facts, criteria: Criteria) -> Bool {
   is_kept_small = is_enough(facts.on_offer(), criteria)
     and not (is_enough(facts.at_car_limit(), criteria)
-      and facts.got_share_of(facts.on_offer(), criteria))
+      and facts.keeps_up_with(facts.on_offer(), criteria))
   facts.delivered() > 0
     and facts.wait() <= criteria.max_start_wait.micros()
     and facts.attempt.ending is :driver | :vehicle
-    and facts.got_share_of(facts.at_car_limit(), criteria)
+    and facts.keeps_up_with(facts.at_car_limit(), criteria)
     and (is_enough(facts.delivered(), criteria) or is_kept_small)
 }
 

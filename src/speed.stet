@@ -10,40 +10,44 @@ pub type Speed =
   | grid_limited  // Too slow for the car, but fast enough for what the grid allowed.
   | slow
 
-// At every moment, the car got the required share of what it asked for, or of what its model can
-// take, or of all that the connector has.
-pub spec fn at_cars_limit(charging: [Stretch], rated: Power, share: Percent) -> Bool {
+// At every moment, the car got the required percentage of what it asked for, or of what its model
+// can take, or of all that the connector has.
+pub spec fn at_cars_limit(charging: [Stretch], rated: Power, min_speed: Percent) -> Bool {
   every stretch in charging {
-    reaches(stretch.kw, stretch.requested_kw, share)
-      or reaches(stretch.kw, stretch.model_limit, share)
-      or reaches(stretch.kw, rated, share)
+    reaches(stretch.kw, stretch.requested_kw, min_speed)
+      or reaches(stretch.kw, stretch.model_limit, min_speed)
+      or reaches(stretch.kw, rated, min_speed)
   }
 }
 
-spec fn reaches(kw: Power, limit: Power?, share: Percent) -> Bool {
-  limit is some(most) and 100 * kw.units >= share * most.units
+spec fn reaches(kw: Power, limit: Power?, min_speed: Percent) -> Bool {
+  limit is some(most) and 100 * kw.units >= min_speed * most.units
 }
 
-// Over the whole charge, the car got the required share of what some limit allowed.
-pub spec fn gets_share(charging: [Stretch], allowed: fn(Stretch) -> Power, share: Percent) -> Bool {
+// Over the whole charge, the car got the required percentage of what some limit allowed.
+pub spec fn keeps_up_with(
+  charging: [Stretch],
+  allowed: fn(Stretch) -> Power,
+  min_speed: Percent,
+) -> Bool {
   100 * over_time(charging, stretch => stretch.kw.units)
-    >= share * over_time(charging, stretch => allowed(stretch).units)
+    >= min_speed * over_time(charging, stretch => allowed(stretch).units)
 }
 
-// `share` is how much of the possible energy is enough. The car's limit is tried before the grid's,
-// so a restriction that the car would never have felt does no harm.
-pub fn judge(charging: [Stretch], rated: Power, share: Percent) -> Speed {
-  claim (result is :full) == gets_share(charging, _ => rated, share)
+// `min_speed` is how much of the possible energy is enough. The car's limit is tried before the
+// grid's, so a restriction that the car would never have felt does no harm.
+pub fn judge(charging: [Stretch], rated: Power, min_speed: Percent) -> Speed {
+  claim (result is :full) == keeps_up_with(charging, _ => rated, min_speed)
   claim (result is :full | :car_limited)
-    == gets_share(charging, stretch => car_allows(stretch, rated), share)
+    == keeps_up_with(charging, stretch => car_allows(stretch, rated), min_speed)
   claim (result is :grid_limited)
-    == (not gets_share(charging, stretch => car_allows(stretch, rated), share)
-      and gets_share(
+    == (not keeps_up_with(charging, stretch => car_allows(stretch, rated), min_speed)
+      and keeps_up_with(
         charging,
-        stretch => felt_limits_allow(stretch, charging, rated, share),
-        share,
+        stretch => felt_limits_allow(stretch, charging, rated, min_speed),
+        min_speed,
       ))
-  claim if at_cars_limit(charging, rated, share) { result is :full | :car_limited }
+  claim if at_cars_limit(charging, rated, min_speed) { result is :full | :car_limited }
   claim if result is :slow {
     any stretch in charging {
       stretch.length > 0s and stretch.kw < all_allow(stretch, rated)
@@ -59,17 +63,17 @@ pub fn judge(charging: [Stretch], rated: Power, share: Percent) -> Speed {
     any stretch in charging { stretch.grid_limit is some(limit) and limit < rated }
   }
 
-  proof surplus_adds_up(charging, _ => rated, share)
-  proof surplus_adds_up(charging, stretch => car_allows(stretch, rated), share)
-  proof less_is_easier(charging, stretch => car_allows(stretch, rated), _ => rated, share)
-  if charging.sum(stretch => surplus(stretch, rated, share)) >= 0 { return :full }
-  if charging.sum(stretch => surplus(stretch, car_allows(stretch, rated), share)) >= 0 {
+  proof surplus_adds_up(charging, _ => rated, min_speed)
+  proof surplus_adds_up(charging, stretch => car_allows(stretch, rated), min_speed)
+  proof less_is_easier(charging, stretch => car_allows(stretch, rated), _ => rated, min_speed)
+  if charging.sum(stretch => surplus(stretch, rated, min_speed)) >= 0 { return :full }
+  if charging.sum(stretch => surplus(stretch, car_allows(stretch, rated), min_speed)) >= 0 {
     return :car_limited
   }
 
-  proof slow_falls_short(charging, rated, share)
+  proof slow_falls_short(charging, rated, min_speed)
   delivered = charging.sum(stretch => units.energy(stretch.kw, stretch.length))
-  if 100 * delivered >= share * at_felt_limits(charging, rated, share) {
+  if 100 * delivered >= min_speed * at_felt_limits(charging, rated, min_speed) {
     :grid_limited
   } else {
     :slow
@@ -77,31 +81,31 @@ pub fn judge(charging: [Stretch], rated: Power, share: Percent) -> Speed {
 }
 
 // The energy that the car's limit allowed, under the restrictions that it felt.
-pub fn at_felt_limits(charging: [Stretch], rated: Power, share: Percent) -> Energy {
+pub fn at_felt_limits(charging: [Stretch], rated: Power, min_speed: Percent) -> Energy {
   claim result
-    == over_time(charging, stretch => felt_limits_allow(stretch, charging, rated, share).units)
+    == over_time(charging, stretch => felt_limits_allow(stretch, charging, rated, min_speed).units)
 
-  felt = felt_restrictions(charging, rated, share)
+  felt = felt_restrictions(charging, rated, min_speed)
   charging.sum(stretch => units.energy(allowed_under(felt, stretch, rated), stretch.length))
 }
 
 // The same, with the shares that it felt as further limits.
-pub fn at_felt_shares(charging: [Stretch], rated: Power, share: Percent) -> Energy {
+pub fn at_felt_shares(charging: [Stretch], rated: Power, min_speed: Percent) -> Energy {
   claim result
-    == over_time(charging, stretch => felt_shares_allow(stretch, charging, rated, share).units)
+    == over_time(charging, stretch => felt_shares_allow(stretch, charging, rated, min_speed).units)
 
-  felt = felt_restrictions(charging, rated, share)
-  held = felt_shares(charging, rated, share)
+  felt = felt_restrictions(charging, rated, min_speed)
+  held = felt_shares(charging, rated, min_speed)
   charging.sum(stretch => units.energy(shared_under(felt, held, stretch, rated), stretch.length))
 }
 
 // The energy that the car is known to have wanted, and could have had. Without a request, that's
 // just what it got: its model's curve is no proof of more, since its battery may have been cold.
-pub fn shown_demand(charging: [Stretch], rated: Power, share: Percent) -> Energy {
-  claim result == over_time(charging, stretch => demand(stretch, charging, rated, share).units)
+pub fn shown_demand(charging: [Stretch], rated: Power, min_speed: Percent) -> Energy {
+  claim result == over_time(charging, stretch => demand(stretch, charging, rated, min_speed).units)
 
-  felt = felt_restrictions(charging, rated, share)
-  held = felt_shares(charging, rated, share)
+  felt = felt_restrictions(charging, rated, min_speed)
+  held = felt_shares(charging, rated, min_speed)
   charging.sum(stretch => {
     wanted = if stretch.requested_kw is none {
       stretch.kw
@@ -114,12 +118,14 @@ pub fn shown_demand(charging: [Stretch], rated: Power, share: Percent) -> Energy
 }
 
 // Each restriction is named by its stretches' `grid_since`.
-fn felt_restrictions(charging: [Stretch], rated: Power, share: Percent) -> Set<Moment?> {
-  claim every since: Moment? { result.has(since) == is_felt(since, charging, rated, share) }
+fn felt_restrictions(charging: [Stretch], rated: Power, min_speed: Percent) -> Set<Moment?> {
+  claim every since: Moment? {
+    result.has(since) == is_felt(since, charging, rated, min_speed)
+  }
 
   var felt = Set<Moment?>()
   for stretch in charging {
-    if feels(stretch, stretch.grid_limit, rated, share) { felt.add(stretch.grid_since) }
+    if feels(stretch, stretch.grid_limit, rated, min_speed) { felt.add(stretch.grid_since) }
   }
 
   felt
@@ -130,14 +136,14 @@ fn allowed_under(felt: Set<Moment?>, stretch: Stretch, rated: Power) -> Power {
 }
 
 // Each held share is named by its stretches' `held_since`.
-pub fn felt_shares(charging: [Stretch], rated: Power, share: Percent) -> Set<Moment?> {
+pub fn felt_shares(charging: [Stretch], rated: Power, min_speed: Percent) -> Set<Moment?> {
   claim every since: Moment? {
-    result.has(since) == is_share_felt(since, charging, rated, share)
+    result.has(since) == is_share_felt(since, charging, rated, min_speed)
   }
 
   var felt = Set<Moment?>()
   for stretch in charging {
-    if feels(stretch, stretch.held_share, rated, share) { felt.add(stretch.held_since) }
+    if feels(stretch, stretch.held_share, rated, min_speed) { felt.add(stretch.held_since) }
   }
 
   felt
@@ -148,11 +154,16 @@ fn shared_under(felt: Set<Moment?>, held: Set<Moment?>, stretch: Stretch, rated:
   allowed_under(felt, stretch, rated)
 }
 
-pub spec fn demand(stretch: Stretch, charging: [Stretch], rated: Power, share: Percent) -> Power {
+pub spec fn demand(
+  stretch: Stretch,
+  charging: [Stretch],
+  rated: Power,
+  min_speed: Percent,
+) -> Power {
   if stretch.requested_kw is none {
     stretch.kw
   } else {
-    felt_shares_allow(stretch, charging, rated, share)
+    felt_shares_allow(stretch, charging, rated, min_speed)
   }
 }
 
@@ -161,24 +172,24 @@ pub spec fn felt_shares_allow(
   stretch: Stretch,
   charging: [Stretch],
   rated: Power,
-  share: Percent,
+  min_speed: Percent,
 ) -> Power {
   if stretch.held_share is some(most)
-      and is_share_felt(stretch.held_since, charging, rated, share) {
+      and is_share_felt(stretch.held_since, charging, rated, min_speed) {
     return most
   }
 
-  felt_limits_allow(stretch, charging, rated, share)
+  felt_limits_allow(stretch, charging, rated, min_speed)
 }
 
 pub spec fn is_share_felt(
   since: Moment?,
   charging: [Stretch],
   rated: Power,
-  share: Percent,
+  min_speed: Percent,
 ) -> Bool {
   any stretch in charging {
-    stretch.held_since == since and feels(stretch, stretch.held_share, rated, share)
+    stretch.held_since == since and feels(stretch, stretch.held_share, rated, min_speed)
   }
 }
 
@@ -188,29 +199,29 @@ pub spec fn felt_limits_allow(
   stretch: Stretch,
   charging: [Stretch],
   rated: Power,
-  share: Percent,
+  min_speed: Percent,
 ) -> Power {
-  if is_felt(stretch.grid_since, charging, rated, share) {
+  if is_felt(stretch.grid_since, charging, rated, min_speed) {
     all_allow(stretch, rated)
   } else {
     car_allows(stretch, rated)
   }
 }
 
-pub spec fn is_felt(since: Moment?, charging: [Stretch], rated: Power, share: Percent) -> Bool {
+pub spec fn is_felt(since: Moment?, charging: [Stretch], rated: Power, min_speed: Percent) -> Bool {
   any stretch in charging {
-    stretch.grid_since == since and feels(stretch, stretch.grid_limit, rated, share)
+    stretch.grid_since == since and feels(stretch, stretch.grid_limit, rated, min_speed)
   }
 }
 
 // For some time, a restriction or a held share was below what the car could take, and the car was
 // kept to it or was slow under it.
-fn feels(stretch: Stretch, imposed: Power?, rated: Power, share: Percent) -> Bool {
+fn feels(stretch: Stretch, imposed: Power?, rated: Power, min_speed: Percent) -> Bool {
   possible = car_allows(stretch, rated)
   stretch.length > 0s
     and imposed is some(limit)
     and limit < possible
-    and (stretch.kw <= limit or 100 * stretch.kw.units < share * possible.units)
+    and (stretch.kw <= limit or 100 * stretch.kw.units < min_speed * possible.units)
 }
 
 pub fn car_allows(stretch: Stretch, rated: Power) -> Power {
@@ -221,7 +232,7 @@ pub fn all_allow(stretch: Stretch, rated: Power) -> Power {
   min(car_allows(stretch, rated), stretch.grid_limit else rated)
 }
 
-// The energy delivered beyond the required share, times 100. A shortfall is negative.
-fn surplus(stretch: Stretch, possible: Power, share: Percent) -> i128 {
-  i128(100 * stretch.kw.units - share * possible.units) * stretch.length.micros()
+// The energy delivered beyond the required percentage, times 100. A shortfall is negative.
+fn surplus(stretch: Stretch, possible: Power, min_speed: Percent) -> i128 {
+  i128(100 * stretch.kw.units - min_speed * possible.units) * stretch.length.micros()
 }

@@ -4,7 +4,7 @@ fn steady(kw: Power, car: Power? = none, grid: Power? = none) -> Speed {
   judge([Stretch { from: at(0m), length: 30m, kw, model_limit: car, grid_limit: grid }], 100, 80)
 }
 
-test "each limit explains speeds down to its share, and no further" {
+test "each limit explains speeds down to the required percentage, and no further" {
   expect steady(80) == :full
   expect steady(79.999) == :slow
   expect steady(40, car: 50) == :car_limited

@@ -32,7 +32,7 @@ test "a blank request neither clears a weak charger nor blames a good one" with 
   })
 }
 
-test "exactly the required share of the shown demand isn't low output" with scenarios {
+test "exactly the required percentage of the shown demand isn't low output" with scenarios {
   records = Records {
     connectors: """
       Gouda,1,dc,50

@@ -4,18 +4,18 @@ part of assessment
 proof fn pace_adds_up(timeline: Timeline, pace: Speed, rated: Power, criteria: Criteria) {
   spec facts = timeline.facts
   spec charging = timeline.charging()
-  spec share = criteria.min_speed_percent
+  spec min_speed = criteria.min_speed_percent
 
   require rated == facts.attempt.connector.rated_kw
-  require (pace is :full) == speed.gets_share(charging, _ => rated, share)
+  require (pace is :full) == speed.keeps_up_with(charging, _ => rated, min_speed)
   require (pace is :full | :car_limited)
-    == speed.gets_share(charging, stretch => speed.car_allows(stretch, rated), share)
+    == speed.keeps_up_with(charging, stretch => speed.car_allows(stretch, rated), min_speed)
   require (pace is :grid_limited)
     == (pace is :grid_limited | :slow
-      and speed.gets_share(
+      and speed.keeps_up_with(
         charging,
-        stretch => speed.felt_limits_allow(stretch, charging, rated, share),
-        share,
+        stretch => speed.felt_limits_allow(stretch, charging, rated, min_speed),
+        min_speed,
       ))
 
   claim is_pace_of(pace, facts, criteria)
@@ -28,10 +28,10 @@ proof fn felt_limits_add_up(timeline: Timeline, criteria: Criteria) {
   spec facts = timeline.facts
   spec charging = timeline.charging()
   spec rated = facts.attempt.connector.rated_kw
-  spec share = criteria.min_speed_percent
+  spec min_speed = criteria.min_speed_percent
   claim over_time(
     charging,
-    stretch => speed.felt_limits_allow(stretch, charging, rated, share).units,
+    stretch => speed.felt_limits_allow(stretch, charging, rated, min_speed).units,
   ) == facts.at_felt_limits(criteria)
 
   spec first = timeline.waiting().size
@@ -41,7 +41,7 @@ proof fn felt_limits_add_up(timeline: Timeline, criteria: Criteria) {
     charging,
     first,
     instant => facts.is_charging(instant),
-    stretch => speed.felt_limits_allow(stretch, charging, rated, share).units,
+    stretch => speed.felt_limits_allow(stretch, charging, rated, min_speed).units,
     instant => facts.felt_limits_allow(instant, criteria),
   )
 }
@@ -95,12 +95,13 @@ proof fn costs_add_up(timeline: Timeline, divided: Supply, criteria: Criteria) {
   spec facts = timeline.facts
   spec charging = timeline.charging()
   spec connector = facts.attempt.connector
-  spec share = criteria.min_speed_percent
+  spec min_speed = criteria.min_speed_percent
 
   require divided.divides(facts.site, facts.attempt.connector.name)
 
   claim every holder: Holder {
-    holders.cost_of(holder, charging, connector, divided, share) == facts.cost_of(holder, criteria)
+    holders.cost_of(holder, charging, connector, divided, min_speed)
+      == facts.cost_of(holder, criteria)
   } by {
     shares_felt_alike(timeline, criteria)
     prove every stretch in timeline.stretches {
@@ -121,7 +122,7 @@ proof fn costs_add_up(timeline: Timeline, divided: Supply, criteria: Criteria) {
       charging,
       timeline.waiting().size,
       instant => facts.is_charging(instant),
-      stretch => holders.withheld_by(holder, stretch, charging, connector, divided, share),
+      stretch => holders.withheld_by(holder, stretch, charging, connector, divided, min_speed),
       instant => facts.withheld_by(holder, instant, criteria),
     )
   }
@@ -146,12 +147,12 @@ proof fn felt_shares_add_up(timeline: Timeline, criteria: Criteria) {
   spec facts = timeline.facts
   spec charging = timeline.charging()
   spec rated = facts.attempt.connector.rated_kw
-  spec share = criteria.min_speed_percent
+  spec min_speed = criteria.min_speed_percent
   claim over_time(
     charging,
-    stretch => speed.felt_shares_allow(stretch, charging, rated, share).units,
+    stretch => speed.felt_shares_allow(stretch, charging, rated, min_speed).units,
   ) == facts.at_felt_shares(criteria)
-  claim over_time(charging, stretch => speed.demand(stretch, charging, rated, share).units)
+  claim over_time(charging, stretch => speed.demand(stretch, charging, rated, min_speed).units)
     == facts.shown_demand(criteria)
 
   spec first = timeline.waiting().size
@@ -163,7 +164,7 @@ proof fn felt_shares_add_up(timeline: Timeline, criteria: Criteria) {
     charging,
     first,
     instant => facts.is_charging(instant),
-    stretch => speed.felt_shares_allow(stretch, charging, rated, share).units,
+    stretch => speed.felt_shares_allow(stretch, charging, rated, min_speed).units,
     instant => facts.felt_shares_allow(instant, criteria),
   )
   adds_up(
@@ -171,7 +172,7 @@ proof fn felt_shares_add_up(timeline: Timeline, criteria: Criteria) {
     charging,
     first,
     instant => facts.is_charging(instant),
-    stretch => speed.demand(stretch, charging, rated, share).units,
+    stretch => speed.demand(stretch, charging, rated, min_speed).units,
     instant => facts.demand(instant, criteria),
   )
 }

@@ -134,7 +134,7 @@ spec fn first_among(rows: [Budget], facts: Facts, criteria: Criteria) -> Holder 
 
 // Time with a blank request adds as much to the energy delivered as it does to the demand.
 proof fn output_was_low(facts: Facts, criteria: Criteria) {
-  require not facts.got_share_of(facts.shown_demand(criteria), criteria)
+  require not facts.keeps_up_with(facts.shown_demand(criteria), criteria)
   claim fell_short_of_requests(facts, criteria)
 
   spec got = facts.total(instant => has_request(facts, instant), instant => facts.watts(instant))
@@ -163,20 +163,20 @@ proof fn falls_short_somewhere(
   facts: Facts,
   is_in: fn(Int) -> Bool,
   allowed: fn(Int) -> Int,
-  share: Int,
+  min_speed: Int,
 ) {
   require 100 * facts.total(is_in, instant => facts.watts(instant))
-    < share * facts.total(is_in, allowed)
+    < min_speed * facts.total(is_in, allowed)
 
   claim any instant in facts.began()..facts.ended() {
-    is_in(instant) and 100 * facts.watts(instant) < share * allowed(instant)
+    is_in(instant) and 100 * facts.watts(instant) < min_speed * allowed(instant)
   }
 
   spec instants = facts.attempt.instants()
 
-  // If every instant got its share, then so would their sum.
+  // If every instant were fast enough, then so would their sum be.
   if every instant in instants {
-    if is_in(instant) { 100 * facts.watts(instant) >= share * allowed(instant) }
+    if is_in(instant) { 100 * facts.watts(instant) >= min_speed * allowed(instant) }
   } {
     sum_scaled(
       instants,
@@ -186,13 +186,13 @@ proof fn falls_short_somewhere(
     )
     sum_scaled(
       instants,
-      share,
+      min_speed,
       instant => if is_in(instant) { allowed(instant) } else { 0 },
-      instant => if is_in(instant) { share * allowed(instant) } else { 0 },
+      instant => if is_in(instant) { min_speed * allowed(instant) } else { 0 },
     )
     sum_le(
       instants,
-      instant => if is_in(instant) { share * allowed(instant) } else { 0 },
+      instant => if is_in(instant) { min_speed * allowed(instant) } else { 0 },
       instant => if is_in(instant) { 100 * facts.watts(instant) } else { 0 },
     )
   }

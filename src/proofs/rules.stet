@@ -16,7 +16,7 @@ proof fn slow_car_is_blameless(visit: Visit, network: Network, criteria: Criteri
 }
 
 spec fn is_fair_to_site(fault: Fault, facts: Facts, criteria: Criteria) -> Bool {
-  (if facts.got_share_of(facts.at_car_limit(), criteria) { fault.problem != :slow })
+  (if facts.keeps_up_with(facts.at_car_limit(), criteria) { fault.problem != :slow })
     and if is_only_slow_by_car(facts, criteria) { fault.cause is :car_limit }
 }
 
