@@ -210,19 +210,17 @@ fn Evidence.limit_behind_small_charge(self) -> Cause? {
     == facts.at_car_limit()
 
   is_short_for_car = @falls_short_at(stretch => speed.car_allows(stretch, rated))
+  prove is_short_for_car == not is_enough(facts.at_car_limit(), @criteria)
   on_offer = @on_offer()
   if @pace is :full | :car_limited and on_offer >= units.from_kwh(@criteria.min_kwh) {
-    took_what_was_offered = 100 * @attempt.energy() >= @criteria.min_speed_percent * on_offer
-    if is_short_for_car or not took_what_was_offered { return :car_limit }
+    if is_short_for_car or not @is_fast_enough_for(on_offer) { return :car_limit }
   }
 
   if @falls_short_at(_ => rated) { return none }
   if is_short_for_car { return :car_limit }
   if @pace is :grid_limited { return :grid_restriction }
 
-  proof felt_limits_add_up(@timeline, @criteria)
-  allowed = speed.at_felt_limits(@timeline.charging(), rated, @criteria.min_speed_percent)
-  if allowed < units.from_kwh(@criteria.min_kwh) { return :grid_restriction }
+  if @at_felt_limits() < units.from_kwh(@criteria.min_kwh) { return :grid_restriction }
 
   is_kept_short_by_shares = @at_felt_shares() < units.from_kwh(@criteria.min_kwh)
   if @is_slowed_by_shares() or is_kept_short_by_shares { @shared_power() } else { none }
@@ -241,7 +239,24 @@ fn Evidence.is_slowed_by_shares(self) -> Bool {
     return false
   }
 
-  100 * @attempt.energy() >= @criteria.min_speed_percent * @at_felt_shares()
+  @is_fast_enough_for(@at_felt_shares())
+}
+
+fn Evidence.is_fast_enough_for(self, possible: Energy) -> Bool {
+  claim result == @timeline.facts.keeps_up_with(possible, @criteria)
+
+  speed.is_fast_enough(@attempt.energy(), possible, @criteria.min_speed_percent)
+}
+
+fn Evidence.at_felt_limits(self) -> Energy {
+  claim result == @timeline.facts.at_felt_limits(@criteria)
+
+  proof felt_limits_add_up(@timeline, @criteria)
+  speed.at_felt_limits(
+    @timeline.charging(),
+    @attempt.connector.rated_kw,
+    @criteria.min_speed_percent,
+  )
 }
 
 fn Evidence.at_felt_shares(self) -> Energy {
@@ -279,9 +294,9 @@ fn Evidence.on_offer(self) -> Energy {
   proof charging_adds_up(@timeline)
   proof parking_adds_up(@timeline)
   rated = @attempt.connector.rated_kw
-  charging = @timeline.charging().sum(stretch => units.energy(rated, stretch.length))
-  declined = @timeline.parking()
-    .sum(stretch => units.energy(if stretch.is_car_paused() { rated } else { 0 }, stretch.length))
+  charging = speed.energy_at(@timeline.charging(), _ => rated)
+  declined =
+    speed.energy_at(@timeline.parking(), stretch => if stretch.is_car_paused() { rated } else { 0 })
   prove charging == @timeline.facts.at_rated()
   charging + declined
 }
@@ -290,8 +305,7 @@ fn Evidence.falls_short_at(self, power: fn(Stretch) -> Power) -> Bool {
   claim result
     == not is_enough(over_time(@timeline.charging(), stretch => power(stretch).units), @criteria)
 
-  possible = @timeline.charging().sum(stretch => units.energy(power(stretch), stretch.length))
-  possible < units.from_kwh(@criteria.min_kwh)
+  speed.energy_at(@timeline.charging(), power) < units.from_kwh(@criteria.min_kwh)
 }
 
 fn Evidence.is_low_output(self, problem: Problem, known: Map<Text, ErrorCode>) -> Bool {
@@ -302,7 +316,7 @@ fn Evidence.is_low_output(self, problem: Problem, known: Map<Text, ErrorCode>) -
 
   proof blame.some_budget_is_named(@timeline.facts, @criteria)
   demand = @shown_demand()
-  if 100 * @attempt.energy() >= @criteria.min_speed_percent * demand { return false }
+  if @is_fast_enough_for(demand) { return false }
   if problem is :slow { return true }
 
   // A small charge is the site's only if its slowness is, and the car wanted enough for a charge.

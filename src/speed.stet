@@ -63,21 +63,29 @@ pub fn judge(charging: [Stretch], rated: Power, min_speed: Percent) -> Speed {
     any stretch in charging { stretch.grid_limit is some(limit) and limit < rated }
   }
 
-  proof surplus_adds_up(charging, _ => rated, min_speed)
-  proof surplus_adds_up(charging, stretch => car_allows(stretch, rated), min_speed)
   proof less_is_easier(charging, stretch => car_allows(stretch, rated), _ => rated, min_speed)
-  if charging.sum(stretch => surplus(stretch, rated, min_speed)) >= 0 { return :full }
-  if charging.sum(stretch => surplus(stretch, car_allows(stretch, rated), min_speed)) >= 0 {
-    return :car_limited
-  }
+  proof surplus_adds_up(charging, stretch => car_allows(stretch, rated), min_speed)
+  delivered = energy_at(charging, stretch => stretch.kw)
+  if is_fast_enough(delivered, energy_at(charging, _ => rated), min_speed) { return :full }
+
+  at_car_limit = energy_at(charging, stretch => car_allows(stretch, rated))
+  if is_fast_enough(delivered, at_car_limit, min_speed) { return :car_limited }
 
   proof slow_falls_short(charging, rated, min_speed)
-  delivered = charging.sum(stretch => units.energy(stretch.kw, stretch.length))
-  if 100 * delivered >= min_speed * at_felt_limits(charging, rated, min_speed) {
-    :grid_limited
-  } else {
-    :slow
-  }
+  allowed = at_felt_limits(charging, rated, min_speed)
+  if is_fast_enough(delivered, allowed, min_speed) { :grid_limited } else { :slow }
+}
+
+// The criterion for speed, wherever it's applied. It compares two energies, or two powers in watts.
+pub fn is_fast_enough(got: i128, possible: i128, min_speed: Percent) -> Bool {
+  100 * got >= min_speed * possible
+}
+
+// The energy that some power would deliver over the stretches.
+pub fn energy_at(stretches: [Stretch], power: fn(Stretch) -> Power) -> Energy {
+  claim result == over_time(stretches, stretch => power(stretch).units)
+
+  stretches.sum(stretch => units.energy(power(stretch), stretch.length))
 }
 
 // The energy that the car's limit allowed, under the restrictions that it felt.
@@ -86,7 +94,7 @@ pub fn at_felt_limits(charging: [Stretch], rated: Power, min_speed: Percent) -> 
     == over_time(charging, stretch => felt_limits_allow(stretch, charging, rated, min_speed).units)
 
   felt = felt_restrictions(charging, rated, min_speed)
-  charging.sum(stretch => units.energy(allowed_under(felt, stretch, rated), stretch.length))
+  energy_at(charging, stretch => allowed_under(felt, stretch, rated))
 }
 
 // The same, with the shares that it felt as further limits.
@@ -96,7 +104,7 @@ pub fn at_felt_shares(charging: [Stretch], rated: Power, min_speed: Percent) -> 
 
   felt = felt_restrictions(charging, rated, min_speed)
   held = felt_shares(charging, rated, min_speed)
-  charging.sum(stretch => units.energy(shared_under(felt, held, stretch, rated), stretch.length))
+  energy_at(charging, stretch => shared_under(felt, held, stretch, rated))
 }
 
 // The energy that the car is known to have wanted, and could have had. Without a request, that's
@@ -106,14 +114,8 @@ pub fn shown_demand(charging: [Stretch], rated: Power, min_speed: Percent) -> En
 
   felt = felt_restrictions(charging, rated, min_speed)
   held = felt_shares(charging, rated, min_speed)
-  charging.sum(stretch => {
-    wanted = if stretch.requested_kw is none {
-      stretch.kw
-    } else {
-      shared_under(felt, held, stretch, rated)
-    }
-
-    units.energy(wanted, stretch.length)
+  energy_at(charging, stretch => {
+    if stretch.requested_kw is none { stretch.kw } else { shared_under(felt, held, stretch, rated) }
   })
 }
 
@@ -221,7 +223,7 @@ fn feels(stretch: Stretch, imposed: Power?, rated: Power, min_speed: Percent) ->
   stretch.length > 0s
     and imposed is some(limit)
     and limit < possible
-    and (stretch.kw <= limit or 100 * stretch.kw.units < min_speed * possible.units)
+    and (stretch.kw <= limit or not is_fast_enough(stretch.kw.units, possible.units, min_speed))
 }
 
 pub fn car_allows(stretch: Stretch, rated: Power) -> Power {
@@ -230,9 +232,4 @@ pub fn car_allows(stretch: Stretch, rated: Power) -> Power {
 
 pub fn all_allow(stretch: Stretch, rated: Power) -> Power {
   min(car_allows(stretch, rated), stretch.grid_limit else rated)
-}
-
-// The energy delivered beyond the required percentage, times 100. A shortfall is negative.
-fn surplus(stretch: Stretch, possible: Power, min_speed: Percent) -> i128 {
-  i128(100 * stretch.kw.units - min_speed * possible.units) * stretch.length.micros()
 }

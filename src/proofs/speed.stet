@@ -1,5 +1,10 @@
-// Why adding up surpluses compares the energy of the whole charge.
+// Why a charge that's fast enough at every moment is fast enough as a whole.
 part of speed
+
+// The energy delivered beyond the required percentage, times 100. A shortfall is negative.
+spec fn surplus(stretch: Stretch, possible: Power, min_speed: Percent) -> Int {
+  (100 * stretch.kw.units - min_speed * possible.units) * stretch.length.micros()
+}
 
 proof fn surplus_adds_up(charging: [Stretch], allowed: fn(Stretch) -> Power, min_speed: Percent) {
   claim charging.sum(stretch => surplus(stretch, allowed(stretch), min_speed))
