@@ -159,10 +159,14 @@ pub spec fn Facts.feels_grid(self, instant: Int, criteria: Criteria) -> Bool {
 
 // A restriction counts for as long as it lasts, if the car felt it at some instant.
 pub spec fn Facts.felt_limits_allow(self, instant: Int, criteria: Criteria) -> Int {
-  if @is_felt(@grid_since(instant), criteria) { @all_allow(instant) } else { @car_allows(instant) }
+  if @is_restriction_felt(@grid_since(instant), criteria) {
+    @all_allow(instant)
+  } else {
+    @car_allows(instant)
+  }
 }
 
-pub spec fn Facts.is_felt(self, since: Moment?, criteria: Criteria) -> Bool {
+pub spec fn Facts.is_restriction_felt(self, since: Moment?, criteria: Criteria) -> Bool {
   any instant in @began()..@ended() {
     @grid_since(instant) == since and @feels_grid(instant, criteria)
   }

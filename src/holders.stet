@@ -58,7 +58,7 @@ fn costs(
     (result.get(holder) else 0) == cost_of(holder, charging, connector, supply, min_speed)
   }
 
-  felt = speed.felt_shares(charging, connector.rated_kw, min_speed)
+  felt = speed.felt(:share, charging, connector.rated_kw, min_speed)
   var found = Map<Holder, Energy>()
   for index, stretch in charging {
     invariant every _, cost in found { cost > 0 }

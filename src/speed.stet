@@ -93,8 +93,8 @@ pub fn at_felt_limits(charging: [Stretch], rated: Power, min_speed: Percent) -> 
   claim result
     == over_time(charging, stretch => felt_limits_allow(stretch, charging, rated, min_speed).units)
 
-  felt = felt_restrictions(charging, rated, min_speed)
-  energy_at(charging, stretch => allowed_under(felt, stretch, rated))
+  restrictions = felt(:restriction, charging, rated, min_speed)
+  energy_at(charging, stretch => allowed_under(restrictions, stretch, rated))
 }
 
 // The same, with the shares that it felt as further limits.
@@ -102,9 +102,9 @@ pub fn at_felt_shares(charging: [Stretch], rated: Power, min_speed: Percent) -> 
   claim result
     == over_time(charging, stretch => felt_shares_allow(stretch, charging, rated, min_speed).units)
 
-  felt = felt_restrictions(charging, rated, min_speed)
-  held = felt_shares(charging, rated, min_speed)
-  energy_at(charging, stretch => shared_under(felt, held, stretch, rated))
+  restrictions = felt(:restriction, charging, rated, min_speed)
+  shares = felt(:share, charging, rated, min_speed)
+  energy_at(charging, stretch => shared_under(restrictions, shares, stretch, rated))
 }
 
 // The energy that the car is known to have wanted, and could have had. Without a request, that's
@@ -112,48 +112,59 @@ pub fn at_felt_shares(charging: [Stretch], rated: Power, min_speed: Percent) -> 
 pub fn shown_demand(charging: [Stretch], rated: Power, min_speed: Percent) -> Energy {
   claim result == over_time(charging, stretch => demand(stretch, charging, rated, min_speed).units)
 
-  felt = felt_restrictions(charging, rated, min_speed)
-  held = felt_shares(charging, rated, min_speed)
+  restrictions = felt(:restriction, charging, rated, min_speed)
+  shares = felt(:share, charging, rated, min_speed)
   energy_at(charging, stretch => {
-    if stretch.requested_kw is none { stretch.kw } else { shared_under(felt, held, stretch, rated) }
+    if stretch.requested_kw is none {
+      stretch.kw
+    } else {
+      shared_under(restrictions, shares, stretch, rated)
+    }
   })
 }
 
-// Each restriction is named by its stretches' `grid_since`.
-fn felt_restrictions(charging: [Stretch], rated: Power, min_speed: Percent) -> Set<Moment?> {
+// The two kinds of limit that count only if the car felt them.
+pub type Imposed = restriction | share
+
+// The limits of one kind that the car felt. Each is named by the moment at which it began.
+pub fn felt(kind: Imposed, charging: [Stretch], rated: Power, min_speed: Percent) -> Set<Moment?> {
   claim every since: Moment? {
-    result.has(since) == is_felt(since, charging, rated, min_speed)
+    result.has(since) == match kind {
+      :restriction => is_restriction_felt(since, charging, rated, min_speed)
+      :share => is_share_felt(since, charging, rated, min_speed)
+    }
   }
 
-  var felt = Set<Moment?>()
+  var found = Set<Moment?>()
   for stretch in charging {
-    if feels(stretch, stretch.grid_limit, rated, min_speed) { felt.add(stretch.grid_since) }
+    (limit, since) = match kind {
+      :restriction => (stretch.grid_limit, stretch.grid_since)
+      :share => (stretch.held_share, stretch.held_since)
+    }
+
+    if feels(stretch, limit, rated, min_speed) { found.add(since) }
   }
 
-  felt
+  found
 }
 
-fn allowed_under(felt: Set<Moment?>, stretch: Stretch, rated: Power) -> Power {
-  if felt.has(stretch.grid_since) { all_allow(stretch, rated) } else { car_allows(stretch, rated) }
-}
-
-// Each held share is named by its stretches' `held_since`.
-pub fn felt_shares(charging: [Stretch], rated: Power, min_speed: Percent) -> Set<Moment?> {
-  claim every since: Moment? {
-    result.has(since) == is_share_felt(since, charging, rated, min_speed)
+// These two take the restrictions and the shares that were felt.
+fn allowed_under(restrictions: Set<Moment?>, stretch: Stretch, rated: Power) -> Power {
+  if restrictions.has(stretch.grid_since) {
+    all_allow(stretch, rated)
+  } else {
+    car_allows(stretch, rated)
   }
-
-  var felt = Set<Moment?>()
-  for stretch in charging {
-    if feels(stretch, stretch.held_share, rated, min_speed) { felt.add(stretch.held_since) }
-  }
-
-  felt
 }
 
-fn shared_under(felt: Set<Moment?>, held: Set<Moment?>, stretch: Stretch, rated: Power) -> Power {
-  if stretch.held_share is some(most) and held.has(stretch.held_since) { return most }
-  allowed_under(felt, stretch, rated)
+fn shared_under(
+  restrictions: Set<Moment?>,
+  shares: Set<Moment?>,
+  stretch: Stretch,
+  rated: Power,
+) -> Power {
+  if stretch.held_share is some(most) and shares.has(stretch.held_since) { return most }
+  allowed_under(restrictions, stretch, rated)
 }
 
 pub spec fn demand(
@@ -203,14 +214,19 @@ pub spec fn felt_limits_allow(
   rated: Power,
   min_speed: Percent,
 ) -> Power {
-  if is_felt(stretch.grid_since, charging, rated, min_speed) {
+  if is_restriction_felt(stretch.grid_since, charging, rated, min_speed) {
     all_allow(stretch, rated)
   } else {
     car_allows(stretch, rated)
   }
 }
 
-pub spec fn is_felt(since: Moment?, charging: [Stretch], rated: Power, min_speed: Percent) -> Bool {
+pub spec fn is_restriction_felt(
+  since: Moment?,
+  charging: [Stretch],
+  rated: Power,
+  min_speed: Percent,
+) -> Bool {
   any stretch in charging {
     stretch.grid_since == since and feels(stretch, stretch.grid_limit, rated, min_speed)
   }

@@ -51,8 +51,8 @@ proof fn felt_alike(timeline: Timeline, criteria: Criteria) {
   spec charging = timeline.charging()
   spec rated = facts.attempt.connector.rated_kw
   claim every since: Moment? {
-    speed.is_felt(since, charging, rated, criteria.min_speed_percent)
-      == facts.is_felt(since, criteria)
+    speed.is_restriction_felt(since, charging, rated, criteria.min_speed_percent)
+      == facts.is_restriction_felt(since, criteria)
   }
 
   same_instants(timeline, charging, timeline.waiting().size, instant => facts.is_charging(instant))

@@ -130,7 +130,9 @@ proof fn instants_agree(a: Facts, b: Facts, criteria: Criteria) {
     same_phase(a, b, instant)
   }
 
-  prove every since: Moment? { a.is_felt(since, criteria) == b.is_felt(since, criteria) }
+  prove every since: Moment? {
+    a.is_restriction_felt(since, criteria) == b.is_restriction_felt(since, criteria)
+  }
 }
 
 proof fn totals_agree(a: Facts, b: Facts, criteria: Criteria) {
