@@ -211,11 +211,7 @@ fn link(ordered: [Attempt], criteria: Criteria) -> Groups {
   claim is_finest(result.labels, ordered, criteria)
 
   var groups = Groups(ordered.size)
-  link_by_identity(edit groups, ordered, Match { first: :car, next: :car }, criteria)
-
-  // A fleet's cars share a card, so a card links two tries only if one of them has no car.
-  link_by_identity(edit groups, ordered, Match { first: :card_alone, next: :card }, criteria)
-  link_by_identity(edit groups, ordered, Match { first: :card_of_car, next: :card_alone }, criteria)
+  for clue in Clue.all { link_by_clue(edit groups, ordered, clue, criteria) }
   link_anonymous_retries(edit groups, ordered, criteria)
   groups
 }
@@ -226,34 +222,60 @@ spec fn in_order(attempts: [Attempt]) -> Bool {
   }
 }
 
-type Identity = car | card | card_alone | card_of_car
+// The ways to tell that an earlier try and a later one are by the same driver. The rule is "the
+// same car, or the same card and not two different cars", so a card counts only if one of the two
+// has no car. Splitting that by which one it is leaves three clues, each of which just compares two
+// ids. So a try can look up the ones before it by an id, and needn't go through a whole fleet's.
+type Clue =
+  | same_car
+  | same_card_earlier_has_no_car  // The later try may have a car or not.
+  | same_card_only_later_has_no_car
 
-// What an earlier try and a later one are each known by, when they're compared.
-data Match { first: Identity, next: Identity }
-  where (first, next) is (:car, :car) | (:card_alone, :card) | (:card_of_car, :card_alone)
+// The ids that a clue compares. They're none if the clue doesn't apply to such a try.
+fn Clue.earlier_id(self, earlier: Attempt) -> Str? {
+  match self {
+    :same_car => try earlier.car
+    :same_card_earlier_has_no_car if earlier.car is none => try earlier.card
+    :same_card_only_later_has_no_car if earlier.car is not none => try earlier.card
+    else => none
+  }
+}
+
+fn Clue.later_id(self, later: Attempt) -> Str? {
+  match self {
+    :same_car => try later.car
+    :same_card_earlier_has_no_car => try later.card
+    :same_card_only_later_has_no_car if later.car is none => try later.card
+    else => none
+  }
+}
+
+fn Clue.fits(self, earlier: Attempt, later: Attempt) -> Bool {
+  @earlier_id(earlier) is some(id) and @later_id(later) == id
+}
+
+fn is_same_driver(earlier: Attempt, later: Attempt) -> Bool {
+  // Together, the clues are exactly the rule.
+  claim result == are_one_driver(earlier, later)
+
+  Clue.all.any(clue => clue.fits(earlier, later))
+}
 
 // A site, and a card or a car that was seen there.
 data Visitor { site: Str, id: Str }
 
-fn visitor_of(attempt: Attempt, identity: Identity) -> Visitor? {
-  id: Str = match identity {
-    :car => try attempt.car
-    :card => try attempt.card
-    :card_alone if attempt.car is none => try attempt.card
-    :card_of_car if attempt.car is not none => try attempt.card
-    else => return none
-  }
-
-  Visitor { site: attempt.connector.site, id }
+fn visitor_of(attempt: Attempt, id: Str?) -> Visitor? {
+  Visitor { site: attempt.connector.site, id: try id }
 }
 
-spec fn follows(first: Attempt, next: Attempt, rule: Match, window: Duration) -> Bool {
-  visitor_of(first, rule.first) is some(visitor)
-    and visitor_of(next, rule.next) == visitor
+spec fn is_retry_by(clue: Clue, first: Attempt, next: Attempt, window: Duration) -> Bool {
+  first.connector.site == next.connector.site
+    and clue.fits(first, next)
     and next.began - first.ended <= window
 }
 
-fn link_by_identity(edit groups: Groups, ordered: [Attempt], rule: Match, criteria: Criteria) {
+// Links each try to the earlier ones at its site that the clue fits, within the retry window.
+fn link_by_clue(edit groups: Groups, ordered: [Attempt], clue: Clue, criteria: Criteria) {
   proved require groups.labels.size == ordered.size and in_order(ordered)
   proved require is_finest(groups.labels, ordered, criteria)
   spec window = criteria.retry_window
@@ -261,21 +283,21 @@ fn link_by_identity(edit groups: Groups, ordered: [Attempt], rule: Match, criter
   claim groups.keeps_together(old groups)
   claim every j in 0..ordered.size {
     every i in 0..j {
-      if follows(ordered[i], ordered[j], rule, window) { groups.labels[i] == groups.labels[j] }
+      if is_retry_by(clue, ordered[i], ordered[j], window) { groups.labels[i] == groups.labels[j] }
     }
   }
 
-  // The tries that a later one may yet follow.
+  // The tries that a later one may yet be a retry of.
   var recent = Map<Visitor, List<Int>>()
   for index, attempt in ordered {
     invariant every seen, tries in recent {
       every i in tries {
-        0 <= i < index and visitor_of(ordered[i], rule.first) == seen
+        0 <= i < index and visitor_of(ordered[i], clue.earlier_id(ordered[i])) == seen
       }
     }
 
     invariant every i in 0..index {
-      if visitor_of(ordered[i], rule.first) is some(seen) {
+      if visitor_of(ordered[i], clue.earlier_id(ordered[i])) is some(seen) {
         recent.get(seen) is some(tries)
           and is_remembered(i, tries, index, groups.labels, ordered, window)
       }
@@ -284,15 +306,18 @@ fn link_by_identity(edit groups: Groups, ordered: [Attempt], rule: Match, criter
     // All the tries so far are linked, including through those that `recent` no longer lists.
     invariant every j in 0..index {
       every i in 0..j {
-        if follows(ordered[i], ordered[j], rule, window) { groups.labels[i] == groups.labels[j] }
+        if is_retry_by(clue, ordered[i], ordered[j], window) {
+          groups.labels[i] == groups.labels[j]
+        }
       }
     }
 
-    if visitor_of(attempt, rule.next) is some(visitor) and edit recent.get(visitor) is some(tries) {
+    if visitor_of(attempt, clue.later_id(attempt)) is some(visitor)
+        and edit recent.get(visitor) is some(tries) {
       link_recent(edit groups, edit tries, index, ordered, criteria)
     }
 
-    if visitor_of(attempt, rule.first) is some(visitor) {
+    if visitor_of(attempt, clue.earlier_id(attempt)) is some(visitor) {
       recent.get_or_insert(visitor, []).push(index)
     }
   }
@@ -376,9 +401,12 @@ fn link_anonymous_retries(edit groups: Groups, ordered: [Attempt], criteria: Cri
 
     connector = (attempt.connector.site, attempt.connector.name)
     var owner: Int? = if attempt.is_anonymous() { none } else { index }
-    if previous.get(connector) is some(last) {
-      is_newcomer = last.owner is some(named) and are_strangers(ordered[named], attempt)
-      if is_anonymous_retry(ordered[last.index], attempt, criteria) and not is_newcomer {
+    if previous.get(connector) is some(last)
+        and is_anonymous_retry(ordered[last.index], attempt, criteria) {
+      is_newcomer = not attempt.is_anonymous()
+        and last.owner is some(named)
+        and not is_same_driver(ordered[named], attempt)
+      if not is_newcomer {
         spec before = groups.labels
         groups.merge(last.index, index)
         proof stays_finest(before, groups.labels, last.index, index, ordered, criteria)
@@ -389,12 +417,6 @@ fn link_anonymous_retries(edit groups: Groups, ordered: [Attempt], criteria: Cri
     prove owner == owner_of(ordered, index, criteria)
     previous[connector] = LastTry { index, owner }
   }
-}
-
-// Both are named, and they have different cars. If one has no car, their cards decide.
-fn are_strangers(a: Attempt, b: Attempt) -> Bool {
-  if a.is_anonymous() or b.is_anonymous() { return false }
-  if a.car is not none and b.car is not none { a.car != b.car } else { a.card != b.card }
 }
 
 fn is_anonymous_retry(first: Attempt, next: Attempt, criteria: Criteria) -> Bool {
