@@ -1,20 +1,20 @@
 // Periods in which the grid operator limits a site's power.
+import ./history { Change, History, are_in_order, in_force }
 import ./units { Power }
 
 // From `from` until just before `until`, no connector may deliver more than `max_kw`.
 pub data Restriction { from: Moment, until: Moment, max_kw: Power }
 
-// One site's restrictions, as the moments at which its limit changes.
-pub type Schedule { changes: List<Change> }
-  claim are_in_order(@changes)
-  claim every i in 1..@changes.size { @changes[i - 1].limit != @changes[i].limit }
-
-data Change { at: Moment, limit: Power? }
+// One site's restrictions, as the history of its limit. That's none while there's no restriction.
+pub type Schedule { pub readonly limits: History<Power?> }
+  claim every i in 1..@limits.changes.size {
+    @limits.changes[i - 1].value != @limits.changes[i].value
+  }
 
 pub fn Schedule.unrestricted() -> Schedule {
   claim every instant: Int { result.limit_in_force(instant) is none }
 
-  Schedule { changes: [] }
+  Schedule { limits: History([]) }
 }
 
 // Restrictions may come in any order. Where they overlap, the lowest applies.
@@ -29,7 +29,7 @@ pub fn Schedule.new(restrictions: [Restriction]) -> Schedule {
     starting.get(period.from) is some(periods) and periods.has(period)
   }
 
-  var begun = Queue.new(), changes = List<Change>()
+  var begun = Queue.new(), changes = List<Change<Power?>>()
   for index, at in moments {
     invariant every period in begun.periods() {
       restrictions.has(period) and index > 0 and period.from <= moments[index - 1]
@@ -41,7 +41,7 @@ pub fn Schedule.new(restrictions: [Restriction]) -> Schedule {
 
     // There's one change for each moment so far, with the limit that applies then.
     invariant every i in 0..index { changes[i].at == moments[i] }
-    invariant every change in changes { is_lowest(change.limit, restrictions, change.at.micros()) }
+    invariant every change in changes { is_lowest(change.value, restrictions, change.at.micros()) }
 
     if starting.get(at) is some(periods) { begun.add(periods) }
     limit = begun.lowest_at(at)
@@ -50,7 +50,7 @@ pub fn Schedule.new(restrictions: [Restriction]) -> Schedule {
     }
 
     prove every period in begun.periods() { restrictions.has(period) and period.from <= at }
-    changes.push(Change { at, limit })
+    changes.push(Change { at, value: limit })
   }
 
   prove every period in restrictions {
@@ -58,7 +58,7 @@ pub fn Schedule.new(restrictions: [Restriction]) -> Schedule {
       and any change in changes { change.at == period.until }
   }
 
-  Schedule { changes: without_repeats(changes) }
+  Schedule { limits: History(without_repeats(changes)) }
 }
 
 // Restrictions that have begun, lowest first. One that has ended stays until it's the lowest.
@@ -97,26 +97,20 @@ fn Queue.lowest_at(edit self, at: Moment) -> Power? {
 }
 
 // Restrictions that follow each other at one limit are one restriction to a car.
-fn without_repeats(changes: [Change]) -> List<Change> {
+fn without_repeats(changes: [Change<Power?>]) -> List<Change<Power?>> {
   proved require are_in_order(changes)
   claim are_in_order(result)
-  claim every i in 1..result.size { result[i - 1].limit != result[i].limit }
+  claim every i in 1..result.size { result[i - 1].value != result[i].value }
   claim every instant: Int {
     limit_among(result, instant) == limit_among(changes, instant)
   }
 
-  var kept = List<Change>()
+  var kept = List<Change<Power?>>()
   for change in changes {
-    if change.limit != kept.last()?.limit { kept.push(change) }
+    if change.value != kept.last()?.value { kept.push(change) }
   }
 
   kept
-}
-
-spec fn are_in_order(changes: [Change]) -> Bool {
-  every j in 0..changes.size {
-    every i in 0..j { changes[i].at < changes[j].at }
-  }
 }
 
 // The moments at which a restriction begins or ends, in order.
@@ -134,15 +128,17 @@ fn edges(restrictions: [Restriction]) -> List<Moment> {
 }
 
 // An `instant` is a moment in microseconds.
-pub spec fn Schedule.limit_in_force(self, instant: Int) -> Power? { limit_among(@changes, instant) }
+pub spec fn Schedule.limit_in_force(self, instant: Int) -> Power? {
+  limit_among(@limits.changes, instant)
+}
 
-spec fn limit_among(changes: [Change], instant: Int) -> Power? {
-  (try changes.last_where(change => change.at.micros() <= instant)).limit
+spec fn limit_among(changes: [Change<Power?>], instant: Int) -> Power? {
+  (try in_force(changes, instant)).value
 }
 
 // When the limit last changed, which tells one restriction from the next.
 pub spec fn Schedule.in_force_since(self, instant: Int) -> Moment? {
-  @changes.last_where(change => change.at.micros() <= instant)?.at
+  in_force(@limits.changes, instant)?.at
 }
 
 pub spec fn Schedule.changes_at(self, instant: Int) -> Bool {
@@ -166,28 +162,12 @@ spec fn is_lowest(limit: Power?, restrictions: [Restriction], instant: Int) -> B
 pub fn Schedule.limit_at(self, moment: Moment) -> Power? {
   claim result == @limit_in_force(moment.micros())
 
-  (try @changes[..@count_through(moment)].last()).limit
+  (try @limits.latest(moment)).value
 }
 
 // Returns none before the first restriction.
 pub fn Schedule.last_change_by(self, moment: Moment) -> Moment? {
   claim result == @in_force_since(moment.micros())
 
-  @changes[..@count_through(moment)].last()?.at
-}
-
-// The moments after `after`, up to and including `through`, at which the limit changes.
-pub fn Schedule.changes_in(self, after: Moment, through: Moment) -> List<Moment> {
-  claim every moment in result { after < moment <= through }
-  claim every instant in after.micros() + 1..through.micros() + 1 {
-    if @changes_at(instant) {
-      any moment in result { moment.micros() == instant }
-    }
-  }
-
-  @changes[@count_through(after)..@count_through(through)].map(change => change.at)
-}
-
-fn Schedule.count_through(self, moment: Moment) -> Int {
-  @changes.partition_point(change => change.at <= moment)
+  @limits.latest(moment)?.at
 }

@@ -15,6 +15,6 @@ test "the limit is the lowest restriction in force" (periods: List<(Hour, Hour, 
 
 test "a span's changes include its end, and not its start" {
   schedule = Schedule([Restriction { from: at(1h), until: at(2h), max_kw: 4 }])
-  expect schedule.changes_in(at(1h), at(2h)) == [at(2h)]
-  expect schedule.changes_in(at(0h), at(3h)) == [at(1h), at(2h)]
+  expect schedule.limits.changes_in(at(1h), at(2h)) == [at(2h)]
+  expect schedule.limits.changes_in(at(0h), at(3h)) == [at(1h), at(2h)]
 }

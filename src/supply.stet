@@ -5,31 +5,23 @@ import ./budgets { Budget, Car, Ceiling }
 import ./division { Division, is_under, is_within, rows_at }
 import ./facts { Facts, Site, holder_of }
 import ./faults { Holder }
+import ./history { Change, History, are_in_order }
 import ./units { Power }
 
 // A car takes or asks for power from `from` until just before `until`, and its limits don't change.
 pub data Want { car: Car, from: Moment, until: Moment }
 
-// One circuit's ceilings, as the moments at which they change.
-pub type Supply { changes: List<Change> }
-  claim are_in_order(@changes)
-
-data Change { at: Moment, ceilings: List<Ceiling> }
-
-spec fn are_in_order(changes: [Change]) -> Bool {
-  every j in 0..changes.size {
-    every i in 0..j { changes[i].at < changes[j].at }
-  }
-}
+// The history of one circuit's ceilings.
+pub type Supply { pub readonly ceilings: History<List<Ceiling>> }
 
 // An `instant` is a moment in microseconds.
 pub spec fn Supply.ceilings_in_force(self, instant: Int) -> [Ceiling] {
-  ceilings_among(@changes, instant)
+  ceilings_among(@ceilings.changes, instant)
 }
 
-spec fn ceilings_among(changes: [Change], instant: Int) -> [Ceiling] {
-  last = changes.last_where(change => change.at.micros() <= instant) else return []
-  last.ceilings
+spec fn ceilings_among(changes: [Change<List<Ceiling>>], instant: Int) -> [Ceiling] {
+  last = history.in_force(changes, instant) else return []
+  last.value
 }
 
 // At every instant, the ceilings over a connector are those that its site's attempts and budgets
@@ -63,7 +55,7 @@ pub fn Supply.unshared() -> Supply {
     }
   }
 
-  Supply { changes: [] }
+  Supply { ceilings: History([]) }
 }
 
 // Wants and rows may come in any order.
@@ -76,7 +68,7 @@ pub fn Supply.new(wants: [Want], rows: [read Budget]) -> Supply {
     Sweep(wants.map(want => Span<Car> { item: want.car, from: want.from, until: want.until }))
   var in_force =
     Sweep(rows.map(row => Span<read Budget> { item: row, from: row.from, until: row.until }))
-  var changes = List<Change>()
+  var changes = List<Change<List<Ceiling>>>()
   moments = edges(wants, rows)
   proof starts_empty(wants, rows, moments)
   for index, at in moments {
@@ -95,13 +87,13 @@ pub fn Supply.new(wants: [Want], rows: [read Budget]) -> Supply {
     }
 
     spec before = changes
-    is_same = changes.last() is some(last) and last.ceilings == ceilings
+    is_same = changes.last() is some(last) and last.value == ceilings
     spec found = ceilings
-    if not is_same { changes.push(Change { at, ceilings }) }
+    if not is_same { changes.push(Change { at, value: ceilings }) }
     proof stays_right(before, changes, found, wants, rows, moments, index)
   }
 
-  Supply { changes }
+  Supply { ceilings: History(changes) }
 }
 
 // The moments at which a want or a row begins or ends, in order.
@@ -165,22 +157,6 @@ fn Sweep.advance(edit self, at: Moment) -> List<T> {
 pub fn Supply.ceilings_at(self, moment: Moment) -> [Ceiling] {
   claim result == @ceilings_in_force(moment.micros())
 
-  last = @changes[..@count_through(moment)].last() else return []
-  last.ceilings
-}
-
-// The moments after `after`, up to and including `through`, at which the ceilings change.
-pub fn Supply.changes_in(self, after: Moment, through: Moment) -> List<Moment> {
-  claim every moment in result { after < moment <= through }
-  claim every instant in after.micros() + 1..through.micros() + 1 {
-    if @changes_at(instant) {
-      any moment in result { moment.micros() == instant }
-    }
-  }
-
-  @changes[@count_through(after)..@count_through(through)].map(change => change.at)
-}
-
-fn Supply.count_through(self, moment: Moment) -> Int {
-  @changes.partition_point(change => change.at <= moment)
+  last = @ceilings.latest(moment) else return []
+  last.value
 }

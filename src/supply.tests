@@ -14,7 +14,7 @@ test "a neighbour counts from when it comes until just before it goes" {
   supply = Supply([want("2", 30m, 1h), want("1", 0m, 2h)], borrowed(rows))
   expect levels(supply, each(-1h, 0m, 30m - 1us, 1h, 3h)) == []
   expect levels(supply, each(30m, 1h - 1us)) == [5.5]
-  expect supply.changes_in(at(0m), at(2h)) == [at(30m), at(1h)]
+  expect supply.ceilings.changes_in(at(0m), at(2h)) == [at(30m), at(1h)]
 }
 
 test "a row applies from its first moment until just before its last" {

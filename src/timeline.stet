@@ -166,8 +166,8 @@ pub fn Timeline.new(
 fn starts_of(attempt: Attempt, schedule: Schedule, supply: Supply) -> List<Moment> {
   claim are_starts(result, attempt, schedule) and has_changes(result, attempt, supply)
 
-  var starts = schedule.changes_in(attempt.began, attempt.ended)
-  starts.append(supply.changes_in(attempt.began, attempt.ended))
+  var starts = schedule.limits.changes_in(attempt.began, attempt.ended)
+  starts.append(supply.ceilings.changes_in(attempt.began, attempt.ended))
   spec changes = starts
   starts.push(attempt.began)
   for reading in attempt.readings {

@@ -129,7 +129,7 @@ proof fn swept_alike(
 
 // The changes so far come before the edge at `index`, and are right until then.
 spec fn is_right_before(
-  changes: [Change],
+  changes: [Change<List<Ceiling>>],
   wants: [Want],
   rows: [Budget],
   moments: [Moment],
@@ -179,8 +179,8 @@ proof fn steady_between_edges(
 }
 
 proof fn stays_right(
-  before: [Change],
-  after: [Change],
+  before: [Change<List<Ceiling>>],
+  after: [Change<List<Ceiling>>],
   ceilings: List<Ceiling>,
   wants: [Want],
   rows: [Budget],
@@ -190,8 +190,8 @@ proof fn stays_right(
   require are_edges(moments, wants, rows) and 0 <= index < moments.size
   require is_right_before(before, wants, rows, moments, index)
   require division_at(wants, rows, moments[index].micros()).has_ceilings(ceilings)
-  require (after == before and before.last() is some(last) and last.ceilings == ceilings)
-    or after == before + [Change { at: moments[index], ceilings }]
+  require (after == before and before.last() is some(last) and last.value == ceilings)
+    or after == before + [Change { at: moments[index], value: ceilings }]
   claim is_right_before(after, wants, rows, moments, index + 1)
 
   prove every instant: Int {
