@@ -48,37 +48,34 @@ pub spec fn Division.wanted(self, row: Budget) -> Int {
 // The list has each row that runs out of room, with the level at which it does, lowest first.
 pub spec fn Division.has_ceilings(self, ceilings: [Ceiling]) -> Bool {
   opaque
-  (every j in 0..ceilings.size {
-    every i in 0..j { ceilings[i].kw <= ceilings[j].kw }
-  })
-    and (every ceiling in ceilings {
-      @rows.has(ceiling.row) and @runs_out(ceiling.row, ceiling.kw.units)
-    })
-    and every row in @rows {
-      every level: Int {
-        if @runs_out(row, level) {
-          any ceiling in ceilings { ceiling.row == row and ceiling.kw.units == level }
-        }
-      }
-    }
+  @are_ceilings(ceilings) and every row in @rows { @is_listed(row, ceilings) }
 }
 
 // The same, but it may leave out the rows that aren't over this connector.
 pub spec fn Division.has_ceilings_over(self, connector: Str, ceilings: [Ceiling]) -> Bool {
   opaque
+  @are_ceilings(ceilings) and every row in @rows {
+    if is_under(connector, row) { @is_listed(row, ceilings) }
+  }
+}
+
+// Each is a row that runs out of room at that level, and the lowest come first.
+spec fn Division.are_ceilings(self, ceilings: [Ceiling]) -> Bool {
   (every j in 0..ceilings.size {
     every i in 0..j { ceilings[i].kw <= ceilings[j].kw }
   })
-    and (every ceiling in ceilings {
+    and every ceiling in ceilings {
       @rows.has(ceiling.row) and @runs_out(ceiling.row, ceiling.kw.units)
-    })
-    and every row in @rows {
-      every level: Int {
-        if is_under(connector, row) and @runs_out(row, level) {
-          any ceiling in ceilings { ceiling.row == row and ceiling.kw.units == level }
-        }
-      }
     }
+}
+
+// The row is listed at any level at which it runs out of room.
+spec fn Division.is_listed(self, row: Budget, ceilings: [Ceiling]) -> Bool {
+  every level: Int {
+    if @runs_out(row, level) {
+      any ceiling in ceilings { ceiling.row == row and ceiling.kw.units == level }
+    }
+  }
 }
 
 // An `instant` is a moment in microseconds.
