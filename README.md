@@ -279,7 +279,7 @@ people who have neither.
 - If every attempt began within a period, it has all of the visits, and each site's report has the
   counts, grades, causes, connectors and budgets of all of that site's visits.
 
-**Battery levels and standby draws** (src/repeats.stet)
+**Battery levels and standby draws** (src/equivalence.stet)
 - Leaving out levels that only repeat an attempt's last one, or changing a `kw`, a request or a
   curve's step from below 0.05 to 0, changes no visit, energy, fault, cause, verdict or grade, even
   of a neighbour, in any period. This supposes that no two attempts have the same id.

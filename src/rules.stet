@@ -14,7 +14,7 @@ import ./grades { Grade, Outlook }
 import ./joining
 import ./network { Network }
 import ./periods { Period }
-import ./repeats
+import ./equivalence
 import ./sites { SiteReport }
 import ./vehicles { step_in_force }
 import ./visits { Visit }
@@ -238,7 +238,7 @@ pub proof fn later_end_changes_nothing(
     if moved.visits(criteria) returns those {
       prove identical(these.map(visit => visit.attempts()), those.map(visit => visit.attempts()))
       prove every i, visit in these { visit == those[i] } by {
-        repeats.same_visit(visit, those[i], network, moved, criteria)
+        equivalence.tries_decide_visit(visit, those[i], network, moved, criteria)
       }
     }
   }

@@ -183,7 +183,7 @@ proof fn only_causes_differ(
   prove every i, tried in a.tries { have_same_problems(tried, b.tries[i]) } by {
     prove identical(tried.attempt, a.attempts()[i])
       and identical(b.tries[i].attempt, b.attempts()[i])
-    repeats.same_problems(ours.facts(tried.attempt), theirs.facts(tried.attempt), criteria)
+    equivalence.same_problems(ours.facts(tried.attempt), theirs.facts(tried.attempt), criteria)
   }
 }
 

@@ -1,22 +1,22 @@
 // First each instant is the same, then each total, and then each fault.
-part of repeats
+part of equivalence
 
-proof fn same_last_level(sparse: [Reading], full: [Reading], count: Int) {
-  require readings_say_the_same(sparse, full) and 0 <= count <= full.size
-  claim last_level(sparse[..count]) == last_level(full[..count])
+proof fn same_last_level(reworded: [Reading], original: [Reading], count: Int) {
+  require readings_say_the_same(reworded, original) and 0 <= count <= original.size
+  claim last_level(reworded[..count]) == last_level(original[..count])
   decreases count
 
-  if count > 0 { same_last_level(sparse, full, count - 1) }
+  if count > 0 { same_last_level(reworded, original, count - 1) }
 }
 
 // The peak may be another step, but only if every step counts as 0.
-proof fn same_model_limit(sparse: [Step], full: [Step], current: Current, level: Percent?) {
-  require steps_say_the_same(sparse, full)
-  claim as_counted(step_in_force(sparse, current, level)?.max_kw)
-    == as_counted(step_in_force(full, current, level)?.max_kw)
+proof fn same_model_limit(reworded: [Step], original: [Step], current: Current, level: Percent?) {
+  require steps_say_the_same(reworded, original)
+  claim as_counted(step_in_force(reworded, current, level)?.max_kw)
+    == as_counted(step_in_force(original, current, level)?.max_kw)
 
-  peak_is_highest(sparse, current)
-  peak_is_highest(full, current)
+  peak_is_highest(reworded, current)
+  peak_is_highest(original, current)
 }
 
 proof fn peak_is_highest(curve: [Step], current: Current) {
@@ -30,9 +30,9 @@ proof fn peak_is_highest(curve: [Step], current: Current) {
 }
 
 // Apart from their attempts, the two networks differ only in how their curves are written.
-spec fn have_same_setting(sparse: Network, full: Network) -> Bool {
-  identical(sparse, Network { ..full, attempts: sparse.attempts, curves: sparse.curves })
-    and curves_say_the_same(sparse.curves, full.curves)
+spec fn have_same_setting(reworded: Network, original: Network) -> Bool {
+  identical(reworded, Network { ..original, attempts: reworded.attempts, curves: reworded.curves })
+    and curves_say_the_same(reworded.curves, original.curves)
 }
 
 spec fn are_twins(a: Facts, b: Facts) -> Bool {
@@ -163,27 +163,27 @@ proof fn same_car(a: Facts, b: Facts, instant: Int) {
 }
 
 proof fn same_cars(
-  sparse: [Attempt],
-  full: [Attempt],
+  reworded: [Attempt],
+  original: [Attempt],
   ours: Network,
   theirs: Network,
   site: Text,
   instant: Int,
 ) {
   require have_same_setting(ours, theirs)
-  require sparse.size == full.size
-    and every i, attempt in sparse { says_the_same(attempt, full[i]) }
+  require reworded.size == original.size
+    and every i, attempt in reworded { says_the_same(attempt, original[i]) }
   claim identical(
-    cars_among(ours.facts_at(site, sparse), instant),
-    cars_among(theirs.facts_at(site, full), instant),
+    cars_among(ours.facts_at(site, reworded), instant),
+    cars_among(theirs.facts_at(site, original), instant),
   )
 
-  if sparse.size > 0 {
-    spec last = sparse.size - 1
-    same_cars(sparse[..last], full[..last], ours, theirs, site, instant)
-    same_car(ours.own_facts(sparse[last]), theirs.own_facts(full[last]), instant)
-    network.one_more_car(sparse, ours, site, instant)
-    network.one_more_car(full, theirs, site, instant)
+  if reworded.size > 0 {
+    spec last = reworded.size - 1
+    same_cars(reworded[..last], original[..last], ours, theirs, site, instant)
+    same_car(ours.own_facts(reworded[last]), theirs.own_facts(original[last]), instant)
+    network.one_more_car(reworded, ours, site, instant)
+    network.one_more_car(original, theirs, site, instant)
   }
 }
 

@@ -1,49 +1,53 @@
 // With the same faults, the attempts make the same visits, verdicts and grades.
-part of repeats
+part of equivalence
 
-proof fn same_energy(sparse: Attempt, full: Attempt, records: Network, criteria: Criteria) {
-  require says_the_same(sparse, full)
-  claim sparse.delivered() == full.delivered() and joining.looks_like(sparse, full, criteria)
+proof fn same_energy(reworded: Attempt, original: Attempt, records: Network, criteria: Criteria) {
+  require says_the_same(reworded, original)
+  claim reworded.delivered() == original.delivered()
+    and joining.looks_like(reworded, original, criteria)
 
-  totals_agree(records.facts(sparse), records.facts(full), criteria)
+  totals_agree(records.facts(reworded), records.facts(original), criteria)
 }
 
 // Both lists are cut at the same moments, and a cut only drops an attempt's last readings.
-proof fn same_tries(sparse: [Attempt], full: [Attempt]) {
-  require sparse.size == full.size
-    and every i, attempt in sparse { says_the_same(attempt, full[i]) }
-  require full.all_distinct(attempt => attempt.id)
+proof fn same_tries(reworded: [Attempt], original: [Attempt]) {
+  require reworded.size == original.size
+    and every i, attempt in reworded { says_the_same(attempt, original[i]) }
+  require original.all_distinct(attempt => attempt.id)
 
-  spec ours = closing.closed(sparse)
-  spec theirs = closing.closed(full)
+  spec ours = closing.closed(reworded)
+  spec theirs = closing.closed(original)
   claim ours.size == theirs.size and theirs.all_distinct(attempt => attempt.id)
   claim every i, attempt in ours { says_the_same(attempt, theirs[i]) }
 
-  prove ours.size == sparse.size and theirs.size == full.size
-  prove every i, attempt in full { theirs[i].id == attempt.id }
+  prove ours.size == reworded.size and theirs.size == original.size
+  prove every i, attempt in original { theirs[i].id == attempt.id }
   prove every i, attempt in ours { says_the_same(attempt, theirs[i]) } by {
-    prove closing.first_cut(sparse[i], sparse) == closing.first_cut(full[i], full)
-    if closing.first_cut(full[i], full) is some(cut) {
-      same_readings_before(sparse[i], full[i], cut)
+    prove closing.first_cut(reworded[i], reworded) == closing.first_cut(original[i], original)
+    if closing.first_cut(original[i], original) is some(cut) {
+      same_readings_before(reworded[i], original[i], cut)
     }
 
-    prove identical(attempt, closing.as_closed(sparse[i], sparse))
-    prove identical(theirs[i], closing.as_closed(full[i], full))
-    prove says_the_same(closing.as_closed(sparse[i], sparse), closing.as_closed(full[i], full))
+    prove identical(attempt, closing.as_closed(reworded[i], reworded))
+    prove identical(theirs[i], closing.as_closed(original[i], original))
+    prove says_the_same(
+      closing.as_closed(reworded[i], reworded),
+      closing.as_closed(original[i], original),
+    )
   }
 }
 
-proof fn same_readings_before(sparse: Attempt, full: Attempt, cut: Moment) {
-  require says_the_same(sparse, full)
+proof fn same_readings_before(reworded: Attempt, original: Attempt, cut: Moment) {
+  require says_the_same(reworded, original)
   claim readings_say_the_same(
-    sparse.readings.filter(reading => reading.at < cut),
-    full.readings.filter(reading => reading.at < cut),
+    reworded.readings.filter(reading => reading.at < cut),
+    original.readings.filter(reading => reading.at < cut),
   )
 
-  spec count = taken_by(full, cut.micros() - 1)
-  prove taken_by(sparse, cut.micros() - 1) == count
-  prove full.readings.filter(reading => reading.at < cut) == full.readings[..count]
-  prove sparse.readings.filter(reading => reading.at < cut) == sparse.readings[..count]
+  spec count = taken_by(original, cut.micros() - 1)
+  prove taken_by(reworded, cut.micros() - 1) == count
+  prove original.readings.filter(reading => reading.at < cut) == original.readings[..count]
+  prove reworded.readings.filter(reading => reading.at < cut) == reworded.readings[..count]
 }
 
 spec fn are_visits_of(judged: [Visit], records: Network, criteria: Criteria) -> Bool {
@@ -56,69 +60,78 @@ spec fn are_visits_of(judged: [Visit], records: Network, criteria: Criteria) -> 
 proof fn same_visits(
   these: [Visit],
   those: [Visit],
-  sparse: Network,
-  full: Network,
+  reworded: Network,
+  original: Network,
   criteria: Criteria,
 ) {
-  require have_same_setting(sparse, full)
-  require full.tries().all_distinct(attempt => attempt.id)
-    and sparse.tries().size == full.tries().size
-  require every i, attempt in sparse.tries() { says_the_same(attempt, full.tries()[i]) }
-  require are_visits_of(these, sparse, criteria) and are_visits_of(those, full, criteria)
+  require have_same_setting(reworded, original)
+  require original.tries().all_distinct(attempt => attempt.id)
+    and reworded.tries().size == original.tries().size
+  require every i, attempt in reworded.tries() { says_the_same(attempt, original.tries()[i]) }
+  require are_visits_of(these, reworded, criteria) and are_visits_of(those, original, criteria)
   claim are_judged_alike(these, those)
 
-  same_sites(sparse, full)
+  same_sites(reworded, original)
   spec ours = these.map(visit => visit.attempts())
   spec theirs = those.map(visit => visit.attempts())
-  prove every i, attempt in sparse.tries() {
-    joining.looks_like(attempt, full.tries()[i], criteria)
+  prove every i, attempt in reworded.tries() {
+    joining.looks_like(attempt, original.tries()[i], criteria)
   } by {
-    same_energy(attempt, full.tries()[i], full, criteria)
+    same_energy(attempt, original.tries()[i], original, criteria)
   }
 
-  joining.joins_alike(ours, theirs, sparse.tries(), full.tries(), criteria)
+  joining.joins_alike(ours, theirs, reworded.tries(), original.tries(), criteria)
   prove every at, visit in these { is_judged_alike(visit, those[at]) } by {
     prove every k, tried in visit.tries {
       says_the_same(tried.attempt, those[at].tries[k].attempt)
     } by {
-      paired_by_id(ours[at][k], theirs[at][k], sparse.tries(), full.tries())
+      paired_by_id(ours[at][k], theirs[at][k], reworded.tries(), original.tries())
     }
 
-    same_verdict(visit, those[at], sparse, full, criteria)
+    same_verdict(visit, those[at], reworded, original, criteria)
   }
 }
 
-proof fn same_sites(sparse: Network, full: Network) {
-  require have_same_setting(sparse, full)
-  require sparse.tries().size == full.tries().size
-  require every i, attempt in sparse.tries() { says_the_same(attempt, full.tries()[i]) }
+proof fn same_sites(reworded: Network, original: Network) {
+  require have_same_setting(reworded, original)
+  require reworded.tries().size == original.tries().size
+  require every i, attempt in reworded.tries() { says_the_same(attempt, original.tries()[i]) }
   claim every site: Text {
-    are_divided_alike(sparse.site_facts(site), full.site_facts(site))
+    are_divided_alike(reworded.site_facts(site), original.site_facts(site))
   } by {
     prove every instant: Int {
-      identical(sparse.site_facts(site).division(instant), full.site_facts(site).division(instant))
+      identical(
+        reworded.site_facts(site).division(instant),
+        original.site_facts(site).division(instant),
+      )
     } by {
-      same_cars(sparse.tries(), full.tries(), sparse, full, site, instant)
+      same_cars(reworded.tries(), original.tries(), reworded, original, site, instant)
     }
   }
 }
 
-proof fn paired_by_id(a: Attempt, b: Attempt, sparse: [Attempt], full: [Attempt]) {
-  require full.all_distinct(attempt => attempt.id) and sparse.size == full.size
-  require every i, attempt in sparse { says_the_same(attempt, full[i]) }
-  require sparse.has(a) and full.has(b) and a.id == b.id
+proof fn paired_by_id(a: Attempt, b: Attempt, reworded: [Attempt], original: [Attempt]) {
+  require original.all_distinct(attempt => attempt.id) and reworded.size == original.size
+  require every i, attempt in reworded { says_the_same(attempt, original[i]) }
+  require reworded.has(a) and original.has(b) and a.id == b.id
   claim says_the_same(a, b)
 }
 
-proof fn same_verdict(a: Visit, b: Visit, sparse: Network, records: Network, criteria: Criteria) {
-  require have_same_setting(sparse, records)
+proof fn same_verdict(
+  a: Visit,
+  b: Visit,
+  reworded: Network,
+  original: Network,
+  criteria: Criteria,
+) {
+  require have_same_setting(reworded, original)
   require every site: Text {
-    are_divided_alike(sparse.site_facts(site), records.site_facts(site))
+    are_divided_alike(reworded.site_facts(site), original.site_facts(site))
   }
 
   require a.tries.size == b.tries.size
   require every k, tried in a.tries { says_the_same(tried.attempt, b.tries[k].attempt) }
-  require sparse.judges_by_records(a, criteria) and records.judges_by_records(b, criteria)
+  require reworded.judges_by_records(a, criteria) and original.judges_by_records(b, criteria)
   require a.has_fair_verdict(criteria) and b.has_fair_verdict(criteria)
   claim is_judged_alike(a, b)
 
@@ -128,9 +141,9 @@ proof fn same_verdict(a: Visit, b: Visit, sparse: Network, records: Network, cri
     same_faults(
       tried,
       b.tries[k],
-      sparse.facts(tried.attempt),
-      records.facts(b.tries[k].attempt),
-      records.error_codes,
+      reworded.facts(tried.attempt),
+      original.facts(b.tries[k].attempt),
+      original.error_codes,
       criteria,
     )
   }
@@ -139,7 +152,7 @@ proof fn same_verdict(a: Visit, b: Visit, sparse: Network, records: Network, cri
     attempt.delivered() == b.attempts()[k].delivered()
       and criteria.is_completed(attempt) == criteria.is_completed(b.attempts()[k])
   } by {
-    same_energy(attempt, b.attempts()[k], records, criteria)
+    same_energy(attempt, b.attempts()[k], original, criteria)
   }
 
   same_charge(a.attempts(), b.attempts(), criteria)
@@ -147,7 +160,13 @@ proof fn same_verdict(a: Visit, b: Visit, sparse: Network, records: Network, cri
 }
 
 // Only the attempts as they're judged decide a visit, and not as they were recorded.
-pub proof fn same_visit(a: Visit, b: Visit, ours: Network, theirs: Network, criteria: Criteria) {
+pub proof fn tries_decide_visit(
+  a: Visit,
+  b: Visit,
+  ours: Network,
+  theirs: Network,
+  criteria: Criteria,
+) {
   require identical(ours, Network { ..theirs, attempts: ours.attempts })
   require identical(ours.tries(), theirs.tries()) and identical(a.attempts(), b.attempts())
   require ours.judges_by_records(a, criteria) and theirs.judges_by_records(b, criteria)
