@@ -350,7 +350,7 @@ test "a car that asks for a standby draw after its charge isn't slow" {
   expect faults_of(Attempt { ..metered(readings), ended: at(13h + 10m) }) == ""
 }
 
-// The owner has settled these as rules, which are in NOTES.md.
+// The answers below may look like mistakes, but each follows a rule in NOTES.md or README.md.
 test "a car that never asks for power didn't start, and isn't blamed for it" {
   expect faults_of(metered([Reading { at: at(0s), kw: 0, requested_kw: 0 }])) == "no_start:nobody"
 }

@@ -3,7 +3,7 @@ import ./samples { borrowed }
 // A share in watts, and the positions of the rows that hold it.
 pub data Share { watts: Int, held_by: List<Int> = [] }
 
-// The ticket's rule, a watt at a time.
+// A plain model of dividing budgets: the shares rise together, a watt at a time.
 pub fn model_shares(cars: [Car], rows: [Budget]) -> List<Share> {
   var shares = cars.map(_ => Share { watts: 0 })
   var rising = List.filled_by(cars.size, i => i)

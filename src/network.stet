@@ -63,8 +63,8 @@ pub fn Network.visits(self, criteria: Criteria) -> List<Visit> {
     every tried in visit.tries { tried.attempt.connector.site == visit.site() }
   }
 
-  claim every visit in result { is_fair(visit, criteria) }
-  claim every visit in result { visit.has_fair_verdict(criteria) }
+  claim every visit in result { verdict_fits_tries(visit, criteria) }
+  claim every visit in result { visit.has_right_verdict(criteria) }
   claim every visit in result {
     (visit.verdict is :failed(_)) == not visits.is_charged(visit.attempts(), criteria)
   }
@@ -133,7 +133,7 @@ pub spec fn Network.judges_by_records(self, visit: Visit, criteria: Criteria) ->
 }
 
 // A visit with a failed try isn't smooth, and one with a completed charge isn't lost.
-pub spec fn is_fair(visit: Visit, criteria: Criteria) -> Bool {
+pub spec fn verdict_fits_tries(visit: Visit, criteria: Criteria) -> Bool {
   every tried in visit.tries {
     if criteria.is_completed(tried.attempt) {
       visit.verdict is not :failed(_)
@@ -194,8 +194,8 @@ fn Network.judge(
   }
 
   claim identical(result.attempts(), related)
-  claim is_fair(result, criteria)
-  claim result.has_fair_verdict(criteria)
+  claim verdict_fits_tries(result, criteria)
+  claim result.has_right_verdict(criteria)
   claim (result.verdict is :failed(_)) == not visits.is_charged(related, criteria)
   claim @judges_by_records(result, criteria)
 

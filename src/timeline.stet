@@ -329,7 +329,7 @@ pub fn Timeline.is_grid_off_throughout(self) -> Bool {
   prove every instant in @facts.began()..@facts.last_instant() + 1 {
     any stretch in during { stretch.is_grid_off() == @facts.is_grid_off(instant) }
   } by {
-    prove during[@holder(instant)].shows(@facts, instant)
+    prove during[@position_at(instant)].shows(@facts, instant)
   }
 
   during.all(stretch => stretch.is_grid_off())
@@ -337,7 +337,7 @@ pub fn Timeline.is_grid_off_throughout(self) -> Bool {
 
 // The position of the last stretch that takes any time, or of the only one.
 fn Timeline.last_in_time(self) -> Int {
-  claim result == @holder(@facts.last_instant())
+  claim result == @position_at(@facts.last_instant())
 
   @stretches.find_last_where(stretch => stretch.length > 0s) else 0
 }

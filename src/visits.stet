@@ -39,17 +39,18 @@ pub fn Visit.new(take tries: List<Assessment>, criteria: Criteria) -> Visit {
   require tries.size > 0
   claim result.tries == old tries
   claim (result.verdict is :failed(_)) == not got_a_charge(old tries, criteria)
-  claim result.has_fair_verdict(criteria)
+  claim result.has_right_verdict(criteria)
 
   verdict = verdict_of(tries, criteria)
   Visit { tries, verdict }
 }
 
-// A visit fails if it has no completed charge, and too little energy in all.
-pub spec fn Visit.has_fair_verdict(self, criteria: Criteria) -> Bool {
+// The verdict, and the fault that it's put down to, are exactly those that the rules below give.
+pub spec fn Visit.has_right_verdict(self, criteria: Criteria) -> Bool {
   @verdict == verdict_for(@tries.flat_map(tried => tried.faults), is_charged(@attempts(), criteria))
 }
 
+// A visit fails unless it has a completed charge, or enough energy in all.
 pub spec fn is_charged(attempts: [Attempt], criteria: Criteria) -> Bool {
   (any attempt in attempts { criteria.is_completed(attempt) })
     or attempts.sum(attempt => attempt.delivered()) >= criteria.enough_kwh.units * 3600 * 1_000_000

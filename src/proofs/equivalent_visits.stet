@@ -53,7 +53,7 @@ proof fn same_readings_before(reworded: Attempt, original: Attempt, cut: Moment)
 spec fn are_visits_of(judged: [Visit], records: Network, criteria: Criteria) -> Bool {
   joining.is_join_of(judged.map(visit => visit.attempts()), records.tries(), criteria)
     and joining.joins_nothing_else(judged.map(visit => visit.attempts()), records.tries(), criteria)
-    and (every visit in judged { visit.has_fair_verdict(criteria) })
+    and (every visit in judged { visit.has_right_verdict(criteria) })
     and every visit in judged { records.judges_by_records(visit, criteria) }
 }
 
@@ -132,7 +132,7 @@ proof fn same_verdict(
   require a.tries.size == b.tries.size
   require every k, tried in a.tries { says_the_same(tried.attempt, b.tries[k].attempt) }
   require reworded.judges_by_records(a, criteria) and original.judges_by_records(b, criteria)
-  require a.has_fair_verdict(criteria) and b.has_fair_verdict(criteria)
+  require a.has_right_verdict(criteria) and b.has_right_verdict(criteria)
   claim is_judged_alike(a, b)
 
   prove every k, tried in a.tries {
@@ -170,7 +170,7 @@ pub proof fn tries_decide_visit(
   require identical(ours, Network { ..theirs, attempts: ours.attempts })
   require identical(ours.tries(), theirs.tries()) and identical(a.attempts(), b.attempts())
   require ours.judges_by_records(a, criteria) and theirs.judges_by_records(b, criteria)
-  require a.has_fair_verdict(criteria) and b.has_fair_verdict(criteria)
+  require a.has_right_verdict(criteria) and b.has_right_verdict(criteria)
   claim a == b
 
   same_verdict(a, b, ours, theirs, criteria)

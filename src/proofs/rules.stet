@@ -108,7 +108,7 @@ proof fn loss_is_shown(
   records: Network,
   criteria: Criteria,
 ) {
-  require records.judges_by_records(visit, criteria) and network.is_fair(visit, criteria)
+  require records.judges_by_records(visit, criteria) and network.verdict_fits_tries(visit, criteria)
   require sites.sums_up(report, own, criteria) and own.has(visit)
   claim shows_loss(report, visit)
 
@@ -118,7 +118,7 @@ proof fn loss_is_shown(
 }
 
 proof fn every_try_failed(records: Network, criteria: Criteria, visit: Visit) {
-  require records.judges_by_records(visit, criteria) and network.is_fair(visit, criteria)
+  require records.judges_by_records(visit, criteria) and network.verdict_fits_tries(visit, criteria)
   claim if visit.verdict is :failed(_) {
     every tried in visit.tries {
       any fault in sites.failures(visit) { fault.connector == tried.attempt.connector.name }

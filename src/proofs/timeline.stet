@@ -37,7 +37,7 @@ spec fn level_before(facts: Facts, starts: [Moment], index: Int) -> Percent? {
 spec fn Timeline.edge(self, index: Int) -> Int { edge(@stretches, index, @facts) }
 
 // The position of the stretch that holds an instant.
-spec fn Timeline.holder(self, instant: Int) -> Int {
+spec fn Timeline.position_at(self, instant: Int) -> Int {
   require @facts.began() <= instant <= @facts.ended()
   claim 0 <= result < @stretches.size and @edge(result) <= instant < @edge(result + 1)
   claim @stretches[result].shows(@facts, instant)
@@ -65,7 +65,7 @@ proof fn wait_ends_at(timeline: Timeline, end: Int) {
   prove every instant in timeline.facts.began()..timeline.edge(end) {
     timeline.facts.watts(instant) == 0
   } by {
-    prove timeline.holder(instant) < end
+    prove timeline.position_at(instant) < end
   }
 }
 
@@ -85,12 +85,12 @@ proof fn charging_ends_at(timeline: Timeline, first: Int, last: Int, end: Int, i
   if instant < timeline.edge(end) {
     prove timeline.stretches[last].shows(facts, idle - 1)
     prove every since in idle..instant + 1 { facts.is_grid_off(since) } by {
-      prove last < timeline.holder(since) < end
+      prove last < timeline.position_at(since) < end
     }
   } else {
     shows_its_start(timeline, end)
     prove every later in idle..facts.ended() + 1 { not facts.is_active(later) } by {
-      prove last < timeline.holder(later)
+      prove last < timeline.position_at(later)
     }
   }
 }
@@ -136,7 +136,7 @@ pub proof fn same_instants(
       any stretch in part { stretch.length > 0s and stretch.shows(facts, instant) }
     }
   } by {
-    spec index = timeline.holder(instant)
+    spec index = timeline.position_at(instant)
     prove first <= index < first + part.size
     prove part[index - first].length > 0s and part[index - first].shows(facts, instant)
   }
