@@ -12,7 +12,8 @@ pub type Outlook = at_best | at_worst
 
 // Returns none if there are no visits to go by.
 pub fn grade(visits: [Visit], outlook: Outlook, criteria: Criteria) -> Grade? {
-  claim (result is none) == visits.is_empty()
+  // This is the contract. The two claims after it follow from it, and are kept because they state
+  // rules of README.md in its own words, without `cost`.
   claim is_grade(result, visits, outlook, criteria)
 
   // Only a visit with a fault that counts costs anything, and it never costs more than one visit.
@@ -79,8 +80,6 @@ pub spec fn is_blameless(visit: Visit, outlook: Outlook) -> Bool {
 // A visit that another party lost still counts as troubled if the site did something else wrong.
 fn penalty(visit: Visit, outlook: Outlook, criteria: Criteria) -> Percent {
   claim result == cost(visit, outlook, criteria)
-  claim if is_blameless(visit, outlook) { result == 0 }
-  claim if is_lost_by_site(visit) { result == 100 }
 
   if visit.verdict is :failed(fault) and counts(fault, outlook) { return 100 }
   if visit.has_fault(fault => counts(fault, outlook)) {

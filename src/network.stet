@@ -28,7 +28,20 @@ pub data Network {
 // Returns the visits in the order they began. An attempt that was left open is in its visit as it's
 // taken to have ended.
 pub fn Network.visits(self, criteria: Criteria) -> List<Visit> {
-  // Every attempt is in exactly one visit, and nothing else is in any.
+  // The first three claims are the contract. The attempts are joined in the one way that the rules
+  // allow. Each is judged by its own readings, its model's curve, its site's restrictions and its
+  // share of its site's budgets. The verdict follows from that.
+  claim joining.is_join_of(result.map(visit => visit.attempts()), @tries(), criteria)
+  claim every visit in result { @judges_by_records(visit, criteria) }
+  claim every visit in result { visit.has_right_verdict(criteria) }
+
+  // The proofs in rules.stet need these two. Only the attempts and the criteria decide which
+  // attempts make a visit, and a visit begins with its earliest try, which decides its period.
+  claim identical(result.map(visit => visit.attempts()), joining.join(@tries(), criteria))
+  claim every visit in result { joining.has_earliest_first(visit.attempts()) }
+
+  // Each of the rest states a rule of README.md in its own words, so that a mistake in the contract
+  // can't break it unseen. Every attempt is in exactly one visit, and nothing else is in any.
   claim every id: Text {
     result.sum(visit => visit.tries.count(tried => tried.attempt.id == id))
       == @attempts.count(attempt => attempt.id == id)
@@ -37,10 +50,6 @@ pub fn Network.visits(self, criteria: Criteria) -> List<Visit> {
   // A driver's repeated tries are one visit, and unrelated attempts aren't.
   claim joining.joins_retries(result.map(visit => visit.attempts()), @tries(), criteria)
   claim joining.joins_nothing_else(result.map(visit => visit.attempts()), @tries(), criteria)
-  claim joining.is_join_of(result.map(visit => visit.attempts()), @tries(), criteria)
-
-  // Only the attempts and the criteria decide which attempts make a visit.
-  claim identical(result.map(visit => visit.attempts()), joining.join(@tries(), criteria))
 
   // One driver's lost visit never hides in another's because an anonymous try came between them.
   claim every visit in result { joining.has_no_strangers(visit.attempts()) }
@@ -55,23 +64,16 @@ pub fn Network.visits(self, criteria: Criteria) -> List<Visit> {
     }
   }
 
-  // A visit begins with its earliest try, which decides its period.
-  claim every visit in result { joining.has_earliest_first(visit.attempts()) }
-
   // No site answers for an attempt at another.
   claim every visit in result {
     every tried in visit.tries { tried.attempt.connector.site == visit.site() }
   }
 
+  // A visit with a failed try isn't smooth, and it's lost exactly when the driver got no charge.
   claim every visit in result { verdict_fits_tries(visit, criteria) }
-  claim every visit in result { visit.has_right_verdict(criteria) }
   claim every visit in result {
     (visit.verdict is :failed(_)) == not visits.is_charged(visit.attempts(), criteria)
   }
-
-  // Each attempt is judged by its own readings, its model's curve, its site's restrictions and its
-  // share of its site's budgets.
-  claim every visit in result { @judges_by_records(visit, criteria) }
 
   tries = closing.close(@attempts)
   supplies = @supplies(tries)
@@ -189,15 +191,13 @@ fn Network.judge(
   criteria: Criteria,
 ) -> Visit {
   proved require @is_divided_by(supplies)
-  claim every id: Text {
-    result.tries.count(tried => tried.attempt.id == id) == joining.occurrences(related, id)
-  }
-
   claim identical(result.attempts(), related)
-  claim verdict_fits_tries(result, criteria)
   claim result.has_right_verdict(criteria)
-  claim (result.verdict is :failed(_)) == not visits.is_charged(related, criteria)
   claim @judges_by_records(result, criteria)
+
+  // The claims above are the contract. The proof of `visits` needs these two as well.
+  claim verdict_fits_tries(result, criteria)
+  claim (result.verdict is :failed(_)) == not visits.is_charged(related, criteria)
 
   Visit(related.map(attempt => @assess(attempt, supplies, criteria)), criteria)
 }

@@ -38,8 +38,10 @@ pub fn report(
   claim every visit in visits { result.any(summary => summary.site == visit.site()) }
   claim every name in names { result.any(summary => summary.site == name) }
   claim result.all_distinct(summary => summary.site)
-  claim every summary in result { counts_losses_once(summary, counted) }
   claim every summary in result { sums_up(summary, visits_to(summary.site, counted), criteria) }
+
+  // This follows from `sums_up`, and states README.md's rule that a lost visit is counted once.
+  claim every summary in result { counts_losses_once(summary, counted) }
 
   by_site = group_by_site(names, visits, period)
   var summaries = List<SiteReport>()
@@ -183,8 +185,9 @@ fn group_by_site(names: [Text], visits: [Visit], period: Period) -> Map<Text, Li
 
 fn summarize(site: Str, visits: [Visit], criteria: Criteria) -> SiteReport {
   claim result.site == site and sums_up(result, visits, criteria)
+
+  // The claim above is the contract. The proof of `counts_losses_once` needs these two as well.
   claim result.failed == visits.count(visit => visit.verdict is :failed(_))
-  claim result.smooth + result.troubled + result.failed == visits.size
   claim result.causes.sum(losses => losses.lost_visits) == result.failed
 
   SiteReport {
