@@ -38,8 +38,10 @@ pub fn divide(cars: [Car], rows: [read Budget]) -> List<Ceiling> {
   var crowded = branches(cars, rows)
   spec var steps = 0
   loop {
-    // The limits and the ceilings are those that the rule gives after this many steps of a watt.
+    // The limits are those that the rule gives after this many steps of a watt.
     invariant 0 <= steps <= 10_000_001 and are_limits(limits, rule, steps)
+
+    // The ceilings are those of the rows that ran out of room in those steps.
     invariant are_ceilings_below(ceilings, rule, steps)
 
     // Only the crowded rows can still run out of room.

@@ -233,11 +233,7 @@ pub fn Timeline.charging(self) -> [Stretch] {
   rest = @stretches[first..]
   last = rest.find_last_where(is_active) else return rest
   var end = last + 1
-  while end < rest.size and rest[end].is_grid_off() {
-    invariant last < end <= rest.size
-
-    end += 1
-  }
+  while end < rest.size and rest[end].is_grid_off() { end += 1 }
 
   prove every instant in @facts.began()..@facts.ended() + 1 {
     @facts.is_charging(instant)

@@ -206,10 +206,6 @@ proof fn shared_totals_agree(a: Facts, b: Facts, criteria: Criteria) {
       }
   }
 
-  prove every instant in a.began()..a.ended() {
-    a.feels_share(instant, criteria) == b.feels_share(instant, criteria)
-  }
-
   prove every since: Int? {
     a.is_share_felt(since, criteria) == b.is_share_felt(since, criteria)
   }
@@ -229,10 +225,6 @@ proof fn same_holder(a: Facts, b: Facts, criteria: Criteria) {
   require every holder: Holder { a.cost_of(holder, criteria) == b.cost_of(holder, criteria) }
 
   claim blame.shared_power(a, criteria) == blame.shared_power(b, criteria)
-
-  prove every holder: Holder {
-    blame.cost_most(holder, a, criteria) == blame.cost_most(holder, b, criteria)
-  }
 }
 
 proof fn same_cause(
@@ -277,7 +269,6 @@ proof fn same_faults(
   totals_agree(a, b, criteria)
   shared_totals_agree(a, b, criteria)
   same_problems(a, b, criteria)
-  prove x.faults.size == y.faults.size
   prove every i, fault in x.faults { fault == y.faults[i] } by {
     prove fault.problem == a.problems(criteria)[i]
       and y.faults[i].problem == b.problems(criteria)[i]

@@ -141,10 +141,6 @@ proof fn sort_alike(
   spec their_keys = theirs.map(attempt => sort_key(attempt))
   prove a.all_distinct(attempt => attempt.id)
 
-  prove every other in theirs {
-    any attempt in ours { looks_like(attempt, other, criteria) }
-  }
-
   same_members_sorted(our_keys, their_keys, (x, y) => x < y)
 }
 

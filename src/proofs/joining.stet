@@ -185,7 +185,6 @@ proof fn quick_retry_is_joined(
       quick_retry_is_joined(visits, attempts, ordered, labels, i, k, criteria)
     }
   } else {
-    prove is_quick_step(ordered, i, j, criteria)
     stays_with_owner(ordered, labels, i, criteria)
   }
 }

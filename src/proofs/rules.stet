@@ -181,8 +181,6 @@ proof fn only_causes_differ(
   claim differ_only_in_causes(a, b)
 
   prove every i, tried in a.tries { have_same_problems(tried, b.tries[i]) } by {
-    prove identical(tried.attempt, a.attempts()[i])
-      and identical(b.tries[i].attempt, b.attempts()[i])
     equivalence.same_problems(ours.facts(tried.attempt), theirs.facts(tried.attempt), criteria)
   }
 }

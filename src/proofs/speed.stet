@@ -41,9 +41,4 @@ proof fn slow_falls_short(charging: [Stretch], rated: Power, min_speed: Percent)
     stretch => felt_limits_allow(stretch, charging, rated, min_speed),
     min_speed,
   )
-  prove every stretch in charging {
-    if stretch.length == 0s or stretch.kw >= all_allow(stretch, rated) {
-      surplus(stretch, felt_limits_allow(stretch, charging, rated, min_speed), min_speed) >= 0
-    }
-  }
 }

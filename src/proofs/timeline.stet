@@ -12,7 +12,6 @@ proof fn stays_steady(facts: Facts, starts: [Moment], stretch: Stretch, index: I
 
   if instant > starts[index].micros() {
     stays_steady(facts, starts, stretch, index, instant - 1)
-    prove every start in starts { start.micros() != instant }
     prove every reading in facts.attempt.readings { reading.at.micros() != instant }
   }
 }

@@ -128,10 +128,6 @@ pub proof fn charging_adds_up(timeline: Timeline) {
 proof fn power_is_charging(facts: Facts) {
   claim facts.total(instant => facts.is_charging(instant), instant => facts.watts(instant))
     == facts.delivered()
-
-  prove every instant in facts.began()..facts.ended() {
-    facts.watts(instant) == 0 or facts.is_charging(instant)
-  }
 }
 
 // The totals that starting is judged by.
