@@ -127,7 +127,13 @@ pub fn shown_demand(charging: [Stretch], rated: Power, min_speed: Percent) -> En
 pub type Imposed = restriction | share
 
 // The limits of one kind that the car felt. Each is named by the moment at which it began.
-pub fn felt(kind: Imposed, charging: [Stretch], rated: Power, min_speed: Percent) -> Set<Moment?> {
+// This is inline so that the kind isn't tested again at every stretch.
+pub inline fn felt(
+  kind: Imposed,
+  charging: [Stretch],
+  rated: Power,
+  min_speed: Percent,
+) -> Set<Moment?> {
   claim every since: Moment? {
     result.has(since) == match kind {
       :restriction => is_restriction_felt(since, charging, rated, min_speed)
