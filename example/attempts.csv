@@ -13,3 +13,5 @@ b11,Breda Hazeldonk,4,2027-01-04T14:03:00+01:00,2027-01-04T14:20:00+01:00,driver
 u1,Utrecht Lombok,1,2027-01-04T09:00:00+01:00,2027-01-04T15:00:00+01:00,vehicle,NL-femke,,ID.4,
 u2,Utrecht Lombok,1,2027-01-04T17:00:00+01:00,2027-01-04T20:00:00+01:00,driver,NL-gijs,,ID.4,
 u3,Utrecht Lombok,2,2027-01-04T17:30:00+01:00,2027-01-04T20:30:00+01:00,driver,NL-hanna,,Leaf,
+d1,Delft Markt,1,2027-01-04T18:00:00+01:00,2027-01-04T20:00:00+01:00,driver,NL-iris,,ID.4,
+d2,Delft Markt,2,2027-01-04T18:00:00+01:00,2027-01-04T20:00:00+01:00,driver,NL-joost,,ID.4,

@@ -8,3 +8,5 @@ u1,2027-01-04T09:00:10+01:00,10.9,,
 u1,2027-01-04T12:00:00+01:00,0,,
 u2,2027-01-04T17:00:10+01:00,4,,
 u3,2027-01-04T17:30:10+01:00,3.6,,
+d1,2027-01-04T18:00:10+01:00,5.5,,11
+d2,2027-01-04T18:00:10+01:00,5.5,,11

@@ -6,6 +6,7 @@ const example = embed "../example/"
 const example_criteria: Str = embed "../example/criteria.json"
 const sites_output: Str = embed "../test/sites.out"
 const visits_output: Str = embed "../test/visits.out"
+const budgets_output: Str = embed "../test/sites_budgets.out"
 const sites_json: Str = embed "../test/sites_json.out"
 const visits_json: Str = embed "../test/visits_json.out"
 
@@ -64,6 +65,12 @@ test "the example's sites and visits" with scenarios {
     expect run_command("net --visits") == CommandResult { stdout: visits_output }
     expect run_command("net --json") == CommandResult { stdout: sites_json }
     expect run_command("net --visits --json") == CommandResult { stdout: visits_json }
+  })
+}
+
+test "the example's budgets clear Delft of its slow charges" with scenarios {
+  with_example(() => {
+    expect run_command("net --budgets net/budgets.csv") == CommandResult { stdout: budgets_output }
   })
 }
 

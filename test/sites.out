@@ -1,5 +1,6 @@
 Site             Grade  Score           Smooth  Troubled  Failed  With unexplained
 Breda Hazeldonk  E      70.00 to 50.00       1         2       2                 2
+Delft Markt      E      50.00                0         2       0                 0
 Utrecht Lombok   A      100.00               2         1       0                 0
 Zwolle Noord     -      no visits            0         0       0                 0
 

@@ -20,3 +20,7 @@
   u2  connector 1  11.988 kWh  charged slowly: grid restriction [grid]
 2027-01-04T16:30:00Z  Utrecht Lombok  smooth
   u3  connector 2  10.790 kWh  ok; speed limited by the car
+2027-01-04T17:00:00Z  Delft Markt  troubled (site)
+  d1  connector 1  10.984 kWh  charged slowly: less power than the car asked for [site]
+2027-01-04T17:00:00Z  Delft Markt  troubled (site)
+  d2  connector 2  10.984 kWh  charged slowly: less power than the car asked for [site]

@@ -6,3 +6,5 @@
 {"site":"Breda Hazeldonk","began":"2027-01-04T13:00:00Z","verdict":"troubled","main_fault":{"connector":"4","problem":"no_start","cause":{"responsibility":"provider","description":"card declined (Blocked)"}},"attempts":[{"id":"b10","connector":"4","kwh":0.000,"car_limited":false,"faults":[{"connector":"4","problem":"no_start","cause":{"responsibility":"provider","description":"card declined (Blocked)"}}]},{"id":"b11","connector":"4","kwh":36.206,"car_limited":false,"faults":[]}]}
 {"site":"Utrecht Lombok","began":"2027-01-04T16:00:00Z","verdict":"troubled","main_fault":{"connector":"1","problem":"slow","cause":{"responsibility":"grid","description":"grid restriction"}},"attempts":[{"id":"u2","connector":"1","kwh":11.988,"car_limited":false,"faults":[{"connector":"1","problem":"slow","cause":{"responsibility":"grid","description":"grid restriction"}}]}]}
 {"site":"Utrecht Lombok","began":"2027-01-04T16:30:00Z","verdict":"smooth","attempts":[{"id":"u3","connector":"2","kwh":10.790,"car_limited":true,"faults":[]}]}
+{"site":"Delft Markt","began":"2027-01-04T17:00:00Z","verdict":"troubled","main_fault":{"connector":"1","problem":"slow","cause":{"responsibility":"site","description":"less power than the car asked for"}},"attempts":[{"id":"d1","connector":"1","kwh":10.984,"car_limited":false,"faults":[{"connector":"1","problem":"slow","cause":{"responsibility":"site","description":"less power than the car asked for"}}]}]}
+{"site":"Delft Markt","began":"2027-01-04T17:00:00Z","verdict":"troubled","main_fault":{"connector":"2","problem":"slow","cause":{"responsibility":"site","description":"less power than the car asked for"}},"attempts":[{"id":"d2","connector":"2","kwh":10.984,"car_limited":false,"faults":[{"connector":"2","problem":"slow","cause":{"responsibility":"site","description":"less power than the car asked for"}}]}]}
