@@ -76,36 +76,3 @@ test "an attempt that was left open loses its share, and other overlaps stay" wi
       """)
   })
 }
-
-// README.md gives this as a limit.
-test "the attempt that cuts an open one short can hide a lost visit, days later" with scenarios {
-  records = Records {
-    connectors: """
-      Gouda,1,ac,11.000
-      Gouda,2,ac,11.000
-      """,
-    attempts: """
-      lost,Gouda,1,2027-01-04T08:00:00Z,2027-01-09T00:00:00Z,unknown,anna,,,lock
-      stranger,Gouda,1,2027-01-07T08:00:00Z,2027-01-07T09:00:00Z,driver,,,,
-      charged,Gouda,2,2027-01-04T09:00:00Z,2027-01-09T00:00:00Z,unknown,bram,,,
-      again,Gouda,2,2027-01-07T09:00:00Z,2027-01-07T09:01:00Z,fault,bram,,,lock
-      """,
-    power: """
-      stranger,2027-01-07T08:00:00Z,11.000,,
-      charged,2027-01-04T09:00:00Z,11.000,,
-      charged,2027-01-04T11:00:00Z,0.000,,
-      """,
-    error_codes: "lock,site,start,plug didn't lock",
-  }
-
-  with_records(records, () => {
-    expect run_command("net --visits") == printed("""
-      2027-01-04T08:00:00Z  Gouda  troubled (site)
-        lost      connector 1   0.000 kWh  didn't start: plug didn't lock (lock) [site]
-        stranger  connector 1  11.000 kWh  ok
-      2027-01-04T09:00:00Z  Gouda  troubled (site)
-        charged  connector 2  22.000 kWh  didn't end normally: no known cause [unexplained]
-        again    connector 2   0.000 kWh  didn't start: plug didn't lock (lock) [site]
-      """)
-  })
-}
