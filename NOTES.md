@@ -33,7 +33,8 @@ SPEC.md and README.md give the rest.
 - Time after the car last took or asked for power is parking, and doesn't count for speed, unless a
   grid outage cut the car off.
 - A car's limit is the lower of its request and its model's curve. A model that isn't in
-  vehicles.csv has no curve.
+  vehicles.csv has no curve, and a curve that lists only its slow end excuses slow charging at any
+  level.
 
 **Restrictions and shares**
 - Where restrictions overlap, the lowest applies. One ends just before its `until`.
@@ -46,9 +47,8 @@ SPEC.md and README.md give the rest.
 - Every restriction limits a share and a budget's cost, whether or not the car felt it.
 - Readings above a restriction are accepted, since meters lag. The grid is still blamed if the car
   was slow under it, or if a charge broke off during an outage.
-- An outage explains a failed start only if it takes all of the attempt's time, and a broken-off
-  charge if it lasts until the attempt's end or begins then. One before the first power doesn't
-  explain a small charge.
+- An outage is in force at an attempt's end if it lasts until that moment or begins then. One before
+  the first power doesn't explain a small charge.
 - A car that asks for power has a share even if it gets none.
 - All the rows that have no room for a step stop their cars at once, even if one of them would have
   had room once another's cars had stopped. So a few watts of a row may go unused.
@@ -63,16 +63,18 @@ SPEC.md and README.md give the rest.
   that a faster car would have left troubled.
 - A visit is put down to its last fault of the site's, or else its last unexplained one, or else its
   last. For a lost visit, late starts and slow charging aren't candidates.
-- A visit that another party lost costs the site a troubled visit if the site also had a fault in it.
+- A visit that another party lost costs the site a troubled visit if the site also had a fault in
+  it.
 
 **Records and reports**
 - Records that contradict each other stop the run. They're compared as they're written, even if
-  they'd be ignored or count as 0. So two readings at one moment are refused unless one repeats the
-  other exactly, even if they differ only in a blank battery level, or in a `kw` of 0.004 and of 0.
+  they'd be ignored or count as 0. So two readings at one moment are refused even if they differ
+  only in a blank battery level, or in a `kw` of 0.004 and of 0. An exact repeat is ignored.
 - Two attempts on one connector at once are accepted, and so are readings above its rated power.
 - Power is 0 to 10,000 kW, with up to three decimals, so a car that feeds the grid is refused.
 - A connector that a budget's row lists twice counts once. A `connectors` cell that has only `|` is
-  refused, and isn't taken for the whole site. A row that ends as it begins applies at no time.
+  refused, and isn't taken for the whole site.
+- A budget's row or a period that ends as it begins is accepted, and covers no time.
 - Budgets that tie are ordered by their names' bytes, so `Z` comes before `a`.
 - Times are cut to the microsecond, in the records and in a period.
 - Scores and energy are rounded down. Reports give times in UTC, and no cards or car ids.
